@@ -1,4 +1,5 @@
 // Where a message splits into parts. This module sees only how many units each character takes.
+import json { Json }
 
 pub type Width = Int where 1 <= it <= 2
 
@@ -7,7 +8,7 @@ pub type Capacity = Int where it >= 2
 
 // A message of up to `single` units is sent whole. A longer one is sent in parts of up to `part`
 // units, which is less because each part carries a header.
-pub data Sizes { single: Capacity, part: Capacity }
+pub data Sizes is Json { single: Capacity, part: Capacity }
   where part <= single, "part can't be more than single"
 
 // The characters from `start` up to `end`, which take `units` in all.
