@@ -1,0 +1,38 @@
+// The list of people to text, as a spreadsheet saves it.
+import csv
+import unicode
+
+// Both are exactly as the list has them. `phone` is none if the list has no such column.
+pub data Recipient { name: Text, phone: Text? = none }
+
+pub type Recipients = List<Recipient> where not it.is_empty()
+
+pub type BadList = no_name_column | blank_name(line: Int) | nobody
+
+pub BadList is Shown {
+  fn text(self) -> Text {
+    match self {
+      :no_name_column => "the first line has no heading called name"
+      :blank_name(line) => "line {line} has no name"
+      :nobody => "there's nobody on the list"
+    }
+  }
+}
+
+pub fn from_csv(text: Str) -> Recipients {
+  var reader = csv.named_reader(text, csv.guess_separator(text))
+  reader.rename_columns(heading => heading.trim().lower_ascii())
+  if not reader.names.has("name") { fail BadList.no_name_column }
+
+  var people = List<Recipient>()
+  while reader.next() {
+    // A spreadsheet saves an empty row as a line of commas.
+    if reader.row.all(cell => cell.is_blank()) { continue }
+    name = reader.get("name") else panic("every row has a cell for each heading")
+    if unicode.trim(name).is_empty() { fail BadList.blank_name(reader.line) }
+    people.push(Recipient { name, phone: reader.get("phone") })
+  }
+
+  if people.is_empty() { fail BadList.nobody }
+  people
+}

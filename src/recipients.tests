@@ -1,0 +1,24 @@
+fn names(text: Str) -> List<Text> { from_csv(text).map(person => person.name) }
+
+test "columns are found by their headings, and others are ignored" {
+  expect from_csv("Village,Phone, Name\nKisii,0700,Amina\n")
+    == [Recipient { name: "Amina", phone: "0700" }]
+  expect from_csv("name\nAmina") == [Recipient { name: "Amina" }]
+}
+
+test "a name is read exactly as it's written" {
+  expect names("name\nNg’ang’a\nZoe\u{308}\n Ann \n\"Otieno, J\"\n")
+    == ["Ng’ang’a", "Zoe\u{308}", " Ann ", "Otieno, J"]
+}
+
+test "a spreadsheet's byte-order mark, semicolons and empty rows are understood" {
+  expect names("\u{feff}name;phone\r\nAmina;1\r\n;\r\n\r\nAmina;2\r\n") == ["Amina", "Amina"]
+}
+
+test "a list that would leave someone out is refused" {
+  expect names("name,phone\nAmina,1\n ,2\n") fails BadList.blank_name(3)
+  expect names("name,phone\nAmina,1,2\n") fails csv.ParseError { line: 2, .. }
+  expect names("Amina,1\n") fails BadList.no_name_column
+  expect names("") fails BadList.no_name_column
+  expect names("name\n") fails BadList.nobody
+}
