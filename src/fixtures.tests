@@ -1,11 +1,85 @@
 // What several files of tests share.
 import ./carrier { Carrier }
+import ./mailing { Mailing }
+import ./recipients { Recipient }
 
 pub const gsm_json: [u8] = embed "../sample/carrier.json"
 
-pub fn gsm() -> Carrier {
-  Carrier.from_json(gsm_json) catch e { panic("the sample is invalid: {e}") }
-}
+pub fn gsm() -> Carrier { carrier_from(gsm_json) }
 
 // The sample carrier's file, with one piece of its text replaced.
 pub fn gsm_json_with(from: Str, to: Str) -> List<u8> { gsm_json.replace(from, to) }
+
+// The same tables with tiny parts, so that short generated messages split.
+pub fn tiny() -> Carrier {
+  carrier_from(
+    gsm_json_with(`160, "part": 153`, `12, "part": 9`).replace(`70, "part": 67`, `6, "part": 4`)
+  )
+}
+
+fn carrier_from(file: [u8]) -> Carrier {
+  Carrier.from_json(file) catch e { panic("the sample is invalid: {e}") }
+}
+
+pub fn mailing_to(names: [Text], rates: Carrier = gsm()) -> Mailing {
+  Mailing.new(rates, names.map(name => Recipient { name }))
+}
+
+// One of each sort of thing that affects a count, to generate messages and names from.
+pub table Token | typed: Str {
+  letter        | "a"
+  word          | "day "
+  euro          | "€"
+  bracket       | "["
+  tilde         | "~"
+  curly_quote   | "’"
+  dash          | "–"
+  ellipsis      | "…"
+  accent        | "ê"
+  loose_accent  | "e\u{301}"
+  invisible     | "\u{200b}"
+  emoji         | "🌉"
+  line_break    | "\n"
+  typed_name    | "Zoë"
+  kept_name     | `{=ñô}`
+  name_field    | `{name}`
+}
+
+pub type Tokens = List<Token> where it.size <= 24
+pub type Crew = List<Tokens> where 1 <= it.size <= 4
+
+pub fn spell(tokens: [Token]) -> Text { tokens.map(token => token.typed).join("") }
+
+pub fn names_of(crew: Crew) -> List<Text> { crew.map(tokens => "B" + spell(tokens.first_items(3))) }
+
+// A model of the tiny carrier, which shares no code or tables with the program. It knows only the
+// characters of a Token, and their substitutes. It returns the text of each part.
+pub fn model_parts(typed: Str, name: Str) -> List<Text> {
+  text = typed.replace(`{=ñô}`, "ñô").replace(`{name}`, name)
+  is_standard = text.char_list().all(char => Int(char) < 128 or char is '€' | 'é' | 'ñ')
+  (single, room) = if is_standard { (12, 9) } else { (6, 4) }
+  if text.is_empty() { return [] }
+  if model_units(text, is_standard) <= single { return [text] }
+
+  var texts: List<Text> = [""]
+  for char in text.chars {
+    if model_units("{texts[texts.size - 1]}{char}", is_standard) > room { texts.push("") }
+    texts[texts.size - 1].push_char(char)
+  }
+
+  texts
+}
+
+fn model_units(text: Str, is_standard: Bool) -> Int {
+  doubled = if is_standard {
+    ["€", "[", "]", "~", `{`, `}`].sum(char => text.count(char))
+  } else {
+    text.count("🌉")
+  }
+
+  text.char_count() + doubled
+}
+
+pub fn model_total(typed: Str, names: [Text]) -> Int {
+  names.sum(name => model_parts(typed, name).size)
+}
