@@ -1,22 +1,62 @@
 // What the composer holds, and what the user can do to it. This module draws nothing.
 import extra/tui
+import ./draft { Draft }
+import ./mailing { Mailing }
 
-pub type App { pub readonly editor: tui.Editor }
+// What's known about the text in the editor. It's worked out once for each change.
+pub data Review { pieces: Draft, total_parts: Int }
 
-pub fn App.new(text: Str) -> App { App { editor: tui.Editor.with_text(text, []) } }
+fn Review.new(crews: Mailing, typed: Str) -> Review {
+  pieces = draft.parse(typed)
+  Review { pieces, total_parts: crews.total_parts(pieces) }
+}
+
+// The state is copied for each key, so its large fields are Frozen.
+pub type App {
+  pub readonly mailing: Frozen<Mailing>,
+  pub readonly editor: tui.Editor,
+  pub readonly review: Frozen<Review>,
+  // The recipient whose message is shown.
+  pub person: Size = 0,
+}
+
+pub fn App.new(take crews: Mailing, text: Str) -> App {
+  review = Frozen.of(Review.new(crews, text))
+  App { mailing: Frozen.of(crews), editor: tui.Editor.with_text(text, []), review }
+}
 
 // Applies a key or a paste to the message. Returns false if it isn't one that edits or moves.
 pub fn App.type_in(edit self, event: tui.Event) -> Bool {
-  match event {
+  is_handled = match event {
     :key(:enter, :plain) => @editor.handle_event(:paste("\n"))
     // Left to the editor, these would look through a history that it doesn't have.
     :key(:up | :down, _) => false
     else => @editor.handle_event(event)
   }
+
+  @review_again()
+  is_handled
 }
 
 pub fn App.move_by_row(edit self, is_down: Bool, columns: Size) {
   _ = @editor.move_by_row(is_down, columns)
 }
 
-pub fn App.undo(edit self) { _ = @editor.undo() }
+pub fn App.undo(edit self) {
+  _ = @editor.undo()
+  @review_again()
+}
+
+fn App.review_again(edit self) {
+  typed = @editor.text()
+  if typed != draft.typed_text(@review.pieces) {
+    @review = Frozen.of(Review.new(@mailing.value, typed))
+  }
+}
+
+// Shows the message for a later or an earlier person, going round at the ends of the list.
+pub fn App.step_person(edit self, step: Int) {
+  @person = (@person + step).floor_mod(@mailing.people.size)
+}
+
+pub fn App.show_costliest(edit self) { @person = @mailing.costliest_person(@review.pieces) }

@@ -1,19 +1,42 @@
-// textfit
+// textfit CARRIER RECIPIENTS
 //
 // A composer for text messages, which shows where they split into paid parts.
 import cli
 import io
 import screen_io { ScreenIo }
+import system
 import terminal
 import extra/term_ui as ui
 import ./app { App }
+import ./carrier { Carrier }
+import ./mailing { Mailing }
+import ./recipients
 import ./view
 
-// Composes a text message.
-data Options is cli.Cli {}
+// Composes a text message for a list of people, and shows what it will cost.
+data Options {
+  carrier: cli.File,     // the carrier's character tables, part sizes and price, as JSON
+  recipients: cli.File,  // a CSV file with a column called name, and perhaps one called phone
+}
+
+Options is cli.Cli { carrier as "CARRIER", recipients as "RECIPIENTS" }
 
 // How long the program has to finish after a signal such as SIGTERM.
 const time_to_stop = 5s
+
+type Failure { message: Text }
+
+fn load(options: Options) -> App {
+  rates = Carrier.from_json(io.read(options.carrier.path())) catch e {
+    fail Failure { message: "can't read the carrier: {e}" }
+  }
+
+  people = recipients.from_csv(io.read_text(options.recipients.path())) catch e {
+    fail Failure { message: "can't read the recipients: {e}" }
+  }
+
+  App.new(Mailing.new(rates, people), "")
+}
 
 // Takes over the terminal, runs the view until it ends, and then puts the terminal back.
 fn run_on_screen(edit app: App) -> ui.Ending {
@@ -21,23 +44,26 @@ fn run_on_screen(edit app: App) -> ui.Ending {
     ui.run(edit app, (edit draft, edit provider) => with ui.View = edit provider {
       view.show(edit draft)
     })
-  })
+  }) catch e {
+    fail Failure { message: "can't use the terminal: {e}" }
+  }
 
   // If a signal stopped the program, it exits by that signal once main has returned.
   if received is some(signal) { Signals.exit_with_signal(signal) }
   ending
 }
 
-fn main() -> u8 {
-  _ = cli.read<Options>("textfit") catch e { return cli.report(e) }
-  var app = App.new("")
-  ending = run_on_screen(edit app) catch e {
-    return io.report(1, "textfit: can't use the terminal: {e}")
-  }
-
-  // Save the user's work however it ended, but act on what they chose only after a quit.
-  match ending {
+fn run(options: Options) -> u8 {
+  var app = load(options)
+  match run_on_screen(edit app) {
     :quit => 0
     :interrupted => 130  // as a shell reports Ctrl-C
+  }
+}
+
+fn main() -> u8 {
+  options = cli.read<Options>("textfit") catch e { return cli.report(e) }
+  run(options) catch failure {
+    io.report(1, "textfit: {system.unquoted_line(failure.message)}")
   }
 }

@@ -1,9 +1,18 @@
 // These tests run the real main on a fake terminal. Time is simulated, so waiting takes no time.
 import sockets { FakeSignals }
-import system { FakeEnv, FakeLog, FakeStdin, FakeStdout }
+import system { FakeDisk, FakeEnv, FakeLog, FakeStdin, FakeStdout }
 import unix { FakeTerminal }
+import ./fixtures
 
-with Env = FakeEnv.new(),
+fn disk_with_inputs() -> FakeDisk {
+  var disk = FakeDisk.new()
+  disk.files["carrier.json"] = copy fixtures.gsm_json
+  disk.files["crews.csv"] = copy "name,phone\nAmina,0701\nWanjirũ,0702\n".bytes
+  disk
+}
+
+with Env = FakeEnv { vars: Map(), arguments: ["carrier.json", "crews.csv"] },
+  Fs, Disk = disk_with_inputs(),
   Log = FakeLog.new(),
   Signals = FakeSignals.new(),
   Stdin = FakeStdin { input: [], stays_open: true },
@@ -16,7 +25,7 @@ test "Ctrl-Q quits, and the terminal is put back" {
   Stdin.after(1s, "+")
   Stdin.after(2s, "\x11")
   expect main() == 0 and Terminal.mode is :normal
-  expect Stdout.out.contains("Message")
+  expect Stdout.out.contains("Wanjirũ")
 }
 
 test "Ctrl-C isn't a success" {
@@ -35,4 +44,18 @@ test "the terminal is put back after SIGTERM" {
 test "it says so if there's no terminal" {
   Terminal.attached = false
   expect main() == 1 and Log.lines.any(line => line.contains("can't use the terminal"))
+}
+
+test "a mistake in a carrier's file is reported with its place" {
+  run_as_written()
+  Fs.files["carrier.json"] = fixtures.gsm_json_with("153", "161")
+  expect main() == 1
+  expect Log.lines
+    == [`textfit: can't read the carrier: "standard": part can't be more than single`]
+}
+
+test "a mistake in the list is reported with its line" {
+  run_as_written()
+  Fs.files["crews.csv"] = copy "name,phone\n,0701\n".bytes
+  expect main() == 1 and Log.lines == ["textfit: can't read the recipients: line 2 has no name"]
 }

@@ -1,13 +1,51 @@
 // What the screen shows, and what each key does.
 import extra/term_ui as ui
+import extra/tui { Style }
 import ./app { App }
+import ./draft
+
+const heading = Style { bold: true }
+const muted = Style { dim: true }
+const alarm = Style { color: :red, bold: true }
+
+const recipient_columns = [
+  ui.TableColumn { title: "Name" },
+  ui.TableColumn { title: "Sent as", width: :fixed(8) },
+  ui.TableColumn { title: "Parts", width: :fixed(5), align: :right },
+]
 
 // This runs again after every key, so it changes the state only inside a handler.
 pub fn show(edit app: App) {
-  ui.panel("Message", height: :fill, () => message_editor(edit app))
-  if ui.is_pressed(:char('z'), mods: :ctrl, help: "undo") { app.undo() }
-  if ui.is_pressed(:char('q'), mods: :ctrl, help: "quit") { ui.quit() }
+  total_line(app)
+  ui.row(height: :fill, () => {
+    ui.column(width: :fill, () => {
+      ui.panel("Message", height: :fill, () => message_editor(edit app))
+      parts_panel(app)
+    })
+
+    ui.column(width: :fixed(40), () => recipients_panel(edit app))
+  })
+
+  shortcuts(edit app)
   ui.key_help()
+}
+
+fn shortcuts(edit app: App) {
+  if ui.is_pressed(:char('q'), mods: :ctrl, help: "quit") { ui.quit() }
+  if ui.is_pressed(:char('z'), mods: :ctrl, help: "undo") { app.undo() }
+  if ui.is_pressed(:char('g'), mods: :ctrl, help: "costliest") { app.show_costliest() }
+  if ui.is_pressed(:page_down, help: "next name") { app.step_person(1) }
+  if ui.is_pressed(:page_up) { app.step_person(-1) }
+}
+
+fn total_line(app: App) {
+  people = app.mailing.people.size.with_noun("person", "people")
+  ui.label(" Total for {people}: {parts_and_cost(app, app.review.total_parts)}", style: heading)
+}
+
+fn parts_and_cost(app: App, part_count: Int) -> Text {
+  rates = app.mailing.carrier
+  "{part_count.with_noun("part", "parts")}, {rates.money_text(rates.cost(part_count))}"
 }
 
 fn message_editor(edit app: App) {
@@ -21,4 +59,52 @@ fn message_editor(edit app: App) {
       if has_focus { frame.cursor = cursor }
     })
   }))
+
+  if draft.has_stray_brace(app.review.pieces) {
+    ui.text(`A { must begin {name} or {=text to keep}.`, style: alarm)
+  }
+}
+
+// The selected person's message, part by part.
+fn parts_panel(app: App) {
+  name = app.mailing.people[app.person].name
+  message = draft.message_for(app.review.pieces, name)
+  fit = app.mailing.carrier.fit(message)
+  room = app.mailing.carrier.sizes(fit.encoding).room(fit.parts.size)
+  ui.panel("To {name}", height: :fill, () => {
+    if fit.parts.is_empty() {
+      ui.text(`Type a message, with {name} for each person's name.`, style: muted)
+    }
+
+    ui.scroll_list("parts", fit.parts.size, index => {
+      part = fit.parts[index]
+      ui.label(
+        "Part {index + 1}: {part.units} of {room} {fit.encoding.label} units",
+        style: heading,
+      )
+      ui.text(draft.text_of(message[part.start..part.end]))
+    })
+  })
+}
+
+fn recipients_panel(edit app: App) {
+  ui.panel("Recipients", height: :fill, () => {
+    app.person = ui.table_list(
+      "recipients",
+      recipient_columns,
+      app.mailing.people.size,
+      app.person,
+      (person, column) => recipient_cell(app, person, column),
+    )
+  })
+}
+
+fn recipient_cell(app: App, person: Size, column: Size) {
+  if column == 0 { return ui.label(app.mailing.people[person].name) }
+  fit = app.mailing.fit(app.review.pieces, person)
+  if column == 1 {
+    ui.label(fit.encoding.label, style: if fit.encoding is :standard { muted } else { Style {} })
+  } else {
+    ui.label("{fit.parts.size}", align: :right)
+  }
 }

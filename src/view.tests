@@ -1,13 +1,21 @@
 // A Session runs the view with no terminal.
 import extra/tui
+import ./fixtures
 
 const up = "\x1b[A"
+const down = "\x1b[B"
+const page_up = "\x1b[5~"
+const page_down = "\x1b[6~"
+const costliest = "\x07"
 const undo = "\x1a"
 
 type Desk { app: App, session: ui.Session }
 
 fn Desk.new(text: Str) -> Desk {
-  Desk { app: App.new(text), session: ui.Session.new((80, 24)) }
+  Desk {
+    app: App.new(fixtures.mailing_to(["Amina", "Christabel", "Wanjirũ"]), text),
+    session: ui.Session.new((80, 24)),
+  }
 }
 
 fn Desk.frame(edit self) -> tui.Frame {
@@ -36,4 +44,34 @@ test "Ctrl-Z undoes typing" {
   var desk = Desk.new("Work")
   _ = desk.press("day{undo}")
   expect desk.app.editor.text() == "Work"
+}
+
+// The words of the first row that has this text.
+fn row_with(screen: Str, text: Str) -> Text {
+  row = screen.lines().first_where(line => line.contains(text)) else return ""
+  row.words().list().join(" ")
+}
+
+test "each person's count, and the total, follow the typing" {
+  var desk = Desk.new(`{name} ` + "a".repeat(149))
+  expect desk.press("").contains("Total for 3 people: 5 parts, KES 4.00")
+  screen = desk.press("a")
+  expect screen.contains("Total for 3 people: 6 parts, KES 4.80")
+  expect row_with(screen, "│Amina").contains("Amina standard 1")
+  expect row_with(screen, "│Christabel").contains("Christabel standard 2")
+  expect row_with(screen, "│Wanjirũ").contains("Wanjirũ Unicode 3")
+  expect desk.press(undo).contains("5 parts, KES 4.00")
+}
+
+test "any person's message can be read, part by part" {
+  var desk = Desk.new(`Hi {name} ` + "a".repeat(60))
+  expect desk.press("").contains("Part 1: 69 of 160 standard units")
+  expect desk.press(page_down).contains("Hi Christabel")
+  expect desk.press(page_up + page_up).contains("Hi Wanjirũ")
+  expect desk.press(page_down + costliest).contains("Part 2: 4 of 67 Unicode units")
+  expect desk.press("\t\t{up}{up}{down}").contains("Hi Christabel")
+}
+
+test "a mistyped field is pointed out" {
+  expect Desk.new("").press(`Hi {nmae}`).contains(`must begin {name}`)
 }
