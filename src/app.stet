@@ -38,9 +38,9 @@ pub fn App.type_in(edit self, event: tui.Event) -> Bool {
   is_handled
 }
 
-pub fn App.move_by_row(edit self, is_down: Bool, columns: Size) {
-  _ = @editor.move_by_row(is_down, columns)
-}
+pub fn App.cursor(self) -> Size { @editor.before_cursor.size }
+
+pub fn App.set_cursor(edit self, offset: Size) { @editor.set_cursor(offset) }
 
 pub fn App.undo(edit self) {
   _ = @editor.undo()

@@ -2,7 +2,8 @@
 import extra/term_ui as ui
 import extra/tui { Style }
 import ./app { App }
-import ./draft
+import ./draft { Piece }
+import ./marks { Marked }
 
 const heading = Style { bold: true }
 const muted = Style { dim: true }
@@ -50,11 +51,12 @@ fn parts_and_cost(app: App, part_count: Int) -> Text {
 
 fn message_editor(edit app: App) {
   ui.control("message", height: :fill, has_focus => ui.with_size((columns, rows) => {
-    if ui.is_pressed(:up) { app.move_by_row(false, columns) }
-    if ui.is_pressed(:down) { app.move_by_row(true, columns) }
+    if ui.is_pressed(:up) { move_by_row(edit app, false, columns) }
+    if ui.is_pressed(:down) { move_by_row(edit app, true, columns) }
     ui.on_event(event => app.type_in(event))
     ui.canvas((edit frame) => {
-      (lines, cursor) = app.editor.visible_rows(columns, rows)
+      marked = marked_draft(app)
+      (lines, cursor) = marked.layout(app.cursor()).visible_rows(columns, rows, marked.styles)
       for row, line in lines { frame.put_row(0, row, line) }
       if has_focus { frame.cursor = cursor }
     })
@@ -62,6 +64,23 @@ fn message_editor(edit app: App) {
 
   if draft.has_stray_brace(app.review.pieces) {
     ui.text(`A { must begin {name} or {=text to keep}.`, style: alarm)
+  }
+}
+
+fn move_by_row(edit app: App, is_down: Bool, columns: Size) {
+  app.set_cursor(marked_draft(app).cursor_after_row_move(app.cursor(), is_down, columns))
+}
+
+fn marked_draft(app: App) -> Marked {
+  fit = app.mailing.fit(app.review.pieces, app.person)
+  marks.mark(app.review.pieces, app.mailing.people[app.person].name, fit.parts, piece_style)
+}
+
+fn piece_style(piece: Piece) -> Style {
+  match piece {
+    :plain(_) | :kept(_) => Style {}
+    :name_field | :keep_start | :keep_end => Style { color: :green }
+    :stray_brace => alarm
   }
 }
 

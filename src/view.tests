@@ -4,6 +4,7 @@ import ./fixtures
 
 const up = "\x1b[A"
 const down = "\x1b[B"
+const left = "\x1b[D"
 const page_up = "\x1b[5~"
 const page_down = "\x1b[6~"
 const costliest = "\x07"
@@ -74,4 +75,12 @@ test "any person's message can be read, part by part" {
 
 test "a mistyped field is pointed out" {
   expect Desk.new("").press(`Hi {nmae}`).contains(`must begin {name}`)
+}
+
+test "the editor marks the split for the chosen person, and typing goes on around the mark" {
+  var desk = Desk.new(`{name} ` + "work ".repeat(29) + "ABCDEFGHI")
+  expect not desk.press("").contains("┃")
+  expect desk.press("J").contains("AB┃2┃CDEFGHIJ")
+  expect desk.press(left.repeat(9) + "-").contains("A-┃2┃BCDEFGHIJ")
+  expect desk.press(page_down).contains("wo┃2┃rk A-B")
 }

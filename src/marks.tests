@@ -1,0 +1,44 @@
+import ./fixtures { Tokens, spell, tiny }
+
+// The tiny carrier's parts hold 9 standard units, or 4 in Unicode.
+fn marked_for(typed: Str, name: Str) -> Marked {
+  pieces = draft.parse(typed)
+  mark(pieces, name, tiny().fit(draft.message_for(pieces, name)).parts, _ => Style {})
+}
+
+test "a mark stands before the first character of each later part" {
+  expect marked_for("123456789abc", "Al").text == "123456789abc"
+  expect marked_for("123456789abcdefghiA", "Al").text == "123456789┃2┃abcdefghi┃3┃A"
+  expect marked_for("12345678€abc", "Al").text == "12345678┃2┃€abc"
+}
+
+test "the marks move with the name, and may fall inside it" {
+  typed = `12345{name}abcdefg`
+  expect marked_for(typed, "Al").text == `12345{name}ab┃2┃cdefg`
+  expect marked_for(typed, "Alex").text == `12345{name}┃2┃abcdefg`
+  expect marked_for(typed, "Alexa").text == `12345{na┃2┃me}abcdefg`
+}
+
+test "the braces around kept text take no room" {
+  expect marked_for(`{=12345}6789abcd`, "Al").text == `{=12345}6789┃2┃abcd`
+}
+
+test "an invisible character is shown" {
+  expect marked_for("a\u{200b}b\t\n", "Al").text == "a◌b◌\n"
+}
+
+test "the cursor steps over a mark when it changes rows" {
+  marked = marked_for("abcd\nefg\nhijklmn", "Al")
+  expect marked.text == "abcd\nefg\n┃2┃hijklmn"
+  expect marked.cursor_after_row_move(6, true, 40) == 9
+  expect marked.cursor_after_row_move(9, false, 40) == 8
+}
+
+test "every split is marked, and the cursor stays in the text" (tokens: Tokens, is_down: Bool) {
+  typed = spell(tokens)
+  marked = marked_for(typed, "Alexandra")
+  expect marked.text.count("┃") == 2 * max(fixtures.model_parts(typed, "Alexandra").size - 1, 0)
+  for stop in marked.stops {
+    expect marked.cursor_after_row_move(stop.typed, is_down, 5) <= typed.size
+  }
+}
