@@ -7,7 +7,7 @@ import ./mailing { Mailing }
 pub data Review { pieces: Draft, total_parts: Int }
 
 fn Review.new(crews: Mailing, typed: Str) -> Review {
-  pieces = draft.parse(typed)
+  pieces = crews.read_draft(typed)
   Review { pieces, total_parts: crews.total_parts(pieces) }
 }
 

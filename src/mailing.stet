@@ -1,6 +1,7 @@
 // A carrier and a list of people, and how many parts a draft takes for them.
 import ./carrier { Carrier, Encoding, Fit }
-import ./draft { Piece }
+import ./draft { Draft, Piece }
+import ./names { Names }
 import ./parts { Width }
 import ./recipients { Recipients }
 
@@ -12,6 +13,7 @@ pub type Mailing {
   pub readonly carrier: Carrier,
   pub readonly people: Recipients,
   groups: List<Group>,
+  names: Names,
 }
 
 pub fn Mailing.new(take rates: Carrier, take people: Recipients) -> Mailing {
@@ -23,8 +25,11 @@ pub fn Mailing.new(take rates: Carrier, take people: Recipients) -> Mailing {
     groups.get_or_insert(shape, Group { first_person: index, people: 0 }).people += 1
   }
 
-  Mailing { carrier: rates, people, groups: groups.values() }
+  Mailing { carrier: rates, names: Names.of(people), people, groups: groups.values() }
 }
+
+// Parses what was typed, and protects the names in it.
+pub fn Mailing.read_draft(self, typed: Str) -> Draft { @names.protect(draft.parse(typed)) }
 
 pub fn Mailing.fit(self, pieces: [Piece], person: Size) -> Fit {
   @carrier.fit(draft.message_for(pieces, @people[person].name))

@@ -1,0 +1,114 @@
+// Finds the people's names that are typed in a message, so that no substitution touches them. It
+// errs towards keeping a word, since a missed saving does less harm than a misspelled name.
+import unicode
+import ./draft { Draft }
+import ./recipients { Recipient }
+
+// Words that a capital doesn't make a name, though they're built like O’Neil and Sa’d.
+const pronouns = ["i", "we", "you", "he", "she", "it", "they", "who", "that", "there", "what"]
+
+// The recipients' whole names, and each word of them. `longest` counts characters.
+pub type Names { keys: Set<Text> = Set(), longest: Int = 0 }
+
+pub fn Names.of(people: [Recipient]) -> Names {
+  var names = Names {}
+  for person in people {
+    names.add(unicode.trim(person.name))
+    for word in unicode.words(person.name) { names.add(word) }
+  }
+
+  names
+}
+
+fn Names.add(edit self, name: Str) {
+  if not name.char_list().any(unicode.is_letter) { return }
+  @keys.add(key(name))
+  @longest = max(@longest, unicode.grapheme_count(name))
+}
+
+// The same for every way to type a name, in capitals or not, and with either apostrophe.
+fn key(name: Str) -> Text { unicode.nfc(unicode.fold_simple(name)).replace("’", "'") }
+
+// Turns each plain piece that's part of a name into a kept one.
+pub fn Names.protect(self, take pieces: Draft) -> Draft {
+  characters: List<Text> = pieces.map(piece => piece.typed())
+  for (start, end) in @listed_names(characters) + capitalized_words(characters) {
+    for edit piece in pieces[start..end] {
+      if piece is :plain(text) { piece = :kept(text) }
+    }
+  }
+
+  pieces
+}
+
+fn Names.listed_names(self, characters: [Text]) -> List<(Int, Int)> {
+  var found = List<(Int, Int)>()
+  for start in 0..characters.size {
+    if is_between_letters(characters, start) { continue }
+    for end in start + 1..=min(start + @longest, characters.size) {
+      if is_between_letters(characters, end) { continue }
+      if @keys.has(key(characters[start..end].join(""))) { found.push((start, end)) }
+    }
+  }
+
+  found
+}
+
+// Each word that has a capital anywhere, as d’Arcy does, without an ending such as ’s.
+fn capitalized_words(characters: [Text]) -> List<(Int, Int)> {
+  var found = List<(Int, Int)>(), start = 0
+  while start < characters.size {
+    word = characters[start..word_end(characters, start)]
+    if word.any(has_capital) { found.push((start, start + stem_size(word))) }
+    start += max(word.size, 1)
+  }
+
+  found
+}
+
+// A word runs from a letter to a letter, and may have apostrophes and hyphens inside.
+fn word_end(characters: [Text], start: Int) -> Int {
+  var end = start
+  for at in start..characters.size {
+    if is_letter(characters[at]) {
+      end = at + 1
+    } else if at == start or not joins_letters(characters[at]) {
+      break
+    }
+  }
+
+  end
+}
+
+// How much of a word is left without an English ending, as in Zoë’s, Don’t and We’ll.
+fn stem_size(word: [Text]) -> Int {
+  apostrophe = word.find_last_where(is_apostrophe) else return word.size
+  stem = word[..apostrophe].join("").lower_ascii()
+  is_ending = match word[apostrophe + 1..].join("").lower_ascii() {
+    "s" => true
+    "t" => stem.ends_with("n")
+    "d" | "ll" | "m" | "re" | "ve" => pronouns.has(stem)
+    else => false
+  }
+
+  if is_ending { apostrophe } else { word.size }
+}
+
+fn is_between_letters(characters: [Text], at: Int) -> Bool {
+  0 < at < characters.size and is_letter(characters[at - 1]) and is_letter(characters[at])
+}
+
+// A field such as {name} is one piece, and starts with a brace, so it's no letter.
+fn is_letter(character: Str) -> Bool {
+  character.chars.first() is some(char) and unicode.is_letter(char)
+}
+
+fn has_capital(character: Str) -> Bool { character != unicode.lower(character) }
+
+fn is_apostrophe(character: Str) -> Bool { character is "'" | "’" | "‘" | "ʼ" | "´" | "`" | "′" }
+
+fn joins_letters(character: Str) -> Bool {
+  is_apostrophe(character)
+    or character is "-" | "\u{2010}" | "\u{2011}"
+    or character.char_list().all(unicode.is_default_ignorable)
+}
