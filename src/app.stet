@@ -1,14 +1,15 @@
 // What the composer holds, and what the user can do to it. This module draws nothing.
 import extra/tui
+import ./culprits { Culprits }
 import ./draft { Draft }
 import ./mailing { Mailing }
 
 // What's known about the text in the editor. It's worked out once for each change.
-pub data Review { pieces: Draft, total_parts: Int }
+pub data Review { pieces: Draft, total_parts: Int, culprits: Culprits }
 
 fn Review.new(crews: Mailing, typed: Str) -> Review {
   pieces = crews.read_draft(typed)
-  Review { pieces, total_parts: crews.total_parts(pieces) }
+  Review { pieces, total_parts: crews.total_parts(pieces), culprits: culprits.find(crews, pieces) }
 }
 
 // The state is copied for each key, so its large fields are Frozen.

@@ -46,6 +46,10 @@ pub fn Piece.typed(self) -> Str {
   }
 }
 
+pub fn Piece.character(self) -> Str? {
+  if self is :plain(text) | :kept(text) { text } else { none }
+}
+
 pub fn Piece.sent(self, name: Str) -> Str {
   claim if self is :name_field { result == name }
   claim if self is :kept(text) { result == text }

@@ -1,13 +1,20 @@
 // What the screen shows, and what each key does.
+import unicode
 import extra/term_ui as ui
 import extra/tui { Style }
 import ./app { App }
+import ./carrier
+import ./culprits { Culprit, Culprits }
 import ./draft { Piece }
 import ./marks { Marked }
 
 const heading = Style { bold: true }
 const muted = Style { dim: true }
 const alarm = Style { color: :red, bold: true }
+
+// These two can be told apart on a screen with no colors.
+const costing = Style { color: :red, reverse: true }
+const harmless = Style { color: :yellow, underline: true }
 
 const recipient_columns = [
   ui.TableColumn { title: "Name" },
@@ -24,7 +31,10 @@ pub fn show(edit app: App) {
       parts_panel(app)
     })
 
-    ui.column(width: :fixed(40), () => recipients_panel(edit app))
+    ui.column(width: :fixed(40), () => {
+      culprits_panel(app.review.culprits)
+      recipients_panel(edit app)
+    })
   })
 
   shortcuts(edit app)
@@ -73,12 +83,14 @@ fn move_by_row(edit app: App, is_down: Bool, columns: Size) {
 
 fn marked_draft(app: App) -> Marked {
   fit = app.mailing.fit(app.review.pieces, app.person)
-  marks.mark(app.review.pieces, app.mailing.people[app.person].name, fit.parts, piece_style)
+  name = app.mailing.people[app.person].name
+  marks.mark(app.review.pieces, name, fit.parts, piece => piece_style(piece, app.review.culprits))
 }
 
-fn piece_style(piece: Piece) -> Style {
+fn piece_style(piece: Piece, found: Culprits) -> Style {
   match piece {
-    :plain(_) | :kept(_) => Style {}
+    :plain(text) | :kept(text) => found.get(text).map(culprit => culprit_style(culprit))
+      else Style {}
     :name_field | :keep_start | :keep_end => Style { color: :green }
     :stray_brace => alarm
   }
@@ -95,6 +107,7 @@ fn parts_panel(app: App) {
       ui.text(`Type a message, with {name} for each person's name.`, style: muted)
     }
 
+    name_note(app, name)
     ui.scroll_list("parts", fit.parts.size, index => {
       part = fit.parts[index]
       ui.label(
@@ -104,6 +117,44 @@ fn parts_panel(app: App) {
       ui.text(draft.text_of(message[part.start..part.end]))
     })
   })
+}
+
+fn name_note(app: App, name: Str) {
+  rates = app.mailing.carrier
+  added = culprits.parts_added_by_name(rates, app.review.pieces, name)
+  if added <= 0 { return }
+  blamed = unicode.graphemes(name).filter(text => culprits.reason_for(rates, text) is not none)
+  characters = blamed.map(text => marks.visible(text)).join(" ")
+  ui.text("{characters} in the name adds {added.with_noun("part", "parts")}.", style: alarm)
+}
+
+fn culprit_style(culprit: Culprit) -> Style {
+  if culprit.is_costing { costing } else { harmless }
+}
+
+fn culprits_panel(found: Culprits) {
+  entries = found.entry_list().sorted_by(entry => not entry.value.is_costing)
+  ui.panel("Costly characters", height: :fill, () => {
+    if entries.is_empty() { return ui.label("None in the message.", style: muted) }
+    ui.scroll_list("culprits", entries.size, i => culprit_row(entries[i].key, entries[i].value))
+  })
+}
+
+fn culprit_row(character: Str, culprit: Culprit) {
+  code = carrier.code_point(character.char_list().last() else panic("a culprit isn't empty"))
+  verdict = if culprit.is_costing { culprit.reason.label } else { "no extra cost now" }
+  ui.row(gap: 1, () => {
+    ui.styled_text(
+      [tui.Run { text: marks.visible(character), style: culprit_style(culprit) }],
+      width: :fixed(2),
+    )
+    ui.label(code, style: muted)
+    ui.label("×{culprit.uses} {verdict}")
+  })
+
+  if culprit.uses_in_names > 0 {
+    ui.label("   ×{culprit.uses_in_names} in a name, and kept", style: muted)
+  }
 }
 
 fn recipients_panel(edit app: App) {

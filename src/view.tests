@@ -84,3 +84,19 @@ test "the editor marks the split for the chosen person, and typing goes on aroun
   expect desk.press(left.repeat(9) + "-").contains("A-┃2┃BCDEFGHIJ")
   expect desk.press(page_down).contains("wo┃2┃rk A-B")
 }
+
+test "a character is listed when it's typed, and highlighted once it costs a part" {
+  var desk = Desk.new("a".repeat(67))
+  expect desk.press("").contains("None in the message.")
+  expect desk.press("’s ").contains("’  U+2019 ×1 no extra cost now")
+  expect ui.highlighted_text(desk.frame()) == ""
+  expect desk.press("x").contains("’  U+2019 ×1 forces Unicode")
+  expect ui.highlighted_text(desk.frame()).count("’") == 2
+}
+
+test "a costly character in a name is explained" {
+  var desk = Desk.new(`{name} ` + "a".repeat(100))
+  expect not desk.press("").contains("in the name")
+  expect desk.press(costliest).contains("ũ in the name adds 1 part.")
+  expect desk.press(" Zoë").contains("×1 in a name, and kept")
+}

@@ -1,0 +1,55 @@
+import ./fixtures { Crew, Tokens, gsm, mailing_to, model_total, names_of, spell, tiny }
+
+fn culprits_of(typed: Str, name: Str = "Amina") -> Culprits {
+  crews = mailing_to([name])
+  find(crews, crews.read_draft(typed))
+}
+
+fn costing(typed: Str, name: Str = "Amina") -> Text {
+  culprits_of(typed, name)
+    .filter_map((text, culprit) => if culprit.is_costing { text } else { none })
+    .join("")
+}
+
+test "each character is listed once, with its reason and its uses" {
+  expect culprits_of("it’s €5 for O’Brien") == Map.of_pairs([
+    ("’", Culprit { reason: :not_in_tables, is_costing: false, uses: 2, uses_in_names: 1 }),
+    ("€", Culprit { reason: :two_units, is_costing: false, uses: 1 }),
+  ])
+}
+
+test "a character is costing only once it adds a part" {
+  expect costing("’" + "a".repeat(69)) == "" and costing("’" + "a".repeat(70)) == "’"
+  expect costing("€" + "a".repeat(158)) == "" and costing("€" + "a".repeat(159)) == "€"
+}
+
+test "characters that share the blame are all costing, and a bystander isn't" {
+  expect costing("“€”" + "a".repeat(100)) == "“”"
+  expect costing("’€" + "a".repeat(158)) == "’€"
+}
+
+test "a character costs nothing if the recipient's name needs Unicode anyway" {
+  typed = `{name}’` + "a".repeat(100)
+  expect costing(typed, "Wanjirũ") == ""
+}
+
+test "a name is blamed only for what its characters add" {
+  pieces = draft.parse(`{name}` + "a".repeat(150))
+  expect parts_added_by_name(gsm(), pieces, "Wanjirũ") == 2
+  expect parts_added_by_name(gsm(), pieces, "Christabel Nekesa") == 0
+}
+
+test "something is blamed just when ordinary letters would cost less" (tokens: Tokens, crew: Crew) {
+  names = names_of(crew)
+  crews = mailing_to(names, tiny())
+  ordinary = tokens.map(token => match token {
+    :word | :name_field => token.typed
+    :invisible => ""
+    :typed_name => "Zoe"
+    :kept_name => "no"
+    else => "a"
+  })
+
+  is_blamed = find(crews, crews.read_draft(spell(tokens))).any((_, culprit) => culprit.is_costing)
+  expect is_blamed == (model_total(ordinary.join(""), names) < model_total(spell(tokens), names))
+}
