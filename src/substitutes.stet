@@ -1,0 +1,86 @@
+// Cheaper characters that read the same, and putting them in a draft.
+import unicode
+import ./carrier { Carrier }
+import ./draft { Draft, Piece }
+
+pub data Swap { from: Text, to: Text }
+
+// Swaps that are made together. There's only one, except for a pair of brackets.
+pub data Substitution { swaps: List<Swap> }
+
+// Fractions are left out, since 1½ would become 11/2. No substitute may have a brace, which would
+// begin a field.
+table lookalike(character: Str) -> Str? {
+  "’" or "‘" or "‚" or "‛" or "′" or "´" or "`" or "ʼ" or "‹" or "›" => "'"
+  "“" or "”" or "„" or "\u{201f}" or "\u{2033}" or "«" or "»" => "\""
+  "–" or "—" or "―" or "‒" or "−" or "\u{2010}" or "\u{2011}" or "•" => "-"
+  "\t" or "\u{a0}" or "\u{2002}" or "\u{2003}" or "\u{2007}" or "\u{2009}" or "\u{202f}" => " "
+  "\u{2028}" or "\u{2029}" => "\n"
+  "…"                      => "..."
+  "×"                      => "x"
+  "|"                      => "/"
+  "["                      => "("
+  "]"                      => ")"
+  "€"                      => "EUR"
+  "ß"                      => "ss"
+  "æ"                      => "ae"
+  "œ"                      => "oe"
+  "ø"                      => "o"
+  "ł"                      => "l"
+  "đ"                      => "d"
+  "ı"                      => "i"
+  else                     => none
+}
+
+// What could stand for a character, the closest first.
+fn stand_ins(character: Str) -> List<Text> {
+  if lookalike(character) is some(other) { return [other] }
+  if character.chars.all(unicode.is_default_ignorable) { return [""] }
+  base = unicode.nfd(character).chars.first() else panic("a character isn't empty")
+  if unicode.is_letter(base) { [unicode.nfc(character), "{base}"] } else { [] }
+}
+
+// None if the tables lack any of the text.
+fn standard_units(rates: Carrier, text: Str) -> Int? {
+  (:standard, widths) = rates.encode(text.char_list()) else return none
+  widths.sum(width => Int(width))
+}
+
+fn cheaper_swap(rates: Carrier, character: Str) -> Swap? {
+  now = standard_units(rates, character)
+  for to in stand_ins(character) {
+    units = standard_units(rates, to) else continue
+    if now is some(current) and current <= units { continue }
+    return Swap { from: character, to }
+  }
+
+  none
+}
+
+// Every substitution that this draft has a use for, whether or not it would save a part.
+pub fn candidates(rates: Carrier, pieces: [Piece]) -> List<Substitution> {
+  characters = Set.of(pieces.filter_map(piece => if piece is :plain(text) { text } else { none }))
+  swaps = characters.filter_map(character => cheaper_swap(rates, character))
+  brackets = swaps.filter(swap => swap.from is "[" | "]")
+  var found =
+    swaps.filter(swap => not brackets.has(swap)).map(swap => Substitution { swaps: [swap] })
+  if not brackets.is_empty() { found.push(Substitution { swaps: brackets }) }
+  found
+}
+
+pub fn apply(pieces: [Piece], substitutions: [Substitution]) -> Draft {
+  // Name fields and kept names stay as they are, and where they are.
+  claim result.size == pieces.size
+  claim every i, piece in pieces {
+    if piece is :plain(_) { result[i] is :plain(_) } else { result[i] == piece }
+  }
+
+  swaps = substitutions.flat_map(substitution => substitution.swaps)
+  pieces.map(piece => {
+    if piece is :plain(text) and swaps.first_where(swap => swap.from == text) is some(found) {
+      :plain(found.to)
+    } else {
+      piece
+    }
+  })
+}

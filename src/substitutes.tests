@@ -1,0 +1,33 @@
+import ./fixtures { gsm, gsm_json_with, mailing_to }
+
+fn with_every_candidate(typed: Str, rates: Carrier = gsm()) -> Text {
+  pieces = mailing_to(["Amina"]).read_draft(typed)
+  draft.typed_text(apply(pieces, candidates(rates, pieces)))
+}
+
+test "a word processor's punctuation has plain substitutes" {
+  expect with_every_candidate("“It’s 8–9\u{a0}am…”\u{200b}") == `"It's 8-9 am..."`
+}
+
+test "an accent goes only if the tables lack the letter" {
+  expect with_every_candidate("fête café cafe\u{301} cœur") == "fete café café coeur"
+}
+
+test "a character with no cheaper substitute stays" {
+  expect with_every_candidate("€5 1½ 🌉 👩\u{200d}🔧 мой") == "€5 1½ 🌉 👩\u{200d}🔧 мой"
+}
+
+test "substitutes follow the carrier's tables" {
+  expect with_every_candidate("€5", Carrier.from_json(gsm_json_with("€", ""))) == "EUR5"
+  expect with_every_candidate("it’s", Carrier.from_json(gsm_json_with("@", "@’"))) == "it’s"
+  expect with_every_candidate("it’s", Carrier.from_json(gsm_json_with("'", ""))) == "it’s"
+}
+
+test "brackets change as a pair" {
+  expect candidates(gsm(), draft.parse("[a]")).size == 1 and with_every_candidate("[a]") == "(a)"
+}
+
+test "a character changes in ordinary words, and not in names" {
+  expect with_every_candidate(`{name}’s noël with O’Neil, Noël and {=noël}`)
+    == `{name}'s noel with O’Neil, Noël and {=noël}`
+}
