@@ -1,0 +1,87 @@
+// Which substitutions are worth suggesting. One alone often saves nothing, as when a message has
+// two kinds of curly quote, so an offer is a set of them.
+import ./carrier
+import ./draft { Piece }
+import ./mailing { Mailing }
+import ./substitutes { Substitution }
+
+// `total_parts` is the count for everyone once the substitutions are made.
+pub data Offer { substitutions: List<Substitution>, total_parts: Int }
+
+// The offers for a draft, with the greatest saving first.
+pub fn find(crews: Mailing, pieces: [Piece]) -> List<Offer> {
+  claim every offer in result {
+    offer.total_parts == total_with(crews, pieces, offer.substitutions)
+      and offer.total_parts < crews.total_parts(pieces)
+  }
+
+  // No substitution rides along: leave out any one, and the offer saves less.
+  claim every offer in result {
+    every i in 0..offer.substitutions.size {
+      total_with(crews, pieces, without(offer.substitutions, i)) > offer.total_parts
+    }
+  }
+
+  // A substitution could turn a stray brace into a field.
+  if draft.has_stray_brace(pieces) { return [] }
+
+  total = crews.total_parts(pieces)
+  var offers = List<Offer>()
+  for trial in trials(crews, pieces) {
+    if total_with(crews, pieces, trial) < total {
+      offers.push_unique(trimmed(crews, pieces, trial))
+    }
+  }
+
+  offers.sorted_by(offer => offer.total_parts)
+}
+
+// The sets to try. Making every substitution is best for people who can then have the standard
+// encoding, and making those that add no length is best for the rest. The others give a choice of
+// smaller changes.
+fn trials(crews: Mailing, pieces: [Piece]) -> Set<List<Substitution>> {
+  all = substitutes.candidates(crews.carrier, pieces)
+  var sets = Set.of([all, all.filter(adds_no_length)])
+  for substitution in all { sets.add([substitution]) }
+  sets
+}
+
+fn adds_no_length(substitution: Substitution) -> Bool {
+  substitution.swaps.all(swap => unicode_units(swap.to) <= unicode_units(swap.from))
+}
+
+fn unicode_units(text: Str) -> Int {
+  text.char_list().sum(char => Int(carrier.unicode_width(char)))
+}
+
+// Drops substitutions until each that's left is needed.
+fn trimmed(crews: Mailing, pieces: [Piece], trial: [Substitution]) -> Offer {
+  claim result.total_parts == total_with(crews, pieces, result.substitutions)
+  claim result.total_parts <= total_with(crews, pieces, trial)
+  claim every i in 0..result.substitutions.size {
+    total_with(crews, pieces, without(result.substitutions, i)) > result.total_parts
+  }
+
+  var offer = Offer { substitutions: trial, total_parts: total_with(crews, pieces, trial) }
+  while with_one_fewer(crews, pieces, offer) is some(smaller) { offer = smaller }
+  offer
+}
+
+// The offer without one of its substitutions, if that saves as much.
+fn with_one_fewer(crews: Mailing, pieces: [Piece], offer: Offer) -> Offer? {
+  for i in 0..offer.substitutions.size {
+    rest = without(offer.substitutions, i)
+    total_parts = total_with(crews, pieces, rest)
+    if total_parts <= offer.total_parts { return Offer { substitutions: rest, total_parts } }
+  }
+
+  none
+}
+
+fn without(substitutions: [Substitution], index: Int) -> List<Substitution> {
+  substitutions[..index] + substitutions[index + 1..]
+}
+
+fn total_with(crews: Mailing, pieces: [Piece], substitutions: [Substitution]) -> Int {
+  crews.total_parts(substitutes.apply(pieces, substitutions))
+}

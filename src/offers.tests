@@ -1,0 +1,64 @@
+import ./fixtures { Crew, Tokens, mailing_to, model_total, names_of, spell, tiny }
+
+// The characters that each offer would replace, and the total that it would leave.
+fn offered(typed: Str, names: [Text] = ["Amina"]) -> List<(Text, Int)> {
+  crews = mailing_to(names)
+  find(crews, crews.read_draft(typed)).map(offer => {
+    swaps = offer.substitutions.flat_map(substitution => substitution.swaps)
+    (swaps.map(swap => swap.from).join(""), offer.total_parts)
+  })
+}
+
+fn filler(size: Size) -> Text { " " + "a".repeat(size - 1) }
+
+test "a substitute is offered only once it would save a part" {
+  expect offered("’" + filler(69)) == []
+  expect offered("’" + filler(70)) == [("’", 1)]
+}
+
+test "characters that only save together are offered together, without bystanders" {
+  expect offered("“[’]”" + filler(100)) == [("“’”", 1)]
+}
+
+test "nothing is offered if something that can't change needs Unicode anyway" {
+  expect offered("it’s " + each("🌉", "Zoë", "O’Neil", `{=zoë}`) + filler(100)) == []
+  expect offered(`it’s {name}` + filler(100), ["Wanjirũ"]) == []
+}
+
+test "one name that needs Unicode doesn't stop a saving for the others" {
+  expect offered(`it’s {name}` + filler(100), ["Wanjirũ", "Amina"]) == [("’", 3)]
+}
+
+test "a substitute that would lengthen the message past a split isn't offered" {
+  expect offered(`…{name}` + filler(68), ["ũ"]) == []
+  expect offered("…" + filler(68) + "\u{200b}" + `{name}`, ["ũ"]) == [("\u{200b}", 1)]
+}
+
+test "a smaller change is offered beside the best" {
+  expect offered("’[]" + filler(157)) == [("’[]", 1), ("’", 2)]
+}
+
+test "nothing is offered while a field is mistyped" { expect offered(`{nâme}` + filler(100)) == [] }
+
+test "offers save what they say, and no other choice saves more" (tokens: Tokens, crew: Crew) {
+  names = names_of(crew)
+  crews = mailing_to(names, tiny())
+  pieces = crews.read_draft(spell(tokens))
+  found = find(crews, pieces)
+  now = model_total(spell(tokens), names)
+  for offer in found {
+    changed = draft.typed_text(substitutes.apply(pieces, offer.substitutions))
+    expect offer.total_parts == model_total(changed, names) and offer.total_parts < now
+    for name in ["Zoë", `{=ñô}`, `{name}`] {
+      expect changed.count(name) == spell(tokens).count(name)
+    }
+  }
+
+  var choices: List<List<Substitution>> = [[]]
+  for next in substitutes.candidates(crews.carrier, pieces) {
+    choices += choices.map(choice => choice + [next])
+  }
+
+  best = choices.map(choice => total_with(crews, pieces, choice)).min()
+  expect best == (found.first()?.total_parts else now)
+}
