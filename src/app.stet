@@ -3,13 +3,20 @@ import extra/tui
 import ./culprits { Culprits }
 import ./draft { Draft }
 import ./mailing { Mailing }
+import ./offers { Offer }
+import ./substitutes
 
 // What's known about the text in the editor. It's worked out once for each change.
-pub data Review { pieces: Draft, total_parts: Int, culprits: Culprits }
+pub data Review { pieces: Draft, total_parts: Int, culprits: Culprits, offers: List<Offer> }
 
 fn Review.new(crews: Mailing, typed: Str) -> Review {
   pieces = crews.read_draft(typed)
-  Review { pieces, total_parts: crews.total_parts(pieces), culprits: culprits.find(crews, pieces) }
+  Review {
+    total_parts: crews.total_parts(pieces),
+    culprits: culprits.find(crews, pieces),
+    offers: offers.find(crews, pieces),
+    pieces,
+  }
 }
 
 // The state is copied for each key, so its large fields are Frozen.
@@ -19,6 +26,7 @@ pub type App {
   pub readonly review: Frozen<Review>,
   // The recipient whose message is shown.
   pub person: Size = 0,
+  pub chosen_offer: Size = 0,
 }
 
 pub fn App.new(take crews: Mailing, text: Str) -> App {
@@ -48,10 +56,20 @@ pub fn App.undo(edit self) {
   @review_again()
 }
 
+// Makes the chosen offer's substitutions as one step to undo, and leaves the cursor in its place.
+pub fn App.accept_offer(edit self) {
+  offer = @review.offers.get(@chosen_offer) else return
+  changed = substitutes.apply(@review.pieces, offer.substitutions)
+  at = draft.pieces_before(@review.pieces, @cursor())
+  @editor.set_text(draft.typed_text(changed[..at]), draft.typed_text(changed[at..]))
+  @review_again()
+}
+
 fn App.review_again(edit self) {
   typed = @editor.text()
   if typed != draft.typed_text(@review.pieces) {
     @review = Frozen.of(Review.new(@mailing.value, typed))
+    @chosen_offer = 0
   }
 }
 

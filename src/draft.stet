@@ -68,6 +68,17 @@ pub fn typed_text(draft: [Piece]) -> Text {
   typed
 }
 
+// How many pieces end at or before this byte of the typed text.
+pub fn pieces_before(draft: [Piece], offset: Size) -> Size {
+  var end = 0
+  for count, piece in draft {
+    end += piece.typed().size
+    if end > offset { return count }
+  }
+
+  draft.size
+}
+
 // The message that's sent to someone with this name.
 pub fn message_for(draft: [Piece], name: Str) -> List<Char> {
   var message = List<Char>()

@@ -7,9 +7,11 @@ import ./carrier
 import ./culprits { Culprit, Culprits }
 import ./draft { Piece }
 import ./marks { Marked }
+import ./offers { Offer }
 
 const heading = Style { bold: true }
 const muted = Style { dim: true }
+const saving = Style { color: :green, bold: true }
 const alarm = Style { color: :red, bold: true }
 
 // These two can be told apart on a screen with no colors.
@@ -33,6 +35,7 @@ pub fn show(edit app: App) {
 
     ui.column(width: :fixed(40), () => {
       culprits_panel(app.review.culprits)
+      offers_panel(edit app)
       recipients_panel(edit app)
     })
   })
@@ -43,6 +46,10 @@ pub fn show(edit app: App) {
 
 fn shortcuts(edit app: App) {
   if ui.is_pressed(:char('q'), mods: :ctrl, help: "quit") { ui.quit() }
+  if not app.review.offers.is_empty() and ui.is_pressed(:char('r'), mods: :ctrl, help: "replace") {
+    app.accept_offer()
+  }
+
   if ui.is_pressed(:char('z'), mods: :ctrl, help: "undo") { app.undo() }
   if ui.is_pressed(:char('g'), mods: :ctrl, help: "costliest") { app.show_costliest() }
   if ui.is_pressed(:page_down, help: "next name") { app.step_person(1) }
@@ -141,20 +148,53 @@ fn culprits_panel(found: Culprits) {
 }
 
 fn culprit_row(character: Str, culprit: Culprit) {
-  code = carrier.code_point(character.char_list().last() else panic("a culprit isn't empty"))
   verdict = if culprit.is_costing { culprit.reason.label } else { "no extra cost now" }
   ui.row(gap: 1, () => {
     ui.styled_text(
       [tui.Run { text: marks.visible(character), style: culprit_style(culprit) }],
       width: :fixed(2),
     )
-    ui.label(code, style: muted)
+    ui.label(code_of(character), style: muted)
     ui.label("×{culprit.uses} {verdict}")
   })
 
   if culprit.uses_in_names > 0 {
     ui.label("   ×{culprit.uses_in_names} in a name, and kept", style: muted)
   }
+}
+
+fn offers_panel(edit app: App) {
+  review = app.review
+  ui.panel("Cheaper substitutes", height: :fixed(6), () => {
+    if review.offers.is_empty() { return ui.label("None would save a part.", style: muted) }
+    app.chosen_offer = ui.list("offers", review.offers.size, app.chosen_offer, index => {
+      offer = review.offers[index]
+      ui.label("Save {parts_and_cost(app, review.total_parts - offer.total_parts)}", style: saving)
+      ui.text(swaps_text(offer))
+    })
+
+    if ui.is_pressed(:enter) { app.accept_offer() }
+  })
+}
+
+fn swaps_text(offer: Offer) -> Text {
+  swaps = offer.substitutions.flat_map(substitution => substitution.swaps)
+  swaps.map(swap => "{swap_side(swap.from)}→{swap_side(swap.to)}").join("  ")
+}
+
+fn swap_side(text: Str) -> Text {
+  match text {
+    "" => "nothing"
+    " " => "space"
+    "\n" => "new line"
+    _ if unicode.trim(text).is_empty() or marks.visible(text) != text => code_of(text)
+    else => text
+  }
+}
+
+// Of a letter with a separate accent, it's the accent that costs.
+fn code_of(character: Str) -> Text {
+  carrier.code_point(character.char_list().last() else panic("a character isn't empty"))
 }
 
 fn recipients_panel(edit app: App) {

@@ -1,13 +1,15 @@
 // A Session runs the view with no terminal.
 import extra/tui
-import ./fixtures
+import ./fixtures { Crew, Tokens }
 
 const up = "\x1b[A"
 const down = "\x1b[B"
+const back_tab = "\x1b[Z"
 const left = "\x1b[D"
 const page_up = "\x1b[5~"
 const page_down = "\x1b[6~"
 const costliest = "\x07"
+const replace_key = "\x12"
 const undo = "\x1a"
 
 type Desk { app: App, session: ui.Session }
@@ -47,20 +49,17 @@ test "Ctrl-Z undoes typing" {
   expect desk.app.editor.text() == "Work"
 }
 
-// The words of the first row that has this text.
-fn row_with(screen: Str, text: Str) -> Text {
-  row = screen.lines().first_where(line => line.contains(text)) else return ""
-  row.words().list().join(" ")
-}
+// The screen without the spaces that line up its columns.
+fn unaligned(screen: Str) -> Text { screen.words().list().join(" ") }
 
 test "each person's count, and the total, follow the typing" {
   var desk = Desk.new(`{name} ` + "a".repeat(149))
   expect desk.press("").contains("Total for 3 people: 5 parts, KES 4.00")
   screen = desk.press("a")
   expect screen.contains("Total for 3 people: 6 parts, KES 4.80")
-  expect row_with(screen, "│Amina").contains("Amina standard 1")
-  expect row_with(screen, "│Christabel").contains("Christabel standard 2")
-  expect row_with(screen, "│Wanjirũ").contains("Wanjirũ Unicode 3")
+  expect unaligned(screen).contains("│Amina standard 1")
+  expect unaligned(screen).contains("│Christabel standard 2")
+  expect unaligned(screen).contains("│Wanjirũ Unicode 3")
   expect desk.press(undo).contains("5 parts, KES 4.00")
 }
 
@@ -70,7 +69,7 @@ test "any person's message can be read, part by part" {
   expect desk.press(page_down).contains("Hi Christabel")
   expect desk.press(page_up + page_up).contains("Hi Wanjirũ")
   expect desk.press(page_down + costliest).contains("Part 2: 4 of 67 Unicode units")
-  expect desk.press("\t\t{up}{up}{down}").contains("Hi Christabel")
+  expect desk.press("{back_tab}{up}{up}{down}").contains("Hi Christabel")
 }
 
 test "a mistyped field is pointed out" {
@@ -99,4 +98,31 @@ test "a costly character in a name is explained" {
   expect not desk.press("").contains("in the name")
   expect desk.press(costliest).contains("ũ in the name adds 1 part.")
   expect desk.press(" Zoë").contains("×1 in a name, and kept")
+}
+
+test "Ctrl-R takes an offer, the cursor stays in place, and Ctrl-Z takes it back" {
+  typed = `{name}, it’s on… ` + "a".repeat(100)
+  var desk = Desk.new(typed)
+  screen = desk.press(left.repeat(100))
+  expect screen.contains("Save 2 parts, KES 1.60") and screen.contains("’→'  …→...")
+  expect desk.press(replace_key).contains("Total for 3 people: 4 parts")
+  expect desk.app.editor.before_cursor == `{name}, it's on... `
+  expect desk.press(replace_key).contains("None would save a part.")
+  expect desk.press(undo).contains("Total for 3 people: 6 parts")
+  expect desk.app.editor.text() == typed
+}
+
+test "a smaller offer can be chosen from the list" {
+  var desk = Desk.new("’[] " + "a".repeat(156))
+  _ = desk.press("\t\t\t{down}\r")
+  expect desk.app.editor.text().starts_with("'[] ")
+}
+
+test "taking an offer leaves the total that it promised" (tokens: Tokens, crew: Crew) {
+  var state =
+    App.new(fixtures.mailing_to(fixtures.names_of(crew), fixtures.tiny()), fixtures.spell(tokens))
+  promised = state.review.offers.first()?.total_parts else state.review.total_parts
+  state.accept_offer()
+  expect state.review.total_parts == promised
+  expect fixtures.model_total(state.editor.text(), fixtures.names_of(crew)) == promised
 }
