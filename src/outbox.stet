@@ -1,0 +1,86 @@
+// The file that's saved: everyone's final message, and what they cost.
+import json { Json }
+import ./carrier { Carrier, Encoding, Money }
+import ./draft { Piece }
+import ./mailing { Mailing }
+import ./recipients { Recipient }
+
+pub data Message {
+  name: Text,
+  phone: Text?,
+  encoding: Encoding,
+  cost: Money,
+  text: Text,
+  parts: List<Text>,
+}
+
+// `draft` is what was typed, so that a later run can carry on from it.
+pub data Outbox {
+  draft: Text,
+  currency: Text,
+  price_per_part: Money,
+  total_parts: Int,
+  total_cost: Money,
+  messages: List<Message>,
+}
+
+pub Outbox is Json { is_saved = true }
+
+pub type NotReady = empty | stray_brace
+
+pub NotReady is Shown {
+  fn text(self) -> Text {
+    match self {
+      :empty => "the message is empty"
+      :stray_brace => `a { doesn't begin {name} or {=text}`
+    }
+  }
+}
+
+pub fn Outbox.of(crews: Mailing, pieces: [Piece]) -> Outbox {
+  claim if succeeds {
+    result.messages.size == crews.people.size and every i, person in crews.people {
+      result.messages[i].name == person.name and result.messages[i].phone == person.phone
+    }
+  }
+
+  claim if succeeds {
+    result.total_parts == result.messages.sum(message => message.parts.size)
+      and result.total_cost.units == crews.carrier.price_per_part.units * result.total_parts
+  }
+
+  if draft.has_stray_brace(pieces) { fail NotReady.stray_brace }
+  messages = crews.people.map(person => message_to(person, crews.carrier, pieces))
+  if messages.all(message => message.text.is_blank()) { fail NotReady.empty }
+
+  total_parts = messages.sum(message => message.parts.size)
+  Outbox {
+    draft: draft.typed_text(pieces),
+    currency: crews.carrier.currency,
+    price_per_part: crews.carrier.price_per_part,
+    total_parts,
+    total_cost: crews.carrier.cost(total_parts),
+    messages,
+  }
+}
+
+fn message_to(person: Recipient, rates: Carrier, pieces: [Piece]) -> Message {
+  claim result.name == person.name and result.phone == person.phone
+  claim result.cost.units == rates.price_per_part.units * result.parts.size
+
+  chars = draft.message_for(pieces, person.name)
+  fit = rates.fit(chars)
+  Message {
+    name: person.name,
+    phone: person.phone,
+    encoding: fit.encoding,
+    cost: rates.cost(fit.parts.size),
+    text: draft.text_of(chars),
+    parts: fit.parts.map(part => draft.text_of(chars[part.start..part.end])),
+  }
+}
+
+pub fn Outbox.to_json(self) -> Text { json.pretty(json.encode(self)) + "\n" }
+
+// Fails for any other kind of file, which is what keeps a save from replacing one.
+pub fn Outbox.from_json(bytes: [u8]) -> Outbox { json.decode_strict<Outbox>(bytes) }

@@ -1,0 +1,31 @@
+import ./fixtures { Crew, Tokens, gsm, gsm_json, mailing_to, model_parts, names_of, spell, tiny }
+
+test "the file has each message, its parts and the total" {
+  crews = Mailing.new(gsm(), [Recipient { name: "Zoë", phone: "+254700000101" }])
+  expect json.encode(Outbox.of(crews, crews.read_draft(`Hi {name}`)))
+    == `{"draft":"Hi {name}","currency":"KES","price_per_part":0.800000,"total_parts":1,`
+      + `"total_cost":0.800000,"messages":[{"name":"Zoë","phone":"+254700000101",`
+      + `"encoding":"unicode","cost":0.800000,"text":"Hi Zoë","parts":["Hi Zoë"]}]}`
+}
+
+test "an empty or mistyped message isn't final" {
+  crews = mailing_to(["Amina"])
+  expect Outbox.of(crews, crews.read_draft(each("", " \n", `{=}`))) fails :empty
+  expect Outbox.of(crews, crews.read_draft(`Hi {nmae}`)) fails :stray_brace
+}
+
+test "another JSON file isn't taken for saved messages" {
+  expect Outbox.from_json(gsm_json) fails json.Error { .. }
+}
+
+test "the saved parts are a model's, and add up to what was shown" (tokens: Tokens, crew: Crew) {
+  (typed, names) = ("a" + spell(tokens), names_of(crew))
+  crews = mailing_to(names, tiny())
+  pieces = crews.read_draft(typed)
+  saved = Outbox.from_json(Outbox.of(crews, pieces).to_json())
+  expect saved.draft == typed and saved.total_parts == crews.total_parts(pieces)
+  expect saved.total_cost == saved.messages.sum(message => message.cost)
+  for i, message in saved.messages {
+    expect message.parts == model_parts(typed, names[i]) and message.parts.join("") == message.text
+  }
+}
