@@ -1,9 +1,11 @@
 // What the composer holds, and what the user can do to it. This module draws nothing.
+import io
 import extra/tui
 import ./culprits { Culprits }
 import ./draft { Draft }
 import ./mailing { Mailing }
 import ./offers { Offer }
+import ./outbox { Outbox }
 import ./substitutes
 
 // What's known about the text in the editor. It's worked out once for each change.
@@ -27,11 +29,35 @@ pub type App {
   // The recipient whose message is shown.
   pub person: Size = 0,
   pub chosen_offer: Size = 0,
+  // The text whose messages the file holds.
+  saved_text: Text? = none,
+  // Why the last save failed, until the text changes.
+  pub readonly save_problem: Text? = none,
 }
 
 pub fn App.new(take crews: Mailing, text: Str) -> App {
   review = Frozen.of(Review.new(crews, text))
   App { mailing: Frozen.of(crews), editor: tui.Editor.with_text(text, []), review }
+}
+
+// Carries on from a saved file. It counts as unsaved if the list or the carrier has since changed
+// its messages or their cost.
+pub fn App.resume(take crews: Mailing, saved: Outbox) -> App {
+  var app = App.new(crews, saved.draft)
+  current = Outbox.of(app.mailing.value, app.review.pieces) catch _ { return app }
+  if current == saved { app.saved_text = saved.draft }
+  app
+}
+
+pub fn App.is_saved(self) -> Bool { @saved_text == @editor.text() }
+
+pub fn App.save(edit self, path: Path) {
+  io.save(path, Outbox.of(@mailing.value, @review.pieces).to_json()) catch e {
+    @save_problem = "{e}"
+    return
+  }
+
+  (@saved_text, @save_problem) = (@editor.text(), none)
 }
 
 // Applies a key or a paste to the message. Returns false if it isn't one that edits or moves.
@@ -69,7 +95,7 @@ fn App.review_again(edit self) {
   typed = @editor.text()
   if typed != draft.typed_text(@review.pieces) {
     @review = Frozen.of(Review.new(@mailing.value, typed))
-    @chosen_offer = 0
+    (@chosen_offer, @save_problem) = (0, none)
   }
 }
 

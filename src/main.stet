@@ -1,4 +1,4 @@
-// textfit CARRIER RECIPIENTS
+// textfit CARRIER RECIPIENTS MESSAGES
 //
 // A composer for text messages, which shows where they split into paid parts.
 import cli
@@ -10,6 +10,7 @@ import extra/term_ui as ui
 import ./app { App }
 import ./carrier { Carrier }
 import ./mailing { Mailing }
+import ./outbox { Outbox }
 import ./recipients
 import ./view
 
@@ -17,9 +18,12 @@ import ./view
 data Options {
   carrier: cli.File,     // the carrier's character tables, part sizes and price, as JSON
   recipients: cli.File,  // a CSV file with a column called name, and perhaps one called phone
+  messages: cli.File,    // the JSON file to save in. If it exists, its message is opened
 }
 
-Options is cli.Cli { carrier as "CARRIER", recipients as "RECIPIENTS" }
+Options is cli.Cli {
+  carrier as "CARRIER", recipients as "RECIPIENTS", messages as "MESSAGES"
+}
 
 // How long the program has to finish after a signal such as SIGTERM.
 const time_to_stop = 5s
@@ -35,14 +39,24 @@ fn load(options: Options) -> App {
     fail Failure { message: "can't read the recipients: {e}" }
   }
 
-  App.new(Mailing.new(rates, people), "")
+  saved = read_saved(options.messages.path()) catch e {
+    fail Failure { message: "{options.messages.text()} can't be opened as saved messages: {e}" }
+  }
+
+  crews = Mailing.new(rates, people)
+  if saved is some(earlier) { App.resume(crews, earlier) } else { App.new(crews, "") }
+}
+
+fn read_saved(file: Path) -> Outbox? {
+  bytes = io.read(file) catch io.Error { reason: :missing, .. } { return none }
+  Outbox.from_json(bytes)
 }
 
 // Takes over the terminal, runs the view until it ends, and then puts the terminal back.
-fn run_on_screen(edit app: App) -> ui.Ending {
+fn run_on_screen(edit app: App, file: Path) -> ui.Ending {
   (ending, received) = terminal.full_screen(time_to_stop, screen => with ScreenIo = screen.io() {
     ui.run(edit app, (edit draft, edit provider) => with ui.View = edit provider {
-      view.show(edit draft)
+      view.show(edit draft, file)
     })
   }) catch e {
     fail Failure { message: "can't use the terminal: {e}" }
@@ -55,7 +69,7 @@ fn run_on_screen(edit app: App) -> ui.Ending {
 
 fn run(options: Options) -> u8 {
   var app = load(options)
-  match run_on_screen(edit app) {
+  match run_on_screen(edit app, options.messages.path()) {
     :quit => 0
     :interrupted => 130  // as a shell reports Ctrl-C
   }

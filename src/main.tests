@@ -11,7 +11,7 @@ fn disk_with_inputs() -> FakeDisk {
   disk
 }
 
-with Env = FakeEnv { vars: Map(), arguments: ["carrier.json", "crews.csv"] },
+with Env = FakeEnv { vars: Map(), arguments: ["carrier.json", "crews.csv", "out.json"] },
   Fs, Disk = disk_with_inputs(),
   Log = FakeLog.new(),
   Signals = FakeSignals.new(),
@@ -58,4 +58,33 @@ test "a mistake in the list is reported with its line" {
   run_as_written()
   Fs.files["crews.csv"] = copy "name,phone\n,0701\n".bytes
   expect main() == 1 and Log.lines == ["textfit: can't read the recipients: line 2 has no name"]
+}
+
+fn saved() -> Outbox { Outbox.from_json(io.read("out.json")) }
+
+test "the messages are saved with their cost, and the next run carries on from them" {
+  run_as_written()
+  Stdin.after(1s, `Hi {name}` + "\x13\x11")
+  expect main() == 0 and saved().total_cost == 1.60
+  Stdin.after(1s, "!\x13\x11")
+  expect main() == 0
+  expect saved().messages.map(message => message.text) == ["Hi Amina!", "Hi Wanjirũ!"]
+}
+
+test "saved messages are out of date once the list changes" {
+  run_as_written()
+  Stdin.after(1s, "Hi\x13\x11")
+  expect main() == 0
+  options = cli.read<Options>("textfit")
+  expect load(options).is_saved()
+  io.save("crews.csv", "name\nAmina\nWanjirũ\nBaraka\n")
+  expect not load(options).is_saved()
+}
+
+test "another kind of file, such as an input, is never saved over" {
+  run_as_written()
+  Env.arguments = ["carrier.json", "crews.csv", each("carrier.json", "crews.csv")]
+  Stdin.after(1s, "Hi\x13\x11")
+  expect main() == 1 and Fs.files == disk_with_inputs().files
+  expect Log.lines[0].contains("can't be opened as saved messages")
 }

@@ -11,7 +11,7 @@ import ./offers { Offer }
 
 const heading = Style { bold: true }
 const muted = Style { dim: true }
-const saving = Style { color: :green, bold: true }
+const good = Style { color: :green, bold: true }
 const alarm = Style { color: :red, bold: true }
 
 // These two can be told apart on a screen with no colors.
@@ -25,7 +25,7 @@ const recipient_columns = [
 ]
 
 // This runs again after every key, so it changes the state only inside a handler.
-pub fn show(edit app: App) {
+pub fn show(edit app: App, file: Path) {
   total_line(app)
   ui.row(height: :fill, () => {
     ui.column(width: :fill, () => {
@@ -40,11 +40,13 @@ pub fn show(edit app: App) {
     })
   })
 
-  shortcuts(edit app)
+  if app.save_problem is some(problem) { ui.text("Can't save: {problem}", style: alarm) }
+  shortcuts(edit app, file)
   ui.key_help()
 }
 
-fn shortcuts(edit app: App) {
+fn shortcuts(edit app: App, file: Path) {
+  if ui.is_pressed(:char('s'), mods: :ctrl, help: "save") { app.save(file) }
   if ui.is_pressed(:char('q'), mods: :ctrl, help: "quit") { ui.quit() }
   if not app.review.offers.is_empty() and ui.is_pressed(:char('r'), mods: :ctrl, help: "replace") {
     app.accept_offer()
@@ -58,7 +60,15 @@ fn shortcuts(edit app: App) {
 
 fn total_line(app: App) {
   people = app.mailing.people.size.with_noun("person", "people")
-  ui.label(" Total for {people}: {parts_and_cost(app, app.review.total_parts)}", style: heading)
+  ui.row(padding: (1, 0), () => {
+    ui.label("Total for {people}: {parts_and_cost(app, app.review.total_parts)}", style: heading)
+    ui.spacer()
+    if app.is_saved() {
+      ui.label("Saved", style: good)
+    } else {
+      ui.label("Not saved", style: muted)
+    }
+  })
 }
 
 fn parts_and_cost(app: App, part_count: Int) -> Text {
@@ -169,7 +179,7 @@ fn offers_panel(edit app: App) {
     if review.offers.is_empty() { return ui.label("None would save a part.", style: muted) }
     app.chosen_offer = ui.list("offers", review.offers.size, app.chosen_offer, index => {
       offer = review.offers[index]
-      ui.label("Save {parts_and_cost(app, review.total_parts - offer.total_parts)}", style: saving)
+      ui.label("Save {parts_and_cost(app, review.total_parts - offer.total_parts)}", style: good)
       ui.text(swaps_text(offer))
     })
 

@@ -1,4 +1,5 @@
 // A Session runs the view with no terminal.
+import system { FakeDisk }
 import extra/tui
 import ./fixtures { Crew, Tokens }
 
@@ -10,7 +11,10 @@ const page_up = "\x1b[5~"
 const page_down = "\x1b[6~"
 const costliest = "\x07"
 const replace_key = "\x12"
+const save = "\x13"
 const undo = "\x1a"
+
+with Fs, Disk = FakeDisk.new()
 
 type Desk { app: App, session: ui.Session }
 
@@ -22,7 +26,7 @@ fn Desk.new(text: Str) -> Desk {
 }
 
 fn Desk.frame(edit self) -> tui.Frame {
-  @session.render((edit provider) => with ui.View = edit provider { show(edit @app) })
+  @session.render((edit provider) => with ui.View = edit provider { show(edit @app, "out.json") })
 }
 
 // Types the keys, and returns the text that's then on the screen.
@@ -125,4 +129,22 @@ test "taking an offer leaves the total that it promised" (tokens: Tokens, crew: 
   state.accept_offer()
   expect state.review.total_parts == promised
   expect fixtures.model_total(state.editor.text(), fixtures.names_of(crew)) == promised
+}
+
+test "the screen says whether this text is the one that's saved" {
+  var desk = Desk.new("")
+  expect desk.press("Hi").contains("Not saved")
+  expect desk.press(save).contains("Saved")
+  expect desk.press("!").contains("Not saved")
+  expect desk.press("\x7f").contains("Saved")
+}
+
+test "a save that's refused or fails says why" {
+  var desk = Desk.new("")
+  expect desk.press(save).contains("Can't save: the message is empty")
+  expect not desk.press("Hi").contains("Can't save")
+  Fs.free_bytes = 0
+  screen = desk.press(save)
+  expect screen.contains("Can't save") and screen.contains("Not saved")
+  expect not Fs.files.has("out.json")
 }

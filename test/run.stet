@@ -31,12 +31,15 @@ fn main() {
   io.save("carrier.json", carrier_file)
   io.save("crews.csv", "name\nAmina\n")
   :started(child) =
-    exec.start("{program} carrier.json crews.csv", options) else panic("it didn't start")
+    exec.start("{program} carrier.json crews.csv out.json", options) else panic("it didn't start")
   terminal = Exec.stream(child, :input) else panic("it has no terminal")
   var screen = tui.Pane.new(80, 24, 0)
   wait_for(terminal, edit screen, "Message")
   terminal.add("Work day".bytes)
   wait_for(terminal, edit screen, "Work day")
+  terminal.add("\x13".bytes)
+  wait_for(terminal, edit screen, "Saved")
+  if not io.read_text("out.json").contains(`"total_cost": 0.8`) { panic("the cost wasn't saved") }
   terminal.add("\x11".bytes)
 
   // Read to the end, since it can't end while the terminal's buffer is full.
