@@ -29,6 +29,7 @@ pub type App {
   // The recipient whose message is shown.
   pub person: Size = 0,
   pub chosen_offer: Size = 0,
+  pub is_confirming_quit: Bool = false,
   // The text whose messages the file holds.
   saved_text: Text? = none,
   // Why the last save failed, until the text changes.
@@ -50,6 +51,8 @@ pub fn App.resume(take crews: Mailing, saved: Outbox) -> App {
 }
 
 pub fn App.is_saved(self) -> Bool { @saved_text == @editor.text() }
+
+pub fn App.has_unsaved_work(self) -> Bool { not @is_saved() and not @editor.text().is_blank() }
 
 pub fn App.save(edit self, path: Path) {
   io.save(path, Outbox.of(@mailing.value, @review.pieces).to_json()) catch e {

@@ -71,7 +71,14 @@ fn run(options: Options) -> u8 {
   var app = load(options)
   match run_on_screen(edit app, options.messages.path()) {
     :quit => 0
-    :interrupted => 130  // as a shell reports Ctrl-C
+    :interrupted => {
+      // A half-written text mustn't replace final messages, so it's printed and not saved.
+      if app.has_unsaved_work() {
+        io.print_error("textfit: this wasn't saved:\n{app.editor.text()}")
+      }
+
+      130  // as a shell reports Ctrl-C
+    }
   }
 }
 

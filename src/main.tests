@@ -1,7 +1,8 @@
 // These tests run the real main on a fake terminal. Time is simulated, so waiting takes no time.
+import sim
 import sockets { FakeSignals }
 import system { FakeDisk, FakeEnv, FakeLog, FakeStdin, FakeStdout }
-import unix { FakeTerminal }
+import unix { FakeStderr, FakeTerminal }
 import ./fixtures
 
 fn disk_with_inputs() -> FakeDisk {
@@ -15,6 +16,7 @@ with Env = FakeEnv { vars: Map(), arguments: ["carrier.json", "crews.csv", "out.
   Fs, Disk = disk_with_inputs(),
   Log = FakeLog.new(),
   Signals = FakeSignals.new(),
+  Stderr = FakeStderr {},
   Stdin = FakeStdin { input: [], stays_open: true },
   Stdout, Console = FakeStdout.new(),
   Terminal = FakeTerminal.new()
@@ -22,7 +24,6 @@ with Env = FakeEnv { vars: Map(), arguments: ["carrier.json", "crews.csv", "out.
 test "Ctrl-Q quits, and the terminal is put back" {
   // If the key were lost, the program would rightly keep running.
   run_as_written()
-  Stdin.after(1s, "+")
   Stdin.after(2s, "\x11")
   expect main() == 0 and Terminal.mode is :normal
   expect Stdout.out.contains("Wanjirũ")
@@ -87,4 +88,30 @@ test "another kind of file, such as an input, is never saved over" {
   Stdin.after(1s, "Hi\x13\x11")
   expect main() == 1 and Fs.files == disk_with_inputs().files
   expect Log.lines[0].contains("can't be opened as saved messages")
+}
+
+test "quitting with unsaved text asks first" {
+  run_as_written()
+  (answer, is_kept) = each(("s", true), ("d", false))
+  Stdin.after(1s, "Hi" + each("\x11", "\x03"))
+  Stdin.after(2s, answer)
+  expect main() == 0 and Fs.files.has("out.json") == is_kept
+}
+
+test "after a signal, unsaved text is printed and the saved messages are left alone" {
+  run_as_written()
+  Stdin.after(1s, "Friday\x13 or Satur")
+  Signals.after(2s, :term)
+  _ = main()
+  expect Stderr.bytes == "textfit: this wasn't saved:\nFriday or Satur\n"
+  expect Outbox.from_json(Fs.files.get("out.json") else panic("it was saved")).draft == "Friday"
+}
+
+test "whatever the disk does, the file is whole, and it's the new one if the screen says so" {
+  var state = App.new(fixtures.mailing_to(["Amina"]), "Friday")
+  state.save("out.json")
+  _ = state.type_in(:paste("!"))
+  simulate(() => state.save("out.json"))
+  Disk.restart(Sim.below(9))
+  expect saved().draft == "Friday!" or (saved().draft == "Friday" and not state.is_saved())
 }

@@ -42,19 +42,36 @@ pub fn show(edit app: App, file: Path) {
 
   if app.save_problem is some(problem) { ui.text("Can't save: {problem}", style: alarm) }
   shortcuts(edit app, file)
-  ui.key_help()
+  if app.is_confirming_quit { quit_dialog(edit app, file) } else { ui.key_help() }
+}
+
+fn quit_dialog(edit app: App, file: Path) {
+  ui.dialog("quit", "The messages aren't saved", () => {
+    if ui.is_pressed(:char('s'), help: "save and quit") {
+      app.save(file)
+      if app.is_saved() { ui.quit() } else { app.is_confirming_quit = false }
+    }
+
+    if ui.is_pressed(:char('d'), help: "discard") { ui.quit() }
+    if ui.is_pressed(:escape, help: "go back") { app.is_confirming_quit = false }
+    ui.key_help()
+  })
 }
 
 fn shortcuts(edit app: App, file: Path) {
   if ui.is_pressed(:char('s'), mods: :ctrl, help: "save") { app.save(file) }
-  if ui.is_pressed(:char('q'), mods: :ctrl, help: "quit") { ui.quit() }
+  if ui.is_pressed(:char('q'), mods: :ctrl, help: "quit")
+      or app.has_unsaved_work() and ui.is_pressed(:char('c'), mods: :ctrl) {
+    if app.has_unsaved_work() { app.is_confirming_quit = true } else { ui.quit() }
+  }
+
   if not app.review.offers.is_empty() and ui.is_pressed(:char('r'), mods: :ctrl, help: "replace") {
     app.accept_offer()
   }
 
   if ui.is_pressed(:char('z'), mods: :ctrl, help: "undo") { app.undo() }
   if ui.is_pressed(:char('g'), mods: :ctrl, help: "costliest") { app.show_costliest() }
-  if ui.is_pressed(:page_down, help: "next name") { app.step_person(1) }
+  if ui.is_pressed(:page_down) { app.step_person(1) }
   if ui.is_pressed(:page_up) { app.step_person(-1) }
 }
 
@@ -189,7 +206,7 @@ fn offers_panel(edit app: App) {
 
 fn swaps_text(offer: Offer) -> Text {
   swaps = offer.substitutions.flat_map(substitution => substitution.swaps)
-  swaps.map(swap => "{swap_side(swap.from)}→{swap_side(swap.to)}").join("  ")
+  swaps.map(swap => "{swap_side(swap.from)} → {swap_side(swap.to)}").join("   ")
 }
 
 fn swap_side(text: Str) -> Text {
@@ -208,7 +225,7 @@ fn code_of(character: Str) -> Text {
 }
 
 fn recipients_panel(edit app: App) {
-  ui.panel("Recipients", height: :fill, () => {
+  ui.panel("Recipients (PgUp, PgDn)", height: :fill, () => {
     app.person = ui.table_list(
       "recipients",
       recipient_columns,

@@ -108,7 +108,7 @@ test "Ctrl-R takes an offer, the cursor stays in place, and Ctrl-Z takes it back
   typed = `{name}, it’s on… ` + "a".repeat(100)
   var desk = Desk.new(typed)
   screen = desk.press(left.repeat(100))
-  expect screen.contains("Save 2 parts, KES 1.60") and screen.contains("’→'  …→...")
+  expect screen.contains("Save 2 parts, KES 1.60") and screen.contains("’ → '   … → ...")
   expect desk.press(replace_key).contains("Total for 3 people: 4 parts")
   expect desk.app.editor.before_cursor == `{name}, it's on... `
   expect desk.press(replace_key).contains("None would save a part.")
@@ -147,4 +147,36 @@ test "a save that's refused or fails says why" {
   screen = desk.press(save)
   expect screen.contains("Can't save") and screen.contains("Not saved")
   expect not Fs.files.has("out.json")
+}
+
+test "Esc, or a save that fails, goes back to the text instead of quitting" {
+  var desk = Desk.new("Hi")
+  Fs.free_bytes = 0
+  expect desk.press("\x11").contains("The messages aren't saved")
+  expect not desk.press(each("\x1b", "s")).contains("The messages aren't saved")
+  _ = desk.press("!")
+  expect not desk.session.has_quit() and desk.app.editor.text() == "Hi!"
+}
+
+test "any keys, on a screen of any size, leave the total right" (
+  keys: List<u8>,
+  columns: u8,
+  rows: u8,
+) {
+  var desk = Desk.new(`{name}, it’s [on] ` + "a".repeat(140))
+  desk.session.resize((columns, rows % 50))
+  _ = desk.frame()
+  for key in keys.first_items(12) {
+    events = desk.session.active_events()
+    desk.session.send_event(events[key % events.size])
+    _ = desk.frame()
+  }
+
+  expect desk.app.review.total_parts
+    == desk.app.mailing.total_parts(draft.parse(desk.app.editor.text()))
+}
+
+test "the keys fit on one row, so the screen doesn't jump when an offer appears" {
+  screen = Desk.new("’" + "a".repeat(70)).press("")
+  expect screen.lines()[23].starts_with("ctrl+s save") and screen.lines()[23].contains("ctrl+r")
 }
