@@ -56,6 +56,8 @@ pub fn App.has_unsaved_work(self) -> Bool { not @is_saved() and not @editor.text
 
 pub fn App.save(edit self, path: Path) {
   io.save(path, Outbox.of(@mailing.value, @review.pieces).to_json()) catch e {
+    // A write can fail after it has replaced the file, so the earlier text may be gone from it.
+    if e is io.Error(_) { @saved_text = none }
     @save_problem = "{e}"
     return
   }
