@@ -87,6 +87,9 @@ pub fn Carrier.fit(self, message: [Char]) -> Fit {
     part.units <= @sizes(result.encoding).room(result.parts.size)
   }
 
+  // It's the split that's proved to have the fewest parts.
+  claim result.parts == parts.split(@encode(message).1, @sizes(result.encoding))
+
   (encoding, widths) = @encode(message)
   Fit { encoding, parts: parts.split(widths, @sizes(encoding)) }
 }
@@ -110,6 +113,8 @@ pub fn unicode_width(char: Char) -> Width {
 }
 
 pub fn Carrier.sizes(self, encoding: Encoding) -> Sizes {
+  claim result == if encoding is :unicode { @unicode } else { @standard }
+
   match encoding {
     :standard => @standard
     :unicode => @unicode
