@@ -115,5 +115,5 @@ test "whatever the disk does, the file is whole, and it's the new one if the scr
   Disk.restart(Sim.below(9))
   expect saved().draft == "Friday!" or (saved().draft == "Friday" and not state.is_saved())
   _ = state.type_in(:key(:backspace, :plain))
-  if state.is_saved() { expect saved().draft == "Friday" }
+  expect not state.is_saved() or saved().draft == "Friday"
 }
