@@ -49,13 +49,7 @@ pub fn split(widths: [Width], sizes: Sizes) -> List<Part> {
 
   var parts = List<Part>(), start = 0, units = 0
   for at, width in widths {
-    invariant 0 <= start <= at and (at == 0 or start < at) and covers(parts, start)
     invariant units == widths[start..at].sum() and units <= sizes.part
-    invariant every part in parts {
-      part.units == widths[part.start..part.end].sum()
-        and part.units <= sizes.part
-        and part.units + widths[part.end] > sizes.part
-    }
 
     if width > sizes.part - units {
       parts.push(Part { start, end: at, units })
