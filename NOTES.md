@@ -12,3 +12,16 @@
 4. Nobody's name is changed to save money.
 5. The saved messages are the ones on the screen, and the saved total is their exact cost.
 6. What I typed isn't lost without my say, and saving never overwrites some other kind of file.
+
+## Other rules
+- Characters are blamed a kind at a time: all those that the tables lack, or all those of two units. So a red character may have no offer, as when an emoji needs Unicode anyway.
+- A two-unit or Unicode character in a recipient's name is pointed out above that person's parts, and only if it adds a part.
+- The substitutes are built in, and one is used only if the carrier's tables make it cheaper. Emoji and fractions have none.
+- An invisible character is drawn as ◌.
+- A `{` that begins neither `{name}` nor `{=text}` stops offers and saving, since it's likely a mistyped field. A blank message can't be saved either.
+- Names are sent exactly as the list has them, spaces included. A row that's repeated gets two messages. A row with no name, or a list with nobody, is refused.
+- A price is from 0 to 100,000, with up to six decimal places. Costs are never rounded.
+- There's no limit on a message's parts.
+- The program won't start if the file to save in holds anything but saved messages. If two people save in one file, the later save wins.
+- Reopened messages count as unsaved if the list or the carrier has changed them or their cost.
+- Ctrl-Q and Ctrl-C ask before dropping unsaved text. After a signal, it's printed to standard error and not saved, so that it can't replace final messages.
