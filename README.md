@@ -23,6 +23,7 @@ A mark such as `┃2┃` shows where part 2 begins for the chosen person. A char
 `{name}` becomes each recipient's name. No offer changes that, or any of these in what you type:
 - A recipient's name, or one word of it, in capitals or not.
 - Any word that has a capital, such as Zoë, O’Neil or d’Arcy. The apostrophe in an English ending, as in Zoë’s, Don’t and We’ll, isn't part of a name.
+- An apostrophe at either end of such a word, as in Achieng’ and ‘Aisha, unless it's plainly a quotation mark, as in ‘Zoë’ and ‘Bring gloves’.
 - Whatever you write as `{=zoë}`, which is sent without the braces. Use it for any other name. `{={}` sends a brace.
 
 ## Files

@@ -32,7 +32,7 @@ fn key(name: Str) -> Text { unicode.nfc(unicode.fold_simple(name)).replace("’"
 // Turns each plain piece that's part of a name into a kept one.
 pub fn Names.protect(self, take pieces: Draft) -> Draft {
   characters: List<Text> = pieces.map(piece => piece.typed())
-  for (start, end) in @listed_names(characters) + capitalized_words(characters) {
+  for (start, end) in @listed_names(characters) + capitalized_names(characters) {
     for edit piece in pieces[start..end] {
       if piece is :plain(text) { piece = :kept(text) }
     }
@@ -52,6 +52,57 @@ fn Names.listed_names(self, characters: [Text]) -> List<(Int, Int)> {
   }
 
   found
+}
+
+// Each capitalized word, with an apostrophe at either end, as in ‘Aisha and Achieng’, unless that's
+// plainly a quotation mark.
+fn capitalized_names(characters: [Text]) -> List<(Int, Int)> {
+  words = capitalized_words(characters)
+  quotes = quotation_marks(characters, words)
+  words.map(((start, end)) => {
+    has_first = is_outer_apostrophe(characters, start - 1) and not quotes.has(start - 1)
+    has_last = is_outer_apostrophe(characters, end) and not quotes.has(end)
+    (if has_first { start - 1 } else { start }, if has_last { end + 1 } else { end })
+  })
+}
+
+fn is_outer_apostrophe(characters: [Text], at: Int) -> Bool {
+  0 <= at < characters.size
+    and is_apostrophe(characters[at])
+    and not (is_letter_at(characters, at - 1) and is_letter_at(characters, at + 1))
+}
+
+// Where a ‘ and a ’ can only pair with each other. If they touch two different capitalized words,
+// as in ‘Aisha and Achieng’, they may still belong to those.
+fn quotation_marks(characters: [Text], words: [(Int, Int)]) -> Set<Int> {
+  var marks = List<Int>(), found = Set<Int>()
+  for at in 0..characters.size {
+    if may_open(characters, at) or may_close(characters, at) { marks.push(at) }
+  }
+
+  for i in 1..marks.size {
+    (open, close) = (marks[i - 1], marks[i])
+    if not (may_open(characters, open) and may_close(characters, close)) { continue }
+    has_rival = (marks.get(i - 2) is some(earlier) and may_open(characters, earlier))
+      or (marks.get(i + 1) is some(later) and may_close(characters, later))
+    touched = words.count(((start, end)) => start == open + 1 or end == close)
+    if not has_rival and touched <= 1 { found.extend([open, close]) }
+  }
+
+  found
+}
+
+fn may_open(characters: [Text], at: Int) -> Bool {
+  characters[at] == "‘"
+    and is_letter_at(characters, at + 1)
+    and not is_letter_at(characters, at - 1)
+}
+
+fn may_close(characters: [Text], at: Int) -> Bool {
+  characters[at] == "’"
+    and not is_letter_at(characters, at + 1)
+    and characters.get(at - 1) is some(before)
+    and not before.is_blank()
 }
 
 // Each word that has a capital anywhere, as d’Arcy does, without an ending such as ’s.
@@ -95,7 +146,11 @@ fn stem_size(word: [Text]) -> Int {
 }
 
 fn is_between_letters(characters: [Text], at: Int) -> Bool {
-  0 < at < characters.size and is_letter(characters[at - 1]) and is_letter(characters[at])
+  is_letter_at(characters, at - 1) and is_letter_at(characters, at)
+}
+
+fn is_letter_at(characters: [Text], at: Int) -> Bool {
+  0 <= at < characters.size and is_letter(characters[at])
 }
 
 // A field such as {name} is one piece, and starts with a brace, so it's no letter.

@@ -30,6 +30,33 @@ test "the punctuation around a name isn't part of it" {
   expect changeable(`{name}’s`) == "’"
 }
 
+test "an apostrophe at either end of a name is part of it" {
+  apostrophe = each("’", "‘", "ʼ", "´", "′")
+  expect changeable("Ask Achieng{apostrophe} for the key") == ""
+  expect changeable("Ask {apostrophe}Aisha for the key") == ""
+  expect changeable("{apostrophe}Aisha") == "" and changeable("Achieng{apostrophe}") == ""
+}
+
+test "a quotation's own marks aren't part of a name" {
+  expect changeable(each("‘Bring gloves’", "‘ask Zoë’ or ann")) == "‘’"
+  expect changeable("say ‘we’ll see Ann’.") == "‘’’"
+  expect changeable("‘now’ ask Achieng’") == "‘’"
+  expect changeable("‘Zoë’ or ‘Zoë’") == "‘’‘’"
+}
+
+test "a mark that could be a quotation's or a name's is kept" {
+  expect changeable("‘ask Achieng’ for it’") == "‘’"
+  expect changeable("‘ask Achieng’’") == "‘’"
+  expect changeable("‘ask ‘Aisha for it’") == "‘’"
+  expect changeable("ask ‘Aisha or Achieng’") == ""
+}
+
+test "an apostrophe that stands for missing letters neither opens nor closes a quotation" {
+  expect changeable("tell ’em to ask Achieng’") == "’"
+  expect changeable("the ‘90s, says Achieng’") == "‘"
+  expect changeable("‘Aisha, in the ’90s") == "’"
+}
+
 test "a contraction at the start of a sentence isn't a name" {
   expect changeable(each("Don’t", "We’ll", "I’m", "It’s", "YOU’RE", "They’ve")) == "’"
 }
