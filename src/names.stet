@@ -4,6 +4,8 @@ import unicode
 import ./draft { Draft }
 import ./recipients { Recipient }
 
+const apostrophes = ["'", "’", "‘", "ʼ", "´", "`", "′"]
+
 // Words that a capital doesn't make a name, though they're built like O’Neil and Sa’d.
 const pronouns = ["i", "we", "you", "he", "she", "it", "they", "who", "that", "there", "what"]
 
@@ -15,9 +17,15 @@ pub fn Names.of(people: [Recipient]) -> Names {
   for person in people {
     names.add(unicode.trim(person.name))
     for word in unicode.words(person.name) { names.add(word) }
+    for word in unicode.split_where(person.name, separates_words) { names.add(word) }
   }
 
   names
+}
+
+// A list may have "Noël, Jean" or "Anne-Zoë", and a message just "noël" or "zoë".
+fn separates_words(char: Char) -> Bool {
+  char.is_space() or (unicode.is_punctuation_or_symbol(char) and not is_apostrophe("{char}"))
 }
 
 fn Names.add(edit self, name: Str) {
@@ -26,8 +34,15 @@ fn Names.add(edit self, name: Str) {
   @longest = max(@longest, unicode.grapheme_count(name))
 }
 
-// The same for every way to type a name, in capitals or not, and with either apostrophe.
-fn key(name: Str) -> Text { unicode.nfc(unicode.fold_simple(name)).replace("’", "'") }
+// The same for every way to type a name, in capitals or not, and with any apostrophe.
+fn key(name: Str) -> Text {
+  var folded = unicode.nfc(unicode.fold_simple(name))
+  for apostrophe in apostrophes {
+    if folded.contains(apostrophe) { folded = folded.replace(apostrophe, "'") }
+  }
+
+  folded
+}
 
 // Turns each plain piece that's part of a name into a kept one.
 pub fn Names.protect(self, take pieces: Draft) -> Draft {
@@ -160,7 +175,7 @@ fn is_letter(character: Str) -> Bool {
 
 fn has_capital(character: Str) -> Bool { character != unicode.lower(character) }
 
-fn is_apostrophe(character: Str) -> Bool { character is "'" | "’" | "‘" | "ʼ" | "´" | "`" | "′" }
+fn is_apostrophe(character: Str) -> Bool { apostrophes.has(character) }
 
 fn joins_letters(character: Str) -> Bool {
   is_apostrophe(character)

@@ -68,6 +68,16 @@ test "a recipient's name is found however it's typed" {
   expect changeable("Mary\u{a0}Ann", ["Mary\u{a0}Ann"]) == ""
 }
 
+test "a recipient's name is found with any apostrophe" {
+  (typed, listed) = (each("’", "‘", "ʼ", "´", "′"), each("'", "’", "‘", "`"))
+  expect changeable("ask ng{typed}ang{typed}a", ["Ng{listed}ang{listed}a"]) == ""
+}
+
+test "a word of a recipient's name is found without the punctuation beside it" {
+  expect changeable("ask zoë", [each("Zoë, Ann", "Ann (Zoë)", "Ann-Zoë", "A.Zoë", "Ann/Zoë")]) == ""
+  expect changeable("ask achieng’", ["Achieng’, Ann"]) == ""
+}
+
 test "a recipient's name doesn't protect other words" {
   expect changeable("prêt – rê", ["Rê – foreman"]) == "ê–"
 }
