@@ -23,6 +23,6 @@
 - Names are sent exactly as the list has them, spaces included. A row that's repeated gets two messages. A row with no name, or a list with nobody, is refused.
 - A price is from 0 to 100,000, with up to six decimal places. Costs are never rounded.
 - There's no limit on a message's parts.
-- The program won't start if the file to save in holds anything but saved messages. If two people save in one file, the later save wins.
+- The program won't start if the file to save in holds anything but saved messages, and each save checks that again. If two people save in one file, the later save wins.
 - Reopened messages count as unsaved if the list or the carrier has changed them or their cost.
 - Ctrl-Q and Ctrl-C ask before dropping unsaved text. After a signal, it's printed to standard error and not saved, so that it can't replace final messages.

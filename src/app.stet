@@ -1,11 +1,10 @@
 // What the composer holds, and what the user can do to it. This module draws nothing.
-import io
 import extra/tui
 import ./culprits { Culprits }
 import ./draft { Draft }
 import ./mailing { Mailing }
 import ./offers { Offer }
-import ./outbox { Outbox }
+import ./outbox { NotReady, Outbox }
 import ./substitutes
 
 // What's known about the text in the editor. It's worked out once for each change.
@@ -55,9 +54,9 @@ pub fn App.is_saved(self) -> Bool { @saved_text == @editor.text() }
 pub fn App.has_unsaved_work(self) -> Bool { not @is_saved() and not @editor.text().is_blank() }
 
 pub fn App.save(edit self, path: Path) {
-  io.save(path, Outbox.of(@mailing.value, @review.pieces).to_json()) catch e {
+  Outbox.of(@mailing.value, @review.pieces).save(path) catch e {
     // A write can fail after it has replaced the file, so the earlier text may be gone from it.
-    if e is io.Error(_) { @saved_text = none }
+    if e is not NotReady(_) { @saved_text = none }
     @save_problem = "{e}"
     return
   }

@@ -10,7 +10,7 @@ import extra/term_ui as ui
 import ./app { App }
 import ./carrier { Carrier }
 import ./mailing { Mailing }
-import ./outbox { Outbox }
+import ./outbox
 import ./recipients
 import ./view
 
@@ -24,6 +24,9 @@ data Options {
 Options is cli.Cli {
   carrier as "CARRIER", recipients as "RECIPIENTS", messages as "MESSAGES"
 }
+
+// Nothing else writes a file, so nothing gets round the check that this makes.
+claim never uses files except [files.read, outbox.Outbox.save]
 
 // How long the program has to finish after a signal such as SIGTERM.
 const time_to_stop = 5s
@@ -39,17 +42,12 @@ fn load(options: Options) -> App {
     fail Failure { message: "can't read the recipients: {e}" }
   }
 
-  saved = read_saved(options.messages.path()) catch e {
+  saved = outbox.read_saved(options.messages.path()) catch e {
     fail Failure { message: "{options.messages.text()} can't be opened as saved messages: {e}" }
   }
 
   crews = Mailing.new(rates, people)
   if saved is some(earlier) { App.resume(crews, earlier) } else { App.new(crews, "") }
-}
-
-fn read_saved(file: Path) -> Outbox? {
-  bytes = io.read(file) catch io.Error { reason: :missing, .. } { return none }
-  Outbox.from_json(bytes)
 }
 
 // Takes over the terminal, runs the view until it ends, and then puts the terminal back.

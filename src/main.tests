@@ -4,6 +4,7 @@ import sockets { FakeSignals }
 import system { FakeDisk, FakeEnv, FakeLog, FakeStdin, FakeStdout }
 import unix { FakeStderr, FakeTerminal }
 import ./fixtures
+import ./outbox { Outbox }
 
 fn disk_with_inputs() -> FakeDisk {
   var disk = FakeDisk.new()

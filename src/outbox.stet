@@ -1,4 +1,5 @@
 // The file that's saved: everyone's final message, and what they cost.
+import io
 import json { Json }
 import ./carrier { Carrier, Encoding, Money }
 import ./draft { Piece }
@@ -84,3 +85,28 @@ pub fn Outbox.to_json(self) -> Text { json.pretty(json.encode(self)) + "\n" }
 
 // Fails for any other kind of file, which is what keeps a save from replacing one.
 pub fn Outbox.from_json(bytes: [u8]) -> Outbox { json.decode_strict<Outbox>(bytes) }
+
+// Returns none if there's no such file, and fails if it holds anything else.
+pub fn read_saved(file: Path) -> Outbox? {
+  claim if succeeds {
+    io.read(file, _) failed io.Error { reason: :missing, .. }
+      or any io.read(path, _) returned bytes { path == file and Outbox.from_json(bytes) returned _ }
+  }
+
+  bytes = io.read(file) catch io.Error { reason: :missing, .. } { return none }
+  Outbox.from_json(bytes)
+}
+
+type OtherFile {}
+
+OtherFile is Shown {
+  fn text(self) -> Text { "the file holds something other than saved messages" }
+}
+
+// The file is read again first, since something else may have taken its name since the start.
+pub fn Outbox.save(self, file: Path) {
+  claim before io.save(path, _) { last read_saved(path) returned _ }
+
+  _ = read_saved(file) catch json.Error(_) { fail OtherFile {} }
+  io.save(file, @to_json())
+}

@@ -158,6 +158,16 @@ test "a save that's refused or fails says why" {
   expect not Fs.files.has("out.json")
 }
 
+test "another kind of file that has since taken the name isn't saved over" {
+  var desk = Desk.new("Hi")
+  expect desk.press(save).contains("Saved")
+  other = each("name\nAmina\n", `{}`, "")
+  Fs.files["out.json"] = copy other.bytes
+  screen = desk.press(save)
+  expect screen.contains("Can't save: the file holds something other than saved messages")
+  expect screen.contains("Not saved") and Fs.files.get("out.json") == copy other.bytes
+}
+
 test "Esc, or a save that fails, goes back to the text instead of quitting" {
   var desk = Desk.new("Hi")
   Fs.free_bytes = 0
