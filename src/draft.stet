@@ -1,5 +1,7 @@
 // The message as staff type it, where {name} stands for each recipient's name, and {=Zoë} is sent
 // as Zoë and never changed.
+part proofs/draft
+
 import unicode
 
 // Each `plain` or `kept` piece holds what a reader sees as one character.
@@ -79,11 +81,43 @@ pub fn pieces_before(draft: [Piece], offset: Size) -> Size {
   draft.size
 }
 
+// What someone with this name should read: the draft's own text, with their name in each field.
+pub spec fn filled_in(draft: [Piece], name: Str) -> [u8] {
+  draft.flat_map(piece => piece.filled_in(name))
+}
+
+pub spec fn Piece.filled_in(self, name: Str) -> [u8] {
+  match self {
+    :plain(text) | :kept(text) => text.bytes
+    :name_field => name.bytes
+    :keep_start | :keep_end => []
+    :stray_brace => ['{']
+  }
+}
+
+// The same message, a character at a time.
+pub spec fn characters_for(draft: [Piece], name: Str) -> [Char] {
+  draft.flat_map(piece => piece.sent(name).chars.remaining())
+}
+
+// The text that these characters spell.
+pub spec fn spelled(chars: [Char]) -> [u8] { chars.flat_map(char => "{char}".bytes) }
+
 // The message that's sent to someone with this name.
 pub fn message_for(draft: [Piece], name: Str) -> List<Char> {
+  claim result == characters_for(draft, name)
+  claim spelled(result) == filled_in(draft, name) by { message_is_spelled(draft, name) }
+
   var message = List<Char>()
-  for piece in draft {
-    for char in piece.sent(name).chars { message.push(char) }
+  for at, piece in draft {
+    invariant message == characters_for(draft[..at], name)
+
+    for char in piece.sent(name).chars {
+      invariant message + _rest.chars.remaining()
+        == characters_for(draft[..at], name) + piece.sent(name).chars.remaining()
+
+      message.push(char)
+    }
   }
 
   message
@@ -92,6 +126,8 @@ pub fn message_for(draft: [Piece], name: Str) -> List<Char> {
 pub fn has_stray_brace(draft: [Piece]) -> Bool { draft.any(piece => piece is :stray_brace) }
 
 pub fn text_of(chars: [Char]) -> Text {
+  claim result == spelled(chars)
+
   var text = ""
   for char in chars { text.push_char(char) }
   text

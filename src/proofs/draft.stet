@@ -1,0 +1,32 @@
+part of draft
+
+proof fn message_is_spelled(draft: [Piece], name: Str) {
+  claim spelled(characters_for(draft, name)) == filled_in(draft, name)
+
+  if draft.last() is some(last) {
+    earlier = draft[..draft.size - 1]
+    message_is_spelled(earlier, name)
+    text_is_spelled(last.sent(name))
+    spelled_join(characters_for(earlier, name), last.sent(name).chars.remaining())
+  }
+}
+
+pub proof fn spelled_join(a: [Char], b: [Char]) { claim spelled(a + b) == spelled(a) + spelled(b) }
+
+proof fn text_is_spelled(text: Str) {
+  claim spelled(text.chars.remaining()) == text
+
+  chars = text.char_list()
+  spelled_reads_back(chars)
+  prove chars.map(char => Int(char)) == utf8_chars(text)
+  utf8_back(spelled(chars), text)
+}
+
+proof fn spelled_reads_back(chars: [Char]) {
+  claim is_utf8(spelled(chars)) and utf8_chars(spelled(chars)) == chars.map(char => Int(char))
+
+  if chars.last() is some(last) {
+    spelled_reads_back(chars[..chars.size - 1])
+    utf8_push(spelled(chars[..chars.size - 1]), Int(last))
+  }
+}
