@@ -76,7 +76,25 @@ pub spec fn Carrier.units_charged(self, encoding: Encoding, char: Char) -> Int {
   }
 }
 
+pub spec fn Carrier.has_all(self, message: [Char]) -> Bool {
+  every char in message { @tables.has(char) }
+}
+
+pub spec fn Carrier.widths_charged(self, encoding: Encoding, message: [Char]) -> [Int] {
+  message.map(char => @units_charged(encoding, char))
+}
+
+// How many parts the carrier charges for a message.
+pub spec fn Carrier.parts_charged(self, message: [Char]) -> Int {
+  if @has_all(message) {
+    parts.count_charged(@widths_charged(:standard, message), @standard)
+  } else {
+    parts.count_charged(@widths_charged(:unicode, message), @unicode)
+  }
+}
+
 pub fn Carrier.fit(self, message: [Char]) -> Fit {
+  claim result.parts.size == @parts_charged(message)
   claim (result.encoding is :standard) == every char in message { @tables.has(char) }
   claim parts.covers(result.parts, message.size)
   claim every part in result.parts {
@@ -91,6 +109,7 @@ pub fn Carrier.fit(self, message: [Char]) -> Fit {
   claim result.parts == parts.split(@encode(message).1, @sizes(result.encoding))
 
   (encoding, widths) = @encode(message)
+  prove widths == @widths_charged(encoding, message)
   Fit { encoding, parts: parts.split(widths, @sizes(encoding)) }
 }
 

@@ -30,7 +30,21 @@ pub fn Sizes.room(self, part_count: Int) -> Int {
   if part_count > 1 { @part } else { @single }
 }
 
+// How many parts the carrier charges for, if a message's characters take these units.
+pub spec fn count_charged(widths: [Int], sizes: Sizes) -> Int {
+  if widths.is_empty() { return 0 }
+  if widths.sum() <= sizes.single { 1 } else { packed(widths, sizes.part).0 }
+}
+
+// The number of parts, and the units in the last, if each is filled before the next begins.
+spec fn packed(widths: [Int], room: Int) -> (Int, Int) {
+  last = widths.last() else return (1, 0)
+  (count, units) = packed(widths[..widths.size - 1], room)
+  if units + last > room { (count + 1, last) } else { (count, units + last) }
+}
+
 pub fn split(widths: [Width], sizes: Sizes) -> List<Part> {
+  claim result.size == count_charged(widths, sizes)
   claim covers(result, widths.size)
   claim every part in result { part.units == widths[part.start..part.end].sum() }
   claim (result.size <= 1) == (widths.sum() <= sizes.single)
@@ -50,6 +64,7 @@ pub fn split(widths: [Width], sizes: Sizes) -> List<Part> {
   var parts = List<Part>(), start = 0, units = 0
   for at, width in widths {
     invariant units == widths[start..at].sum() and units <= sizes.part
+    invariant packed(widths[..at], sizes.part) == (parts.size + 1, units)
 
     if width > sizes.part - units {
       parts.push(Part { start, end: at, units })
