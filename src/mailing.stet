@@ -1,9 +1,11 @@
 // A carrier and a list of people, and how many parts a draft takes for them.
+part proofs/mailing
+
 import ./carrier { Carrier, Encoding, Fit }
 import ./draft { Draft, Piece }
 import ./names { Names }
 import ./parts { Width }
-import ./recipients { Recipients }
+import ./recipients { Recipient, Recipients }
 
 // People whose names take the same units, character by character, so that any draft splits the same
 // way for them all. A long list has few groups, which lets a draft be counted many times for a key.
@@ -15,27 +17,67 @@ pub type Mailing {
   groups: List<Group>,
   names: Names,
 }
+  // Whatever the draft, counting by groups is the same as counting for each person.
+  claim every pieces: Draft {
+    @groups.sum(group => group.parts_charged(@carrier, @people, pieces))
+      == everyones_parts(@carrier, @people, pieces)
+  }
+
+// A name's encoding and units if it's sent by itself, and then its units in a Unicode message.
+type Shape = (Encoding, List<Width>, List<Width>)
+
+// How many parts the carrier charges for one person's own message.
+pub spec fn own_parts(rates: Carrier, pieces: [Piece], name: Str) -> Int {
+  rates.parts_charged(draft.characters_for(pieces, name))
+}
+
+pub spec fn everyones_parts(rates: Carrier, people: [Recipient], pieces: [Piece]) -> Int {
+  people.sum(person => own_parts(rates, pieces, person.name))
+}
 
 pub fn Mailing.new(take rates: Carrier, take people: Recipients) -> Mailing {
-  var groups = Map<(Encoding, List<Width>, List<Width>), Group>()
+  claim identical(result.carrier, rates) and result.people == people
+
+  var groups = Map<Shape, Group>()
   for index, person in people {
-    name = person.name.char_list()
-    (encoding, widths) = rates.encode(name)
-    shape = (encoding, widths, name.map(carrier.unicode_width))
+    invariant every shape, group in groups {
+      group.first_person < people.size and has_shape(rates, people[group.first_person].name, shape)
+    }
+
+    invariant every pieces: Draft {
+      groups.values().sum(group => group.parts_charged(rates, people, pieces))
+        == everyones_parts(rates, people[..index], pieces)
+    }
+
+    shape = shape_of(rates, person.name)
+    spec first = groups.get(shape)?.first_person else index
+    proof same_shape_same_parts(rates, people[first].name, person.name, shape)
     groups.get_or_insert(shape, Group { first_person: index, people: 0 }).people += 1
   }
 
   Mailing { carrier: rates, names: Names.of(people), people, groups: groups.values() }
 }
 
+fn shape_of(rates: Carrier, name: Str) -> Shape {
+  claim has_shape(rates, name, result)
+
+  chars = name.char_list()
+  (encoding, widths) = rates.encode(chars)
+  (encoding, widths, chars.map(carrier.unicode_width))
+}
+
 // Parses what was typed, and protects the names in it.
 pub fn Mailing.read_draft(self, typed: Str) -> Draft { @names.protect(draft.parse(typed)) }
 
 pub fn Mailing.fit(self, pieces: [Piece], person: Size) -> Fit {
+  claim result.parts.size == own_parts(@carrier, pieces, @people[person].name)
+
   @carrier.fit(draft.message_for(pieces, @people[person].name))
 }
 
 pub fn Mailing.total_parts(self, pieces: [Piece]) -> Int {
+  claim result == everyones_parts(@carrier, @people, pieces)
+
   @groups.sum(group => group.people * @fit(pieces, group.first_person).parts.size)
 }
 
