@@ -1,9 +1,12 @@
 // The file that's saved: everyone's final message, and what they cost.
+part proofs/outbox
+
 import io
 import json { Json }
-import ./carrier { Carrier, Encoding, Money }
+import ./carrier { Carrier, Encoding, Fit, Money }
 import ./draft { Piece }
 import ./mailing { Mailing }
+import ./parts { Part }
 import ./recipients { Recipient }
 
 pub data Message {
@@ -38,12 +41,51 @@ pub NotReady is Shown {
   }
 }
 
+// The message's parts are these characters, cut just where `fit` cuts them.
+pub spec fn Message.is_split_as(self, chars: [Char], fit: Fit) -> Bool {
+  @encoding == fit.encoding and @parts.size == fit.parts.size and every i, part in fit.parts {
+    part.start <= part.end <= chars.size and @parts[i] == draft.spelled(chars[part.start..part.end])
+  }
+}
+
 pub fn Outbox.of(crews: Mailing, pieces: [Piece]) -> Outbox {
   claim if succeeds {
     result.messages.size == crews.people.size and every i, person in crews.people {
       result.messages[i].name == person.name and result.messages[i].phone == person.phone
     }
   }
+
+  // Each person gets the draft with their own name in it, and their parts join up to just that.
+  claim if succeeds {
+    every i, message in result.messages {
+      message.text == draft.filled_in(pieces, crews.people[i].name)
+        and message.parts.join("") == message.text
+    }
+  }
+
+  // The parts are those that the screen shows for that person, and each is paid for.
+  claim if succeeds {
+    every i, message in result.messages {
+      message.is_split_as(draft.characters_for(pieces, crews.people[i].name), crews.fit(pieces, i))
+        and message.cost.units == crews.carrier.price_per_part.units * message.parts.size
+    }
+  }
+
+  claim if succeeds {
+    result.total_parts == mailing.everyones_parts(crews.carrier, crews.people, pieces)
+  }
+
+  claim if succeeds {
+    result.currency == crews.carrier.currency
+      and result.price_per_part == crews.carrier.price_per_part
+      and result.draft == draft.typed_text(pieces)
+  }
+
+  // Nothing else is refused.
+  claim fails
+    == (pieces.has(:stray_brace) or every person in crews.people {
+      utf8_chars(draft.filled_in(pieces, person.name)).all(is_blank_char)
+    })
 
   claim if succeeds {
     result.total_parts == result.messages.sum(message => message.parts.size)
@@ -68,16 +110,25 @@ pub fn Outbox.of(crews: Mailing, pieces: [Piece]) -> Outbox {
 fn message_to(person: Recipient, rates: Carrier, pieces: [Piece]) -> Message {
   claim result.name == person.name and result.phone == person.phone
   claim result.cost.units == rates.price_per_part.units * result.parts.size
+  claim result.text == draft.filled_in(pieces, person.name)
+  claim result.parts.join("") == result.text
+  claim result.parts.size == mailing.own_parts(rates, pieces, person.name)
+  claim result.is_split_as(
+    draft.characters_for(pieces, person.name),
+    rates.fit(draft.message_for(pieces, person.name)),
+  )
 
   chars = draft.message_for(pieces, person.name)
   fit = rates.fit(chars)
+  texts = fit.parts.map(part => draft.text_of(chars[part.start..part.end]))
+  proof parts_join_up(chars, fit.parts, texts, texts.size)
   Message {
     name: person.name,
     phone: person.phone,
     encoding: fit.encoding,
     cost: rates.cost(fit.parts.size),
     text: draft.text_of(chars),
-    parts: fit.parts.map(part => draft.text_of(chars[part.start..part.end])),
+    parts: texts,
   }
 }
 
