@@ -18,23 +18,80 @@ pub type Piece =
 
 pub type Draft = List<Piece>
 
+// What someone with this name should read, going only by what was typed.
+pub spec fn meant_for(typed: [u8], name: Str) -> [u8] {
+  decreases typed.size
+
+  (ordinary, after_brace) = typed.cut('{')
+  rest = after_brace else return ordinary
+  if rest.starts_with("name}") { return ordinary + name.bytes + meant_for(rest[5..], name) }
+  if rest.starts_with("=") and rest[1..].cut('}') is (inside, some(after)) {
+    return ordinary + inside + meant_for(after, name)
+  }
+
+  ordinary + ['{'] + meant_for(rest, name)
+}
+
+pub spec fn as_typed(draft: [Piece]) -> [u8] { draft.flat_map(piece => piece.typed().bytes) }
+
+// All that's between {= and } is kept.
+pub spec fn keeps_what_is_marked(draft: [Piece]) -> Bool {
+  every i in 0..draft.size {
+    if draft[i] is :keep_start | :kept(_) {
+      i + 1 < draft.size and draft[i + 1] is :kept(_) | :keep_end
+    }
+  }
+}
+
 pub fn parse(typed: Str) -> Draft {
+  claim as_typed(result) == typed
+  claim every name: Text { filled_in(result, name) == meant_for(typed, name) }
+  claim keeps_what_is_marked(result)
+
   var draft = Draft(), rest = typed
   loop {
+    invariant as_typed(draft) + rest == typed
+    invariant every name: Text {
+      filled_in(draft, name) + meant_for(rest, name) == meant_for(typed, name)
+    }
+
+    invariant keeps_what_is_marked(draft)
+
     (ordinary, after_brace) = rest.cut('{')
-    for character in unicode.graphemes(ordinary) { draft.push(:plain(character)) }
+    add_characters(edit draft, ordinary, is_kept: false)
     rest = after_brace else return draft
     if rest.strip_prefix("name}") is some(after) {
       draft.push(:name_field)
       rest = after
     } else if rest.strip_prefix("=") is some(field) and field.cut('}') is (inside, some(after)) {
       draft.push(:keep_start)
-      for character in unicode.graphemes(inside) { draft.push(:kept(character)) }
+      add_characters(edit draft, inside, is_kept: true)
       draft.push(:keep_end)
       rest = after
     } else {
       draft.push(:stray_brace)
     }
+  }
+}
+
+fn add_characters(edit draft: Draft, text: Str, is_kept: Bool) {
+  claim as_typed(draft) == as_typed(old draft) + text
+  claim every name: Text { filled_in(draft, name) == filled_in(old draft, name) + text }
+  claim (old draft).is_prefix_of(draft)
+  claim every i in (old draft).size..draft.size {
+    if is_kept { draft[i] is :kept(_) } else { draft[i] is :plain(_) }
+  }
+
+  var rest = text
+  while not rest.is_empty() {
+    invariant as_typed(draft) + rest == as_typed(old draft) + text
+    invariant every name: Text {
+      filled_in(draft, name) + rest == filled_in(old draft, name) + text
+    }
+
+    size = unicode.first_graphemes(rest, 1).size
+    draft.push(if is_kept { :kept(rest[..size]) } else { :plain(rest[..size]) })
+    rest = rest[size..]
   }
 }
 
@@ -65,6 +122,8 @@ pub fn Piece.sent(self, name: Str) -> Str {
 }
 
 pub fn typed_text(draft: [Piece]) -> Text {
+  claim result == as_typed(draft)
+
   var typed = ""
   for piece in draft { typed.add(piece.typed()) }
   typed
