@@ -67,7 +67,16 @@ fn shape_of(rates: Carrier, name: Str) -> Shape {
 }
 
 // Parses what was typed, and protects the names in it.
-pub fn Mailing.read_draft(self, typed: Str) -> Draft { @names.protect(draft.parse(typed)) }
+pub fn Mailing.read_draft(self, typed: Str) -> Draft {
+  claim draft.as_typed(result) == typed
+  claim every name: Text {
+    draft.filled_in(result, name) == draft.meant_for(typed, name)
+  }
+
+  claim names.only_keeps(draft.parse(typed), result)
+
+  @names.protect(draft.parse(typed))
+}
 
 pub fn Mailing.fit(self, pieces: [Piece], person: Size) -> Fit {
   claim result.parts.size == own_parts(@carrier, pieces, @people[person].name)

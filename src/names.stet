@@ -1,7 +1,9 @@
 // Finds the people's names that are typed in a message, so that no substitution touches them. It
 // errs towards keeping a word, since a missed saving does less harm than a misspelled name.
+part proofs/names
+
 import unicode
-import ./draft { Draft }
+import ./draft { Draft, Piece }
 import ./recipients { Recipient }
 
 const apostrophes = ["'", "’", "‘", "ʼ", "´", "`", "′"]
@@ -44,12 +46,46 @@ fn key(name: Str) -> Text {
   folded
 }
 
+// Nothing differs, except that some plain pieces are now kept.
+pub spec fn only_keeps(before: [Piece], after: [Piece]) -> Bool {
+  after.size == before.size and every i, piece in before {
+    after[i] == piece or (piece is :plain(text) and after[i] is :kept(same) and same == text)
+  }
+}
+
+pub spec fn reads_the_same(before: [Piece], after: [Piece]) -> Bool {
+  draft.as_typed(after) == draft.as_typed(before) and every name: Text {
+    draft.filled_in(after, name) == draft.filled_in(before, name)
+  }
+}
+
 // Turns each plain piece that's part of a name into a kept one.
 pub fn Names.protect(self, take pieces: Draft) -> Draft {
+  claim only_keeps(old pieces, result)
+  claim reads_the_same(old pieces, result) by { keeping_changes_no_text(old pieces, result) }
+
   characters: List<Text> = pieces.map(piece => piece.typed())
-  for (start, end) in @listed_names(characters) + capitalized_names(characters) {
-    for edit piece in pieces[start..end] {
-      if piece is :plain(text) { piece = :kept(text) }
+  keep(pieces, @listed_names(characters) + capitalized_names(characters))
+}
+
+fn keep(take pieces: Draft, spans: [(Int, Int)]) -> Draft {
+  claim only_keeps(old pieces, result)
+  claim every at in 0..result.size {
+    if is_inside(spans, at) { result[at] is not :plain(_) }
+  }
+
+  for done, (start, end) in spans {
+    invariant only_keeps(old pieces, pieces)
+    invariant every at in 0..pieces.size {
+      if is_inside(spans[..done], at) { pieces[at] is not :plain(_) }
+    }
+
+    spec before = pieces
+    for at in start..end {
+      invariant only_keeps(before, pieces)
+      invariant every i in start..at { 0 <= i < pieces.size and pieces[i] is not :plain(_) }
+
+      if pieces[at] is :plain(text) { pieces[at] = :kept(text) }
     }
   }
 

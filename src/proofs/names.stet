@@ -1,0 +1,14 @@
+part of names
+
+spec fn is_inside(spans: [(Int, Int)], at: Int) -> Bool {
+  any span in spans { span.0 <= at < span.1 }
+}
+
+proof fn keeping_changes_no_text(before: [Piece], after: [Piece]) {
+  require only_keeps(before, after)
+  claim reads_the_same(before, after)
+
+  if before.size > 0 {
+    keeping_changes_no_text(before[..before.size - 1], after[..after.size - 1])
+  }
+}
