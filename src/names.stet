@@ -59,13 +59,78 @@ pub spec fn reads_the_same(before: [Piece], after: [Piece]) -> Bool {
   }
 }
 
+// This character is in a word that has a capital, or is an apostrophe that touches one and has no
+// quotation mark to pair with. English endings are left out.
+pub spec fn is_in_capitalized_name(characters: [Text], at: Int) -> Bool {
+  0 <= at < characters.size
+    and not is_in_ending(characters, at)
+    and any start in 0..characters.size {
+      any end in start + 1..=characters.size {
+        is_capitalized(characters, start, end)
+          and (start <= at < end or is_unpaired_at_edge(characters, at, start, end))
+      }
+    }
+}
+
+spec fn is_unpaired_at_edge(characters: [Text], at: Int, start: Int, end: Int) -> Bool {
+  0 <= at < characters.size
+    and is_apostrophe(characters[at])
+    and ((at == start - 1 and not has_between(characters, "’", start, characters.size))
+      or (at == end
+        and not has_between(characters, "‘", 0, end)
+        and not is_in_ending(characters, at - 1)))
+}
+
+spec fn has_between(characters: [Text], mark: Str, start: Int, end: Int) -> Bool {
+  any at, character in characters { start <= at < end and character == mark }
+}
+
+// Letters, with perhaps some apostrophes and hyphens between them.
+spec fn is_run(characters: [Text], start: Int, end: Int) -> Bool {
+  0 <= start < end <= characters.size
+    and is_letter(characters[start])
+    and is_letter(characters[end - 1])
+    and every at in start..end { is_letter(characters[at]) or joins_letters(characters[at]) }
+}
+
+spec fn is_capitalized(characters: [Text], start: Int, end: Int) -> Bool {
+  is_run(characters, start, end) and any at in start..end { has_capital(characters[at]) }
+}
+
+// This character is in what looks like an English ending: an apostrophe, and then s, t, d, ll, m,
+// re or ve to finish the word.
+spec fn is_in_ending(characters: [Text], at: Int) -> Bool {
+  any apostrophe in 0..characters.size {
+    any end in apostrophe + 1..=characters.size {
+      apostrophe <= at < end and is_ending(characters, apostrophe, end)
+    }
+  }
+}
+
+spec fn is_ending(characters: [Text], start: Int, end: Int) -> Bool {
+  0 <= start < end <= characters.size
+    and is_apostrophe(characters[start])
+    and not is_letter_at(characters, end)
+    and characters[start + 1..end].join("").lower_ascii() is "s" | "t" | "d" | "ll" | "m" | "re"
+      | "ve"
+}
+
 // Turns each plain piece that's part of a name into a kept one.
 pub fn Names.protect(self, take pieces: Draft) -> Draft {
   claim only_keeps(old pieces, result)
   claim reads_the_same(old pieces, result) by { keeping_changes_no_text(old pieces, result) }
+  claim every at, piece in result {
+    if is_in_capitalized_name(typed_characters(old pieces), at) { piece is not :plain(_) }
+  }
 
-  characters: List<Text> = pieces.map(piece => piece.typed())
+  characters = typed_characters(pieces)
   keep(pieces, @listed_names(characters) + capitalized_names(characters))
+}
+
+pub fn typed_characters(pieces: [Piece]) -> List<Text> {
+  claim result.size == pieces.size and every i, piece in pieces { result[i] == piece.typed() }
+
+  pieces.map(piece => piece.typed())
 }
 
 fn keep(take pieces: Draft, spans: [(Int, Int)]) -> Draft {
@@ -108,13 +173,33 @@ fn Names.listed_names(self, characters: [Text]) -> List<(Int, Int)> {
 // Each capitalized word, with an apostrophe at either end, as in ‘Aisha and Achieng’, unless that's
 // plainly a quotation mark.
 fn capitalized_names(characters: [Text]) -> List<(Int, Int)> {
+  claim every at in 0..characters.size {
+    if is_in_capitalized_name(characters, at) { is_inside(result, at) }
+  }
+
   words = capitalized_words(characters)
   quotes = quotation_marks(characters, words)
-  words.map(((start, end)) => {
+  found = words.map(((start, end)) => {
     has_first = is_outer_apostrophe(characters, start - 1) and not quotes.has(start - 1)
     has_last = is_outer_apostrophe(characters, end) and not quotes.has(end)
     (if has_first { start - 1 } else { start }, if has_last { end + 1 } else { end })
   })
+
+  prove every at in 0..characters.size {
+    every start in 0..characters.size {
+      every end in start + 1..=characters.size {
+        if is_capitalized(characters, start, end)
+            and not is_in_ending(characters, at)
+            and (start <= at < end or is_unpaired_at_edge(characters, at, start, end)) {
+          is_inside(found, at)
+        }
+      }
+    }
+  } by {
+    name_is_found(characters, words, found, at, start, end)
+  }
+
+  found
 }
 
 fn is_outer_apostrophe(characters: [Text], at: Int) -> Bool {
@@ -126,12 +211,19 @@ fn is_outer_apostrophe(characters: [Text], at: Int) -> Bool {
 // Where a ‘ and a ’ can only pair with each other. If they touch two different capitalized words,
 // as in ‘Aisha and Achieng’, they may still belong to those.
 fn quotation_marks(characters: [Text], words: [(Int, Int)]) -> Set<Int> {
+  claim every at in result { is_paired(characters, at) }
+
   var marks = List<Int>(), found = Set<Int>()
   for at in 0..characters.size {
+    invariant every i in 1..marks.size { marks[i - 1] < marks[i] }
+    invariant every mark in marks { 0 <= mark < at }
+
     if may_open(characters, at) or may_close(characters, at) { marks.push(at) }
   }
 
   for i in 1..marks.size {
+    invariant every at in found { is_paired(characters, at) }
+
     (open, close) = (marks[i - 1], marks[i])
     if not (may_open(characters, open) and may_close(characters, close)) { continue }
     has_rival = (marks.get(i - 2) is some(earlier) and may_open(characters, earlier))
@@ -158,8 +250,17 @@ fn may_close(characters: [Text], at: Int) -> Bool {
 
 // Each word that has a capital anywhere, as d’Arcy does, without an ending such as ’s.
 fn capitalized_words(characters: [Text]) -> List<(Int, Int)> {
+  claim has_every_word(characters, result)
+
   var found = List<(Int, Int)>(), start = 0
   while start < characters.size {
+    invariant 0 <= start
+    invariant every from in 0..start {
+      every end in from + 1..=characters.size {
+        if is_capitalized(characters, from, end) { is_found(characters, found, from, end) }
+      }
+    }
+
     word = characters[start..word_end(characters, start)]
     if word.any(has_capital) { found.push((start, start + stem_size(word))) }
     start += max(word.size, 1)
@@ -170,8 +271,20 @@ fn capitalized_words(characters: [Text]) -> List<(Int, Int)> {
 
 // A word runs from a letter to a letter, and may have apostrophes and hyphens inside.
 fn word_end(characters: [Text], start: Int) -> Int {
+  proved require 0 <= start < characters.size
+  claim start <= result <= characters.size
+  claim (result > start) == is_letter(characters[start])
+  claim if result > start { not is_letter_at(characters, result) }
+  claim every from in start..result {
+    every later in result + 1..=characters.size { not is_run(characters, from, later) }
+  }
+
   var end = start
   for at in start..characters.size {
+    invariant start <= end <= at and (at > start) == (end > start)
+    invariant if at > start { is_letter(characters[start]) }
+    invariant every skipped in end..at { not is_letter(characters[skipped]) }
+
     if is_letter(characters[at]) {
       end = at + 1
     } else if at == start or not joins_letters(characters[at]) {
@@ -184,16 +297,19 @@ fn word_end(characters: [Text], start: Int) -> Int {
 
 // How much of a word is left without an English ending, as in Zoë’s, Don’t and We’ll.
 fn stem_size(word: [Text]) -> Int {
+  claim 0 <= result <= word.size
+  claim result == word.size or is_ending(word, result, word.size)
+
   apostrophe = word.find_last_where(is_apostrophe) else return word.size
   stem = word[..apostrophe].join("").lower_ascii()
-  is_ending = match word[apostrophe + 1..].join("").lower_ascii() {
+  is_english = match word[apostrophe + 1..].join("").lower_ascii() {
     "s" => true
     "t" => stem.ends_with("n")
     "d" | "ll" | "m" | "re" | "ve" => pronouns.has(stem)
     else => false
   }
 
-  if is_ending { apostrophe } else { word.size }
+  if is_english { apostrophe } else { word.size }
 }
 
 fn is_between_letters(characters: [Text], at: Int) -> Bool {

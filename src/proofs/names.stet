@@ -12,3 +12,62 @@ proof fn keeping_changes_no_text(before: [Piece], after: [Piece]) {
     keeping_changes_no_text(before[..before.size - 1], after[..after.size - 1])
   }
 }
+
+// One of the spans begins by `start`, and reaches `end` or else an English ending that does.
+spec fn is_found(characters: [Text], spans: [(Int, Int)], start: Int, end: Int) -> Bool {
+  any span in spans {
+    span.0 <= start
+      and (end <= span.1
+        or any last in end..=characters.size { is_ending(characters, span.1, last) })
+  }
+}
+
+spec fn has_every_word(characters: [Text], words: [(Int, Int)]) -> Bool {
+  every start in 0..characters.size {
+    every end in start + 1..=characters.size {
+      if is_capitalized(characters, start, end) { is_found(characters, words, start, end) }
+    }
+  }
+}
+
+spec fn is_paired(characters: [Text], at: Int) -> Bool {
+  (not is_letter_at(characters, at - 1)
+      and is_letter_at(characters, at + 1)
+      and has_between(characters, "’", at + 1, characters.size))
+    or (not is_letter_at(characters, at + 1) and has_between(characters, "‘", 0, at))
+}
+
+spec fn takes_in_apostrophes(characters: [Text], word: (Int, Int), name: (Int, Int)) -> Bool {
+  name.0 <= word.0
+    and word.1 <= name.1
+    and (if is_outer_apostrophe(characters, word.1) and not is_paired(characters, word.1) {
+      word.1 < name.1
+    })
+    and (if word.0 > 0
+        and is_outer_apostrophe(characters, word.0 - 1)
+        and not is_paired(characters, word.0 - 1) {
+          name.0 < word.0
+        })
+}
+
+proof fn name_is_found(
+  characters: [Text],
+  words: [(Int, Int)],
+  found: [(Int, Int)],
+  at: Int,
+  start: Int,
+  end: Int,
+) {
+  require has_every_word(characters, words), found.size == words.size
+  require every i, word in words { takes_in_apostrophes(characters, word, found[i]) }
+  require is_capitalized(characters, start, end), not is_in_ending(characters, at)
+  require start <= at < end or is_unpaired_at_edge(characters, at, start, end)
+  claim is_inside(found, at)
+
+  // An apostrophe between two letters is inside a longer word.
+  from = if at < start and is_letter_at(characters, at - 1) { at - 1 } else { start }
+  to = if at == end and is_letter_at(characters, at + 1) { at + 2 } else { end }
+  prove is_capitalized(characters, from, to)
+  prove is_found(characters, words, from, to)
+  prove from <= at < to or (is_outer_apostrophe(characters, at) and not is_paired(characters, at))
+}
