@@ -17,6 +17,8 @@ pub type Mailing {
   groups: List<Group>,
   names: Names,
 }
+  claim @names.knows_all(@people)
+
   // Whatever the draft, counting by groups is the same as counting for each person.
   claim every pieces: Draft {
     @groups.sum(group => group.parts_charged(@carrier, @people, pieces))
@@ -74,6 +76,12 @@ pub fn Mailing.read_draft(self, typed: Str) -> Draft {
   }
 
   claim names.only_keeps(draft.parse(typed), result)
+  claim every at, piece in result {
+    characters = names.typed_characters(draft.parse(typed))
+    if names.is_in_capitalized_name(characters, at) or @names.is_in_listed_name(characters, at) {
+      piece is not :plain(_)
+    }
+  }
 
   @names.protect(draft.parse(typed))
 }

@@ -14,24 +14,58 @@ const pronouns = ["i", "we", "you", "he", "she", "it", "they", "who", "that", "t
 // The recipients' whole names, and each word of them. `longest` counts characters.
 pub type Names { keys: Set<Text> = Set(), longest: Int = 0 }
 
+// A name with no letter isn't looked for, or a list's dash would protect every dash.
+pub spec fn Names.knows(self, name: Str) -> Bool {
+  if has_letter(name) {
+    @keys.has(key(name)) and unicode.grapheme_count(name) <= @longest
+  }
+}
+
+pub spec fn Names.knows_all(self, people: [Recipient]) -> Bool {
+  every person in people {
+    every name in short_and_full(person.name) { @knows(name) }
+  }
+}
+
 pub fn Names.of(people: [Recipient]) -> Names {
+  claim result.knows_all(people)
+
   var names = Names {}
-  for person in people {
-    names.add(unicode.trim(person.name))
-    for word in unicode.words(person.name) { names.add(word) }
-    for word in unicode.split_where(person.name, separates_words) { names.add(word) }
+  for done, person in people {
+    invariant names.knows_all(people[..done])
+
+    forms = short_and_full(person.name)
+    for at, name in forms {
+      invariant names.knows_all(people[..done])
+      invariant every earlier in forms[..at] { names.knows(earlier) }
+
+      names.add(name)
+    }
   }
 
   names
 }
 
-// A list may have "Noël, Jean" or "Anne-Zoë", and a message just "noël" or "zoë".
+// A whole name, and each word of it, with and without its punctuation. A list may have "Noël, Jean"
+// or "Anne-Zoë", and a message just "noël" or "zoë".
+fn short_and_full(name: Str) -> List<Str> {
+  var forms = unicode.words(name)
+  forms.push_unique(unicode.trim(name))
+  for word in unicode.split_where(name, separates_words) { forms.push_unique(word) }
+  forms
+}
+
 fn separates_words(char: Char) -> Bool {
   char.is_space() or (unicode.is_punctuation_or_symbol(char) and not is_apostrophe("{char}"))
 }
 
+fn has_letter(name: Str) -> Bool { name.char_list().any(unicode.is_letter) }
+
 fn Names.add(edit self, name: Str) {
-  if not name.char_list().any(unicode.is_letter) { return }
+  claim @knows(name)
+  claim @keys.has_all(old @keys) and @longest >= old @longest
+
+  if not has_letter(name) { return }
   @keys.add(key(name))
   @longest = max(@longest, unicode.grapheme_count(name))
 }
@@ -57,6 +91,23 @@ pub spec fn reads_the_same(before: [Piece], after: [Piece]) -> Bool {
   draft.as_typed(after) == draft.as_typed(before) and every name: Text {
     draft.filled_in(after, name) == draft.filled_in(before, name)
   }
+}
+
+// This character is in one of the known names, typed with no letter joined to either end.
+pub spec fn Names.is_in_listed_name(self, characters: [Text], at: Int) -> Bool {
+  any start in 0..characters.size {
+    any end in start + 1..=characters.size {
+      start <= at < end and @is_listed(characters, start, end)
+    }
+  }
+}
+
+spec fn Names.is_listed(self, characters: [Text], start: Size, end: Size) -> Bool {
+  start < end <= characters.size
+    and end - start <= @longest
+    and not is_between_letters(characters, start)
+    and not is_between_letters(characters, end)
+    and @keys.has(key_between(characters, start, end))
 }
 
 // This character is in a word that has a capital, or is an apostrophe that touches one and has no
@@ -123,6 +174,10 @@ pub fn Names.protect(self, take pieces: Draft) -> Draft {
     if is_in_capitalized_name(typed_characters(old pieces), at) { piece is not :plain(_) }
   }
 
+  claim every at, piece in result {
+    if @is_in_listed_name(typed_characters(old pieces), at) { piece is not :plain(_) }
+  }
+
   characters = typed_characters(pieces)
   keep(pieces, @listed_names(characters) + capitalized_names(characters))
 }
@@ -158,16 +213,38 @@ fn keep(take pieces: Draft, spans: [(Int, Int)]) -> Draft {
 }
 
 fn Names.listed_names(self, characters: [Text]) -> List<(Int, Int)> {
+  claim every start in 0..characters.size {
+    every end in start + 1..=characters.size {
+      if @is_listed(characters, start, end) { result.has((start, end)) }
+    }
+  }
+
   var found = List<(Int, Int)>()
   for start in 0..characters.size {
+    invariant every from in 0..start {
+      every to in from + 1..=characters.size {
+        if @is_listed(characters, from, to) { found.has((from, to)) }
+      }
+    }
+
     if is_between_letters(characters, start) { continue }
-    for end in start + 1..=min(start + @longest, characters.size) {
+    spec earlier = found
+    for end in start + 1..min(start + @longest, characters.size) + 1 {
+      invariant earlier.is_prefix_of(found)
+      invariant every to in start + 1..end {
+        if @is_listed(characters, start, to) { found.has((start, to)) }
+      }
+
       if is_between_letters(characters, end) { continue }
-      if @keys.has(key(characters[start..end].join(""))) { found.push((start, end)) }
+      if @keys.has(key_between(characters, start, end)) { found.push((start, end)) }
     }
   }
 
   found
+}
+
+fn key_between(characters: [Text], start: Size, end: Size) -> Text {
+  key(characters[start..end].join(""))
 }
 
 // Each capitalized word, with an apostrophe at either end, as in ‘Aisha and Achieng’, unless that's
