@@ -10,7 +10,21 @@ import ./substitutes
 // What's known about the text in the editor. It's worked out once for each change.
 pub data Review { pieces: Draft, total_parts: Int, culprits: Culprits, offers: List<Offer> }
 
+spec fn Review.is_of(self, crews: Mailing, typed: Str) -> Bool {
+  @pieces == crews.read_draft(typed)
+    and draft.as_typed(@pieces) == typed
+    and (every name: Text {
+      draft.filled_in(@pieces, name) == draft.meant_for(typed, name)
+    })
+    and @total_parts == mailing.everyones_parts(crews.carrier, crews.people, @pieces)
+    and every offer in @offers {
+      offer.total_parts < @total_parts and offer.is_exact(crews, @pieces)
+    }
+}
+
 fn Review.new(crews: Mailing, typed: Str) -> Review {
+  claim result.is_of(crews, typed)
+
   pieces = crews.read_draft(typed)
   Review {
     total_parts: crews.total_parts(pieces),
@@ -18,6 +32,16 @@ fn Review.new(crews: Mailing, typed: Str) -> Review {
     offers: offers.find(crews, pieces),
     pieces,
   }
+}
+
+// Returns true if the text has changed since it was last reviewed.
+fn review_again(edit review: Frozen<Review>, crews: Mailing, typed: Str) -> Bool {
+  proved require any earlier: Text { review.is_of(crews, earlier) }
+  claim review.is_of(crews, typed)
+
+  if typed == draft.typed_text(review.pieces) { return false }
+  review = Frozen.of(Review.new(crews, typed))
+  true
 }
 
 // The state is copied for each key, so its large fields are Frozen.
@@ -34,6 +58,8 @@ pub type App {
   // Why the last save failed, until the text changes.
   pub readonly save_problem: Text? = none,
 }
+  // The total and the offers on the screen are never those of an earlier text.
+  claim @review.is_of(@mailing.value, @editor.text())
 
 pub fn App.new(take crews: Mailing, text: Str) -> App {
   review = Frozen.of(Review.new(crews, text))
@@ -54,6 +80,27 @@ pub fn App.is_saved(self) -> Bool { @saved_text == @editor.text() }
 pub fn App.has_unsaved_work(self) -> Bool { not @is_saved() and not @editor.text().is_blank() }
 
 pub fn App.save(edit self, path: Path) {
+  // What's saved is the text in the editor, for everyone, at the total that's shown.
+  claim before Outbox.save(saved, _) {
+    app = old self
+    saved.draft == app.editor.contents()
+      and saved.total_parts == app.review.total_parts
+      and saved.messages.size == app.mailing.people.size
+      and every i, person in app.mailing.people {
+        saved.messages[i].text == draft.meant_for(saved.draft, person.name)
+      }
+  }
+
+  // It's called saved only after a write that succeeded, and the text is left alone either way.
+  claim if Outbox.save returned _ {
+    @saved_text == @editor.text()
+  } else {
+    @save_problem is not none
+      and (@saved_text is none or (Outbox.save never called and @saved_text == old @saved_text))
+  }
+
+  claim @editor.contents() == (old @editor).contents()
+
   Outbox.of(@mailing.value, @review.pieces).save(path) catch e {
     // A write can fail after it has replaced the file, so the earlier text may be gone from it.
     if e is not NotReady(_) { @saved_text = none }
@@ -73,7 +120,7 @@ pub fn App.type_in(edit self, event: tui.Event) -> Bool {
     else => @editor.handle_event(event)
   }
 
-  @review_again()
+  if review_again(edit @review, @mailing.value, @editor.text()) { @forget_choices() }
   is_handled
 }
 
@@ -83,7 +130,7 @@ pub fn App.set_cursor(edit self, offset: Size) { @editor.set_cursor(offset) }
 
 pub fn App.undo(edit self) {
   _ = @editor.undo()
-  @review_again()
+  if review_again(edit @review, @mailing.value, @editor.text()) { @forget_choices() }
 }
 
 // Makes the chosen offer's substitutions as one step to undo, and leaves the cursor in its place.
@@ -92,16 +139,11 @@ pub fn App.accept_offer(edit self) {
   changed = substitutes.apply(@review.pieces, offer.substitutions)
   at = draft.pieces_before(@review.pieces, @cursor())
   @editor.set_text(draft.typed_text(changed[..at]), draft.typed_text(changed[at..]))
-  @review_again()
+  if review_again(edit @review, @mailing.value, @editor.text()) { @forget_choices() }
 }
 
-fn App.review_again(edit self) {
-  typed = @editor.text()
-  if typed != draft.typed_text(@review.pieces) {
-    @review = Frozen.of(Review.new(@mailing.value, typed))
-    (@chosen_offer, @save_problem) = (0, none)
-  }
-}
+// The chosen offer and the reason for a failed save were about the earlier text.
+fn App.forget_choices(edit self) { (@chosen_offer, @save_problem) = (0, none) }
 
 // Shows the message for a later or an earlier person, going round at the ends of the list.
 pub fn App.step_person(edit self, step: Int) {

@@ -8,11 +8,25 @@ import ./substitutes { Substitution }
 // `total_parts` is the count for everyone once the substitutions are made.
 pub data Offer { substitutions: List<Substitution>, total_parts: Int }
 
+// The total is what the carrier would charge, person by person.
+pub spec fn Offer.is_exact(self, crews: Mailing, pieces: [Piece]) -> Bool {
+  @total_parts == mailing.everyones_parts(
+    crews.carrier,
+    crews.people,
+    substitutes.apply(pieces, @substitutions),
+  )
+}
+
 // The offers for a draft, with the greatest saving first.
 pub fn find(crews: Mailing, pieces: [Piece]) -> List<Offer> {
   claim every offer in result {
     offer.total_parts == total_with(crews, pieces, offer.substitutions)
       and offer.total_parts < crews.total_parts(pieces)
+  }
+
+  claim every offer in result {
+    offer.is_exact(crews, pieces)
+      and offer.total_parts < mailing.everyones_parts(crews.carrier, crews.people, pieces)
   }
 
   // No substitution rides along: leave out any one, and the offer saves less.
@@ -57,6 +71,7 @@ fn unicode_units(text: Str) -> Int {
 // Drops substitutions until each that's left is needed.
 fn trimmed(crews: Mailing, pieces: [Piece], trial: [Substitution]) -> Offer {
   claim result.total_parts == total_with(crews, pieces, result.substitutions)
+  claim result.is_exact(crews, pieces)
   claim result.total_parts <= total_with(crews, pieces, trial)
   claim every i in 0..result.substitutions.size {
     total_with(crews, pieces, without(result.substitutions, i)) > result.total_parts
@@ -69,6 +84,8 @@ fn trimmed(crews: Mailing, pieces: [Piece], trial: [Substitution]) -> Offer {
 
 // The offer without one of its substitutions, if that saves as much.
 fn with_one_fewer(crews: Mailing, pieces: [Piece], offer: Offer) -> Offer? {
+  claim if result is some(smaller) { smaller.is_exact(crews, pieces) }
+
   for i in 0..offer.substitutions.size {
     rest = without(offer.substitutions, i)
     total_parts = total_with(crews, pieces, rest)
