@@ -1,6 +1,6 @@
 // The message as staff type it, where {name} stands for each recipient's name, and {=Zoë} is sent
 // as Zoë and never changed.
-part proofs/draft
+part proofs/draft, proofs/retyping
 
 import unicode
 
@@ -43,10 +43,34 @@ pub spec fn keeps_what_is_marked(draft: [Piece]) -> Bool {
   }
 }
 
+// Whether the draft ends between a {= and its }.
+pub spec fn is_open(draft: [Piece]) -> Bool {
+  last = draft.last() else return false
+  match last {
+    :keep_start => true
+    :keep_end => false
+    else => is_open(draft[..draft.size - 1])
+  }
+}
+
+// The braces pair up, and no piece of text has one that would begin or end a field.
+pub spec fn is_well_formed(draft: [Piece]) -> Bool {
+  last = draft.last() else return true
+  earlier = draft[..draft.size - 1]
+  is_well_formed(earlier) and match last {
+    :plain(text) => not is_open(earlier) and not text.has('{')
+    :kept(text) => not text.has(if is_open(earlier) { '}' } else { '{' })
+    :keep_end => is_open(earlier)
+    :name_field | :keep_start | :stray_brace => not is_open(earlier)
+  }
+}
+
+pub spec fn is_whole(draft: [Piece]) -> Bool { is_well_formed(draft) and not is_open(draft) }
+
 pub fn parse(typed: Str) -> Draft {
   claim as_typed(result) == typed
   claim every name: Text { filled_in(result, name) == meant_for(typed, name) }
-  claim keeps_what_is_marked(result)
+  claim keeps_what_is_marked(result) and is_whole(result)
 
   var draft = Draft(), rest = typed
   loop {
@@ -55,7 +79,7 @@ pub fn parse(typed: Str) -> Draft {
       filled_in(draft, name) + meant_for(rest, name) == meant_for(typed, name)
     }
 
-    invariant keeps_what_is_marked(draft)
+    invariant keeps_what_is_marked(draft) and is_whole(draft)
 
     (ordinary, after_brace) = rest.cut('{')
     add_characters(edit draft, ordinary, is_kept: false)
@@ -75,6 +99,9 @@ pub fn parse(typed: Str) -> Draft {
 }
 
 fn add_characters(edit draft: Draft, text: Str, is_kept: Bool) {
+  proved require is_well_formed(draft) and is_open(draft) == is_kept
+  proved require not text.has(if is_kept { '}' } else { '{' })
+  claim is_well_formed(draft) and is_open(draft) == is_kept
   claim as_typed(draft) == as_typed(old draft) + text
   claim every name: Text { filled_in(draft, name) == filled_in(old draft, name) + text }
   claim (old draft).is_prefix_of(draft)
@@ -84,6 +111,8 @@ fn add_characters(edit draft: Draft, text: Str, is_kept: Bool) {
 
   var rest = text
   while not rest.is_empty() {
+    invariant is_well_formed(draft) and is_open(draft) == is_kept
+    invariant not rest.has(if is_kept { '}' } else { '{' })
     invariant as_typed(draft) + rest == as_typed(old draft) + text
     invariant every name: Text {
       filled_in(draft, name) + rest == filled_in(old draft, name) + text
