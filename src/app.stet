@@ -13,6 +13,8 @@ pub data Review { pieces: Draft, total_parts: Int, culprits: Culprits, offers: L
 spec fn Review.is_of(self, crews: Mailing, typed: Str) -> Bool {
   @pieces == crews.read_draft(typed)
     and draft.as_typed(@pieces) == typed
+    and draft.is_whole(@pieces)
+    and (@offers.is_empty() or not @pieces.has(:stray_brace))
     and (every name: Text {
       draft.filled_in(@pieces, name) == draft.meant_for(typed, name)
     })
@@ -135,11 +137,38 @@ pub fn App.undo(edit self) {
 
 // Makes the chosen offer's substitutions as one step to undo, and leaves the cursor in its place.
 pub fn App.accept_offer(edit self) {
+  // The total becomes what was promised, and the messages differ by just the substitutions.
+  claim if (old @review).offers.get(old @chosen_offer) is some(taken) {
+    @review.total_parts == taken.total_parts and every name: Text {
+      draft.meant_for(@editor.contents(), name)
+        == draft.filled_in(substitutes.apply((old @review).pieces, taken.substitutions), name)
+    }
+  } else {
+    @editor.contents() == (old @editor).contents()
+  }
+
   offer = @review.offers.get(@chosen_offer) else return
   changed = substitutes.apply(@review.pieces, offer.substitutions)
+  proof draft.stays_well_formed(@review.pieces, changed)
+  prove every name: Text {
+    draft.meant_for(draft.as_typed(changed), name) == draft.filled_in(changed, name)
+  } by {
+    draft.reads_back(changed, name)
+  }
+
   at = draft.pieces_before(@review.pieces, @cursor())
-  @editor.set_text(draft.typed_text(changed[..at]), draft.typed_text(changed[at..]))
+  set_text(edit @editor, draft.typed_text(changed[..at]), draft.typed_text(changed[at..]))
+  prove changed == changed[..at] + changed[at..]
+  prove @editor.contents() == draft.as_typed(changed)
   if review_again(edit @review, @mailing.value, @editor.text()) { @forget_choices() }
+  proof mailing.same_messages_same_total(@mailing.carrier, @mailing.people, @review.pieces, changed)
+}
+
+// The library doesn't say what text this leaves, so it's proved here.
+fn set_text(edit editor: tui.Editor, before_cursor: Str, after_cursor: Str) {
+  claim editor.contents() == before_cursor + after_cursor
+
+  editor.set_text(before_cursor, after_cursor)
 }
 
 // The chosen offer and the reason for a failed save were about the earlier text.

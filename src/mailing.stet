@@ -70,7 +70,7 @@ fn shape_of(rates: Carrier, name: Str) -> Shape {
 
 // Parses what was typed, and protects the names in it.
 pub fn Mailing.read_draft(self, typed: Str) -> Draft {
-  claim draft.as_typed(result) == typed
+  claim draft.as_typed(result) == typed and draft.is_whole(result)
   claim every name: Text {
     draft.filled_in(result, name) == draft.meant_for(typed, name)
   }

@@ -169,6 +169,10 @@ spec fn is_ending(characters: [Text], start: Int, end: Int) -> Bool {
 // Turns each plain piece that's part of a name into a kept one.
 pub fn Names.protect(self, take pieces: Draft) -> Draft {
   claim only_keeps(old pieces, result)
+  claim if draft.is_whole(old pieces) { draft.is_whole(result) } by {
+    draft.stays_well_formed(old pieces, result)
+  }
+
   claim reads_the_same(old pieces, result) by { keeping_changes_no_text(old pieces, result) }
   claim every at, piece in result {
     if is_in_capitalized_name(typed_characters(old pieces), at) { piece is not :plain(_) }

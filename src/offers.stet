@@ -29,6 +29,8 @@ pub fn find(crews: Mailing, pieces: [Piece]) -> List<Offer> {
       and offer.total_parts < mailing.everyones_parts(crews.carrier, crews.people, pieces)
   }
 
+  claim if pieces.has(:stray_brace) { result.is_empty() }
+
   // No substitution rides along: leave out any one, and the offer saves less.
   claim every offer in result {
     every i in 0..offer.substitutions.size {

@@ -3,13 +3,15 @@ import unicode
 import ./carrier { Carrier }
 import ./draft { Draft, Piece }
 
-pub data Swap { from: Text, to: Text }
+// A brace would begin a field.
+pub type Substitute = Text where not it.has('{')
+
+pub data Swap { from: Text, to: Substitute }
 
 // Swaps that are made together. There's only one, except for a pair of brackets.
 pub data Substitution { swaps: List<Swap> }
 
-// Fractions are left out, since 1½ would become 11/2. No substitute may have a brace, which would
-// begin a field.
+// Fractions are left out, since 1½ would become 11/2.
 table lookalike(character: Str) -> Str? {
   "’" or "‘" or "‚" or "‛" or "′" or "´" or "`" or "ʼ" or "‹" or "›" => "'"
   "“" or "”" or "„" or "\u{201f}" or "\u{2033}" or "«" or "»" => "\""
@@ -75,6 +77,8 @@ pub fn apply(pieces: [Piece], substitutions: [Substitution]) -> Draft {
     if piece is :plain(_) { result[i] is :plain(_) } else { result[i] == piece }
   }
 
+  claim draft.only_rewords(pieces, result)
+
   swaps = substitutions.flat_map(substitution => substitution.swaps)
   pieces.map(piece => {
     if piece is :plain(text) and swaps.first_where(swap => swap.from == text) is some(found) {
@@ -83,4 +87,25 @@ pub fn apply(pieces: [Piece], substitutions: [Substitution]) -> Draft {
       piece
     }
   })
+}
+
+// Whatever is substituted around a name, each person is sent that name just as it was, in its
+// place.
+pub proof fn names_are_sent_unchanged(
+  pieces: [Piece],
+  substitutions: [Substitution],
+  start: Size,
+  end: Size,
+  name: Str,
+) {
+  require start <= end <= pieces.size
+  require every piece in pieces[start..end] { piece is not :plain(_) }
+
+  spec changed = apply(pieces, substitutions)
+  claim draft.filled_in(changed, name)
+    == draft.filled_in(changed[..start], name)
+      + draft.filled_in(pieces[start..end], name)
+      + draft.filled_in(changed[end..], name)
+
+  prove changed == changed[..start] + pieces[start..end] + changed[end..]
 }

@@ -48,3 +48,14 @@ proof fn joins_up(rates: Carrier, a: [Char], b: [Char]) {
   claim rates.widths_charged(:unicode, a + b)
     == rates.widths_charged(:unicode, a) + rates.widths_charged(:unicode, b)
 }
+
+pub proof fn same_messages_same_total(rates: Carrier, people: [Recipient], a: [Piece], b: [Piece]) {
+  require every name: Text { draft.filled_in(a, name) == draft.filled_in(b, name) }
+  claim everyones_parts(rates, people, a) == everyones_parts(rates, people, b)
+
+  prove every person in people {
+    own_parts(rates, a, person.name) == own_parts(rates, b, person.name)
+  } by {
+    draft.same_text_same_characters(a, b, person.name)
+  }
+}
