@@ -183,7 +183,8 @@ pub fn Names.protect(self, take pieces: Draft) -> Draft {
   }
 
   characters = typed_characters(pieces)
-  keep(pieces, @listed_names(characters) + capitalized_names(characters))
+  listed = @listed_names(characters)
+  keep(pieces, listed + capitalized_names(characters, listed))
 }
 
 pub fn typed_characters(pieces: [Piece]) -> List<Text> {
@@ -253,13 +254,13 @@ fn key_between(characters: [Text], start: Size, end: Size) -> Text {
 
 // Each capitalized word, with an apostrophe at either end, as in ‘Aisha and Achieng’, unless that's
 // plainly a quotation mark.
-fn capitalized_names(characters: [Text]) -> List<(Int, Int)> {
+fn capitalized_names(characters: [Text], listed: [(Int, Int)]) -> List<(Int, Int)> {
   claim every at in 0..characters.size {
     if is_in_capitalized_name(characters, at) { is_inside(result, at) }
   }
 
   words = capitalized_words(characters)
-  quotes = quotation_marks(characters, words)
+  quotes = quotation_marks(characters, words, listed)
   found = words.map(((start, end)) => {
     has_first = is_outer_apostrophe(characters, start - 1) and not quotes.has(start - 1)
     has_last = is_outer_apostrophe(characters, end) and not quotes.has(end)
@@ -289,9 +290,9 @@ fn is_outer_apostrophe(characters: [Text], at: Int) -> Bool {
     and not (is_letter_at(characters, at - 1) and is_letter_at(characters, at + 1))
 }
 
-// Where a ‘ and a ’ can only pair with each other. If they touch two different capitalized words,
-// as in ‘Aisha and Achieng’, they may still belong to those.
-fn quotation_marks(characters: [Text], words: [(Int, Int)]) -> Set<Int> {
+// Where a ‘ and a ’ can only pair with each other, and neither is in a listed name. If they touch
+// two different capitalized words, as in ‘Aisha and Achieng’, they may still belong to those.
+fn quotation_marks(characters: [Text], words: [(Int, Int)], listed: [(Int, Int)]) -> Set<Int> {
   claim every at in result { is_paired(characters, at) }
 
   var marks = List<Int>(), found = Set<Int>()
@@ -310,7 +311,8 @@ fn quotation_marks(characters: [Text], words: [(Int, Int)]) -> Set<Int> {
     has_rival = (marks.get(i - 2) is some(earlier) and may_open(characters, earlier))
       or (marks.get(i + 1) is some(later) and may_close(characters, later))
     touched = words.count(((start, end)) => start == open + 1 or end == close)
-    if not has_rival and touched <= 1 { found.extend([open, close]) }
+    is_listed = listed.any(((start, end)) => start <= open < end or start <= close < end)
+    if not has_rival and not is_listed and touched <= 1 { found.extend([open, close]) }
   }
 
   found

@@ -51,6 +51,11 @@ test "a mark that could be a quotation's or a name's is kept" {
   expect changeable("ask ‘Aisha or Achieng’") == ""
 }
 
+test "a listed name's apostrophe doesn't pair with another name's" {
+  expect changeable("ask ‘Aisha or ong’", ["Ong’"]) == ""
+  expect changeable("ask ‘aisha or Achieng’", ["‘Aisha"]) == ""
+}
+
 test "an apostrophe that stands for missing letters neither opens nor closes a quotation" {
   expect changeable("tell ’em to ask Achieng’") == "’"
   expect changeable("the ‘90s, says Achieng’") == "‘"
