@@ -108,6 +108,21 @@ test "after a signal, unsaved text is printed and the saved messages are left al
   expect Outbox.from_json(Fs.files.get("out.json") else panic("it was saved")).draft == "Friday"
 }
 
+test "a second Ctrl-C doesn't get past the question" {
+  run_as_written()
+  Stdin.after(1s, "Hi\x03")
+  Stdin.after(2s, "\x03")
+  Stdin.after(3s, "s")
+  expect main() == 0 and saved().draft == "Hi"
+}
+
+test "if the input ends, unsaved text is printed" {
+  run_as_written()
+  Stdin.after(1s, "Hi")
+  Stdin.stays_open = false
+  expect main() == 130 and Stderr.bytes == "textfit: this wasn't saved:\nHi\n"
+}
+
 test "whatever the disk does, the file is whole, and it's the new one if the screen says so" {
   var state = App.new(fixtures.mailing_to(["Amina"]), "Friday")
   state.save("out.json")

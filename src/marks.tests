@@ -42,3 +42,17 @@ test "every split is marked, and the cursor stays in the text" (tokens: Tokens, 
     expect marked.cursor_after_row_move(stop.typed, is_down, 5) <= typed.size
   }
 }
+
+test "the marks cut the text just where a model's parts end" (tokens: Tokens) {
+  // The other tokens aren't drawn as they're sent, or may be cut inside what's drawn as one
+  // character.
+  typed = spell(
+    tokens.filter(token => token is not :name_field | :kept_name | :invisible | :loose_accent)
+  )
+  var expected = ""
+  for i, part in fixtures.model_parts(typed, "Al") {
+    expected.add(if i == 0 { part } else { "┃{i + 1}┃{part}" })
+  }
+
+  expect marked_for(typed, "Al").text == expected
+}

@@ -51,6 +51,12 @@ test "a mark that could be a quotation's or a name's is kept" {
   expect changeable("ask ‘Aisha or Achieng’") == ""
 }
 
+test "a name whose apostrophe looks just like a quotation's has to be listed, or kept by hand" {
+  expect changeable(each("‘Aisha day –’", "‘Bring water –’")) == "‘–’"
+  expect changeable("‘Aisha day –’", ["‘Aisha"]) == "–’"
+  expect changeable(`{=‘Aisha} day –’`) == "–’"
+}
+
 test "a listed name's apostrophe doesn't pair with another name's" {
   expect changeable("ask ‘Aisha or ong’", ["Ong’"]) == ""
   expect changeable("ask ‘aisha or Achieng’", ["‘Aisha"]) == ""

@@ -2,6 +2,7 @@
 import system { FakeDisk }
 import extra/tui
 import ./fixtures { Crew, Tokens }
+import ./outbox
 
 const up = "\x1b[A"
 const down = "\x1b[B"
@@ -193,6 +194,44 @@ test "any keys, on a screen of any size, leave the total right" (
 
   expect desk.app.review.total_parts
     == desk.app.mailing.total_parts(draft.parse(desk.app.editor.text()))
+}
+
+table Press  | keys: Str {
+  letter     | "a"
+  erase      | "\x7f"
+  brace      | `{`
+  take_back  | "\x1a"
+  take_offer | "\x12"
+  save_key   | "\x13"
+  quit       | "\x11"
+  interrupt  | "\x03"
+  yes        | "s"
+  escape     | "\x1b"
+  fill_disk  | ""
+}
+
+type Presses = List<Press> where it.size <= 12
+
+test "unless it's discarded, the text is in the file on quitting, and when it says Saved" (
+  presses: Presses,
+) {
+  var desk = Desk.new("it’s " + "a".repeat(70))
+  for press in presses {
+    if press is :fill_disk { Fs.free_bytes = 0 }
+    says_saved = desk.press(press.keys).contains("Saved")
+    is_in_file = outbox.read_saved("out.json")?.draft == desk.app.editor.text()
+    expect is_in_file or not (says_saved or desk.session.has_quit())
+    if desk.session.has_quit() { return }
+  }
+}
+
+test "an offer names the characters that can't be seen" {
+  (character, shown) = each(
+    ("\u{200b}", "U+200B → nothing"),
+    ("\u{a0}", "U+00A0 → space"),
+    ("\u{2028}", "U+2028 → new line"),
+  )
+  expect Desk.new("a{character}" + "a".repeat(100)).press("").contains(shown)
 }
 
 test "the keys fit on one row, so the screen doesn't jump when an offer appears" {

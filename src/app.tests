@@ -1,0 +1,76 @@
+import system { FakeDisk }
+import ./carrier { Carrier }
+import ./fixtures { Tokens, gsm_json_with, mailing_to, spell, tiny }
+
+with Fs, Disk = FakeDisk.new()
+
+// Each has a character with a cheaper substitute. The lower-case ones are on the list.
+table Person   | name: Str {
+  accent       | "Zoë"
+  loose_accent | "Zoe\u{308}"
+  inside       | "Ng’ang’a"
+  trailing     | "Achieng’"
+  leading      | "‘Aisha"
+  both_ends    | "’Ama’"
+  particle     | "d’Arcy"
+  listed       | "noël"
+  listed_word  | "ong’"
+}
+
+// What comes before a name. A ‘ or a ’ with no partner is left out, since NOTES.md says that it may
+// be taken to pair with a name's apostrophe.
+table Lead | typed: Str {
+  space    | " "
+  dash     | " – "
+  ellipsis | "…"
+  quote    | " “"
+  quoted   | " ‘go now’ "
+  ending   | " it’s "
+  bracket  | " ["
+  field    | ` {name}’s `
+  new_line | "\n"
+}
+
+type Mentions = List<(Lead, Person)> where it.size <= 6
+
+test "taking every offer leaves each name in the saved messages" (
+  mentions: Mentions,
+  rest: Tokens,
+) {
+  var typed = ""
+  for (lead, person) in mentions { typed.add(lead.typed + person.name) }
+  var app = App.new(mailing_to(["Noël, Jean", "Ong'"], tiny()), "{typed} day {spell(rest)}")
+  before = Outbox.of(app.mailing.value, app.review.pieces)
+  while not app.review.offers.is_empty() { app.accept_offer() }
+  app.save("out.json")
+
+  saved = outbox.read_saved("out.json") else panic("it was saved")
+
+  // A stray ’ makes ‘Aisha the start of a quotation, as in the example in names.tests.
+  names = Person.all.map(person => if person is :leading and rest.has(:curly_quote) {
+    "Aisha"
+  } else {
+    person.name
+  })
+
+  for i, message in saved.messages {
+    for name in names + [message.name] {
+      expect message.text.count(name) >= before.messages[i].text.count(name)
+    }
+  }
+}
+
+test "reopened messages are saved ones only at the same price and sizes" {
+  crews = mailing_to(["Amina"])
+  saved = Outbox.of(crews, crews.read_draft("a".repeat(100)))
+  expect App.resume(crews, saved).is_saved()
+  (from, to) = each(("0.80", "0.81"), ("KES", "UGX"), (`160, "part": 153`, `90, "part": 83`))
+  app = App.resume(mailing_to(["Amina"], Carrier.from_json(gsm_json_with(from, to))), saved)
+  expect app.has_unsaved_work() and app.editor.text() == saved.draft
+}
+
+test "a file whose draft was given a mistake by hand is opened, and isn't called saved" {
+  crews = mailing_to(["Amina"])
+  saved = Outbox { ..Outbox.of(crews, crews.read_draft("Hi")), draft: `Hi {nmae}` }
+  expect App.resume(crews, saved).has_unsaved_work()
+}
