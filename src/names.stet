@@ -72,6 +72,9 @@ fn Names.add(edit self, name: Str) {
 
 // The same for every way to type a name, in capitals or not, and with any apostrophe.
 fn key(name: Str) -> Text {
+  // This runs for nearly every span of the message, and most are ASCII.
+  if name.is_ascii() and not name.has('`') { return name.lower_ascii() }
+
   var folded = unicode.nfc(unicode.fold_simple(name))
   for apostrophe in apostrophes {
     if folded.contains(apostrophe) { folded = folded.replace(apostrophe, "'") }
