@@ -80,13 +80,28 @@ fn trimmed(crews: Mailing, pieces: [Piece], trial: [Substitution]) -> Offer {
   }
 
   var offer = Offer { substitutions: trial, total_parts: total_with(crews, pieces, trial) }
-  while with_one_fewer(crews, pieces, offer) is some(smaller) { offer = smaller }
+  spec limit = offer.total_parts
+  while with_one_fewer(crews, pieces, offer) is some(smaller) {
+    invariant offer.total_parts == total_with(crews, pieces, offer.substitutions)
+    invariant offer.total_parts <= limit and offer.is_exact(crews, pieces)
+
+    offer = smaller
+  }
+
   offer
 }
 
 // The offer without one of its substitutions, if that saves as much.
 fn with_one_fewer(crews: Mailing, pieces: [Piece], offer: Offer) -> Offer? {
-  claim if result is some(smaller) { smaller.is_exact(crews, pieces) }
+  claim if result is some(smaller) {
+    smaller.total_parts == total_with(crews, pieces, smaller.substitutions)
+      and smaller.total_parts <= offer.total_parts
+      and smaller.is_exact(crews, pieces)
+  } else {
+    every i in 0..offer.substitutions.size {
+      total_with(crews, pieces, without(offer.substitutions, i)) > offer.total_parts
+    }
+  }
 
   for i in 0..offer.substitutions.size {
     rest = without(offer.substitutions, i)
