@@ -6,7 +6,7 @@ import unicode
 import ./draft { Draft, Piece }
 import ./recipients { Recipient }
 
-const apostrophes = ["'", "’", "‘", "ʼ", "´", "`", "′"]
+const apostrophes: [Char; 7] = ['\'', '’', '‘', 'ʼ', '´', '`', '′']
 
 // Words that a capital doesn't make a name, though they're built like O’Neil and Sa’d.
 const pronouns = ["i", "we", "you", "he", "she", "it", "they", "who", "that", "there", "what"]
@@ -56,7 +56,7 @@ fn short_and_full(name: Str) -> List<Str> {
 }
 
 fn separates_words(char: Char) -> Bool {
-  char.is_space() or (unicode.is_punctuation_or_symbol(char) and not is_apostrophe("{char}"))
+  char.is_space() or (unicode.is_punctuation_or_symbol(char) and not apostrophes.has(char))
 }
 
 fn has_letter(name: Str) -> Bool { name.char_list().any(unicode.is_letter) }
@@ -75,9 +75,9 @@ fn key(name: Str) -> Text {
   // This runs for nearly every span of the message, and most are ASCII.
   if name.is_ascii() and not name.has('`') { return name.lower_ascii() }
 
-  var folded = unicode.nfc(unicode.fold_simple(name))
-  for apostrophe in apostrophes {
-    if folded.contains(apostrophe) { folded = folded.replace(apostrophe, "'") }
+  var folded = ""
+  for char in unicode.nfc(unicode.fold_simple(name)).chars {
+    folded.push_char(if apostrophes.has(char) { '\'' } else { char })
   }
 
   folded
@@ -413,7 +413,11 @@ fn is_letter(character: Str) -> Bool {
 
 fn has_capital(character: Str) -> Bool { character != unicode.lower(character) }
 
-fn is_apostrophe(character: Str) -> Bool { apostrophes.has(character) }
+fn is_apostrophe(character: Str) -> Bool {
+  character.chars.first() is some(char)
+    and character.size == char.utf8_size()
+    and apostrophes.has(char)
+}
 
 fn joins_letters(character: Str) -> Bool {
   is_apostrophe(character)
