@@ -109,7 +109,6 @@ pub fn Carrier.fit(self, message: [Char]) -> Fit {
   claim result.parts == parts.split(@encode(message).1, @sizes(result.encoding))
 
   (encoding, widths) = @encode(message)
-  prove widths == @widths_charged(encoding, message)
   Fit { encoding, parts: parts.split(widths, @sizes(encoding)) }
 }
 

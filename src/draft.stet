@@ -112,11 +112,7 @@ fn add_characters(edit draft: Draft, text: Str, is_kept: Bool) {
   var rest = text
   while not rest.is_empty() {
     invariant is_well_formed(draft) and is_open(draft) == is_kept
-    invariant not rest.has(if is_kept { '}' } else { '{' })
     invariant as_typed(draft) + rest == as_typed(old draft) + text
-    invariant every name: Text {
-      filled_in(draft, name) + rest == filled_in(old draft, name) + text
-    }
 
     size = unicode.first_graphemes(rest, 1).size
     draft.push(if is_kept { :kept(rest[..size]) } else { :plain(rest[..size]) })

@@ -32,12 +32,8 @@ pub fn Names.of(people: [Recipient]) -> Names {
 
   var names = Names {}
   for done, person in people {
-    invariant names.knows_all(people[..done])
-
-    forms = short_and_full(person.name)
-    for at, name in forms {
+    for name in short_and_full(person.name) {
       invariant names.knows_all(people[..done])
-      invariant every earlier in forms[..at] { names.knows(earlier) }
 
       names.add(name)
     }
@@ -202,17 +198,8 @@ fn keep(take pieces: Draft, spans: [(Int, Int)]) -> Draft {
     if is_inside(spans, at) { result[at] is not :plain(_) }
   }
 
-  for done, (start, end) in spans {
-    invariant only_keeps(old pieces, pieces)
-    invariant every at in 0..pieces.size {
-      if is_inside(spans[..done], at) { pieces[at] is not :plain(_) }
-    }
-
-    spec before = pieces
+  for (start, end) in spans {
     for at in start..end {
-      invariant only_keeps(before, pieces)
-      invariant every i in start..at { 0 <= i < pieces.size and pieces[i] is not :plain(_) }
-
       if pieces[at] is :plain(text) { pieces[at] = :kept(text) }
     }
   }
@@ -229,12 +216,6 @@ fn Names.listed_names(self, characters: [Text]) -> List<(Int, Int)> {
 
   var found = List<(Int, Int)>()
   for start in 0..characters.size {
-    invariant every from in 0..start {
-      every to in from + 1..=characters.size {
-        if @is_listed(characters, from, to) { found.has((from, to)) }
-      }
-    }
-
     if is_between_letters(characters, start) { continue }
     spec earlier = found
     for end in start + 1..min(start + @longest, characters.size) + 1 {
@@ -340,7 +321,6 @@ fn capitalized_words(characters: [Text]) -> List<(Int, Int)> {
 
   var found = List<(Int, Int)>(), start = 0
   while start < characters.size {
-    invariant 0 <= start
     invariant every from in 0..start {
       every end in from + 1..=characters.size {
         if is_capitalized(characters, from, end) { is_found(characters, found, from, end) }
@@ -368,7 +348,6 @@ fn word_end(characters: [Text], start: Int) -> Int {
   var end = start
   for at in start..characters.size {
     invariant start <= end <= at and (at > start) == (end > start)
-    invariant if at > start { is_letter(characters[start]) }
     invariant every skipped in end..at { not is_letter(characters[skipped]) }
 
     if is_letter(characters[at]) {

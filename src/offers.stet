@@ -80,13 +80,7 @@ fn trimmed(crews: Mailing, pieces: [Piece], trial: [Substitution]) -> Offer {
   }
 
   var offer = Offer { substitutions: trial, total_parts: total_with(crews, pieces, trial) }
-  spec limit = offer.total_parts
-  while with_one_fewer(crews, pieces, offer) is some(smaller) {
-    invariant offer.total_parts == total_with(crews, pieces, offer.substitutions)
-    invariant offer.total_parts <= limit and offer.is_exact(crews, pieces)
-
-    offer = smaller
-  }
+  while with_one_fewer(crews, pieces, offer) is some(smaller) { offer = smaller }
 
   offer
 }

@@ -106,6 +106,4 @@ pub proof fn names_are_sent_unchanged(
     == draft.filled_in(changed[..start], name)
       + draft.filled_in(pieces[start..end], name)
       + draft.filled_in(changed[end..], name)
-
-  prove changed == changed[..start] + pieces[start..end] + changed[end..]
 }

@@ -18,7 +18,6 @@ proof fn text_is_spelled(text: Str) {
 
   chars = text.char_list()
   spelled_reads_back(chars)
-  prove chars.map(char => Int(char)) == utf8_chars(text)
   utf8_back(spelled(chars), text)
 }
 

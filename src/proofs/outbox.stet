@@ -6,9 +6,5 @@ proof fn parts_join_up(chars: [Char], cuts: [Part], texts: [Text], count: Int) {
   claim texts[..count].join("")
     == draft.spelled(chars[..if count == 0 { 0 } else { cuts[count - 1].end }])
 
-  if count > 0 {
-    cut = cuts[count - 1]
-    parts_join_up(chars, cuts, texts, count - 1)
-    draft.spelled_join(chars[..cut.start], chars[cut.start..cut.end])
-  }
+  if count > 0 { parts_join_up(chars, cuts, texts, count - 1) }
 }

@@ -65,6 +65,7 @@ pub proof fn same_text_same_characters(a: [Piece], b: [Piece], name: Str) {
   require filled_in(a, name) == filled_in(b, name)
   claim characters_for(a, name) == characters_for(b, name)
 
+  // Each list of characters spells the text, and a text can be spelled in only one way.
   message_is_spelled(a, name)
   message_is_spelled(b, name)
   spelled_reads_back(characters_for(a, name))
