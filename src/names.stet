@@ -292,6 +292,10 @@ fn quotation_marks(characters: [Text], words: [(Int, Int)], listed: [(Int, Int)]
 
     (open, close) = (marks[i - 1], marks[i])
     if not (may_open(characters, open) and may_close(characters, close)) { continue }
+
+    // A straight mark may be the real partner of a curly one, but it's too often an apostrophe to
+    // show that one is a quotation's.
+    if characters[open] == "'" or characters[close] == "'" { continue }
     has_rival = (marks.get(i - 2) is some(earlier) and may_open(characters, earlier))
       or (marks.get(i + 1) is some(later) and may_close(characters, later))
     touched = words.count(((start, end)) => start == open + 1 or end == close)
@@ -303,13 +307,13 @@ fn quotation_marks(characters: [Text], words: [(Int, Int)], listed: [(Int, Int)]
 }
 
 fn may_open(characters: [Text], at: Int) -> Bool {
-  characters[at] == "‘"
+  characters[at] is "‘" | "'"
     and is_letter_at(characters, at + 1)
     and not is_letter_at(characters, at - 1)
 }
 
 fn may_close(characters: [Text], at: Int) -> Bool {
-  characters[at] == "’"
+  characters[at] is "’" | "'"
     and not is_letter_at(characters, at + 1)
     and characters.get(at - 1) is some(before)
     and not before.is_blank()

@@ -62,6 +62,12 @@ test "a listed name's apostrophe doesn't pair with another name's" {
   expect changeable("ask ‘aisha or Achieng’", ["‘Aisha"]) == ""
 }
 
+test "a quotation that has one straight mark doesn't claim a name's apostrophe" {
+  expect changeable(each("‘go now' and ask Achieng’", "‘ask Achieng’ for it'")) == "‘"
+  expect changeable(each("‘Aisha said 'go now’", "'ask ‘Aisha for it’")) == "’"
+  expect changeable(each("‘Aisha has the crews' tools", "'til Achieng’ comes")) == ""
+}
+
 test "an apostrophe that stands for missing letters neither opens nor closes a quotation" {
   expect changeable("tell ’em to ask Achieng’") == "’"
   expect changeable("the ‘90s, says Achieng’") == "‘"
