@@ -21,7 +21,7 @@ A mark such as `┃2┃` shows where part 2 begins for the chosen person. A char
 
 ## Names
 `{name}` becomes each recipient's name. No offer changes that, or any of these in what you type:
-- A recipient's name, or one word of it, in capitals or not.
+- A recipient's name, or one word of it, in capitals or not, and with any kind of apostrophe.
 - Any word that has a capital, such as Zoë, O’Neil or d’Arcy. The apostrophe in an English ending, as in Zoë’s, Don’t and We’ll, isn't part of a name.
 - An apostrophe at either end of such a word, as in Achieng’ and ‘Aisha, unless it's plainly a quotation mark, as in ‘Zoë’ and ‘Bring gloves’.
 - Whatever you write as `{=zoë}`, which is sent without the braces. Use it for any other name. `{={}` sends a brace.
@@ -32,9 +32,33 @@ A mark such as `┃2┃` shows where part 2 begins for the chosen person. A char
 - **The messages** are saved as JSON, with each person's text, parts and cost, and the totals. Name the same file again to carry on from it.
 
 ## What's proved
+**Counts**
 - A message's parts cover every character once, whole and in order. Each part's units are counted exactly and fit, and no other split has fewer parts. A message is in Unicode just when the tables lack one of its characters.
-- Every offer lowers the total, by what it says, and would save less without any one of its substitutions. A pair of square brackets counts as one substitution.
-- A substitution never changes a `{name}`, or a character that was found to be part of a name.
-- What's saved has one message for each person, with their name and phone, and its total cost is the price times all its parts.
+- The total is the sum of each person's own parts, for the text that's in the editor now.
 
-The rest is only tested. That includes finding the names in a message, filling in `{name}`, turning the parts into text, which characters are blamed, that the best offer is found, the screen, and reading and writing the files. So is the total that the screen and the offers use, which counts once for all the names that take the same units. Generated messages compare it, and the saved parts, with a separate model.
+Reading the carrier's tables and the list from their files is only tested.
+
+**Offers**
+- Every offer lowers that total, and would save less without any one of its substitutions. A pair of square brackets counts as one substitution.
+- Taking an offer leaves just the total that it promised, and changes the messages by nothing but its substitutions.
+
+That a substitute has no brace is checked each time one is made. That it reads the same, and that the best offer is found, are only tested.
+
+**Names.** No offer changes any of these, and each is sent just as it was typed or listed:
+- `{name}`, and what's inside `{=…}`.
+- A word that has a capital, apart from what looks like an English ending (’s, ’t, ’d, ’ll, ’m, ’re or ’ve).
+- An apostrophe after such a word if no ‘ comes earlier in the message, and one before it if no ’ comes later. One that follows an ending is left out.
+- Typed text that matches a recipient's name or a word of it, if no letter is joined to either end and it's no longer than the longest name.
+
+These proofs share the program's idea of a letter, a capital, an apostrophe, the words of a name, and when two spellings match, so those are only tested. So are telling Sa’d from We’d, and telling a name's apostrophe from a quotation mark when the message has both.
+
+**Saving**
+- Each person gets one message, with their name and phone. Its text is what's in the editor, with their name for each `{name}` and without the braces of `{=…}`.
+- Its parts are the carrier's split of that text, and join up to it. Its cost is the price times its parts.
+- The saved total is the editor's total, and the total cost is the price times that.
+- Messages are refused as unfinished only if there's a stray `{`, or they're all blank.
+- A save counts as done only if its write succeeded. The program writes a file in no other way, and only after it has just found that file missing, or read it as saved messages. Another program could still replace it between that read and the write.
+
+Turning the messages into JSON and back, reopening them, and what a failing disk leaves are only tested.
+
+**Everything else is only tested.** That includes all that's drawn (the numbers as shown, the marks, and which characters are blamed), the keys, and that quitting doesn't lose your text. Generated messages compare the counts, the marks and the saved parts with a separate model. The proofs are about calls that finish, so they don't rule out a panic.
