@@ -156,6 +156,7 @@ OtherFile is Shown {
 
 // The file is read again first, since something else may have taken its name since the start.
 pub fn Outbox.save(self, file: Path) {
+  claim never uses files except [files.read, io.save]
   claim before io.save(path, _) { last read_saved(path) returned _ }
   claim if succeeds {
     any io.save(path, bytes) returned _ { path == file and bytes == @to_json() }
