@@ -60,6 +60,19 @@ test "taking every offer leaves each name in the saved messages" (
   }
 }
 
+// The text once every offer has been taken. A long tail makes the standard encoding a saving.
+fn after_offers(typed: Str, names: [Text] = ["Amina"]) -> Text {
+  tail = " day".repeat(20)
+  var app = App.new(mailing_to(names), typed + tail)
+  while not app.review.offers.is_empty() { app.accept_offer() }
+  app.editor.text().trim_suffix(tail)
+}
+
+test "a name keeps its apostrophe, even if another mark could pair with it" {
+  expect after_offers("‘Aisha has the crews’ tools").contains("‘Aisha")
+  expect after_offers("‘til Achieng’ comes").contains("Achieng’")
+}
+
 test "reopened messages are saved ones only at the same price and sizes" {
   crews = mailing_to(["Amina"])
   saved = Outbox.of(crews, crews.read_draft("a".repeat(100)))
