@@ -17,14 +17,15 @@ table Person   | name: Str {
   listed_word  | "ong’"
 }
 
-// What comes before a name. A ‘ or a ’ with no partner is left out, since NOTES.md says that it may
-// be taken to pair with a name's apostrophe.
+// What comes before a name.
 table Lead | typed: Str {
   space    | " "
   dash     | " – "
   ellipsis | "…"
   quote    | " “"
   quoted   | " ‘go now’ "
+  opening  | " ‘til "
+  closing  | " crews’ "
   ending   | " it’s "
   bracket  | " ["
   field    | ` {name}’s `
@@ -45,14 +46,7 @@ test "taking every offer leaves each name in the saved messages" (
   app.save("out.json")
 
   saved = outbox.read_saved("out.json") else panic("it was saved")
-
-  // A stray ’ makes ‘Aisha the start of a quotation, as in the example in names.tests.
-  names = Person.all.map(person => if person is :leading and rest.has(:curly_quote) {
-    "Aisha"
-  } else {
-    person.name
-  })
-
+  names = Person.all.map(person => person.name)
   for i, message in saved.messages {
     for name in names + [message.name] {
       expect message.text.count(name) >= before.messages[i].text.count(name)

@@ -109,30 +109,23 @@ spec fn Names.is_listed(self, characters: [Text], start: Size, end: Size) -> Boo
     and @keys.has(key_between(characters, start, end))
 }
 
-// This character is in a word that has a capital, or is an apostrophe that touches one and has no
-// quotation mark to pair with. English endings are left out.
+// This character is in a word that has a capital, or is an apostrophe that touches one, whatever
+// else the message holds. English endings are left out.
 pub spec fn is_in_capitalized_name(characters: [Text], at: Int) -> Bool {
   0 <= at < characters.size
     and not is_in_ending(characters, at)
     and any start in 0..characters.size {
       any end in start + 1..=characters.size {
         is_capitalized(characters, start, end)
-          and (start <= at < end or is_unpaired_at_edge(characters, at, start, end))
+          and (start <= at < end or is_at_edge(characters, at, start, end))
       }
     }
 }
 
-spec fn is_unpaired_at_edge(characters: [Text], at: Int, start: Int, end: Int) -> Bool {
+spec fn is_at_edge(characters: [Text], at: Int, start: Int, end: Int) -> Bool {
   0 <= at < characters.size
     and is_apostrophe(characters[at])
-    and ((at == start - 1 and not has_between(characters, "’", start, characters.size))
-      or (at == end
-        and not has_between(characters, "‘", 0, end)
-        and not is_in_ending(characters, at - 1)))
-}
-
-spec fn has_between(characters: [Text], mark: Str, start: Int, end: Int) -> Bool {
-  any at, character in characters { start <= at < end and character == mark }
+    and (at == start - 1 or (at == end and not is_in_ending(characters, at - 1)))
 }
 
 // Letters, with perhaps some apostrophes and hyphens between them.
@@ -256,7 +249,7 @@ fn capitalized_names(characters: [Text], listed: [(Int, Int)]) -> List<(Int, Int
       every end in start + 1..=characters.size {
         if is_capitalized(characters, start, end)
             and not is_in_ending(characters, at)
-            and (start <= at < end or is_unpaired_at_edge(characters, at, start, end)) {
+            and (start <= at < end or is_at_edge(characters, at, start, end)) {
           is_inside(found, at)
         }
       }

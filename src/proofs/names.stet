@@ -30,6 +30,10 @@ spec fn has_every_word(characters: [Text], words: [(Int, Int)]) -> Bool {
   }
 }
 
+spec fn has_between(characters: [Text], mark: Str, start: Int, end: Int) -> Bool {
+  any at, character in characters { start <= at < end and character == mark }
+}
+
 spec fn is_paired(characters: [Text], at: Int) -> Bool {
   (not is_letter_at(characters, at - 1)
       and is_letter_at(characters, at + 1)
@@ -61,7 +65,7 @@ proof fn name_is_found(
   require has_every_word(characters, words), found.size == words.size
   require every i, word in words { takes_in_apostrophes(characters, word, found[i]) }
   require is_capitalized(characters, start, end), not is_in_ending(characters, at)
-  require start <= at < end or is_unpaired_at_edge(characters, at, start, end)
+  require start <= at < end or is_at_edge(characters, at, start, end)
   claim is_inside(found, at)
 
   // An apostrophe between two letters is inside a longer word.
