@@ -4,7 +4,7 @@
 - **Is a character a code point, or all that a reader sees as one?** The carrier's tables list code points, so parts are cut between code points, and the count matches the bill. A character of two units is never cut. A flag, or a letter with a separate accent, is several code points and may span two parts, which the phone joins again.
 - **Whose count must a substitution lower?** The total for all recipients, since that is the bill. Turning `…` into `...` may cost one recipient a part while it saves more on the others.
 - **Which typed words are people's names?** No program can be sure, so it errs towards keeping them. README.md gives the rule.
-- **Is the mark beside a name its apostrophe, or a quotation's?** It's taken for a quotation's only if it's one of a ‘ and a ’ that can pair with nothing else, that aren't in a recipient's name, and that don't touch two different capitalized words. So ‘See you Friday’ keeps its marks, as ‘Aisha and Achieng’ must. An unlisted name still needs `{=…}` where its apostrophe pairs with a stray one, as in `‘til Achieng’ comes` or `‘Aisha has the crews’ tools`. Keeping every mark beside a capital would close that gap, but no message with ‘Bring gloves’ in it could then be offered the standard encoding.
+- **Is the mark beside a capitalized word its apostrophe, or a quotation's?** Nothing tells `‘Bring water’` from `‘Aisha has the crews’ tools`, and names come first, so it's always kept. A message with ‘Bring gloves’ in it is then offered the standard encoding only once that mark is retyped. Guessing that a pair is a quotation would save that step, and sometimes change a name.
 
 ## Rules that must always hold
 1. The number of parts shown for each person is the number that the carrier charges for, even with characters that take two units.

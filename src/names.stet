@@ -175,8 +175,7 @@ pub fn Names.protect(self, take pieces: Draft) -> Draft {
   }
 
   characters = typed_characters(pieces)
-  listed = @listed_names(characters)
-  keep(pieces, listed + capitalized_names(characters, listed))
+  keep(pieces, @listed_names(characters) + capitalized_names(characters))
 }
 
 pub fn typed_characters(pieces: [Piece]) -> List<Text> {
@@ -229,18 +228,17 @@ fn key_between(characters: [Text], start: Size, end: Size) -> Text {
   key(characters[start..end].join(""))
 }
 
-// Each capitalized word, with an apostrophe at either end, as in ‘Aisha and Achieng’, unless that's
-// plainly a quotation mark.
-fn capitalized_names(characters: [Text], listed: [(Int, Int)]) -> List<(Int, Int)> {
+// Each capitalized word, with an apostrophe at either end. That may be a quotation mark, but
+// nothing tells ‘Bring water’ from ‘Aisha has the crews’.
+fn capitalized_names(characters: [Text]) -> List<(Int, Int)> {
   claim every at in 0..characters.size {
     if is_in_capitalized_name(characters, at) { is_inside(result, at) }
   }
 
   words = capitalized_words(characters)
-  quotes = quotation_marks(characters, words, listed)
   found = words.map(((start, end)) => {
-    has_first = is_outer_apostrophe(characters, start - 1) and not quotes.has(start - 1)
-    has_last = is_outer_apostrophe(characters, end) and not quotes.has(end)
+    has_first = is_outer_apostrophe(characters, start - 1)
+    has_last = is_outer_apostrophe(characters, end)
     (if has_first { start - 1 } else { start }, if has_last { end + 1 } else { end })
   })
 
@@ -265,51 +263,6 @@ fn is_outer_apostrophe(characters: [Text], at: Int) -> Bool {
   0 <= at < characters.size
     and is_apostrophe(characters[at])
     and not (is_letter_at(characters, at - 1) and is_letter_at(characters, at + 1))
-}
-
-// Where a ‘ and a ’ can only pair with each other, and neither is in a listed name. If they touch
-// two different capitalized words, as in ‘Aisha and Achieng’, they may still belong to those.
-fn quotation_marks(characters: [Text], words: [(Int, Int)], listed: [(Int, Int)]) -> Set<Int> {
-  claim every at in result { is_paired(characters, at) }
-
-  var marks = List<Int>(), found = Set<Int>()
-  for at in 0..characters.size {
-    invariant every i in 1..marks.size { marks[i - 1] < marks[i] }
-    invariant every mark in marks { 0 <= mark < at }
-
-    if may_open(characters, at) or may_close(characters, at) { marks.push(at) }
-  }
-
-  for i in 1..marks.size {
-    invariant every at in found { is_paired(characters, at) }
-
-    (open, close) = (marks[i - 1], marks[i])
-    if not (may_open(characters, open) and may_close(characters, close)) { continue }
-
-    // A straight mark may be the real partner of a curly one, but it's too often an apostrophe to
-    // show that one is a quotation's.
-    if characters[open] == "'" or characters[close] == "'" { continue }
-    has_rival = (marks.get(i - 2) is some(earlier) and may_open(characters, earlier))
-      or (marks.get(i + 1) is some(later) and may_close(characters, later))
-    touched = words.count(((start, end)) => start == open + 1 or end == close)
-    is_listed = listed.any(((start, end)) => start <= open < end or start <= close < end)
-    if not has_rival and not is_listed and touched <= 1 { found.extend([open, close]) }
-  }
-
-  found
-}
-
-fn may_open(characters: [Text], at: Int) -> Bool {
-  characters[at] is "‘" | "'"
-    and is_letter_at(characters, at + 1)
-    and not is_letter_at(characters, at - 1)
-}
-
-fn may_close(characters: [Text], at: Int) -> Bool {
-  characters[at] is "’" | "'"
-    and not is_letter_at(characters, at + 1)
-    and characters.get(at - 1) is some(before)
-    and not before.is_blank()
 }
 
 // Each word that has a capital anywhere, as d’Arcy does, without an ending such as ’s.

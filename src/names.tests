@@ -26,7 +26,7 @@ test "a word with a capital is taken for a name" {
 }
 
 test "the punctuation around a name isn't part of it" {
-  expect changeable("‘Zoë’–Zoë’s crêpe…") == "‘’–’ê…"
+  expect changeable("“Zoë”–Zoë’s crêpe…") == "“”–’ê…"
   expect changeable(`{name}’s`) == "’"
 }
 
@@ -37,11 +37,12 @@ test "an apostrophe at either end of a name is part of it" {
   expect changeable("{apostrophe}Aisha") == "" and changeable("Achieng{apostrophe}") == ""
 }
 
-test "a quotation's own marks aren't part of a name" {
-  expect changeable(each("‘Bring gloves’", "‘ask Zoë’ or ann")) == "‘’"
-  expect changeable("say ‘we’ll see Ann’.") == "‘’’"
+test "a quotation mark may change only if it touches no name" {
+  expect changeable("‘bring gloves’") == "‘’"
+  expect changeable("‘Bring gloves’") == "’" and changeable("‘ask Zoë’ or ann") == "‘"
+  expect changeable("say ‘we’ll see Ann’.") == "‘’"
   expect changeable("‘now’ ask Achieng’") == "‘’"
-  expect changeable("‘Zoë’ or ‘Zoë’") == "‘’‘’"
+  expect changeable("‘Zoë’ or ‘Zoë’") == ""
 }
 
 test "a mark that could be a quotation's or a name's is kept" {
@@ -51,8 +52,8 @@ test "a mark that could be a quotation's or a name's is kept" {
   expect changeable("ask ‘Aisha or Achieng’") == ""
 }
 
-test "a name whose apostrophe looks just like a quotation's has to be listed, or kept by hand" {
-  expect changeable(each("‘Aisha day –’", "‘Bring water –’")) == "‘–’"
+test "a name's apostrophe is kept even if it looks just like a quotation's" {
+  expect changeable(each("‘Aisha day –’", "‘Bring water –’")) == "–’"
   expect changeable("‘Aisha day –’", ["‘Aisha"]) == "–’"
   expect changeable(`{=‘Aisha} day –’`) == "–’"
 }

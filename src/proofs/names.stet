@@ -30,28 +30,11 @@ spec fn has_every_word(characters: [Text], words: [(Int, Int)]) -> Bool {
   }
 }
 
-spec fn has_between(characters: [Text], mark: Str, start: Int, end: Int) -> Bool {
-  any at, character in characters { start <= at < end and character == mark }
-}
-
-spec fn is_paired(characters: [Text], at: Int) -> Bool {
-  (not is_letter_at(characters, at - 1)
-      and is_letter_at(characters, at + 1)
-      and has_between(characters, "’", at + 1, characters.size))
-    or (not is_letter_at(characters, at + 1) and has_between(characters, "‘", 0, at))
-}
-
 spec fn takes_in_apostrophes(characters: [Text], word: (Int, Int), name: (Int, Int)) -> Bool {
   name.0 <= word.0
     and word.1 <= name.1
-    and (if is_outer_apostrophe(characters, word.1) and not is_paired(characters, word.1) {
-      word.1 < name.1
-    })
-    and (if word.0 > 0
-        and is_outer_apostrophe(characters, word.0 - 1)
-        and not is_paired(characters, word.0 - 1) {
-          name.0 < word.0
-        })
+    and (if is_outer_apostrophe(characters, word.1) { word.1 < name.1 })
+    and (if word.0 > 0 and is_outer_apostrophe(characters, word.0 - 1) { name.0 < word.0 })
 }
 
 proof fn name_is_found(
@@ -73,5 +56,5 @@ proof fn name_is_found(
   to = if at == end and is_letter_at(characters, at + 1) { at + 2 } else { end }
   prove is_capitalized(characters, from, to)
   prove is_found(characters, words, from, to)
-  prove from <= at < to or (is_outer_apostrophe(characters, at) and not is_paired(characters, at))
+  prove from <= at < to or is_outer_apostrophe(characters, at)
 }
