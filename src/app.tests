@@ -67,6 +67,11 @@ test "a name keeps its apostrophe, even if another mark could pair with it" {
   expect after_offers("‘til Achieng’ comes").contains("Achieng’")
 }
 
+test "a name that ends like a contraction isn't changed" {
+  typed = each("Ask Van’t Hoff", "Ask In’t Veld")
+  expect after_offers(typed) == typed
+}
+
 test "reopened messages are saved ones only at the same price and sizes" {
   crews = mailing_to(["Amina"])
   saved = Outbox.of(crews, crews.read_draft("a".repeat(100)))
