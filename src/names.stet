@@ -11,6 +11,12 @@ const apostrophes: [Char; 7] = ['\'', '’', '‘', 'ʼ', '´', '`', '′']
 // Words that a capital doesn't make a name, though they're built like O’Neil and Sa’d.
 const pronouns = ["i", "we", "you", "he", "she", "it", "they", "who", "that", "there", "what"]
 
+// The words that take n’t, without its ’t.
+const negatives = [
+  "ain", "aren", "can", "couldn", "didn", "doesn", "don", "hadn", "hasn", "haven", "isn", "mightn",
+  "mustn", "needn", "oughtn", "shan", "shouldn", "wasn", "weren", "won", "wouldn",
+]
+
 // The recipients' whole names, and each word of them. `longest` counts characters.
 pub type Names { keys: Set<Text> = Set(), longest: Int = 0 }
 
@@ -140,8 +146,7 @@ spec fn is_capitalized(characters: [Text], start: Int, end: Int) -> Bool {
   is_run(characters, start, end) and any at in start..end { has_capital(characters[at]) }
 }
 
-// This character is in what looks like an English ending: an apostrophe, and then s, t, d, ll, m,
-// re or ve to finish the word.
+// This character is in an English ending: the ’s of any word, or the end of a known contraction.
 spec fn is_in_ending(characters: [Text], at: Int) -> Bool {
   any apostrophe in 0..characters.size {
     any end in apostrophe + 1..=characters.size {
@@ -154,8 +159,19 @@ spec fn is_ending(characters: [Text], start: Int, end: Int) -> Bool {
   0 <= start < end <= characters.size
     and is_apostrophe(characters[start])
     and not is_letter_at(characters, end)
-    and characters[start + 1..end].join("").lower_ascii() is "s" | "t" | "d" | "ll" | "m" | "re"
-      | "ve"
+    and any first in 0..=start {
+      not is_letter_at(characters, first - 1)
+        and takes_ending(characters[first..start].join(""), characters[start + 1..end].join(""))
+    }
+}
+
+fn takes_ending(stem: Str, ending: Str) -> Bool {
+  match ending.lower_ascii() {
+    "s" => true
+    "t" => negatives.has(stem.lower_ascii())
+    "d" | "ll" | "m" | "re" | "ve" => pronouns.has(stem.lower_ascii())
+    else => false
+  }
 }
 
 // Turns each plain piece that's part of a name into a kept one.
