@@ -22,7 +22,7 @@ A mark such as `┃2┃` shows where part 2 begins for the chosen person. A char
 ## Names
 `{name}` becomes each recipient's name. No offer changes that, or any of these in what you type:
 - A recipient's name, or one word of it, in capitals or not, and with any kind of apostrophe.
-- Any word that has a capital, such as Zoë, O’Neil or d’Arcy. The apostrophe in an English ending, as in Zoë’s, Don’t and We’ll, isn't part of a name.
+- Any word that has a capital, such as Zoë, O’Neil, Van’t or d’Arcy. The apostrophe in an English ending, as in Zoë’s, Don’t and We’ll, isn't part of a name.
 - An apostrophe at either end of such a word, as in Achieng’ and ‘Aisha. A single quotation mark looks the same, so retype the one in ‘Bring gloves’ by hand.
 - Whatever you write as `{=zoë}`, which is sent without the braces. Use it for any other name. `{={}` sends a brace.
 
@@ -46,11 +46,11 @@ That a substitute has no brace is checked each time one is made. That it reads t
 
 **Names.** No offer changes any of these, and each is sent just as it was typed or listed:
 - `{name}`, and what's inside `{=…}`.
-- A word that has a capital, apart from what looks like an English ending (’s, ’t, ’d, ’ll, ’m, ’re or ’ve).
+- A word that has a capital, apart from a final ’s, or the ending of a contraction that the program lists, such as Don’t and We’ll.
 - An apostrophe just before or after such a word. One that follows an ending is left out.
 - Typed text that matches a recipient's name or a word of it, if no letter is joined to either end and it's no longer than the longest name.
 
-These proofs share the program's idea of a letter, a capital, an apostrophe, the words of a name, and when two spellings match, so those are only tested. So is telling Sa’d from We’d.
+These proofs share the program's idea of a letter, a capital, an apostrophe, the words of a name, and when two spellings match, so those are only tested.
 
 **Saving**
 - Each person gets one message, with their name and phone. Its text is what's in the editor, with their name for each `{name}` and without the braces of `{=…}`.

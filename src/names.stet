@@ -161,15 +161,15 @@ spec fn is_ending(characters: [Text], start: Int, end: Int) -> Bool {
     and not is_letter_at(characters, end)
     and any first in 0..=start {
       not is_letter_at(characters, first - 1)
-        and takes_ending(characters[first..start].join(""), characters[start + 1..end].join(""))
+        and takes_ending(characters[first..start], characters[start + 1..end])
     }
 }
 
-fn takes_ending(stem: Str, ending: Str) -> Bool {
-  match ending.lower_ascii() {
+fn takes_ending(stem: [Text], ending: [Text]) -> Bool {
+  match ending.join("").lower_ascii() {
     "s" => true
-    "t" => negatives.has(stem.lower_ascii())
-    "d" | "ll" | "m" | "re" | "ve" => pronouns.has(stem.lower_ascii())
+    "t" => negatives.has(stem.join("").lower_ascii())
+    "d" | "ll" | "m" | "re" | "ve" => pronouns.has(stem.join("").lower_ascii())
     else => false
   }
 }
@@ -287,6 +287,7 @@ fn capitalized_words(characters: [Text]) -> List<(Int, Int)> {
 
   var found = List<(Int, Int)>(), start = 0
   while start < characters.size {
+    invariant not is_between_letters(characters, start)
     invariant every from in 0..start {
       every end in from + 1..=characters.size {
         if is_capitalized(characters, from, end) { is_found(characters, found, from, end) }
@@ -332,15 +333,7 @@ fn stem_size(word: [Text]) -> Int {
   claim result == word.size or is_ending(word, result, word.size)
 
   apostrophe = word.find_last_where(is_apostrophe) else return word.size
-  stem = word[..apostrophe].join("").lower_ascii()
-  is_english = match word[apostrophe + 1..].join("").lower_ascii() {
-    "s" => true
-    "t" => stem.ends_with("n")
-    "d" | "ll" | "m" | "re" | "ve" => pronouns.has(stem)
-    else => false
-  }
-
-  if is_english { apostrophe } else { word.size }
+  if takes_ending(word[..apostrophe], word[apostrophe + 1..]) { apostrophe } else { word.size }
 }
 
 fn is_between_letters(characters: [Text], at: Int) -> Bool {

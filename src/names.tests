@@ -76,7 +76,7 @@ test "an apostrophe that stands for missing letters neither opens nor closes a q
 }
 
 test "a contraction at the start of a sentence isn't a name" {
-  expect changeable(each("Don’t", "We’ll", "I’m", "It’s", "YOU’RE", "They’ve")) == "’"
+  expect changeable(each("Don’t", "CAN’T", "We’ll", "I’m", "It’s", "YOU’RE", "They’ve")) == "’"
 }
 
 test "a recipient's name is found however it's typed" {
