@@ -72,6 +72,11 @@ test "a name that ends like a contraction isn't changed" {
   expect after_offers(typed) == typed
 }
 
+test "a name keeps a reversed apostrophe" {
+  typed = each("Ask ‛Ali", "Ask Sa‛id")
+  expect after_offers(typed) == typed
+}
+
 test "reopened messages are saved ones only at the same price and sizes" {
   crews = mailing_to(["Amina"])
   saved = Outbox.of(crews, crews.read_draft("a".repeat(100)))
