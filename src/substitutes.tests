@@ -31,3 +31,12 @@ test "a character changes in ordinary words, and not in names" {
   expect with_every_candidate(`{name}’s noël with O’Neil, Noël and {=noël}`)
     == `{name}'s noel with O’Neil, Noël and {=noël}`
 }
+
+test "whatever would become a straight apostrophe elsewhere is kept in a name" {
+  for code in 0..0x1_0000 {
+    mark = Char.of(u32(code)) else continue
+    if not stand_ins("{mark}").has("'") { continue }
+    typed = "{mark}Ali, Sa{mark}id, Achieng{mark}"
+    expect with_every_candidate(typed) == typed
+  }
+}
