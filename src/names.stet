@@ -6,7 +6,8 @@ import unicode
 import ./draft { Draft, Piece }
 import ./recipients { Recipient }
 
-const apostrophes: [Char; 7] = ['\'', '’', '‘', 'ʼ', '´', '`', '′']
+// The straight apostrophe, and every mark that it may be substituted for.
+const apostrophes: [Char; 11] = ['\'', '’', '‘', '‚', '‛', 'ʼ', '´', '`', '′', '‹', '›']
 
 // Words that a capital doesn't make a name, though they're built like O’Neil and Sa’d.
 const pronouns = ["i", "we", "you", "he", "she", "it", "they", "who", "that", "there", "what"]
@@ -351,7 +352,7 @@ fn is_letter(character: Str) -> Bool {
 
 fn has_capital(character: Str) -> Bool { character != unicode.lower(character) }
 
-fn is_apostrophe(character: Str) -> Bool {
+pub fn is_apostrophe(character: Str) -> Bool {
   character.chars.first() is some(char)
     and character.size == char.utf8_size()
     and apostrophes.has(char)

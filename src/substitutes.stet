@@ -2,6 +2,7 @@
 import unicode
 import ./carrier { Carrier }
 import ./draft { Draft, Piece }
+import ./names
 
 // A brace would begin a field.
 pub type Substitute = Text where not it.has('{')
@@ -13,7 +14,6 @@ pub data Substitution { swaps: List<Swap> }
 
 // Fractions are left out, since 1½ would become 11/2.
 table lookalike(character: Str) -> Str? {
-  "’" or "‘" or "‚" or "‛" or "′" or "´" or "`" or "ʼ" or "‹" or "›" => "'"
   "“" or "”" or "„" or "\u{201f}" or "\u{2033}" or "«" or "»" => "\""
   "–" or "—" or "―" or "‒" or "−" or "\u{2010}" or "\u{2011}" or "•" => "-"
   "\t" or "\u{a0}" or "\u{2002}" or "\u{2003}" or "\u{2007}" or "\u{2009}" or "\u{202f}" => " "
@@ -36,6 +36,7 @@ table lookalike(character: Str) -> Str? {
 
 // What could stand for a character, the closest first.
 fn stand_ins(character: Str) -> List<Text> {
+  if names.is_apostrophe(character) { return ["'"] }
   if lookalike(character) is some(other) { return [other] }
   if character.chars.all(unicode.is_default_ignorable) { return [""] }
   base = unicode.nfd(character).chars.first() else panic("a character isn't empty")
