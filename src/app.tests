@@ -77,6 +77,16 @@ test "a name keeps a reversed apostrophe" {
   expect after_offers(typed) == typed
 }
 
+test "a recipient's name isn't changed when it's typed in lower case" {
+  (typed, listed) = each(
+    ("ask ışık", "Işık"),
+    ("ask çiğdem", "ÇİĞDEM"),
+    ("ask zoë", "Ann ‘Zoë’ Otieno"),
+    ("ask zoë", "\u{200e}Zoë"),
+  )
+  expect after_offers(typed, [listed]) == typed
+}
+
 test "reopened messages are saved ones only at the same price and sizes" {
   crews = mailing_to(["Amina"])
   saved = Outbox.of(crews, crews.read_draft("a".repeat(100)))
