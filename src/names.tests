@@ -103,3 +103,44 @@ test "a recipient's name doesn't protect other words" {
 test "any other name can be kept by hand" {
   expect changeable("ask zoë") == "ë" and changeable(`ask {=zoë}`) == ""
 }
+
+// The ways that a list may write a name whose lower case is `name`.
+fn casings(name: Str) -> List<Text> {
+  [name, unicode.upper(name), unicode.upper(name.replace("i", "İ"))]
+}
+
+test "a recipient's name is found in lower case, whatever its letters" {
+  for code in 0xc0..0x2000 {
+    letter = Char.of(u32(code)) else continue
+    if unicode.script(letter) is not :latin or not unicode.is_lower(letter) { continue }
+    name = "{letter}iê{letter}"
+    for listed in casings(name) { expect changeable("ask {name}", [listed]) == "" }
+  }
+}
+
+// What a list may have beside a word of a name.
+table Neighbor | text: Str {
+  space        | " "
+  hard_space   | "\u{a0}"
+  other_word   | " Ann "
+  comma        | ","
+  bracket      | "("
+  straight     | "'"
+  opening      | "‘"
+  closing      | "’"
+  modifier     | "ʼ"
+  digit        | "2"
+  direction    | "\u{200e}"
+  zero_width   | "\u{200b}"
+  emoji        | "❤\u{fe0f}"
+}
+
+test "a word of a recipient's name is found, whatever the list has beside it" (
+  before: List<Neighbor>,
+  after: List<Neighbor>,
+) {
+  (word, typed) =
+    each(("Zoë", "zoë"), ("Zoe\u{308}", "zoë"), ("Ng’ang’a", "ng’ang’a"), ("Mu\u{ad}ñôz", "muñôz"))
+  listed = before.map(beside => beside.text) + [word] + after.map(beside => beside.text)
+  expect changeable("ask {typed}", [listed.join("")]) == ""
+}
