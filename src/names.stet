@@ -50,16 +50,26 @@ pub fn Names.of(people: [Recipient]) -> Names {
 }
 
 // A whole name, and each word of it, with and without its punctuation. A list may have "Noël, Jean"
-// or "Anne-Zoë", and a message just "noël" or "zoë".
-fn short_and_full(name: Str) -> List<Str> {
-  var forms = unicode.words(name)
-  forms.push_unique(unicode.trim(name))
-  for word in unicode.split_where(name, separates_words) { forms.push_unique(word) }
+// or "Ann ‘Zoë’", and a message just "noël" or "zoë". An invisible character may be inside a word
+// or between two.
+fn short_and_full(name: Str) -> List<Text> {
+  var forms = List<Text>()
+  for form in unicode.words(name) + [unicode.trim(name)] { forms.push_unique(form) }
+  visible_runs = unicode.split_where(name, unicode.is_default_ignorable)
+  for spelling in [name, visible_runs.join(""), visible_runs.join(" ")] {
+    for word in unicode.split_where(spelling, separates_words) {
+      forms.push_unique(word)
+      forms.push_unique(unicode.trim_where(word, char => apostrophes.has(char)))
+    }
+  }
+
   forms
 }
 
 fn separates_words(char: Char) -> Bool {
-  char.is_space() or (unicode.is_punctuation_or_symbol(char) and not apostrophes.has(char))
+  char.is_space()
+    or unicode.is_digit(char)
+    or (unicode.is_punctuation_or_symbol(char) and not apostrophes.has(char))
 }
 
 fn has_letter(name: Str) -> Bool { name.char_list().any(unicode.is_letter) }
@@ -79,11 +89,12 @@ fn key(name: Str) -> Text {
   if name.is_ascii() and not name.has('`') { return name.lower_ascii() }
 
   var folded = ""
-  for char in unicode.nfc(unicode.fold_simple(name)).chars {
+  for char in unicode.nfd(unicode.fold_full(unicode.nfd(name))).chars {
     folded.push_char(if apostrophes.has(char) { '\'' } else { char })
   }
 
-  folded
+  // Turkish pairs I with ı and İ with i, so all four count as one letter.
+  folded.replace("ı", "i").replace("i\u{307}", "i")
 }
 
 // Nothing differs, except that some plain pieces are now kept.
