@@ -40,3 +40,8 @@ test "whatever would become a straight apostrophe elsewhere is kept in a name" {
     expect with_every_candidate(typed) == typed
   }
 }
+
+test "a name in a script with no capitals keeps its vowels" {
+  hindi = Carrier.from_json(gsm_json_with("@", "@सतकबलओाीुो"))
+  expect with_every_candidate("सीता को बुलाओ", hindi) == "सीता को बुलाओ"
+}
