@@ -45,3 +45,14 @@ test "a name in a script with no capitals keeps its vowels" {
   hindi = Carrier.from_json(gsm_json_with("@", "@सतकबलओाीुो"))
   expect with_every_candidate("सीता को बुलाओ", hindi) == "सीता को बुलाओ"
 }
+
+test "whatever the tables hold, only a Latin letter may lose a mark" {
+  mark = each("", "\u{301}", "\u{64e}", "\u{93f}", "\u{200d}")
+  for code in 0x80..0x1_0000 {
+    letter = Char.of(u32(code)) else continue
+    if not unicode.is_letter(letter) or unicode.script(letter) is :latin | :common { continue }
+    if unicode.is_default_ignorable(letter) { continue }
+    character = "{letter}{mark}"
+    for other in stand_ins(character) { expect unicode.nfd(other) == unicode.nfd(character) }
+  }
+}
