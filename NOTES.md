@@ -17,7 +17,7 @@
 ## Other rules
 - Characters are blamed a kind at a time: all those that the tables lack, or all those of two units. So a red character may have no offer, as when an emoji needs Unicode anyway.
 - A two-unit or Unicode character in a recipient's name is pointed out above that person's parts, and only if it adds a part.
-- The substitutes are built in, and one is used only if the carrier's tables make it cheaper. Emoji and fractions have none.
+- The substitutes are built in, and one is used only if the carrier's tables make it cheaper. Emoji and fractions have none, and only a Latin letter may lose its accent.
 - An invisible character is drawn as ◌.
 - A `{` that begins neither `{name}` nor `{=text}` stops offers and saving, since it's likely a mistyped field. A blank message can't be saved either.
 - Spaces, digits and punctuation, other than an apostrophe inside a word, divide a listed name into words. So `Noël, Jean` protects a typed `noël`. Accents have to match, but ı counts as i, and ß as ss.

@@ -40,7 +40,11 @@ fn stand_ins(character: Str) -> List<Text> {
   if lookalike(character) is some(other) { return [other] }
   if character.chars.all(unicode.is_default_ignorable) { return [""] }
   base = unicode.nfd(character).chars.first() else panic("a character isn't empty")
-  if unicode.is_letter(base) { [unicode.nfc(character), "{base}"] } else { [] }
+  if not unicode.is_letter(base) { return [] }
+
+  // In other scripts a mark may be a vowel, as in सी, or make another letter, as in й.
+  composed = unicode.nfc(character)
+  if unicode.script(base) is :latin { [composed, "{base}"] } else { [composed] }
 }
 
 // None if the tables lack any of the text.
