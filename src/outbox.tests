@@ -14,6 +14,12 @@ test "an empty or mistyped message isn't final" {
   expect Outbox.of(crews, crews.read_draft(`Hi {nmae}`)) fails :stray_brace
 }
 
+test "a message isn't final if a field that's left open runs into the next" {
+  crews = mailing_to(["Amina"])
+  typed = each(`{=Zoë will meet {name} at 7`, `Ask {=zoë or {=noël}`)
+  expect Outbox.of(crews, crews.read_draft(typed)) fails :stray_brace
+}
+
 test "another JSON file isn't taken for saved messages" {
   expect Outbox.from_json(gsm_json) fails json.Error { .. }
 }
