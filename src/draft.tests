@@ -20,7 +20,7 @@ test "a mistyped field is noticed" {
 
 type Snippet = field | keep | open | close | other(Text)
 
-test "parsing loses nothing that was typed" (snippets: List<Snippet>) {
+fn spell(snippets: [Snippet]) -> Text {
   var typed = ""
   for snippet in snippets {
     typed.add(match snippet {
@@ -32,5 +32,19 @@ test "parsing loses nothing that was typed" (snippets: List<Snippet>) {
     })
   }
 
+  typed
+}
+
+test "parsing loses nothing that was typed" (snippets: List<Snippet>) {
+  typed = spell(snippets)
   expect typed_text(parse(typed)) == typed
+}
+
+test "with no warning, every name is filled in and no brace is sent unasked" (
+  snippets: List<Snippet>,
+) {
+  typed = spell(snippets.first_items(6))
+  if has_stray_brace(parse(typed)) { return }
+  expect sent(typed, "N").size - sent(typed, "").size == typed.count(`{name}`)
+  expect sent(typed, "").count(`{`) == typed.count(`{={}`)
 }
