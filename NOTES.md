@@ -19,7 +19,7 @@
 - A two-unit or Unicode character in a recipient's name is pointed out above that person's parts, and only if it adds a part.
 - The substitutes are built in, and one is used only if the carrier's tables make it cheaper. Emoji and fractions have none, and only a Latin letter may lose its accent.
 - An invisible character is drawn as ◌.
-- A `{` that begins neither `{name}` nor `{=text}` stops offers and saving, since it's likely a mistyped field. A blank message can't be saved either.
+- A `{` that begins neither `{name}` nor `{=text}` stops offers and saving, since it's likely a mistyped field. So does a `{=` with another `{` before its `}`, apart from `{={}`. A blank message can't be saved either.
 - Spaces, digits and punctuation, other than an apostrophe inside a word, divide a listed name into words. So `Noël, Jean` protects a typed `noël`. Accents have to match, but ı counts as i, and ß as ss.
 - Names are sent exactly as the list has them, spaces included. A row that's repeated gets two messages. A row with no name, or a list with nobody, is refused.
 - A price is from 0 to 100,000, with up to six decimal places. Costs are never rounded.

@@ -13,7 +13,9 @@ pub type Piece =
   | name_field
   | keep_start
   | keep_end
-  // A brace that begins neither field. It's most likely a mistyped {name}.
+  // {={}, which is the one way to send a brace.
+  | kept_brace
+  // A brace that begins no field. It's most likely a mistyped {name}, or a {= that's left open.
   | stray_brace
 
 pub type Draft = List<Piece>
@@ -25,7 +27,8 @@ pub spec fn meant_for(typed: [u8], name: Str) -> [u8] {
   (ordinary, after_brace) = typed.cut('{')
   rest = after_brace else return ordinary
   if rest.starts_with("name}") { return ordinary + name.bytes + meant_for(rest[5..], name) }
-  if rest.starts_with("=") and rest[1..].cut('}') is (inside, some(after)) {
+  if rest.starts_with(`={}`) { return ordinary + ['{'] + meant_for(rest[3..], name) }
+  if rest.starts_with("=") and rest[1..].cut('}') is (inside, some(after)) and not inside.has('{') {
     return ordinary + inside + meant_for(after, name)
   }
 
@@ -59,9 +62,9 @@ pub spec fn is_well_formed(draft: [Piece]) -> Bool {
   earlier = draft[..draft.size - 1]
   is_well_formed(earlier) and match last {
     :plain(text) => not is_open(earlier) and not text.has('{')
-    :kept(text) => not text.has(if is_open(earlier) { '}' } else { '{' })
+    :kept(text) => not text.has('{') and not (is_open(earlier) and text.has('}'))
     :keep_end => is_open(earlier)
-    :name_field | :keep_start | :stray_brace => not is_open(earlier)
+    :name_field | :keep_start | :kept_brace | :stray_brace => not is_open(earlier)
   }
 }
 
@@ -87,7 +90,12 @@ pub fn parse(typed: Str) -> Draft {
     if rest.strip_prefix("name}") is some(after) {
       draft.push(:name_field)
       rest = after
-    } else if rest.strip_prefix("=") is some(field) and field.cut('}') is (inside, some(after)) {
+    } else if rest.strip_prefix(`={}`) is some(after) {
+      draft.push(:kept_brace)
+      rest = after
+    } else if rest.strip_prefix("=") is some(field)
+        and field.cut('}') is (inside, some(after))
+        and not inside.has('{') {
       draft.push(:keep_start)
       add_characters(edit draft, inside, is_kept: true)
       draft.push(:keep_end)
@@ -100,7 +108,7 @@ pub fn parse(typed: Str) -> Draft {
 
 fn add_characters(edit draft: Draft, text: Str, is_kept: Bool) {
   proved require is_well_formed(draft) and is_open(draft) == is_kept
-  proved require not text.has(if is_kept { '}' } else { '{' })
+  proved require not text.has('{') and not (is_kept and text.has('}'))
   claim is_well_formed(draft) and is_open(draft) == is_kept
   claim as_typed(draft) == as_typed(old draft) + text
   claim every name: Text { filled_in(draft, name) == filled_in(old draft, name) + text }
@@ -126,12 +134,17 @@ pub fn Piece.typed(self) -> Str {
     :name_field => `{name}`
     :keep_start => `{=`
     :keep_end => `}`
+    :kept_brace => `{={}`
     :stray_brace => `{`
   }
 }
 
 pub fn Piece.character(self) -> Str? {
-  if self is :plain(text) | :kept(text) { text } else { none }
+  match self {
+    :plain(text) | :kept(text) => text
+    :kept_brace => `{`
+    :name_field | :keep_start | :keep_end | :stray_brace => none
+  }
 }
 
 pub fn Piece.sent(self, name: Str) -> Str {
@@ -142,7 +155,7 @@ pub fn Piece.sent(self, name: Str) -> Str {
     :plain(text) | :kept(text) => text
     :name_field => name
     :keep_start | :keep_end => ""
-    :stray_brace => `{`
+    :kept_brace | :stray_brace => `{`
   }
 }
 
@@ -175,7 +188,7 @@ pub spec fn Piece.filled_in(self, name: Str) -> [u8] {
     :plain(text) | :kept(text) => text.bytes
     :name_field => name.bytes
     :keep_start | :keep_end => []
-    :stray_brace => ['{']
+    :kept_brace | :stray_brace => ['{']
   }
 }
 

@@ -125,6 +125,7 @@ fn piece_style(piece: Piece, found: Culprits) -> Style {
   match piece {
     :plain(text) | :kept(text) => found.get(text).map(culprit => culprit_style(culprit))
       else Style {}
+    :kept_brace => found.get(`{`).map(culprit => culprit_style(culprit)) else Style {}
     :name_field | :keep_start | :keep_end => Style { color: :green }
     :stray_brace => alarm
   }

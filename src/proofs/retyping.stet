@@ -17,8 +17,11 @@ spec fn meant_by_rest(rest: [u8], is_inside: Bool, name: Str) -> [u8] {
   }
 }
 
+// The text has a } before any {.
+spec fn closes(rest: [u8]) -> Bool { rest.cut('}') is (inside, some(_)) and not inside.has('{') }
+
 proof fn reads_back_before(draft: [Piece], rest: [u8], name: Str) {
-  require is_well_formed(draft), not draft.has(:stray_brace), not is_open(draft) or rest.has('}')
+  require is_well_formed(draft), not draft.has(:stray_brace), not is_open(draft) or closes(rest)
   claim meant_for(as_typed(draft) + rest, name)
     == filled_in(draft, name) + meant_by_rest(rest, is_open(draft), name)
   decreases draft.size
