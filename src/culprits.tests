@@ -33,6 +33,11 @@ test "a character costs nothing if the recipient's name needs Unicode anyway" {
   expect costing(typed, "Wanjirũ") == ""
 }
 
+test "a character isn't blamed for the part that an emoji's second unit adds" {
+  expect costing("’🌉" + "a".repeat(68)) == "🌉"
+  expect costing(`{name}’🌉` + "a".repeat(61), "Wanjirũ") == "🌉"
+}
+
 test "a name is blamed only for what its characters add" {
   pieces = draft.parse(`{name}` + "a".repeat(150))
   expect parts_added_by_name(gsm(), pieces, "Wanjirũ") == 2
