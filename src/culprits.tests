@@ -1,4 +1,4 @@
-import ./fixtures { Crew, Tokens, gsm, mailing_to, model_total, names_of, spell, tiny }
+import ./fixtures { Crew, Token, Tokens, gsm, mailing_to, model_total, names_of, spell, tiny }
 
 fn culprits_of(typed: Str, name: Str = "Amina") -> Culprits {
   crews = mailing_to([name])
@@ -44,17 +44,55 @@ test "a name is blamed only for what its characters add" {
   expect parts_added_by_name(gsm(), pieces, "Christabel Nekesa") == 0
 }
 
-test "something is blamed just when ordinary letters would cost less" (tokens: Tokens, crew: Crew) {
-  names = names_of(crew)
-  crews = mailing_to(names, tiny())
-  ordinary = tokens.map(token => match token {
+fn made_ordinary(token: Token) -> Str {
+  match token {
     :word | :name_field => token.typed
     :invisible => ""
     :typed_name => "Zoe"
     :kept_name => "no"
     else => "a"
-  })
+  }
+}
 
+test "something is blamed just when ordinary letters would cost less" (tokens: Tokens, crew: Crew) {
+  names = names_of(crew)
+  crews = mailing_to(names, tiny())
+  ordinary = tokens.map(made_ordinary)
   is_blamed = find(crews, crews.read_draft(spell(tokens))).any((_, culprit) => culprit.is_costing)
   expect is_blamed == (model_total(ordinary.join(""), names) < model_total(spell(tokens), names))
+}
+
+// Whether making this one token ordinary saves a part, once some choice of the others have been.
+fn can_save_a_part(tokens: [Token], at: Size, names: [Text]) -> Bool {
+  spellings(tokens[..at]).any(before => spellings(tokens[at + 1..]).any(after => {
+    model_total(before + made_ordinary(tokens[at]) + after, names)
+      < model_total(before + tokens[at].typed + after, names)
+  }))
+}
+
+// The text with each choice of its tokens made ordinary.
+fn spellings(tokens: [Token]) -> List<Text> {
+  var texts: List<Text> = [""]
+  for token in tokens {
+    texts = texts.map(text => text + token.typed) + texts.map(text => text + made_ordinary(token))
+  }
+
+  texts
+}
+
+type FewTokens = List<Token> where it.size <= 6
+
+test "a character is blamed when changing it can save a part" (tokens: FewTokens, crew: Crew) {
+  names = names_of(crew)
+  crews = mailing_to(names, tiny())
+  for character, culprit in find(crews, crews.read_draft(spell(tokens))) {
+    var can_save = false
+    for at, token in tokens {
+      if token.typed.contains(character) and can_save_a_part(tokens, at, names) { can_save = true }
+    }
+
+    // A long character shares the blame with its kind, even in a part that has a unit to spare.
+    is_long = character is "€" | "[" | "~" | "🌉" | "e\u{301}" | "\u{200b}"
+    expect if is_long { culprit.is_costing or not can_save } else { culprit.is_costing == can_save }
+  }
 }
