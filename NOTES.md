@@ -15,7 +15,7 @@
 6. What I typed isn't lost without my say, and saving never overwrites some other kind of file.
 
 ## Other rules
-- Characters are blamed a kind at a time: all those that the tables lack, or all those of two units. So a red character may have no offer, as when an emoji needs Unicode anyway.
+- Characters are blamed a kind at a time: those of two units, those that the tables lack, and those that the tables lack and that also lengthen a Unicode message, as an emoji or an invisible character does. So a red character may have no offer, as when an emoji needs Unicode anyway, and a long one is red with its kind even if its own part has a unit to spare.
 - A two-unit or Unicode character in a recipient's name is pointed out above that person's parts, and only if it adds a part.
 - The substitutes are built in, and one is used only if the carrier's tables make it cheaper. Emoji and fractions have none, and only a Latin letter may lose its accent.
 - An invisible character is drawn as ◌.

@@ -20,15 +20,29 @@ pub fn reason_for(rates: Carrier, character: Str) -> Reason? {
   if chars.any(char => rates.tables.get(char) == 2) { :two_units } else { none }
 }
 
+// Culprits that cost in the same way. A long one, such as an emoji or an invisible character, would
+// also cost in a message that needed Unicode anyway.
+data Kind { reason: Reason, is_long: Bool }
+
+fn kind_of(rates: Carrier, character: Str) -> Kind? {
+  units = character.char_list().sum(char => Int(carrier.unicode_width(char)))
+  Kind { reason: try reason_for(rates, character), is_long: units > ordinary_size(character) }
+}
+
+// How many ordinary letters would stand for a character.
+fn ordinary_size(character: Str) -> Size {
+  if character.chars.all(unicode.is_default_ignorable) { 0 } else { 1 }
+}
+
 // The draft's culprits, in the order that they first appear.
 pub fn find(crews: Mailing, pieces: [Piece]) -> Culprits {
-  costing = costing_reasons(crews, pieces)
+  costing = costing_kinds(crews, pieces)
   var found = Culprits()
   for piece in pieces {
     character = piece.character() else continue
-    reason = reason_for(crews.carrier, character) else continue
+    kind = kind_of(crews.carrier, character) else continue
     edit culprit =
-      found.get_or_insert(character, Culprit { reason, is_costing: costing.has(reason) })
+      found.get_or_insert(character, Culprit { reason: kind.reason, is_costing: costing.has(kind) })
     culprit.uses += 1
     if piece is :kept(_) { culprit.uses_in_names += 1 }
   }
@@ -37,25 +51,29 @@ pub fn find(crews: Mailing, pieces: [Piece]) -> Culprits {
 }
 
 // Characters are judged a kind at a time, since taking out one curly quote of two saves nothing. A
-// kind is costing if the count would be lower without it, now or once the other kind had gone.
-fn costing_reasons(crews: Mailing, pieces: [Piece]) -> List<Reason> {
-  total = crews.total_parts(pieces)
-  ideal = crews.total_parts(made_cheap(crews.carrier, pieces, Reason.all))
-  Reason.all.filter(reason => {
-    others = Reason.all.filter(other => other != reason)
-    crews.total_parts(made_cheap(crews.carrier, pieces, [reason])) < total
-      or ideal < crews.total_parts(made_cheap(crews.carrier, pieces, others))
-  })
+// kind is costing if the count would be lower without it, now or once some other kinds had gone.
+fn costing_kinds(crews: Mailing, pieces: [Piece]) -> List<Kind> {
+  kinds = Set.of(pieces.filter_map(piece => kind_of(crews.carrier, try piece.character()))).keys()
+  var choices: List<List<Kind>> = [[]]
+  for kind in kinds { choices += choices.map(gone => gone + [kind]) }
+  totals = choices.map(gone => (gone, crews.total_parts(made_cheap(crews.carrier, pieces, gone))))
+  kinds.filter(kind => totals.any(((gone, total)) => {
+    others = gone.filter(other => other != kind)
+    totals.any(((fewer, earlier)) => fewer == others and total < earlier)
+  }))
 }
 
-// The draft as if each character with one of these reasons took one unit, or none if it's unseen.
-// This is only ever counted, and never offered or sent.
-fn made_cheap(rates: Carrier, pieces: [Piece], reasons: [Reason]) -> Draft {
+// The draft as if each character of these kinds took one unit, or none if it's unseen. This is only
+// ever counted, and never offered or sent.
+fn made_cheap(rates: Carrier, pieces: [Piece], kinds: [Kind]) -> Draft {
   pieces.map(piece => {
     character = piece.character() else return piece
-    reason = reason_for(rates, character) else return piece
-    if not reasons.has(reason) { return piece }
-    :plain(if character.chars.all(unicode.is_default_ignorable) { "" } else { "{rates.cheapest}" })
+    kind = kind_of(rates, character) else return piece
+    if kinds.has(kind) {
+      :plain("{rates.cheapest}".repeat(ordinary_size(character)))
+    } else {
+      piece
+    }
   })
 }
 
