@@ -234,6 +234,11 @@ test "an offer names the characters that can't be seen" {
   expect Desk.new("a{character}" + "a".repeat(100)).press("").contains(shown)
 }
 
+test "the end of a long offer can be read before it's taken" {
+  var desk = Desk.new("“a” ‘b’ – — … • × ê â î ô û ë ï á í ó ú ã õ ç š ž č ř œ " + "a".repeat(70))
+  expect desk.press("\t\t\t\t" + down.repeat(9)).contains("œ → oe")
+}
+
 test "the keys fit on one row, so the screen doesn't jump when an offer appears" {
   screen = Desk.new("’" + "a".repeat(70)).press("")
   expect screen.lines()[23].starts_with("ctrl+s save") and screen.lines()[23].contains("ctrl+r")
