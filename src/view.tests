@@ -239,6 +239,16 @@ test "the end of a long offer can be read before it's taken" {
   expect desk.press("\t\t\t\t" + down.repeat(9)).contains("œ → oe")
 }
 
+test "every substitution of an offer can be read, however many it has" (count: u8) {
+  letters = "êâîôûëïáíóúãõçšžčřœăąćďęěğıłńňőśşťůűźżýÿ".char_list().first_items(count % 40 + 1)
+  var desk = Desk.new(draft.text_of(letters) + "a".repeat(70))
+  var seen = desk.press("\t\t\t\t")
+  for _ in 0..12 { seen += desk.press(down) }
+  for swap in desk.app.review.offers[0].substitutions.flat_map(each_one => each_one.swaps) {
+    expect seen.contains("{swap.from} → {swap.to}")
+  }
+}
+
 test "the keys fit on one row, so the screen doesn't jump when an offer appears" {
   screen = Desk.new("’" + "a".repeat(70)).press("")
   expect screen.lines()[23].starts_with("ctrl+s save") and screen.lines()[23].contains("ctrl+r")
