@@ -16,7 +16,7 @@ A mark such as `┃2┃` shows where part 2 begins for the chosen person. A char
 | Ctrl-G | Goes to the person whose message costs most |
 | Ctrl-R | Takes the best offer, or the one chosen in its list |
 | Ctrl-Z | Undoes typing, or an offer |
-| Tab | Moves among the panels, where Up and Down scroll or choose |
+| Tab | Moves among the panels, and into a long offer, where Up and Down scroll or choose |
 | Ctrl-S, Ctrl-Q | Saves, and quits |
 
 ## Names

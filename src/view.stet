@@ -18,6 +18,12 @@ const alarm = Style { color: :red, bold: true }
 const costing = Style { color: :red, reverse: true }
 const harmless = Style { color: :yellow, underline: true }
 
+const side_columns = 40
+
+// The room for an offer's swaps, inside its panel's borders and two scroll bars.
+const swap_row_columns = side_columns - 4
+const shown_swap_rows = 3
+
 const recipient_columns = [
   ui.TableColumn { title: "Name" },
   ui.TableColumn { title: "Sent as", width: :fixed(8) },
@@ -33,7 +39,7 @@ pub fn show(edit app: App, file: Path) {
       parts_panel(app)
     })
 
-    ui.column(width: :fixed(40), () => {
+    ui.column(width: :fixed(side_columns), () => {
       culprits_panel(app.review.culprits)
       offers_panel(edit app)
       recipients_panel(edit app)
@@ -198,16 +204,35 @@ fn offers_panel(edit app: App) {
     app.chosen_offer = ui.list("offers", review.offers.size, app.chosen_offer, index => {
       offer = review.offers[index]
       ui.label("Save {parts_and_cost(app, review.total_parts - offer.total_parts)}", style: good)
-      ui.text(swaps_text(offer))
+      rows = swap_rows(offer)
+      ui.scroll(
+        "swaps",
+        takes_focus: rows.size > shown_swap_rows,
+        height: :at_most(shown_swap_rows),
+        () => {
+          for row in rows { ui.label(row) }
+        },
+      )
     })
 
     if ui.is_pressed(:enter) { app.accept_offer() }
   })
 }
 
-fn swaps_text(offer: Offer) -> Text {
-  swaps = offer.substitutions.flat_map(substitution => substitution.swaps)
-  swaps.map(swap => "{swap_side(swap.from)} → {swap_side(swap.to)}").join("   ")
+// As many swaps as fit are on each row, so that none is broken across two.
+fn swap_rows(offer: Offer) -> List<Text> {
+  var rows = List<Text>()
+  for swap in offer.substitutions.flat_map(substitution => substitution.swaps) {
+    text = "{swap_side(swap.from)} → {swap_side(swap.to)}"
+    if edit rows.last() is some(row)
+        and unicode.display_width("{row}   {text}") <= swap_row_columns {
+      row.add("   {text}")
+    } else {
+      rows.push(text)
+    }
+  }
+
+  rows
 }
 
 fn swap_side(text: Str) -> Text {
