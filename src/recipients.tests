@@ -22,3 +22,7 @@ test "a list that would leave someone out is refused" {
   expect names("") fails BadList.no_name_column
   expect names("name\n") fails BadList.nobody
 }
+
+test "a name that can't be seen is no name" {
+  expect names("name,phone\n\u{200b},0701\n") fails BadList.blank_name(2)
+}
