@@ -26,3 +26,12 @@ test "a list that would leave someone out is refused" {
 test "a name that can't be seen is no name" {
   expect names("name,phone\n\u{200b},0701\n") fails BadList.blank_name(2)
 }
+
+test "a name of nothing but spaces and invisible characters is refused, whichever they are" {
+  for code in 0..0xe_1000 {
+    char = Char.of(u32(code)) else continue
+    if not char.is_space() and not unicode.is_default_ignorable(char) { continue }
+    expect names("name,phone\n\"{char} {char}\",0701\n") fails BadList.blank_name(_)
+    expect names("name,phone\n\"{char}Amina\",0701\n") == ["{char}Amina"]
+  }
+}
