@@ -27,12 +27,16 @@ pub fn from_csv(text: Str) -> Recipients {
   var people = List<Recipient>()
   while reader.next() {
     // A spreadsheet saves an empty row as a line of commas.
-    if reader.row.all(cell => cell.is_blank()) { continue }
+    if reader.row.all(cell => looks_empty(cell)) { continue }
     name = reader.get("name") else panic("every row has a cell for each heading")
-    if unicode.trim(name).is_empty() { fail BadList.blank_name(reader.line) }
+    if looks_empty(name) { fail BadList.blank_name(reader.line) }
     people.push(Recipient { name, phone: reader.get("phone") })
   }
 
   if people.is_empty() { fail BadList.nobody }
   people
+}
+
+fn looks_empty(cell: Str) -> Bool {
+  cell.chars.all(char => char.is_space() or unicode.is_default_ignorable(char))
 }
