@@ -35,3 +35,7 @@ test "a name of nothing but spaces and invisible characters is refused, whicheve
     expect names("name,phone\n\"{char}Amina\",0701\n") == ["{char}Amina"]
   }
 }
+
+test "a heading is found with any kind of space beside it" {
+  expect from_csv("name,Phone\u{a0}\nAmina,0701\n") == [Recipient { name: "Amina", phone: "0701" }]
+}
