@@ -21,7 +21,7 @@ pub BadList is Shown {
 
 pub fn from_csv(text: Str) -> Recipients {
   var reader = csv.named_reader(text, csv.guess_separator(text))
-  reader.rename_columns(heading => heading.trim().lower_ascii())
+  reader.rename_columns(heading => unicode.name_key(heading))
   if not reader.names.has("name") { fail BadList.no_name_column }
 
   var people = List<Recipient>()
