@@ -84,6 +84,15 @@ pub fn apply(pieces: [Piece], substitutions: [Substitution]) -> Draft {
 
   claim draft.only_rewords(pieces, result)
 
+  // Ordinary text changes only as one of the swaps says.
+  claim every i, piece in pieces {
+    result[i] == piece or any substitution in substitutions {
+      any swap in substitution.swaps {
+        piece is :plain(was) and was == swap.from and result[i] is :plain(now) and now == swap.to
+      }
+    }
+  }
+
   swaps = substitutions.flat_map(substitution => substitution.swaps)
   pieces.map(piece => {
     if piece is :plain(text) and swaps.first_where(swap => swap.from == text) is some(found) {
