@@ -129,12 +129,15 @@ fn marked_draft(app: App) -> Marked {
 
 fn piece_style(piece: Piece, found: Culprits) -> Style {
   match piece {
-    :plain(text) | :kept(text) => found.get(text).map(culprit => culprit_style(culprit))
-      else Style {}
-    :kept_brace => found.get(`{`).map(culprit => culprit_style(culprit)) else Style {}
+    :plain(text) | :kept(text) => character_style(text, found)
+    :kept_brace => character_style(`{`, found)
     :name_field | :keep_start | :keep_end => Style { color: :green }
     :stray_brace => alarm
   }
+}
+
+fn character_style(character: Str, found: Culprits) -> Style {
+  found.get(character).map(culprit => culprit_style(culprit)) else Style {}
 }
 
 // The selected person's message, part by part.

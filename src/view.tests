@@ -244,7 +244,7 @@ test "every substitution of an offer can be read, however many it has" (count: u
   var desk = Desk.new(draft.text_of(letters) + "a".repeat(70))
   var seen = desk.press("\t\t\t\t")
   for _ in 0..12 { seen += desk.press(down) }
-  for swap in desk.app.review.offers[0].substitutions.flat_map(each_one => each_one.swaps) {
+  for swap in desk.app.review.offers[0].substitutions.flat_map(substitution => substitution.swaps) {
     expect seen.contains("{swap.from} → {swap.to}")
   }
 }
