@@ -1,10 +1,13 @@
 # Notes
 
 ## Open questions
-- **Is a character a code point, or all that a reader sees as one?** The carrier's tables list code points, so parts are cut between code points, and the count matches the bill. A character of two units is never cut. A flag, or a letter with a separate accent, is several code points and may span two parts, which the phone joins again.
+- **Is a character a code point, or all that a reader sees as one?** The carrier's tables list code points, so parts are cut between code points, and the count matches the bill. A character of two units is never cut. A flag, or a letter with a separate accent, is several code points and may span two parts, which the phone joins again. Keeping those whole would need a sender that sends the saved parts as they are, and could add a part.
 - **Whose count must a substitution lower?** The total for all recipients, since that is the bill. Turning `…` into `...` may cost one recipient a part while it saves more on the others.
-- **Which typed words are people's names?** No program can be sure, so it errs towards keeping them. README.md gives the rule.
+- **Which typed words are people's names?** No program can be sure, so it errs towards keeping them. README.md gives the rule. An unlisted name still needs `{=…}` where it doesn't look like one: all in lower case, a particle such as the ’t of `van ’t Hoff`, or a dash such as that of `Anne–Marie`. A final ’s is always taken for a possessive. The alternative is to have staff confirm each word that an offer changes.
 - **Is the mark beside a capitalized word its apostrophe, or a quotation's?** Nothing tells `‘Bring water’` from `‘Aisha has the crews’ tools`, and names come first, so it's always kept. A message with ‘Bring gloves’ in it is then offered the standard encoding only once that mark is retyped. Guessing that a pair is a quotation would save that step, and sometimes change a name.
+- **Should unsaved text outlive a closed window?** After a signal it's printed to standard error, so it's lost if that was the window. Keeping it would take a second file beside the messages.
+- **May two people save in one file?** The later save wins with no warning. The earlier screen still says Saved, and quits without asking, as it does if the file has been deleted. The alternative is to ask before replacing messages that this run hasn't seen.
+- **Should a list with no `phone` column be refused?** It's accepted, so a heading such as `Mobile` or `Phone number` gives messages with no numbers, and no warning.
 
 ## Rules that must always hold
 1. The number of parts shown for each person is the number that the carrier charges for, even with characters that take two units.

@@ -42,15 +42,15 @@ Reading the carrier's tables and the list from their files is only tested.
 - Every offer lowers that total, and would save less without any one of its substitutions. A pair of square brackets counts as one substitution.
 - Taking an offer leaves just the total that it promised, and changes the messages by nothing but its substitutions.
 
-That a substitute has no brace is checked each time one is made. That it reads the same, and that the best offer is found, are only tested.
+That a substitute has no brace is checked each time one is made. That it reads the same, that a swap is made in every ordinary place, and that the best offer is found, are only tested.
 
 **Names.** No offer changes any of these, and each is sent just as it was typed or listed:
 - `{name}`, and what's inside `{=…}`.
-- A word that has a capital, apart from a final ’s, or the ending of a contraction that the program lists, such as Don’t and We’ll.
+- A word that has a capital, apart from an ’s that no letter follows, or the ending of a contraction that the program lists, such as Don’t and We’ll.
 - An apostrophe just before or after such a word. One that follows an ending is left out.
 - Typed text that matches a recipient's name or a word of it, if no letter is joined to either end and it's no longer than the longest name.
 
-These proofs share the program's idea of a letter, a capital, an apostrophe, the words of a name, and when two spellings match, so those are only tested.
+These proofs share the program's idea of a letter, a capital, an apostrophe, a contraction, the words of a name, and when two spellings match, so those are only tested.
 
 **Saving**
 - Each person gets one message, with their name and phone. Its text is what's in the editor, with their name for each `{name}` and without the braces of `{=…}`.
