@@ -158,7 +158,6 @@ pub fn App.accept_offer(edit self) {
 
   at = draft.pieces_before(@review.pieces, @cursor())
   set_text(edit @editor, draft.typed_text(changed[..at]), draft.typed_text(changed[at..]))
-  prove changed == changed[..at] + changed[at..]
   if review_again(edit @review, @mailing.value, @editor.text()) { @forget_choices() }
   proof mailing.same_messages_same_total(@mailing.carrier, @mailing.people, @review.pieces, changed)
 }

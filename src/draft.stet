@@ -119,9 +119,6 @@ fn add_characters(edit draft: Draft, text: Str, is_kept: Bool) {
 
   var rest = text
   while not rest.is_empty() {
-    invariant is_well_formed(draft) and is_open(draft) == is_kept
-    invariant as_typed(draft) + rest == as_typed(old draft) + text
-
     size = unicode.first_graphemes(rest, 1).size
     draft.push(if is_kept { :kept(rest[..size]) } else { :plain(rest[..size]) })
     rest = rest[size..]

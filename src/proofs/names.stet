@@ -56,5 +56,7 @@ proof fn name_is_found(
   to = if at == end and is_letter_at(characters, at + 1) { at + 2 } else { end }
   prove is_capitalized(characters, from, to)
   prove is_found(characters, words, from, to)
+
+  // So it's in a word that was found, or is an apostrophe that the word takes in.
   prove from <= at < to or is_outer_apostrophe(characters, at)
 }
