@@ -2,6 +2,7 @@
 import sim
 import sockets { FakeSignals }
 import system { FakeDisk, FakeEnv, FakeLog, FakeStdin, FakeStdout }
+import tasks
 import unix { FakeStderr, FakeTerminal }
 import ./fixtures
 import ./outbox { Outbox }
@@ -106,6 +107,21 @@ test "after a signal, unsaved text is printed and the saved messages are left al
   _ = main()
   expect Stderr.bytes == "textfit: this wasn't saved:\nFriday or Satur\n"
   expect Outbox.from_json(Fs.files.get("out.json") else panic("it was saved")).draft == "Friday"
+}
+
+test "after a signal, saved text is printed if the file has since lost it" {
+  run_as_written()
+  Stdin.after(1s, "Friday\x13")
+  Signals.after(3s, :term)
+  _ = tasks.all(
+    () => main(),
+    () => {
+      _ = tasks.sleep(2s)
+      io.remove("out.json")
+    },
+  )
+
+  expect Stderr.bytes == "textfit: this wasn't saved:\nFriday\n"
 }
 
 test "a second Ctrl-C doesn't get past the question" {

@@ -13,7 +13,13 @@ const page_down = "\x1b[6~"
 const costliest = "\x07"
 const replace_key = "\x12"
 const save = "\x13"
+const quit_key = "\x11"
+const interrupt_key = "\x03"
+const escape_key = "\x1b"
 const undo = "\x1a"
+
+const quit_question = "The messages aren't saved"
+const replace_question = "The file has other messages"
 
 with Fs, Disk = FakeDisk.new()
 
@@ -252,4 +258,58 @@ test "every substitution of an offer can be read, however many it has" (count: u
 test "the keys fit on one row, so the screen doesn't jump when an offer appears" {
   screen = Desk.new("’" + "a".repeat(70)).press("")
   expect screen.lines()[23].starts_with("ctrl+s save") and screen.lines()[23].contains("ctrl+r")
+}
+
+// What was typed for the messages in the file, if it holds any.
+fn draft_in_file() -> Text? {
+  (outbox.read_saved("out.json") catch _ { none })?.draft
+}
+
+// Two windows on one file. The first has saved, and the second has just tried to.
+fn friday_and_monday() -> (Desk, Desk) {
+  var first = Desk.new(""), second = Desk.new("")
+  expect first.press("Meet on Friday{save}").contains("Saved")
+  expect second.press("Meet on Monday{save}").contains(replace_question)
+  (first, second)
+}
+
+test "two windows on one file each ask before replacing the other's messages" {
+  var (first, second) = friday_and_monday()
+  screen = second.press(escape_key)
+  expect screen.contains("Not saved") and not screen.contains(replace_question)
+  expect draft_in_file() == "Meet on Friday"
+  expect second.press("{save}r").contains("Saved") and draft_in_file() == "Meet on Monday"
+  expect not second.session.has_quit()
+
+  expect first.press(quit_key).contains(quit_question)
+  expect first.press("s").contains(replace_question) and not first.session.has_quit()
+  expect draft_in_file() == "Meet on Monday"
+  _ = first.press("r")
+  expect first.session.has_quit() and draft_in_file() == "Meet on Friday"
+}
+
+test "r covers only the messages that were asked about" {
+  var (first, second) = friday_and_monday()
+  expect first.press(" at 7{save}").contains("Saved")
+  screen = second.press("r")
+  expect screen.contains(replace_question) and screen.contains("Meet on Friday at 7")
+  expect draft_in_file() == "Meet on Friday at 7"
+  expect second.press("r").contains("Saved") and draft_in_file() == "Meet on Monday"
+}
+
+test "r doesn't replace another kind of file" {
+  var (_, second) = friday_and_monday()
+  Fs.files["out.json"] = copy "eggs, milk".bytes
+  expect second.press("r").contains("Can't save: the file holds something other than")
+  expect Fs.files.get("out.json") == copy "eggs, milk".bytes
+}
+
+test "quitting asks if the file was deleted, and s writes it again" {
+  var desk = Desk.new("Hi")
+  _ = desk.press(save)
+  _ = Fs.files.swap_remove("out.json")
+  screen = desk.press(each(quit_key, interrupt_key))
+  expect screen.contains(quit_question) and screen.contains("Not saved")
+  _ = desk.press("s")
+  expect desk.session.has_quit() and draft_in_file() == "Hi"
 }
