@@ -313,3 +313,64 @@ test "quitting asks if the file was deleted, and s writes it again" {
   _ = desk.press("s")
   expect desk.session.has_quit() and draft_in_file() == "Hi"
 }
+
+table Move    | keys: Str {
+  type_letter | "a"
+  erase       | "\x7f"
+  save_now    | "\x13"
+  save_new    | "b\x13"
+  quit        | "\x11"
+  interrupt   | "\x03"
+  answer_s    | "s"
+  answer_r    | "r"
+  go_back     | "\x1b"
+  delete_file | ""
+  other_file  | ""
+}
+
+// Each move is made in the first window or the second. One that quits gives way to a new one.
+type Moves = [(Bool, Move); 24]
+
+// A window, with the drafts that it last saved and that it's being asked about.
+data Window { desk: Desk, own: Text? = none, asked_about: Text? = none }
+
+test "whatever two windows do, no message is lost unasked, and no question is needless" (
+  moves: Moves,
+) {
+  var windows = [
+    Window { desk: Desk.new("Meet at the bridge on Friday") },
+    Window { desk: Desk.new("Meet at the bridge on Monday") },
+  ]
+  for (is_second, move) in moves {
+    if move is :delete_file { _ = Fs.files.swap_remove("out.json") }
+    if move is :other_file { Fs.files["out.json"] = copy "eggs".bytes }
+    edit window = windows[if is_second { 1 } else { 0 }]
+    (before, was_other_file) = (draft_in_file(), Fs.files.get("out.json") == copy "eggs".bytes)
+    said_saved = window.desk.press("").contains("Saved")
+    screen = window.desk.press(move.keys)
+    (text, after) = (copy window.desk.app.editor.text(), draft_in_file())
+
+    // Messages are replaced only if they're this window's own, or it said so of just those.
+    is_free = before is none or before == text or before == window.own
+    is_agreed = move is :answer_r and before == window.asked_about
+    expect after == before or (after == text and not was_other_file and (is_free or is_agreed))
+    if screen.contains("Saved") and after == text { window.own = after }
+
+    if not screen.contains(replace_question) {
+      window.asked_about = none
+    } else if window.asked_about is none or move is :answer_r {
+      expect not is_free and not is_agreed and screen.contains("Not saved")
+      window.asked_about = before
+    }
+
+    if move is :quit | :interrupt {
+      is_asked = screen.contains(quit_question) or screen.contains(replace_question)
+      if after != text { expect is_asked and screen.contains("Not saved") }
+      if after == text and said_saved { expect not is_asked }
+      if not is_asked { window = Window { desk: Desk.new(text) } }
+    } else if window.desk.session.has_quit() {
+      expect after == text
+      window = Window { desk: Desk.new(text) }
+    }
+  }
+}
