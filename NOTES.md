@@ -6,7 +6,6 @@
 - **Which typed words are people's names?** No program can be sure, so it errs towards keeping them. README.md gives the rule. An unlisted name still needs `{=…}` where it doesn't look like one: all in lower case, a particle such as the ’t of `van ’t Hoff`, or a dash such as that of `Anne–Marie`. A final ’s is always taken for a possessive. The alternative is to have staff confirm each word that an offer changes.
 - **Is the mark beside a capitalized word its apostrophe, or a quotation's?** Nothing tells `‘Bring water’` from `‘Aisha has the crews’ tools`, and names come first, so it's always kept. A message with ‘Bring gloves’ in it is then offered the standard encoding only once that mark is retyped. Guessing that a pair is a quotation would save that step, and sometimes change a name.
 - **Should unsaved text outlive a closed window?** After a signal it's printed to standard error, so it's lost if that was the window. Keeping it would take a second file beside the messages.
-- **May two people save in one file?** The later save wins with no warning. The earlier screen still says Saved, and quits without asking, as it does if the file has been deleted. The alternative is to ask before replacing messages that this run hasn't seen.
 - **Should a list with no `phone` column be refused?** It's accepted, so a heading such as `Mobile` or `Phone number` gives messages with no numbers, and no warning.
 
 ## Rules that must always hold
@@ -15,7 +14,7 @@
 3. A substitution is offered only if it helps to lower the count, and taking an offer saves just what it said.
 4. Nobody's name is changed to save money.
 5. The saved messages are the ones on the screen, and the saved total is their exact cost.
-6. What I typed isn't lost without my say, and saving never overwrites some other kind of file.
+6. Neither saving nor quitting loses a message, mine or one that the file is found to hold, without my say. Saving never overwrites some other kind of file.
 
 ## Other rules
 - Characters are blamed a kind at a time: those of two units, those that the tables lack, and those that the tables lack and that also lengthen a Unicode message, as an emoji or an invisible character does. So a red character may have no offer, as when an emoji needs Unicode anyway, and a long one is red with its kind even if its own part has a unit to spare.
@@ -27,6 +26,9 @@
 - Names are sent exactly as the list has them, spaces included. A row that's repeated gets two messages. A row with no name, or a list with nobody, is refused.
 - A price is from 0 to 100,000, with up to six decimal places. Costs are never rounded.
 - There's no limit on a message's parts.
-- The program won't start if the file to save in holds anything but saved messages, and each save checks that again. If two people save in one file, the later save wins.
+- The program won't start if the file to save in holds anything but saved messages, and each save checks that again.
+- The file's messages count as other ones if anything in them differs, even a name or a cost. How its JSON is laid out doesn't matter.
+- The question about replacing quotes the start of the other text. If the file has yet other messages by the time of `r`, it's asked again. Escape, or an `r` that fails, goes back to the text and calls off any quitting.
 - Reopened messages count as unsaved if the list or the carrier has changed them or their cost.
-- Ctrl-Q and Ctrl-C ask before dropping unsaved text. After a signal, it's printed to standard error and not saved, so that it can't replace final messages.
+- Ctrl-Q and Ctrl-C ask whenever the text is Not saved, unless it's blank, and do nothing while a question is open. Once the file is found changed or unreadable, the text is Not saved until this run saves it again.
+- After a signal, text that's unsaved, or that the file has lost, is printed to standard error and not saved, so that it can't replace final messages.

@@ -31,6 +31,10 @@ A mark such as `┃2┃` shows where part 2 begins for the chosen person. A char
 - **The recipients** are UTF-8 CSV, with a column called `name`. A `phone` column is copied to the saved messages.
 - **The messages** are saved as JSON, with each person's text, parts and cost, and the totals. Name the same file again to carry on from it.
 
+The file isn't watched, but it's read again whenever you save or quit:
+- If it has messages other than those that you last opened or saved, as when another window has saved there, a save asks first. `r` replaces just those messages, and Escape goes back. Nothing is asked if the file is missing, or already has what would be written. Any other kind of file is never overwritten.
+- If it no longer has the messages on your screen, or can't be read, Ctrl-Q and Ctrl-C show Not saved and ask whether to save or discard them.
+
 ## What's proved
 **Counts**
 - A message's parts cover every character once, whole and in order. Each part's units are counted exactly and fit, and no other split has fewer parts. A message is in Unicode just when the tables lack one of its characters.
@@ -57,8 +61,9 @@ These proofs share the program's idea of a letter, a capital, an apostrophe, a c
 - Its parts are the carrier's split of that text, and join up to it. Its cost is the price times its parts.
 - The saved total is the editor's total, and the total cost is the price times that.
 - Messages are refused as unfinished only if there's a stray `{`, or they're all blank.
-- A save counts as done only if its write succeeded. The program writes a file in no other way, and only after it has just found that file missing, or read it as saved messages. Another program could still replace it between that read and the write.
+- A save counts as done only if its write succeeded. The program writes a file in no other way, and only after it has just found that file missing, or holding one of these: the messages being written, those that it has on record as its own, or those that the save was told it may replace. Another window or program could still save between that read and the write, and the later write then wins.
+- After the check on quitting, the text still counts as saved only if the file has just been read, and held the messages on record.
 
-Turning the messages into JSON and back, reopening them, and what a failing disk leaves are only tested.
+That the record is what was last opened or saved, that `r` names just the messages that were asked about, turning the messages into JSON and back, reopening them, and what a failing disk leaves are only tested.
 
 **Everything else is only tested.** That includes all that's drawn (the numbers as shown, the marks, and which characters are blamed), the keys, and that quitting doesn't lose your text. Generated messages compare the counts, the marks and the saved parts with a separate model. The proofs are about calls that finish, so they don't rule out a panic.

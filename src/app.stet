@@ -4,7 +4,7 @@ import ./culprits { Culprits }
 import ./draft { Draft }
 import ./mailing { Mailing }
 import ./offers { Offer }
-import ./outbox { NotReady, Outbox }
+import ./outbox { OtherMessages, Outbox }
 import ./substitutes
 
 // What's known about the text in the editor. It's worked out once for each change.
@@ -55,7 +55,11 @@ pub type App {
   pub person: Size = 0,
   pub chosen_offer: Size = 0,
   pub is_confirming_quit: Bool = false,
-  // The text whose messages the file holds.
+  // What a save found in the file, while the user is being asked whether to replace it.
+  pub readonly other_messages: Frozen<Outbox>? = none,
+  // What this run last opened or saved, which it may replace without asking.
+  own_messages: Frozen<Outbox>? = none,
+  // The text whose messages the file held when it was last looked at.
   saved_text: Text? = none,
   // Why the last save failed, until the text changes.
   pub readonly save_problem: Text? = none,
@@ -72,6 +76,7 @@ pub fn App.new(take crews: Mailing, text: Str) -> App {
 // its messages or their cost.
 pub fn App.resume(take crews: Mailing, saved: Outbox) -> App {
   var app = App.new(crews, saved.draft)
+  app.own_messages = Frozen.of(saved)
   current = Outbox.of(app.mailing.value, app.review.pieces) catch _ { return app }
   if current == saved { app.saved_text = saved.draft }
   app
@@ -81,9 +86,38 @@ pub fn App.is_saved(self) -> Bool { @saved_text == @editor.text() }
 
 pub fn App.has_unsaved_work(self) -> Bool { not @is_saved() and not @editor.text().is_blank() }
 
-pub fn App.save(edit self, path: Path) {
+// The file isn't watched, so call this before relying on `is_saved` to let the text go.
+pub fn App.check_file(edit self, path: Path) {
+  claim if @is_saved() {
+    last outbox.read_saved(path) returned found
+      and found is some(held)
+      and @own_messages is some(own)
+      and held == own.value
+  }
+
+  if @saved_text is none { return }
+  in_file = outbox.read_saved(path) catch _ { none }  // What can't be read can't be relied on.
+  is_intact = in_file is some(held) and @own_messages is some(own) and held == own.value
+  if not is_intact { @saved_text = none }
+}
+
+// Returns true if quitting has to wait for an answer. A question that's already open stays as it
+// is.
+pub fn App.ask_if_unsaved(edit self, path: Path) -> Bool {
+  @check_file(path)
+  if not @has_unsaved_work() { return false }
+  if @other_messages is none { @is_confirming_quit = true }
+  true
+}
+
+// `agreed` is the other messages that the user has just chosen to replace.
+pub fn App.save(edit self, path: Path, agreed: Frozen<Outbox>? = none) {
+  claim before Outbox.save(_, _, allowed) {
+    every named in allowed { named == (old self).own_messages or named == agreed }
+  }
+
   // What's saved is the text in the editor, for everyone, at the total that's shown.
-  claim before Outbox.save(saved, _) {
+  claim before Outbox.save(saved, _, _) {
     app = old self
     saved.draft == app.editor.contents()
       and saved.total_parts == app.review.total_parts
@@ -97,21 +131,34 @@ pub fn App.save(edit self, path: Path) {
   claim if Outbox.save returned _ {
     @saved_text == @editor.text()
   } else {
-    @save_problem is not none
+    (@save_problem is not none or @other_messages is not none)
       and (@saved_text is none or (Outbox.save never called and @saved_text == old @saved_text))
   }
 
   claim @editor.contents() == (old @editor).contents()
 
-  Outbox.of(@mailing.value, @review.pieces).save(path) catch e {
-    // A write can fail after it has replaced the file, so the earlier text may be gone from it.
-    if e is not NotReady(_) { @saved_text = none }
+  (@other_messages, @save_problem) = (none, none)
+  messages = Outbox.of(@mailing.value, @review.pieces) catch e {
     @save_problem = "{e}"
     return
   }
 
-  (@saved_text, @save_problem) = (@editor.text(), none)
+  messages.save(path, [@own_messages, agreed].filter_map(named => named)) catch e {
+    // Even a write that fails may have replaced the file, so the earlier text may be gone from it.
+    @saved_text = none
+    match e {
+      OtherMessages(other) => @other_messages = Frozen.of(other.found)
+      else => @save_problem = "{e}"
+    }
+
+    return
+  }
+
+  (@saved_text, @own_messages) = (@editor.text(), Frozen.of(messages))
 }
+
+// Leaves either question unanswered, and returns to the text.
+pub fn App.go_back(edit self) { (@is_confirming_quit, @other_messages) = (false, none) }
 
 // Applies a key or a paste to the message. Returns false if it isn't one that edits or moves.
 pub fn App.type_in(edit self, event: tui.Event) -> Bool {

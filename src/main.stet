@@ -71,6 +71,7 @@ fn run(options: Options) -> u8 {
     :quit => 0
     :interrupted => {
       // A half-written text mustn't replace final messages, so it's printed and not saved.
+      app.check_file(options.messages.path())
       if app.has_unsaved_work() {
         io.print_error("textfit: this wasn't saved:\n{app.editor.text()}")
       }

@@ -124,6 +124,32 @@ test "after a signal, saved text is printed if the file has since lost it" {
   expect Stderr.bytes == "textfit: this wasn't saved:\nFriday\n"
 }
 
+test "with the file left alone, it's opened, edited and saved twice with no question" {
+  run_as_written()
+  Stdin.after(1s, "Hi\x13\x11")
+  expect main() == 0
+  if each(false, true) { io.save("crews.csv", "name\nBaraka\n") }
+  (key, code) = each(("\x11", 0), ("\x03", 130))
+  Stdin.after(1s, " all\x13!\x13{key}")
+  expect main() == code and saved().draft == "Hi all!" and Stderr.bytes.is_empty()
+}
+
+test "quitting asks once the file has other messages, and Ctrl-C gets past neither question" {
+  run_as_written()
+  Stdin.after(1s, "Friday\x13")
+  Stdin.after(3s, each("\x11", "\x03"))
+  Stdin.after(4s, "\x03s\x03r")
+  (code, _) = tasks.all(
+    () => main(),
+    () => {
+      _ = tasks.sleep(2s)
+      io.save("out.json", Outbox { ..saved(), draft: "Monday" }.to_json())
+    },
+  )
+
+  expect code == 0 and saved().draft == "Friday"
+}
+
 test "a second Ctrl-C doesn't get past the question" {
   run_as_written()
   Stdin.after(1s, "Hi\x03")
@@ -148,4 +174,23 @@ test "whatever the disk does, the file is whole, and it's the new one if the scr
   expect saved().draft == "Friday!" or (saved().draft == "Friday" and not state.is_saved())
   _ = state.type_in(:key(:backspace, :plain))
   expect not state.is_saved() or saved().draft == "Friday"
+}
+
+fn after_saving(text: Str) -> App {
+  var state = App.new(fixtures.mailing_to(["Amina"]), text)
+  state.save("out.json")
+  state
+}
+
+test "if two windows save at the same time, only the one whose text is in the file may quit" {
+  simulate(() => {
+    (first, second) = tasks.all(() => after_saving("Friday"), () => after_saving("Monday"))
+    var windows = [first, second]
+    for edit window in windows { window.check_file("out.json") }
+    for window in windows {
+      if window.has_unsaved_work() { continue }
+      held = Outbox.from_json(Fs.files.get("out.json") else panic("it was saved"))
+      expect held.draft == window.editor.text()
+    }
+  })
 }

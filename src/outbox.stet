@@ -140,8 +140,14 @@ pub fn Outbox.from_json(bytes: [u8]) -> Outbox { json.decode_strict<Outbox>(byte
 // Returns none if there's no such file, and fails if it holds anything else.
 pub fn read_saved(file: Path) -> Outbox? {
   claim if succeeds {
-    io.read(file, _) failed io.Error { reason: :missing, .. }
-      or any io.read(path, _) returned bytes { path == file and Outbox.from_json(bytes) returned _ }
+    if result is some(held) {
+      any io.read(path, _) returned bytes {
+        path == file
+          and any Outbox.from_json(given) returned decoded { given == bytes and decoded == held }
+      }
+    } else {
+      io.read(file, _) failed io.Error { reason: :missing, .. }
+    }
   }
 
   bytes = io.read(file) catch io.Error { reason: :missing, .. } { return none }
@@ -154,14 +160,30 @@ OtherFile is Shown {
   fn text(self) -> Text { "the file holds something other than saved messages" }
 }
 
-// The file is read again first, since something else may have taken its name since the start.
-pub fn Outbox.save(self, file: Path) {
+pub data OtherMessages { found: Outbox }
+
+// The file is read again first, since something else may have changed it since the start.
+pub fn Outbox.save(self, file: Path, replaceable: [Frozen<Outbox>]) {
   claim never uses files except [files.read, io.save]
-  claim before io.save(path, _) { last read_saved(path) returned _ }
+
+  // No messages that the file is found to hold are lost, unless the caller has named them.
+  claim before io.save(path, _) {
+    last read_saved(path) returned found
+      and if found is some(held) {
+        held == self or any named in replaceable { named.value == held }
+      }
+  }
+
   claim if succeeds {
     any io.save(path, bytes) returned _ { path == file and bytes == @to_json() }
   }
 
-  _ = read_saved(file) catch json.Error(_) { fail OtherFile {} }
+  in_file = read_saved(file) catch json.Error(_) { fail OtherFile {} }
+  if in_file is some(found)
+      and found != self
+      and not replaceable.any(named => named.value == found) {
+    fail OtherMessages { found }
+  }
+
   io.save(file, @to_json())
 }

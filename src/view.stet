@@ -8,6 +8,7 @@ import ./culprits { Culprit, Culprits }
 import ./draft { Piece }
 import ./marks { Marked }
 import ./offers { Offer }
+import ./outbox { Outbox }
 
 const heading = Style { bold: true }
 const muted = Style { dim: true }
@@ -23,6 +24,9 @@ const side_columns = 40
 // The room for an offer's swaps, inside its panel's borders and two scroll bars.
 const swap_row_columns = side_columns - 4
 const shown_swap_rows = 3
+
+// How much of another window's text is quoted, so that the keys below it stay in view.
+const shown_draft_rows = 8
 
 const recipient_columns = [
   ui.TableColumn { title: "Name" },
@@ -48,28 +52,51 @@ pub fn show(edit app: App, file: Path) {
 
   if app.save_problem is some(problem) { ui.text("Can't save: {problem}", style: alarm) }
   shortcuts(edit app, file)
-  if app.is_confirming_quit { quit_dialog(edit app, file) } else { ui.key_help() }
+  if app.other_messages is some(found) {
+    replace_dialog(edit app, file, found)
+  } else if app.is_confirming_quit {
+    quit_dialog(edit app, file)
+  } else {
+    ui.key_help()
+  }
 }
 
 fn quit_dialog(edit app: App, file: Path) {
   ui.dialog("quit", "The messages aren't saved", () => {
     if ui.is_pressed(:char('s'), help: "save and quit") {
       app.save(file)
-      if app.is_saved() { ui.quit() } else { app.is_confirming_quit = false }
+      quit_once_saved(edit app)
     }
 
     if ui.is_pressed(:char('d'), help: "discard") { ui.quit() }
-    if ui.is_pressed(:escape, help: "go back") { app.is_confirming_quit = false }
+    if ui.is_pressed(:escape, help: "go back") { app.go_back() }
     ui.key_help()
   })
 }
 
+fn replace_dialog(edit app: App, file: Path, found: Frozen<Outbox>) {
+  ui.dialog("replace", "The file has other messages", () => {
+    ui.column(height: :at_most(shown_draft_rows), () => ui.text(found.draft))
+    if ui.is_pressed(:char('r'), help: "replace them") {
+      app.save(file, agreed: found)
+      if app.is_confirming_quit { quit_once_saved(edit app) }
+    }
+
+    if ui.is_pressed(:escape, help: "go back") { app.go_back() }
+    ui.key_help()
+  })
+}
+
+// After "save and quit", a save that failed goes back to the text, and one that asks has to wait.
+fn quit_once_saved(edit app: App) {
+  if app.is_saved() { ui.quit() } else if app.other_messages is none { app.go_back() }
+}
+
 fn shortcuts(edit app: App, file: Path) {
+  // With nothing to lose, the key is passed on: Ctrl-Q to its shortcut, and Ctrl-C to the library.
+  ui.intercept_keys(event => event is :key(:char('q' | 'c'), :ctrl) and app.ask_if_unsaved(file))
   if ui.is_pressed(:char('s'), mods: :ctrl, help: "save") { app.save(file) }
-  if ui.is_pressed(:char('q'), mods: :ctrl, help: "quit")
-      or app.has_unsaved_work() and ui.is_pressed(:char('c'), mods: :ctrl) {
-    if app.has_unsaved_work() { app.is_confirming_quit = true } else { ui.quit() }
-  }
+  if ui.is_pressed(:char('q'), mods: :ctrl, help: "quit") { ui.quit() }
 
   if not app.review.offers.is_empty() and ui.is_pressed(:char('r'), mods: :ctrl, help: "replace") {
     app.accept_offer()

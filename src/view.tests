@@ -1,8 +1,8 @@
 // A Session runs the view with no terminal.
+import io
 import system { FakeDisk }
 import extra/tui
 import ./fixtures { Crew, Tokens }
-import ./outbox
 
 const up = "\x1b[A"
 const down = "\x1b[B"
@@ -312,6 +312,37 @@ test "quitting asks if the file was deleted, and s writes it again" {
   expect screen.contains(quit_question) and screen.contains("Not saved")
   _ = desk.press("s")
   expect desk.session.has_quit() and draft_in_file() == "Hi"
+}
+
+test "quitting asks if the file can't be read, or has the same text for other people" {
+  var desk = Desk.new("Hi")
+  _ = desk.press(save)
+  match each(0..3) {
+    0 => Fs.denied = ["out.json"]
+    1 => Fs.files["out.json"] = copy "eggs".bytes
+    else => Fs.files["out.json"] = io.read("out.json").replace("Amina", "Baraka")
+  }
+
+  screen = desk.press(quit_key)
+  expect screen.contains(quit_question) and screen.contains("Not saved")
+}
+
+test "Esc at the second question, or an r that fails, calls off the quitting" {
+  var (_, second) = friday_and_monday()
+  _ = second.press(escape_key)
+  expect second.press("{quit_key}s").contains(replace_question)
+  Fs.free_bytes = 0
+  screen = second.press(each(escape_key, "r"))
+  expect not screen.contains(replace_question) and not screen.contains(quit_question)
+  Fs.free_bytes = 1_000_000
+  expect second.press(save).contains(replace_question) and draft_in_file() == "Meet on Friday"
+  expect second.press("r").contains("Saved") and not second.session.has_quit()
+}
+
+test "the keys stay in view when the other messages are long" {
+  _ = Desk.new("Meet on Friday\n".repeat(40)).press(save)
+  screen = Desk.new("Hi").press(save)
+  expect screen.contains("r replace them") and screen.contains("go back")
 }
 
 table Move    | keys: Str {
