@@ -3,6 +3,8 @@ import io
 import system { FakeDisk }
 import extra/tui
 import ./fixtures { Crew, Tokens }
+import ./mailing { Mailing }
+import ./recipients
 
 const up = "\x1b[A"
 const down = "\x1b[B"
@@ -404,4 +406,26 @@ test "whatever two windows do, no message is lost unasked, and no question is ne
       window = Window { desk: Desk.new(text) }
     }
   }
+}
+
+const sample_list: [u8] = embed "../sample/crews.csv"
+const no_column_warning = "The list has no column called phone."
+
+fn desk_with_list(list: Str) -> Desk {
+  crews = Mailing.new(fixtures.gsm(), recipients.from_csv(list))
+  Desk { ..Desk.new(""), app: App.new(crews, "") }
+}
+
+test "a list with no phone column is saved, with a warning before and after" {
+  var desk = desk_with_list("name,Mobile\nAmina,+254700000101\n")
+  expect desk.press("").contains(no_column_warning)
+  screen = desk.press(`Hello {name}` + save)
+  expect screen.contains(no_column_warning) and screen.contains("Saved")
+  expect screen.contains("1 part, KES 0.80") and draft_in_file() == `Hello {name}`
+}
+
+test "people with no number are counted in a warning" {
+  screen = desk_with_list("name,phone\nAmina,\nBaraka, \nHalima,0701\n").press("")
+  expect screen.contains(" 2 people have no phone number.")
+  expect not desk_with_list(sample_list.utf8_lossy()).press("").contains("phone")
 }
