@@ -6,7 +6,6 @@
 - **Which typed words are people's names?** No program can be sure, so it errs towards keeping them. README.md gives the rule. An unlisted name still needs `{=…}` where it doesn't look like one: all in lower case, a particle such as the ’t of `van ’t Hoff`, or a dash such as that of `Anne–Marie`. A final ’s is always taken for a possessive. The alternative is to have staff confirm each word that an offer changes.
 - **Is the mark beside a capitalized word its apostrophe, or a quotation's?** Nothing tells `‘Bring water’` from `‘Aisha has the crews’ tools`, and names come first, so it's always kept. A message with ‘Bring gloves’ in it is then offered the standard encoding only once that mark is retyped. Guessing that a pair is a quotation would save that step, and sometimes change a name.
 - **Should unsaved text outlive a closed window?** After a signal it's printed to standard error, so it's lost if that was the window. Keeping it would take a second file beside the messages.
-- **Should a list with no `phone` column be refused?** It's accepted, so a heading such as `Mobile` or `Phone number` gives messages with no numbers, and no warning.
 
 ## Rules that must always hold
 1. The number of parts shown for each person is the number that the carrier charges for, even with characters that take two units.
@@ -23,7 +22,7 @@
 - An invisible character is drawn as ◌.
 - A `{` that begins neither `{name}` nor `{=text}` stops offers and saving, since it's likely a mistyped field. So does a `{=` with another `{` before its `}`, apart from `{={}`. A blank message can't be saved either.
 - Spaces, digits and punctuation, other than an apostrophe inside a word, divide a listed name into words. So `Noël, Jean` protects a typed `noël`. Accents have to match, but ı counts as i, and ß as ss.
-- Names are sent exactly as the list has them, spaces included. A row that's repeated gets two messages. A row with no name, or a list with nobody, is refused.
+- Names are sent exactly as the list has them, spaces included. A row that's repeated gets two messages. A row with no name, or a list with nobody, is refused. A cell of only spaces or invisible characters is empty.
 - A price is from 0 to 100,000, with up to six decimal places. Costs are never rounded.
 - There's no limit on a message's parts.
 - The program won't start if the file to save in holds anything but saved messages, and each save checks that again.

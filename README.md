@@ -28,7 +28,7 @@ A mark such as `┃2┃` shows where part 2 begins for the chosen person. A char
 
 ## Files
 - **The carrier** is JSON, like sample/carrier.json, which has the usual GSM tables. `one_unit` and `two_units` list the standard encoding's characters. One character that's in neither puts a message in Unicode, where a character above U+FFFF, such as an emoji, takes two units. For each encoding, `single` is the most units in a message of one part, and `part` the most in each part of a longer one.
-- **The recipients** are UTF-8 CSV, with a column called `name`. A `phone` column is copied to the saved messages.
+- **The recipients** are UTF-8 CSV, with a column called `name`. A `phone` column is copied to the saved messages. If there's no column with that heading, or some of its cells are empty, you can still price and save the messages, but a warning stays on the screen. Other headings, such as `Mobile`, aren't guessed at.
 - **The messages** are saved as JSON, with each person's text, parts and cost, and the totals. Name the same file again to carry on from it.
 
 The file isn't watched, but it's read again whenever you save or quit:
@@ -66,4 +66,4 @@ These proofs share the program's idea of a letter, a capital, an apostrophe, a c
 
 That the record is what was last opened or saved, that `r` names just the messages that were asked about, turning the messages into JSON and back, reopening them, and what a failing disk leaves are only tested.
 
-**Everything else is only tested.** That includes all that's drawn (the numbers as shown, the marks, and which characters are blamed), the keys, and that quitting doesn't lose your text. Generated messages compare the counts, the marks and the saved parts with a separate model. The proofs are about calls that finish, so they don't rule out a panic.
+**Everything else is only tested.** That includes all that's drawn (the numbers as shown, the marks, which characters are blamed, and the warning about phone numbers), the keys, and that quitting doesn't lose your text. Generated messages compare the counts, the marks and the saved parts with a separate model. The proofs are about calls that finish, so they don't rule out a panic.

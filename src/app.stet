@@ -5,6 +5,7 @@ import ./draft { Draft }
 import ./mailing { Mailing }
 import ./offers { Offer }
 import ./outbox { OtherMessages, Outbox }
+import ./recipients { MissingPhones }
 import ./substitutes
 
 // What's known about the text in the editor. It's worked out once for each change.
@@ -49,6 +50,7 @@ fn review_again(edit review: Frozen<Review>, crews: Mailing, typed: Str) -> Bool
 // The state is copied for each key, so its large fields are Frozen.
 pub type App {
   pub readonly mailing: Frozen<Mailing>,
+  pub readonly missing_phones: MissingPhones?,
   pub readonly editor: tui.Editor,
   pub readonly review: Frozen<Review>,
   // The recipient whose message is shown.
@@ -69,7 +71,8 @@ pub type App {
 
 pub fn App.new(take crews: Mailing, text: Str) -> App {
   review = Frozen.of(Review.new(crews, text))
-  App { mailing: Frozen.of(crews), editor: tui.Editor.with_text(text, []), review }
+  missing_phones = recipients.missing_phones(crews.people)
+  App { mailing: Frozen.of(crews), missing_phones, editor: tui.Editor.with_text(text, []), review }
 }
 
 // Carries on from a saved file. It counts as unsaved if the list or the carrier has since changed

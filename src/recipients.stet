@@ -37,6 +37,28 @@ pub fn from_csv(text: Str) -> Recipients {
   people
 }
 
+// Such a list is accepted, since staff price a message before they have every number.
+pub type MissingPhones = no_column | empty_cells(people: Int)
+
+pub MissingPhones is Shown {
+  fn text(self) -> Text {
+    match self {
+      :no_column => "The list has no column called phone."
+      :empty_cells(people) => "{people.with_noun("person has", "people have")} no phone number."
+    }
+  }
+}
+
+pub fn missing_phones(people: Recipients) -> MissingPhones? {
+  // No message is left with nowhere to go and no warning, and a complete list gets none.
+  claim (result is none)
+    == every person in people { person.phone is some(cell) and not looks_empty(cell) }
+
+  if people.all(person => person.phone is none) { return :no_column }
+  count = people.count(person => looks_empty(person.phone else ""))
+  if count == 0 { none } else { :empty_cells(count) }
+}
+
 fn looks_empty(cell: Str) -> Bool {
   cell.chars.all(char => char.is_space() or unicode.is_default_ignorable(char))
 }

@@ -13,6 +13,7 @@ import ./outbox { Outbox }
 const heading = Style { bold: true }
 const muted = Style { dim: true }
 const good = Style { color: :green, bold: true }
+const warning = Style { color: :yellow, bold: true }
 const alarm = Style { color: :red, bold: true }
 
 // These two can be told apart on a screen with no colors.
@@ -37,6 +38,7 @@ const recipient_columns = [
 // This runs again after every key, so it changes the state only inside a handler.
 pub fn show(edit app: App, file: Path) {
   total_line(app)
+  if app.missing_phones is some(missing) { ui.label(" {missing}", style: warning) }
   ui.row(height: :fill, () => {
     ui.column(width: :fill, () => {
       ui.panel("Message", height: :fill, () => message_editor(edit app))
