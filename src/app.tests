@@ -87,6 +87,18 @@ test "a recipient's name isn't changed when it's typed in lower case" {
   expect after_offers(typed, [listed]) == typed
 }
 
+// The parts for this text and a long tail, and then the parts that each offer would leave.
+fn parts_and_offers(typed: Str, listed: Str) -> (Int, List<Int>) {
+  tail = " to bring the gloves and the long ropes to the north bank at seven tomorrow"
+  app = App.new(mailing_to([listed]), typed + tail)
+  (app.review.total_parts, app.review.offers.map(offer => offer.total_parts))
+}
+
+test "a name that's listed only with ’s keeps its accent" {
+  expect parts_and_offers("ask zoë", "Zoë’s crew") == (2, [])
+  expect parts_and_offers("it’s time", "Zoë’s crew") == (2, [1])
+}
+
 test "reopened messages are saved ones only at the same price and sizes" {
   crews = mailing_to(["Amina"])
   saved = Outbox.of(crews, crews.read_draft("a".repeat(100)))
