@@ -144,3 +144,26 @@ test "a word of a recipient's name is found, whatever the list has beside it" (
   listed = before.map(beside => beside.text) + [word] + after.map(beside => beside.text)
   expect changeable("ask {typed}", [listed.join("")]) == ""
 }
+
+const every_apostrophe = ["'", "’", "‘", "‚", "‛", "ʼ", "´", "`", "′", "‹", "›"]
+
+test "a listed word protects as much with ’s as it does without" (
+  before: Neighbor?,
+  after: Neighbor?,
+  mark: u8,
+  is_upper: Bool,
+) {
+  ending = every_apostrophe[mark % every_apostrophe.size] + if is_upper { "S" } else { "s" }
+  (lead, trail) = (before?.text else "", after?.text else "")
+  for word in ["Zoë", "Ng’ang’a", "Achieng’", "‘Aisha", "‘Zoë’", "Anne\u{2011}Zoë", "Inês"] {
+    typed = "it’s {unicode.lower(word)} or zoë’s crêpe"
+    with_ending = changeable(typed, ["{lead}{word}{ending}{trail} crew"])
+    without = changeable(typed, ["{lead}{word}{trail} crew"])
+    expect with_ending.chars.all(char => with_ending.count("{char}") <= without.count("{char}"))
+    expect with_ending.starts_with("’") and with_ending.ends_with("ê")
+  }
+}
+
+test "a listed word that ends in a plain s doesn't protect a shorter one" {
+  expect changeable("inê zoë", ["Inês", "Zoëls"]) == "êë"
+}
