@@ -21,7 +21,7 @@ A mark such as `┃2┃` shows where part 2 begins for the chosen person. A char
 
 ## Names
 `{name}` becomes each recipient's name. No offer changes that, or any of these in what you type:
-- A recipient's name, or one word of it, in capitals or not, and with any kind of apostrophe.
+- A recipient's name, or one word of it, in capitals or not, and with any kind of apostrophe. A listed word that ends in ’s counts without it too, so `Zoë’s crew` protects zoë.
 - Any word that has a capital, such as Zoë, O’Neil, Van’t or d’Arcy. The apostrophe in an English ending, as in Zoë’s, Don’t and We’ll, isn't part of a name.
 - An apostrophe at either end of such a word, as in Achieng’ and ‘Aisha. A single quotation mark looks the same, so retype the one in ‘Bring gloves’ by hand.
 - Whatever you write as `{=zoë}`, which is sent without the braces. Use it for any other name. `{={}` sends a brace.

@@ -49,9 +49,9 @@ pub fn Names.of(people: [Recipient]) -> Names {
   names
 }
 
-// A whole name, and each word of it, with and without its punctuation. A list may have "Noël, Jean"
-// or "Ann ‘Zoë’", and a message just "noël" or "zoë". An invisible character may be inside a word
-// or between two.
+// A whole name, and each word of it, with and without its punctuation or a final ’s. A list may
+// have "Noël, Jean", "Ann ‘Zoë’" or "Zoë’s crew", and a message just "noël" or "zoë". An invisible
+// character may be inside a word or between two.
 fn short_and_full(name: Str) -> List<Text> {
   var forms = List<Text>()
   for form in unicode.words(name) + [unicode.trim(name)] { forms.push_unique(form) }
@@ -59,11 +59,24 @@ fn short_and_full(name: Str) -> List<Text> {
   for spelling in [name, visible_runs.join(""), visible_runs.join(" ")] {
     for word in unicode.split_where(spelling, separates_words) {
       forms.push_unique(word)
-      forms.push_unique(unicode.trim_where(word, char => apostrophes.has(char)))
+      forms.push_unique(trim_apostrophes(word))
     }
   }
 
+  for owner in forms.filter_map(form => without_possessive(form)) {
+    forms.push_unique(owner)
+    forms.push_unique(trim_apostrophes(owner))
+  }
+
   forms
+}
+
+fn trim_apostrophes(word: Str) -> Str { unicode.trim_where(word, char => apostrophes.has(char)) }
+
+// None if the word doesn't end in ’s.
+fn without_possessive(word: Str) -> Text? {
+  var rest: Text = try (word.strip_suffix("s") else word.strip_suffix("S"))
+  if apostrophes.has(try rest.pop()) { rest } else { none }
 }
 
 fn separates_words(char: Char) -> Bool {
