@@ -99,6 +99,16 @@ test "a name that's listed only with ’s keeps its accent" {
   expect parts_and_offers("it’s time", "Zoë’s crew") == (2, [1])
 }
 
+test "an invisible character doesn't hide a name" {
+  expect parts_and_offers("ask zo\u{ad}ë", "Zoë") == (2, [])
+  expect parts_and_offers("Ask Achieng\u{200b}’", "Amina") == (2, [])
+  expect parts_and_offers("Ask ‘\u{200b}Aisha", "Amina") == (2, [])
+}
+
+test "an invisible character that's in no name may be removed" {
+  expect parts_and_offers(each("Ask Amina\u{200b}", "ask th\u{ad}em"), "Amina") == (2, [1])
+}
+
 test "reopened messages are saved ones only at the same price and sizes" {
   crews = mailing_to(["Amina"])
   saved = Outbox.of(crews, crews.read_draft("a".repeat(100)))
