@@ -167,3 +167,56 @@ test "a listed word protects as much with ’s as it does without" (
 test "a listed word that ends in a plain s doesn't protect a shorter one" {
   expect changeable("inê zoë", ["Inês", "Zoëls"]) == "êë"
 }
+
+// One of each sort: those that stand alone, those that cling to the character before them, and one
+// that Unicode calls a letter.
+table Invisible | text: Str {
+  soft_hyphen   | "\u{ad}"
+  zero_width    | "\u{200b}"
+  direction     | "\u{200e}"
+  order_mark    | "\u{feff}"
+  non_joiner    | "\u{200c}"
+  joiner        | "\u{200d}"
+  selector      | "\u{fe0f}"
+  tag           | "\u{e0041}"
+  filler        | "\u{3164}"
+}
+
+// Each goes between two of a name's code points.
+type Hidden = List<(u8, Invisible)> where it.size <= 8
+
+fn with_hidden(name: Str, hidden: Hidden) -> Text {
+  var chars = name.char_list().map(char => "{char}")
+  for (place, invisible) in hidden { chars.insert(1 + place % (chars.size - 1), invisible.text) }
+  chars.join("")
+}
+
+test "a name is kept whole whatever invisible characters it has, and those outside it aren't" (
+  hidden: Hidden,
+) {
+  listed: List<Text> = ["Zoë’s crew", "Ong'", "‘Ali", "Mary\u{a0}Ann", "\u{200e}Noël\u{200b}"]
+  lower_case = ["zoë", "zoe\u{308}", "ong’", "‘ali", "mary\u{a0}ann", "noël"]
+  capitalized = [
+    "Achieng’",
+    "‘Aisha",
+    "’Ama’",
+    "d’Arcy",
+    "Ng’áng’á",
+    "Anne\u{2011}loë",
+    "Ine\u{302}sê",
+  ]
+  for name in lower_case[..] + capitalized {
+    typed = "ask \u{200b}{with_hidden(name, hidden)}\u{200b} or th\u{ad}em"
+    expect changeable(typed, listed) == "\u{200b}\u{200b}\u{ad}"
+  }
+}
+
+test "one invisible character may part two words while another is inside a name" {
+  listed = each("Zoë", "Z\u{200d}oë", "Ann\u{200b}Z\u{ad}oë")
+  expect changeable("ask\u{200b}zo\u{ad}ë\u{200b}now", [listed]) == "\u{200b}\u{200b}"
+}
+
+test "a name is found however many invisible characters it has" {
+  gap = "\u{200b}".repeat(500)
+  expect changeable("z{gap}o{gap}ë or ‘{gap}Ama{gap}’", ["Zoë"]) == ""
+}
