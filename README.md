@@ -24,6 +24,7 @@ A mark such as `┃2┃` shows where part 2 begins for the chosen person. A char
 - A recipient's name, or one word of it, in capitals or not, and with any kind of apostrophe. A listed word that ends in ’s counts without it too, so `Zoë’s crew` protects zoë.
 - Any word that has a capital, such as Zoë, O’Neil, Van’t or d’Arcy. The apostrophe in an English ending, as in Zoë’s, Don’t and We’ll, isn't part of a name.
 - An apostrophe at either end of such a word, as in Achieng’ and ‘Aisha. A single quotation mark looks the same, so retype the one in ‘Bring gloves’ by hand.
+- An invisible character inside one of those names, or between it and its apostrophe. It doesn't stop the name being found. Other invisible characters may be removed.
 - Whatever you write as `{=zoë}`, which is sent without the braces. Use it for any other name. `{={}` sends a brace.
 
 ## Files
@@ -51,10 +52,10 @@ That a substitute has no brace is checked each time one is made. That it reads t
 **Names.** No offer changes any of these, and each is sent just as it was typed or listed:
 - `{name}`, and what's inside `{=…}`.
 - A word that has a capital, apart from an ’s that no letter follows, or the ending of a contraction that the program lists, such as Don’t and We’ll.
-- An apostrophe just before or after such a word. One that follows an ending is left out.
-- Typed text that matches a recipient's name or a word of it, if no letter is joined to either end and it's no longer than the longest name.
+- An apostrophe just before or after such a word, with any invisible characters between them. One that follows an ending is left out.
+- Typed text that matches a recipient's name or a word of it, with any invisible characters inside it, if no letter is joined to either end and what's visible is no longer than the longest name.
 
-These proofs share the program's idea of a letter, a capital, an apostrophe, a contraction, the words of a name, and when two spellings match, so those are only tested.
+These proofs share the program's idea of a letter, a capital, an apostrophe, an invisible character, a contraction, the words of a name (with or without ’s), and when two spellings match, so those are only tested.
 
 **Saving**
 - Each person gets one message, with their name and phone. Its text is what's in the editor, with their name for each `{name}` and without the braces of `{=…}`.

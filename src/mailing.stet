@@ -77,7 +77,7 @@ pub fn Mailing.read_draft(self, typed: Str) -> Draft {
 
   claim names.only_keeps(draft.parse(typed), result)
   claim every at, piece in result {
-    characters = names.typed_characters(draft.parse(typed))
+    characters = names.visible_characters(draft.parse(typed))
     if names.is_in_capitalized_name(characters, at) or @names.is_in_listed_name(characters, at) {
       piece is not :plain(_)
     }

@@ -1,5 +1,8 @@
 // Finds the people's names that are typed in a message, so that no substitution touches them. It
 // errs towards keeping a word, since a missed saving does less harm than a misspelled name.
+//
+// Names are looked for in `characters`, which is what can be seen of each piece of the draft. So an
+// invisible character is an empty text there.
 part proofs/names
 
 import unicode
@@ -18,14 +21,13 @@ const negatives = [
   "mustn", "needn", "oughtn", "shan", "shouldn", "wasn", "weren", "won", "wouldn",
 ]
 
-// The recipients' whole names, and each word of them. `longest` counts characters.
+// The recipients' whole names, and each word of them. `longest` counts the code points of a key,
+// which is the most visible characters that it can be typed in.
 pub type Names { keys: Set<Text> = Set(), longest: Int = 0 }
 
 // A name with no letter isn't looked for, or a list's dash would protect every dash.
 pub spec fn Names.knows(self, name: Str) -> Bool {
-  if has_letter(name) {
-    @keys.has(key(name)) and unicode.grapheme_count(name) <= @longest
-  }
+  if has_letter(name) { @keys.has(key(name)) and key(name).char_count() <= @longest }
 }
 
 pub spec fn Names.knows_all(self, people: [Recipient]) -> Bool {
@@ -51,12 +53,14 @@ pub fn Names.of(people: [Recipient]) -> Names {
 
 // A whole name, and each word of it, with and without its punctuation or a final ’s. A list may
 // have "Noël, Jean", "Ann ‘Zoë’" or "Zoë’s crew", and a message just "noël" or "zoë". An invisible
-// character may be inside a word or between two.
+// character may be inside a word or between two, and a zero-width space is the likeliest to part
+// them.
 fn short_and_full(name: Str) -> List<Text> {
   var forms = List<Text>()
-  for form in unicode.words(name) + [unicode.trim(name)] { forms.push_unique(form) }
-  visible_runs = unicode.split_where(name, unicode.is_default_ignorable)
-  for spelling in [name, visible_runs.join(""), visible_runs.join(" ")] {
+  joined = visible(name)
+  for form in unicode.words(joined) + [unicode.trim(joined)] { forms.push_unique(form) }
+  parted = unicode.split_where(name, unicode.is_default_ignorable).join(" ")
+  for spelling in [joined, parted, visible(name.replace("\u{200b}", " "))] {
     for word in unicode.split_where(spelling, separates_words) {
       forms.push_unique(word)
       forms.push_unique(trim_apostrophes(word))
@@ -69,6 +73,10 @@ fn short_and_full(name: Str) -> List<Text> {
   }
 
   forms
+}
+
+fn visible(text: Str) -> Text {
+  unicode.split_where(text, unicode.is_default_ignorable).join("")
 }
 
 fn trim_apostrophes(word: Str) -> Str { unicode.trim_where(word, char => apostrophes.has(char)) }
@@ -92,8 +100,9 @@ fn Names.add(edit self, name: Str) {
   claim @keys.has_all(old @keys) and @longest >= old @longest
 
   if not has_letter(name) { return }
-  @keys.add(key(name))
-  @longest = max(@longest, unicode.grapheme_count(name))
+  added = key(name)
+  @longest = max(@longest, added.char_count())
+  @keys.add(added)
 }
 
 // The same for every way to type a name, in capitals or not, and with any apostrophe.
@@ -123,7 +132,8 @@ pub spec fn reads_the_same(before: [Piece], after: [Piece]) -> Bool {
   }
 }
 
-// This character is in one of the known names, typed with no letter joined to either end.
+// This character is in one of the known names, typed with no letter joined to either end, and
+// any invisible characters inside.
 pub spec fn Names.is_in_listed_name(self, characters: [Text], at: Int) -> Bool {
   any start in 0..characters.size {
     any end in start + 1..=characters.size {
@@ -134,32 +144,43 @@ pub spec fn Names.is_in_listed_name(self, characters: [Text], at: Int) -> Bool {
 
 spec fn Names.is_listed(self, characters: [Text], start: Size, end: Size) -> Bool {
   start < end <= characters.size
-    and end - start <= @longest
+    and is_visible(characters[start])
+    and is_visible(characters[end - 1])
+    and characters[start..end].count(is_visible) <= @longest
     and not is_between_letters(characters, start)
     and not is_between_letters(characters, end)
     and @keys.has(key_between(characters, start, end))
 }
 
 // This character is in a word that has a capital, or is an apostrophe that touches one, whatever
-// else the message holds. English endings are left out.
+// else the message holds. Invisible characters may come between the two, and count as well. English
+// endings are left out.
 pub spec fn is_in_capitalized_name(characters: [Text], at: Int) -> Bool {
   0 <= at < characters.size
     and not is_in_ending(characters, at)
     and any start in 0..characters.size {
       any end in start + 1..=characters.size {
-        is_capitalized(characters, start, end)
-          and (start <= at < end or is_at_edge(characters, at, start, end))
+        is_capitalized(characters, start, end) and any mark in 0..characters.size {
+          start <= at < end or is_at_edge(characters, at, start, end, mark)
+        }
       }
     }
 }
 
-spec fn is_at_edge(characters: [Text], at: Int, start: Int, end: Int) -> Bool {
-  0 <= at < characters.size
-    and is_apostrophe(characters[at])
-    and (at == start - 1 or (at == end and not is_in_ending(characters, at - 1)))
+// This character is an apostrophe beside the word, at `mark`, or is between the two.
+spec fn is_at_edge(characters: [Text], at: Int, start: Int, end: Int, mark: Int) -> Bool {
+  is_before = mark <= at < start and is_gap(characters, mark + 1, start)
+  is_after =
+    end <= at <= mark and is_gap(characters, end, mark) and not is_in_ending(characters, end - 1)
+  0 <= mark < characters.size and is_apostrophe(characters[mark]) and (is_before or is_after)
 }
 
-// Letters, with perhaps some apostrophes and hyphens between them.
+// There's nothing to be seen from `start` up to `end`.
+spec fn is_gap(characters: [Text], start: Int, end: Int) -> Bool {
+  0 <= start <= end <= characters.size and every at in start..end { not is_visible(characters[at]) }
+}
+
+// Letters, with perhaps some apostrophes, hyphens and invisible characters between them.
 spec fn is_run(characters: [Text], start: Int, end: Int) -> Bool {
   0 <= start < end <= characters.size
     and is_letter(characters[start])
@@ -208,21 +229,22 @@ pub fn Names.protect(self, take pieces: Draft) -> Draft {
 
   claim reads_the_same(old pieces, result) by { keeping_changes_no_text(old pieces, result) }
   claim every at, piece in result {
-    if is_in_capitalized_name(typed_characters(old pieces), at) { piece is not :plain(_) }
+    if is_in_capitalized_name(visible_characters(old pieces), at) { piece is not :plain(_) }
   }
 
   claim every at, piece in result {
-    if @is_in_listed_name(typed_characters(old pieces), at) { piece is not :plain(_) }
+    if @is_in_listed_name(visible_characters(old pieces), at) { piece is not :plain(_) }
   }
 
-  characters = typed_characters(pieces)
+  characters = visible_characters(pieces)
   keep(pieces, @listed_names(characters) + capitalized_names(characters))
 }
 
-pub fn typed_characters(pieces: [Piece]) -> List<Text> {
-  claim result.size == pieces.size and every i, piece in pieces { result[i] == piece.typed() }
+pub fn visible_characters(pieces: [Piece]) -> List<Text> {
+  claim result.size == pieces.size
+    and every i, piece in pieces { result[i] == visible(piece.typed()) }
 
-  pieces.map(piece => piece.typed())
+  pieces.map(piece => visible(piece.typed()))
 }
 
 fn keep(take pieces: Draft, spans: [(Int, Int)]) -> Draft {
@@ -249,12 +271,26 @@ fn Names.listed_names(self, characters: [Text]) -> List<(Int, Int)> {
 
   var found = List<(Int, Int)>()
   for start in 0..characters.size {
-    if is_between_letters(characters, start) { continue }
+    if not is_visible(characters[start]) or is_between_letters(characters, start) { continue }
     spec earlier = found
-    for end in start + 1..min(start + @longest, characters.size) + 1 {
+    var length = 0
+    for end in start + 1..characters.size + 1 {
+      invariant length == characters[start..end - 1].count(is_visible)
       invariant earlier.is_prefix_of(found)
       invariant every to in start + 1..end {
         if @is_listed(characters, start, to) { found.has((start, to)) }
+      }
+
+      if not is_visible(characters[end - 1]) { continue }
+      length += 1
+      if length > @longest {
+        prove every to in end..=characters.size {
+          characters[start..to].count(is_visible) >= length
+        } by {
+          prove characters[start..to] == characters[start..end] + characters[end..to]
+        }
+
+        break
       }
 
       if is_between_letters(characters, end) { continue }
@@ -277,27 +313,42 @@ fn capitalized_names(characters: [Text]) -> List<(Int, Int)> {
   }
 
   words = capitalized_words(characters)
-  found = words.map(((start, end)) => {
-    has_first = is_outer_apostrophe(characters, start - 1)
-    has_last = is_outer_apostrophe(characters, end)
-    (if has_first { start - 1 } else { start }, if has_last { end + 1 } else { end })
-  })
+  found = words.map(word => with_apostrophes(characters, word))
 
   prove every at in 0..characters.size {
     every start in 0..characters.size {
       every end in start + 1..=characters.size {
-        if is_capitalized(characters, start, end)
-            and not is_in_ending(characters, at)
-            and (start <= at < end or is_at_edge(characters, at, start, end)) {
-          is_inside(found, at)
+        every mark in 0..characters.size {
+          if is_capitalized(characters, start, end)
+              and not is_in_ending(characters, at)
+              and (start <= at < end or is_at_edge(characters, at, start, end, mark)) {
+            is_inside(found, at)
+          }
         }
       }
     }
   } by {
-    name_is_found(characters, words, found, at, start, end)
+    name_is_found(characters, words, found, at, start, end, mark)
   }
 
   found
+}
+
+fn with_apostrophes(characters: [Text], word: (Int, Int)) -> (Int, Int) {
+  claim takes_in_apostrophes(characters, word, result)
+
+  var (start, end) = word
+  if characters[..start].find_last_where(is_visible) is some(before)
+      and is_outer_apostrophe(characters, before) {
+    start = before
+  }
+
+  if characters[end..].find_where(is_visible) is some(gap)
+      and is_outer_apostrophe(characters, end + gap) {
+    end += gap + 1
+  }
+
+  (start, end)
 }
 
 fn is_outer_apostrophe(characters: [Text], at: Int) -> Bool {
@@ -327,7 +378,7 @@ fn capitalized_words(characters: [Text]) -> List<(Int, Int)> {
   found
 }
 
-// A word runs from a letter to a letter, and may have apostrophes and hyphens inside.
+// A word runs from a letter to a letter, and may have whatever joins letters inside.
 fn word_end(characters: [Text], start: Int) -> Int {
   proved require 0 <= start < characters.size
   claim start <= result <= characters.size
@@ -369,9 +420,13 @@ fn is_letter_at(characters: [Text], at: Int) -> Bool {
   0 <= at < characters.size and is_letter(characters[at])
 }
 
-// A field such as {name} is one piece, and starts with a brace, so it's no letter.
+fn is_visible(character: Str) -> Bool { not character.is_empty() }
+
+// A field such as {name} is one piece, and starts with a brace, so it's no letter. An accent counts
+// as one, since an invisible character may have parted it from its own.
 fn is_letter(character: Str) -> Bool {
-  character.chars.first() is some(char) and unicode.is_letter(char)
+  character.chars.first() is some(char)
+    and (unicode.is_letter(char) or unicode.category(char) is :nonspacing_mark | :spacing_mark)
 }
 
 fn has_capital(character: Str) -> Bool { character != unicode.lower(character) }
@@ -385,5 +440,5 @@ pub fn is_apostrophe(character: Str) -> Bool {
 fn joins_letters(character: Str) -> Bool {
   is_apostrophe(character)
     or character is "-" | "\u{2010}" | "\u{2011}"
-    or character.char_list().all(unicode.is_default_ignorable)
+    or not is_visible(character)
 }

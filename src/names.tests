@@ -118,6 +118,10 @@ test "a recipient's name is found in lower case, whatever its letters" {
   }
 }
 
+test "a recipient's name is found even if it's typed in more letters than the list has" {
+  expect changeable("ask weissë", ["Weißë"]) == ""
+}
+
 // What a list may have beside a word of a name.
 table Neighbor | text: Str {
   space        | " "
