@@ -204,11 +204,15 @@ spec fn is_in_ending(characters: [Text], at: Int) -> Bool {
 spec fn is_ending(characters: [Text], start: Int, end: Int) -> Bool {
   0 <= start < end <= characters.size
     and is_apostrophe(characters[start])
-    and not is_letter_at(characters, end)
+    and not is_before_letter(characters, end)
     and any first in 0..=start {
       not is_letter_at(characters, first - 1)
         and takes_ending(characters[first..start], characters[start + 1..end])
     }
+}
+
+spec fn is_before_letter(characters: [Text], at: Int) -> Bool {
+  any next in 0..characters.size { is_gap(characters, at, next) and is_letter(characters[next]) }
 }
 
 fn takes_ending(stem: [Text], ending: [Text]) -> Bool {
@@ -383,7 +387,10 @@ fn word_end(characters: [Text], start: Int) -> Int {
   proved require 0 <= start < characters.size
   claim start <= result <= characters.size
   claim (result > start) == is_letter(characters[start])
-  claim if result > start { not is_letter_at(characters, result) }
+  claim if result > start {
+    not is_letter_at(characters, result) and not is_before_letter(characters, result)
+  }
+
   claim every from in start..result {
     every later in result + 1..=characters.size { not is_run(characters, from, later) }
   }
