@@ -99,6 +99,10 @@ test "a name that's listed only with ’s keeps its accent" {
   expect parts_and_offers("it’s time", "Zoë’s crew") == (2, [1])
 }
 
+test "a listed name keeps its accent before ʼs" {
+  expect parts_and_offers("ask zoëʼs crew", "Zoë") == (2, [])
+}
+
 test "an invisible character doesn't hide a name" {
   expect parts_and_offers("ask zo\u{ad}ë", "Zoë") == (2, [])
   expect parts_and_offers("Ask Achieng\u{200b}’", "Amina") == (2, [])
