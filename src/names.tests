@@ -224,3 +224,11 @@ test "a name is found however many invisible characters it has" {
   gap = "\u{200b}".repeat(500)
   expect changeable("z{gap}o{gap}ë or ‘{gap}Ama{gap}’", ["Zoë"]) == ""
 }
+
+test "every apostrophe protects just what the curly one does" {
+  mark = each(every_apostrophe.filter(other => not other.is_ascii()))
+  for typed in ["zoë’s", "’zoë’", "d’zoë", "Zoë’s’", "’’Ama’’", "Don’t", "O’Neil", "crêpe’s"] {
+    expect changeable(typed.replace("’", mark), ["Zoë"])
+      == changeable(typed, ["Zoë"]).replace("’", mark)
+  }
+}
