@@ -430,9 +430,11 @@ fn is_letter_at(characters: [Text], at: Int) -> Bool {
 fn is_visible(character: Str) -> Bool { not character.is_empty() }
 
 // A field such as {name} is one piece, and starts with a brace, so it's no letter. An accent counts
-// as one, since an invisible character may have parted it from its own.
+// as one, since an invisible character may have parted it from its own. Unicode calls ʼ a letter,
+// but here it's an apostrophe like the rest.
 fn is_letter(character: Str) -> Bool {
   character.chars.first() is some(char)
+    and not is_apostrophe(character)
     and (unicode.is_letter(char) or unicode.category(char) is :nonspacing_mark | :spacing_mark)
 }
 
