@@ -1,27 +1,26 @@
 # Notes
 
 ## Open questions
-- **Is a character a code point, or all that a reader sees as one?** The carrier's tables list code points, so parts are cut between code points, and the count matches the bill. A character of two units is never cut. A flag, or a letter with a separate accent, is several code points and may span two parts, which the phone joins again. Keeping those whole would need a sender that sends the saved parts as they are, and could add a part.
-- **Whose count must a substitution lower?** The total for all recipients, since that is the bill. Turning `…` into `...` may cost one recipient a part while it saves more on the others.
-- **Which typed words are people's names?** No program can be sure, so it errs towards keeping them. README.md gives the rule. An unlisted name still needs `{=…}` where it doesn't look like one: all in lower case, a particle such as the ’t of `van ’t Hoff`, or a dash such as that of `Anne–Marie`. A final ’s is always taken for a possessive. The alternative is to have staff confirm each word that an offer changes.
-- **Is the mark beside a capitalized word its apostrophe, or a quotation's?** Nothing tells `‘Bring water’` from `‘Aisha has the crews’ tools`, and names come first, so it's always kept. A message with ‘Bring gloves’ in it is then offered the standard encoding only once that mark is retyped. Guessing that a pair is a quotation would save that step, and sometimes change a name.
-- **Should unsaved text outlive a closed window?** After a signal it's printed to standard error, so it's lost if that was the window. Keeping it would take a second file beside the messages.
+None.
 
 ## Rules that must always hold
 1. The number of parts shown for each person is the number that the carrier charges for, even with characters that take two units.
 2. No character is cut in two, lost or repeated where a message splits.
-3. A substitution is offered only if it helps to lower the count, and taking an offer saves just what it said.
+3. A substitution is offered only if it helps to lower the total for all recipients, and taking an offer saves just what it said.
 4. Nobody's name is changed to save money.
 5. The saved messages are the ones on the screen, and the saved total is their exact cost.
 6. Neither saving nor quitting loses a message, mine or one that the file is found to hold, without my say. Saving never overwrites some other kind of file.
 
 ## Other rules
+- A character is a code point, as in the carrier's tables. So a flag, or a letter with a separate accent, may span two parts, which the phone joins again.
+- An offer may cost one recipient a part, so long as it saves more on the others.
 - Characters are blamed a kind at a time: those of two units, those that the tables lack, and those that the tables lack and that also lengthen a Unicode message, as an emoji or an invisible character does. So a red character may have no offer, as when an emoji needs Unicode anyway, and a long one is red with its kind even if its own part has a unit to spare.
 - A two-unit or Unicode character in a recipient's name is pointed out above that person's parts, and only if it adds a part.
 - The substitutes are built in, and one is used only if the carrier's tables make it cheaper. Emoji and fractions have none, and only a Latin letter may lose its accent.
 - An invisible character is drawn as ◌.
 - A `{` that begins neither `{name}` nor `{=text}` stops offers and saving, since it's likely a mistyped field. So does a `{=` with another `{` before its `}`, apart from `{={}`. A blank message can't be saved either.
 - Spaces, digits and punctuation, other than an apostrophe inside a word, divide a listed name into words. So `Noël, Jean` protects a typed `noël`. Accents have to match, but ı counts as i, and ß as ss.
+- An invisible character may also part a listed name from the word beside it. One that's between a capitalized word and its ’s is kept.
 - Names are sent exactly as the list has them, spaces included. A row that's repeated gets two messages. A row with no name, or a list with nobody, is refused. A cell of only spaces or invisible characters is empty.
 - A price is from 0 to 100,000, with up to six decimal places. Costs are never rounded.
 - There's no limit on a message's parts.

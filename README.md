@@ -27,6 +27,10 @@ A mark such as `┃2┃` shows where part 2 begins for the chosen person. A char
 - An invisible character inside one of those names, or between it and its apostrophe. It doesn't stop the name being found. Other invisible characters may be removed.
 - Whatever you write as `{=zoë}`, which is sent without the braces. Use it for any other name. `{={}` sends a brace.
 
+No program can be sure what's a name, so these need `{=…}`, or an offer may change them:
+- An unlisted name that doesn't look like one: all in lower case, or with a particle such as that of `van ’t Hoff` or `de’ Medici`, a dash such as that of `Anne–Marie`, or a final ’s, which is taken for a possessive.
+- A name in lower case whose accents differ from the list's, such as zoë when the list has Zoe.
+
 ## Files
 - **The carrier** is JSON, like sample/carrier.json, which has the usual GSM tables. `one_unit` and `two_units` list the standard encoding's characters. One character that's in neither puts a message in Unicode, where a character above U+FFFF, such as an emoji, takes two units. For each encoding, `single` is the most units in a message of one part, and `part` the most in each part of a longer one.
 - **The recipients** are UTF-8 CSV, with a column called `name`. A `phone` column is copied to the saved messages. If there's no column with that heading, or some of its cells are empty, you can still price and save the messages, but a warning stays on the screen. Other headings, such as `Mobile`, aren't guessed at.
@@ -35,6 +39,8 @@ A mark such as `┃2┃` shows where part 2 begins for the chosen person. A char
 The file isn't watched, but it's read again whenever you save or quit:
 - If it has messages other than those that you last opened or saved, as when another window has saved there, a save asks first. `r` replaces just those messages, and Escape goes back. Nothing is asked if the file is missing, or already has what would be written. Any other kind of file is never overwritten.
 - If it no longer has the messages on your screen, or can't be read, Ctrl-Q and Ctrl-C show Not saved and ask whether to save or discard them.
+
+Unsaved text doesn't outlive a closed window. If a signal stops the program, the text is printed in the terminal and kept nowhere else, so save before you close it.
 
 ## What's proved
 **Counts**
