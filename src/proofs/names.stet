@@ -57,7 +57,6 @@ proof fn name_is_found(
   // An apostrophe between two letters is inside a longer word.
   from = if at < start and is_letter_at(characters, mark - 1) { mark - 1 } else { start }
   to = if at >= end and is_letter_at(characters, mark + 1) { mark + 2 } else { end }
-  prove is_capitalized(characters, from, to)
   prove is_found(characters, words, from, to)
 
   // So it's in a word that was found, or is an apostrophe that the word takes in.
