@@ -275,6 +275,12 @@ fn Names.listed_names(self, characters: [Text]) -> List<(Int, Int)> {
 
   var found = List<(Int, Int)>()
   for start in 0..characters.size {
+    invariant every from in 0..start {
+      every to in from + 1..=characters.size {
+        if @is_listed(characters, from, to) { found.has((from, to)) }
+      }
+    }
+
     if not is_visible(characters[start]) or is_between_letters(characters, start) { continue }
     spec earlier = found
     var length = 0
@@ -288,9 +294,8 @@ fn Names.listed_names(self, characters: [Text]) -> List<(Int, Int)> {
       if not is_visible(characters[end - 1]) { continue }
       length += 1
       if length > @longest {
-        prove every to in end..=characters.size {
-          characters[start..to].count(is_visible) >= length
-        } by {
+        // Every later span is too long as well.
+        prove every to in end..=characters.size { not @is_listed(characters, start, to) } by {
           prove characters[start..to] == characters[start..end] + characters[end..to]
         }
 
