@@ -10,18 +10,25 @@ None.
 4. Nobody's name is changed to save money.
 5. The saved messages are the ones on the screen, and the saved total is their exact cost.
 6. Neither saving nor quitting loses a message, mine or one that the file is found to hold, without my say. Saving never overwrites some other kind of file.
+7. Each person's message has their own row's cells, exactly as listed, and none is saved with a gap. No offer changes a heading or a cell, and the list is never written to.
 
 ## Other rules
 - A character is a code point, as in the carrier's tables. So a flag, or a letter with a separate accent, may span two parts, which the phone joins again.
 - An offer may cost one recipient a part, so long as it saves more on the others.
 - Characters are blamed a kind at a time: those of two units, those that the tables lack, and those that the tables lack and that also lengthen a Unicode message, as an emoji or an invisible character does. So a red character may have no offer, as when an emoji needs Unicode anyway, and a long one is red with its kind even if its own part has a unit to spare.
-- A two-unit or Unicode character in a recipient's name is pointed out above that person's parts, and only if it adds a part.
+- A character in a fallback is red only if its kind adds a part for the people who get that fallback. An offer's swap is made in every fallback, even one that nobody gets.
+- The note above a person's parts gives each two-unit or Unicode character in their inserted cells, once for each column, and only if together they add a part.
+- The note on the whole list is the total less what it would be with an ordinary letter for each such character outside the `name` column. It gives the characters of just the people whose count they raise.
 - The substitutes are built in, and one is used only if the carrier's tables make it cheaper. Emoji and fractions have none, and only a Latin letter may lose its accent.
 - An invisible character is drawn as ◌.
-- A `{` that begins neither `{name}` nor `{=text}` stops offers and saving, since it's likely a mistyped field. So does a `{=` with another `{` before its `}`, apart from `{={}`. A blank message can't be saved either.
+- A `{` that begins neither a field nor `{=text}` stops offers and saving, since it's likely a mistyped field. So does a `{=` with another `{` before its `}`, apart from `{={}`. The hint leaves out any heading that doesn't fit in its four rows, and then shows `…`.
+- A heading's accents and inner spaces have to match. One of only spaces or invisible characters is blank. A fallback's spaces are sent as typed.
+- A gap's first person and first column go by the list's order, and not the message's.
+- A refused save gives one reason: a stray `{`, or else a gap, or else that someone's message is blank.
+- A field's braces and `|` end a typed word. Only the `name` column protects a name that's typed in lower case.
 - Spaces, digits and punctuation, other than an apostrophe inside a word, divide a listed name into words. So `Noël, Jean` protects a typed `noël`. Accents have to match, but ı counts as i, and ß as ss.
 - An invisible character may also part a listed name from the word beside it. One that's between a capitalized word and its ’s is kept.
-- Names are sent exactly as the list has them, spaces included. A row that's repeated gets two messages. A row with no name, or a list with nobody, is refused. A cell of only spaces or invisible characters is empty.
+- Names and other cells are sent exactly as the list has them, spaces included. A row that's repeated gets two messages. A row with no name, or a list with nobody, is refused. A cell of only spaces or invisible characters is empty.
 - A price is from 0 to 100,000, with up to six decimal places. Costs are never rounded.
 - There's no limit on a message's parts.
 - The program won't start if the file to save in holds anything but saved messages, and each save checks that again.
