@@ -1,7 +1,8 @@
 // What several files of tests share.
+import csv
 import ./carrier { Carrier }
 import ./mailing { Mailing }
-import ./recipients { Recipient }
+import ./recipients { Row }
 
 pub const gsm_json: [u8] = embed "../sample/carrier.json"
 
@@ -22,7 +23,17 @@ fn carrier_from(file: [u8]) -> Carrier {
 }
 
 pub fn mailing_to(names: [Text], rates: Carrier = gsm()) -> Mailing {
-  Mailing.new(rates, names.map(name => Recipient { name }))
+  mailing_of(csv_of(["name"], names.map(name => [name])), rates)
+}
+
+pub fn mailing_of(list: Str, rates: Carrier = gsm()) -> Mailing {
+  Mailing.new(rates, recipients.from_csv(list) catch e { panic("the list is invalid: {e}") })
+}
+
+pub fn csv_of(headings: Row, rows: [Row]) -> Text {
+  var writer = csv.Writer.for_programs(',')
+  for row in [headings] + rows { writer.write_row(row) }
+  writer.take_text()
 }
 
 // One of each sort of thing that affects a count, to generate messages and names from.

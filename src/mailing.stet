@@ -5,7 +5,7 @@ import ./carrier { Carrier, Encoding, Fit }
 import ./draft { Draft, Piece }
 import ./names { Names }
 import ./parts { Width }
-import ./recipients { Recipient, Recipients }
+import ./recipients { Recipient, Recipients, Roster }
 
 // People whose names take the same units, character by character, so that any draft splits the same
 // way for them all. A long list has few groups, which lets a draft be counted many times for a key.
@@ -13,11 +13,13 @@ data Group { first_person: Size, people: Int }
 
 pub type Mailing {
   pub readonly carrier: Carrier,
+  pub readonly headings: List<Text>,
   pub readonly people: Recipients,
   groups: List<Group>,
   names: Names,
 }
   claim @names.knows_all(@people)
+  claim recipients.has_names(@headings, @people)
 
   // Whatever the draft, counting by groups is the same as counting for each person.
   claim every pieces: Draft {
@@ -37,9 +39,11 @@ pub spec fn everyones_parts(rates: Carrier, people: [Recipient], pieces: [Piece]
   people.sum(person => own_parts(rates, pieces, person.name))
 }
 
-pub fn Mailing.new(take rates: Carrier, take people: Recipients) -> Mailing {
-  claim identical(result.carrier, rates) and result.people == people
+pub fn Mailing.new(take rates: Carrier, roster: Roster) -> Mailing {
+  claim identical(result.carrier, rates)
+  claim result.headings == roster.headings and result.people == roster.people
 
+  (headings, people) = (roster.headings, roster.people)
   var groups = Map<Shape, Group>()
   for index, person in people {
     invariant every shape, group in groups {
@@ -57,7 +61,7 @@ pub fn Mailing.new(take rates: Carrier, take people: Recipients) -> Mailing {
     groups.get_or_insert(shape, Group { first_person: index, people: 0 }).people += 1
   }
 
-  Mailing { carrier: rates, names: Names.of(people), people, groups: groups.values() }
+  Mailing { carrier: rates, names: Names.of(people), headings, people, groups: groups.values() }
 }
 
 fn shape_of(rates: Carrier, name: Str) -> Shape {

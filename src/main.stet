@@ -38,7 +38,7 @@ fn load(options: Options) -> App {
     fail Failure { message: "can't read the carrier: {e}" }
   }
 
-  people = recipients.from_csv(io.read_text(options.recipients.path())) catch e {
+  roster = recipients.from_csv(io.read_text(options.recipients.path())) catch e {
     fail Failure { message: "can't read the recipients: {e}" }
   }
 
@@ -46,7 +46,7 @@ fn load(options: Options) -> App {
     fail Failure { message: "{options.messages.text()} can't be opened as saved messages: {e}" }
   }
 
-  crews = Mailing.new(rates, people)
+  crews = Mailing.new(rates, roster)
   if saved is some(earlier) { App.resume(crews, earlier) } else { App.new(crews, "") }
 }
 

@@ -1,7 +1,7 @@
-import ./fixtures { Crew, Tokens, gsm, gsm_json, mailing_to, model_parts, names_of, spell, tiny }
+import ./fixtures { Crew, Tokens, gsm_json, mailing_to, model_parts, names_of, spell, tiny }
 
 test "the file has each message, its parts and the total" {
-  crews = Mailing.new(gsm(), [Recipient { name: "Zoë", phone: "+254700000101" }])
+  crews = fixtures.mailing_of("name,phone\nZoë,+254700000101")
   expect json.encode(Outbox.of(crews, crews.read_draft(`Hi {name}`)))
     == `{"draft":"Hi {name}","currency":"KES","price_per_part":0.800000,"total_parts":1,`
       + `"total_cost":0.800000,"messages":[{"name":"Zoë","phone":"+254700000101",`

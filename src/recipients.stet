@@ -2,10 +2,38 @@
 import csv
 import unicode
 
-// Both are exactly as the list has them. `phone` is none if the list has no such column.
-pub data Recipient { name: Text, phone: Text? = none }
+// A place among the list's headings, and in each row.
+pub type Column = Size
+
+// One person's cells, exactly as listed, except that a cell that looks empty has no text at all.
+pub type Row = List<Text>
+
+// `name` and `phone` are exactly as the list has them. `phone` is none if it has no such column.
+pub data Recipient { name: Text, phone: Text? = none, row: Row }
 
 pub type Recipients = List<Recipient> where not it.is_empty()
+
+// The headings are as the list has them, without their outer spaces.
+pub type Roster { pub readonly headings: List<Text>, pub readonly people: Recipients }
+  claim has_names(@headings, @people)
+
+// The cell that {name} stands for is each person's name.
+pub spec fn has_names(headings: List<Text>, people: [Recipient]) -> Bool {
+  column_called(headings, "name") is some(column) and every person in people {
+    column < person.row.size and person.row[column] == person.name
+  }
+}
+
+pub fn is_usable(heading: Str) -> Bool {
+  not looks_empty(heading)
+    and not heading.starts_with("=")
+    and not heading.bytes.any(byte => byte is '{' | '}' | '|')
+}
+
+pub fn column_called(headings: [Text], typed: Str) -> Column? {
+  key = unicode.name_key(typed)
+  headings.find_where(heading => is_usable(heading) and unicode.name_key(heading) == key)
+}
 
 pub type BadList = no_name_column | blank_name(line: Int) | nobody
 
@@ -19,22 +47,24 @@ pub BadList is Shown {
   }
 }
 
-pub fn from_csv(text: Str) -> Recipients {
+pub fn from_csv(text: Str) -> Roster {
   var reader = csv.named_reader(text, csv.guess_separator(text))
+  headings = reader.names.map(heading => copy unicode.trim(heading))
   reader.rename_columns(heading => unicode.name_key(heading))
-  if not reader.names.has("name") { fail BadList.no_name_column }
+  name_column = column_called(headings, "name") else fail BadList.no_name_column
 
   var people = List<Recipient>()
   while reader.next() {
     // A spreadsheet saves an empty row as a line of commas.
     if reader.row.all(cell => looks_empty(cell)) { continue }
-    name = reader.get("name") else panic("every row has a cell for each heading")
-    if looks_empty(name) { fail BadList.blank_name(reader.line) }
-    people.push(Recipient { name, phone: reader.get("phone") })
+    row: Row = reader.row.map(cell => if looks_empty(cell) { "" } else { cell })
+    name = row[name_column]
+    if name.is_empty() { fail BadList.blank_name(reader.line) }
+    people.push(Recipient { name, phone: reader.get("phone"), row })
   }
 
   if people.is_empty() { fail BadList.nobody }
-  people
+  Roster { headings, people }
 }
 
 // Such a list is accepted, since staff price a message before they have every number.

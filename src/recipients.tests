@@ -1,9 +1,9 @@
-fn names(text: Str) -> List<Text> { from_csv(text).map(person => person.name) }
+fn names(text: Str) -> List<Text> { from_csv(text).people.map(person => person.name) }
 
-test "columns are found by their headings, and others are ignored" {
-  expect from_csv("Village,Phone, Name\nKisii,0700,Amina\n")
-    == [Recipient { name: "Amina", phone: "0700" }]
-  expect from_csv("name\nAmina") == [Recipient { name: "Amina" }]
+test "columns are found by their headings, and every cell is kept" {
+  expect from_csv("Village,Phone, Name\nKisii,0700,Amina\n").people
+    == [Recipient { name: "Amina", phone: "0700", row: ["Kisii", "0700", "Amina"] }]
+  expect from_csv("name\nAmina").people == [Recipient { name: "Amina", row: ["Amina"] }]
 }
 
 test "a name is read exactly as it's written" {
@@ -37,5 +37,23 @@ test "a name of nothing but spaces and invisible characters is refused, whicheve
 }
 
 test "a heading is found with any kind of space beside it" {
-  expect from_csv("name,Phone\u{a0}\nAmina,0701\n") == [Recipient { name: "Amina", phone: "0701" }]
+  expect from_csv("name,Phone\u{a0}\nAmina,0701\n").people
+    == [Recipient { name: "Amina", phone: "0701", row: ["Amina", "0701"] }]
+}
+
+test "a cell is read exactly as it's written, unless it looks empty" {
+  expect from_csv("name,a,b,c\nAmina, 14–15\u{200b} , \u{200b},\n").people[0].row
+    == ["Amina", " 14–15\u{200b} ", "", ""]
+}
+
+test "a column is called by its heading, whatever the capitals and outer spaces" {
+  headings = from_csv("name, Work Date ,Équipe\nAmina,1,2\n").headings
+  expect column_called(headings, each("work date", " WORK DATE\u{a0}")) == 1
+  expect column_called(headings, each("équipe", "e\u{301}quipe")) == 2
+  expect column_called(headings, each("workdate", "work  date", "equipe")) is none
+}
+
+test "a heading that's blank, begins with =, or has a brace or a bar can't be used" {
+  heading = each("", " ", "\u{200e}", "=sum", " =sum", `a{`, `a}`, "a|b")
+  expect column_called(from_csv("name,{heading},x\nAmina,1,2\n").headings, heading) is none
 }
