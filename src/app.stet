@@ -5,7 +5,7 @@ import ./draft { Draft }
 import ./mailing { Mailing }
 import ./offers { Offer }
 import ./outbox { OtherMessages, Outbox }
-import ./recipients { MissingPhones }
+import ./recipients { MissingPhones, Row }
 import ./substitutes
 
 // What's known about the text in the editor. It's worked out once for each change.
@@ -14,10 +14,10 @@ pub data Review { pieces: Draft, total_parts: Int, culprits: Culprits, offers: L
 spec fn Review.is_of(self, crews: Mailing, typed: Str) -> Bool {
   @pieces == crews.read_draft(typed)
     and draft.as_typed(@pieces) == typed
-    and draft.is_whole(@pieces)
+    and draft.is_whole(crews.headings, @pieces)
     and (@offers.is_empty() or not @pieces.has(:stray_brace))
-    and (every name: Text {
-      draft.filled_in(@pieces, name) == draft.meant_for(typed, name)
+    and (every row: Row {
+      draft.filled_in(@pieces, row) == draft.meant_for(crews.headings, typed, row)
     })
     and @total_parts == mailing.everyones_parts(crews.carrier, crews.people, @pieces)
     and every offer in @offers {
@@ -126,7 +126,7 @@ pub fn App.save(edit self, path: Path, agreed: Frozen<Outbox>? = none) {
       and saved.total_parts == app.review.total_parts
       and saved.messages.size == app.mailing.people.size
       and every i, person in app.mailing.people {
-        saved.messages[i].text == draft.meant_for(saved.draft, person.name)
+        saved.messages[i].text == draft.meant_for(app.mailing.headings, saved.draft, person.row)
       }
   }
 
@@ -189,9 +189,9 @@ pub fn App.undo(edit self) {
 pub fn App.accept_offer(edit self) {
   // The total becomes what was promised, and the messages differ by just the substitutions.
   claim if (old @review).offers.get(old @chosen_offer) is some(taken) {
-    @review.total_parts == taken.total_parts and every name: Text {
-      draft.meant_for(@editor.contents(), name)
-        == draft.filled_in(substitutes.apply((old @review).pieces, taken.substitutions), name)
+    @review.total_parts == taken.total_parts and every row: Row {
+      draft.meant_for(@mailing.headings, @editor.contents(), row)
+        == draft.filled_in(substitutes.apply((old @review).pieces, taken.substitutions), row)
     }
   } else {
     @editor.contents() == (old @editor).contents()
@@ -199,11 +199,12 @@ pub fn App.accept_offer(edit self) {
 
   offer = @review.offers.get(@chosen_offer) else return
   changed = substitutes.apply(@review.pieces, offer.substitutions)
-  proof draft.stays_well_formed(@review.pieces, changed)
-  prove every name: Text {
-    draft.meant_for(draft.as_typed(changed), name) == draft.filled_in(changed, name)
+  proof draft.stays_well_formed(@mailing.headings, @review.pieces, changed)
+  prove every row: Row {
+    draft.meant_for(@mailing.headings, draft.as_typed(changed), row)
+      == draft.filled_in(changed, row)
   } by {
-    draft.reads_back(changed, name)
+    draft.reads_back(@mailing.headings, changed, row)
   }
 
   at = draft.pieces_before(@review.pieces, @cursor())

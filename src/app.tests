@@ -1,6 +1,6 @@
 import system { FakeDisk }
 import ./carrier { Carrier }
-import ./fixtures { Tokens, gsm_json_with, mailing_to, spell, tiny }
+import ./fixtures { Tokens, crew_list, gsm_json_with, mailing_of, mailing_to, spell, tiny }
 
 with Fs, Disk = FakeDisk.new()
 
@@ -89,8 +89,7 @@ test "a recipient's name isn't changed when it's typed in lower case" {
 
 // The parts for this text and a long tail, and then the parts that each offer would leave.
 fn parts_and_offers(typed: Str, listed: Str) -> (Int, List<Int>) {
-  tail = " to bring the gloves and the long ropes to the north bank at seven tomorrow"
-  app = App.new(mailing_to([listed]), typed + tail)
+  app = App.new(mailing_to([listed]), typed + fixtures.tail)
   (app.review.total_parts, app.review.offers.map(offer => offer.total_parts))
 }
 
@@ -126,4 +125,25 @@ test "a file whose draft was given a mistake by hand is opened, and isn't called
   crews = mailing_to(["Amina"])
   saved = Outbox { ..Outbox.of(crews, crews.read_draft("Hi")), draft: `Hi {nmae}` }
   expect App.resume(crews, saved).has_unsaved_work()
+}
+
+test "reopened messages are saved ones unless a changed cell or a lost column changes them" {
+  typed = `{Name}, come on { work date }` + fixtures.tail
+  crews = mailing_of(crew_list)
+  saved = Outbox.of(crews, crews.read_draft(typed))
+  expect App.resume(mailing_of(crew_list.replace("Kisumu,Otieno", "Kisumu,Juma")), saved).is_saved()
+  expect not App.resume(mailing_of(crew_list.replace("Friday 14", "Friday 21")), saved).is_saved()
+
+  var app = App.resume(mailing_of(crew_list.replace("Work date", "day")), saved)
+  expect app.editor.text() == typed and not app.is_saved()
+  app.save("out.json")
+  expect app.save_problem == `a { doesn't begin a field or {=text}` and not Fs.files.has("out.json")
+}
+
+test "no offer changes a heading or a cell" {
+  var app = App.new(mailing_of("name,chief’s fête,x\nAmina,1,2\nJuma,it’s,2"), "")
+  _ = app.type_in(:paste(`it’s {chief’s fête}` + fixtures.tail))
+  app.accept_offer()
+  expect app.editor.text() == `it's {chief’s fête}` + fixtures.tail and app.review.offers.is_empty()
+  expect Outbox.of(app.mailing.value, app.review.pieces).messages[1].text.starts_with("it's it’s")
 }

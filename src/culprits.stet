@@ -3,6 +3,7 @@ import unicode
 import ./carrier { Carrier }
 import ./draft { Draft, Piece }
 import ./mailing { Mailing }
+import ./recipients
 
 pub table Reason | label: Str {
   not_in_tables  | "forces Unicode"
@@ -78,8 +79,10 @@ fn made_cheap(rates: Carrier, pieces: [Piece], kinds: [Kind]) -> Draft {
 }
 
 // How many more parts a person's message takes than for a name as long with no culprit in it.
-pub fn parts_added_by_name(rates: Carrier, pieces: [Piece], name: Str) -> Int {
-  cheap_name = "{rates.cheapest}".repeat(unicode.grapheme_count(name))
-  rates.fit(draft.message_for(pieces, name)).parts.size
-    - rates.fit(draft.message_for(pieces, cheap_name)).parts.size
+pub fn parts_added_by_name(crews: Mailing, pieces: [Piece], person: Size) -> Int {
+  column = recipients.column_called(crews.headings, "name") else panic("every list has names")
+  var cheap = copy crews.people[person].row
+  cheap[column] = "{crews.carrier.cheapest}".repeat(unicode.grapheme_count(cheap[column]))
+  crews.fit(pieces, person).parts.size
+    - crews.carrier.fit(draft.message_for(pieces, cheap)).parts.size
 }

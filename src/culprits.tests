@@ -1,4 +1,4 @@
-import ./fixtures { Crew, Token, Tokens, gsm, mailing_to, model_total, names_of, spell, tiny }
+import ./fixtures { Crew, Token, Tokens, mailing_to, model_total, names_of, spell, tiny }
 
 fn culprits_of(typed: Str, name: Str = "Amina") -> Culprits {
   crews = mailing_to([name])
@@ -39,9 +39,9 @@ test "a character isn't blamed for the part that an emoji's second unit adds" {
 }
 
 test "a name is blamed only for what its characters add" {
-  pieces = draft.parse(`{name}` + "a".repeat(150))
-  expect parts_added_by_name(gsm(), pieces, "Wanjirũ") == 2
-  expect parts_added_by_name(gsm(), pieces, "Christabel Nekesa") == 0
+  pieces = draft.parse(["name"], `{name}` + "a".repeat(150))
+  expect parts_added_by_name(mailing_to(["Wanjirũ"]), pieces, 0) == 2
+  expect parts_added_by_name(mailing_to(["Christabel Nekesa"]), pieces, 0) == 0
 }
 
 fn made_ordinary(token: Token) -> Str {

@@ -1,8 +1,12 @@
-// The message as staff type it, where {name} stands for each recipient's name, and {=Zoë} is sent
-// as Zoë and never changed.
+// The message as staff type it, where a field such as {place} stands for each person's cell in that
+// column, and {=Zoë} is sent as Zoë and never changed.
 part proofs/draft, proofs/retyping
 
 import unicode
+import ./recipients { Column, Row }
+
+// `typed` is the heading as it was spelled, with the marks on each side of it.
+pub data Field { column: Column, typed: Text }
 
 // Each `plain` or `kept` piece holds what a reader sees as one character.
 pub type Piece =
@@ -10,29 +14,50 @@ pub type Piece =
   | plain(Text)
   // Part of a name that's typed in the message.
   | kept(Text)
-  | name_field
+  | field(Field)
   | keep_start
   | keep_end
   // {={}, which is the one way to send a brace.
   | kept_brace
-  // A brace that begins no field. It's most likely a mistyped {name}, or a {= that's left open.
+  // A brace that begins no field. It's most likely a mistyped heading, or a {= that's left open.
   | stray_brace
 
 pub type Draft = List<Piece>
 
-// What someone with this name should read, going only by what was typed.
-pub spec fn meant_for(typed: [u8], name: Str) -> [u8] {
+// What someone with this row should read, going only by what was typed.
+pub spec fn meant_for(headings: List<Text>, typed: [u8], row: Row) -> [u8] {
   decreases typed.size
 
   (ordinary, after_brace) = typed.cut('{')
   rest = after_brace else return ordinary
-  if rest.starts_with("name}") { return ordinary + name.bytes + meant_for(rest[5..], name) }
-  if rest.starts_with(`={}`) { return ordinary + ['{'] + meant_for(rest[3..], name) }
-  if rest.starts_with("=") and rest[1..].cut('}') is (inside, some(after)) and not inside.has('{') {
-    return ordinary + inside + meant_for(after, name)
+  if rest.starts_with(`={}`) {
+    return ordinary + ['{'] + meant_for(headings, rest[3..], row)
   }
 
-  ordinary + ['{'] + meant_for(rest, name)
+  if rest.cut('}') is (inside, some(after)) and not inside.has('{') {
+    if inside.starts_with("=") {
+      return ordinary + inside[1..] + meant_for(headings, after, row)
+    }
+
+    if column_spelled(headings, inside) is some(column) {
+      return ordinary + cell_text(row, column) + meant_for(headings, after, row)
+    }
+  }
+
+  ordinary + ['{'] + meant_for(headings, rest, row)
+}
+
+spec fn column_spelled(headings: List<Text>, heading: [u8]) -> Column? {
+  if heading.size > Size.max_items() { return none }
+  recipients.column_called(headings, try heading.utf8())
+}
+
+pub spec fn cell_text(row: Row, column: Column) -> [u8] {
+  if column < row.size { row[column].bytes } else { [] }
+}
+
+pub spec fn cell_characters(row: Row, column: Column) -> [Char] {
+  if column < row.size { row[column].chars.remaining() } else { [] }
 }
 
 pub spec fn as_typed(draft: [Piece]) -> [u8] { draft.flat_map(piece => piece.typed().bytes) }
@@ -57,48 +82,53 @@ pub spec fn is_open(draft: [Piece]) -> Bool {
 }
 
 // The braces pair up, and no piece of text has one that would begin or end a field.
-pub spec fn is_well_formed(draft: [Piece]) -> Bool {
+pub spec fn is_well_formed(headings: List<Text>, draft: [Piece]) -> Bool {
   last = draft.last() else return true
   earlier = draft[..draft.size - 1]
-  is_well_formed(earlier) and match last {
+  is_well_formed(headings, earlier) and match last {
     :plain(text) => not is_open(earlier) and not text.has('{')
     :kept(text) => not text.has('{') and not (is_open(earlier) and text.has('}'))
     :keep_end => is_open(earlier)
-    :name_field | :keep_start | :kept_brace | :stray_brace => not is_open(earlier)
+    :field(field) => not is_open(earlier) and field.is_spelled_right(headings, '}')
+    :keep_start | :kept_brace | :stray_brace => not is_open(earlier)
   }
 }
 
-pub spec fn is_whole(draft: [Piece]) -> Bool { is_well_formed(draft) and not is_open(draft) }
+spec fn Field.is_spelled_right(self, headings: List<Text>, last_mark: u8) -> Bool {
+  if @typed.size < 2 { return false }
+  heading = @typed.bytes[1..@typed.size - 1]
+  @typed == ['{'] + heading + [last_mark]
+    and not (heading.has('{') or heading.has('}') or heading.starts_with("="))
+    and column_spelled(headings, heading) == @column
+}
 
-pub fn parse(typed: Str) -> Draft {
+pub spec fn is_whole(headings: List<Text>, draft: [Piece]) -> Bool {
+  is_well_formed(headings, draft) and not is_open(draft)
+}
+
+pub fn parse(headings: List<Text>, typed: Str) -> Draft {
   claim as_typed(result) == typed
-  claim every name: Text { filled_in(result, name) == meant_for(typed, name) }
-  claim keeps_what_is_marked(result) and is_whole(result)
+  claim every row: Row { filled_in(result, row) == meant_for(headings, typed, row) }
+  claim keeps_what_is_marked(result) and is_whole(headings, result)
 
   var draft = Draft(), rest = typed
   loop {
     invariant as_typed(draft) + rest == typed
-    invariant every name: Text {
-      filled_in(draft, name) + meant_for(rest, name) == meant_for(typed, name)
+    invariant every row: Row {
+      filled_in(draft, row) + meant_for(headings, rest, row) == meant_for(headings, typed, row)
     }
 
-    invariant keeps_what_is_marked(draft) and is_whole(draft)
+    invariant keeps_what_is_marked(draft) and is_whole(headings, draft)
 
     (ordinary, after_brace) = rest.cut('{')
     add_characters(edit draft, ordinary, is_kept: false)
     rest = after_brace else return draft
-    if rest.strip_prefix("name}") is some(after) {
-      draft.push(:name_field)
-      rest = after
-    } else if rest.strip_prefix(`={}`) is some(after) {
+    if rest.strip_prefix(`={}`) is some(after) {
       draft.push(:kept_brace)
       rest = after
-    } else if rest.strip_prefix("=") is some(field)
-        and field.cut('}') is (inside, some(after))
-        and not inside.has('{') {
-      draft.push(:keep_start)
-      add_characters(edit draft, inside, is_kept: true)
-      draft.push(:keep_end)
+    } else if rest.cut('}') is (inside, some(after))
+        and not inside.has('{')
+        and add_braced(headings, edit draft, inside) {
       rest = after
     } else {
       draft.push(:stray_brace)
@@ -106,12 +136,31 @@ pub fn parse(typed: Str) -> Draft {
   }
 }
 
+// Adds a pair of braces and what's inside, or returns false if that's neither kept text nor a
+// field.
+fn add_braced(headings: List<Text>, edit draft: Draft, inside: Str) -> Bool {
+  if inside.strip_prefix("=") is some(text) {
+    draft.push(:keep_start)
+    add_characters(edit draft, text, is_kept: true)
+    draft.push(:keep_end)
+    return true
+  }
+
+  column = recipients.column_called(headings, inside) else return false
+  draft.push(:field(Field { column, typed: "\{{inside}}" }))
+  true
+}
+
 fn add_characters(edit draft: Draft, text: Str, is_kept: Bool) {
-  proved require is_well_formed(draft) and is_open(draft) == is_kept
+  proved require is_open(draft) == is_kept
   proved require not text.has('{') and not (is_kept and text.has('}'))
-  claim is_well_formed(draft) and is_open(draft) == is_kept
+  claim is_open(draft) == is_kept
+  claim every headings: List<Text> {
+    if is_well_formed(headings, old draft) { is_well_formed(headings, draft) }
+  }
+
   claim as_typed(draft) == as_typed(old draft) + text
-  claim every name: Text { filled_in(draft, name) == filled_in(old draft, name) + text }
+  claim every row: Row { filled_in(draft, row) == filled_in(old draft, row) + text }
   claim (old draft).is_prefix_of(draft)
   claim every i in (old draft).size..draft.size {
     if is_kept { draft[i] is :kept(_) } else { draft[i] is :plain(_) }
@@ -128,7 +177,7 @@ fn add_characters(edit draft: Draft, text: Str, is_kept: Bool) {
 pub fn Piece.typed(self) -> Str {
   match self {
     :plain(text) | :kept(text) => text
-    :name_field => `{name}`
+    :field(field) => field.typed
     :keep_start => `{=`
     :keep_end => `}`
     :kept_brace => `{={}`
@@ -140,17 +189,17 @@ pub fn Piece.character(self) -> Str? {
   match self {
     :plain(text) | :kept(text) => text
     :kept_brace => `{`
-    :name_field | :keep_start | :keep_end | :stray_brace => none
+    :field(_) | :keep_start | :keep_end | :stray_brace => none
   }
 }
 
-pub fn Piece.sent(self, name: Str) -> Str {
-  claim if self is :name_field { result == name }
+pub fn Piece.sent(self, row: Row) -> Str {
+  claim if self is :field(field) { result == cell_text(row, field.column) }
   claim if self is :kept(text) { result == text }
 
   match self {
     :plain(text) | :kept(text) => text
-    :name_field => name
+    :field(field) => row[field.column]
     :keep_start | :keep_end => ""
     :kept_brace | :stray_brace => `{`
   }
@@ -175,40 +224,49 @@ pub fn pieces_before(draft: [Piece], offset: Size) -> Size {
   draft.size
 }
 
-// What someone with this name should read: the draft's own text, with their name in each field.
-pub spec fn filled_in(draft: [Piece], name: Str) -> [u8] {
-  draft.flat_map(piece => piece.filled_in(name))
+// What someone with this row should read: the draft's own text, with their cell in each field.
+pub spec fn filled_in(draft: [Piece], row: Row) -> [u8] {
+  draft.flat_map(piece => piece.filled_in(row))
 }
 
-pub spec fn Piece.filled_in(self, name: Str) -> [u8] {
+pub spec fn Piece.filled_in(self, row: Row) -> [u8] {
   match self {
     :plain(text) | :kept(text) => text.bytes
-    :name_field => name.bytes
+    :field(field) => cell_text(row, field.column)
     :keep_start | :keep_end => []
     :kept_brace | :stray_brace => ['{']
   }
 }
 
 // The same message, a character at a time.
-pub spec fn characters_for(draft: [Piece], name: Str) -> [Char] {
-  draft.flat_map(piece => piece.sent(name).chars.remaining())
+pub spec fn characters_for(draft: [Piece], row: Row) -> [Char] {
+  draft.flat_map(piece => piece.characters_for(row))
+}
+
+pub spec fn Piece.characters_for(self, row: Row) -> [Char] {
+  match self {
+    :plain(text) | :kept(text) => text.chars.remaining()
+    :field(field) => cell_characters(row, field.column)
+    :keep_start | :keep_end => []
+    :kept_brace | :stray_brace => `{`.chars.remaining()
+  }
 }
 
 // The text that these characters spell.
 pub spec fn spelled(chars: [Char]) -> [u8] { chars.flat_map(char => "{char}".bytes) }
 
-// The message that's sent to someone with this name.
-pub fn message_for(draft: [Piece], name: Str) -> List<Char> {
-  claim result == characters_for(draft, name)
-  claim spelled(result) == filled_in(draft, name) by { message_is_spelled(draft, name) }
+// The message that's sent to someone with this row.
+pub fn message_for(draft: [Piece], row: Row) -> List<Char> {
+  claim result == characters_for(draft, row)
+  claim spelled(result) == filled_in(draft, row) by { message_is_spelled(draft, row) }
 
   var message = List<Char>()
   for at, piece in draft {
-    invariant message == characters_for(draft[..at], name)
+    invariant message == characters_for(draft[..at], row)
 
-    for char in piece.sent(name).chars {
+    for char in piece.sent(row).chars {
       invariant message + _rest.chars.remaining()
-        == characters_for(draft[..at], name) + piece.sent(name).chars.remaining()
+        == characters_for(draft[..at], row) + piece.characters_for(row)
 
       message.push(char)
     }

@@ -1,7 +1,15 @@
-fn sent(typed: Str, name: Str) -> Text { text_of(message_for(parse(typed), name)) }
+fn parsed(typed: Str) -> Draft { parse(["name", "Work place", "=sum", ""], typed) }
+
+fn sent(typed: Str, name: Str, place: Str = "Siaya") -> Text {
+  text_of(message_for(parsed(typed), [name, place, "1", "2"]))
+}
 
 test "each name field becomes the recipient's name" {
   expect sent(`Hi {name}! Thanks, {name}`, "Zoë") == "Hi Zoë! Thanks, Zoë"
+}
+
+test "any column is filled in, any number of times, whatever its capitals and outer spaces" {
+  expect sent(`{Name}: { work PLACE }, {Work place}`, "Zoë", " Bondo") == "Zoë:  Bondo,  Bondo"
 }
 
 test "a name that looks like a field is sent as it is" {
@@ -9,13 +17,15 @@ test "a name that looks like a field is sent as it is" {
 }
 
 test "kept text is sent without its braces" {
-  expect parse(`{=ë}a`) == [:keep_start, :kept("ë"), :keep_end, :plain("a")]
+  expect parsed(`{=ë}a`) == [:keep_start, :kept("ë"), :keep_end, :plain("a")]
   expect sent(`Ask {=zoë}`, "Ann") == "Ask zoë"
-  expect sent(`{={}a}`, "Ann") == `{a}` and not has_stray_brace(parse(`{={}a}`))
+  expect sent(`{={}a}`, "Ann") == `{a}` and not has_stray_brace(parsed(`{={}a}`))
 }
 
 test "a mistyped field is noticed" {
-  expect has_stray_brace(parse(each(`{nmae}`, `{Name}`, `{name`, `{{name}}`, `{=Zoë`, `a {`)))
+  expect has_stray_brace(
+    parsed(each(`{nmae}`, `{}`, `{ =sum}`, `{name`, `{{name}}`, `{=Zoë`, `a {`))
+  )
 }
 
 type Snippet = field | keep | open | close | other(Text)
@@ -37,14 +47,14 @@ fn spell(snippets: [Snippet]) -> Text {
 
 test "parsing loses nothing that was typed" (snippets: List<Snippet>) {
   typed = spell(snippets)
-  expect typed_text(parse(typed)) == typed
+  expect typed_text(parsed(typed)) == typed
 }
 
 test "with no warning, every name is filled in and no brace is sent unasked" (
   snippets: List<Snippet>,
 ) {
   typed = spell(snippets.first_items(6))
-  if has_stray_brace(parse(typed)) { return }
+  if has_stray_brace(parsed(typed)) { return }
   expect sent(typed, "N").size - sent(typed, "").size == typed.count(`{name}`)
   expect sent(typed, "").count(`{`) == typed.count(`{={}`)
 }

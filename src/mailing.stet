@@ -5,9 +5,9 @@ import ./carrier { Carrier, Encoding, Fit }
 import ./draft { Draft, Piece }
 import ./names { Names }
 import ./parts { Width }
-import ./recipients { Recipient, Recipients, Roster }
+import ./recipients { Recipient, Recipients, Roster, Row }
 
-// People whose names take the same units, character by character, so that any draft splits the same
+// People whose cells take the same units, character by character, so that any draft splits the same
 // way for them all. A long list has few groups, which lets a draft be counted many times for a key.
 data Group { first_person: Size, people: Int }
 
@@ -27,16 +27,16 @@ pub type Mailing {
       == everyones_parts(@carrier, @people, pieces)
   }
 
-// A name's encoding and units if it's sent by itself, and then its units in a Unicode message.
+// A cell's encoding and units if it's sent by itself, and then its units in a Unicode message.
 type Shape = (Encoding, List<Width>, List<Width>)
 
 // How many parts the carrier charges for one person's own message.
-pub spec fn own_parts(rates: Carrier, pieces: [Piece], name: Str) -> Int {
-  rates.parts_charged(draft.characters_for(pieces, name))
+pub spec fn own_parts(rates: Carrier, pieces: [Piece], row: Row) -> Int {
+  rates.parts_charged(draft.characters_for(pieces, row))
 }
 
 pub spec fn everyones_parts(rates: Carrier, people: [Recipient], pieces: [Piece]) -> Int {
-  people.sum(person => own_parts(rates, pieces, person.name))
+  people.sum(person => own_parts(rates, pieces, person.row))
 }
 
 pub fn Mailing.new(take rates: Carrier, roster: Roster) -> Mailing {
@@ -44,10 +44,10 @@ pub fn Mailing.new(take rates: Carrier, roster: Roster) -> Mailing {
   claim result.headings == roster.headings and result.people == roster.people
 
   (headings, people) = (roster.headings, roster.people)
-  var groups = Map<Shape, Group>()
+  var groups = Map<List<Shape>, Group>()
   for index, person in people {
-    invariant every shape, group in groups {
-      group.first_person < people.size and has_shape(rates, people[group.first_person].name, shape)
+    invariant every shapes, group in groups {
+      group.first_person < people.size and has_shapes(rates, people[group.first_person].row, shapes)
     }
 
     invariant every pieces: Draft {
@@ -55,45 +55,45 @@ pub fn Mailing.new(take rates: Carrier, roster: Roster) -> Mailing {
         == everyones_parts(rates, people[..index], pieces)
     }
 
-    shape = shape_of(rates, person.name)
-    spec first = groups.get(shape)?.first_person else index
-    proof same_shape_same_parts(rates, people[first].name, person.name, shape)
-    groups.get_or_insert(shape, Group { first_person: index, people: 0 }).people += 1
+    shapes = person.row.map(cell => shape_of(rates, cell))
+    spec first = groups.get(shapes)?.first_person else index
+    proof same_shape_same_parts(rates, people[first].row, person.row, shapes)
+    groups.get_or_insert(shapes, Group { first_person: index, people: 0 }).people += 1
   }
 
   Mailing { carrier: rates, names: Names.of(people), headings, people, groups: groups.values() }
 }
 
-fn shape_of(rates: Carrier, name: Str) -> Shape {
-  claim has_shape(rates, name, result)
+fn shape_of(rates: Carrier, cell: Str) -> Shape {
+  claim has_shape(rates, cell, result)
 
-  chars = name.char_list()
+  chars = cell.char_list()
   (encoding, widths) = rates.encode(chars)
   (encoding, widths, chars.map(carrier.unicode_width))
 }
 
 // Parses what was typed, and protects the names in it.
 pub fn Mailing.read_draft(self, typed: Str) -> Draft {
-  claim draft.as_typed(result) == typed and draft.is_whole(result)
-  claim every name: Text {
-    draft.filled_in(result, name) == draft.meant_for(typed, name)
+  claim draft.as_typed(result) == typed and draft.is_whole(@headings, result)
+  claim every row: Row {
+    draft.filled_in(result, row) == draft.meant_for(@headings, typed, row)
   }
 
-  claim names.only_keeps(draft.parse(typed), result)
+  claim names.only_keeps(draft.parse(@headings, typed), result)
   claim every at, piece in result {
-    characters = names.visible_characters(draft.parse(typed))
+    characters = names.visible_characters(draft.parse(@headings, typed))
     if names.is_in_capitalized_name(characters, at) or @names.is_in_listed_name(characters, at) {
       piece is not :plain(_)
     }
   }
 
-  @names.protect(draft.parse(typed))
+  @names.protect(draft.parse(@headings, typed))
 }
 
 pub fn Mailing.fit(self, pieces: [Piece], person: Size) -> Fit {
-  claim result.parts.size == own_parts(@carrier, pieces, @people[person].name)
+  claim result.parts.size == own_parts(@carrier, pieces, @people[person].row)
 
-  @carrier.fit(draft.message_for(pieces, @people[person].name))
+  @carrier.fit(draft.message_for(pieces, @people[person].row))
 }
 
 pub fn Mailing.total_parts(self, pieces: [Piece]) -> Int {

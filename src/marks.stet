@@ -3,10 +3,11 @@ import unicode
 import extra/tui { Style, StyledRange }
 import ./draft { Piece }
 import ./parts { Part }
+import ./recipients { Row }
 
 const mark_style = Style { color: :cyan, bold: true }
 
-// A split inside a recipient's name is drawn this many characters into its field.
+// A split inside a cell is drawn this many characters into its field, if that's long enough.
 const middle_of_field = 3
 
 // A place for the cursor, as a byte offset in what was typed and in what's shown.
@@ -20,14 +21,15 @@ pub type Marked {
   next_part: Size = 1,
 }
 
-// `splits` are the parts of the message that's sent to `name`.
-pub fn mark(pieces: [Piece], name: Str, splits: [Part], style_of: fn(Piece) -> Style) -> Marked {
+// `splits` are the parts of the message that's sent to someone with this row.
+pub fn mark(pieces: [Piece], row: Row, splits: [Part], style_of: fn(Piece) -> Style) -> Marked {
   var marked = Marked {}, sent = 0
   for piece in pieces {
     marked.add_marks_through(splits, sent)
-    sent += piece.sent(name).char_count()
-    for at, character in unicode.graphemes(piece.typed()).list() {
-      if piece is :name_field and at == middle_of_field {
+    sent += piece.sent(row).char_count()
+    characters = unicode.graphemes(piece.typed()).list()
+    for at, character in characters {
+      if piece is :field(_) and at == min(middle_of_field, characters.size - 1) {
         marked.add_marks_through(splits, sent - 1)
       }
 

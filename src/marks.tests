@@ -2,8 +2,8 @@ import ./fixtures { Tokens, spell, tiny }
 
 // The tiny carrier's parts hold 9 standard units, or 4 in Unicode.
 fn marked_for(typed: Str, name: Str) -> Marked {
-  pieces = draft.parse(typed)
-  mark(pieces, name, tiny().fit(draft.message_for(pieces, name)).parts, _ => Style {})
+  pieces = draft.parse(["name"], typed)
+  mark(pieces, [name], tiny().fit(draft.message_for(pieces, [name])).parts, _ => Style {})
 }
 
 test "a mark stands before the first character of each later part" {
@@ -55,4 +55,13 @@ test "the marks cut the text just where a model's parts end" (tokens: Tokens) {
   }
 
   expect marked_for(typed, "Al").text == expected
+}
+
+fn marks_with_cell(typed: Str, cell: Str) -> Text {
+  pieces = draft.parse(["x"], typed)
+  mark(pieces, [cell], tiny().fit(draft.message_for(pieces, [cell])).parts, _ => Style {}).text
+}
+
+test "every part that begins inside a cell is marked inside its field, however short that is" {
+  expect marks_with_cell(`{x}!`, "a".repeat(20)) == `{x┃2┃┃3┃}!`
 }

@@ -7,7 +7,7 @@ part proofs/names
 
 import unicode
 import ./draft { Draft, Piece }
-import ./recipients { Recipient }
+import ./recipients { Recipient, Row }
 
 // The straight apostrophe, and every mark that it may be substituted for.
 const apostrophes: [Char; 11] = ['\'', '’', '‘', '‚', '‛', 'ʼ', '´', '`', '′', '‹', '›']
@@ -127,9 +127,8 @@ pub spec fn only_keeps(before: [Piece], after: [Piece]) -> Bool {
 }
 
 pub spec fn reads_the_same(before: [Piece], after: [Piece]) -> Bool {
-  draft.as_typed(after) == draft.as_typed(before) and every name: Text {
-    draft.filled_in(after, name) == draft.filled_in(before, name)
-  }
+  draft.as_typed(after) == draft.as_typed(before)
+    and every row: Row { draft.filled_in(after, row) == draft.filled_in(before, row) }
 }
 
 // This character is in one of the known names, typed with no letter joined to either end, and
@@ -227,8 +226,10 @@ fn takes_ending(stem: [Text], ending: [Text]) -> Bool {
 // Turns each plain piece that's part of a name into a kept one.
 pub fn Names.protect(self, take pieces: Draft) -> Draft {
   claim only_keeps(old pieces, result)
-  claim if draft.is_whole(old pieces) { draft.is_whole(result) } by {
-    draft.stays_well_formed(old pieces, result)
+  claim every headings: List<Text> {
+    if draft.is_whole(headings, old pieces) { draft.is_whole(headings, result) }
+  } by {
+    draft.stays_well_formed(headings, old pieces, result)
   }
 
   claim reads_the_same(old pieces, result) by { keeping_changes_no_text(old pieces, result) }

@@ -36,7 +36,7 @@ pub NotReady is Shown {
   fn text(self) -> Text {
     match self {
       :empty => "the message is empty"
-      :stray_brace => `a { doesn't begin {name} or {=text}`
+      :stray_brace => `a { doesn't begin a field or {=text}`
     }
   }
 }
@@ -55,10 +55,10 @@ pub fn Outbox.of(crews: Mailing, pieces: [Piece]) -> Outbox {
     }
   }
 
-  // Each person gets the draft with their own name in it, and their parts join up to just that.
+  // Each person gets the draft with their own cells in it, and their parts join up to just that.
   claim if succeeds {
     every i, message in result.messages {
-      message.text == draft.filled_in(pieces, crews.people[i].name)
+      message.text == draft.filled_in(pieces, crews.people[i].row)
         and message.parts.join("") == message.text
     }
   }
@@ -66,7 +66,7 @@ pub fn Outbox.of(crews: Mailing, pieces: [Piece]) -> Outbox {
   // The parts are those that the screen shows for that person, and each is paid for.
   claim if succeeds {
     every i, message in result.messages {
-      message.is_split_as(draft.characters_for(pieces, crews.people[i].name), crews.fit(pieces, i))
+      message.is_split_as(draft.characters_for(pieces, crews.people[i].row), crews.fit(pieces, i))
         and message.cost.units == crews.carrier.price_per_part.units * message.parts.size
     }
   }
@@ -84,7 +84,7 @@ pub fn Outbox.of(crews: Mailing, pieces: [Piece]) -> Outbox {
   // Nothing else is refused.
   claim fails
     == (pieces.has(:stray_brace) or every person in crews.people {
-      utf8_chars(draft.filled_in(pieces, person.name)).all(is_blank_char)
+      utf8_chars(draft.filled_in(pieces, person.row)).all(is_blank_char)
     })
 
   claim if succeeds {
@@ -110,15 +110,15 @@ pub fn Outbox.of(crews: Mailing, pieces: [Piece]) -> Outbox {
 fn message_to(person: Recipient, rates: Carrier, pieces: [Piece]) -> Message {
   claim result.name == person.name and result.phone == person.phone
   claim result.cost.units == rates.price_per_part.units * result.parts.size
-  claim result.text == draft.filled_in(pieces, person.name)
+  claim result.text == draft.filled_in(pieces, person.row)
   claim result.parts.join("") == result.text
-  claim result.parts.size == mailing.own_parts(rates, pieces, person.name)
+  claim result.parts.size == mailing.own_parts(rates, pieces, person.row)
   claim result.is_split_as(
-    draft.characters_for(pieces, person.name),
-    rates.fit(draft.message_for(pieces, person.name)),
+    draft.characters_for(pieces, person.row),
+    rates.fit(draft.message_for(pieces, person.row)),
   )
 
-  chars = draft.message_for(pieces, person.name)
+  chars = draft.message_for(pieces, person.row)
   fit = rates.fit(chars)
   texts = fit.parts.map(part => draft.text_of(chars[part.start..part.end]))
   proof parts_join_up(chars, fit.parts, texts, texts.size)

@@ -3,6 +3,7 @@ import unicode
 import ./carrier { Carrier }
 import ./draft { Draft, Piece }
 import ./names
+import ./recipients { Row }
 
 // A brace would begin a field.
 pub type Substitute = Text where not it.has('{')
@@ -76,7 +77,7 @@ pub fn candidates(rates: Carrier, pieces: [Piece]) -> List<Substitution> {
 }
 
 pub fn apply(pieces: [Piece], substitutions: [Substitution]) -> Draft {
-  // Name fields and kept names stay as they are, and where they are.
+  // Fields and kept names stay as they are, and where they are.
   claim result.size == pieces.size
   claim every i, piece in pieces {
     if piece is :plain(_) { result[i] is :plain(_) } else { result[i] == piece }
@@ -103,21 +104,21 @@ pub fn apply(pieces: [Piece], substitutions: [Substitution]) -> Draft {
   })
 }
 
-// Whatever is substituted around a name, each person is sent that name just as it was, in its
+// Whatever is substituted around a name or a cell, each person is sent it just as it was, in its
 // place.
 pub proof fn names_are_sent_unchanged(
   pieces: [Piece],
   substitutions: [Substitution],
   start: Size,
   end: Size,
-  name: Str,
+  row: Row,
 ) {
   require start <= end <= pieces.size
   require every piece in pieces[start..end] { piece is not :plain(_) }
 
   spec changed = apply(pieces, substitutions)
-  claim draft.filled_in(changed, name)
-    == draft.filled_in(changed[..start], name)
-      + draft.filled_in(pieces[start..end], name)
-      + draft.filled_in(changed[end..], name)
+  claim draft.filled_in(changed, row)
+    == draft.filled_in(changed[..start], row)
+      + draft.filled_in(pieces[start..end], row)
+      + draft.filled_in(changed[end..], row)
 }

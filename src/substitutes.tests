@@ -24,7 +24,8 @@ test "substitutes follow the carrier's tables" {
 }
 
 test "brackets change as a pair" {
-  expect candidates(gsm(), draft.parse("[a]")).size == 1 and with_every_candidate("[a]") == "(a)"
+  expect candidates(gsm(), draft.parse(["name"], "[a]")).size == 1
+    and with_every_candidate("[a]") == "(a)"
 }
 
 test "a character changes in ordinary words, and not in names" {

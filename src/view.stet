@@ -9,6 +9,7 @@ import ./draft { Piece }
 import ./marks { Marked }
 import ./offers { Offer }
 import ./outbox { Outbox }
+import ./recipients
 
 const heading = Style { bold: true }
 const muted = Style { dim: true }
@@ -28,6 +29,9 @@ const shown_swap_rows = 3
 
 // How much of another window's text is quoted, so that the keys below it stay in view.
 const shown_draft_rows = 8
+
+// The room for the hint about a stray brace, which leaves the editor some rows on a small screen.
+const hint_rows = 4
 
 const recipient_columns = [
   ui.TableColumn { title: "Name" },
@@ -142,8 +146,33 @@ fn message_editor(edit app: App) {
   }))
 
   if draft.has_stray_brace(app.review.pieces) {
-    ui.text(`A { must begin {name} or {=text to keep}.`, style: alarm)
+    ui.with_size(height: :fit, (columns, _) => {
+      ui.text(stray_brace_hint(app.mailing.headings, columns), style: alarm)
+    })
   }
+}
+
+// Lists as many headings as fit. One that's too long doesn't hide those after it.
+fn stray_brace_hint(headings: [Text], columns: Size) -> Text {
+  fields = headings.filter(text => recipients.is_usable(text)).map(text => "\{{text}}")
+  if rows_taken(hint_listing(fields), columns) <= hint_rows { return hint_listing(fields) }
+
+  var shown = List<Text>()
+  for field in fields {
+    if rows_taken(hint_listing(shown[..] + [field, "…"]), columns) <= hint_rows {
+      shown.push(field)
+    }
+  }
+
+  hint_listing(shown + ["…"])
+}
+
+fn hint_listing(fields: [Text]) -> Text {
+  "A \{ must begin {fields.join(", ")} or \{=text to keep}."
+}
+
+fn rows_taken(text: Str, columns: Size) -> Size {
+  tui.wrap([tui.Run { text, style: Style {} }], columns).size
 }
 
 fn move_by_row(edit app: App, is_down: Bool, columns: Size) {
@@ -152,15 +181,15 @@ fn move_by_row(edit app: App, is_down: Bool, columns: Size) {
 
 fn marked_draft(app: App) -> Marked {
   fit = app.mailing.fit(app.review.pieces, app.person)
-  name = app.mailing.people[app.person].name
-  marks.mark(app.review.pieces, name, fit.parts, piece => piece_style(piece, app.review.culprits))
+  row = app.mailing.people[app.person].row
+  marks.mark(app.review.pieces, row, fit.parts, piece => piece_style(piece, app.review.culprits))
 }
 
 fn piece_style(piece: Piece, found: Culprits) -> Style {
   match piece {
     :plain(text) | :kept(text) => character_style(text, found)
     :kept_brace => character_style(`{`, found)
-    :name_field | :keep_start | :keep_end => Style { color: :green }
+    :field(_) | :keep_start | :keep_end => Style { color: :green }
     :stray_brace => alarm
   }
 }
@@ -171,16 +200,16 @@ fn character_style(character: Str, found: Culprits) -> Style {
 
 // The selected person's message, part by part.
 fn parts_panel(app: App) {
-  name = app.mailing.people[app.person].name
-  message = draft.message_for(app.review.pieces, name)
+  person = app.mailing.people[app.person]
+  message = draft.message_for(app.review.pieces, person.row)
   fit = app.mailing.carrier.fit(message)
   room = app.mailing.carrier.sizes(fit.encoding).room(fit.parts.size)
-  ui.panel("To {name}", height: :fill, () => {
+  ui.panel("To {person.name}", height: :fill, () => {
     if fit.parts.is_empty() {
       ui.text(`Type a message, with {name} for each person's name.`, style: muted)
     }
 
-    name_note(app, name)
+    name_note(app, person.name)
     ui.scroll_list("parts", fit.parts.size, index => {
       part = fit.parts[index]
       ui.label(
@@ -194,7 +223,7 @@ fn parts_panel(app: App) {
 
 fn name_note(app: App, name: Str) {
   rates = app.mailing.carrier
-  added = culprits.parts_added_by_name(rates, app.review.pieces, name)
+  added = culprits.parts_added_by_name(app.mailing.value, app.review.pieces, app.person)
   if added <= 0 { return }
   blamed = unicode.graphemes(name).filter(text => culprits.reason_for(rates, text) is not none)
   characters = blamed.map(text => marks.visible(text)).join(" ")

@@ -2,9 +2,7 @@
 import io
 import system { FakeDisk }
 import extra/tui
-import ./fixtures { Crew, Tokens }
-import ./mailing { Mailing }
-import ./recipients
+import ./fixtures { Crew, Tokens, crew_list, tail }
 
 const up = "\x1b[A"
 const down = "\x1b[B"
@@ -201,7 +199,7 @@ test "any keys, on a screen of any size, leave the total right" (
   }
 
   expect desk.app.review.total_parts
-    == desk.app.mailing.total_parts(draft.parse(desk.app.editor.text()))
+    == desk.app.mailing.total_parts(draft.parse(["name"], desk.app.editor.text()))
 }
 
 table Press  | keys: Str {
@@ -411,9 +409,8 @@ test "whatever two windows do, no message is lost unasked, and no question is ne
 const sample_list: [u8] = embed "../sample/crews.csv"
 const no_column_warning = "The list has no column called phone."
 
-fn desk_with_list(list: Str) -> Desk {
-  crews = Mailing.new(fixtures.gsm(), recipients.from_csv(list))
-  Desk { ..Desk.new(""), app: App.new(crews, "") }
+fn desk_with_list(list: Str, text: Str = "") -> Desk {
+  Desk { ..Desk.new(""), app: App.new(fixtures.mailing_of(list), text) }
 }
 
 test "a list with no phone column is saved, with a warning before and after" {
@@ -459,6 +456,61 @@ test "whatever the list and the keys, the screen says just who has no number" (
   choices = ["Hi{save}", quit_key, escape_key, "\{{save}", "\t", "work day ".repeat(9)]
   for key in [u8(0)] + keys.first_items(4) {
     lines = desk.press(choices[key % choices.size]).lines().map(line => "{line.trim()}")
-    expect lines.filter(line => line.contains("phone")) == warnings
+    expect lines.filter(line => line.replace(`{phone`, "").contains("phone")) == warnings
   }
+}
+
+fn texts_in_file() -> List<Text> {
+  Outbox.from_json(io.read("out.json")).messages.map(message => message.text)
+}
+
+// The words in the panels on one side of the screen, however they're wrapped.
+fn side(screen: Str, is_right: Bool) -> Text {
+  halves = screen.lines().map(line => {
+    chars = line.pad_end(80).char_list()
+    draft.text_of(if is_right { chars[41..79] } else { chars[1..39] })
+  })
+
+  unicode
+    .split_where(halves.join(" "), char => char is ' ' | '\u{2500}'..='\u{259f}')
+    .filter(word => not word.is_empty())
+    .join(" ")
+}
+
+fn left_side(screen: Str) -> Text { side(screen, false) }
+
+test "each person gets their own crew's date" {
+  var desk = desk_with_list(crew_list, `{Name}, come on { work date }` + tail)
+  screen = desk.press(save)
+  expect screen.contains("6 parts, KES 4.80") and screen.contains("Saved")
+  for row in ["Amina standard 1", "Baraka Unicode 2", "Halima standard 1", "Wanjirũ Unicode 2"] {
+    expect unaligned(screen).contains(row)
+  }
+
+  expect texts_in_file()[1] == "Baraka, come on 14–15 May{tail}"
+  expect desk.press(costliest).contains("Baraka, come on 14–15 May to")
+}
+
+test "a cell that looks like a field is sent as it is" {
+  var desk = desk_with_list("name,note\nAmina,\{name}", `{note}`)
+  expect desk.press(save).contains("Part 1: 8 of 160") and texts_in_file() == [`{name}`]
+}
+
+test "the parts that begin inside a long cell are all marked at its field" {
+  var desk = desk_with_list("name,note\nAmina,{"a".repeat(152)}€{"b".repeat(152)}", `{note}`)
+  expect desk.press("").contains(`{no┃2┃┃3┃te}`) and desk.app.review.total_parts == 3
+  fit = desk.app.mailing.fit(desk.app.review.pieces, 0)
+  expect fit.parts.map(part => part.units) == [152, 153, 1]
+}
+
+test "the hint for a stray brace lists the usable headings" {
+  screen = desk_with_list("name,=sum, Work date ,,a|b\nAmina,1,2,3,4", `{village}`).press("")
+  expect left_side(screen).contains(`A { must begin {name}, {Work date} or {=text to keep}.`)
+}
+
+test "the hint lists as many headings as fit, and leaves the text in view" {
+  headings = ["name", "long ".repeat(40)] + List.filled_by(40, i => "day{i}")
+  screen = desk_with_list(fixtures.csv_of(headings, [headings]), `Meet at {village}`).press("")
+  expect left_side(screen).contains(`Meet at {village} A { must begin {name}, {day0}, {day1},`)
+  expect left_side(screen).contains(`{day10}, … or {=text to keep}.`)
 }

@@ -1,13 +1,13 @@
 part of draft
 
-proof fn message_is_spelled(draft: [Piece], name: Str) {
-  claim spelled(characters_for(draft, name)) == filled_in(draft, name)
+proof fn message_is_spelled(draft: [Piece], row: Row) {
+  claim spelled(characters_for(draft, row)) == filled_in(draft, row)
 
   if draft.last() is some(last) {
     earlier = draft[..draft.size - 1]
-    message_is_spelled(earlier, name)
-    text_is_spelled(last.sent(name))
-    spelled_join(characters_for(earlier, name), last.sent(name).chars.remaining())
+    message_is_spelled(earlier, row)
+    text_is_spelled(last.sent(row))
+    spelled_join(characters_for(earlier, row), last.sent(row).chars.remaining())
   }
 }
 

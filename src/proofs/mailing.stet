@@ -3,14 +3,18 @@ part of mailing
 
 spec fn Group.parts_charged(self, rates: Carrier, people: [Recipient], pieces: [Piece]) -> Int {
   first = people.get(@first_person) else return 0
-  @people * own_parts(rates, pieces, first.name)
+  @people * own_parts(rates, pieces, first.row)
 }
 
-spec fn has_shape(rates: Carrier, name: Str, shape: Shape) -> Bool {
-  chars = name.chars.remaining()
+spec fn has_shape(rates: Carrier, cell: Str, shape: Shape) -> Bool {
+  chars = cell.chars.remaining()
   (shape.0 is :standard) == rates.has_all(chars)
     and shape.1 == rates.widths_charged(shape.0, chars)
     and shape.2 == rates.widths_charged(:unicode, chars)
+}
+
+spec fn has_shapes(rates: Carrier, row: Row, shapes: [Shape]) -> Bool {
+  shapes.size == row.size and every i, cell in row { has_shape(rates, cell, shapes[i]) }
 }
 
 // Either text could stand for the other in any message, and no split would move.
@@ -22,22 +26,26 @@ spec fn are_alike(rates: Carrier, a: [Char], b: [Char]) -> Bool {
     }
 }
 
-proof fn same_shape_same_parts(rates: Carrier, a: Str, b: Str, shape: Shape) {
-  require has_shape(rates, a, shape), has_shape(rates, b, shape)
+proof fn same_shape_same_parts(rates: Carrier, a: Row, b: Row, shapes: [Shape]) {
+  require has_shapes(rates, a, shapes), has_shapes(rates, b, shapes)
   claim every pieces: Draft { own_parts(rates, pieces, a) == own_parts(rates, pieces, b) } by {
     messages_are_alike(rates, pieces, a, b)
   }
 }
 
-proof fn messages_are_alike(rates: Carrier, pieces: [Piece], a: Str, b: Str) {
-  require are_alike(rates, a.chars.remaining(), b.chars.remaining())
+proof fn messages_are_alike(rates: Carrier, pieces: [Piece], a: Row, b: Row) {
+  require a.size == b.size
+  require every i, cell in a {
+    are_alike(rates, cell.chars.remaining(), b[i].chars.remaining())
+  }
+
   claim are_alike(rates, draft.characters_for(pieces, a), draft.characters_for(pieces, b))
 
   if pieces.last() is some(last) {
     earlier = pieces[..pieces.size - 1]
     messages_are_alike(rates, earlier, a, b)
-    joins_up(rates, draft.characters_for(earlier, a), last.sent(a).chars.remaining())
-    joins_up(rates, draft.characters_for(earlier, b), last.sent(b).chars.remaining())
+    joins_up(rates, draft.characters_for(earlier, a), last.characters_for(a))
+    joins_up(rates, draft.characters_for(earlier, b), last.characters_for(b))
   }
 }
 
@@ -50,12 +58,12 @@ proof fn joins_up(rates: Carrier, a: [Char], b: [Char]) {
 }
 
 pub proof fn same_messages_same_total(rates: Carrier, people: [Recipient], a: [Piece], b: [Piece]) {
-  require every name: Text { draft.filled_in(a, name) == draft.filled_in(b, name) }
+  require every row: Row { draft.filled_in(a, row) == draft.filled_in(b, row) }
   claim everyones_parts(rates, people, a) == everyones_parts(rates, people, b)
 
   prove every person in people {
-    own_parts(rates, a, person.name) == own_parts(rates, b, person.name)
+    own_parts(rates, a, person.row) == own_parts(rates, b, person.row)
   } by {
-    draft.same_text_same_characters(a, b, person.name)
+    draft.same_text_same_characters(a, b, person.row)
   }
 }
