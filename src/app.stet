@@ -2,6 +2,7 @@
 import extra/tui
 import ./culprits { Culprits }
 import ./draft { Draft }
+import ./gaps { Gaps }
 import ./mailing { Mailing }
 import ./offers { Offer }
 import ./outbox { OtherMessages, Outbox }
@@ -9,7 +10,13 @@ import ./recipients { MissingPhones, Row }
 import ./substitutes
 
 // What's known about the text in the editor. It's worked out once for each change.
-pub data Review { pieces: Draft, total_parts: Int, culprits: Culprits, offers: List<Offer> }
+pub data Review {
+  pieces: Draft,
+  total_parts: Int,
+  gaps: Gaps?,
+  culprits: Culprits,
+  offers: List<Offer>,
+}
 
 spec fn Review.is_of(self, crews: Mailing, typed: Str) -> Bool {
   @pieces == crews.read_draft(typed)
@@ -31,6 +38,7 @@ fn Review.new(crews: Mailing, typed: Str) -> Review {
   pieces = crews.read_draft(typed)
   Review {
     total_parts: crews.total_parts(pieces),
+    gaps: gaps.find(crews.people, pieces),
     culprits: culprits.find(crews, pieces),
     offers: offers.find(crews, pieces),
     pieces,

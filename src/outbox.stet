@@ -5,6 +5,7 @@ import io
 import json { Json }
 import ./carrier { Carrier, Encoding, Fit, Money }
 import ./draft { Piece }
+import ./gaps { Gaps }
 import ./mailing { Mailing }
 import ./parts { Part }
 import ./recipients { Recipient }
@@ -30,12 +31,14 @@ pub data Outbox {
 
 pub Outbox is Json { is_saved = true }
 
-pub type NotReady = empty | stray_brace
+pub type NotReady = empty | empty_for(name: Text) | gap(Gaps) | stray_brace
 
 pub NotReady is Shown {
   fn text(self) -> Text {
     match self {
       :empty => "the message is empty"
+      :empty_for(name) => "the message is blank for {name}"
+      :gap(found) => "{found}"
       :stray_brace => `a { doesn't begin a field or {=text}`
     }
   }
@@ -81,10 +84,16 @@ pub fn Outbox.of(crews: Mailing, pieces: [Piece]) -> Outbox {
       and result.draft == draft.typed_text(pieces)
   }
 
+  // Nobody is sent a message that lacks one of its cells.
+  claim if succeeds {
+    every person in crews.people { not gaps.has_gap(pieces, person.row) }
+  }
+
   // Nothing else is refused.
   claim fails
-    == (pieces.has(:stray_brace) or every person in crews.people {
-      utf8_chars(draft.filled_in(pieces, person.row)).all(is_blank_char)
+    == (pieces.has(:stray_brace) or any person in crews.people {
+      gaps.has_gap(pieces, person.row)
+        or utf8_chars(draft.filled_in(pieces, person.row)).all(is_blank_char)
     })
 
   claim if succeeds {
@@ -93,8 +102,12 @@ pub fn Outbox.of(crews: Mailing, pieces: [Piece]) -> Outbox {
   }
 
   if draft.has_stray_brace(pieces) { fail NotReady.stray_brace }
+  if gaps.find(crews.people, pieces) is some(found) { fail NotReady.gap(found) }
   messages = crews.people.map(person => message_to(person, crews.carrier, pieces))
   if messages.all(message => message.text.is_blank()) { fail NotReady.empty }
+  if messages.first_where(message => message.text.is_blank()) is some(blank) {
+    fail NotReady.empty_for(blank.name)
+  }
 
   total_parts = messages.sum(message => message.parts.size)
   Outbox {

@@ -6,6 +6,7 @@ import ./app { App }
 import ./carrier
 import ./culprits { Culprit, Culprits }
 import ./draft { Piece }
+import ./gaps { Gaps }
 import ./marks { Marked }
 import ./offers { Offer }
 import ./outbox { Outbox }
@@ -33,6 +34,9 @@ const shown_draft_rows = 8
 // The room for the hint about a stray brace, which leaves the editor some rows on a small screen.
 const hint_rows = 4
 
+// A longer note or warning scrolls, so that it can't push the others off the screen.
+const note_rows = 3
+
 const recipient_columns = [
   ui.TableColumn { title: "Name" },
   ui.TableColumn { title: "Sent as", width: :fixed(8) },
@@ -43,6 +47,8 @@ const recipient_columns = [
 pub fn show(edit app: App, file: Path) {
   total_line(app)
   if app.missing_phones is some(missing) { ui.label(" {missing}", style: warning) }
+  if app.review.gaps is some(found) { gap_warning(app, found) }
+  ui.autofocus("message")
   ui.row(height: :fill, () => {
     ui.column(width: :fill, () => {
       ui.panel("Message", height: :fill, () => message_editor(edit app))
@@ -125,6 +131,21 @@ fn total_line(app: App) {
       ui.label("Not saved", style: muted)
     }
   })
+}
+
+fn gap_warning(app: App, found: Gaps) {
+  name = app.mailing.people[found.first_person].name
+  column = app.mailing.headings[found.first_column]
+  who = if found.people == 1 { name } else { "The first is {name}, who" }
+  scrolling_note("gaps", " {found}. {who} has nothing in {column}.", warning)
+}
+
+fn scrolling_note(name: Str, text: Str, style: Style) {
+  ui.component(name, () => ui.with_size(height: :fit, (columns, _) => {
+    // A scroll that didn't take the focus would take PgUp and PgDn from the list of people.
+    if rows_taken(text, columns) <= note_rows { return ui.text(text, style) }
+    ui.scroll("text", height: :at_most(note_rows), () => ui.text(text, style))
+  }))
 }
 
 fn parts_and_cost(app: App, part_count: Int) -> Text {

@@ -514,3 +514,29 @@ test "the hint lists as many headings as fit, and leaves the text in view" {
   expect left_side(screen).contains(`Meet at {village} A { must begin {name}, {day0}, {day1},`)
   expect left_side(screen).contains(`{day10}, … or {=text to keep}.`)
 }
+
+const gap_for_halima = "1 person has a gap. Halima has nothing in place."
+
+test "a gap counts as no text, keeps a warning in view and stops a save" {
+  var desk = desk_with_list(crew_list.replace(",,", each(",,", ", ,")), `Meet at {place}`)
+  expect desk.press("").contains(gap_for_halima) and desk.app.review.total_parts == 4
+  expect desk.press(page_down + page_down).contains("Part 1: 8 of 160")
+  screen = desk.press(each(save, "{quit_key}s"))
+  expect screen.contains("Can't save: 1 person has a gap") and screen.contains(gap_for_halima)
+  expect not screen.contains(quit_question) and not desk.session.has_quit()
+  expect not Fs.files.has("out.json")
+  expect not desk.press("\x7f".repeat(7)).contains("gap")
+}
+
+test "offers go on while there's a gap" {
+  var desk = desk_with_list(crew_list.replace("Siaya", ""), `it’s {place}` + tail)
+  screen = desk.press(replace_key)
+  expect screen.contains("3 people have a gap. The first is Baraka, who has nothing in place.")
+  expect screen.contains("Total for 4 people: 4 parts")
+}
+
+test "a long gap warning scrolls, and the typing still starts in the message" {
+  var desk = desk_with_list("name,place\n{"Amina ".repeat(99)},", `At {place}`)
+  expect desk.press("!").contains(`At {place}!`)
+  expect unaligned(desk.press(back_tab + down.repeat(9))).contains("nothing in place.")
+}
