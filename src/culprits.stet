@@ -45,7 +45,7 @@ pub fn find(crews: Mailing, pieces: [Piece]) -> Culprits {
     edit culprit =
       found.get_or_insert(character, Culprit { reason: kind.reason, is_costing: costing.has(kind) })
     culprit.uses += 1
-    if piece is :kept(_) { culprit.uses_in_names += 1 }
+    if piece is :kept(_, _) { culprit.uses_in_names += 1 }
   }
 
   found
@@ -71,7 +71,7 @@ fn made_cheap(rates: Carrier, pieces: [Piece], kinds: [Kind]) -> Draft {
     character = piece.character() else return piece
     kind = kind_of(rates, character) else return piece
     if kinds.has(kind) {
-      :plain("{rates.cheapest}".repeat(ordinary_size(character)))
+      :plain("{rates.cheapest}".repeat(ordinary_size(character)), piece.readers())
     } else {
       piece
     }

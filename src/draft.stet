@@ -1,5 +1,6 @@
 // The message as staff type it, where a field such as {place} stands for each person's cell in that
-// column, and {=Zoë} is sent as Zoë and never changed.
+// column, {place|the camp} has a fallback for those whose cell is empty, and {=Zoë} is sent as Zoë
+// and never changed.
 part proofs/draft, proofs/retyping
 
 import unicode
@@ -8,13 +9,33 @@ import ./recipients { Column, Row }
 // `typed` is the heading as it was spelled, with the marks on each side of it.
 pub data Field { column: Column, typed: Text }
 
+// Who is sent some typed text. A fallback is only for those who lack its field's cell.
+pub type Readers = everyone | lacking(Column)
+
+pub spec fn Readers.take_in(self, row: Row) -> Bool {
+  if self is :lacking(column) { cell_text(row, column).is_empty() }
+}
+
+pub fn Readers.include(self, row: Row) -> Bool {
+  claim result == @take_in(row)
+
+  match self {
+    :everyone => true
+    :lacking(column) => row[column].is_empty()
+  }
+}
+
 // Each `plain` or `kept` piece holds what a reader sees as one character.
 pub type Piece =
   // Ordinary text, which is all that a substitution may change.
-  | plain(Text)
+  | plain(Text, Readers)
   // Part of a name that's typed in the message.
-  | kept(Text)
+  | kept(Text, Readers)
+  // {heading}, which has no fallback.
   | field(Field)
+  // {heading|, which stands for the cell. The fallback's characters follow it.
+  | fallback_start(Field)
+  | fallback_end
   | keep_start
   | keep_end
   // {={}, which is the one way to send a brace.
@@ -39,8 +60,11 @@ pub spec fn meant_for(headings: List<Text>, typed: [u8], row: Row) -> [u8] {
       return ordinary + inside[1..] + meant_for(headings, after, row)
     }
 
-    if column_spelled(headings, inside) is some(column) {
-      return ordinary + cell_text(row, column) + meant_for(headings, after, row)
+    (heading, fallback) = inside.cut('|')
+    if column_spelled(headings, heading) is some(column) {
+      cell = cell_text(row, column)
+      filling = if cell.is_empty() and fallback is some(text) { text } else { cell }
+      return ordinary + filling + meant_for(headings, after, row)
     }
   }
 
@@ -65,45 +89,63 @@ pub spec fn as_typed(draft: [Piece]) -> [u8] { draft.flat_map(piece => piece.typ
 // All that's between {= and } is kept.
 pub spec fn keeps_what_is_marked(draft: [Piece]) -> Bool {
   every i in 0..draft.size {
-    if draft[i] is :keep_start | :kept(_) {
-      i + 1 < draft.size and draft[i + 1] is :kept(_) | :keep_end
+    if draft[i] is :keep_start | :kept(_, _) {
+      i + 1 < draft.size and draft[i + 1] is :kept(_, _) | :keep_end
     }
   }
 }
 
-// Whether the draft ends between a {= and its }.
-pub spec fn is_open(draft: [Piece]) -> Bool {
-  last = draft.last() else return false
+// Which braces a place in the text is inside.
+pub type Scope = outside | keeping | fallback(Column)
+
+fn Scope.readers(self) -> Readers {
+  if self is :fallback(column) { :lacking(column) } else { :everyone }
+}
+
+pub spec fn scope_after(draft: [Piece]) -> Scope {
+  last = draft.last() else return :outside
   match last {
-    :keep_start => true
-    :keep_end => false
-    else => is_open(draft[..draft.size - 1])
+    :keep_start => :keeping
+    :fallback_start(field) => :fallback(field.column)
+    :keep_end | :fallback_end => :outside
+    else => scope_after(draft[..draft.size - 1])
   }
 }
 
-// The braces pair up, and no piece of text has one that would begin or end a field.
+// The braces pair up, no piece of text has one that would begin or end a field, and each piece has
+// the column or the readers that it would get if it were typed.
 pub spec fn is_well_formed(headings: List<Text>, draft: [Piece]) -> Bool {
   last = draft.last() else return true
   earlier = draft[..draft.size - 1]
-  is_well_formed(headings, earlier) and match last {
-    :plain(text) => not is_open(earlier) and not text.has('{')
-    :kept(text) => not text.has('{') and not (is_open(earlier) and text.has('}'))
-    :keep_end => is_open(earlier)
-    :field(field) => not is_open(earlier) and field.is_spelled_right(headings, '}')
-    :keep_start | :kept_brace | :stray_brace => not is_open(earlier)
+  is_well_formed(headings, earlier) and last.can_be_in(headings, scope_after(earlier))
+}
+
+spec fn Piece.can_be_in(self, headings: List<Text>, scope: Scope) -> Bool {
+  match self {
+    :plain(text, readers) => scope is not :keeping and scope.can_hold(text, readers)
+    :kept(text, readers) => scope.can_hold(text, readers)
+    :keep_end => scope is :keeping
+    :fallback_end => scope is :fallback(_)
+    :field(field) => scope is :outside and field.is_spelled_right(headings, '}')
+    :fallback_start(field) => scope is :outside and field.is_spelled_right(headings, '|')
+    :keep_start | :kept_brace | :stray_brace => scope is :outside
   }
+}
+
+spec fn Scope.can_hold(self, text: [u8], readers: Readers) -> Bool {
+  readers == @readers() and not text.has('{') and (self is :outside or not text.has('}'))
 }
 
 spec fn Field.is_spelled_right(self, headings: List<Text>, last_mark: u8) -> Bool {
   if @typed.size < 2 { return false }
   heading = @typed.bytes[1..@typed.size - 1]
   @typed == ['{'] + heading + [last_mark]
-    and not (heading.has('{') or heading.has('}') or heading.starts_with("="))
+    and not (heading.has('{') or heading.has('}') or heading.has('|') or heading.starts_with("="))
     and column_spelled(headings, heading) == @column
 }
 
 pub spec fn is_whole(headings: List<Text>, draft: [Piece]) -> Bool {
-  is_well_formed(headings, draft) and not is_open(draft)
+  is_well_formed(headings, draft) and scope_after(draft) is :outside
 }
 
 pub fn parse(headings: List<Text>, typed: Str) -> Draft {
@@ -121,7 +163,7 @@ pub fn parse(headings: List<Text>, typed: Str) -> Draft {
     invariant keeps_what_is_marked(draft) and is_whole(headings, draft)
 
     (ordinary, after_brace) = rest.cut('{')
-    add_characters(edit draft, ordinary, is_kept: false)
+    add_characters(edit draft, ordinary, :outside)
     rest = after_brace else return draft
     if rest.strip_prefix(`={}`) is some(after) {
       draft.push(:kept_brace)
@@ -141,20 +183,28 @@ pub fn parse(headings: List<Text>, typed: Str) -> Draft {
 fn add_braced(headings: List<Text>, edit draft: Draft, inside: Str) -> Bool {
   if inside.strip_prefix("=") is some(text) {
     draft.push(:keep_start)
-    add_characters(edit draft, text, is_kept: true)
+    add_characters(edit draft, text, :keeping)
     draft.push(:keep_end)
     return true
   }
 
-  column = recipients.column_called(headings, inside) else return false
-  draft.push(:field(Field { column, typed: "\{{inside}}" }))
+  (heading, fallback) = inside.cut('|')
+  column = recipients.column_called(headings, heading) else return false
+  if fallback is some(text) {
+    draft.push(:fallback_start(Field { column, typed: "\{{heading}|" }))
+    add_characters(edit draft, text, :fallback(column))
+    draft.push(:fallback_end)
+  } else {
+    draft.push(:field(Field { column, typed: "\{{heading}}" }))
+  }
+
   true
 }
 
-fn add_characters(edit draft: Draft, text: Str, is_kept: Bool) {
-  proved require is_open(draft) == is_kept
-  proved require not text.has('{') and not (is_kept and text.has('}'))
-  claim is_open(draft) == is_kept
+fn add_characters(edit draft: Draft, text: Str, scope: Scope) {
+  proved require scope_after(draft) == scope
+  proved require not text.has('{') and (scope is :outside or not text.has('}'))
+  claim scope_after(draft) == scope
   claim every headings: List<Text> {
     if is_well_formed(headings, old draft) { is_well_formed(headings, draft) }
   }
@@ -163,23 +213,25 @@ fn add_characters(edit draft: Draft, text: Str, is_kept: Bool) {
   claim every row: Row { filled_in(draft, row) == filled_in(old draft, row) + text }
   claim (old draft).is_prefix_of(draft)
   claim every i in (old draft).size..draft.size {
-    if is_kept { draft[i] is :kept(_) } else { draft[i] is :plain(_) }
+    if scope is :keeping { draft[i] is :kept(_, _) } else { draft[i] is :plain(_, _) }
   }
 
+  readers = scope.readers()
   var rest = text
   while not rest.is_empty() {
     size = unicode.first_graphemes(rest, 1).size
-    draft.push(if is_kept { :kept(rest[..size]) } else { :plain(rest[..size]) })
+    first = rest[..size]
+    draft.push(if scope is :keeping { :kept(first, readers) } else { :plain(first, readers) })
     rest = rest[size..]
   }
 }
 
 pub fn Piece.typed(self) -> Str {
   match self {
-    :plain(text) | :kept(text) => text
-    :field(field) => field.typed
+    :plain(text, _) | :kept(text, _) => text
+    :field(field) | :fallback_start(field) => field.typed
     :keep_start => `{=`
-    :keep_end => `}`
+    :keep_end | :fallback_end => `}`
     :kept_brace => `{={}`
     :stray_brace => `{`
   }
@@ -187,20 +239,24 @@ pub fn Piece.typed(self) -> Str {
 
 pub fn Piece.character(self) -> Str? {
   match self {
-    :plain(text) | :kept(text) => text
+    :plain(text, _) | :kept(text, _) => text
     :kept_brace => `{`
-    :field(_) | :keep_start | :keep_end | :stray_brace => none
+    :field(_) | :fallback_start(_) | :fallback_end | :keep_start | :keep_end | :stray_brace => none
   }
 }
 
+pub fn Piece.readers(self) -> Readers {
+  if self is :plain(_, readers) | :kept(_, readers) { readers } else { :everyone }
+}
+
 pub fn Piece.sent(self, row: Row) -> Str {
-  claim if self is :field(field) { result == cell_text(row, field.column) }
-  claim if self is :kept(text) { result == text }
+  claim if self is :field(field) | :fallback_start(field) { result == cell_text(row, field.column) }
+  claim if self is :kept(text, readers) and readers.take_in(row) { result == text }
 
   match self {
-    :plain(text) | :kept(text) => text
-    :field(field) => row[field.column]
-    :keep_start | :keep_end => ""
+    :plain(text, readers) | :kept(text, readers) => if readers.include(row) { text } else { "" }
+    :field(field) | :fallback_start(field) => row[field.column]
+    :keep_start | :keep_end | :fallback_end => ""
     :kept_brace | :stray_brace => `{`
   }
 }
@@ -231,9 +287,13 @@ pub spec fn filled_in(draft: [Piece], row: Row) -> [u8] {
 
 pub spec fn Piece.filled_in(self, row: Row) -> [u8] {
   match self {
-    :plain(text) | :kept(text) => text.bytes
-    :field(field) => cell_text(row, field.column)
-    :keep_start | :keep_end => []
+    :plain(text, readers) | :kept(text, readers) => if readers.take_in(row) {
+      text.bytes
+    } else {
+      []
+    }
+    :field(field) | :fallback_start(field) => cell_text(row, field.column)
+    :keep_start | :keep_end | :fallback_end => []
     :kept_brace | :stray_brace => ['{']
   }
 }
@@ -245,9 +305,13 @@ pub spec fn characters_for(draft: [Piece], row: Row) -> [Char] {
 
 pub spec fn Piece.characters_for(self, row: Row) -> [Char] {
   match self {
-    :plain(text) | :kept(text) => text.chars.remaining()
-    :field(field) => cell_characters(row, field.column)
-    :keep_start | :keep_end => []
+    :plain(text, readers) | :kept(text, readers) => if readers.take_in(row) {
+      text.chars.remaining()
+    } else {
+      []
+    }
+    :field(field) | :fallback_start(field) => cell_characters(row, field.column)
+    :keep_start | :keep_end | :fallback_end => []
     :kept_brace | :stray_brace => `{`.chars.remaining()
   }
 }

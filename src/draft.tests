@@ -17,7 +17,7 @@ test "a name that looks like a field is sent as it is" {
 }
 
 test "kept text is sent without its braces" {
-  expect parsed(`{=ë}a`) == [:keep_start, :kept("ë"), :keep_end, :plain("a")]
+  expect parsed(`{=ë}a`) == [:keep_start, :kept("ë", :everyone), :keep_end, :plain("a", :everyone)]
   expect sent(`Ask {=zoë}`, "Ann") == "Ask zoë"
   expect sent(`{={}a}`, "Ann") == `{a}` and not has_stray_brace(parsed(`{={}a}`))
 }
@@ -26,6 +26,17 @@ test "a mistyped field is noticed" {
   expect has_stray_brace(
     parsed(each(`{nmae}`, `{}`, `{ =sum}`, `{name`, `{{name}}`, `{=Zoë`, `a {`))
   )
+}
+
+test "a fallback is all that follows the first bar, and is sent only for an empty cell" {
+  typed = `at {work place | a|b }.`
+  expect sent(typed, "Ann", "Bondo") == "at Bondo." and sent(typed, "Ann", "") == "at  a|b ."
+  expect sent(`{=a|b}`, "Ann") == "a|b"
+}
+
+test "a fallback doesn't make up for an unknown heading, and can't hold a brace" {
+  typed = each(`{village}`, `{village|here}`, `{work place`, `{work place|{name}}`, `{name|{=a}}`)
+  expect has_stray_brace(parsed(typed))
 }
 
 type Snippet = field | keep | open | close | other(Text)

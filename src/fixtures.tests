@@ -66,7 +66,10 @@ pub fn names_of(crew: Crew) -> List<Text> { crew.map(tokens => "B" + spell(token
 // A model of the tiny carrier, which shares no code or tables with the program. It knows only the
 // characters of a Token, and their substitutes. It returns the text of each part.
 pub fn model_parts(typed: Str, name: Str) -> List<Text> {
-  text = typed.replace(`{=ñô}`, "ñô").replace(`{name}`, name)
+  model_split(typed.replace(`{=ñô}`, "ñô").replace(`{name}`, name))
+}
+
+pub fn model_split(text: Str) -> List<Text> {
   is_standard = text.char_list().all(char => Int(char) < 128 or char is '€' | 'é' | 'ñ')
   (single, room) = if is_standard { (12, 9) } else { (6, 4) }
   if text.is_empty() { return [] }

@@ -11,3 +11,7 @@ test "people are counted once each, and their first gap goes by the list's order
 }
 
 test "an empty cell in an unused column is no gap" { expect gaps_in(`{name} {=day}`) is none }
+
+test "a fallback fills the gap only in its own field" {
+  expect gaps_in(`{day|} {note|none}`) is none and gaps_in(`{day|soon} {day}`)?.people == 1
+}

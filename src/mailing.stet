@@ -83,7 +83,7 @@ pub fn Mailing.read_draft(self, typed: Str) -> Draft {
   claim every at, piece in result {
     characters = names.visible_characters(draft.parse(@headings, typed))
     if names.is_in_capitalized_name(characters, at) or @names.is_in_listed_name(characters, at) {
-      piece is not :plain(_)
+      piece is not :plain(_, _)
     }
   }
 

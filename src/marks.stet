@@ -25,11 +25,16 @@ pub type Marked {
 pub fn mark(pieces: [Piece], row: Row, splits: [Part], style_of: fn(Piece) -> Style) -> Marked {
   var marked = Marked {}, sent = 0
   for piece in pieces {
-    marked.add_marks_through(splits, sent)
+    // A part that begins just after a field is marked there, and not in the field's fallback.
+    if piece is not :fallback_end and piece.readers().include(row) {
+      marked.add_marks_through(splits, sent)
+    }
+
     sent += piece.sent(row).char_count()
     characters = unicode.graphemes(piece.typed()).list()
     for at, character in characters {
-      if piece is :field(_) and at == min(middle_of_field, characters.size - 1) {
+      if piece is :field(_) | :fallback_start(_)
+          and at == min(middle_of_field, characters.size - 1) {
         marked.add_marks_through(splits, sent - 1)
       }
 

@@ -65,3 +65,10 @@ fn marks_with_cell(typed: Str, cell: Str) -> Text {
 test "every part that begins inside a cell is marked inside its field, however short that is" {
   expect marks_with_cell(`{x}!`, "a".repeat(20)) == `{x┃2┃┃3┃}!`
 }
+
+test "a mark is in a fallback only if its part begins there" {
+  expect marks_with_cell(`{x|none}abcd`, "123456789") == `{x|none}┃2┃abcd`
+  expect marks_with_cell(`{x|none}abcd`, "1234567890") == `{x┃2┃|none}abcd`
+  expect marks_with_cell(`{x|123456789}abcd`, "") == `{x|123456789}┃2┃abcd`
+  expect marks_with_cell(`{x|1234567890}abcd`, "") == `{x|123456789┃2┃0}abcd`
+}

@@ -122,7 +122,7 @@ fn key(name: Str) -> Text {
 // Nothing differs, except that some plain pieces are now kept.
 pub spec fn only_keeps(before: [Piece], after: [Piece]) -> Bool {
   after.size == before.size and every i, piece in before {
-    after[i] == piece or (piece is :plain(text) and after[i] is :kept(same) and same == text)
+    after[i] == piece or (piece is :plain(text, readers) and after[i] == :kept(text, readers))
   }
 }
 
@@ -234,11 +234,11 @@ pub fn Names.protect(self, take pieces: Draft) -> Draft {
 
   claim reads_the_same(old pieces, result) by { keeping_changes_no_text(old pieces, result) }
   claim every at, piece in result {
-    if is_in_capitalized_name(visible_characters(old pieces), at) { piece is not :plain(_) }
+    if is_in_capitalized_name(visible_characters(old pieces), at) { piece is not :plain(_, _) }
   }
 
   claim every at, piece in result {
-    if @is_in_listed_name(visible_characters(old pieces), at) { piece is not :plain(_) }
+    if @is_in_listed_name(visible_characters(old pieces), at) { piece is not :plain(_, _) }
   }
 
   characters = visible_characters(pieces)
@@ -255,12 +255,12 @@ pub fn visible_characters(pieces: [Piece]) -> List<Text> {
 fn keep(take pieces: Draft, spans: [(Int, Int)]) -> Draft {
   claim only_keeps(old pieces, result)
   claim every at in 0..result.size {
-    if is_inside(spans, at) { result[at] is not :plain(_) }
+    if is_inside(spans, at) { result[at] is not :plain(_, _) }
   }
 
   for (start, end) in spans {
     for at in start..end {
-      if pieces[at] is :plain(text) { pieces[at] = :kept(text) }
+      if pieces[at] is :plain(text, readers) { pieces[at] = :kept(text, readers) }
     }
   }
 

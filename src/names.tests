@@ -5,7 +5,7 @@ fn changeable(typed: Str, listed: [Text] = []) -> Text {
   expect draft.typed_text(pieces) == typed
   var found = ""
   for piece in pieces {
-    if piece is :plain(text) and not text.is_ascii() { found.add(text) }
+    if piece is :plain(text, _) and not text.is_ascii() { found.add(text) }
   }
 
   found

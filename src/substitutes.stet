@@ -5,8 +5,8 @@ import ./draft { Draft, Piece }
 import ./names
 import ./recipients { Row }
 
-// A brace would begin a field.
-pub type Substitute = Text where not it.has('{')
+// A brace would begin or end a field.
+pub type Substitute = Text where not it.has('{') and not it.has('}')
 
 pub data Swap { from: Text, to: Substitute }
 
@@ -67,7 +67,8 @@ fn cheaper_swap(rates: Carrier, character: Str) -> Swap? {
 
 // Every substitution that this draft has a use for, whether or not it would save a part.
 pub fn candidates(rates: Carrier, pieces: [Piece]) -> List<Substitution> {
-  characters = Set.of(pieces.filter_map(piece => if piece is :plain(text) { text } else { none }))
+  characters =
+    Set.of(pieces.filter_map(piece => if piece is :plain(text, _) { text } else { none }))
   swaps = characters.filter_map(character => cheaper_swap(rates, character))
   brackets = swaps.filter(swap => swap.from is "[" | "]")
   var found =
@@ -80,7 +81,7 @@ pub fn apply(pieces: [Piece], substitutions: [Substitution]) -> Draft {
   // Fields and kept names stay as they are, and where they are.
   claim result.size == pieces.size
   claim every i, piece in pieces {
-    if piece is :plain(_) { result[i] is :plain(_) } else { result[i] == piece }
+    if piece is :plain(_, _) { result[i] is :plain(_, _) } else { result[i] == piece }
   }
 
   claim draft.only_rewords(pieces, result)
@@ -89,15 +90,19 @@ pub fn apply(pieces: [Piece], substitutions: [Substitution]) -> Draft {
   claim every i, piece in pieces {
     result[i] == piece or any substitution in substitutions {
       any swap in substitution.swaps {
-        piece is :plain(was) and was == swap.from and result[i] is :plain(now) and now == swap.to
+        piece is :plain(was, _)
+          and was == swap.from
+          and result[i] is :plain(now, _)
+          and now == swap.to
       }
     }
   }
 
   swaps = substitutions.flat_map(substitution => substitution.swaps)
   pieces.map(piece => {
-    if piece is :plain(text) and swaps.first_where(swap => swap.from == text) is some(found) {
-      :plain(found.to)
+    if piece is :plain(text, readers)
+        and swaps.first_where(swap => swap.from == text) is some(found) {
+      :plain(found.to, readers)
     } else {
       piece
     }
@@ -114,7 +119,7 @@ pub proof fn names_are_sent_unchanged(
   row: Row,
 ) {
   require start <= end <= pieces.size
-  require every piece in pieces[start..end] { piece is not :plain(_) }
+  require every piece in pieces[start..end] { piece is not :plain(_, _) }
 
   spec changed = apply(pieces, substitutions)
   claim draft.filled_in(changed, row)

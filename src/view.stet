@@ -208,9 +208,11 @@ fn marked_draft(app: App) -> Marked {
 
 fn piece_style(piece: Piece, found: Culprits) -> Style {
   match piece {
-    :plain(text) | :kept(text) => character_style(text, found)
+    :plain(text, _) | :kept(text, _) => character_style(text, found)
     :kept_brace => character_style(`{`, found)
-    :field(_) | :keep_start | :keep_end => Style { color: :green }
+    :field(_) | :fallback_start(_) | :fallback_end | :keep_start | :keep_end => Style {
+      color: :green,
+    }
     :stray_brace => alarm
   }
 }

@@ -540,3 +540,36 @@ test "a long gap warning scrolls, and the typing still starts in the message" {
   expect desk.press("!").contains(`At {place}!`)
   expect unaligned(desk.press(back_tab + down.repeat(9))).contains("nothing in place.")
 }
+
+test "a fallback is saved for those whose cell is empty" {
+  (typed, for_amina, for_halima) = each(
+    (`Meet at {place|the usual site}`, "Meet at Kisumu", "Meet at the usual site"),
+    (`Meet{place|}`, "MeetKisumu", "Meet"),
+  )
+  screen = desk_with_list(crew_list, typed).press(save)
+  expect screen.contains("Saved") and not screen.contains("gap")
+  expect texts_in_file()[0] == for_amina and texts_in_file()[2] == for_halima
+}
+
+test "nothing is saved if one person's message is blank" {
+  screen = desk_with_list(crew_list, each(`{place|}`, ` {place| }`)).press(save)
+  expect screen.contains("Can't save: the message is blank for Halima")
+  expect not Fs.files.has("out.json")
+}
+
+test "an offer changes a fallback, apart from the names in it" {
+  var desk = desk_with_list(crew_list, `Meet at {place|the chief’s camp}` + tail)
+  expect desk.press("").contains("Save 1 part,") and desk.app.review.total_parts == 5
+  expect desk.press(replace_key).contains("Total for 4 people: 4 parts")
+  expect desk.app.editor.text() == `Meet at {place|the chief's camp}` + tail
+
+  name = each("Murang’a", "Achieng’", "wanjirũ")
+  review = desk_with_list(crew_list, "Meet at \{place|{name}}{tail}").app.review
+  expect review.total_parts == 5 and review.offers.is_empty()
+}
+
+test "a stray brace stops offers and saving, with or without a fallback" {
+  typed = each(`{village}`, `{village|here}`, `{place`, `{place|{name}}`)
+  screen = desk_with_list(crew_list, "it’s {typed}{tail}").press(save)
+  expect screen.contains("None would save") and screen.contains(`Can't save: a { doesn't begin`)
+}

@@ -8,35 +8,38 @@ pub proof fn reads_back(headings: List<Text>, draft: [Piece], row: Row) {
   reads_back_before(headings, draft, [], row)
 }
 
-// What the rest of the text means, if it may begin between a {= and its }.
-spec fn meant_by_rest(headings: List<Text>, rest: [u8], is_inside: Bool, row: Row) -> [u8] {
-  if is_inside and rest.cut('}') is (inside, some(after)) {
-    inside + meant_for(headings, after, row)
+// What the rest of the text means, if it may begin inside a pair of braces.
+spec fn meant_by_rest(headings: List<Text>, rest: [u8], scope: Scope, row: Row) -> [u8] {
+  if scope is not :outside and rest.cut('}') is (inside, some(after)) {
+    meant_in(scope, inside, row) + meant_for(headings, after, row)
   } else {
     meant_for(headings, rest, row)
   }
+}
+
+spec fn meant_in(scope: Scope, text: [u8], row: Row) -> [u8] {
+  if scope.readers().take_in(row) { text } else { [] }
 }
 
 // The text has a } before any {.
 spec fn closes(rest: [u8]) -> Bool { rest.cut('}') is (inside, some(_)) and not inside.has('{') }
 
 proof fn reads_back_before(headings: List<Text>, draft: [Piece], rest: [u8], row: Row) {
-  require is_well_formed(headings, draft),
-    not draft.has(:stray_brace),
-    not is_open(draft) or closes(rest)
+  require is_well_formed(headings, draft), not draft.has(:stray_brace)
+  require scope_after(draft) is :outside or closes(rest)
   claim meant_for(headings, as_typed(draft) + rest, row)
-    == filled_in(draft, row) + meant_by_rest(headings, rest, is_open(draft), row)
+    == filled_in(draft, row) + meant_by_rest(headings, rest, scope_after(draft), row)
   decreases draft.size
 
   if draft.last() is some(last) {
     earlier = draft[..draft.size - 1]
     longer = last.typed().bytes + rest
     reads_back_before(headings, earlier, longer, row)
-    prove meant_by_rest(headings, longer, is_open(earlier), row)
-        == last.filled_in(row) + meant_by_rest(headings, rest, is_open(draft), row) by {
+    prove meant_by_rest(headings, longer, scope_after(earlier), row)
+        == last.filled_in(row) + meant_by_rest(headings, rest, scope_after(draft), row) by {
       cases last
-      if last is :plain(text) | :kept(text) {
-        text_is_read_as_it_is(headings, text, rest, is_open(earlier), row)
+      if last is :plain(text, _) | :kept(text, _) {
+        text_is_read_as_it_is(headings, text, rest, scope_after(earlier), row)
       }
     }
   }
@@ -46,27 +49,29 @@ proof fn text_is_read_as_it_is(
   headings: List<Text>,
   text: [u8],
   rest: [u8],
-  is_inside: Bool,
+  scope: Scope,
   row: Row,
 ) {
-  require if is_inside { not text.has('}') and rest.has('}') } else { not text.has('{') }
-  claim meant_by_rest(headings, text + rest, is_inside, row)
-    == text + meant_by_rest(headings, rest, is_inside, row)
+  require if scope is :outside { not text.has('{') } else { not text.has('}') and rest.has('}') }
+  claim meant_by_rest(headings, text + rest, scope, row)
+    == meant_in(scope, text, row) + meant_by_rest(headings, rest, scope, row)
 }
 
-// Each piece is as it was, or was plain and is now some other text with no brace.
+// Each piece is as it was, or was plain and is now some other text with no brace, for the same
+// readers.
 pub spec fn only_rewords(before: [Piece], after: [Piece]) -> Bool {
   after.size == before.size and every i, piece in before {
     after[i] == piece
-      or (piece is :plain(was)
-        and after[i] is :plain(text) | :kept(text)
-        and (text == was or not text.has('{')))
+      or (piece is :plain(was, readers)
+        and after[i] is :plain(text, same) | :kept(text, same)
+        and same == readers
+        and (text == was or not (text.has('{') or text.has('}'))))
   }
 }
 
 pub proof fn stays_well_formed(headings: List<Text>, before: [Piece], after: [Piece]) {
   require is_well_formed(headings, before), only_rewords(before, after)
-  claim is_well_formed(headings, after) and is_open(after) == is_open(before)
+  claim is_well_formed(headings, after) and scope_after(after) == scope_after(before)
 
   if before.size > 0 {
     stays_well_formed(headings, before[..before.size - 1], after[..after.size - 1])
