@@ -1,5 +1,6 @@
 import system { FakeDisk }
 import ./carrier { Carrier }
+import ./crew_model { Items, People }
 import ./fixtures { Tokens, crew_list, gsm_json_with, mailing_of, mailing_to, spell, tiny }
 
 with Fs, Disk = FakeDisk.new()
@@ -146,4 +147,26 @@ test "no offer changes a heading or a cell" {
   app.accept_offer()
   expect app.editor.text() == `it's {chief’s fête}` + fixtures.tail and app.review.offers.is_empty()
   expect Outbox.of(app.mailing.value, app.review.pieces).messages[1].text.starts_with("it's it’s")
+}
+
+test "with any fields, each offer saves what it said and leaves every cell" (
+  items: Items,
+  people: People,
+) {
+  var app = App.new(crew_model.mailing_for(people), crew_model.typed(items))
+  while app.review.offers.first()?.total_parts is some(promised) {
+    app.accept_offer()
+    var charged = 0
+    for i, person in people {
+      text = draft.text_of(draft.message_for(app.review.pieces, app.mailing.people[i].row))
+      charged += fixtures.model_split(text).size
+      for item in items {
+        if item is :field(heading) | :with_fallback(heading, _) and not person.lacks(heading) {
+          expect text.contains(person.cell(heading))
+        }
+      }
+    }
+
+    expect charged == promised and app.review.total_parts == promised
+  }
 }

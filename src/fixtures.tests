@@ -86,7 +86,7 @@ pub fn model_split(text: Str) -> List<Text> {
 
 fn model_units(text: Str, is_standard: Bool) -> Int {
   doubled = if is_standard {
-    ["€", "[", "]", "~", `{`, `}`].sum(char => text.count(char))
+    ["€", "[", "]", "~", "|", `{`, `}`].sum(char => text.count(char))
   } else {
     text.count("🌉")
   }

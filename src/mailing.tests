@@ -1,3 +1,4 @@
+import ./crew_model { Items, People }
 import ./fixtures { Crew, Tokens, mailing_to, model_parts, model_total, names_of, spell, tiny }
 
 test "a long name, or one that needs Unicode, costs more for that person alone" {
@@ -23,5 +24,14 @@ test "the counts match a model's" (tokens: Tokens, crew: Crew) {
   counts = names.map(name => model_parts(typed, name).size)
   for person, count in counts { expect crews.fit(pieces, person).parts.size == count }
   expect crews.total_parts(pieces) == model_total(typed, names)
+  expect counts.find_where(count => count == counts.max()) == crews.costliest_person(pieces)
+}
+
+test "the counts with any fields match a model's" (items: Items, people: People) {
+  crews = crew_model.mailing_for(people)
+  pieces = crews.read_draft(crew_model.typed(items))
+  counts = people.map(person => person.parts(items).size)
+  for person, count in counts { expect crews.fit(pieces, person).parts.size == count }
+  expect crews.total_parts(pieces) == counts.sum()
   expect counts.find_where(count => count == counts.max()) == crews.costliest_person(pieces)
 }

@@ -1,3 +1,4 @@
+import ./crew_model { Items, People }
 import ./fixtures { Tokens, spell, tiny }
 
 // The tiny carrier's parts hold 9 standard units, or 4 in Unicode.
@@ -71,4 +72,11 @@ test "a mark is in a fallback only if its part begins there" {
   expect marks_with_cell(`{x|none}abcd`, "1234567890") == `{x┃2┃|none}abcd`
   expect marks_with_cell(`{x|123456789}abcd`, "") == `{x|123456789}┃2┃abcd`
   expect marks_with_cell(`{x|1234567890}abcd`, "") == `{x|123456789┃2┃0}abcd`
+}
+
+test "every split is marked, whatever the fields" (items: Items, people: People) {
+  crews = crew_model.mailing_for(people)
+  pieces = crews.read_draft(crew_model.typed(items))
+  marked = mark(pieces, crews.people[0].row, crews.fit(pieces, 0).parts, _ => Style {})
+  expect marked.text.count("┃") == 2 * max(people[0].parts(items).size - 1, 0)
 }

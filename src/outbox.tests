@@ -1,3 +1,4 @@
+import ./crew_model { Items, People }
 import ./fixtures { Crew, Tokens, gsm_json, mailing_to, model_parts, names_of, spell, tiny }
 
 test "the file has each message, its parts and the total" {
@@ -33,5 +34,25 @@ test "the saved parts are a model's, and add up to what was shown" (tokens: Toke
   expect saved.total_cost == saved.messages.sum(message => message.cost)
   for i, message in saved.messages {
     expect message.parts == model_parts(typed, names[i]) and message.parts.join("") == message.text
+  }
+}
+
+test "each person's own cells are saved, unless someone has a gap or a blank message" (
+  generated: Items,
+  people: People,
+) {
+  // A generated message is seldom blank for just some people.
+  items: Items = if each(true, false) { generated } else { [:with_fallback(:day, [])] }
+  crews = crew_model.mailing_for(people)
+  pieces = crews.read_draft(crew_model.typed(items))
+  if people.any(person => person.has_gap(items)) {
+    expect Outbox.of(crews, pieces) fails :gap(_)
+  } else if people.all(person => person.message(items).is_blank()) {
+    expect Outbox.of(crews, pieces) fails :empty
+  } else if people.any(person => person.message(items).is_blank()) {
+    expect Outbox.of(crews, pieces) fails :empty_for(_)
+  } else {
+    saved = Outbox.from_json(Outbox.of(crews, pieces).to_json())
+    expect saved.messages.map(message => message.parts) == people.map(person => person.parts(items))
   }
 }
