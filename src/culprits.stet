@@ -1,7 +1,7 @@
 // Which characters take more than one standard unit, and whether that's raising the count.
 import unicode
 import ./carrier { Carrier }
-import ./draft { Draft, Piece }
+import ./draft { Draft, Piece, Readers }
 import ./mailing { Mailing }
 import ./recipients
 
@@ -11,7 +11,15 @@ pub table Reason | label: Str {
 }
 
 // `uses` counts all its places in the draft, and `uses_in_names` those that can't be substituted.
-pub data Culprit { reason: Reason, is_costing: Bool, uses: Int = 0, uses_in_names: Int = 0 }
+// It may be costing in the text for everyone and not in a fallback, or the other way round.
+pub data Culprit {
+  reason: Reason,
+  costing_for: List<Readers> = [],
+  uses: Int = 0,
+  uses_in_names: Int = 0,
+}
+
+pub fn Culprit.is_costing(self) -> Bool { not @costing_for.is_empty() }
 
 pub type Culprits = Map<Text, Culprit>
 
@@ -37,13 +45,14 @@ fn ordinary_size(character: Str) -> Size {
 
 // The draft's culprits, in the order that they first appear.
 pub fn find(crews: Mailing, pieces: [Piece]) -> Culprits {
-  costing = costing_kinds(crews, pieces)
-  var found = Culprits()
+  var found = Culprits(), judged = Map<Readers, List<Kind>>()
   for piece in pieces {
     character = piece.character() else continue
     kind = kind_of(crews.carrier, character) else continue
-    edit culprit =
-      found.get_or_insert(character, Culprit { reason: kind.reason, is_costing: costing.has(kind) })
+    readers = piece.readers()
+    costing = judged.get_or_insert_by(readers, () => costing_kinds(crews, pieces, readers))
+    edit culprit = found.get_or_insert(character, Culprit { reason: kind.reason })
+    if costing.has(kind) { culprit.costing_for.push_unique(readers) }
     culprit.uses += 1
     if piece is :kept(_, _) { culprit.uses_in_names += 1 }
   }
@@ -52,12 +61,14 @@ pub fn find(crews: Mailing, pieces: [Piece]) -> Culprits {
 }
 
 // Characters are judged a kind at a time, since taking out one curly quote of two saves nothing. A
-// kind is costing if the count would be lower without it, now or once some other kinds had gone.
-fn costing_kinds(crews: Mailing, pieces: [Piece]) -> List<Kind> {
+// kind is costing if these readers' count would be lower without it, now or once some other kinds
+// had gone.
+fn costing_kinds(crews: Mailing, pieces: [Piece], readers: Readers) -> List<Kind> {
   kinds = Set.of(pieces.filter_map(piece => kind_of(crews.carrier, try piece.character()))).keys()
   var choices: List<List<Kind>> = [[]]
   for kind in kinds { choices += choices.map(gone => gone + [kind]) }
-  totals = choices.map(gone => (gone, crews.total_parts(made_cheap(crews.carrier, pieces, gone))))
+  totals =
+    choices.map(gone => (gone, crews.parts_for(readers, made_cheap(crews.carrier, pieces, gone))))
   kinds.filter(kind => totals.any(((gone, total)) => {
     others = gone.filter(other => other != kind)
     totals.any(((fewer, earlier)) => fewer == others and total < earlier)

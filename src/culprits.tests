@@ -7,14 +7,14 @@ fn culprits_of(typed: Str, name: Str = "Amina") -> Culprits {
 
 fn costing(typed: Str, name: Str = "Amina") -> Text {
   culprits_of(typed, name)
-    .filter_map((text, culprit) => if culprit.is_costing { text } else { none })
+    .filter_map((text, culprit) => if culprit.is_costing() { text } else { none })
     .join("")
 }
 
 test "each character is listed once, with its reason and its uses" {
   expect culprits_of("it’s €5 for O’Brien") == Map.of_pairs([
-    ("’", Culprit { reason: :not_in_tables, is_costing: false, uses: 2, uses_in_names: 1 }),
-    ("€", Culprit { reason: :two_units, is_costing: false, uses: 1 }),
+    ("’", Culprit { reason: :not_in_tables, uses: 2, uses_in_names: 1 }),
+    ("€", Culprit { reason: :two_units, uses: 1 }),
   ])
 }
 
@@ -58,7 +58,7 @@ test "something is blamed just when ordinary letters would cost less" (tokens: T
   names = names_of(crew)
   crews = mailing_to(names, tiny())
   ordinary = tokens.map(made_ordinary)
-  is_blamed = find(crews, crews.read_draft(spell(tokens))).any((_, culprit) => culprit.is_costing)
+  is_blamed = find(crews, crews.read_draft(spell(tokens))).any((_, culprit) => culprit.is_costing())
   expect is_blamed == (model_total(ordinary.join(""), names) < model_total(spell(tokens), names))
 }
 
@@ -93,6 +93,10 @@ test "a character is blamed when changing it can save a part" (tokens: FewTokens
 
     // A long character shares the blame with its kind, even in a part that has a unit to spare.
     is_long = character is "€" | "[" | "~" | "🌉" | "e\u{301}" | "\u{200b}"
-    expect if is_long { culprit.is_costing or not can_save } else { culprit.is_costing == can_save }
+    expect if is_long {
+      culprit.is_costing() or not can_save
+    } else {
+      culprit.is_costing() == can_save
+    }
   }
 }

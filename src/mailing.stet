@@ -2,7 +2,7 @@
 part proofs/mailing
 
 import ./carrier { Carrier, Encoding, Fit }
-import ./draft { Draft, Piece }
+import ./draft { Draft, Piece, Readers }
 import ./names { Names }
 import ./parts { Width }
 import ./recipients { Recipient, Recipients, Roster, Row }
@@ -99,7 +99,17 @@ pub fn Mailing.fit(self, pieces: [Piece], person: Size) -> Fit {
 pub fn Mailing.total_parts(self, pieces: [Piece]) -> Int {
   claim result == everyones_parts(@carrier, @people, pieces)
 
-  @groups.sum(group => group.people * @fit(pieces, group.first_person).parts.size)
+  @parts_for(:everyone, pieces)
+}
+
+// The total for just these people's messages.
+pub fn Mailing.parts_for(self, readers: Readers, pieces: [Piece]) -> Int {
+  claim if readers is :everyone { result == everyones_parts(@carrier, @people, pieces) }
+
+  @groups.sum(group => {
+    if not readers.include(@people[group.first_person].row) { return 0 }
+    group.people * @fit(pieces, group.first_person).parts.size
+  })
 }
 
 // The first person on the list whose message has the most parts.

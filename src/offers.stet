@@ -52,12 +52,20 @@ pub fn find(crews: Mailing, pieces: [Piece]) -> List<Offer> {
   offers.sorted_by(offer => offer.total_parts)
 }
 
-// The sets to try. Making every substitution is best for people who can then have the standard
-// encoding, and making those that add no length is best for the rest. The others give a choice of
-// smaller changes.
+// The sets to try. Making every substitution in the text that they get is best for people who can
+// then have the standard encoding, and making those that add no length is best for the rest. The
+// others give a choice of smaller changes.
 fn trials(crews: Mailing, pieces: [Piece]) -> Set<List<Substitution>> {
   all = substitutes.candidates(crews.carrier, pieces)
   var sets = Set.of([all, all.filter(adds_no_length)])
+  for readers in Set.of(pieces.map(piece => piece.readers())) {
+    theirs =
+      substitutes.candidates(crews.carrier, pieces.filter(piece => piece.readers() == readers))
+    for earlier in sets.keys() {
+      sets.add(all.filter(next => earlier.has(next) or theirs.has(next)))
+    }
+  }
+
   for substitution in all { sets.add([substitution]) }
   sets
 }

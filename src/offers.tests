@@ -1,3 +1,4 @@
+import ./crew_model { Items, People }
 import ./fixtures { Crew, Tokens, mailing_to, model_total, names_of, spell, tiny }
 
 // The characters that each offer would replace, and the total that it would leave.
@@ -54,11 +55,29 @@ test "offers save what they say, and no other choice saves more" (tokens: Tokens
     }
   }
 
+  expect lowest_total(crews, pieces) == (found.first()?.total_parts else now)
+}
+
+// Tries every choice of substitutions.
+fn lowest_total(crews: Mailing, pieces: [Piece]) -> Int? {
   var choices: List<List<Substitution>> = [[]]
   for next in substitutes.candidates(crews.carrier, pieces) {
     choices += choices.map(choice => choice + [next])
   }
 
-  best = choices.map(choice => total_with(crews, pieces, choice)).min()
-  expect best == (found.first()?.total_parts else now)
+  choices.map(choice => total_with(crews, pieces, choice)).min()
+}
+
+test "with any fields, no other choice saves more" (items: Items, people: People) {
+  crews = crew_model.mailing_for(people)
+  pieces = crews.read_draft(crew_model.typed(items))
+  best = find(crews, pieces).first()?.total_parts else crews.total_parts(pieces)
+  expect lowest_total(crews, pieces) == best
+}
+
+test "a saving in one fallback is found, though a substitute in another would cost as much" {
+  crews = fixtures.mailing_of("name,a,b\nAmina,,x\nũ,x,")
+  pieces = crews.read_draft(`{name}{a|œ’}{b|…}` + filler(67))
+  expect crews.total_parts(pieces) == 3
+  expect find(crews, pieces).map(offer => offer.total_parts) == [2]
 }

@@ -5,7 +5,7 @@ import extra/tui { Style }
 import ./app { App }
 import ./carrier
 import ./culprits { Culprit, Culprits }
-import ./draft { Piece }
+import ./draft { Piece, Readers }
 import ./gaps { Gaps }
 import ./marks { Marked }
 import ./offers { Offer }
@@ -208,8 +208,8 @@ fn marked_draft(app: App) -> Marked {
 
 fn piece_style(piece: Piece, found: Culprits) -> Style {
   match piece {
-    :plain(text, _) | :kept(text, _) => character_style(text, found)
-    :kept_brace => character_style(`{`, found)
+    :plain(text, readers) | :kept(text, readers) => character_style(text, readers, found)
+    :kept_brace => character_style(`{`, :everyone, found)
     :field(_) | :fallback_start(_) | :fallback_end | :keep_start | :keep_end => Style {
       color: :green,
     }
@@ -217,8 +217,8 @@ fn piece_style(piece: Piece, found: Culprits) -> Style {
   }
 }
 
-fn character_style(character: Str, found: Culprits) -> Style {
-  found.get(character).map(culprit => culprit_style(culprit)) else Style {}
+fn character_style(character: Str, readers: Readers, found: Culprits) -> Style {
+  found.get(character).map(culprit => culprit_style(culprit.costing_for.has(readers))) else Style {}
 }
 
 // The selected person's message, part by part.
@@ -253,12 +253,12 @@ fn name_note(app: App, name: Str) {
   ui.text("{characters} in the name adds {added.with_noun("part", "parts")}.", style: alarm)
 }
 
-fn culprit_style(culprit: Culprit) -> Style {
-  if culprit.is_costing { costing } else { harmless }
+fn culprit_style(is_costing: Bool) -> Style {
+  if is_costing { costing } else { harmless }
 }
 
 fn culprits_panel(found: Culprits) {
-  entries = found.entry_list().sorted_by(entry => not entry.value.is_costing)
+  entries = found.entry_list().sorted_by(entry => not entry.value.is_costing())
   ui.panel("Costly characters", height: :fill, () => {
     if entries.is_empty() { return ui.label("None in the message.", style: muted) }
     ui.scroll_list("culprits", entries.size, i => culprit_row(entries[i].key, entries[i].value))
@@ -266,10 +266,10 @@ fn culprits_panel(found: Culprits) {
 }
 
 fn culprit_row(character: Str, culprit: Culprit) {
-  verdict = if culprit.is_costing { culprit.reason.label } else { "no extra cost now" }
+  verdict = if culprit.is_costing() { culprit.reason.label } else { "no extra cost now" }
   ui.row(gap: 1, () => {
     ui.styled_text(
-      [tui.Run { text: marks.visible(character), style: culprit_style(culprit) }],
+      [tui.Run { text: marks.visible(character), style: culprit_style(culprit.is_costing()) }],
       width: :fixed(2),
     )
     ui.label(code_of(character), style: muted)

@@ -573,3 +573,21 @@ test "a stray brace stops offers and saving, with or without a fallback" {
   screen = desk_with_list(crew_list, "it’s {typed}{tail}").press(save)
   expect screen.contains("None would save") and screen.contains(`Can't save: a { doesn't begin`)
 }
+
+test "a fallback that nobody gets costs nothing, and nothing in it is red" {
+  typed = `Meet at {place|the chief’s camp}` + tail
+  expect ui.highlighted_text(desk_with_list(crew_list, typed).frame()).count("’") == 2
+  var desk = desk_with_list(crew_list.replace(",,", ",Bondo,"), typed)
+  expect desk.app.review.total_parts == 4 and desk.app.review.offers.is_empty()
+  expect ui.highlighted_text(desk.frame()) == ""
+
+  // The new one is red in the editor and in the list of costly characters.
+  _ = desk.press("’")
+  expect ui.highlighted_text(desk.frame()).count("’") == 2
+}
+
+test "a fallback isn't blamed for what the same kind of character costs other people" {
+  var desk = desk_with_list("name,day\nAmina,1\nWanjirũ,", `{name}, it’s {day|1–2}` + tail)
+  red = ui.highlighted_text(desk.frame())
+  expect red.contains("’") and not red.contains("–")
+}
