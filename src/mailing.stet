@@ -1,15 +1,15 @@
 // A carrier and a list of people, and how many parts a draft takes for them.
 part proofs/mailing
 
-import ./carrier { Carrier, Encoding, Fit }
+import ./carrier { Carrier, Fit }
 import ./draft { Draft, Piece, Readers }
 import ./names { Names }
-import ./parts { Width }
 import ./recipients { Recipient, Recipients, Roster, Row }
+import ./shapes { Shape }
 
 // People whose cells take the same units, character by character, so that any draft splits the same
-// way for them all. A long list has few groups, which lets a draft be counted many times for a key.
-data Group { first_person: Size, people: Int }
+// way for them all. A long list of just names has few groups.
+data Group { first_person: Size, people: Int, cells: List<Shape> }
 
 pub type Mailing {
   pub readonly carrier: Carrier,
@@ -27,9 +27,6 @@ pub type Mailing {
       == everyones_parts(@carrier, @people, pieces)
   }
 
-// A cell's encoding and units if it's sent by itself, and then its units in a Unicode message.
-type Shape = (Encoding, List<Width>, List<Width>)
-
 // How many parts the carrier charges for one person's own message.
 pub spec fn own_parts(rates: Carrier, pieces: [Piece], row: Row) -> Int {
   rates.parts_charged(draft.characters_for(pieces, row))
@@ -46,8 +43,8 @@ pub fn Mailing.new(take rates: Carrier, roster: Roster) -> Mailing {
   (headings, people) = (roster.headings, roster.people)
   var groups = Map<List<Shape>, Group>()
   for index, person in people {
-    invariant every shapes, group in groups {
-      group.first_person < people.size and has_shapes(rates, people[group.first_person].row, shapes)
+    invariant every cells, group in groups {
+      group.first_person < people.size and has_shapes(rates, people[group.first_person].row, cells)
     }
 
     invariant every pieces: Draft {
@@ -55,21 +52,17 @@ pub fn Mailing.new(take rates: Carrier, roster: Roster) -> Mailing {
         == everyones_parts(rates, people[..index], pieces)
     }
 
-    shapes = person.row.map(cell => shape_of(rates, cell))
-    spec first = groups.get(shapes)?.first_person else index
-    proof same_shape_same_parts(rates, people[first].row, person.row, shapes)
-    groups.get_or_insert(shapes, Group { first_person: index, people: 0 }).people += 1
+    cells = person.row.map(cell => Shape.of(rates, cell))
+    spec first = groups.get(cells)?.first_person else index
+    proof same_shape_same_parts(rates, people[first].row, person.row, cells)
+    groups.get_or_insert_by(cells, () => Group {
+      first_person: index,
+      people: 0,
+      cells,
+    }).people += 1
   }
 
   Mailing { carrier: rates, names: Names.of(people), headings, people, groups: groups.values() }
-}
-
-fn shape_of(rates: Carrier, cell: Str) -> Shape {
-  claim has_shape(rates, cell, result)
-
-  chars = cell.char_list()
-  (encoding, widths) = rates.encode(chars)
-  (encoding, widths, chars.map(carrier.unicode_width))
 }
 
 // Parses what was typed, and protects the names in it.
@@ -106,15 +99,17 @@ pub fn Mailing.total_parts(self, pieces: [Piece]) -> Int {
 pub fn Mailing.parts_for(self, readers: Readers, pieces: [Piece]) -> Int {
   claim if readers is :everyone { result == everyones_parts(@carrier, @people, pieces) }
 
+  stretches = shapes.outline(@carrier, pieces)
   @groups.sum(group => {
     if not readers.include(@people[group.first_person].row) { return 0 }
-    group.people * @fit(pieces, group.first_person).parts.size
+    group.people * shapes.count_parts(@carrier, stretches, group.cells)
   })
 }
 
 // The first person on the list whose message has the most parts.
 pub fn Mailing.costliest_person(self, pieces: [Piece]) -> Size {
-  costliest = @groups.min_by(group => -@fit(pieces, group.first_person).parts.size)
+  stretches = shapes.outline(@carrier, pieces)
+  costliest = @groups.min_by(group => -shapes.count_parts(@carrier, stretches, group.cells))
     else panic("there's someone on the list")
   costliest.first_person
 }

@@ -6,15 +6,8 @@ spec fn Group.parts_charged(self, rates: Carrier, people: [Recipient], pieces: [
   @people * own_parts(rates, pieces, first.row)
 }
 
-spec fn has_shape(rates: Carrier, cell: Str, shape: Shape) -> Bool {
-  chars = cell.chars.remaining()
-  (shape.0 is :standard) == rates.has_all(chars)
-    and shape.1 == rates.widths_charged(shape.0, chars)
-    and shape.2 == rates.widths_charged(:unicode, chars)
-}
-
-spec fn has_shapes(rates: Carrier, row: Row, shapes: [Shape]) -> Bool {
-  shapes.size == row.size and every i, cell in row { has_shape(rates, cell, shapes[i]) }
+spec fn has_shapes(rates: Carrier, row: Row, cells: [Shape]) -> Bool {
+  cells.size == row.size and every i, cell in row { cells[i] == Shape.of(rates, cell) }
 }
 
 // Either text could stand for the other in any message, and no split would move.
@@ -26,8 +19,8 @@ spec fn are_alike(rates: Carrier, a: [Char], b: [Char]) -> Bool {
     }
 }
 
-proof fn same_shape_same_parts(rates: Carrier, a: Row, b: Row, shapes: [Shape]) {
-  require has_shapes(rates, a, shapes), has_shapes(rates, b, shapes)
+proof fn same_shape_same_parts(rates: Carrier, a: Row, b: Row, cells: [Shape]) {
+  require has_shapes(rates, a, cells), has_shapes(rates, b, cells)
   claim every pieces: Draft { own_parts(rates, pieces, a) == own_parts(rates, pieces, b) } by {
     messages_are_alike(rates, pieces, a, b)
   }
