@@ -1,5 +1,6 @@
 // What the composer holds, and what the user can do to it. This module draws nothing.
 import extra/tui
+import ./cell_costs { CellCost, CostlyRows }
 import ./culprits { Culprits }
 import ./draft { Draft }
 import ./gaps { Gaps }
@@ -14,6 +15,8 @@ pub data Review {
   pieces: Draft,
   total_parts: Int,
   gaps: Gaps?,
+  // What the inserted cells, apart from names, add to the whole list.
+  cell_cost: CellCost?,
   culprits: Culprits,
   offers: List<Offer>,
 }
@@ -32,13 +35,14 @@ spec fn Review.is_of(self, crews: Mailing, typed: Str) -> Bool {
     }
 }
 
-fn Review.new(crews: Mailing, typed: Str) -> Review {
+fn Review.new(crews: Mailing, costly_rows: CostlyRows, typed: Str) -> Review {
   claim result.is_of(crews, typed)
 
   pieces = crews.read_draft(typed)
   Review {
     total_parts: crews.total_parts(pieces),
     gaps: gaps.find(crews.people, pieces),
+    cell_cost: costly_rows.cost(crews.carrier, pieces),
     culprits: culprits.find(crews, pieces),
     offers: offers.find(crews, pieces),
     pieces,
@@ -46,12 +50,17 @@ fn Review.new(crews: Mailing, typed: Str) -> Review {
 }
 
 // Returns true if the text has changed since it was last reviewed.
-fn review_again(edit review: Frozen<Review>, crews: Mailing, typed: Str) -> Bool {
+fn review_again(
+  edit review: Frozen<Review>,
+  crews: Mailing,
+  costly_rows: CostlyRows,
+  typed: Str,
+) -> Bool {
   proved require any earlier: Text { review.is_of(crews, earlier) }
   claim review.is_of(crews, typed)
 
   if typed == draft.typed_text(review.pieces) { return false }
-  review = Frozen.of(Review.new(crews, typed))
+  review = Frozen.of(Review.new(crews, costly_rows, typed))
   true
 }
 
@@ -59,6 +68,7 @@ fn review_again(edit review: Frozen<Review>, crews: Mailing, typed: Str) -> Bool
 pub type App {
   pub readonly mailing: Frozen<Mailing>,
   pub readonly missing_phones: MissingPhones?,
+  costly_rows: Frozen<CostlyRows>,
   pub readonly editor: tui.Editor,
   pub readonly review: Frozen<Review>,
   // The recipient whose message is shown.
@@ -78,9 +88,16 @@ pub type App {
   claim @review.is_of(@mailing.value, @editor.text())
 
 pub fn App.new(take crews: Mailing, text: Str) -> App {
-  review = Frozen.of(Review.new(crews, text))
+  costly_rows = CostlyRows.of_list(crews)
+  review = Frozen.of(Review.new(crews, costly_rows, text))
   missing_phones = recipients.missing_phones(crews.people)
-  App { mailing: Frozen.of(crews), missing_phones, editor: tui.Editor.with_text(text, []), review }
+  App {
+    mailing: Frozen.of(crews),
+    missing_phones,
+    costly_rows: Frozen.of(costly_rows),
+    editor: tui.Editor.with_text(text, []),
+    review,
+  }
 }
 
 // Carries on from a saved file. It counts as unsaved if the list or the carrier has since changed
@@ -180,7 +197,10 @@ pub fn App.type_in(edit self, event: tui.Event) -> Bool {
     else => @editor.handle_event(event)
   }
 
-  if review_again(edit @review, @mailing.value, @editor.text()) { @forget_choices() }
+  if review_again(edit @review, @mailing.value, @costly_rows.value, @editor.text()) {
+    @forget_choices()
+  }
+
   is_handled
 }
 
@@ -190,7 +210,9 @@ pub fn App.set_cursor(edit self, offset: Size) { @editor.set_cursor(offset) }
 
 pub fn App.undo(edit self) {
   _ = @editor.undo()
-  if review_again(edit @review, @mailing.value, @editor.text()) { @forget_choices() }
+  if review_again(edit @review, @mailing.value, @costly_rows.value, @editor.text()) {
+    @forget_choices()
+  }
 }
 
 // Makes the chosen offer's substitutions as one step to undo, and leaves the cursor in its place.
@@ -217,7 +239,10 @@ pub fn App.accept_offer(edit self) {
 
   at = draft.pieces_before(@review.pieces, @cursor())
   set_text(edit @editor, draft.typed_text(changed[..at]), draft.typed_text(changed[at..]))
-  if review_again(edit @review, @mailing.value, @editor.text()) { @forget_choices() }
+  if review_again(edit @review, @mailing.value, @costly_rows.value, @editor.text()) {
+    @forget_choices()
+  }
+
   proof mailing.same_messages_same_total(@mailing.carrier, @mailing.people, @review.pieces, changed)
 }
 

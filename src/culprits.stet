@@ -3,7 +3,6 @@ import unicode
 import ./carrier { Carrier }
 import ./draft { Draft, Piece, Readers }
 import ./mailing { Mailing }
-import ./recipients
 
 pub table Reason | label: Str {
   not_in_tables  | "forces Unicode"
@@ -87,13 +86,4 @@ fn made_cheap(rates: Carrier, pieces: [Piece], kinds: [Kind]) -> Draft {
       piece
     }
   })
-}
-
-// How many more parts a person's message takes than for a name as long with no culprit in it.
-pub fn parts_added_by_name(crews: Mailing, pieces: [Piece], person: Size) -> Int {
-  column = recipients.column_called(crews.headings, "name") else panic("every list has names")
-  var cheap = copy crews.people[person].row
-  cheap[column] = "{crews.carrier.cheapest}".repeat(unicode.grapheme_count(cheap[column]))
-  crews.fit(pieces, person).parts.size
-    - crews.carrier.fit(draft.message_for(pieces, cheap)).parts.size
 }

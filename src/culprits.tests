@@ -38,12 +38,6 @@ test "a character isn't blamed for the part that an emoji's second unit adds" {
   expect costing(`{name}’🌉` + "a".repeat(61), "Wanjirũ") == "🌉"
 }
 
-test "a name is blamed only for what its characters add" {
-  pieces = draft.parse(["name"], `{name}` + "a".repeat(150))
-  expect parts_added_by_name(mailing_to(["Wanjirũ"]), pieces, 0) == 2
-  expect parts_added_by_name(mailing_to(["Christabel Nekesa"]), pieces, 0) == 0
-}
-
 fn made_ordinary(token: Token) -> Str {
   match token {
     :word | :name_field => token.typed

@@ -4,7 +4,7 @@ part proofs/mailing
 import ./carrier { Carrier, Fit }
 import ./draft { Draft, Piece, Readers }
 import ./names { Names }
-import ./recipients { Recipient, Recipients, Roster, Row }
+import ./recipients { Column, Recipient, Recipients, Roster, Row }
 import ./shapes { Shape }
 
 // People whose cells take the same units, character by character, so that any draft splits the same
@@ -63,6 +63,10 @@ pub fn Mailing.new(take rates: Carrier, roster: Roster) -> Mailing {
   }
 
   Mailing { carrier: rates, names: Names.of(people), headings, people, groups: groups.values() }
+}
+
+pub fn Mailing.name_column(self) -> Column {
+  recipients.column_called(@headings, "name") else panic("every list has names")
 }
 
 // Parses what was typed, and protects the names in it.

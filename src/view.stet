@@ -4,9 +4,11 @@ import extra/term_ui as ui
 import extra/tui { Style }
 import ./app { App }
 import ./carrier
+import ./cell_costs { CellCost }
 import ./culprits { Culprit, Culprits }
 import ./draft { Piece, Readers }
 import ./gaps { Gaps }
+import ./mailing { Mailing }
 import ./marks { Marked }
 import ./offers { Offer }
 import ./outbox { Outbox }
@@ -48,6 +50,10 @@ pub fn show(edit app: App, file: Path) {
   total_line(app)
   if app.missing_phones is some(missing) { ui.label(" {missing}", style: warning) }
   if app.review.gaps is some(found) { gap_warning(app, found) }
+  if app.review.cell_cost is some(cost) {
+    scrolling_note("list note", " {cost_phrase(app.mailing.value, cost)} to the list.", alarm)
+  }
+
   ui.autofocus("message")
   ui.row(height: :fill, () => {
     ui.column(width: :fill, () => {
@@ -232,7 +238,10 @@ fn parts_panel(app: App) {
       ui.text(`Type a message, with {name} for each person's name.`, style: muted)
     }
 
-    name_note(app, person.name)
+    if cell_costs.for_person(app.mailing.value, app.review.pieces, app.person) is some(cost) {
+      scrolling_note("note for {app.person}", "{cost_phrase(app.mailing.value, cost)}.", alarm)
+    }
+
     ui.scroll_list("parts", fit.parts.size, index => {
       part = fit.parts[index]
       ui.label(
@@ -244,13 +253,26 @@ fn parts_panel(app: App) {
   })
 }
 
-fn name_note(app: App, name: Str) {
-  rates = app.mailing.carrier
-  added = culprits.parts_added_by_name(app.mailing.value, app.review.pieces, app.person)
-  if added <= 0 { return }
-  blamed = unicode.graphemes(name).filter(text => culprits.reason_for(rates, text) is not none)
-  characters = blamed.map(text => marks.visible(text)).join(" ")
-  ui.text("{characters} in the name adds {added.with_noun("part", "parts")}.", style: alarm)
+// As in "ũ in the name and – in Work date add 1 part".
+fn cost_phrase(crews: Mailing, cost: CellCost) -> Text {
+  var causes = cost.characters.map(((column, characters)) => {
+    place = if column == crews.name_column() { "the name" } else { crews.headings[column] }
+    "{characters.map(text => in_a_note(text)).join(" ")} in {place}"
+  })
+
+  last = causes.pop() else panic("some character adds the part")
+  added = cost.parts.with_noun("part", "parts")
+  if causes.is_empty() {
+    "{last} adds {added}"
+  } else {
+    "{causes.join(", ")} and {last} add {added}"
+  }
+}
+
+// A costly space would be lost among the note's own.
+fn in_a_note(character: Str) -> Text {
+  shown = marks.visible(character)
+  if unicode.trim(shown).is_empty() { code_of(character) } else { shown }
 }
 
 fn culprit_style(is_costing: Bool) -> Style {

@@ -464,20 +464,11 @@ fn texts_in_file() -> List<Text> {
   Outbox.from_json(io.read("out.json")).messages.map(message => message.text)
 }
 
-// The words in the panels on one side of the screen, however they're wrapped.
-fn side(screen: Str, is_right: Bool) -> Text {
-  halves = screen.lines().map(line => {
-    chars = line.pad_end(80).char_list()
-    draft.text_of(if is_right { chars[41..79] } else { chars[1..39] })
-  })
-
-  unicode
-    .split_where(halves.join(" "), char => char is ' ' | '\u{2500}'..='\u{259f}')
-    .filter(word => not word.is_empty())
-    .join(" ")
+// The words in the panels on the left of the screen, however they're wrapped.
+fn left_side(screen: Str) -> Text {
+  rows = screen.lines().map(line => draft.text_of(line.char_list().first_items(40)))
+  unaligned(unicode.split_where(rows.join(" "), char => char is '\u{2500}'..='\u{259f}').join(" "))
 }
-
-fn left_side(screen: Str) -> Text { side(screen, false) }
 
 test "each person gets their own crew's date" {
   var desk = desk_with_list(crew_list, `{Name}, come on { work date }` + tail)
@@ -590,4 +581,52 @@ test "a fallback isn't blamed for what the same kind of character costs other pe
   var desk = desk_with_list("name,day\nAmina,1\nWanjirũ,", `{name}, it’s {day|1–2}` + tail)
   red = ui.highlighted_text(desk.frame())
   expect red.contains("’") and not red.contains("–")
+}
+
+test "the notes say what the cells add, for one person and for the list" {
+  var desk = desk_with_list(crew_list, `{Name}, come on { work date }` + tail)
+  screen = desk.press("")
+  expect screen.contains("– in Work date adds 1 part to the list.")
+  expect left_side(screen).contains("To Amina Part 1")
+  expect left_side(desk.press(page_down)).contains("To Baraka – in Work date adds 1 part. Part 1")
+  expect left_side(desk.press(page_down + page_down))
+    .contains("To Wanjirũ ũ in the name and – in Work date add 1 part. Part 1")
+}
+
+test "a foreman's name is left as listed, and the screen says what it adds" {
+  var desk = desk_with_list(crew_list, `it’s {foreman}` + tail)
+  before = desk.press("")
+  expect before.contains("4 people: 8 parts") and before.contains("Save 2 parts")
+  expect not before.contains("to the list")
+  after = desk.press(replace_key + page_down)
+  expect after.contains("it's Zoë to") and after.contains("None would save a part.")
+  expect after.contains("ë in foreman adds 2 parts to the list.")
+}
+
+test "a note shows a cell's invisible character or costly space" {
+  screen = desk_with_list("name,day\nAmina,14\u{a0}May\u{200b}", `{day}` + tail).press("")
+  expect screen.contains("U+00A0 ◌ in day adds 1 part to the list.")
+}
+
+test "both notes and both warnings can be read together at 80 by 24" {
+  typed = `{name} {work date} {place} {foreman}` + tail
+  screen = desk_with_list(crew_list.replace("+254700000101", ""), typed).press(page_up + save)
+  expect screen.contains("1 person has no phone number.") and screen.contains(gap_for_halima)
+  expect screen.contains("– in Work date and ë in foreman add 1 part to the list.")
+  expect left_side(screen).contains("ũ in the name, – in Work date and ë in foreman add 1 part.")
+}
+
+test "long notes scroll, and leave the warnings and the message in view" {
+  letters = List.filled_by(330, i => Char.of(u32(0x100 + i)) else panic("it's a Latin letter"))
+  list = "name,place\nAmina,{draft.text_of(letters)}\nHalima,"
+  var desk = desk_with_list(list, `At {place}`), seen = ""
+  for keys in ["", "\t"][..] + [down; 20] + [back_tab; 2] + [down; 9] {
+    screen = desk.press(keys)
+    expect screen.contains(no_column_warning) and screen.contains(gap_for_halima)
+    expect screen.contains(`At {pl`) and screen.contains("Part 1: 67 of 67")
+    seen += left_side(screen) + unaligned(screen)
+  }
+
+  expect letters.all(letter => seen.contains("{letter}"))
+  expect seen.contains("in place adds 2 parts.") and seen.contains("adds 2 parts to the list.")
 }
