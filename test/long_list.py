@@ -1,15 +1,17 @@
 #!/usr/bin/env python3
-"""Pastes a long message for 10,000 people into the built program, takes its offer, and checks the
-saved file against counts made with Python's own UTF-16."""
-import fcntl, json, os, pty, random, signal, string, struct, termios
+"""Pastes messages for 10,000 people into the built program, times some keys, takes its offer, and
+checks the saved file against counts made with Python's own UTF-16."""
+import fcntl, json, os, pty, random, signal, string, struct, termios, time
 from decimal import Decimal
 
 ONE_UNIT, TWO_UNITS = string.ascii_letters + string.digits + " ,.'-\"é", "€[]"
-PASTED = "{name}, we’ll meet – as “agreed” with Otieno's crew, €5 each. " * 20
-CHEAPER = PASTED.translate(str.maketrans("’–“”", "'-\"\""))
+CHEAPER = str.maketrans("’–“”", "'-\"\"")
+
+# These are typed after the paste. None is on the screen until then.
+KEYS = "QXZ"
 
 
-def write_inputs(names):
+def write_inputs(rows):
     with open("carrier.json", "w", encoding="utf-8") as file:
         json.dump({
             "currency": "USD",
@@ -20,29 +22,34 @@ def write_inputs(names):
             "two_units": TWO_UNITS,
         }, file)
     with open("crews.csv", "w", encoding="utf-8") as file:
-        file.write("\n".join(["name"] + names))
+        file.write("\n".join(",".join(row) for row in rows))
 
 
-def compose_and_save():
+def compose_and_save(pasted, out):
+    """Returns the seconds that the quickest key took, which a busy machine affects least."""
     child, terminal = pty.fork()
     if child == 0:
-        os.execv(os.environ["PROGRAM"], ["textfit", "carrier.json", "crews.csv", "out.json"])
+        os.execv(os.environ["PROGRAM"], ["textfit", "carrier.json", "crews.csv", out])
     fcntl.ioctl(terminal, termios.TIOCSWINSZ, struct.pack("4H", 24, 80, 0, 0))
 
-    def wait_for(text):
-        shown = b""
-        while text not in shown:
+    def press(keys, until):
+        start, shown = time.monotonic(), b""
+        os.write(terminal, keys.encode())
+        while until.encode() not in shown:
             shown += os.read(terminal, 65536)
+        return time.monotonic() - start
 
-    wait_for(b"Total")
-    os.write(terminal, f"\x1b[200~{PASTED}\x1b[201~\x12\x13".encode())
-    wait_for(b"Saved")
+    press("", until="Total")
+    os.write(terminal, f"\x1b[200~{pasted}\x1b[201~".encode())
+    seconds = min(press(key, until=key) for key in KEYS)
+    press("\x12\x13", until="Saved")
     os.write(terminal, b"\x11")
     assert os.waitpid(child, 0)[1] == 0
+    return seconds
 
 
-def check(message, name):
-    text, parts = CHEAPER.replace("{name}", name), message["parts"]
+def check(message, name, text):
+    parts = message["parts"]
     assert (message["name"], message["text"], "".join(parts)) == (name, text, text)
     if set(text) <= set(ONE_UNIT + TWO_UNITS):
         room, units = 153, lambda piece: len(piece) + sum(map(piece.count, TWO_UNITS))
@@ -52,16 +59,52 @@ def check(message, name):
     assert all(units(part + later[0]) > room for part, later in zip(parts, parts[1:]))
 
 
+def check_file(out, names, texts):
+    with open(out, encoding="utf-8") as file:
+        saved = json.load(file, parse_float=Decimal)
+    assert len(saved["messages"]) == len(names)
+    for message, name, text in zip(saved["messages"], names, texts):
+        check(message, name, text + KEYS)
+    assert saved["total_parts"] == sum(len(message["parts"]) for message in saved["messages"])
+    assert saved["total_cost"] == Decimal("0.0079") * saved["total_parts"]
+
+
+def random_name():
+    letters = string.ascii_lowercase * 3 + "éũ’𠮷"
+    return "N" + "".join(random.choices(letters, k=random.randint(1, 25)))
+
+
+def long_message(names):
+    pasted = "{name}, we’ll meet – as “agreed” with Otieno's crew, €5 each. " * 20
+    write_inputs([["name"]] + [[name] for name in names])
+    compose_and_save(pasted, "names.json")
+    cheaper = pasted.translate(CHEAPER)
+    check_file("names.json", names, [cheaper.replace("{name}", name) for name in names])
+
+
+def four_fields_for_200_crews(names):
+    crews = [
+        (random.choice(["Friday 14 May", "14–15 May", "3 June [or 4]"]),
+         random.choice([random_name(), ""]),
+         random_name())
+        for _ in range(200)
+    ]
+    rows = [(name, *random.choice(crews)) for name in names]
+    write_inputs([("name", "Work date", "place", "foreman")] + rows)
+    fields = "{name}, come on {work date} to {place|the chief’s camp} and ask {foreman}. "
+    rest = ("we’ll meet – as “agreed” with the crew, €5 each. " * 5)[:300 - len(fields)]
+    seconds = compose_and_save(fields + rest, "crews.json")
+    assert seconds < 0.1, f"a key took {seconds:.3f} s"
+
+    fallback, cheaper = "the chief's camp", rest.translate(CHEAPER)
+    check_file("crews.json", names, [
+        f"{name}, come on {date} to {place or fallback} and ask {foreman}. {cheaper}"
+        for name, date, place, foreman in rows
+    ])
+
+
 signal.alarm(120)
 random.seed(1)
-letters = string.ascii_lowercase * 3 + "éũ’𠮷"
-names = ["N" + "".join(random.choices(letters, k=random.randint(1, 25))) for _ in range(10_000)]
-write_inputs(names)
-compose_and_save()
-with open("out.json", encoding="utf-8") as file:
-    saved = json.load(file, parse_float=Decimal)
-assert len(saved["messages"]) == len(names)
-for message, name in zip(saved["messages"], names):
-    check(message, name)
-assert saved["total_parts"] == sum(len(message["parts"]) for message in saved["messages"])
-assert saved["total_cost"] == Decimal("0.0079") * saved["total_parts"]
+people = [random_name() for _ in range(10_000)]
+long_message(people)
+four_fields_for_200_crews(people)
