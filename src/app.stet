@@ -30,6 +30,7 @@ spec fn Review.is_of(self, crews: Mailing, typed: Str) -> Bool {
       draft.filled_in(@pieces, row) == draft.meant_for(crews.headings, typed, row)
     })
     and @total_parts == mailing.everyones_parts(crews.carrier, crews.people, @pieces)
+    and gaps.are_found(crews.people, @pieces, @gaps)
     and every offer in @offers {
       offer.total_parts < @total_parts and offer.is_exact(crews, @pieces)
     }
@@ -152,6 +153,7 @@ pub fn App.save(edit self, path: Path, agreed: Frozen<Outbox>? = none) {
       and saved.messages.size == app.mailing.people.size
       and every i, person in app.mailing.people {
         saved.messages[i].text == draft.meant_for(app.mailing.headings, saved.draft, person.row)
+          and not gaps.has_gap(app.review.pieces, person.row)
       }
   }
 

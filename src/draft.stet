@@ -47,28 +47,34 @@ pub type Draft = List<Piece>
 
 // What someone with this row should read, going only by what was typed.
 pub spec fn meant_for(headings: List<Text>, typed: [u8], row: Row) -> [u8] {
-  decreases typed.size
+  decreases (typed.size, 0)
 
   (ordinary, after_brace) = typed.cut('{')
   rest = after_brace else return ordinary
-  if rest.starts_with(`={}`) {
-    return ordinary + ['{'] + meant_for(headings, rest[3..], row)
+  ordinary + meant_after_brace(headings, rest, row)
+}
+
+spec fn meant_after_brace(headings: List<Text>, rest: [u8], row: Row) -> [u8] {
+  decreases (rest.size, 1)
+
+  if rest.starts_with(`={}`) { return ['{'] + meant_for(headings, rest[3..], row) }
+  if rest.cut('}') is (inside, some(after))
+      and not inside.has('{')
+      and meant_by_braces(headings, inside, row) is some(text) {
+    return text + meant_for(headings, after, row)
   }
 
-  if rest.cut('}') is (inside, some(after)) and not inside.has('{') {
-    if inside.starts_with("=") {
-      return ordinary + inside[1..] + meant_for(headings, after, row)
-    }
+  ['{'] + meant_for(headings, rest, row)
+}
 
-    (heading, fallback) = inside.cut('|')
-    if column_spelled(headings, heading) is some(column) {
-      cell = cell_text(row, column)
-      filling = if cell.is_empty() and fallback is some(text) { text } else { cell }
-      return ordinary + filling + meant_for(headings, after, row)
-    }
-  }
+// None if what's between a pair of braces is neither kept text nor a field.
+spec fn meant_by_braces(headings: List<Text>, inside: [u8], row: Row) -> [u8]? {
+  opaque
 
-  ordinary + ['{'] + meant_for(headings, rest, row)
+  if inside.starts_with("=") { return inside[1..] }
+  (heading, fallback) = inside.cut('|')
+  cell = cell_text(row, try column_spelled(headings, heading))
+  if cell.is_empty() and fallback is some(text) { text } else { cell }
 }
 
 spec fn column_spelled(headings: List<Text>, heading: [u8]) -> Column? {
@@ -165,6 +171,11 @@ pub fn parse(headings: List<Text>, typed: Str) -> Draft {
     (ordinary, after_brace) = rest.cut('{')
     add_characters(edit draft, ordinary, :outside)
     rest = after_brace else return draft
+    prove every row: Row {
+      filled_in(draft, row) + meant_after_brace(headings, rest, row)
+        == meant_for(headings, typed, row)
+    }
+
     if rest.strip_prefix(`={}`) is some(after) {
       draft.push(:kept_brace)
       rest = after
@@ -181,6 +192,23 @@ pub fn parse(headings: List<Text>, typed: Str) -> Draft {
 // Adds a pair of braces and what's inside, or returns false if that's neither kept text nor a
 // field.
 fn add_braced(headings: List<Text>, edit draft: Draft, inside: Str) -> Bool {
+  proved require keeps_what_is_marked(draft) and is_whole(headings, draft)
+  proved require not inside.has('{') and not inside.has('}')
+  claim keeps_what_is_marked(draft) and is_whole(headings, draft)
+  claim if result {
+    as_typed(draft) == as_typed(old draft) + ['{'] + inside + ['}']
+  } else {
+    draft == old draft
+  }
+
+  claim every row: Row {
+    if meant_by_braces(headings, inside, row) is some(text) {
+      result and filled_in(draft, row) == filled_in(old draft, row) + text
+    } else {
+      not result
+    }
+  }
+
   if inside.strip_prefix("=") is some(text) {
     draft.push(:keep_start)
     add_characters(edit draft, text, :keeping)
@@ -210,7 +238,10 @@ fn add_characters(edit draft: Draft, text: Str, scope: Scope) {
   }
 
   claim as_typed(draft) == as_typed(old draft) + text
-  claim every row: Row { filled_in(draft, row) == filled_in(old draft, row) + text }
+  claim every row: Row {
+    filled_in(draft, row) == filled_in(old draft, row) + meant_in(scope, text, row)
+  }
+
   claim (old draft).is_prefix_of(draft)
   claim every i in (old draft).size..draft.size {
     if scope is :keeping { draft[i] is :kept(_, _) } else { draft[i] is :plain(_, _) }

@@ -20,6 +20,7 @@ pub type Mailing {
 }
   claim @names.knows_all(@people)
   claim recipients.has_names(@headings, @people)
+  claim every group in @groups { group.is_measured(@carrier, @people) }
 
   // Whatever the draft, counting by groups is the same as counting for each person.
   claim every pieces: Draft {
@@ -44,7 +45,7 @@ pub fn Mailing.new(take rates: Carrier, roster: Roster) -> Mailing {
   var groups = Map<List<Shape>, Group>()
   for index, person in people {
     invariant every cells, group in groups {
-      group.first_person < people.size and has_shapes(rates, people[group.first_person].row, cells)
+      group.cells == cells and group.is_measured(rates, people)
     }
 
     invariant every pieces: Draft {

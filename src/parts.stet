@@ -37,7 +37,7 @@ pub spec fn count_charged(widths: [Int], sizes: Sizes) -> Int {
 }
 
 // The number of parts, and the units in the last, if each is filled before the next begins.
-spec fn packed(widths: [Int], room: Int) -> (Int, Int) {
+pub spec fn packed(widths: [Int], room: Int) -> (Int, Int) {
   last = widths.last() else return (1, 0)
   (count, units) = packed(widths[..widths.size - 1], room)
   if units + last > room { (count + 1, last) } else { (count, units + last) }

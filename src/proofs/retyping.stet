@@ -38,10 +38,72 @@ proof fn reads_back_before(headings: List<Text>, draft: [Piece], rest: [u8], row
     prove meant_by_rest(headings, longer, scope_after(earlier), row)
         == last.filled_in(row) + meant_by_rest(headings, rest, scope_after(draft), row) by {
       cases last
-      if last is :plain(text, _) | :kept(text, _) {
-        text_is_read_as_it_is(headings, text, rest, scope_after(earlier), row)
+      match last {
+        :plain(text, _) | :kept(text, _) =>
+          text_is_read_as_it_is(headings, text, rest, scope_after(earlier), row)
+        :field(field) => field_is_read(headings, field, rest, row)
+        :fallback_start(field) => fallback_is_read(headings, field, rest, row)
+        :keep_start => kept_text_is_read(headings, rest, row)
+        else => {}
       }
     }
+  }
+}
+
+proof fn braces_are_read(headings: List<Text>, inside: [u8], after: [u8], row: Row) {
+  require not inside.has('{'), not inside.has('}')
+  claim if meant_by_braces(headings, inside, row) is some(text) {
+    meant_for(headings, ['{'] + inside + ['}'] + after, row)
+      == text + meant_for(headings, after, row)
+  }
+
+  cuts_at_first([], '{', inside + ['}'] + after)
+  cuts_at_first(inside, '}', after)
+}
+
+proof fn cuts_at_first(before: [u8], mark: u8, after: [u8]) {
+  require not before.has(mark)
+  claim (before + [mark] + after).cut(mark) is (left, some(right))
+    and left == before
+    and right == after
+}
+
+proof fn field_is_read(headings: List<Text>, field: Field, rest: [u8], row: Row) {
+  require field.is_spelled_right(headings, '}')
+  claim meant_for(headings, field.typed.bytes + rest, row)
+    == cell_text(row, field.column) + meant_for(headings, rest, row)
+
+  heading = field.typed.bytes[1..field.typed.size - 1]
+  prove meant_by_braces(headings, heading, row) is some(text)
+    and text == cell_text(row, field.column)
+  braces_are_read(headings, heading, rest, row)
+}
+
+proof fn fallback_is_read(headings: List<Text>, field: Field, rest: [u8], row: Row) {
+  require field.is_spelled_right(headings, '|'), closes(rest)
+  claim meant_for(headings, field.typed.bytes + rest, row)
+    == cell_text(row, field.column) + meant_by_rest(headings, rest, :fallback(field.column), row)
+
+  heading = field.typed.bytes[1..field.typed.size - 1]
+  if rest.cut('}') is (fallback, some(after)) {
+    inside = heading + ['|'] + fallback
+    cuts_at_first(heading, '|', fallback)
+    prove meant_by_braces(headings, inside, row) is some(text)
+      and text == cell_text(row, field.column) + meant_in(:fallback(field.column), fallback, row)
+    prove field.typed.bytes + rest == ['{'] + inside + ['}'] + after
+    braces_are_read(headings, inside, after, row)
+  }
+}
+
+proof fn kept_text_is_read(headings: List<Text>, rest: [u8], row: Row) {
+  require closes(rest)
+  claim meant_for(headings, `{=`.bytes + rest, row) == meant_by_rest(headings, rest, :keeping, row)
+
+  if rest.cut('}') is (kept, some(after)) {
+    inside = ['='] + kept
+    prove meant_by_braces(headings, inside, row) is some(text) and text == kept
+    prove `{=`.bytes + rest == ['{'] + inside + ['}'] + after
+    braces_are_read(headings, inside, after, row)
   }
 }
 
