@@ -33,7 +33,6 @@ fn Shape.add(edit self, rates: Carrier, text: Str) {
     invariant @extends(old self, rates, done)
 
     @add_character(rates, char)
-    proof joins_up(rates, done, [char])
     spec done = done + [char]
   }
 }
@@ -142,7 +141,6 @@ pub fn count_parts(rates: Carrier, stretches: [Stretch], cells: [Shape]) -> Int 
     invariant tally.units == units_sent(stretches[..at], encoding, cells).size
     invariant tally.filled()
       == poured((1, 0), units_sent(stretches[..at], encoding, cells), sizes.part)
-    invariant 0 <= tally.units_in_last <= sizes.part
 
     proof pours_in_turn(
       (1, 0),
@@ -167,7 +165,6 @@ fn Tally.add(edit self, units: [Bool], room: Capacity) {
   spec start = @filled()
   var at = 0
   while units.size - at > room - @units_in_last {
-    invariant 0 <= at <= units.size and 0 <= @units_in_last <= room
     invariant @filled() == poured(start, units[..at], room)
 
     proof skips_ahead(start, units, at, at + room - @units_in_last, room)

@@ -6,6 +6,8 @@ proof fn message_is_spelled(draft: [Piece], row: Row) {
   if draft.last() is some(last) {
     earlier = draft[..draft.size - 1]
     message_is_spelled(earlier, row)
+
+    // A piece sends typed text, a cell, a brace or nothing.
     prove spelled(last.characters_for(row)) == last.filled_in(row) by {
       if last is :plain(text, _) | :kept(text, _) { text_is_spelled(text) }
       if last is :field(field) | :fallback_start(field) and field.column < row.size {

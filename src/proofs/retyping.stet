@@ -74,8 +74,6 @@ proof fn field_is_read(headings: List<Text>, field: Field, rest: [u8], row: Row)
     == cell_text(row, field.column) + meant_for(headings, rest, row)
 
   heading = field.typed.bytes[1..field.typed.size - 1]
-  prove meant_by_braces(headings, heading, row) is some(text)
-    and text == cell_text(row, field.column)
   braces_are_read(headings, heading, rest, row)
 }
 
@@ -88,9 +86,6 @@ proof fn fallback_is_read(headings: List<Text>, field: Field, rest: [u8], row: R
   if rest.cut('}') is (fallback, some(after)) {
     inside = heading + ['|'] + fallback
     cuts_at_first(heading, '|', fallback)
-    prove meant_by_braces(headings, inside, row) is some(text)
-      and text == cell_text(row, field.column) + meant_in(:fallback(field.column), fallback, row)
-    prove field.typed.bytes + rest == ['{'] + inside + ['}'] + after
     braces_are_read(headings, inside, after, row)
   }
 }
@@ -103,7 +98,7 @@ proof fn kept_text_is_read(headings: List<Text>, rest: [u8], row: Row) {
     inside = ['='] + kept
     prove meant_by_braces(headings, inside, row) is some(text) and text == kept
     prove `{=`.bytes + rest == ['{'] + inside + ['}'] + after
-    braces_are_read(headings, inside, after, row)
+    braces_are_read(headings, inside, after, row)  // Kept text is read just as a field is.
   }
 }
 

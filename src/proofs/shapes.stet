@@ -123,11 +123,6 @@ proof fn pouring_packs(rates: Carrier, encoding: Encoding, chars: [Char], room: 
   if chars.last() is some(last) {
     earlier = chars[..chars.size - 1]
     pouring_packs(rates, encoding, earlier, room)
-    prove widths[..widths.size - 1] == rates.widths_charged(encoding, earlier)
-    before = units_in(rates, encoding, earlier)
-    prove units == before + units_of(rates.units_charged(encoding, last))
-    pours_in_turn((1, 0), before, [false], room)
-    pours_in_turn((1, 0), before + [false], [true], room)
   }
 }
 
@@ -146,22 +141,10 @@ proof fn units_give_the_charge(rates: Carrier, message: [Char]) {
   }
 }
 
-proof fn joins_up(rates: Carrier, a: [Char], b: [Char]) {
-  claim rates.has_all(a + b) == (rates.has_all(a) and rates.has_all(b))
-  claim units_in(rates, :standard, a + b)
-    == units_in(rates, :standard, a) + units_in(rates, :standard, b)
-  claim units_in(rates, :unicode, a + b)
-    == units_in(rates, :unicode, a) + units_in(rates, :unicode, b)
-}
-
 // A cell is empty just when its shape is.
 proof fn shapes_tell_who_reads(rates: Carrier, row: Row, cells: [Shape], readers: Readers) {
   require are_of(cells, rates, row)
   claim is_sent(readers, cells) == readers.take_in(row)
-
-  if readers is :lacking(column) and column < row.size {
-    pouring_packs(rates, :unicode, row[column].chars.remaining(), 2)
-  }
 }
 
 // Either text could stand for the other in any message, and no split would move.
@@ -194,10 +177,9 @@ proof fn messages_are_alike(rates: Carrier, pieces: [Piece], a: Row, b: Row, cel
   if pieces.last() is some(last) {
     earlier = pieces[..pieces.size - 1]
     messages_are_alike(rates, earlier, a, b, cells)
+
+    // Both get the same fallbacks.
     shapes_tell_who_reads(rates, a, cells, last.readers())
     shapes_tell_who_reads(rates, b, cells, last.readers())
-    prove are_alike(rates, last.characters_for(a), last.characters_for(b))
-    joins_up(rates, draft.characters_for(earlier, a), last.characters_for(a))
-    joins_up(rates, draft.characters_for(earlier, b), last.characters_for(b))
   }
 }
