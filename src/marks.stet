@@ -25,12 +25,10 @@ pub type Marked {
 pub fn mark(pieces: [Piece], row: Row, splits: [Part], style_of: fn(Piece) -> Style) -> Marked {
   var marked = Marked {}, sent = 0
   for piece in pieces {
-    // A part that begins just after a field is marked there, and not in the field's fallback.
-    if piece is not :fallback_end and piece.readers().include(row) {
-      marked.add_marks_through(splits, sent)
-    }
-
-    sent += piece.sent(row).char_count()
+    // A mark passes over an empty cell or an unused fallback, to where its part really begins.
+    size = piece.sent(row).char_count()
+    if size > 0 or piece is :keep_start | :keep_end { marked.add_marks_through(splits, sent) }
+    sent += size
     characters = unicode.graphemes(piece.typed()).list()
     for at, character in characters {
       if piece is :field(_) | :fallback_start(_)

@@ -80,3 +80,10 @@ test "every split is marked, whatever the fields" (items: Items, people: People)
   marked = mark(pieces, crews.people[0].row, crews.fit(pieces, 0).parts, _ => Style {})
   expect marked.text.count("┃") == 2 * max(people[0].parts(items).size - 1, 0)
 }
+
+test "a part that begins with a cell is marked at that field, and not at an empty one before it" {
+  pieces = draft.parse(["x", "y"], `123456789{x}{x|}{y}`)
+  row: Row = ["", "abcd"]
+  expect mark(pieces, row, tiny().fit(draft.message_for(pieces, row)).parts, _ => Style {}).text
+    == `123456789{x}{x|}┃2┃{y}`
+}
