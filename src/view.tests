@@ -630,3 +630,10 @@ test "long notes scroll, and leave the warnings and the message in view" {
   expect letters.all(letter => seen.contains("{letter}"))
   expect seen.contains("in place adds 2 parts.") and seen.contains("adds 2 parts to the list.")
 }
+
+test "the notes, the warnings and the hint can be drawn on a screen of any size" {
+  var desk = desk_with_list(crew_list, `{work date} {place} {` + tail)
+  desk.session.resize((each(0, 1, 40, 42, 43, 200), each(0, 1, 5, 60)))
+  _ = desk.press("{page_down}!")
+  expect desk.app.editor.text().ends_with("!") and desk.app.person == 1
+}
