@@ -1,5 +1,5 @@
 # textfit
-A full-screen composer for text messages. As you type, it marks where the message splits into paid parts, counts the parts with each recipient's name, shows which characters are raising the cost, and offers cheaper ones. It saves the final messages with their total cost. It sends nothing.
+A full-screen composer for text messages. As you type, it marks where the message splits into paid parts, counts the parts with each recipient's own name and details, shows which characters are raising the cost, and offers cheaper ones. It saves the final messages with their total cost. It sends nothing.
 
     stet build
     tmp/main sample/carrier.json sample/crews.csv tmp/messages.json
@@ -8,7 +8,7 @@ Paste this, and the 8 people in the sample cost 22 parts. Press Ctrl-R, and they
 
     Hello {name}, the footbridge crew meets on Friday 14 May at 7 am – please bring gloves. We’ll lay the deck if it’s dry. Ask Zoe for €5.
 
-A mark such as `┃2┃` shows where part 2 begins for the chosen person. A character is red if it's adding parts, and yellow if it could in a longer message.
+A mark such as `┃2┃` shows where part 2 begins for the chosen person. A character is red if it's adding parts, and yellow if it could in a longer message or for other people.
 
 | Key | What it does |
 |-|-|
@@ -16,24 +16,40 @@ A mark such as `┃2┃` shows where part 2 begins for the chosen person. A char
 | Ctrl-G | Goes to the person whose message costs most |
 | Ctrl-R | Takes the best offer, or the one chosen in its list |
 | Ctrl-Z | Undoes typing, or an offer |
-| Tab | Moves among the panels, and into a long offer, where Up and Down scroll or choose |
+| Tab | Moves among the panels, and into a long offer or note, where Up and Down scroll or choose |
 | Ctrl-S, Ctrl-Q | Saves, and quits |
 
+## Fields
+One message can serve every crew, since `{heading}` becomes each person's cell in that column of the list.
+
+    tmp/main sample/carrier.json sample/work_days.csv tmp/work_days.json
+
+Paste this, and the 6 people in that list cost 9 parts.
+
+    Hello {name}, your crew meets on {work date} at {place|the usual site}. Please bring gloves, and ask for {foreman}.
+
+The screen says `– in Work date adds 2 parts to the list.` A cell is always sent exactly as listed, and the list is never written to. So change `14–15 May` to `14-15 May` in the list yourself and start again, and they cost 7.
+
+- **Headings.** Capitals and outer spaces don't matter. A heading that's blank, begins with `=`, or has a brace or `|` can't be used. A `{` that begins no field and no `{=text}` stops offers and saving, and a hint lists the headings.
+- **Empty cells.** `{place|the usual site}` sends the text after the first `|` to those whose cell is empty, or has only spaces or invisible characters. `{note|}` sends them nothing there. This fallback can't hold a brace, and is otherwise like the rest of what you type.
+- **Gaps.** An empty cell in a field with no fallback is a gap. A warning says how many people have one and who is first, and nothing can be saved. Nor can it if anyone's whole message is blank.
+- **What cells cost.** A note above the chosen person's parts says what the costly characters in their name and other inserted cells add, compared with an ordinary letter for each. One at the top says the same for the whole list, leaving the `name` column as it is. Each shows only if a part is added.
+
 ## Names
-`{name}` becomes each recipient's name. No offer changes that, or any of these in what you type:
+`{name}` becomes each recipient's name. No offer changes that, any other cell or heading, or any of these in what you type, even in a fallback:
 - A recipient's name, or one word of it, in capitals or not, and with any kind of apostrophe. A listed word that ends in ’s counts without it too, so `Zoë’s crew` protects zoë.
 - Any word that has a capital, such as Zoë, O’Neil, Van’t or d’Arcy. The apostrophe in an English ending, as in Zoë’s, Don’t and We’ll, isn't part of a name.
 - An apostrophe at either end of such a word, as in Achieng’ and ‘Aisha. A single quotation mark looks the same, so retype the one in ‘Bring gloves’ by hand.
 - An invisible character inside one of those names, or between it and its apostrophe. It doesn't stop the name being found. Other invisible characters may be removed.
 - Whatever you write as `{=zoë}`, which is sent without the braces. Use it for any other name. `{={}` sends a brace.
 
-No program can be sure what's a name, so these need `{=…}`, or an offer may change them:
+No program can be sure what's a name, so these need `{=…}`, or an offer may change them. A fallback can't hold `{=…}`, so read an offer before you take it if one of them is there:
 - An unlisted name that doesn't look like one: all in lower case, or with a particle such as that of `van ’t Hoff` or `de’ Medici`, a dash such as that of `Anne–Marie`, or a final ’s, which is taken for a possessive.
 - A name in lower case whose accents differ from the list's, such as zoë when the list has Zoe.
 
 ## Files
 - **The carrier** is JSON, like sample/carrier.json, which has the usual GSM tables. `one_unit` and `two_units` list the standard encoding's characters. One character that's in neither puts a message in Unicode, where a character above U+FFFF, such as an emoji, takes two units. For each encoding, `single` is the most units in a message of one part, and `part` the most in each part of a longer one.
-- **The recipients** are UTF-8 CSV, with a column called `name`. A `phone` column is copied to the saved messages. If there's no column with that heading, or some of its cells are empty, you can still price and save the messages, but a warning stays on the screen. Other headings, such as `Mobile`, aren't guessed at.
+- **The recipients** are UTF-8 CSV, with a column called `name`, and any others for fields. A `phone` column is copied to the saved messages. If there's no column with that heading, or some of its cells are empty, you can still price and save the messages, but a warning stays on the screen. Other headings, such as `Mobile`, aren't guessed at.
 - **The messages** are saved as JSON, with each person's text, parts and cost, and the totals. Name the same file again to carry on from it.
 
 The file isn't watched, but it's read again whenever you save or quit:
@@ -47,7 +63,7 @@ Unsaved text doesn't outlive a closed window. If a signal stops the program, the
 - A message's parts cover every character once, whole and in order. Each part's units are counted exactly and fit, and no other split has fewer parts. A message is in Unicode just when the tables lack one of its characters.
 - The total is the sum of each person's own parts, for the text that's in the editor now.
 
-Reading the carrier's tables and the list from their files is only tested.
+Reading the carrier's tables and the list from their files is only tested, and so are which cells count as empty and which column a heading calls for.
 
 **Offers**
 - Every offer lowers that total, and would save less without any one of its substitutions. A pair of square brackets counts as one substitution.
@@ -55,8 +71,8 @@ Reading the carrier's tables and the list from their files is only tested.
 
 That a substitute has no brace is checked each time one is made. That it reads the same, that a swap is made in every ordinary place, and that the best offer is found, are only tested.
 
-**Names.** No offer changes any of these, and each is sent just as it was typed or listed:
-- `{name}`, and what's inside `{=…}`.
+**Names.** No offer changes any of these, and each is sent just as it was typed or listed. A name in a fallback is sent to those who get that fallback:
+- A field's cell, which for `{name}` is the person's name, and what's inside `{=…}`.
 - A word that has a capital, apart from an ’s that no letter follows, or the ending of a contraction that the program lists, such as Don’t and We’ll.
 - An apostrophe just before or after such a word, with any invisible characters between them. One that follows an ending is left out.
 - Typed text that matches a recipient's name or a word of it, with any invisible characters inside it, if no letter is joined to either end and what's visible is no longer than the longest name.
@@ -64,13 +80,14 @@ That a substitute has no brace is checked each time one is made. That it reads t
 These proofs share the program's idea of a letter, a capital, an apostrophe, an invisible character, a contraction, the words of a name (with or without ’s), and when two spellings match, so those are only tested.
 
 **Saving**
-- Each person gets one message, with their name and phone. Its text is what's in the editor, with their name for each `{name}` and without the braces of `{=…}`.
+- Each person gets one message, with their name and phone. Its text is what's in the editor, with their own row's cell for each field, or its fallback if that cell is empty, and without the braces of `{=…}`.
 - Its parts are the carrier's split of that text, and join up to it. Its cost is the price times its parts.
 - The saved total is the editor's total, and the total cost is the price times that.
-- Messages are refused as unfinished only if there's a stray `{`, or they're all blank.
+- Messages are refused as unfinished just when there's a stray `{`, or someone has a gap or a blank message.
+- The number of people with a gap, the first of them and their first such column are right for the text that's in the editor now.
 - A save counts as done only if its write succeeded. The program writes a file in no other way, and only after it has just found that file missing, or holding one of these: the messages being written, those that it has on record as its own, or those that the save was told it may replace. Another window or program could still save between that read and the write, and the later write then wins.
 - After the check on quitting, the text still counts as saved only if the file has just been read, and held the messages on record.
 
 That the record is what was last opened or saved, that `r` names just the messages that were asked about, turning the messages into JSON and back, reopening them, and what a failing disk leaves are only tested.
 
-**Everything else is only tested.** That includes all that's drawn (the numbers as shown, the marks, which characters are blamed, and the warning about phone numbers), the keys, and that quitting doesn't lose your text. Generated messages compare the counts, the marks and the saved parts with a separate model. The proofs are about calls that finish, so they don't rule out a panic.
+**Everything else is only tested.** That includes all that's drawn (the numbers as shown, the marks, which characters are blamed, the notes on what cells cost, the hint and the warnings), the keys, and that quitting doesn't lose your text. Generated messages compare the counts, the marks, the notes and the saved parts with a separate model. The proofs are about calls that finish, so they don't rule out a panic.
