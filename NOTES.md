@@ -1,7 +1,7 @@
 # Notes
 
 ## Open questions
-None.
+- If the messages are saved in `crews.json` beside the list `crews.csv`, or in a file that itself ends in `.csv`, the sheet's name is already taken. Rules 6 and 7 then win: the messages are saved, and the screen says that the sheet wasn't written. Should the sheet get another name there?
 
 ## Rules that must always hold
 1. The number of parts shown for each person is the number that the carrier charges for, even with characters that take two units.
@@ -11,6 +11,8 @@ None.
 5. The saved messages are the ones on the screen, and the saved total is their exact cost.
 6. Neither saving nor quitting loses a message, mine or one that the file is found to hold, without my say. Saving never overwrites some other kind of file.
 7. Each person's message has their own row's cells, exactly as listed, and none is saved with a gap. No offer changes a heading or a cell, and the list is never written to.
+8. Each row of the sheet has that person's own number, and exactly the text that was priced for them.
+9. After a save, the sheet has the messages just saved, or the screen says that it doesn't.
 
 ## Other rules
 - A character is a code point, as in the carrier's tables. So a flag, or a letter with a separate accent, may span two parts, which the phone joins again.
@@ -36,4 +38,9 @@ None.
 - The question about replacing quotes the start of the other text. If the file has yet other messages by the time of `r`, it's asked again. Escape, or an `r` that fails, goes back to the text and calls off any quitting.
 - Reopened messages count as unsaved if the list or the carrier has changed them or their cost.
 - Ctrl-Q and Ctrl-C ask whenever the text is Not saved, unless it's blank, and do nothing while a question is open. Once the file is found changed or unreadable, the text is Not saved until this run saves it again.
+- A file counts as a sheet if its first line is just `phone,message`, with or without a byte order mark or a CR. Any sheet is replaced unasked, even one that was edited by hand, so `may.json` and `may.txt` share one. An empty file isn't a sheet.
+- A dot that begins the saved file's name doesn't begin an ending, so `.may` gives `.may.csv`.
+- A phone of only spaces or invisible characters is no phone, so its cell in the sheet is empty. Any other is copied exactly. A cell that begins with U+FEFF is quoted too.
+- If another window replaces the messages before their sheet is written, the sheet is left to that window, and this one says that it wasn't written.
+- Any try at saving clears the line about a sheet that wasn't written, even one that's refused. If the line is there when a signal or Ctrl-C ends the program, it's printed to standard error.
 - After a signal, text that's unsaved, or that the file has lost, is printed to standard error and not saved, so that it can't replace final messages.
