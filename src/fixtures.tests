@@ -108,3 +108,16 @@ pub const crew_list = """
 
 // With this, a short message takes one standard part, or two in Unicode.
 pub const tail = " to bring the gloves and the long ropes to the north bank at seven tomorrow"
+
+// A number as the gateway has it, one as people write it, and none.
+pub const phone_list = """
+  name,phone,place
+  Amina,+254700000101,Kisumu
+  Wanjirũ,0700 000 103,"Siaya, north bank"
+  Halima,,
+  """
+
+// The sheet with these rows below its first.
+pub fn sheet_with(rows: [Text]) -> Text {
+  "phone,message\r\n" + rows.map(row => "{row}\r\n").join("")
+}

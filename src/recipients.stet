@@ -89,6 +89,6 @@ pub fn missing_phones(people: Recipients) -> MissingPhones? {
   if count == 0 { none } else { :empty_cells(count) }
 }
 
-fn looks_empty(cell: Str) -> Bool {
+pub fn looks_empty(cell: Str) -> Bool {
   cell.chars.all(char => char.is_space() or unicode.is_default_ignorable(char))
 }
