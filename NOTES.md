@@ -42,5 +42,5 @@
 - A dot that begins the saved file's name doesn't begin an ending, so `.may` gives `.may.csv`.
 - A phone of only spaces or invisible characters is no phone, so its cell in the sheet is empty. Any other is copied exactly. A cell that begins with U+FEFF is quoted too.
 - If another window replaces the messages before their sheet is written, the sheet is left to that window, and this one says that it wasn't written.
-- Any try at saving clears the line about a sheet that wasn't written, even one that's refused. If the line is there when a signal or Ctrl-C ends the program, it's printed to standard error.
+- Any try at saving clears the line about a sheet that wasn't written, even one that's refused. If it still stands when the program ends, it's also printed to standard error, since a quick Ctrl-Q or a signal may come before it's drawn.
 - After a signal, text that's unsaved, or that the file has lost, is printed to standard error and not saved, so that it can't replace final messages.

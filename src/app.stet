@@ -1,4 +1,5 @@
 // What the composer holds, and what the user can do to it. This module draws nothing.
+import system { Setting }
 import extra/tui
 import ./cell_costs { CellCost, CostlyRows }
 import ./culprits { Culprits }
@@ -8,6 +9,7 @@ import ./mailing { Mailing }
 import ./offers { Offer }
 import ./outbox { OtherMessages, Outbox }
 import ./recipients { MissingPhones, Row }
+import ./sheet
 import ./substitutes
 
 // What's known about the text in the editor. It's worked out once for each change.
@@ -84,6 +86,8 @@ pub type App {
   saved_text: Text? = none,
   // Why the last save failed, until the text changes.
   pub readonly save_problem: Text? = none,
+  // Why the last save wrote the messages but not their sheet, until the text changes.
+  pub readonly sheet_problem: Text? = none,
 }
   // The total and the offers on the screen are never those of an earlier text.
   claim @review.is_of(@mailing.value, @editor.text())
@@ -140,7 +144,7 @@ pub fn App.ask_if_unsaved(edit self, path: Path) -> Bool {
 }
 
 // `agreed` is the other messages that the user has just chosen to replace.
-pub fn App.save(edit self, path: Path, agreed: Frozen<Outbox>? = none) {
+pub fn App.save(edit self, file: Setting, agreed: Frozen<Outbox>? = none) {
   claim before Outbox.save(_, _, allowed) {
     every named in allowed { named == (old self).own_messages or named == agreed }
   }
@@ -167,13 +171,13 @@ pub fn App.save(edit self, path: Path, agreed: Frozen<Outbox>? = none) {
 
   claim @editor.contents() == (old @editor).contents()
 
-  (@other_messages, @save_problem) = (none, none)
+  (@other_messages, @save_problem, @sheet_problem) = (none, none, none)
   messages = Outbox.of(@mailing.value, @review.pieces) catch e {
     @save_problem = "{e}"
     return
   }
 
-  messages.save(path, [@own_messages, agreed].filter_map(named => named)) catch e {
+  messages.save("{file}", [@own_messages, agreed].filter_map(named => named)) catch e {
     // Even a write that fails may have replaced the file, so the earlier text may be gone from it.
     @saved_text = none
     match e {
@@ -184,6 +188,7 @@ pub fn App.save(edit self, path: Path, agreed: Frozen<Outbox>? = none) {
     return
   }
 
+  sheet.save(messages, file) catch e { @sheet_problem = "{e}" }
   (@saved_text, @own_messages) = (@editor.text(), Frozen.of(messages))
 }
 
@@ -255,8 +260,10 @@ fn set_text(edit editor: tui.Editor, before_cursor: Str, after_cursor: Str) {
   editor.set_text(before_cursor, after_cursor)
 }
 
-// The chosen offer and the reason for a failed save were about the earlier text.
-fn App.forget_choices(edit self) { (@chosen_offer, @save_problem) = (0, none) }
+// The chosen offer and whatever went wrong with a save were about the earlier text.
+fn App.forget_choices(edit self) {
+  (@chosen_offer, @save_problem, @sheet_problem) = (0, none, none)
+}
 
 // Shows the message for a later or an earlier person, going round at the ends of the list.
 pub fn App.step_person(edit self, step: Int) {

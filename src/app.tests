@@ -3,7 +3,7 @@ import ./carrier { Carrier }
 import ./crew_model { Items, People }
 import ./fixtures { Tokens, crew_list, gsm_json_with, mailing_of, mailing_to, spell, tiny }
 
-with Fs, Disk = FakeDisk.new()
+with Fs, Disk, FileInfo, FileControl = FakeDisk.new()
 
 // Each has a character with a cheaper substitute. The lower-case ones are on the list.
 table Person   | name: Str {

@@ -4,7 +4,7 @@
 import cli
 import io
 import screen_io { ScreenIo }
-import system
+import system { Setting }
 import terminal
 import extra/term_ui as ui
 import ./app { App }
@@ -12,21 +12,22 @@ import ./carrier { Carrier }
 import ./mailing { Mailing }
 import ./outbox
 import ./recipients
+import ./sheet
 import ./view
 
 // Composes a text message for a list of people, and shows what it will cost.
 data Options {
   carrier: cli.File,     // the carrier's character tables, part sizes and price, as JSON
   recipients: cli.File,  // a CSV file with a column called name, and perhaps one called phone
-  messages: cli.File,    // the JSON file to save in. If it exists, its message is opened
+  messages: cli.File,    // the JSON file to save in, or carry on from. A CSV sheet goes beside it
 }
 
 Options is cli.Cli {
   carrier as "CARRIER", recipients as "RECIPIENTS", messages as "MESSAGES"
 }
 
-// Nothing else writes a file, so nothing gets round the check that this makes.
-claim never uses files except [files.read, outbox.Outbox.save]
+// Nothing else writes a file, so nothing gets round the checks that these make.
+claim never uses files except [files.read, outbox.Outbox.save, sheet.save]
 
 // How long the program has to finish after a signal such as SIGTERM.
 const time_to_stop = 5s
@@ -51,7 +52,7 @@ fn load(options: Options) -> App {
 }
 
 // Takes over the terminal, runs the view until it ends, and then puts the terminal back.
-fn run_on_screen(edit app: App, file: Path) -> ui.Ending {
+fn run_on_screen(edit app: App, file: Setting) -> ui.Ending {
   (ending, received) = terminal.full_screen(time_to_stop, screen => with ScreenIo = screen.io() {
     ui.run(edit app, (edit draft, edit provider) => with ui.View = edit provider {
       view.show(edit draft, file)
@@ -67,7 +68,14 @@ fn run_on_screen(edit app: App, file: Path) -> ui.Ending {
 
 fn run(options: Options) -> u8 {
   var app = load(options)
-  match run_on_screen(edit app, options.messages.path()) {
+  ending = run_on_screen(edit app, options.messages.setting())
+
+  // A key or a signal that comes during a save ends the program before the screen can say this.
+  if app.sheet_problem is some(problem) {
+    io.print_error("textfit: the sheet wasn't written: {problem}")
+  }
+
+  match ending {
     :quit => 0
     :interrupted => {
       // A half-written text mustn't replace final messages, so it's printed and not saved.

@@ -1,4 +1,5 @@
 // These tests run the real main on a fake terminal. Time is simulated, so waiting takes no time.
+import file_details
 import sim
 import sockets { FakeSignals }
 import system { FakeDisk, FakeEnv, FakeLog, FakeStdin, FakeStdout }
@@ -15,7 +16,7 @@ fn disk_with_inputs() -> FakeDisk {
 }
 
 with Env = FakeEnv { vars: Map(), arguments: ["carrier.json", "crews.csv", "out.json"] },
-  Fs, Disk = disk_with_inputs(),
+  Fs, Disk, FileInfo, FileControl = disk_with_inputs(),
   Log = FakeLog.new(),
   Signals = FakeSignals.new(),
   Stderr = FakeStderr {},
@@ -193,4 +194,55 @@ test "if two windows save at the same time, only the one whose text is in the fi
       expect held.draft == window.editor.text()
     }
   })
+}
+
+const greetings = "phone,message\r\n0701,Hi Amina\r\n0702,Hi Wanjirũ\r\n"
+
+fn greet_and_save_in(file: Str) {
+  run_as_written()
+  Env.arguments = ["carrier.json", "crews.csv", file]
+  Stdin.after(1s, `Hi {name}` + "\x13\x11")
+  expect main() == 0
+}
+
+test "the sheet is beside the saved file, with .csv for its last ending" {
+  (file, beside) = each(
+    ("may.json", "may.csv"),
+    ("may", "may.csv"),
+    ("sent/may.14.json", "sent/may.14.csv"),
+    ("sent.old/may", "sent.old/may.csv"),
+    (".may", ".may.csv"),
+  )
+  io.make_folders("sent")
+  io.make_folders("sent.old")
+  greet_and_save_in(file)
+  expect Fs.files.get(beside)?.utf8_lossy() == greetings and Fs.files.size == 4
+}
+
+test "without their sheet the messages open as saved, and only a save writes it again" {
+  greet_and_save_in("may.json")
+  io.remove("may.csv")
+  expect load(cli.read<Options>("textfit")).is_saved()
+  Stdin.after(1s, "\x11")
+  expect main() == 0 and not Fs.files.has("may.csv")
+  Stdin.after(1s, "\x13\x11")
+  expect main() == 0 and io.read_text("may.csv") == greetings
+}
+
+test "the sheet never replaces the list, even through a link, or the messages themselves" {
+  file = each("crews.json", "linked.json", "may.csv")
+  file_details.make_symlink("crews.csv", "linked.csv")
+  greet_and_save_in(file)
+  expect Fs.files.get("crews.csv") == disk_with_inputs().files.get("crews.csv")
+  expect load(cli.read<Options>("textfit")).is_saved()
+  expect Stderr.bytes.ends_with(".csv holds something other than a sheet\n")
+}
+
+test "a sheet that wasn't written is reported, however soon the program ends" {
+  run_as_written()
+  Fs.denied = ["out.csv"]
+  Stdin.after(1s, "Hi\x13" + each("\x11", "\x03", ""))
+  Signals.after(2s, :term)
+  _ = main()
+  expect Stderr.bytes == `textfit: the sheet wasn't written: "out.csv": access is denied` + "\n"
 }

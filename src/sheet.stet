@@ -1,7 +1,12 @@
 // The sheet for the gateway's bulk upload: each person's number and whole text, as CSV.
 import csv
+import io
+import system { Setting }
 import ./outbox { Message, Outbox }
 import ./recipients
+
+// How long a save waits for another window to finish writing the sheet.
+const time_for_turn = 5s
 
 pub fn text_of(saved: Outbox) -> Text {
   // The writer for spreadsheets would put a ' before +254…, and so change the number.
@@ -14,4 +19,30 @@ pub fn text_of(saved: Outbox) -> Text {
 fn row_for(message: Message) -> List<Text> {
   phone = message.phone else ""
   [if recipients.looks_empty(phone) { "" } else { phone }, message.text]
+}
+
+// `file` is the one that the messages are saved in.
+pub fn path_beside(file: Setting) -> Path {
+  if file.with_extension("csv") is some(name) { "{name}" } else { "{file}.csv" }
+}
+
+// No list passes, since a list has a column called name.
+fn is_sheet(contents: [u8]) -> Bool {
+  (first_line, _) = (contents.strip_prefix("\u{feff}") else contents).cut('\n')
+  first_line == "phone,message" or first_line == "phone,message\r"
+}
+
+type OtherFile { path: Text }
+
+OtherFile is Shown {
+  fn text(self) -> Text { "{@path} holds something other than a sheet" }
+}
+
+// Nobody chose the sheet's name, so it may be that of the list, or of the saved file itself.
+pub fn save(saved: Outbox, file: Setting) {
+  path = path_beside(file)
+  io.update(path, wait: time_for_turn, held => {
+    if held is some(contents) and not is_sheet(contents) { fail OtherFile { path: path.display() } }
+    text_of(saved).into_bytes()
+  })
 }

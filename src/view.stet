@@ -1,4 +1,5 @@
 // What the screen shows, and what each key does.
+import system { Setting }
 import unicode
 import extra/term_ui as ui
 import extra/tui { Style }
@@ -46,7 +47,7 @@ const recipient_columns = [
 ]
 
 // This runs again after every key, so it changes the state only inside a handler.
-pub fn show(edit app: App, file: Path) {
+pub fn show(edit app: App, file: Setting) {
   total_line(app)
   if app.missing_phones is some(missing) { ui.label(" {missing}", style: warning) }
   if app.review.gaps is some(found) { gap_warning(app, found) }
@@ -69,6 +70,10 @@ pub fn show(edit app: App, file: Path) {
   })
 
   if app.save_problem is some(problem) { ui.text("Can't save: {problem}", style: alarm) }
+  if app.sheet_problem is some(problem) {
+    ui.text("The sheet wasn't written: {problem}", style: alarm)
+  }
+
   shortcuts(edit app, file)
   if app.other_messages is some(found) {
     replace_dialog(edit app, file, found)
@@ -79,7 +84,7 @@ pub fn show(edit app: App, file: Path) {
   }
 }
 
-fn quit_dialog(edit app: App, file: Path) {
+fn quit_dialog(edit app: App, file: Setting) {
   ui.dialog("quit", "The messages aren't saved", () => {
     if ui.is_pressed(:char('s'), help: "save and quit") {
       app.save(file)
@@ -92,7 +97,7 @@ fn quit_dialog(edit app: App, file: Path) {
   })
 }
 
-fn replace_dialog(edit app: App, file: Path, found: Frozen<Outbox>) {
+fn replace_dialog(edit app: App, file: Setting, found: Frozen<Outbox>) {
   ui.dialog("replace", "The file has other messages", () => {
     ui.column(height: :at_most(shown_draft_rows), () => ui.text(found.draft))
     if ui.is_pressed(:char('r'), help: "replace them") {
@@ -105,14 +110,21 @@ fn replace_dialog(edit app: App, file: Path, found: Frozen<Outbox>) {
   })
 }
 
-// After "save and quit", a save that failed goes back to the text, and one that asks has to wait.
+// After "save and quit", a save that failed or wrote no sheet goes back to the text, which says
+// why. One that asks has to wait.
 fn quit_once_saved(edit app: App) {
-  if app.is_saved() { ui.quit() } else if app.other_messages is none { app.go_back() }
+  if app.is_saved() and app.sheet_problem is none {
+    ui.quit()
+  } else if app.other_messages is none {
+    app.go_back()
+  }
 }
 
-fn shortcuts(edit app: App, file: Path) {
+fn shortcuts(edit app: App, file: Setting) {
   // With nothing to lose, the key is passed on: Ctrl-Q to its shortcut, and Ctrl-C to the library.
-  ui.intercept_keys(event => event is :key(:char('q' | 'c'), :ctrl) and app.ask_if_unsaved(file))
+  ui.intercept_keys(
+    event => event is :key(:char('q' | 'c'), :ctrl) and app.ask_if_unsaved("{file}")
+  )
   if ui.is_pressed(:char('s'), mods: :ctrl, help: "save") { app.save(file) }
   if ui.is_pressed(:char('q'), mods: :ctrl, help: "quit") { ui.quit() }
 

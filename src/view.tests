@@ -2,7 +2,7 @@
 import io
 import system { FakeDisk }
 import extra/tui
-import ./fixtures { Crew, Tokens, crew_list, tail }
+import ./fixtures { Crew, Tokens, crew_list, phone_list, sheet_with, tail }
 
 const up = "\x1b[A"
 const down = "\x1b[B"
@@ -21,7 +21,7 @@ const undo = "\x1a"
 const quit_question = "The messages aren't saved"
 const replace_question = "The file has other messages"
 
-with Fs, Disk = FakeDisk.new()
+with Fs, Disk, FileInfo, FileControl = FakeDisk.new()
 
 type Desk { app: App, session: ui.Session }
 
@@ -647,4 +647,115 @@ test "the second sample costs what README.md says" {
   expect screen.contains("6 people: 9 parts") and screen.contains("Saved")
   expect screen.contains("– in Work date adds 2 parts to the list.")
   expect desk_with_list(work_days.utf8_lossy().replace("–", "-"), typed).app.review.total_parts == 7
+}
+
+const no_sheet = "The sheet wasn't written: "
+
+fn sheet_in_file() -> Text? { Fs.files.get("out.csv")?.utf8_lossy() }
+
+// The sheet that sends one text to the three people of `phone_list`.
+fn sheet_of(cell: Str) -> Text {
+  sheet_with(["+254700000101,{cell}", "0700 000 103,{cell}", ",{cell}"])
+}
+
+fn greetings() -> Text {
+  sheet_with(["+254700000101,Hi Amina", "0700 000 103,Hi Wanjirũ", ",Hi Halima"])
+}
+
+fn after_greeting() -> Desk {
+  var desk = desk_with_list(phone_list, `Hi {name}`)
+  screen = desk.press(save)
+  expect screen.contains("3 people: 3 parts") and screen.contains("Saved")
+  expect sheet_in_file() == greetings() and not screen.contains(no_sheet)
+  desk
+}
+
+const erase_greeting = "\x7f".repeat(9)
+
+test "each save brings the sheet up to date with no question, in that run or a later one" {
+  var desk = after_greeting()
+  if each(false, true) {
+    desk.app = App.resume(fixtures.mailing_of(phone_list), Outbox.from_json(io.read("out.json")))
+  }
+
+  expect desk.press(erase_greeting + `Meet at {place|the "old" ford}` + save).contains("Saved")
+  expect sheet_in_file() == sheet_with([
+    "+254700000101,Meet at Kisumu",
+    `0700 000 103,"Meet at Siaya, north bank"`,
+    `,"Meet at the ""old"" ford"`,
+  ])
+}
+
+test "a save on quitting writes the sheet, with each long message whole" {
+  var desk = desk_with_list(phone_list)
+  expect desk.press("Hi\r" + "a".repeat(200)).contains("3 people: 6 parts")
+  _ = desk.press("{quit_key}s")
+  expect desk.session.has_quit() and sheet_in_file() == sheet_of("\"Hi\n{"a".repeat(200)}\"")
+}
+
+test "a refused save leaves both files alone, and makes neither" {
+  expect desk_with_list(phone_list, `Meet at {place}`).press(save).contains("Can't save: 1 person")
+  expect Fs.files.is_empty()
+
+  var desk = after_greeting()
+  before = copy Fs.files
+  expect desk.press(erase_greeting + `Meet at {place}` + save).contains("Can't save: 1 person")
+  expect Fs.files == before
+}
+
+test "a save that fails leaves the sheet alone" {
+  var desk = after_greeting()
+  if each(false, true) { Fs.denied = ["out.json"] } else { io.save("out.json", "eggs") }
+  expect desk.press("!{save}").contains("Can't save") and sheet_in_file() == greetings()
+}
+
+test "another window's sheet is replaced only along with its messages" {
+  var first = desk_with_list(phone_list), second = desk_with_list(phone_list)
+  _ = first.press("Friday{save}")
+  expect second.press("Monday{save}").contains(replace_question)
+  _ = second.press(escape_key)
+  expect sheet_in_file() == sheet_of("Friday")
+  _ = second.press("{save}r")
+  expect sheet_in_file() == sheet_of("Monday")
+}
+
+test "a save on quitting that writes no sheet goes back to the text, and says why" {
+  answers = each("s", "sr")
+  if answers == "sr" { _ = Desk.new("Friday").press(save) }
+  io.remove("out.csv")
+  io.make_folders("out.csv")
+  var desk = desk_with_list(phone_list)
+  screen = desk.press("Hi{quit_key}{answers}")
+  expect not desk.session.has_quit() and draft_in_file() == "Hi"
+  expect not screen.contains(quit_question) and not screen.contains(replace_question)
+  expect screen.contains("Saved") and screen.contains(no_sheet + `"out.csv": it's a folder`)
+  _ = desk.press(quit_key)
+  expect desk.session.has_quit()
+}
+
+test "the screen says that the sheet wasn't written until the next edit or save" {
+  var desk = desk_with_list(phone_list, "it’s" + tail)
+  Fs.denied = ["out.csv"]
+  expect desk.press("!{save}").contains(no_sheet + `"out.csv": access is denied`)
+  expect desk.press(page_down + left + costliest + save).contains(no_sheet)
+  Fs.denied = []
+  expect desk.press(page_up + left + "\t").contains(no_sheet)
+  keys = each(back_tab + "a", undo, replace_key, save)
+  expect not desk.press(keys).contains(no_sheet) and Fs.files.has("out.csv") == (keys == save)
+}
+
+test "another kind of file with the sheet's name isn't saved over" {
+  other = each("eggs", "", "phone,message,name\r\n0701,Hi,Amina\r\n", "name\nphone,message\r\n")
+  io.save("out.csv", other)
+  screen = Desk.new("Hi").press(save)
+  expect screen.contains(no_sheet + "out.csv holds something other than a sheet")
+  expect screen.contains("Saved") and draft_in_file() == "Hi" and sheet_in_file() == other
+}
+
+test "a sheet that another program has saved again is still brought up to date" {
+  io.save(
+    "out.csv",
+    each("\u{feff}phone,message\r\n1,a\r\n", "phone,message\n1,a", "phone,message"),
+  )
+  _ = after_greeting()
 }
