@@ -246,3 +246,35 @@ test "a sheet that wasn't written is reported, however soon the program ends" {
   _ = main()
   expect Stderr.bytes == `textfit: the sheet wasn't written: "out.csv": access is denied` + "\n"
 }
+
+// The sheet's text for Amina, who has no phone, after the power has failed.
+fn lasting_sheet() -> Text? {
+  Disk.restart(Sim.below(9))
+  Fs.files.get("out.csv")?.utf8_lossy()
+}
+
+test "whatever the disk does, the sheet is whole, and it's the new one or the screen says not" {
+  (earlier, later) = (fixtures.sheet_with([",Friday"]), fixtures.sheet_with([",Friday!"]))
+  var state = after_saving("Friday")
+  _ = state.type_in(:paste("!"))
+  simulate(() => state.save("out.json"))
+  held = lasting_sheet()
+  if not state.is_saved() {
+    expect held == earlier and state.sheet_problem is none
+  } else {
+    expect held == later or (held == earlier and state.sheet_problem is not none)
+  }
+}
+
+test "if two windows save at the same time, the one whose text is in the file has its sheet" {
+  simulate(() => {
+    (first, second) = tasks.all(() => after_saving("Friday"), () => after_saving("Monday"))
+    var windows = [first, second]
+    for edit window in windows { window.check_file("out.json") }
+    for window in windows {
+      if window.has_unsaved_work() or window.sheet_problem is not none { continue }
+      expect Fs.files.get("out.csv")?.utf8_lossy()
+        == fixtures.sheet_with([",{window.editor.text()}"])
+    }
+  })
+}

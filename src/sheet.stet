@@ -1,6 +1,7 @@
 // The sheet for the gateway's bulk upload: each person's number and whole text, as CSV.
 import csv
 import io
+import json
 import system { Setting }
 import ./outbox { Message, Outbox }
 import ./recipients
@@ -32,17 +33,31 @@ fn is_sheet(contents: [u8]) -> Bool {
   first_line == "phone,message" or first_line == "phone,message\r"
 }
 
-type OtherFile { path: Text }
+type Refusal = other_file(path: Text) | superseded
 
-OtherFile is Shown {
-  fn text(self) -> Text { "{@path} holds something other than a sheet" }
+Refusal is Shown {
+  fn text(self) -> Text {
+    match self {
+      :other_file(path) => "{path} holds something other than a sheet"
+      :superseded => "something else has just changed the saved messages"
+    }
+  }
 }
 
-// Nobody chose the sheet's name, so it may be that of the list, or of the saved file itself.
+// Call this once `saved` has been written to `file`.
 pub fn save(saved: Outbox, file: Setting) {
-  path = path_beside(file)
-  io.update(path, wait: time_for_turn, held => {
-    if held is some(contents) and not is_sheet(contents) { fail OtherFile { path: path.display() } }
-    text_of(saved).into_bytes()
-  })
+  io.update(path_beside(file), wait: time_for_turn, held => replacement(held, saved, file))
+}
+
+// What to write in place of `held`, which is what's now at the sheet's name.
+fn replacement(held: [u8]?, saved: Outbox, file: Setting) -> List<u8> {
+  // Nobody chose the sheet's name, so it may be that of the list, or of the saved file itself.
+  if held is some(contents) and not is_sheet(contents) {
+    fail Refusal.other_file(path_beside(file).display())
+  }
+
+  // Windows take turns here, so a slow one can't put its sheet beside another's later messages.
+  in_file = outbox.read_saved("{file}") catch json.Error(_) { none }
+  if in_file != saved { fail Refusal.superseded }
+  text_of(saved).into_bytes()
 }

@@ -1,3 +1,4 @@
+import system { FakeDisk }
 import ./fixtures { phone_list, sheet_with }
 
 fn messages_for(list: Str, typed: Str) -> Outbox {
@@ -53,4 +54,11 @@ test "any numbers and texts are quoted just where they have to be" (people: Phon
 
   list = fixtures.csv_of(["name", "phone", "note"], listed)
   expect text_of(messages_for(list, `{note}`)) == sheet_with(expected)
+}
+
+test "no sheet is written for messages that the file no longer holds"
+    with Fs, Disk, FileInfo, FileControl = FakeDisk.new() {
+  io.save("may.json", each(messages_for(phone_list, "Monday").to_json(), "eggs"))
+  expect save(messages_for(phone_list, "Friday"), "may.json") fails :superseded
+  expect not Fs.files.has("may.csv")
 }
