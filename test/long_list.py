@@ -1,7 +1,7 @@
 #!/usr/bin/env python3
 """Pastes messages for 10,000 people into the built program, times some keys, takes its offer, and
-checks the saved file against counts made with Python's own UTF-16."""
-import fcntl, json, os, pty, random, signal, string, struct, termios, time
+checks the saved file against counts made with Python's own UTF-16, and the sheet against its CSV."""
+import csv, fcntl, io, json, os, pty, random, signal, string, struct, tempfile, termios, time
 from decimal import Decimal
 
 ONE_UNIT, TWO_UNITS = string.ascii_letters + string.digits + " ,.'-\"é", "€[]"
@@ -69,6 +69,14 @@ def check_file(out, names, texts):
     assert saved["total_cost"] == Decimal("0.0079") * saved["total_parts"]
 
 
+def check_sheet(path, phones, texts):
+    expected = io.StringIO(newline="")
+    rows = [(phone, text + KEYS) for phone, text in zip(phones, texts)]
+    csv.writer(expected).writerows([("phone", "message")] + rows)
+    with open(path, "rb") as file:
+        assert file.read() == expected.getvalue().encode()
+
+
 def random_name():
     letters = string.ascii_lowercase * 3 + "éũ’𠮷"
     return "N" + "".join(random.choices(letters, k=random.randint(1, 25)))
@@ -79,32 +87,40 @@ def long_message(names):
     write_inputs([["name"]] + [[name] for name in names])
     compose_and_save(pasted, "names.json")
     cheaper = pasted.translate(CHEAPER)
-    check_file("names.json", names, [cheaper.replace("{name}", name) for name in names])
+    texts = [cheaper.replace("{name}", name) for name in names]
+    check_file("names.json", names, texts)
+    check_sheet("names.csv", [""] * len(names), texts)
 
 
-def four_fields_for_200_crews(names):
+def four_fields_for_200_crews(names, folder):
     crews = [
         (random.choice(["Friday 14 May", "14–15 May", "3 June [or 4]"]),
          random.choice([random_name(), ""]),
          random_name())
         for _ in range(200)
     ]
-    rows = [(name, *random.choice(crews)) for name in names]
-    write_inputs([("name", "Work date", "place", "foreman")] + rows)
+    phones = [f"+2547{i:08}" for i in range(len(names))]
+    rows = [(name, phone, *random.choice(crews)) for name, phone in zip(names, phones)]
+    write_inputs([("name", "phone", "Work date", "place", "foreman")] + rows)
     fields = "{name}, come on {work date} to {place|the chief’s camp} and ask {foreman}. "
     rest = ("we’ll meet – as “agreed” with the crew, €5 each. " * 5)[:300 - len(fields)]
-    seconds = compose_and_save(fields + rest, "crews.json")
+    seconds = compose_and_save(fields + rest, f"{folder}/crews.json")
     assert seconds < 0.1, f"a key took {seconds:.3f} s"
 
     fallback, cheaper = "the chief's camp", rest.translate(CHEAPER)
-    check_file("crews.json", names, [
+    texts = [
         f"{name}, come on {date} to {place or fallback} and ask {foreman}. {cheaper}"
-        for name, date, place, foreman in rows
-    ])
+        for name, _, date, place, foreman in rows
+    ]
+    check_file(f"{folder}/crews.json", names, texts)
+    check_sheet(f"{folder}/crews.csv", phones, texts)
 
 
 signal.alarm(120)
 random.seed(1)
 people = [random_name() for _ in range(10_000)]
 long_message(people)
-four_fields_for_200_crews(people)
+
+# Only the built program enforces its limits, which have to allow a sheet in any folder.
+with tempfile.TemporaryDirectory() as elsewhere:
+    four_fields_for_200_crews(people, elsewhere)
