@@ -157,6 +157,7 @@ pub fn App.save(edit self, file: Setting, agreed: Frozen<Outbox>? = none) {
       and saved.messages.size == app.mailing.people.size
       and every i, person in app.mailing.people {
         saved.messages[i].text == draft.meant_for(app.mailing.headings, saved.draft, person.row)
+          and saved.messages[i].phone == person.phone
           and not gaps.has_gap(app.review.pieces, person.row)
       }
   }
@@ -169,6 +170,15 @@ pub fn App.save(edit self, file: Setting, agreed: Frozen<Outbox>? = none) {
       and (@saved_text is none or (Outbox.save never called and @saved_text == old @saved_text))
   }
 
+  // A sheet is written only for messages that have just been saved, and beside their file.
+  claim before Outbox.save(_, path, _) { path == outbox.path_of(file) }
+  claim before sheet.save(written, beside) {
+    beside == file and last Outbox.save(saved, _, _) returned _ and written == saved
+  }
+
+  // After each save the sheet has been written, or there's a problem to show, and never both.
+  claim (@sheet_problem is not none) == (Outbox.save returned _ and not sheet.save returned _)
+
   claim @editor.contents() == (old @editor).contents()
 
   (@other_messages, @save_problem, @sheet_problem) = (none, none, none)
@@ -177,7 +187,7 @@ pub fn App.save(edit self, file: Setting, agreed: Frozen<Outbox>? = none) {
     return
   }
 
-  messages.save("{file}", [@own_messages, agreed].filter_map(named => named)) catch e {
+  messages.save(outbox.path_of(file), [@own_messages, agreed].filter_map(named => named)) catch e {
     // Even a write that fails may have replaced the file, so the earlier text may be gone from it.
     @saved_text = none
     match e {

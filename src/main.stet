@@ -53,6 +53,9 @@ fn load(options: Options) -> App {
 
 // Takes over the terminal, runs the view until it ends, and then puts the terminal back.
 fn run_on_screen(edit app: App, file: Setting) -> ui.Ending {
+  claim before outbox.Outbox.save(_, path, _) { path == outbox.path_of(file) }
+  claim before sheet.save(_, beside) { beside == file }
+
   (ending, received) = terminal.full_screen(time_to_stop, screen => with ScreenIo = screen.io() {
     ui.run(edit app, (edit draft, edit provider) => with ui.View = edit provider {
       view.show(edit draft, file)
@@ -67,6 +70,10 @@ fn run_on_screen(edit app: App, file: Setting) -> ui.Ending {
 }
 
 fn run(options: Options) -> u8 {
+  // The limits allow any file, so these keep the writes to the one that's named and its sheet.
+  claim before outbox.Outbox.save(_, path, _) { path == outbox.path_of(options.messages.setting()) }
+  claim before sheet.save(_, file) { file == options.messages.setting() }
+
   var app = load(options)
   ending = run_on_screen(edit app, options.messages.setting())
 

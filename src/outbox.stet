@@ -3,6 +3,7 @@ part proofs/outbox
 
 import io
 import json { Json }
+import system { Setting }
 import ./carrier { Carrier, Encoding, Fit, Money }
 import ./draft { Piece }
 import ./gaps { Gaps }
@@ -149,6 +150,9 @@ pub fn Outbox.to_json(self) -> Text { json.pretty(json.encode(self)) + "\n" }
 
 // Fails for any other kind of file, which is what keeps a save from replacing one.
 pub fn Outbox.from_json(bytes: [u8]) -> Outbox { json.decode_strict<Outbox>(bytes) }
+
+// A claim can't write out a Path, so it calls this.
+pub fn path_of(file: Setting) -> Path { "{file}" }
 
 // Returns none if there's no such file, and fails if it holds anything else.
 pub fn read_saved(file: Path) -> Outbox? {

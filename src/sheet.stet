@@ -9,11 +9,43 @@ import ./recipients
 // How long a save waits for another window to finish writing the sheet.
 const time_for_turn = 5s
 
+// The message's number, or nothing if it has none, and then its whole text.
+spec fn is_row_of(cells: [List<u8>], message: Message) -> Bool {
+  cells.size == 2
+    and cells[1] == message.text.bytes
+    and if message.phone is some(phone) and not recipients.looks_empty(phone) {
+      cells[0] == phone.bytes
+    } else {
+      cells[0].is_empty()
+    }
+}
+
 pub fn text_of(saved: Outbox) -> Text {
+  // Read as CSV, it has the headings and then one row for each message, whatever is in them.
+  claim csv.is_table(result, ',', system.no_limit) and not result.starts_with("\u{feff}")
+  claim {
+    rows = csv.table_of(result, ',')
+    rows.size == saved.messages.size + 1
+      and rows[0].size == 2
+      and rows[0][0] == "phone".bytes
+      and rows[0][1] == "message".bytes
+      and every i, message in saved.messages { is_row_of(rows[i + 1], message) }
+  }
+
   // The writer for spreadsheets would put a ' before +254…, and so change the number.
   var writer = csv.Writer.for_programs(',')
-  writer.write_row(["phone", "message"])
-  for message in saved.messages { writer.write_row(row_for(message)) }
+  headings: List<Text> = ["phone", "message"]
+  rows = [headings] + saved.messages.map(row_for)
+  for at, row in rows {
+    invariant not writer.escapes_formulas() and writer.separator_byte() == ','
+    invariant csv.is_written_table(writer.pending_text(), rows[..at], ',', false)
+
+    spec before = writer
+    writer.write_row(row)
+    proof csv.written_table_grows(writer.pending_text(), before.pending_text(), rows, at, before)
+  }
+
+  proof csv.written_table_reads_back(writer.pending_text(), rows, ',', false)
   writer.take_text()
 }
 
@@ -46,18 +78,29 @@ Refusal is Shown {
 
 // Call this once `saved` has been written to `file`.
 pub fn save(saved: Outbox, file: Setting) {
+  claim never uses files except [files.read, io.update]
+  claim before io.update(path, _, _, _) { path == path_beside(file) }
+  claim before replacement(_, written, beside) { written == saved and beside == file }
+  claim if succeeds { io.update returned _ }
+
   io.update(path_beside(file), wait: time_for_turn, held => replacement(held, saved, file))
 }
 
 // What to write in place of `held`, which is what's now at the sheet's name.
 fn replacement(held: [u8]?, saved: Outbox, file: Setting) -> List<u8> {
+  claim if succeeds { result == text_of(saved).bytes }
+  claim if succeeds and held is some(contents) { is_sheet(contents) }
+  claim if succeeds {
+    last outbox.read_saved(outbox.path_of(file)) returned found and found == saved
+  }
+
   // Nobody chose the sheet's name, so it may be that of the list, or of the saved file itself.
   if held is some(contents) and not is_sheet(contents) {
     fail Refusal.other_file(path_beside(file).display())
   }
 
   // Windows take turns here, so a slow one can't put its sheet beside another's later messages.
-  in_file = outbox.read_saved("{file}") catch json.Error(_) { none }
+  in_file = outbox.read_saved(outbox.path_of(file)) catch json.Error(_) { none }
   if in_file != saved { fail Refusal.superseded }
   text_of(saved).into_bytes()
 }
