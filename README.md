@@ -1,5 +1,5 @@
 # textfit
-A full-screen composer for text messages. As you type, it marks where the message splits into paid parts, counts the parts with each recipient's own name and details, shows which characters are raising the cost, and offers cheaper ones. It saves the final messages with their total cost. It sends nothing.
+A full-screen composer for text messages. As you type, it marks where the message splits into paid parts, counts the parts with each recipient's own name and details, shows which characters are raising the cost, and offers cheaper ones. It saves the final messages with their total cost, and a sheet to upload to the gateway. It sends nothing.
 
     stet build
     tmp/main sample/carrier.json sample/crews.csv tmp/messages.json
@@ -51,12 +51,28 @@ No program can be sure what's a name, so these need `{=…}`, or an offer may ch
 - **The carrier** is JSON, like sample/carrier.json, which has the usual GSM tables. `one_unit` and `two_units` list the standard encoding's characters. One character that's in neither puts a message in Unicode, where a character above U+FFFF, such as an emoji, takes two units. For each encoding, `single` is the most units in a message of one part, and `part` the most in each part of a longer one.
 - **The recipients** are UTF-8 CSV, with a column called `name`, and any others for fields. A `phone` column is copied to the saved messages. If there's no column with that heading, or some of its cells are empty, you can still price and save the messages, but a warning stays on the screen. Other headings, such as `Mobile`, aren't guessed at.
 - **The messages** are saved as JSON, with each person's text, parts and cost, and the totals. Name the same file again to carry on from it.
+- **The sheet** is a CSV file beside the messages, described below.
 
-The file isn't watched, but it's read again whenever you save or quit:
+The messages' file isn't watched, but it's read again whenever you save or quit:
 - If it has messages other than those that you last opened or saved, as when another window has saved there, a save asks first. `r` replaces just those messages, and Escape goes back. Nothing is asked if the file is missing, or already has what would be written. Any other kind of file is never overwritten.
 - If it no longer has the messages on your screen, or can't be read, Ctrl-Q and Ctrl-C show Not saved and ask whether to save or discard them.
 
 Unsaved text doesn't outlive a closed window. If a signal stops the program, the text is printed in the terminal and kept nowhere else, so save before you close it.
+
+## The sheet
+Each save also writes a sheet for the gateway's bulk upload, in the same folder. It has the saved file's name, with `.csv` in place of the last ending, or added if there's none. So `may.json` gives `may.csv`.
+
+    phone,message
+    +254700000101,Meet at Kisumu
+    0700 000 103,"Meet at Siaya, north bank"
+    ,"Meet at the ""old"" ford"
+
+Each person has one row, in the list's order, with their phone, if they have one, and their whole text. The gateway does the splitting. It's UTF-8 with no byte order mark, and every row ends in CR LF. A cell with a comma, a double quote or a line break is in double quotes, with its own doubled. Upload it as it is, since a spreadsheet may change the numbers, or run a text that begins with `=` as a formula.
+
+- **Every save replaces the sheet,** with no question, even if the text hasn't changed. A save that's refused, fails or is called off leaves it alone.
+- **If it can't be written,** the messages are still saved, and any earlier sheet is out of date. The screen says why until the next edit or save, and a save on quitting goes back to the text. If you quit while that's showing, it's printed in the terminal too.
+- **It only ever replaces a sheet,** which is a file whose first line is `phone,message`. So you get none if you save in `crews.json` beside the list `crews.csv`, or in a file that ends in `.csv`. Choose another name.
+- **Saved and Not saved go by the JSON file alone.** If the sheet has been deleted or changed, or the power failed during a save, press Ctrl-S before you upload.
 
 ## What's proved
 **Counts**
@@ -85,9 +101,16 @@ These proofs share the program's idea of a letter, a capital, an apostrophe, an 
 - The saved total is the editor's total, and the total cost is the price times that.
 - Messages are refused as unfinished just when there's a stray `{`, or someone has a gap or a blank message.
 - The number of people with a gap, the first of them and their first such column are right for the text that's in the editor now.
-- A save counts as done only if its write succeeded. The program writes a file in no other way, and only after it has just found that file missing, or holding one of these: the messages being written, those that it has on record as its own, or those that the save was told it may replace. Another window or program could still save between that read and the write, and the later write then wins.
+- A save counts as done only if its write succeeded. Apart from the sheet, the program writes only the file that you named, and only after it has just found that file missing, or holding one of these: the messages being written, those that it has on record as its own, or those that the save was told it may replace. Another window or program could still save between that read and the write, and the later write then wins.
 - After the check on quitting, the text still counts as saved only if the file has just been read, and held the messages on record.
 
 That the record is what was last opened or saved, that `r` names just the messages that were asked about, turning the messages into JSON and back, reopening them, and what a failing disk leaves are only tested.
+
+**The sheet**
+- Read as CSV, its text is `phone,message` and then one row for each saved message, in order, with that message's phone (or nothing, if it has none) and exactly its text. It has no byte order mark.
+- It's written only after the messages have been saved, and from those same messages. After each such save, either its write succeeded or the program holds a problem to show.
+- Its new text is made only if what's at its name is a sheet or nothing, and the JSON file has just been read and still held those messages.
+
+Its name, its line endings, which cells are quoted or count as empty, which files count as sheets, handing its old and new text to and from the disk, two windows taking turns, and showing the problem are only tested.
 
 **Everything else is only tested.** That includes all that's drawn (the numbers as shown, the marks, which characters are blamed, the notes on what cells cost, the hint and the warnings), the keys, and that quitting doesn't lose your text. Generated messages compare the counts, the marks, the notes and the saved parts with a separate model. The proofs are about calls that finish, so they don't rule out a panic.
