@@ -75,11 +75,11 @@ Each person has one row, in the list's order, with their phone, if they have one
 - **Saved and Not saved go by the JSON file alone.** If the sheet has been deleted or changed, or the power failed during a save, press Ctrl-S before you upload.
 
 ## What's proved
+The proofs start from the carrier's tables and the list as the program has read them. Reading those files is only tested, and so are which cells count as empty and which column a heading calls for.
+
 **Counts**
 - A message's parts cover every character once, whole and in order. Each part's units are counted exactly and fit, and no other split has fewer parts. A message is in Unicode just when the tables lack one of its characters.
 - The total is the sum of each person's own parts, for the text that's in the editor now.
-
-Reading the carrier's tables and the list from their files is only tested, and so are which cells count as empty and which column a heading calls for.
 
 **Offers**
 - Every offer lowers that total, and would save less without any one of its substitutions. A pair of square brackets counts as one substitution.
@@ -91,9 +91,11 @@ That a substitute has no brace is checked each time one is made. That it reads t
 - A field's cell, which for `{name}` is the person's name, and what's inside `{=…}`.
 - A word that has a capital, apart from an ’s that no letter follows, or the ending of a contraction that the program lists, such as Don’t and We’ll.
 - An apostrophe just before or after such a word, with any invisible characters between them. One that follows an ending is left out.
-- Typed text that matches a recipient's name or a word of it, with any invisible characters inside it, if no letter is joined to either end and what's visible is no longer than the longest name.
+- Typed text that matches one of the names that the program looks for, even with invisible characters inside it. No letter may be joined to either end, and it can't be longer than the longest name.
 
-These proofs share the program's idea of a letter, a capital, an apostrophe, an invisible character, a contraction, the words of a name (with or without ’s), and when two spellings match, so those are only tested.
+That it looks for each recipient's whole name, and each word of it, is only tested. So are when two spellings match, and what counts as a word, a letter, a capital, an apostrophe, an invisible character or a contraction.
+
+The proofs cover one offer at a time. If one offer joins a lower-case name to the next word, by removing an invisible character between them, the next offer may change that name.
 
 **Saving**
 - Each person gets one message, with their name and phone. Its text is what's in the editor, with their own row's cell for each field, or its fallback if that cell is empty, and without the braces of `{=…}`.
@@ -101,16 +103,25 @@ These proofs share the program's idea of a letter, a capital, an apostrophe, an 
 - The saved total is the editor's total, and the total cost is the price times that.
 - Messages are refused as unfinished just when there's a stray `{`, or someone has a gap or a blank message.
 - The number of people with a gap, the first of them and their first such column are right for the text that's in the editor now.
-- A save counts as done only if its write succeeded. Apart from the sheet, the program writes only the file that you named, and only after it has just found that file missing, or holding one of these: the messages being written, those that it has on record as its own, or those that the save was told it may replace. Another window or program could still save between that read and the write, and the later write then wins.
-- After the check on quitting, the text still counts as saved only if the file has just been read, and held the messages on record.
+- A save counts as done only if the messages were written to the file that you named.
+- A save reads that file first. It writes only if the file is missing, or holds the same messages, those that this window remembers as its own, or those that you agreed to replace. Another window or program could still save between that read and the write, and the later write then wins.
+- The check on quitting reads the file again. The text still counts as saved only if the file holds the messages that this window remembers.
 
-That the record is what was last opened or saved, that `r` names just the messages that were asked about, turning the messages into JSON and back, reopening them, and what a failing disk leaves are only tested.
+These are only tested:
+- That a window remembers just what it last opened or saved, and that `r` agrees to replace just the messages that were asked about.
+- Turning the messages into JSON and back, reopening them, and what a failing disk leaves.
+
+It isn't proved that the messages and their sheet are the only files that a save writes.
 
 **The sheet**
-- Read as CSV, its text is `phone,message` and then one row for each saved message, in order, with that message's phone (or nothing, if it has none) and exactly its text. It has no byte order mark.
-- It's written only after the messages have been saved, and from those same messages. After each such save, either its write succeeded or the program holds a problem to show.
-- Its new text is made only if what's at its name is a sheet or nothing, and the JSON file has just been read and still held those messages.
+- The text that's made for the sheet reads, as CSV, as `phone,message` and then one row for each saved message, in order. Each row has that message's phone, if it has one, and exactly its text. There's no byte order mark.
+- That text is made only after a save, from the messages just saved, and only if the JSON file has been read again and still holds them.
+- After each save, either the sheet's write succeeded or the program has noted a problem.
 
-Its name, its line endings, which cells are quoted or count as empty, which files count as sheets, handing its old and new text to and from the disk, two windows taking turns, and showing the problem are only tested.
+These are only tested:
+- That the sheet on the disk gets that text, under the right name.
+- That it never replaces your list, or any other file that isn't a sheet.
+- That the screen shows the problem, if there's one.
+- Its line endings, which cells are quoted, and two windows taking turns to write it.
 
 **Everything else is only tested.** That includes all that's drawn (the numbers as shown, the marks, which characters are blamed, the notes on what cells cost, the hint and the warnings), the keys, and that quitting doesn't lose your text. Generated messages compare the counts, the marks, the notes and the saved parts with a separate model. The proofs are about calls that finish, so they don't rule out a panic.
