@@ -65,3 +65,48 @@ I saw each of these, and each could hurt a user. Most are in README.md or NOTES.
 - **A flag can be cut between two parts,** as in 65 of `a`, 🇰🇪 and 5 of `b`, though SPEC.md says that no character is split.
 - **A message that's only a direction mark (U+200E) or a soft hyphen isn't counted as blank,** so it's saved and paid for.
 - **A very short window has no room to say that the sheet wasn't written.** With two warnings, that line was missing at 40 by 8, and shown at 60 by 12.
+
+## 2027-01-07, of 03cf15f
+A second review of the same code, so the four bugs above still stand. I ran the built program on a terminal, and tried:
+- About 40 odd lists, and 40 messages with names, to see what offers change and what they wrongly keep.
+- Editing keys, undo, control characters in a paste, keys in the other panels and in the question on quitting, and narrow windows.
+- Odd file names, a link to the saved file, a limit on file size, signals and a closed terminal. After SIGTERM at ten moments in a save for 30,000 people, the sheet matched the JSON or the program said that it didn't.
+- Large input. With 100,000 people, a file of 192 MB saved in 2 s and reopened in 2 s. A key took at most 0.3 s with 16 fallbacks, with 6 fallbacks for 10,000 people, or with a name of 60 words.
+
+I saw no panic.
+
+### Bugs, worst first
+Both use the sample carrier.
+
+**5. One recipient's name can stop the offer for every `Don’t` or `It’s`, which doubles the whole list's bill.** Add this row to sample/crews.csv:
+
+    Gerard van ’t Hoff,0709
+
+Paste this, which names nobody:
+
+    Don’t forget your gloves. The crew meets on Friday at seven by the old ford.
+
+- Right: an offer of `’ → '`, which takes 18 parts to 9, as it does when he's listed as `Gerard van Hoff`. README.md says that the apostrophe in an English ending, as in Don’t, isn't part of a name.
+- Seen: the `’` is listed as `×1 in a name, and kept`, and the offers say `None would save a part.` It saves 18 parts.
+- The same happens if he's listed with a straight apostrophe, to `It’s` if the list has `Otieno Jr.’s crew`, and to `o’clock` if it has `Mary O’ Brien`.
+
+**6. A valid list with one line for each person is refused, for a false reason, if it has semicolons in its cells.** This is like bug 2, but needs no cell of several lines. Start with:
+
+    name,phone,days (Mon; Tue; Wed)
+    Amina,0701,7; 7; 8
+    Juma,0702,7; 8; 8
+
+- Right: it opens with 2 people. It's UTF-8 CSV with a column called `name`, which is all that README.md asks.
+- Seen: it exits with `the first line has no heading called name`. So does a list with the heading `a|b|c|d` and cells like it, though README.md says only that such a heading can't be a field.
+- A list of one column, whose lines are `name`, `Amina; Juma` and `Ali; Bo`, exits with `a row has a different number of cells than the header, on line 2`.
+
+### For the owner to decide
+I saw each of these, and each could hurt a user.
+- **A Ctrl-C that's meant as Copy can lose the text.** It opens the question on quitting, where a `d` discards at once and other letters, apart from `s`, do nothing. Ctrl-C and then typing `and` ended the program, with nothing saved or printed. There's no redo after Ctrl-Z, either.
+- **Some substitutes don't read the same.** `M-PESA › Pay Bill` became `M-PESA ' Pay Bill`, `Kisumu » Siaya` became `Kisumu " Siaya`, and `•5 bags` became `-5 bags`.
+- **A phone that's plainly no number gets no warning.** `2.547E+11`, which is how a spreadsheet may save a long number, and `n/a` are saved as phones. If two lists are joined with both their headings, a paid message goes to `name` at `phone`.
+- **A list that's corrected while the program is open isn't noticed.** Ctrl-S then says Saved, and writes the old number in the sheet.
+- **Reopening a file with another list replaces its messages unasked.** It says Not saved, but Ctrl-S drops the first list's people from both files with no question.
+- **Saving through a link leaves an old sheet beside the real file.** With `now.json` linked to `sent/may.json`, a save writes `now.csv`, and `sent/may.csv` keeps the earlier text with no warning.
+- **A list is refused if two headings match, even in columns that no message uses,** such as `Note` and `note`, or two that are each one space. The error doesn't say which, and neither README.md nor NOTES.md has the rule.
+- **Some spaces have no substitute,** such as U+2005 and U+200A. One of them keeps a message in Unicode, and so stops the offer for its curly apostrophes too.
