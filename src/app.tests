@@ -170,3 +170,26 @@ test "with any fields, each offer saves what it said and leaves every cell" (
     expect charged == promised and app.review.total_parts == promised
   }
 }
+
+// With this too, a short message takes one standard part, or two in Unicode.
+const friday = ". The crew meets on Friday at seven by the old ford, so bring your gloves."
+
+// The total for a text, and then after each press of Ctrl-R that finds an offer.
+fn totals(typed: Str, crews: Mailing) -> List<Int> {
+  var app = App.new(crews, typed)
+  var seen: List<Int> = [app.review.total_parts]
+  while not app.review.offers.is_empty() {
+    app.accept_offer()
+    seen.push(app.review.total_parts)
+  }
+
+  seen
+}
+
+test "a double surname keeps its dash, however the list has it" {
+  crews = mailing_to([
+    each("Anne Smith–Jones", "Smith–Jones, Anne", "Anne Smith–Jones, Jr.", "Anne (Smith–Jones)"),
+  ])
+  expect totals("Ask Smith–Jones for the key{friday}", crews) == [2]
+  expect totals("Come 7–9{friday}", crews) == [2, 1]
+}
