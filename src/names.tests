@@ -150,6 +150,27 @@ test "a word of a recipient's name is found, whatever the list has beside it" (
   expect changeable("ask {typed}", [listed.join("")]) == ""
 }
 
+const every_dash = ["–", "—", "―", "‒", "−", "\u{2010}", "\u{2011}", "•", " – "]
+
+test "words that a dash joins in a listed name keep it, whatever else is in the cell" (
+  before: List<Neighbor>,
+  after: List<Neighbor>,
+  choice: u8,
+) {
+  dash = every_dash[choice % every_dash.size]
+  words: List<Text> = ["Ng’ang’a", "Achieng’", "J.", "Zoë"]
+  ending = each("", "’s")
+  listed = before.map(beside => beside.text)
+    + [words.join(dash) + ending]
+    + after.map(beside => beside.text)
+  for (first, end) in [(0, 2), (2, 4), (1, 4), (0, 4)] {
+    name = words[first..end].join(dash)
+    for typed in [name, unicode.lower(name)] {
+      expect changeable("ask {typed} at 7{dash}9", [listed.join("")]) == dash.trim()
+    }
+  }
+}
+
 const every_apostrophe = ["'", "’", "‘", "‚", "‛", "ʼ", "´", "`", "′", "‹", "›"]
 
 test "a listed word protects as much with ’s as it does without" (
