@@ -29,6 +29,7 @@
 - A refused save gives one reason: a stray `{`, or else a gap, or else that someone's message is blank.
 - A field's braces and `|` end a typed word. Only the `name` column protects a name that's typed in lower case.
 - Spaces, digits and punctuation, other than an apostrophe inside a word, divide a listed name into words. So `Noël, Jean` protects a typed `noël`. Accents have to match, but ı counts as i, and ß as ss.
+- A dash joins two words of a listed name even with spaces around it, and a bullet counts as one. It's kept where both words are typed with just what the list has between them.
 - An invisible character may also part a listed name from the word beside it. One that's between a capitalized word and its ’s is kept.
 - Names and other cells are sent exactly as the list has them, spaces included. A row that's repeated gets two messages. A row with no name, or a list with nobody, is refused. A cell of only spaces or invisible characters is empty.
 - A price is from 0 to 100,000, with up to six decimal places. Costs are never rounded.

@@ -12,6 +12,9 @@ import ./recipients { Recipient, Row }
 // The straight apostrophe, and every mark that it may be substituted for.
 const apostrophes: [Char; 11] = ['\'', '’', '‘', '‚', '‛', 'ʼ', '´', '`', '′', '‹', '›']
 
+// The hyphen, and every mark that it may be substituted for.
+const dashes: [Char; 9] = ['-', '–', '—', '―', '‒', '−', '\u{2010}', '\u{2011}', '•']
+
 // Words that a capital doesn't make a name, though they're built like O’Neil and Sa’d.
 const pronouns = ["i", "we", "you", "he", "she", "it", "they", "who", "that", "there", "what"]
 
@@ -51,17 +54,17 @@ pub fn Names.of(people: [Recipient]) -> Names {
   names
 }
 
-// A whole name, and each word of it, with and without its punctuation or a final ’s. A list may
-// have "Noël, Jean", "Ann ‘Zoë’" or "Zoë’s crew", and a message just "noël" or "zoë". An invisible
-// character may be inside a word or between two, and a zero-width space is the likeliest to part
-// them.
+// A whole name, and each word or joined pair of words in it, with and without its punctuation or a
+// final ’s. A list may have "Noël, Jean", "Ann ‘Zoë’" or "Zoë’s crew", and a message just "noël" or
+// "zoë". An invisible character may be inside a word or between two, and a zero-width space is the
+// likeliest to part them.
 fn short_and_full(name: Str) -> List<Text> {
   var forms = List<Text>()
   joined = visible(name)
   for form in unicode.words(joined) + [unicode.trim(joined)] { forms.push_unique(form) }
   parted = unicode.split_where(name, unicode.is_default_ignorable).join(" ")
   for spelling in [joined, parted, visible(name.replace("\u{200b}", " "))] {
-    for word in unicode.split_where(spelling, separates_words) {
+    for word in words_and_pairs(spelling) {
       forms.push_unique(word)
       forms.push_unique(trim_apostrophes(word))
     }
@@ -73,6 +76,26 @@ fn short_and_full(name: Str) -> List<Text> {
   }
 
   forms
+}
+
+// Each word, and each two that a dash joins, as in Smith–Jones.
+fn words_and_pairs(name: Str) -> List<Text> {
+  separators = name.char_list().filter(separates_words)
+  var found = List<Text>(), previous = "", gap = ""
+  for at, word in unicode.split_where(name, separates_words) {
+    if not word.is_empty() {
+      found.push(word)
+      if not previous.is_empty() and gap.chars.any(char => dashes.has(char)) {
+        found.push(previous + gap + word)
+      }
+
+      (previous, gap) = (word, "")
+    }
+
+    if separators.get(at) is some(char) { gap.push_char(char) }
+  }
+
+  found
 }
 
 fn visible(text: Str) -> Text {

@@ -42,6 +42,15 @@ test "whatever would become a straight apostrophe elsewhere is kept in a name" {
   }
 }
 
+test "whatever would become a hyphen elsewhere is kept in a listed name" {
+  for code in 0..0x1_0000 {
+    mark = Char.of(u32(code)) else continue
+    if not stand_ins("{mark}").has("-") { continue }
+    pieces = mailing_to(["Smith{mark}Jones, Anne"]).read_draft("Smith{mark}Jones")
+    expect candidates(gsm(), pieces).is_empty()
+  }
+}
+
 test "a name in a script with no capitals keeps its vowels" {
   hindi = Carrier.from_json(gsm_json_with("@", "@सतकबलओाीुो"))
   expect with_every_candidate("सीता को बुलाओ", hindi) == "सीता को बुलाओ"
