@@ -193,3 +193,10 @@ test "a double surname keeps its dash, however the list has it" {
   expect totals("Ask Smith–Jones for the key{friday}", crews) == [2]
   expect totals("Come 7–9{friday}", crews) == [2, 1]
 }
+
+test "an invisible character stays if it alone parts a listed name from a letter" {
+  crews = mailing_to(["Zoë"])
+  typed = each("ask zoë\u{200b}for ", "ask\u{200b}zoë for ")
+  expect totals(typed + "a".repeat(123), crews) == [3]
+  expect totals("ask zoë\u{200b} for " + "a".repeat(122), crews) == [3, 2]
+}
