@@ -7,7 +7,7 @@
 1. The number of parts shown for each person is the number that the carrier charges for, even with characters that take two units.
 2. No character is cut in two, lost or repeated where a message splits.
 3. A substitution is offered only if it helps to lower the total for all recipients, and taking an offer saves just what it said.
-4. Nobody's name is changed to save money.
+4. Nobody's name is changed to save money, by one offer or by any run of them.
 5. The saved messages are the ones on the screen, and the saved total is their exact cost.
 6. Neither saving nor quitting loses a message, mine or one that the file is found to hold, without my say. Saving never overwrites some other kind of file.
 7. Each person's message has their own row's cells, exactly as listed, and none is saved with a gap. No offer changes a heading or a cell, and the list is never written to.
@@ -30,7 +30,8 @@
 - A field's braces and `|` end a typed word. Only the `name` column protects a name that's typed in lower case.
 - Spaces, digits and punctuation, other than an apostrophe inside a word, divide a listed name into words. So `Noël, Jean` protects a typed `noël`. Accents have to match, but ı counts as i, and ß as ss.
 - A dash joins two words of a listed name even with spaces around it, and a bullet counts as one. It's kept where both words are typed with just what the list has between them.
-- An invisible character may also part a listed name from the word beside it. One that's between a capitalized word and its ’s is kept.
+- An invisible character that's between a capitalized word and its ’s is kept.
+- An offer is withheld if a later one could then change a name, as when `zoë×2` would become `zoëx2`.
 - Names and other cells are sent exactly as the list has them, spaces included. A row that's repeated gets two messages. A row with no name, or a list with nobody, is refused. A cell of only spaces or invisible characters is empty.
 - A price is from 0 to 100,000, with up to six decimal places. Costs are never rounded.
 - There's no limit on a message's parts.

@@ -41,7 +41,7 @@ The screen says `– in Work date adds 2 parts to the list.` A cell is always se
 - A dash that joins two words of a recipient's name, whatever else is in the cell. So `Smith–Jones, Anne` protects Smith–Jones.
 - Any word that has a capital, such as Zoë, O’Neil, Van’t or d’Arcy. The apostrophe in an English ending, as in Zoë’s, Don’t and We’ll, isn't part of a name.
 - An apostrophe at either end of such a word, as in Achieng’ and ‘Aisha. A single quotation mark looks the same, so retype the one in ‘Bring gloves’ by hand.
-- An invisible character inside one of those names, or between it and its apostrophe. It doesn't stop the name being found. Other invisible characters may be removed.
+- An invisible character inside one of those names, or between it and its apostrophe. It doesn't stop the name being found. Those that alone part a recipient's name from a letter are kept too. Other invisible characters may be removed.
 - Whatever you write as `{=zoë}`, which is sent without the braces. Use it for any other name. `{={}` sends a brace.
 
 No program can be sure what's a name, so these need `{=…}`, or an offer may change them. A fallback can't hold `{=…}`, so read an offer before you take it if one of them is there:
@@ -96,7 +96,7 @@ That a substitute has no brace is checked each time one is made. That it reads t
 
 That it looks for each recipient's whole name, and each word of it, is only tested. So are when two spellings match, and what counts as a word, a letter, a capital, an apostrophe, an invisible character or a contraction.
 
-The proofs cover one offer at a time. If one offer joins a lower-case name to the next word, by removing an invisible character between them, the next offer may change that name.
+The proofs cover one offer at a time. That an offer leaves no name for a later one to change is checked each time one is made, and whole runs of offers are only tested.
 
 **Saving**
 - Each person gets one message, with their name and phone. Its text is what's in the editor, with their own row's cell for each field, or its fallback if that cell is empty, and without the braces of `{=…}`.

@@ -80,7 +80,8 @@ pub fn Mailing.read_draft(self, typed: Str) -> Draft {
   claim names.only_keeps(draft.parse(@headings, typed), result)
   claim every at, piece in result {
     characters = names.visible_characters(draft.parse(@headings, typed))
-    if names.is_in_capitalized_name(characters, at) or @names.is_in_listed_name(characters, at) {
+    if names.is_in_capitalized_name(characters, at)
+        or @names.is_in_listed_name(draft.parse(@headings, typed), characters, at) {
       piece is not :plain(_, _)
     }
   }

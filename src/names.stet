@@ -155,22 +155,32 @@ pub spec fn reads_the_same(before: [Piece], after: [Piece]) -> Bool {
 }
 
 // This character is in one of the known names, typed with no letter joined to either end, and
-// any invisible characters inside.
-pub spec fn Names.is_in_listed_name(self, characters: [Text], at: Int) -> Bool {
+// any invisible characters inside. Or it's invisible, and only such ones part the name from a
+// letter.
+pub spec fn Names.is_in_listed_name(self, pieces: [Piece], characters: [Text], at: Int) -> Bool {
   any start in 0..characters.size {
     any end in start + 1..=characters.size {
-      start <= at < end and @is_listed(characters, start, end)
+      @is_listed(pieces, characters, start, end) and any letter in 0..characters.size {
+        start <= at < end or is_parting(characters, at, start, end, letter)
+      }
     }
   }
 }
 
-spec fn Names.is_listed(self, characters: [Text], start: Size, end: Size) -> Bool {
+// This character is in a gap between the name and the letter at `letter`.
+spec fn is_parting(characters: [Text], at: Int, start: Int, end: Int, letter: Int) -> Bool {
+  is_before = letter < at < start and is_gap(characters, letter + 1, start)
+  is_after = end <= at < letter and is_gap(characters, end, letter)
+  is_letter_at(characters, letter) and (is_before or is_after)
+}
+
+spec fn Names.is_listed(self, pieces: [Piece], characters: [Text], start: Size, end: Size) -> Bool {
   start < end <= characters.size
     and is_visible(characters[start])
     and is_visible(characters[end - 1])
     and characters[start..end].count(is_visible) <= @longest
-    and not is_between_letters(characters, start)
-    and not is_between_letters(characters, end)
+    and not is_inside_word(pieces, characters, start)
+    and not is_inside_word(pieces, characters, end)
     and @keys.has(key_between(characters, start, end))
 }
 
@@ -261,11 +271,14 @@ pub fn Names.protect(self, take pieces: Draft) -> Draft {
   }
 
   claim every at, piece in result {
-    if @is_in_listed_name(visible_characters(old pieces), at) { piece is not :plain(_, _) }
+    if @is_in_listed_name(old pieces, visible_characters(old pieces), at) {
+      piece is not :plain(_, _)
+    }
   }
 
   characters = visible_characters(pieces)
-  keep(pieces, @listed_names(characters) + capitalized_names(characters))
+  listed = @listed_names(pieces, characters).map(name => with_partings(pieces, characters, name))
+  keep(pieces, listed + capitalized_names(characters))
 }
 
 pub fn visible_characters(pieces: [Piece]) -> List<Text> {
@@ -290,10 +303,10 @@ fn keep(take pieces: Draft, spans: [(Int, Int)]) -> Draft {
   pieces
 }
 
-fn Names.listed_names(self, characters: [Text]) -> List<(Int, Int)> {
+fn Names.listed_names(self, pieces: [Piece], characters: [Text]) -> List<(Int, Int)> {
   claim every start in 0..characters.size {
     every end in start + 1..=characters.size {
-      if @is_listed(characters, start, end) { result.has((start, end)) }
+      if @is_listed(pieces, characters, start, end) { result.has((start, end)) }
     }
   }
 
@@ -301,32 +314,34 @@ fn Names.listed_names(self, characters: [Text]) -> List<(Int, Int)> {
   for start in 0..characters.size {
     invariant every from in 0..start {
       every to in from + 1..=characters.size {
-        if @is_listed(characters, from, to) { found.has((from, to)) }
+        if @is_listed(pieces, characters, from, to) { found.has((from, to)) }
       }
     }
 
-    if not is_visible(characters[start]) or is_between_letters(characters, start) { continue }
+    if not is_visible(characters[start]) or is_inside_word(pieces, characters, start) { continue }
     spec earlier = found
     var length = 0
     for end in start + 1..characters.size + 1 {
       invariant length == characters[start..end - 1].count(is_visible)
       invariant earlier.is_prefix_of(found)
       invariant every to in start + 1..end {
-        if @is_listed(characters, start, to) { found.has((start, to)) }
+        if @is_listed(pieces, characters, start, to) { found.has((start, to)) }
       }
 
       if not is_visible(characters[end - 1]) { continue }
       length += 1
       if length > @longest {
         // Every later span is too long as well.
-        prove every to in end..=characters.size { not @is_listed(characters, start, to) } by {
+        prove every to in end..=characters.size {
+          not @is_listed(pieces, characters, start, to)
+        } by {
           prove characters[start..to] == characters[start..end] + characters[end..to]
         }
 
         break
       }
 
-      if is_between_letters(characters, end) { continue }
+      if is_inside_word(pieces, characters, end) { continue }
       if @keys.has(key_between(characters, start, end)) { found.push((start, end)) }
     }
   }
@@ -336,6 +351,33 @@ fn Names.listed_names(self, characters: [Text]) -> List<(Int, Int)> {
 
 fn key_between(characters: [Text], start: Size, end: Size) -> Text {
   key(characters[start..end].join(""))
+}
+
+// Takes in the invisible characters that alone part a name from a letter.
+fn with_partings(pieces: [Piece], characters: [Text], name: (Int, Int)) -> (Int, Int) {
+  var (start, end) = name
+  if characters[..start].find_last_where(is_visible) is some(before)
+      and is_letter(characters[before]) {
+    start = if ends_unseen(pieces[before]) { before } else { before + 1 }
+  }
+
+  if characters[end..].find_where(is_visible) is some(gap) and is_letter(characters[end + gap]) {
+    end += gap
+  }
+
+  (start, end)
+}
+
+fn is_inside_word(pieces: [Piece], characters: [Text], at: Int) -> Bool {
+  is_between_letters(characters, at) and not ends_unseen(pieces[at - 1])
+}
+
+// Some invisible characters, such as a joiner, share a piece with the character before them.
+fn ends_unseen(piece: Piece) -> Bool {
+  typed = piece.typed()
+  not typed.is_ascii()
+    and typed.char_list().last() is some(char)
+    and unicode.is_default_ignorable(char)
 }
 
 // Each capitalized word, with an apostrophe at either end. That may be a quotation mark, but

@@ -239,7 +239,14 @@ test "a name is kept whole whatever invisible characters it has, and those outsi
 
 test "one invisible character may part two words while another is inside a name" {
   listed = each("Zoë", "Z\u{200d}oë", "Ann\u{200b}Z\u{ad}oë")
-  expect changeable("ask\u{200b}zo\u{ad}ë\u{200b}now", [listed]) == "\u{200b}\u{200b}"
+  expect changeable("ask\u{200b}zo\u{ad}ë\u{200b}now", [listed]) == ""
+}
+
+test "invisible characters beside a listed name are kept just where they alone part it from a letter" {
+  gap = each(Invisible.all).text + each("", "\u{200b}")
+  expect changeable("ask{gap}zoë{gap}now", ["Zoë"]) == ""
+  expect changeable("ask{gap} zoë {gap}now", ["Zoë"]).count(gap) == 2
+  expect changeable("7{gap}zoë\u{200b}{gap}!", ["Zoë"]).count(gap) >= 2
 }
 
 test "a name is found however many invisible characters it has" {

@@ -31,6 +31,9 @@ pub fn find(crews: Mailing, pieces: [Piece]) -> List<Offer> {
 
   claim if pieces.has(:stray_brace) { result.is_empty() }
 
+  // No offer leaves a name for a later one to change.
+  claim every offer in result { not hides_a_name(crews, pieces, offer) }
+
   // No substitution rides along: leave out any one, and the offer saves less.
   claim every offer in result {
     every i in 0..offer.substitutions.size {
@@ -49,7 +52,17 @@ pub fn find(crews: Mailing, pieces: [Piece]) -> List<Offer> {
     }
   }
 
+  offers.retain(offer => not hides_a_name(crews, pieces, offer))
   offers.sorted_by(offer => offer.total_parts)
+}
+
+// A swap beside a name can stop it being found, as when zoë×2 becomes zoëx2.
+fn hides_a_name(crews: Mailing, pieces: [Piece], offer: Offer) -> Bool {
+  changed = substitutes.apply(pieces, offer.substitutions)
+  spared = substitutes.spared_places(crews.carrier, changed)
+  if spared.is_empty() { return false }
+  read_again = crews.read_draft(draft.typed_text(changed))
+  not substitutes.spared_places(crews.carrier, read_again).has_all(spared)
 }
 
 // The sets to try. Making every substitution in the text that they get is best for people who can

@@ -75,6 +75,12 @@ test "with any fields, no other choice saves more" (items: Items, people: People
   expect lowest_total(crews, pieces) == best
 }
 
+test "a swap that would hide a name is offered only if the name has nothing to lose" {
+  crews = fixtures.mailing_of("name,place\nZoë,\nAmina,x")
+  (name, count) = each(("zoë", 0), ("amina", 1))
+  expect find(crews, crews.read_draft("\{place|{name}×2} 3×4" + filler(100))).size == count
+}
+
 test "a saving in one fallback is found, though a substitute in another would cost as much" {
   crews = fixtures.mailing_of("name,a,b\nAmina,,x\nũ,x,")
   pieces = crews.read_draft(`{name}{a|œ’}{b|…}` + filler(67))
