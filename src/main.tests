@@ -278,3 +278,38 @@ test "if two windows save at the same time, the one whose text is in the file ha
     }
   })
 }
+
+const old_sheet = "The sheet doesn't have these messages"
+
+// Starts on a file as main does, presses the keys, and returns what's then on the screen.
+fn screen_after(file: Str, keys: Str = "", size: (Size, Size) = (80, 24)) -> Text {
+  Env.arguments = ["carrier.json", "crews.csv", file]
+  options = cli.read<Options>("textfit")
+  var app = load(options), session = ui.Session.new(size)
+  session.send_keys(keys)
+  session
+    .render((edit provider) => with ui.View = edit provider {
+      view.show(edit app, options.messages.setting())
+    })
+    .text()
+}
+
+fn sheet_saying(text: Str) -> Text { fixtures.sheet_with(["0701,{text}", "0702,{text}"]) }
+
+test "reopened messages say so if another day's have replaced their sheet" {
+  expect not screen_after("may.14").contains("sheet")
+  _ = screen_after("may.14", "Friday\x13")
+  _ = screen_after("may.21", "Monday\x13")
+  monday = screen_after("may.21")
+  expect monday.contains("Saved") and not monday.contains("sheet")
+
+  friday = screen_after("may.14")
+  expect friday.contains("Saved") and friday.contains(old_sheet)
+  expect io.read_text("may.csv") == sheet_saying("Monday")
+  expect not screen_after("may.14", "\x13").contains("sheet")
+  expect io.read_text("may.csv") == sheet_saying("Friday")
+
+  io.remove("may.csv")
+  if each(false, true) { io.make_folders("may.csv") }
+  expect screen_after("may.14").contains(old_sheet)
+}
