@@ -313,3 +313,45 @@ test "reopened messages say so if another day's have replaced their sheet" {
   if each(false, true) { io.make_folders("may.csv") }
   expect screen_after("may.14").contains(old_sheet)
 }
+
+// What may happen between two runs. Both saved files have may.csv for their sheet.
+type Happening =
+  | save_in_first
+  | save_in_second
+  | remove_sheet
+  | deny_sheet
+  | change_byte(u8)
+  | cut_short(u8)
+  | add_row
+  | other_line_endings
+
+fn Happening.happen(self) {
+  held = copy Fs.files.get("may.csv") else []
+  match self {
+    :save_in_first => _ = screen_after("may.14", "a\x13")
+    :save_in_second => _ = screen_after("may.21", "a\x13")
+    :remove_sheet => _ = Fs.files.swap_remove("may.csv")
+    :deny_sheet => Fs.denied = if Fs.denied.is_empty() { ["may.csv"] } else { [] }
+    :change_byte(at) => if at < held.size { Fs.files["may.csv"][at] = '!' }
+    :cut_short(size) => Fs.files["may.csv"] = copy held.first_items(size)
+    :add_row => Fs.files["may.csv"] = concat([held, "0703,a\r\n"])
+    :other_line_endings => Fs.files["may.csv"] = held.replace("\r", "")
+  }
+}
+
+type Happenings = List<Happening> where it.size <= 6
+
+test "whatever has happened, a reopening says just when the sheet is wrong, and writes nothing" (
+  happenings: Happenings,
+) {
+  _ = screen_after("may.14", "a\x13")
+  for happening in happenings {
+    happening.happen()
+    expected = sheet_saying(Outbox.from_json(io.read("may.14")).draft)
+    is_right = Fs.denied.is_empty() and Fs.files.get("may.csv")?.utf8_lossy() == expected
+    changes = Fs.changes_tried
+    screen = screen_after("may.14")
+    expect screen.contains("Saved") and screen.contains(old_sheet) == not is_right
+    expect Fs.changes_tried == changes
+  }
+}
