@@ -12,7 +12,7 @@
 6. Neither saving nor quitting loses a message, mine or one that the file is found to hold, without my say. Saving never overwrites some other kind of file.
 7. Each person's message has their own row's cells, exactly as listed, and none is saved with a gap. No offer changes a heading or a cell, and the list is never written to.
 8. Each row of the sheet has that person's own number, and exactly the text that was priced for them.
-9. After a save, the sheet has the messages just saved, or the screen says that it doesn't.
+9. When a save or a reopening shows Saved, the sheet has those messages, or the screen says that it doesn't.
 
 ## Other rules
 - A character is a code point, as in the carrier's tables. So a flag, or a letter with a separate accent, may span two parts, which the phone joins again.
@@ -44,5 +44,5 @@
 - A dot that begins the saved file's name doesn't begin an ending, so `.may` gives `.may.csv`.
 - A phone of only spaces or invisible characters is no phone, so its cell in the sheet is empty. Any other is copied exactly. A cell that begins with U+FEFF is quoted too.
 - If another window replaces the messages before their sheet is written, the sheet is left to that window, and this one says that it wasn't written.
-- Any try at saving clears the line about a sheet that wasn't written, even one that's refused. If it still stands when the program ends, it's also printed to standard error, since a quick Ctrl-Q or a signal may come before it's drawn.
+- Any edit or try at saving clears a line about the sheet, even a save that's refused, and undoing the edit doesn't bring it back. If the line that it wasn't written still stands when the program ends, it's also printed to standard error, since a quick Ctrl-Q or a signal may come before it's drawn.
 - After a signal, text that's unsaved, or that the file has lost, is printed to standard error and not saved, so that it can't replace final messages.

@@ -67,6 +67,9 @@ fn review_again(
   true
 }
 
+// Why the sheet can't be relied on: a save didn't write it, or it was found wrong on opening.
+pub type SheetProblem = not_written(why: Text) | out_of_date
+
 // The state is copied for each key, so its large fields are Frozen.
 pub type App {
   pub readonly mailing: Frozen<Mailing>,
@@ -86,8 +89,8 @@ pub type App {
   saved_text: Text? = none,
   // Why the last save failed, until the text changes.
   pub readonly save_problem: Text? = none,
-  // Why the last save wrote the messages but not their sheet, until the text changes.
-  pub readonly sheet_problem: Text? = none,
+  // This stands until the text changes, or the next save.
+  pub readonly sheet_problem: SheetProblem? = none,
 }
   // The total and the offers on the screen are never those of an earlier text.
   claim @review.is_of(@mailing.value, @editor.text())
@@ -107,11 +110,20 @@ pub fn App.new(take crews: Mailing, text: Str) -> App {
 
 // Carries on from a saved file. It counts as unsaved if the list or the carrier has since changed
 // its messages or their cost.
-pub fn App.resume(take crews: Mailing, saved: Outbox) -> App {
+pub fn App.resume(take crews: Mailing, saved: Outbox, file: Setting) -> App {
+  claim never uses files except [files.read]
+
+  // It's never called saved unless the sheet was found right, or there's a problem to show.
+  claim if result.is_saved() {
+    (result.sheet_problem is none) == sheet.is_up_to_date(saved, file) returned true
+  }
+
   var app = App.new(crews, saved.draft)
   app.own_messages = Frozen.of(saved)
   current = Outbox.of(app.mailing.value, app.review.pieces) catch _ { return app }
-  if current == saved { app.saved_text = saved.draft }
+  if current != saved { return app }
+  app.saved_text = saved.draft
+  if not sheet.is_up_to_date(saved, file) { app.sheet_problem = :out_of_date }
   app
 }
 
@@ -198,7 +210,7 @@ pub fn App.save(edit self, file: Setting, agreed: Frozen<Outbox>? = none) {
     return
   }
 
-  sheet.save(messages, file) catch e { @sheet_problem = "{e}" }
+  sheet.save(messages, file) catch e { @sheet_problem = :not_written("{e}") }
   (@saved_text, @own_messages) = (@editor.text(), Frozen.of(messages))
 }
 

@@ -116,26 +116,35 @@ test "an invisible character that's in no name may be removed" {
 test "reopened messages are saved ones only at the same price and sizes" {
   crews = mailing_to(["Amina"])
   saved = Outbox.of(crews, crews.read_draft("a".repeat(100)))
-  expect App.resume(crews, saved).is_saved()
+  expect App.resume(crews, saved, "out.json").is_saved()
   (from, to) = each(("0.80", "0.81"), ("KES", "UGX"), (`160, "part": 153`, `90, "part": 83`))
-  app = App.resume(mailing_to(["Amina"], Carrier.from_json(gsm_json_with(from, to))), saved)
+  app = App.resume(
+    mailing_to(["Amina"], Carrier.from_json(gsm_json_with(from, to))),
+    saved,
+    "out.json",
+  )
   expect app.has_unsaved_work() and app.editor.text() == saved.draft
 }
 
 test "a file whose draft was given a mistake by hand is opened, and isn't called saved" {
   crews = mailing_to(["Amina"])
   saved = Outbox { ..Outbox.of(crews, crews.read_draft("Hi")), draft: `Hi {nmae}` }
-  expect App.resume(crews, saved).has_unsaved_work()
+  expect App.resume(crews, saved, "out.json").has_unsaved_work()
 }
 
 test "reopened messages are saved ones unless a changed cell or a lost column changes them" {
   typed = `{Name}, come on { work date }` + fixtures.tail
   crews = mailing_of(crew_list)
   saved = Outbox.of(crews, crews.read_draft(typed))
-  expect App.resume(mailing_of(crew_list.replace("Kisumu,Otieno", "Kisumu,Juma")), saved).is_saved()
-  expect not App.resume(mailing_of(crew_list.replace("Friday 14", "Friday 21")), saved).is_saved()
+  expect App.resume(
+    mailing_of(crew_list.replace("Kisumu,Otieno", "Kisumu,Juma")),
+    saved,
+    "out.json",
+  ).is_saved()
+  expect not App.resume(mailing_of(crew_list.replace("Friday 14", "Friday 21")), saved, "out.json")
+    .is_saved()
 
-  var app = App.resume(mailing_of(crew_list.replace("Work date", "day")), saved)
+  var app = App.resume(mailing_of(crew_list.replace("Work date", "day")), saved, "out.json")
   expect app.editor.text() == typed and not app.is_saved()
   app.save("out.json")
   expect app.save_problem == `a { doesn't begin a field or {=text}` and not Fs.files.has("out.json")

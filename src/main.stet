@@ -48,7 +48,11 @@ fn load(options: Options) -> App {
   }
 
   crews = Mailing.new(rates, roster)
-  if saved is some(earlier) { App.resume(crews, earlier) } else { App.new(crews, "") }
+  if saved is some(earlier) {
+    App.resume(crews, earlier, options.messages.setting())
+  } else {
+    App.new(crews, "")
+  }
 }
 
 // Takes over the terminal, runs the view until it ends, and then puts the terminal back.
@@ -78,8 +82,8 @@ fn run(options: Options) -> u8 {
   ending = run_on_screen(edit app, options.messages.setting())
 
   // A key or a signal that comes during a save ends the program before the screen can say this.
-  if app.sheet_problem is some(problem) {
-    io.print_error("textfit: the sheet wasn't written: {problem}")
+  if app.sheet_problem is some(:not_written(why)) {
+    io.print_error("textfit: the sheet wasn't written: {why}")
   }
 
   match ending {

@@ -224,7 +224,7 @@ test "without their sheet the messages open as saved, and only a save writes it 
   io.remove("may.csv")
   expect load(cli.read<Options>("textfit")).is_saved()
   Stdin.after(1s, "\x11")
-  expect main() == 0 and not Fs.files.has("may.csv")
+  expect main() == 0 and not Fs.files.has("may.csv") and Stderr.bytes.is_empty()
   Stdin.after(1s, "\x13\x11")
   expect main() == 0 and io.read_text("may.csv") == greetings
 }

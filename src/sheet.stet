@@ -61,6 +61,23 @@ pub fn path_beside(file: Setting) -> Path {
   if file.with_extension("csv") is some(name) { "{name}" } else { "{file}.csv" }
 }
 
+// Whether the sheet has just what a save would write. One that can't be read doesn't.
+pub fn is_up_to_date(saved: Outbox, file: Setting) -> Bool {
+  claim if result {
+    any io.read(path, _) returned held {
+      path == path_beside(file) and held == text_of(saved).bytes
+    }
+  }
+
+  (path, expected) = (path_beside(file), text_of(saved))
+
+  // Reading a pipe could wait for ever.
+  (io.stat(path)?.kind == :file
+      and io.read(path, max_bytes: expected.size) == expected.bytes) catch _ {
+    false
+  }
+}
+
 // No list passes, since a list has a column called name.
 fn is_sheet(contents: [u8]) -> Bool {
   (first_line, _) = (contents.strip_prefix("\u{feff}") else contents).cut('\n')

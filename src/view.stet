@@ -3,7 +3,7 @@ import system { Setting }
 import unicode
 import extra/term_ui as ui
 import extra/tui { Style }
-import ./app { App }
+import ./app { App, SheetProblem }
 import ./carrier
 import ./cell_costs { CellCost }
 import ./culprits { Culprit, Culprits }
@@ -70,9 +70,7 @@ pub fn show(edit app: App, file: Setting) {
   })
 
   if app.save_problem is some(problem) { ui.text("Can't save: {problem}", style: alarm) }
-  if app.sheet_problem is some(problem) {
-    ui.text("The sheet wasn't written: {problem}", style: alarm)
-  }
+  if app.sheet_problem is some(problem) { ui.text(sheet_warning(problem), style: alarm) }
 
   shortcuts(edit app, file)
   if app.other_messages is some(found) {
@@ -149,6 +147,13 @@ fn total_line(app: App) {
       ui.label("Not saved", style: muted)
     }
   })
+}
+
+fn sheet_warning(problem: SheetProblem) -> Text {
+  match problem {
+    :not_written(why) => "The sheet wasn't written: {why}"
+    :out_of_date => "The sheet doesn't have these messages. Save again before you upload it."
+  }
 }
 
 fn gap_warning(app: App, found: Gaps) {

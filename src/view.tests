@@ -675,7 +675,8 @@ const erase_greeting = "\x7f".repeat(9)
 test "each save brings the sheet up to date with no question, in that run or a later one" {
   var desk = after_greeting()
   if each(false, true) {
-    desk.app = App.resume(fixtures.mailing_of(phone_list), Outbox.from_json(io.read("out.json")))
+    desk.app =
+      App.resume(fixtures.mailing_of(phone_list), Outbox.from_json(io.read("out.json")), "out.json")
   }
 
   expect desk.press(erase_greeting + `Meet at {place|the "old" ford}` + save).contains("Saved")
