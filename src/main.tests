@@ -355,3 +355,11 @@ test "whatever has happened, a reopening says just when the sheet is wrong, and 
     expect Fs.changes_tried == changes
   }
 }
+
+test "a sheet that wasn't written is reported in a small window, and again after a restart" {
+  size: (Size, Size) = each((80, 24), (80, 8), (40, 4))
+  io.save("crews.csv", "name\nAmina\n")
+  expect screen_after("crews.json", "Hi\x13", size).contains("The sheet wasn't written")
+  expect screen_after("crews.json", "", size).contains(old_sheet)
+  expect io.read_text("crews.csv") == "name\nAmina\n"
+}
