@@ -760,3 +760,27 @@ test "a sheet that another program has saved again is still brought up to date" 
   )
   _ = after_greeting()
 }
+
+type Columns = Int where 40 <= it <= 120
+type Rows = Int where 4 <= it <= 30
+
+test "what's wrong with a save is seen in any window from 40 by 4, whatever else is shown" (
+  columns: Columns,
+  rows: Rows,
+  has_phone: Bool,
+  costly_cells: u8,
+) {
+  letters = List.filled_by(costly_cells, i => Char.of(u32(0x100 + i)) else panic("it's a letter"))
+  list = "name,phone,place\nAmina,{if has_phone { "0701" } else { "" }},a{draft.text_of(letters)}"
+  var desk = desk_with_list(list, `{place}` + tail)
+  desk.session.resize((columns, rows))
+  io.save("out.csv", "eggs")
+  expect desk.press(save).contains(no_sheet.trim())
+
+  saved = Outbox.from_json(io.read("out.json"))
+  desk.app = App.resume(fixtures.mailing_of(list), saved, "out.json")
+  screen = desk.press("")
+  expect screen.contains("The sheet doesn't have these messages")
+  expect screen.contains("no phone number") != has_phone
+  expect desk.press("\{{save}").contains("Can't save")
+}
