@@ -50,6 +50,11 @@ const recipient_columns = [
 pub fn show(edit app: App, file: Setting) {
   total_line(app)
   if app.missing_phones is some(missing) { ui.label(" {missing}", style: warning) }
+
+  // A short window loses its last rows, so these come before anything that's tall.
+  if app.save_problem is some(problem) { problem_line("Can't save: {problem}") }
+  if app.sheet_problem is some(problem) { problem_line(sheet_warning(problem)) }
+
   if app.review.gaps is some(found) { gap_warning(app, found) }
   if app.review.cell_cost is some(cost) {
     scrolling_note("list note", " {cost_phrase(app.mailing.value, cost)} to the list.", alarm)
@@ -68,9 +73,6 @@ pub fn show(edit app: App, file: Setting) {
       recipients_panel(edit app)
     })
   })
-
-  if app.save_problem is some(problem) { ui.text("Can't save: {problem}", style: alarm) }
-  if app.sheet_problem is some(problem) { ui.text(sheet_warning(problem), style: alarm) }
 
   shortcuts(edit app, file)
   if app.other_messages is some(found) {
@@ -147,6 +149,10 @@ fn total_line(app: App) {
       ui.label("Not saved", style: muted)
     }
   })
+}
+
+fn problem_line(text: Str) {
+  ui.column(padding: (1, 0), () => ui.text(text, style: alarm))
 }
 
 fn sheet_warning(problem: SheetProblem) -> Text {
