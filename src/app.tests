@@ -246,3 +246,25 @@ test "no run of offers changes a listed name, whatever parts it from the words b
     }
   }
 }
+
+const sample_list: [u8] = embed "../sample/crews.csv"
+
+test "one person's ’t doesn't stop the offer for everyone's Don’t" {
+  crews = mailing_of(sample_list.utf8_lossy() + "Gerard van {each("’", "'")}t Hoff,0709\n")
+  expect totals(
+    "Don’t forget your gloves. The crew meets on Friday at seven by the old ford.",
+    crews,
+  ) == [18, 9]
+  expect totals("Ask van ’t Hoff{friday}", crews) == [18]
+}
+
+test "a scrap of a listed name doesn't protect another word" {
+  (listed, typed) =
+    each(("Otieno Jr.’s crew", "It’s time"), ("Mary O’ Brien", "Come at six o’clock"))
+  expect totals(typed + friday, mailing_to([listed])) == [2, 1]
+}
+
+test "a listed name keeps its apostrophe when a letter follows" {
+  (listed, typed) = each(("Mary O’ Brien", "Ask O’Brien"), ("Achieng’", "Use Achieng’s rope"))
+  expect totals(typed + friday, mailing_to([listed])) == [2]
+}
