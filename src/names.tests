@@ -261,3 +261,50 @@ test "every apostrophe protects just what the curly one does" {
       == changeable(typed, ["Zoë"]).replace("’", mark)
   }
 }
+
+// What may be left of a listed name between its spaces and punctuation, and a word that has it.
+const scraps = [
+  ("’t", "Don’t"),
+  ("’t", "can’t"),
+  ("’s", "It’s"),
+  ("’s", "crew’s"),
+  ("’s", "1990’s"),
+  ("’s", "ltd.’s"),
+  ("’s", `{name}’s`),
+  ("’s", `{=zoe}’s`),
+  ("’ll", "We’ll"),
+  ("’d", "he’d"),
+  ("’n’", "rock’n’roll"),
+  ("O’", "o’clock"),
+  ("d’", "d’accord"),
+  ("Dell’", "dell’anno"),
+  ("Ng’", "ng’ombe"),
+  ("Don’", "Don’t"),
+]
+
+test "a scrap of a listed name protects itself, and no other word that has it" (
+  before: Neighbor?,
+  after: Neighbor?,
+  mark: u8,
+) {
+  for (scrap, word) in scraps {
+    spelled = scrap.replace("’", every_apostrophe[mark % every_apostrophe.size])
+    listed: List<Text> = ["Jan van {before?.text else ""} {spelled} {after?.text else ""} Hoff"]
+    expect changeable("a {word} b", listed) == "’".repeat(word.count("’"))
+    expect changeable("a {unicode.lower(scrap)} b", listed) == ""
+  }
+}
+
+test "a listed name keeps its apostrophe with an English ending, or with the space beside it left out" {
+  (listed, typed) = each(
+    ("Achieng’", "achieng’s"),
+    ("Achieng’, Ann", "achieng’ll"),
+    ("Mary O’ Brien", "o’brien"),
+    ("Gerard van ’t Hoff", "van’t hoff"),
+    ("Abdul ‘Aziz", "abdul‘aziz"),
+    ("Otieno Jr.’s, north bank", "jr.’s"),
+    ("Jan van ’s Gravesande", "(’s gravesande)"),
+    ("‘Aisha", "1.‘aisha"),
+  )
+  expect changeable("ask {typed}", [listed]) == ""
+}
