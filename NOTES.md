@@ -29,7 +29,8 @@
 - A refused save gives one reason: a stray `{`, or else a gap, or else that someone's message is blank.
 - A field's braces and `|` end a typed word. Only the `name` column protects a name that's typed in lower case.
 - Spaces, digits and punctuation, other than an apostrophe inside a word, divide a listed name into words. So `Noël, Jean` protects a typed `noël`. Accents have to match, but ı counts as i, and ß as ss.
-- A dash joins two words of a listed name even with spaces around it, and a bullet counts as one. It's kept where both words are typed with just what the list has between them.
+- A dash joins two words of a listed name even with spaces around it, and a bullet counts as one. It's kept where both words are typed with what the list has between them, with or without its spaces.
+- A space beside a listed name's apostrophe may be left out, so `O’ Brien` protects `o’brien`. A listed word that ends in an apostrophe keeps it before s, d, ll, m, re or ve, unless the word is a pronoun. Any other letter there makes a different word.
 - An invisible character that's between a capitalized word and its ’s is kept.
 - An offer is withheld if a later one could then change a name, as when `zoë×2` would become `zoëx2`.
 - Names and other cells are sent exactly as the list has them, spaces included. A row that's repeated gets two messages. A row with no name, or a list with nobody, is refused. A cell of only spaces or invisible characters is empty.

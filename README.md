@@ -39,6 +39,7 @@ The screen says `– in Work date adds 2 parts to the list.` A cell is always se
 `{name}` becomes each recipient's name. No offer changes that, any other cell or heading, or any of these in what you type, even in a fallback:
 - A recipient's name, or one word of it, in capitals or not, and with any kind of apostrophe. A listed word that ends in ’s counts without it too, so `Zoë’s crew` protects zoë.
 - A dash that joins two words of a recipient's name, whatever else is in the cell. So `Smith–Jones, Anne` protects Smith–Jones.
+- A scrap of a recipient's name, such as the ’t of `van ’t Hoff`, where it stands alone or with the rest of the name. It doesn't protect a different word that contains it, such as Don’t.
 - Any word that has a capital, such as Zoë, O’Neil, Van’t or d’Arcy. The apostrophe in an English ending, as in Zoë’s, Don’t and We’ll, isn't part of a name.
 - An apostrophe at either end of such a word, as in Achieng’ and ‘Aisha. A single quotation mark looks the same, so retype the one in ‘Bring gloves’ by hand.
 - An invisible character inside one of those names, or between it and its apostrophe. It doesn't stop the name being found. Those that alone part a recipient's name from a letter are kept too. Other invisible characters may be removed.

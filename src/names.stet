@@ -66,7 +66,10 @@ fn short_and_full(name: Str) -> List<Text> {
   for spelling in [joined, parted, visible(name.replace("\u{200b}", " "))] {
     for word in words_and_pairs(spelling) {
       forms.push_unique(word)
-      forms.push_unique(trim_apostrophes(word))
+
+      // The t of ’t is no name, and would be found in every don’t.
+      bare = trim_apostrophes(word)
+      if bare.size > 1 { forms.push_unique(bare) }
     }
   }
 
@@ -75,18 +78,27 @@ fn short_and_full(name: Str) -> List<Text> {
     forms.push_unique(trim_apostrophes(owner))
   }
 
-  forms
+  forms + forms.flat_map(form => with_endings(form))
 }
 
-// Each word, and each two that a dash joins, as in Smith–Jones.
+// A name that ends in an apostrophe shares it with an English ending, as in Achieng’s.
+fn with_endings(name: Str) -> List<Text> {
+  var stem: Text = name
+  is_open = stem.pop() is some(last) and apostrophes.has(last)
+  if not is_open or not has_letter(stem) or pronouns.has(stem.lower_ascii()) { return [] }
+  ["s", "d", "ll", "m", "re", "ve"].map(ending => name + ending)
+}
+
+// Each word, and each two that a dash or an apostrophe joins, with and without any spaces between
+// them. So there's Smith–Jones, and O’Brien as well as O’ Brien.
 fn words_and_pairs(name: Str) -> List<Text> {
   separators = name.char_list().filter(separates_words)
   var found = List<Text>(), previous = "", gap = ""
   for at, word in unicode.split_where(name, separates_words) {
     if not word.is_empty() {
       found.push(word)
-      if not previous.is_empty() and gap.chars.any(char => dashes.has(char)) {
-        found.push(previous + gap + word)
+      if are_joined(previous, gap, word) {
+        found += [previous + gap + word, previous + unicode.words(gap).join("") + word]
       }
 
       (previous, gap) = (word, "")
@@ -96,6 +108,13 @@ fn words_and_pairs(name: Str) -> List<Text> {
   }
 
   found
+}
+
+fn are_joined(first: Str, gap: Str, second: Str) -> Bool {
+  last = first.char_list().last() else return false
+  gap.chars.any(char => dashes.has(char))
+    or apostrophes.has(last)
+    or (second.chars.first() is some(next) and apostrophes.has(next))
 }
 
 fn visible(text: Str) -> Text {
@@ -179,8 +198,9 @@ spec fn Names.is_listed(self, pieces: [Piece], characters: [Text], start: Size, 
     and is_visible(characters[start])
     and is_visible(characters[end - 1])
     and characters[start..end].count(is_visible) <= @longest
-    and not is_inside_word(pieces, characters, start)
-    and not is_inside_word(pieces, characters, end)
+    and not follows_letter(pieces, characters, start)
+    and not runs_into_letter(pieces, characters, end)
+    and not is_possessive(characters, start, end)
     and @keys.has(key_between(characters, start, end))
 }
 
@@ -318,7 +338,7 @@ fn Names.listed_names(self, pieces: [Piece], characters: [Text]) -> List<(Int, I
       }
     }
 
-    if not is_visible(characters[start]) or is_inside_word(pieces, characters, start) { continue }
+    if not is_visible(characters[start]) or follows_letter(pieces, characters, start) { continue }
     spec earlier = found
     var length = 0
     for end in start + 1..characters.size + 1 {
@@ -341,7 +361,10 @@ fn Names.listed_names(self, pieces: [Piece], characters: [Text]) -> List<(Int, I
         break
       }
 
-      if is_inside_word(pieces, characters, end) { continue }
+      if runs_into_letter(pieces, characters, end) or is_possessive(characters, start, end) {
+        continue
+      }
+
       if @keys.has(key_between(characters, start, end)) { found.push((start, end)) }
     }
   }
@@ -368,8 +391,33 @@ fn with_partings(pieces: [Piece], characters: [Text], name: (Int, Int)) -> (Int,
   (start, end)
 }
 
-fn is_inside_word(pieces: [Piece], characters: [Text], at: Int) -> Bool {
-  is_between_letters(characters, at) and not ends_unseen(pieces[at - 1])
+// What begins here is the rest of a longer word, as ’t is of Don’t.
+fn follows_letter(pieces: [Piece], characters: [Text], start: Int) -> Bool {
+  is_letter_at(characters, start - 1)
+    and can_be_in_word(characters[start])
+    and not ends_unseen(pieces[start - 1])
+}
+
+// What ends here is the start of a longer word, as o’ is of o’clock.
+fn runs_into_letter(pieces: [Piece], characters: [Text], end: Int) -> Bool {
+  is_letter_at(characters, end)
+    and can_be_in_word(characters[end - 1])
+    and not ends_unseen(pieces[end - 1])
+}
+
+fn can_be_in_word(character: Str) -> Bool {
+  is_letter(character)
+    or is_apostrophe(character)
+    or (character.chars.first() is some(char) and dashes.has(char))
+}
+
+// This is the ’s of a word that doesn't end in a letter, as in {name}’s, 1990’s and Ltd.’s.
+fn is_possessive(characters: [Text], start: Int, end: Int) -> Bool {
+  start > 0
+    and end == start + 2
+    and is_apostrophe(characters[start])
+    and characters[start + 1] is "s" | "S"
+    and characters[start - 1].bytes.last() is some('0'..='9' | '.' | ')' | ']' | '}')
 }
 
 // Some invisible characters, such as a joiner, share a piece with the character before them.

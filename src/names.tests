@@ -98,6 +98,9 @@ test "a word of a recipient's name is found without the punctuation beside it" {
 }
 
 test "a recipient's name doesn't protect other words" {
+  expect changeable("Rose–Marie or Anne–Marie", ["Anne –Marie"]) == "–"
+  expect changeable("It’s", ["Ann ‘Do It’"]) == "’"
+  expect changeable("don’t\u{200b}go", ["van ’t Hoff"]) == "’\u{200b}"
   expect changeable("prêt – rê", ["Rê – foreman"]) == "ê–"
 }
 
