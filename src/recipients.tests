@@ -57,3 +57,43 @@ test "a heading that's blank, begins with =, or has a brace or a bar can't be us
   heading = each("", " ", "\u{200e}", "=sum", " =sum", `a{`, `a}`, "a|b")
   expect column_called(from_csv("name,{heading},x\nAmina,1,2\n").headings, heading) is none
 }
+
+// Each person's cell in the last column, as the field for that column gives it.
+fn last_cells(list: Str) -> List<Text> {
+  roster = from_csv(list)
+  column = column_called(roster.headings, roster.headings[roster.headings.size - 1])
+    else panic("it can be a field")
+  roster.people.map(person => person.row[column])
+}
+
+test "a list opens though its cells have more of another separator than it has of its own" {
+  days = "Mon; 7 am\nTue; 7 am\nWed; 8 am"
+  expect last_cells("name,phone,days\nAmina,0701,\"{days}\"\nJuma,0702,\"{days}\"\n")
+    == [days, days]
+
+  (ford, mill) = ("Ford Road, Plot 4\nKisumu, Kenya", "Mill Lane, Plot 9\nSiaya, Kenya")
+  expect last_cells("name;phone;address\nAmina;0701;\"{ford}\"\nJuma;0702;\"{mill}\"\n")
+    == [ford, mill]
+  expect last_cells("name,phone,days (Mon; Tue; Wed)\nAmina,0701,7; 7; 8\nJuma,0702,7; 8; 8\n")
+    == ["7; 7; 8", "7; 8; 8"]
+  expect last_cells("name\nAmina; Juma\nAli; Bo\n") == ["Amina; Juma", "Ali; Bo"]
+}
+
+test "semicolons, bars and tabs separate cells too" {
+  list =
+    each("\"name\";\"phone\"\nAmina;0701", "name|phone\nAmina|0701", "name\tphone\nAmina\t0701")
+  expect last_cells(list) == ["0701"]
+}
+
+test "a list with no heading called name is refused for that" {
+  expect names(
+    each("who,phone\nAmina,0701", "\"who\";\"phone\"\nAmina;0701")
+  ) fails BadList.no_name_column
+}
+
+test "a first line that can't be read is refused for that" {
+  expect names(each("name,\"phone\nAmina,0701", "name,phone\rAmina,0701")) fails csv.ParseError {
+    line: 1,
+    ..,
+  }
+}
