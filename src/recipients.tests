@@ -97,3 +97,42 @@ test "a first line that can't be read is refused for that" {
     ..,
   }
 }
+
+table Snippet | text: Str {
+  word        | "Mon"
+  comma       | ", "
+  semicolon   | "; "
+  tab         | "\t"
+  bar         | "|"
+  quote       | "\""
+  line_break  | "\n"
+}
+
+type Cell = List<Snippet> where it.size <= 8
+type Cells = List<(Cell, Cell)> where 1 <= it.size <= 6
+
+fn spell(cell: Cell) -> Text { "a" + cell.map(snippet => snippet.text).join("") + "z" }
+
+test "a list reads back as it was written, with any separator and whatever is in its cells" (
+  heading: Cell,
+  cells: Cells,
+  is_name_last: Bool,
+) {
+  separator: csv.Separator = each(',', ';', '\t', '|')
+  var rows: List<Row> = [["Name", spell(heading)]]
+  for (name, other) in cells { rows.push([spell(name), spell(other)]) }
+  var writer = csv.Writer.for_programs(separator)
+  for edit row in rows {
+    if is_name_last { row.reverse() }
+    writer.write_row(row)
+  }
+
+  roster = from_csv(writer.take_text())
+  expect [roster.headings] + roster.people.map(person => person.row) == rows
+}
+
+test "the first of comma, semicolon, tab and bar that gives a name heading is the separator" {
+  (first_line, other) =
+    each(("name;a,name", "name;a"), ("name\ta;name", "name\ta"), ("name|a\tname", "name|a"))
+  expect from_csv("{first_line}\n{first_line}").headings == [other, "name"]
+}
