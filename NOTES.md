@@ -33,6 +33,7 @@
 - A space beside a listed name's apostrophe may be left out, so `O’ Brien` protects `o’brien`. A listed word that ends in an apostrophe keeps it before s, d, ll, m, re or ve, unless the word is a pronoun. Any other letter there makes a different word.
 - An invisible character that's between a capitalized word and its ’s is kept.
 - An offer is withheld if a later one could then change a name, as when `zoë×2` would become `zoëx2`.
+- A first line that isn't CSV with any of the separators, as with a quote left open, is refused for that, and not for having no heading called name.
 - Names and other cells are sent exactly as the list has them, spaces included. A row that's repeated gets two messages. A row with no name, or a list with nobody, is refused. A cell of only spaces or invisible characters is empty.
 - A price is from 0 to 100,000, with up to six decimal places. Costs are never rounded.
 - There's no limit on a message's parts.

@@ -51,7 +51,7 @@ No program can be sure what's a name, so these need `{=…}`, or an offer may ch
 
 ## Files
 - **The carrier** is JSON, like sample/carrier.json, which has the usual GSM tables. `one_unit` and `two_units` list the standard encoding's characters. One character that's in neither puts a message in Unicode, where a character above U+FFFF, such as an emoji, takes two units. For each encoding, `single` is the most units in a message of one part, and `part` the most in each part of a longer one.
-- **The recipients** are UTF-8 CSV, with a column called `name`, and any others for fields. A `phone` column is copied to the saved messages. If there's no column with that heading, or some of its cells are empty, you can still price and save the messages, but a warning stays on the screen. Other headings, such as `Mobile`, aren't guessed at.
+- **The recipients** are UTF-8 CSV, with a column called `name`, and any others for fields. The headings alone settle the separator: it's the first of comma, semicolon, tab and `|` that gives a heading called `name`. If none does, the list is refused. A `phone` column is copied to the saved messages. If there's no column with that heading, or some of its cells are empty, you can still price and save the messages, but a warning stays on the screen. Other headings, such as `Mobile`, aren't guessed at.
 - **The messages** are saved as JSON, with each person's text, parts and cost, and the totals. Name the same file again to carry on from it.
 - **The sheet** is a CSV file beside the messages, described below.
 

@@ -47,8 +47,24 @@ pub BadList is Shown {
   }
 }
 
+const separators: [csv.Separator; 4] = [',', ';', '\t', '|']
+
+// The first that gives a heading called name. The rows have no say, since a cell may hold anything.
+fn separator_of(text: Str) -> csv.Separator {
+  var is_readable = false
+  for separator in separators {
+    var reader = csv.reader(text, separator)
+    _ = reader.next() catch _ { continue }
+    if column_called(reader.row, "name") is not none { return separator }
+    is_readable = true
+  }
+
+  if is_readable { fail BadList.no_name_column }
+  ','  // The first line is broken with any separator, and reading it will say how.
+}
+
 pub fn from_csv(text: Str) -> Roster {
-  var reader = csv.named_reader(text, csv.guess_separator(text))
+  var reader = csv.named_reader(text, separator_of(text))
   headings = reader.names.map(heading => copy unicode.trim(heading))
   reader.rename_columns(heading => unicode.name_key(heading))
   name_column = column_called(headings, "name") else fail BadList.no_name_column
