@@ -1,6 +1,7 @@
 // A Session runs the view with no terminal.
 import io
 import system { FakeDisk }
+import tasks
 import extra/tui
 import ./fixtures { Crew, Tokens, crew_list, phone_list, sheet_with, tail }
 
@@ -783,4 +784,19 @@ test "what's wrong with a save is seen in any window from 40 by 4, whatever else
   expect screen.contains("The sheet doesn't have these messages")
   expect screen.contains("no phone number") != has_phone
   expect desk.press("\{{save}").contains("Can't save")
+}
+
+// A window that's just been given Ctrl-S, and what it then shows.
+fn after_save(text: Str) -> (Desk, Text) {
+  var desk = Desk.new(text)
+  screen = desk.press(save)
+  (desk, screen)
+}
+
+test "of two windows that save at once, one that finds the other's messages says Not saved" {
+  (friday, monday) = tasks.all(() => after_save("Friday"), () => after_save("Monday"))
+  var (loser, screen) = if draft_in_file() == "Monday" { friday } else { monday }
+  expect screen.contains(no_sheet + "something else has just changed the saved messages")
+  expect screen.contains("Not saved")
+  expect loser.press(quit_key).contains(quit_question) and not loser.session.has_quit()
 }
