@@ -800,3 +800,15 @@ test "of two windows that save at once, one that finds the other's messages says
   expect screen.contains("Not saved")
   expect loser.press(quit_key).contains(quit_question) and not loser.session.has_quit()
 }
+
+test "whatever the disk and another window do, a save says Saved only if its last look agreed" {
+  simulate(() => {
+    (friday, monday) = tasks.all(() => after_save("Friday"), () => after_save("Monday"))
+    for (desk, screen) in [friday, monday] {
+      // Each of these is about the saved file, and not the sheet.
+      if screen.contains("something else has just changed") or screen.contains("out.json") {
+        expect not desk.app.is_saved() and screen.contains("Not saved")
+      }
+    }
+  })
+}
