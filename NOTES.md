@@ -45,6 +45,6 @@
 - A file counts as a sheet if its first line is just `phone,message`, with or without a byte order mark or a CR. Any sheet is replaced unasked, even one that was edited by hand, so `may.json` and `may.txt` share one. An empty file isn't a sheet.
 - A dot that begins the saved file's name doesn't begin an ending, so `.may` gives `.may.csv`.
 - A phone of only spaces or invisible characters is no phone, so its cell in the sheet is empty. Any other is copied exactly. A cell that begins with U+FEFF is quoted too.
-- If another window replaces the messages before their sheet is written, the sheet is left to that window, and this one says that it wasn't written.
+- If another window replaces the messages before their sheet is written, the sheet is left to that window, and this one says that it wasn't written, and Not saved. So it does if the messages' file can't be read again just then.
 - Any edit or try at saving clears a line about the sheet, even a save that's refused, and undoing the edit doesn't bring it back. If the line that it wasn't written still stands when the program ends, it's also printed to standard error, since a quick Ctrl-Q or a signal may come before it's drawn.
 - After a signal, text that's unsaved, or that the file has lost, is printed to standard error and not saved, so that it can't replace final messages.

@@ -57,6 +57,7 @@ No program can be sure what's a name, so these need `{=…}`, or an offer may ch
 
 The messages' file isn't watched, but it's read again whenever you save or quit:
 - If it has messages other than those that you last opened or saved, as when another window has saved there, a save asks first. `r` replaces just those messages, and Escape goes back. Nothing is asked if the file is missing, or already has what would be written. Any other kind of file is never overwritten.
+- If two windows save at the same moment, the later write may win unasked. A window that finds this as it goes to write the sheet says so, and shows Not saved.
 - If it no longer has the messages on your screen, or can't be read, Ctrl-Q and Ctrl-C show Not saved and ask whether to save or discard them.
 
 Unsaved text doesn't outlive a closed window. If a signal stops the program, the text is printed in the terminal and kept nowhere else, so save before you close it.

@@ -174,9 +174,14 @@ pub fn App.save(edit self, file: Setting, agreed: Frozen<Outbox>? = none) {
       }
   }
 
-  // It's called saved only after a write that succeeded, and the text is left alone either way.
+  // It's called saved only after a write that succeeded, unless the file has since been found
+  // changed or unreadable. The text is left alone either way.
   claim if Outbox.save returned _ {
-    @saved_text == @editor.text()
+    if sheet.save failed sheet.Unconfirmed {
+      @saved_text is none
+    } else {
+      @saved_text == @editor.text()
+    }
   } else {
     (@save_problem is not none or @other_messages is not none)
       and (@saved_text is none or (Outbox.save never called and @saved_text == old @saved_text))
@@ -210,8 +215,11 @@ pub fn App.save(edit self, file: Setting, agreed: Frozen<Outbox>? = none) {
     return
   }
 
-  sheet.save(messages, file) catch e { @sheet_problem = :not_written("{e}") }
   (@saved_text, @own_messages) = (@editor.text(), Frozen.of(messages))
+  sheet.save(messages, file) catch e {
+    @sheet_problem = :not_written("{e}")
+    if e is sheet.Unconfirmed(_) { @saved_text = none }
+  }
 }
 
 // Leaves either question unanswered, and returns to the text.

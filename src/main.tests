@@ -260,7 +260,13 @@ test "whatever the disk does, the sheet is whole, and it's the new one or the sc
   simulate(() => state.save("out.json"))
   held = lasting_sheet()
   if not state.is_saved() {
-    expect held == earlier and state.sheet_problem is none
+    // The sheet gets a line only if the messages were written, and then couldn't be read again.
+    expect held == earlier
+    if state.sheet_problem is some(problem) {
+      expect problem is :not_written(why)
+        and why.starts_with(`"out.json"`)
+        and saved().draft == "Friday!"
+    }
   } else {
     expect held == later or (held == earlier and state.sheet_problem is not none)
   }

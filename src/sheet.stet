@@ -84,13 +84,20 @@ fn is_sheet(contents: [u8]) -> Bool {
   first_line == "phone,message" or first_line == "phone,message\r"
 }
 
-type Refusal = other_file(path: Text) | superseded
+type OtherFile { path: Text }
 
-Refusal is Shown {
+OtherFile is Shown {
+  fn text(self) -> Text { "{@path} holds something other than a sheet" }
+}
+
+// The saved file was read again, and wasn't found to have the messages.
+pub type Unconfirmed = superseded | unreadable(why: Text)
+
+pub Unconfirmed is Shown {
   fn text(self) -> Text {
     match self {
-      :other_file(path) => "{path} holds something other than a sheet"
       :superseded => "something else has just changed the saved messages"
+      :unreadable(why) => why
     }
   }
 }
@@ -115,11 +122,17 @@ fn replacement(held: [u8]?, saved: Outbox, file: Setting) -> List<u8> {
 
   // Nobody chose the sheet's name, so it may be that of the list, or of the saved file itself.
   if held is some(contents) and not is_sheet(contents) {
-    fail Refusal.other_file(path_beside(file).display())
+    fail OtherFile { path: path_beside(file).display() }
   }
 
   // Windows take turns here, so a slow one can't put its sheet beside another's later messages.
-  in_file = outbox.read_saved(outbox.path_of(file)) catch json.Error(_) { none }
-  if in_file != saved { fail Refusal.superseded }
+  in_file = outbox.read_saved(outbox.path_of(file)) catch e {
+    match e {
+      json.Error(_) => none
+      io.Error(_) => fail Unconfirmed.unreadable("{e}")
+    }
+  }
+
+  if in_file != saved { fail Unconfirmed.superseded }
   text_of(saved).into_bytes()
 }
