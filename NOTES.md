@@ -1,7 +1,7 @@
 # Notes
 
 ## Open questions
-- If the messages are saved in `crews.json` beside the list `crews.csv`, or in a file that itself ends in `.csv`, the sheet's name is already taken. Rules 6 and 7 then win: the messages are saved, and the screen says that the sheet wasn't written. Should the sheet get another name there?
+None.
 
 ## Rules that must always hold
 1. The number of parts shown for each person is the number that the carrier charges for, even with characters that take two units.
@@ -42,7 +42,7 @@
 - The question about replacing quotes the start of the other text. If the file has yet other messages by the time of `r`, it's asked again. Escape, or an `r` that fails, goes back to the text and calls off any quitting.
 - Reopened messages count as unsaved if the list or the carrier has changed them or their cost.
 - Ctrl-Q and Ctrl-C ask whenever the text is Not saved, unless it's blank, and do nothing while a question is open. Once the file is found changed or unreadable, the text is Not saved until this run saves it again.
-- A file counts as a sheet if its first line is just `phone,message`, with or without a byte order mark or a CR. Any sheet is replaced unasked, even one that was edited by hand, so `may.json` and `may.txt` share one. An empty file isn't a sheet.
+- A file counts as a sheet if its first line is just `phone,message`, with or without a byte order mark or a CR. Any sheet is replaced unasked, even one that was edited by hand, so `may.json` and `may.txt` share one. An empty file isn't a sheet. A folder at the sheet's name takes it too, so another name is suggested.
 - A dot that begins the saved file's name doesn't begin an ending, so `.may` gives `.may.csv`.
 - A phone of only spaces or invisible characters is no phone, so its cell in the sheet is empty. Any other is copied exactly. A cell that begins with U+FEFF is quoted too.
 - If another window replaces the messages before their sheet is written, the sheet is left to that window, and this one says that it wasn't written, and Not saved. So it does if the messages' file can't be read again just then.

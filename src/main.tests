@@ -235,7 +235,9 @@ test "the sheet never replaces the list, even through a link, or the messages th
   greet_and_save_in(file)
   expect Fs.files.get("crews.csv") == disk_with_inputs().files.get("crews.csv")
   expect load(cli.read<Options>("textfit")).is_saved()
-  expect Stderr.bytes.ends_with(".csv holds something other than a sheet\n")
+  expect Stderr.bytes.ends_with(
+    ".csv holds something other than a sheet. Try saving under another name.\n"
+  )
 }
 
 test "a sheet that wasn't written is reported, however soon the program ends" {

@@ -84,10 +84,10 @@ fn is_sheet(contents: [u8]) -> Bool {
   first_line == "phone,message" or first_line == "phone,message\r"
 }
 
-type OtherFile { path: Text }
+type NameTaken { why: Text }
 
-OtherFile is Shown {
-  fn text(self) -> Text { "{@path} holds something other than a sheet" }
+NameTaken is Shown {
+  fn text(self) -> Text { "{@why}. Try saving under another name." }
 }
 
 // The saved file was read again, and wasn't found to have the messages.
@@ -109,7 +109,14 @@ pub fn save(saved: Outbox, file: Setting) {
   claim before replacement(_, written, beside) { written == saved and beside == file }
   claim if succeeds { io.update returned _ }
 
-  io.update(path_beside(file), wait: time_for_turn, held => replacement(held, saved, file))
+  io.update(
+    path_beside(file),
+    wait: time_for_turn,
+    held => replacement(held, saved, file),
+  ) catch io.Error(e) {
+    if e.reason is :is_folder | :not_file { fail NameTaken { why: "{e}" } }
+    fail e
+  }
 }
 
 // What to write in place of `held`, which is what's now at the sheet's name.
@@ -122,7 +129,7 @@ fn replacement(held: [u8]?, saved: Outbox, file: Setting) -> List<u8> {
 
   // Nobody chose the sheet's name, so it may be that of the list, or of the saved file itself.
   if held is some(contents) and not is_sheet(contents) {
-    fail OtherFile { path: path_beside(file).display() }
+    fail NameTaken { why: "{path_beside(file).display()} holds something other than a sheet" }
   }
 
   // Windows take turns here, so a slow one can't put its sheet beside another's later messages.

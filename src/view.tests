@@ -754,6 +754,19 @@ test "another kind of file with the sheet's name isn't saved over" {
   expect screen.contains("Saved") and draft_in_file() == "Hi" and sheet_in_file() == other
 }
 
+test "another name is suggested if the sheet's is taken, and not for other failures" {
+  cause = each("list", "folder", "denied")
+  match cause {
+    "list" => io.save("out.csv", "name\nAmina\n")
+    "folder" => io.make_folders("out.csv")
+    else => Fs.denied = ["out.csv"]
+  }
+
+  screen = unaligned(Desk.new("Hi").press(save))
+  expect screen.contains(no_sheet)
+  expect screen.contains("Try saving under another name.") == (cause != "denied")
+}
+
 test "a sheet that another program has saved again is still brought up to date" {
   io.save(
     "out.csv",
