@@ -95,9 +95,10 @@ That a substitute has no brace is checked each time one is made. That it reads t
 - A field's cell, which for `{name}` is the person's name, and what's inside `{=…}`.
 - A word that has a capital, apart from an ’s that no letter follows, or the ending of a contraction that the program lists, such as Don’t and We’ll.
 - An apostrophe just before or after such a word, with any invisible characters between them. One that follows an ending is left out.
-- Typed text that matches one of the names that the program looks for, even with invisible characters inside it. No letter may be joined to either end, and it can't be longer than the longest name.
+- Typed text that matches one of the names that the program looks for, even with invisible characters inside it. No letter may be joined to either end, it can't be just another word's ’s, and it can't be longer than the longest name.
+- Invisible characters that alone part such text from a letter, apart from one that clings to that letter, as a joiner does. That one is only tested.
 
-That it looks for each recipient's whole name, and each word of it, is only tested. So are when two spellings match, and what counts as a word, a letter, a capital, an apostrophe, an invisible character or a contraction.
+That it looks for each recipient's whole name, each word of it and each two that a dash joins, is only tested. So are that a scrap protects no other word, when two spellings match, and what counts as a word, a letter, a capital, an apostrophe, an invisible character or a contraction.
 
 The proofs cover one offer at a time. That an offer leaves no name for a later one to change is checked each time one is made, and whole runs of offers are only tested.
 

@@ -195,6 +195,7 @@ spec fn is_parting(characters: [Text], at: Int, start: Int, end: Int, letter: In
 
 spec fn Names.is_listed(self, pieces: [Piece], characters: [Text], start: Size, end: Size) -> Bool {
   start < end <= characters.size
+    and pieces.size == characters.size
     and is_visible(characters[start])
     and is_visible(characters[end - 1])
     and characters[start..end].count(is_visible) <= @longest
@@ -297,8 +298,7 @@ pub fn Names.protect(self, take pieces: Draft) -> Draft {
   }
 
   characters = visible_characters(pieces)
-  listed = @listed_names(pieces, characters).map(name => with_partings(pieces, characters, name))
-  keep(pieces, listed + capitalized_names(characters))
+  keep(pieces, @listed_with_partings(pieces, characters) + capitalized_names(characters))
 }
 
 pub fn visible_characters(pieces: [Piece]) -> List<Text> {
@@ -321,6 +321,14 @@ fn keep(take pieces: Draft, spans: [(Int, Int)]) -> Draft {
   }
 
   pieces
+}
+
+fn Names.listed_with_partings(self, pieces: [Piece], characters: [Text]) -> List<(Int, Int)> {
+  claim every at in 0..characters.size {
+    if @is_in_listed_name(pieces, characters, at) { is_inside(result, at) }
+  }
+
+  @listed_names(pieces, characters).map(name => with_partings(pieces, characters, name))
 }
 
 fn Names.listed_names(self, pieces: [Piece], characters: [Text]) -> List<(Int, Int)> {
@@ -378,6 +386,8 @@ fn key_between(characters: [Text], start: Size, end: Size) -> Text {
 
 // Takes in the invisible characters that alone part a name from a letter.
 fn with_partings(pieces: [Piece], characters: [Text], name: (Int, Int)) -> (Int, Int) {
+  claim takes_in_partings(characters, name, result)
+
   var (start, end) = name
   if characters[..start].find_last_where(is_visible) is some(before)
       and is_letter(characters[before]) {
@@ -392,14 +402,14 @@ fn with_partings(pieces: [Piece], characters: [Text], name: (Int, Int)) -> (Int,
 }
 
 // What begins here is the rest of a longer word, as ’t is of Don’t.
-fn follows_letter(pieces: [Piece], characters: [Text], start: Int) -> Bool {
+fn follows_letter(pieces: [Piece], characters: [Text], start: Size) -> Bool {
   is_letter_at(characters, start - 1)
     and can_be_in_word(characters[start])
     and not ends_unseen(pieces[start - 1])
 }
 
 // What ends here is the start of a longer word, as o’ is of o’clock.
-fn runs_into_letter(pieces: [Piece], characters: [Text], end: Int) -> Bool {
+fn runs_into_letter(pieces: [Piece], characters: [Text], end: Size) -> Bool {
   is_letter_at(characters, end)
     and can_be_in_word(characters[end - 1])
     and not ends_unseen(pieces[end - 1])
@@ -412,7 +422,7 @@ fn can_be_in_word(character: Str) -> Bool {
 }
 
 // This is the ’s of a word that doesn't end in a letter, as in {name}’s, 1990’s and Ltd.’s.
-fn is_possessive(characters: [Text], start: Int, end: Int) -> Bool {
+fn is_possessive(characters: [Text], start: Size, end: Size) -> Bool {
   start > 0
     and end == start + 2
     and is_apostrophe(characters[start])

@@ -39,6 +39,15 @@ spec fn takes_in_apostrophes(characters: [Text], word: (Int, Int), name: (Int, I
   }
 }
 
+spec fn takes_in_partings(characters: [Text], name: (Int, Int), wider: (Int, Int)) -> Bool {
+  wider.0 <= name.0 and name.1 <= wider.1 and every letter in 0..characters.size {
+    if is_letter(characters[letter]) {
+      (if is_gap(characters, name.1, letter) { letter <= wider.1 })
+        and (if is_gap(characters, letter + 1, name.0) { wider.0 <= letter + 1 })
+    }
+  }
+}
+
 proof fn name_is_found(
   characters: [Text],
   words: [(Int, Int)],
