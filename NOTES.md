@@ -13,6 +13,7 @@ None.
 7. Each person's message has their own row's cells, exactly as listed, and none is saved with a gap. No offer changes a heading or a cell, and the list is never written to.
 8. Each row of the sheet has that person's own number, and exactly the text that was priced for them.
 9. When a save or a reopening shows Saved, the sheet has those messages, or the screen says that it doesn't.
+10. The program changes no file but the messages and their sheet.
 
 ## Other rules
 - A character is a code point, as in the carrier's tables. So a flag, or a letter with a separate accent, may span two parts, which the phone joins again.

@@ -116,17 +116,22 @@ These are only tested:
 - That a window remembers just what it last opened or saved, and that `r` agrees to replace just the messages that were asked about.
 - Turning the messages into JSON and back, reopening them, and what a failing disk leaves.
 
-It isn't proved that the messages and their sheet are the only files that a save writes.
+**Other files.** The program's permission to change any file couldn't be narrowed. The limits in package.stet can name the messages' file, but not one beside it in whatever folder that is. So nothing stops a stray write as the program runs, and it's proved instead:
+- The program's only writes are a save of the file that you named, and an update of its sheet. Code that wrote, renamed or removed any other file would fail `stet prove`.
+
+The library makes hidden files beside those two as it writes, which a crash may leave. That the two paths are worked out rightly from the name that you give is only tested, as is that a run leaves every other file as it was.
 
 **The sheet**
 - The text that's made for the sheet reads, as CSV, as `phone,message` and then one row for each saved message, in order. Each row has that message's phone, if it has one, and exactly its text. There's no byte order mark.
 - That text is made only after a save, from the messages just saved, and only if the JSON file has been read again and still holds them.
 - After each save, either the sheet's write succeeded or the program has noted a problem.
+- When messages reopen as saved, either the sheet was read and has just that text, or the program has noted a problem. Making that check writes nothing.
 
 These are only tested:
 - That the sheet on the disk gets that text, under the right name.
 - That it never replaces your list, or any other file that isn't a sheet.
-- That the screen shows the problem, if there's one.
+- That the screen shows the problem, if there's one, and that a right sheet isn't called wrong.
+- That a window whose messages were replaced before it wrote their sheet says Not saved.
 - Its line endings, which cells are quoted, and two windows taking turns to write it.
 
 **Everything else is only tested.** That includes all that's drawn (the numbers as shown, the marks, which characters are blamed, the notes on what cells cost, the hint and the warnings), the keys, and that quitting doesn't lose your text. Generated messages compare the counts, the marks, the notes and the saved parts with a separate model. The proofs are about calls that finish, so they don't rule out a panic.

@@ -3,6 +3,6 @@ stet 55 sha384:26ddffcae810c9e652173bd82c143449b901fbec22662ef3d37be99e9c436ea6b
 // All that this program may access. If its code needs more, stet check says what to add.
 limits src/main.stet
   may read $1, $2
-  // The sheet is beside $3, in any folder, and no narrower line can name that. The claims in
-  // src/main.stet say which files are written.
+  // The sheet is beside $3, in any folder, and no narrower line can name that. The claims at the
+  // top of src/main.stet fail to prove if any other file could be written.
   may edit anything

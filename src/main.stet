@@ -29,6 +29,22 @@ Options is cli.Cli {
 // Nothing else writes a file, so nothing gets round the checks that these make.
 claim never uses files except [files.read, outbox.Outbox.save, sheet.save]
 
+// The limits can't name the sheet, so these keep every write to the file that's named, or its
+// sheet.
+claim never uses files except [files.read, io.save, io.update]
+
+claim before io.save(path, _) {
+  any cli.read<Options>(_, _, _, _, _) returned options {
+    path == outbox.path_of(options.messages.setting())
+  }
+}
+
+claim before io.update(path, _, _, _) {
+  any cli.read<Options>(_, _, _, _, _) returned options {
+    path == sheet.path_beside(options.messages.setting())
+  }
+}
+
 // How long the program has to finish after a signal such as SIGTERM.
 const time_to_stop = 5s
 
@@ -57,6 +73,8 @@ fn load(options: Options) -> App {
 
 // Takes over the terminal, runs the view until it ends, and then puts the terminal back.
 fn run_on_screen(edit app: App, file: Setting) -> ui.Ending {
+  claim before io.save(path, _) { path == outbox.path_of(file) }
+  claim before io.update(path, _, _, _) { path == sheet.path_beside(file) }
   claim before outbox.Outbox.save(_, path, _) { path == outbox.path_of(file) }
   claim before sheet.save(_, beside) { beside == file }
 
@@ -74,7 +92,8 @@ fn run_on_screen(edit app: App, file: Setting) -> ui.Ending {
 }
 
 fn run(options: Options) -> u8 {
-  // The limits allow any file, so these keep the writes to the one that's named and its sheet.
+  claim before io.save(path, _) { path == outbox.path_of(options.messages.setting()) }
+  claim before io.update(path, _, _, _) { path == sheet.path_beside(options.messages.setting()) }
   claim before outbox.Outbox.save(_, path, _) { path == outbox.path_of(options.messages.setting()) }
   claim before sheet.save(_, file) { file == options.messages.setting() }
 

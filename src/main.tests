@@ -371,3 +371,38 @@ test "a sheet that wasn't written is reported in a small window, and again after
   expect screen_after("crews.json", "", size).contains(old_sheet)
   expect io.read_text("crews.csv") == "name\nAmina\n"
 }
+
+table Stroke | keys: Str {
+  letter     | "a"
+  save       | "\x13"
+  quit       | "\x11"
+  answer_s   | "s"
+  answer_r   | "r"
+  go_back    | "\x1b"
+  take_offer | "\x12"
+}
+
+type Strokes = List<Stroke> where it.size <= 6
+
+test "whatever is pressed, no file changes but the messages and their sheet" (strokes: Strokes) {
+  run_as_written()
+  (file, beside) = each(("may.14", "may.csv"), ("sent/may.14.json", "sent/may.14.csv"))
+
+  // These are all sheets, so only their names keep them from being replaced.
+  for name in ["may.csv", "may.14.csv", "sent/may.csv", "sent/may.14.csv", "sent.csv"] {
+    Fs.files[name] = copy greetings.bytes
+  }
+
+  var before = copy Fs.files
+  Env.arguments = ["carrier.json", "crews.csv", file]
+  Stdin.after(1s, "Hi\x13" + strokes.map(stroke => stroke.keys).join(""))
+  Signals.after(2s, :term)
+  _ = main()
+  for name in [file, beside] {
+    written = Fs.files.get(name) else panic("it was saved")
+    expect written != before.get(name)
+    before[name] = written
+  }
+
+  expect Fs.files == before
+}

@@ -182,6 +182,7 @@ pub data OtherMessages { found: Outbox }
 // The file is read again first, since something else may have changed it since the start.
 pub fn Outbox.save(self, file: Path, replaceable: [Frozen<Outbox>]) {
   claim never uses files except [files.read, io.save]
+  claim before io.save(path, _) { path == file }
 
   // No messages that the file is found to hold are lost, unless the caller has named them.
   claim before io.save(path, _) {
