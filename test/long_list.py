@@ -25,27 +25,44 @@ def write_inputs(rows):
         file.write("\n".join(",".join(row) for row in rows))
 
 
-def compose_and_save(pasted, out):
-    """Returns the seconds that the quickest key took, which a busy machine affects least."""
+def start(out):
+    """Returns a function that presses keys and waits for some text, and one that quits."""
     child, terminal = pty.fork()
     if child == 0:
         os.execv(os.environ["PROGRAM"], ["textfit", "carrier.json", "crews.csv", out])
     fcntl.ioctl(terminal, termios.TIOCSWINSZ, struct.pack("4H", 24, 80, 0, 0))
 
     def press(keys, until):
-        start, shown = time.monotonic(), b""
+        began, shown = time.monotonic(), b""
         os.write(terminal, keys.encode())
         while until.encode() not in shown:
             shown += os.read(terminal, 65536)
-        return time.monotonic() - start
+        return time.monotonic() - began, shown.decode(errors="replace")
 
+    def finish():
+        os.write(terminal, b"\x11")
+        assert os.waitpid(child, 0)[1] == 0
+
+    return press, finish
+
+
+def compose_and_save(pasted, out):
+    """Returns the seconds that the quickest key took, which a busy machine affects least."""
+    press, finish = start(out)
     press("", until="Total")
-    os.write(terminal, f"\x1b[200~{pasted}\x1b[201~".encode())
-    seconds = min(press(key, until=key) for key in KEYS)
+    press(f"\x1b[200~{pasted}\x1b[201~", until="")
+    seconds = min(press(key, until=key)[0] for key in KEYS)
     press("\x12\x13", until="Saved")
-    os.write(terminal, b"\x11")
-    assert os.waitpid(child, 0)[1] == 0
+    finish()
     return seconds
+
+
+def warns_of_sheet_on_reopening(out):
+    press, finish = start(out)
+    _, screen = press("", until="costliest")
+    finish()
+    assert "Saved" in screen
+    return "sheet" in screen
 
 
 def check(message, name, text):
@@ -90,6 +107,12 @@ def long_message(names):
     texts = [cheaper.replace("{name}", name) for name in names]
     check_file("names.json", names, texts)
     check_sheet("names.csv", [""] * len(names), texts)
+    assert not warns_of_sheet_on_reopening("names.json")
+
+    # Nobody writes to this pipe, so a program that read it would never start.
+    os.remove("names.csv")
+    os.mkfifo("names.csv")
+    assert warns_of_sheet_on_reopening("names.json")
 
 
 def four_fields_for_200_crews(names, folder):
