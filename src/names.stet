@@ -63,7 +63,7 @@ fn short_and_full(name: Str) -> List<Text> {
   joined = visible(name)
   for form in unicode.words(joined) + [unicode.trim(joined)] { forms.push_unique(form) }
   parted = unicode.split_where(name, unicode.is_default_ignorable).join(" ")
-  for spelling in [joined, parted, visible(name.replace("\u{200b}", " "))] {
+  for spelling in Set.of([joined, parted, visible(name.replace("\u{200b}", " "))]) {
     for word in words_and_pairs(spelling) {
       forms.push_unique(word)
 

@@ -60,9 +60,24 @@ pub fn find(crews: Mailing, pieces: [Piece]) -> List<Offer> {
 fn hides_a_name(crews: Mailing, pieces: [Piece], offer: Offer) -> Bool {
   changed = substitutes.apply(pieces, offer.substitutions)
   spared = substitutes.spared_places(crews.carrier, changed)
-  if spared.is_empty() { return false }
+  if not swaps_near(spared, pieces, changed) { return false }
   read_again = crews.read_draft(draft.typed_text(changed))
   not substitutes.spared_places(crews.carrier, read_again).has_all(spared)
+}
+
+// Whether no ordinary space comes between some swap and one of these places in the changed text.
+// Reading a long draft again is slow, and a swap has no bearing on a name past a space.
+fn swaps_near(places: Set<Size>, pieces: [Piece], changed: [Piece]) -> Bool {
+  var offset: Size = 0, has_place = false, has_swap = false
+  for at, piece in changed {
+    if pieces[at] is :plain(" ", _) { (has_place, has_swap) = (false, false) }
+    if places.has(offset) { has_place = true }
+    if piece != pieces[at] { has_swap = true }
+    if has_place and has_swap { return true }
+    offset += piece.typed().size
+  }
+
+  false
 }
 
 // The sets to try. Making every substitution in the text that they get is best for people who can
