@@ -360,11 +360,7 @@ fn Names.listed_names(self, pieces: [Piece], characters: [Text]) -> List<(Int, I
       length += 1
       if length > @longest {
         // Every later span is too long as well.
-        prove every to in end..=characters.size {
-          not @is_listed(pieces, characters, start, to)
-        } by {
-          prove characters[start..to] == characters[start..end] + characters[end..to]
-        }
+        prove every to in end..=characters.size { not @is_listed(pieces, characters, start, to) }
 
         break
       }

@@ -37,8 +37,6 @@ pub fn text_of(saved: Outbox) -> Text {
   headings: List<Text> = ["phone", "message"]
   rows = [headings] + saved.messages.map(row_for)
   for at, row in rows {
-    invariant not writer.escapes_formulas() and writer.separator_byte() == ','
-
     // What's been written so far reads back as the rows so far.
     invariant csv.is_written_table(writer.pending_text(), rows[..at], ',', false)
 

@@ -10,11 +10,6 @@ proof fn message_is_spelled(draft: [Piece], row: Row) {
     // A piece sends typed text, a cell, a brace or nothing.
     prove spelled(last.characters_for(row)) == last.filled_in(row) by {
       if last is :plain(text, _) | :kept(text, _) { text_is_spelled(text) }
-      if last is :field(field) | :fallback_start(field) and field.column < row.size {
-        text_is_spelled(row[field.column])
-      }
-
-      text_is_spelled(`{`)
     }
 
     spelled_join(characters_for(earlier, row), last.characters_for(row))

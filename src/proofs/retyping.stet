@@ -96,8 +96,6 @@ proof fn kept_text_is_read(headings: List<Text>, rest: [u8], row: Row) {
 
   if rest.cut('}') is (kept, some(after)) {
     inside = ['='] + kept
-    prove meant_by_braces(headings, inside, row) is some(text) and text == kept
-    prove `{=`.bytes + rest == ['{'] + inside + ['}'] + after
     braces_are_read(headings, inside, after, row)  // Kept text is read just as a field is.
   }
 }
