@@ -100,7 +100,7 @@ That a substitute has no brace is checked each time one is made. That it reads t
 
 That it looks for each recipient's whole name, each word of it and each two that a dash joins, is only tested. So are that a scrap protects no other word, when two spellings match, and what counts as a word, a letter, a capital, an apostrophe, an invisible character or a contraction.
 
-The proofs cover one offer at a time. That an offer leaves no name for a later one to change is checked each time one is made, and whole runs of offers are only tested.
+The proofs cover one offer at a time. Each offer with a swap next to a name, with no space between, is checked as it's made, and withheld if a later offer could then change that name. That this is enough for any run of offers is only tested.
 
 **Saving**
 - Each person gets one message, with their name and phone. Its text is what's in the editor, with their own row's cell for each field, or its fallback if that cell is empty, and without the braces of `{=…}`.
@@ -123,7 +123,7 @@ The library makes hidden files beside those two as it writes, which a crash may 
 
 **The sheet**
 - The text that's made for the sheet reads, as CSV, as `phone,message` and then one row for each saved message, in order. Each row has that message's phone, if it has one, and exactly its text. There's no byte order mark.
-- That text is made only after a save, from the messages just saved, and only if the JSON file has been read again and still holds them.
+- That text is handed over to be written only after a save, from the messages just saved, and only if the JSON file has been read again and still holds them.
 - After each save, either the sheet's write succeeded or the program has noted a problem.
 - When messages reopen as saved, either the sheet was read and has just that text, or the program has noted a problem. Making that check writes nothing.
 
