@@ -76,7 +76,7 @@ Each person has one row, in the list's order, with their phone, if they have one
 - **If it can't be written,** the messages are still saved, and any earlier sheet is out of date. The screen says why until the next edit or save, and a save on quitting goes back to the text. If you quit while that's showing, it's printed in the terminal too.
 - **A line about the sheet is near the top,** so it's seen in any window of 40 columns by 4 rows or more, cut short if need be.
 - **It only ever replaces a sheet,** which is a file whose first line is `phone,message`. So you get none if you save in `crews.json` beside the list `crews.csv`, or in a file that ends in `.csv`. The sheet gets no other name, and the screen suggests saving under another.
-- **Saved and Not saved go by the JSON file alone.** If messages reopen as Saved, and their sheet is missing, unreadable or not exactly what a save would write, the screen says that the sheet doesn't have these messages, until the next edit or save. Opening writes nothing, so press Ctrl-S before you upload. The sheet isn't watched while the program is open.
+- **Saved and Not saved go by the JSON file alone.** If messages reopen as Saved, and their sheet is missing, unreadable or not exactly what a save would write, the screen says that the sheet doesn't have these messages, until the next edit or save. Opening writes nothing, so if you see that line, press Ctrl-S before you upload. The sheet isn't watched while the program is open.
 
 ## What's proved
 The proofs start from the carrier's tables and the list as the program has read them. Reading those files is only tested, and so are which cells count as empty and which column a heading calls for.
