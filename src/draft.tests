@@ -66,6 +66,16 @@ test "with no warning, every name is filled in and no brace is sent unasked" (
 ) {
   typed = spell(snippets.first_items(6))
   if has_stray_brace(parsed(typed)) { return }
-  expect sent(typed, "N").size - sent(typed, "").size == typed.count(`{name}`)
+  expect sent(typed, "NN").size - sent(typed, "N").size == name_fields(typed)
   expect sent(typed, "").count(`{`) == typed.count(`{={}`)
+}
+
+// Counts {name} in any of its spellings, with or without a fallback.
+fn name_fields(typed: Str) -> Int {
+  typed.split('{').list()[1..].count(rest => unicode.name_key(rest.cut('}').0.cut('|').0) == "name")
+}
+
+test "a name is filled in whatever its field's capitals, spaces or fallback" {
+  typed = each(`{name}`, `{name|}`, `{ Name |friend}`)
+  expect sent(typed, "N") == "N" and name_fields(typed) == 1
 }
