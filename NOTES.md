@@ -1,8 +1,5 @@
 # Notes
 
-## Open questions
-- A line about the sheet goes at the next edit, as the ticket asks. If that edit is undone, the screen says Saved again with no line, though the sheet is still wrong. Should the line come back then?
-
 ## Rules that must always hold
 1. The number of parts shown for each person is the number that the carrier charges for, even with characters that take two units.
 2. No character is cut in two, lost or repeated where a message splits.
@@ -47,5 +44,5 @@
 - A dot that begins the saved file's name doesn't begin an ending, so `.may` gives `.may.csv`.
 - A phone of only spaces or invisible characters is no phone, so its cell in the sheet is empty. Any other is copied exactly. A cell that begins with U+FEFF is quoted too.
 - If another window replaces the messages before their sheet is written, the sheet is left to that window, and this one says that it wasn't written, and Not saved. So it does if the messages' file can't be read again just then.
-- Any edit or try at saving clears a line about the sheet, even a save that's refused. If the line that it wasn't written still stands when the program ends, it's also printed to standard error, since a quick Ctrl-Q or a signal may come before it's drawn.
+- Any edit or try at saving clears a line about the sheet, even a save that's refused, and undoing the edit doesn't bring it back. If the line that it wasn't written still stands when the program ends, it's also printed to standard error, since a quick Ctrl-Q or a signal may come before it's drawn.
 - After a signal, text that's unsaved, or that the file has lost, is printed to standard error and not saved, so that it can't replace final messages.
