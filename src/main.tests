@@ -6,6 +6,7 @@ import system { FakeDisk, FakeEnv, FakeLog, FakeStdin, FakeStdout }
 import tasks
 import unix { FakeStderr, FakeTerminal }
 import ./fixtures
+import ./keys { ctrl_c, ctrl_q, ctrl_r, ctrl_s, escape }
 import ./outbox { Outbox }
 
 fn disk_with_inputs() -> FakeDisk {
@@ -27,14 +28,14 @@ with Env = FakeEnv { vars: Map(), arguments: ["carrier.json", "crews.csv", "out.
 test "Ctrl-Q quits, and the terminal is put back" {
   // If the key were lost, the program would rightly keep running.
   run_as_written()
-  Stdin.after(2s, "\x11")
+  Stdin.after(2s, ctrl_q)
   expect main() == 0 and Terminal.mode is :normal
   expect Stdout.out.contains("Wanjirũ")
 }
 
 test "Ctrl-C isn't a success" {
   run_as_written()
-  Stdin.after(1s, "\x03")
+  Stdin.after(1s, ctrl_c)
   expect main() == 130
 }
 
@@ -68,16 +69,16 @@ fn saved() -> Outbox { Outbox.from_json(io.read("out.json")) }
 
 test "the messages are saved with their cost, and the next run carries on from them" {
   run_as_written()
-  Stdin.after(1s, `Hi {name}` + "\x13\x11")
+  Stdin.after(1s, `Hi {name}` + ctrl_s + ctrl_q)
   expect main() == 0 and saved().total_cost == 1.60
-  Stdin.after(1s, "!\x13\x11")
+  Stdin.after(1s, "!{ctrl_s}{ctrl_q}")
   expect main() == 0
   expect saved().messages.map(message => message.text) == ["Hi Amina!", "Hi Wanjirũ!"]
 }
 
 test "saved messages are out of date once the list changes" {
   run_as_written()
-  Stdin.after(1s, "Hi\x13\x11")
+  Stdin.after(1s, "Hi{ctrl_s}{ctrl_q}")
   expect main() == 0
   options = cli.read<Options>("textfit")
   expect load(options).is_saved()
@@ -88,7 +89,7 @@ test "saved messages are out of date once the list changes" {
 test "another kind of file, such as an input, is never saved over" {
   run_as_written()
   Env.arguments = ["carrier.json", "crews.csv", each("carrier.json", "crews.csv")]
-  Stdin.after(1s, "Hi\x13\x11")
+  Stdin.after(1s, "Hi{ctrl_s}{ctrl_q}")
   expect main() == 1 and Fs.files == disk_with_inputs().files
   expect Log.lines[0].contains("can't be opened as saved messages")
 }
@@ -96,14 +97,14 @@ test "another kind of file, such as an input, is never saved over" {
 test "quitting with unsaved text asks first" {
   run_as_written()
   (answer, is_kept) = each(("s", true), ("d", false))
-  Stdin.after(1s, "Hi" + each("\x11", "\x03"))
+  Stdin.after(1s, "Hi" + each(ctrl_q, ctrl_c))
   Stdin.after(2s, answer)
   expect main() == 0 and Fs.files.has("out.json") == is_kept
 }
 
 test "after a signal, unsaved text is printed and the saved messages are left alone" {
   run_as_written()
-  Stdin.after(1s, "Friday\x13 or Satur")
+  Stdin.after(1s, "Friday{ctrl_s} or Satur")
   Signals.after(2s, :term)
   _ = main()
   expect Stderr.bytes == "textfit: this wasn't saved:\nFriday or Satur\n"
@@ -112,7 +113,7 @@ test "after a signal, unsaved text is printed and the saved messages are left al
 
 test "after a signal, saved text is printed if the file has since lost it" {
   run_as_written()
-  Stdin.after(1s, "Friday\x13")
+  Stdin.after(1s, "Friday{ctrl_s}")
   Signals.after(3s, :term)
   _ = tasks.all(
     () => main(),
@@ -127,19 +128,19 @@ test "after a signal, saved text is printed if the file has since lost it" {
 
 test "with the file left alone, it's opened, edited and saved twice with no question" {
   run_as_written()
-  Stdin.after(1s, "Hi\x13\x11")
+  Stdin.after(1s, "Hi{ctrl_s}{ctrl_q}")
   expect main() == 0
   if each(false, true) { io.save("crews.csv", "name\nBaraka\n") }
-  (key, code) = each(("\x11", 0), ("\x03", 130))
-  Stdin.after(1s, " all\x13!\x13{key}")
+  (key, code) = each((ctrl_q, 0), (ctrl_c, 130))
+  Stdin.after(1s, " all{ctrl_s}!{ctrl_s}{key}")
   expect main() == code and saved().draft == "Hi all!" and Stderr.bytes.is_empty()
 }
 
 test "quitting asks once the file has other messages, and Ctrl-C gets past neither question" {
   run_as_written()
-  Stdin.after(1s, "Friday\x13")
-  Stdin.after(3s, each("\x11", "\x03"))
-  Stdin.after(4s, "\x03s\x03r")
+  Stdin.after(1s, "Friday{ctrl_s}")
+  Stdin.after(3s, each(ctrl_q, ctrl_c))
+  Stdin.after(4s, "{ctrl_c}s{ctrl_c}r")
   (code, _) = tasks.all(
     () => main(),
     () => {
@@ -153,8 +154,8 @@ test "quitting asks once the file has other messages, and Ctrl-C gets past neith
 
 test "a second Ctrl-C doesn't get past the question" {
   run_as_written()
-  Stdin.after(1s, "Hi\x03")
-  Stdin.after(2s, "\x03")
+  Stdin.after(1s, "Hi{ctrl_c}")
+  Stdin.after(2s, ctrl_c)
   Stdin.after(3s, "s")
   expect main() == 0 and saved().draft == "Hi"
 }
@@ -201,7 +202,7 @@ const greetings = "phone,message\r\n0701,Hi Amina\r\n0702,Hi Wanjirũ\r\n"
 fn greet_and_save_in(file: Str) {
   run_as_written()
   Env.arguments = ["carrier.json", "crews.csv", file]
-  Stdin.after(1s, `Hi {name}` + "\x13\x11")
+  Stdin.after(1s, `Hi {name}` + ctrl_s + ctrl_q)
   expect main() == 0
 }
 
@@ -223,9 +224,9 @@ test "without their sheet the messages open as saved, and only a save writes it 
   greet_and_save_in("may.json")
   io.remove("may.csv")
   expect load(cli.read<Options>("textfit")).is_saved()
-  Stdin.after(1s, "\x11")
+  Stdin.after(1s, ctrl_q)
   expect main() == 0 and not Fs.files.has("may.csv") and Stderr.bytes.is_empty()
-  Stdin.after(1s, "\x13\x11")
+  Stdin.after(1s, ctrl_s + ctrl_q)
   expect main() == 0 and io.read_text("may.csv") == greetings
 }
 
@@ -243,7 +244,7 @@ test "the sheet never replaces the list, even through a link, or the messages th
 test "a sheet that wasn't written is reported, however soon the program ends" {
   run_as_written()
   Fs.denied = ["out.csv"]
-  Stdin.after(1s, "Hi\x13" + each("\x11", "\x03", ""))
+  Stdin.after(1s, "Hi{ctrl_s}" + each(ctrl_q, ctrl_c, ""))
   Signals.after(2s, :term)
   _ = main()
   expect Stderr.bytes == `textfit: the sheet wasn't written: "out.csv": access is denied` + "\n"
@@ -306,15 +307,15 @@ fn sheet_saying(text: Str) -> Text { fixtures.sheet_with(["0701,{text}", "0702,{
 
 test "reopened messages say so if another day's have replaced their sheet" {
   expect not screen_after("may.14").contains("sheet")
-  _ = screen_after("may.14", "Friday\x13")
-  _ = screen_after("may.21", "Monday\x13")
+  _ = screen_after("may.14", "Friday{ctrl_s}")
+  _ = screen_after("may.21", "Monday{ctrl_s}")
   monday = screen_after("may.21")
   expect monday.contains("Saved") and not monday.contains("sheet")
 
   friday = screen_after("may.14")
   expect friday.contains("Saved") and friday.contains(old_sheet)
   expect io.read_text("may.csv") == sheet_saying("Monday")
-  expect not screen_after("may.14", "\x13").contains("sheet")
+  expect not screen_after("may.14", ctrl_s).contains("sheet")
   expect io.read_text("may.csv") == sheet_saying("Friday")
 
   io.remove("may.csv")
@@ -336,8 +337,8 @@ type Happening =
 fn Happening.happen(self) {
   held = copy Fs.files.get("may.csv") else []
   match self {
-    :save_in_first => _ = screen_after("may.14", "a\x13")
-    :save_in_second => _ = screen_after("may.21", "a\x13")
+    :save_in_first => _ = screen_after("may.14", "a{ctrl_s}")
+    :save_in_second => _ = screen_after("may.21", "a{ctrl_s}")
     :remove_sheet => _ = Fs.files.swap_remove("may.csv")
     :deny_sheet => Fs.denied = if Fs.denied.is_empty() { ["may.csv"] } else { [] }
     :change_byte(at) => if at < held.size { Fs.files["may.csv"][at] = '!' }
@@ -352,7 +353,7 @@ type Happenings = List<Happening> where it.size <= 6
 test "whatever has happened, a reopening says just when the sheet is wrong, and writes nothing" (
   happenings: Happenings,
 ) {
-  _ = screen_after("may.14", "a\x13")
+  _ = screen_after("may.14", "a{ctrl_s}")
   for happening in happenings {
     happening.happen()
     expected = sheet_saying(Outbox.from_json(io.read("may.14")).draft)
@@ -367,19 +368,19 @@ test "whatever has happened, a reopening says just when the sheet is wrong, and 
 test "a sheet that wasn't written is reported in a small window, and again after a restart" {
   size: (Size, Size) = each((80, 24), (80, 8), (40, 4))
   io.save("crews.csv", "name\nAmina\n")
-  expect screen_after("crews.json", "Hi\x13", size).contains("The sheet wasn't written")
+  expect screen_after("crews.json", "Hi{ctrl_s}", size).contains("The sheet wasn't written")
   expect screen_after("crews.json", "", size).contains(old_sheet)
   expect io.read_text("crews.csv") == "name\nAmina\n"
 }
 
 table Stroke | keys: Str {
   letter     | "a"
-  save       | "\x13"
-  quit       | "\x11"
+  save       | ctrl_s
+  quit       | ctrl_q
   answer_s   | "s"
   answer_r   | "r"
-  go_back    | "\x1b"
-  take_offer | "\x12"
+  go_back    | escape
+  take_offer | ctrl_r
 }
 
 type Strokes = List<Stroke> where it.size <= 6
@@ -395,7 +396,7 @@ test "whatever is pressed, no file changes but the messages and their sheet" (st
 
   var before = copy Fs.files
   Env.arguments = ["carrier.json", "crews.csv", file]
-  Stdin.after(1s, "Hi\x13" + strokes.map(stroke => stroke.keys).join(""))
+  Stdin.after(1s, "Hi{ctrl_s}" + strokes.map(stroke => stroke.keys).join(""))
   Signals.after(2s, :term)
   _ = main()
   for name in [file, beside] {

@@ -4,20 +4,10 @@ import system { FakeDisk }
 import tasks
 import extra/tui
 import ./fixtures { Crew, Tokens, crew_list, phone_list, sheet_with, tail }
-
-const up = "\x1b[A"
-const down = "\x1b[B"
-const back_tab = "\x1b[Z"
-const left = "\x1b[D"
-const page_up = "\x1b[5~"
-const page_down = "\x1b[6~"
-const costliest = "\x07"
-const replace_key = "\x12"
-const save = "\x13"
-const quit_key = "\x11"
-const interrupt_key = "\x03"
-const escape_key = "\x1b"
-const undo = "\x1a"
+import ./keys {
+  back_tab, backspace, ctrl_c, ctrl_g, ctrl_q, ctrl_r, ctrl_s, ctrl_z, down, enter, escape, left,
+  page_down, page_up, tab, up,
+}
 
 const quit_question = "The messages aren't saved"
 const replace_question = "The file has other messages"
@@ -45,7 +35,7 @@ fn Desk.press(edit self, keys: Str) -> Text {
 
 test "typed text is shown, and Enter starts a new line" {
   var desk = Desk.new("")
-  expect desk.press("Work day\rFriday").contains("Work day")
+  expect desk.press("Work day{enter}Friday").contains("Work day")
   expect desk.app.editor.text() == "Work day\nFriday"
 }
 
@@ -57,7 +47,7 @@ test "Up moves to the row above" {
 
 test "Ctrl-Z undoes typing" {
   var desk = Desk.new("Work")
-  _ = desk.press("day{undo}")
+  _ = desk.press("day{ctrl_z}")
   expect desk.app.editor.text() == "Work"
 }
 
@@ -72,7 +62,7 @@ test "each person's count, and the total, follow the typing" {
   expect unaligned(screen).contains("│Amina standard 1")
   expect unaligned(screen).contains("│Christabel standard 2")
   expect unaligned(screen).contains("│Wanjirũ Unicode 3")
-  expect desk.press(undo).contains("5 parts, KES 4.00")
+  expect desk.press(ctrl_z).contains("5 parts, KES 4.00")
 }
 
 test "any person's message can be read, part by part" {
@@ -80,7 +70,7 @@ test "any person's message can be read, part by part" {
   expect desk.press("").contains("Part 1: 69 of 160 standard units")
   expect desk.press(page_down).contains("Hi Christabel")
   expect desk.press(page_up + page_up).contains("Hi Wanjirũ")
-  expect desk.press(page_down + costliest).contains("Part 2: 4 of 67 Unicode units")
+  expect desk.press(page_down + ctrl_g).contains("Part 2: 4 of 67 Unicode units")
   expect desk.press("{back_tab}{up}{up}{down}").contains("Hi Christabel")
 }
 
@@ -108,7 +98,7 @@ test "a character is listed when it's typed, and highlighted once it costs a par
 test "a costly character in a name is explained" {
   var desk = Desk.new(`{name} ` + "a".repeat(100))
   expect not desk.press("").contains("in the name")
-  expect desk.press(costliest).contains("ũ in the name adds 1 part.")
+  expect desk.press(ctrl_g).contains("ũ in the name adds 1 part.")
   expect desk.press(" Zoë").contains("×1 in a name, and kept")
 }
 
@@ -117,10 +107,10 @@ test "Ctrl-R takes an offer, the cursor stays in place, and Ctrl-Z takes it back
   var desk = Desk.new(typed)
   screen = desk.press(left.repeat(100))
   expect screen.contains("Save 2 parts, KES 1.60") and screen.contains("’ → '   … → ...")
-  expect desk.press(replace_key).contains("Total for 3 people: 4 parts")
+  expect desk.press(ctrl_r).contains("Total for 3 people: 4 parts")
   expect desk.app.editor.before_cursor == `{name}, it's on... `
-  expect desk.press(replace_key).contains("None would save a part.")
-  expect desk.press(undo).contains("Total for 3 people: 6 parts")
+  expect desk.press(ctrl_r).contains("None would save a part.")
+  expect desk.press(ctrl_z).contains("Total for 3 people: 6 parts")
   expect desk.app.editor.text() == typed
 }
 
@@ -129,13 +119,13 @@ test "Ctrl-R leaves a name that ends in an apostrophe" {
     + "and a packed lunch please"
   var desk = Desk.new("")
   desk.app = App.new(fixtures.mailing_to(["Amina"]), typed)
-  expect desk.press(replace_key).contains("×1 in a name, and kept")
+  expect desk.press(ctrl_r).contains("×1 in a name, and kept")
   expect desk.app.editor.text() == typed
 }
 
 test "a smaller offer can be chosen from the list" {
   var desk = Desk.new("’[] " + "a".repeat(156))
-  _ = desk.press("\t\t\t{down}\r")
+  _ = desk.press(tab.repeat(3) + down + enter)
   expect desk.app.editor.text().starts_with("'[] ")
 }
 
@@ -151,27 +141,27 @@ test "taking an offer leaves the total that it promised" (tokens: Tokens, crew: 
 test "the screen says whether this text is the one that's saved" {
   var desk = Desk.new("")
   expect desk.press("Hi").contains("Not saved")
-  expect desk.press(save).contains("Saved")
+  expect desk.press(ctrl_s).contains("Saved")
   expect desk.press("!").contains("Not saved")
-  expect desk.press("\x7f").contains("Saved")
+  expect desk.press(backspace).contains("Saved")
 }
 
 test "a save that's refused or fails says why" {
   var desk = Desk.new("")
-  expect desk.press(save).contains("Can't save: the message is empty")
+  expect desk.press(ctrl_s).contains("Can't save: the message is empty")
   expect not desk.press("Hi").contains("Can't save")
   Fs.free_bytes = 0
-  screen = desk.press(save)
+  screen = desk.press(ctrl_s)
   expect screen.contains("Can't save") and screen.contains("Not saved")
   expect not Fs.files.has("out.json")
 }
 
 test "another kind of file that has since taken the name isn't saved over" {
   var desk = Desk.new("Hi")
-  expect desk.press(save).contains("Saved")
+  expect desk.press(ctrl_s).contains("Saved")
   other = each("name\nAmina\n", `{}`, "")
   Fs.files["out.json"] = copy other.bytes
-  screen = desk.press(save)
+  screen = desk.press(ctrl_s)
   expect screen.contains("Can't save: the file holds something other than saved messages")
   expect screen.contains("Not saved") and Fs.files.get("out.json") == copy other.bytes
 }
@@ -179,8 +169,8 @@ test "another kind of file that has since taken the name isn't saved over" {
 test "Esc, or a save that fails, goes back to the text instead of quitting" {
   var desk = Desk.new("Hi")
   Fs.free_bytes = 0
-  expect desk.press("\x11").contains("The messages aren't saved")
-  expect not desk.press(each("\x1b", "s")).contains("The messages aren't saved")
+  expect desk.press(ctrl_q).contains("The messages aren't saved")
+  expect not desk.press(each(escape, "s")).contains("The messages aren't saved")
   _ = desk.press("!")
   expect not desk.session.has_quit() and desk.app.editor.text() == "Hi!"
 }
@@ -205,15 +195,15 @@ test "any keys, on a screen of any size, leave the total right" (
 
 table Press  | keys: Str {
   letter     | "a"
-  erase      | "\x7f"
+  erase      | backspace
   brace      | `{`
-  take_back  | "\x1a"
-  take_offer | "\x12"
-  save_key   | "\x13"
-  quit       | "\x11"
-  interrupt  | "\x03"
+  take_back  | ctrl_z
+  take_offer | ctrl_r
+  save_key   | ctrl_s
+  quit       | ctrl_q
+  interrupt  | ctrl_c
   yes        | "s"
-  escape     | "\x1b"
+  go_back    | escape
   fill_disk  | ""
 }
 
@@ -243,13 +233,13 @@ test "an offer names the characters that can't be seen" {
 
 test "the end of a long offer can be read before it's taken" {
   var desk = Desk.new("“a” ‘b’ – — … • × ê â î ô û ë ï á í ó ú ã õ ç š ž č ř œ " + "a".repeat(70))
-  expect desk.press("\t\t\t\t" + down.repeat(9)).contains("œ → oe")
+  expect desk.press(tab.repeat(4) + down.repeat(9)).contains("œ → oe")
 }
 
 test "every substitution of an offer can be read, however many it has" (count: u8) {
   letters = "êâîôûëïáíóúãõçšžčřœăąćďęěğıłńňőśşťůűźżýÿ".char_list().first_items(count % 40 + 1)
   var desk = Desk.new(draft.text_of(letters) + "a".repeat(70))
-  var seen = desk.press("\t\t\t\t")
+  var seen = desk.press(tab.repeat(4))
   for _ in 0..12 { seen += desk.press(down) }
   for swap in desk.app.review.offers[0].substitutions.flat_map(substitution => substitution.swaps) {
     expect seen.contains("{swap.from} → {swap.to}")
@@ -269,20 +259,20 @@ fn draft_in_file() -> Text? {
 // Two windows on one file. The first has saved, and the second has just tried to.
 fn friday_and_monday() -> (Desk, Desk) {
   var first = Desk.new(""), second = Desk.new("")
-  expect first.press("Meet on Friday{save}").contains("Saved")
-  expect second.press("Meet on Monday{save}").contains(replace_question)
+  expect first.press("Meet on Friday{ctrl_s}").contains("Saved")
+  expect second.press("Meet on Monday{ctrl_s}").contains(replace_question)
   (first, second)
 }
 
 test "two windows on one file each ask before replacing the other's messages" {
   var (first, second) = friday_and_monday()
-  screen = second.press(escape_key)
+  screen = second.press(escape)
   expect screen.contains("Not saved") and not screen.contains(replace_question)
   expect draft_in_file() == "Meet on Friday"
-  expect second.press("{save}r").contains("Saved") and draft_in_file() == "Meet on Monday"
+  expect second.press("{ctrl_s}r").contains("Saved") and draft_in_file() == "Meet on Monday"
   expect not second.session.has_quit()
 
-  expect first.press(quit_key).contains(quit_question)
+  expect first.press(ctrl_q).contains(quit_question)
   expect first.press("s").contains(replace_question) and not first.session.has_quit()
   expect draft_in_file() == "Meet on Monday"
   _ = first.press("r")
@@ -291,7 +281,7 @@ test "two windows on one file each ask before replacing the other's messages" {
 
 test "r covers only the messages that were asked about" {
   var (first, second) = friday_and_monday()
-  expect first.press(" at 7{save}").contains("Saved")
+  expect first.press(" at 7{ctrl_s}").contains("Saved")
   screen = second.press("r")
   expect screen.contains(replace_question) and screen.contains("Meet on Friday at 7")
   expect draft_in_file() == "Meet on Friday at 7"
@@ -307,9 +297,9 @@ test "r doesn't replace another kind of file" {
 
 test "quitting asks if the file was deleted, and s writes it again" {
   var desk = Desk.new("Hi")
-  _ = desk.press(save)
+  _ = desk.press(ctrl_s)
   _ = Fs.files.swap_remove("out.json")
-  screen = desk.press(each(quit_key, interrupt_key))
+  screen = desk.press(each(ctrl_q, ctrl_c))
   expect screen.contains(quit_question) and screen.contains("Not saved")
   _ = desk.press("s")
   expect desk.session.has_quit() and draft_in_file() == "Hi"
@@ -317,45 +307,45 @@ test "quitting asks if the file was deleted, and s writes it again" {
 
 test "quitting asks if the file can't be read, or has the same text for other people" {
   var desk = Desk.new("Hi")
-  _ = desk.press(save)
+  _ = desk.press(ctrl_s)
   match each(0..3) {
     0 => Fs.denied = ["out.json"]
     1 => Fs.files["out.json"] = copy "eggs".bytes
     else => Fs.files["out.json"] = io.read("out.json").replace("Amina", "Baraka")
   }
 
-  screen = desk.press(quit_key)
+  screen = desk.press(ctrl_q)
   expect screen.contains(quit_question) and screen.contains("Not saved")
 }
 
 test "Esc at the second question, or an r that fails, calls off the quitting" {
   var (_, second) = friday_and_monday()
-  _ = second.press(escape_key)
-  expect second.press("{quit_key}s").contains(replace_question)
+  _ = second.press(escape)
+  expect second.press("{ctrl_q}s").contains(replace_question)
   Fs.free_bytes = 0
-  screen = second.press(each(escape_key, "r"))
+  screen = second.press(each(escape, "r"))
   expect not screen.contains(replace_question) and not screen.contains(quit_question)
   Fs.free_bytes = 1_000_000
-  expect second.press(save).contains(replace_question) and draft_in_file() == "Meet on Friday"
+  expect second.press(ctrl_s).contains(replace_question) and draft_in_file() == "Meet on Friday"
   expect second.press("r").contains("Saved") and not second.session.has_quit()
 }
 
 test "the keys stay in view when the other messages are long" {
-  _ = Desk.new("Meet on Friday\n".repeat(40)).press(save)
-  screen = Desk.new("Hi").press(save)
+  _ = Desk.new("Meet on Friday\n".repeat(40)).press(ctrl_s)
+  screen = Desk.new("Hi").press(ctrl_s)
   expect screen.contains("r replace them") and screen.contains("go back")
 }
 
 table Move    | keys: Str {
   type_letter | "a"
-  erase       | "\x7f"
-  save_now    | "\x13"
-  save_new    | "b\x13"
-  quit        | "\x11"
-  interrupt   | "\x03"
+  erase       | backspace
+  save_now    | ctrl_s
+  save_new    | "b{ctrl_s}"
+  quit        | ctrl_q
+  interrupt   | ctrl_c
   answer_s    | "s"
   answer_r    | "r"
-  go_back     | "\x1b"
+  go_back     | escape
   delete_file | ""
   other_file  | ""
 }
@@ -417,7 +407,7 @@ fn desk_with_list(list: Str, text: Str = "") -> Desk {
 test "a list with no phone column is saved, with a warning before and after" {
   var desk = desk_with_list("name,Mobile\nAmina,+254700000101\n")
   expect desk.press("").contains(no_column_warning)
-  screen = desk.press(`Hello {name}` + save)
+  screen = desk.press(`Hello {name}` + ctrl_s)
   expect screen.contains(no_column_warning) and screen.contains("Saved")
   expect screen.contains("1 part, KES 0.80") and draft_in_file() == `Hello {name}`
 }
@@ -453,8 +443,8 @@ test "whatever the list and the keys, the screen says just who has no number" (
   }
 
   // These bring up the tallest question, the other question and a save's failure.
-  _ = Desk.new("Friday\n".repeat(40)).press(save)
-  choices = ["Hi{save}", quit_key, escape_key, "\{{save}", "\t", "work day ".repeat(9)]
+  _ = Desk.new("Friday\n".repeat(40)).press(ctrl_s)
+  choices = ["Hi{ctrl_s}", ctrl_q, escape, "\{{ctrl_s}", tab, "work day ".repeat(9)]
   for key in [u8(0)] + keys.first_items(4) {
     lines = desk.press(choices[key % choices.size]).lines().map(line => "{line.trim()}")
     expect lines.filter(line => line.replace(`{phone`, "").contains("phone")) == warnings
@@ -473,19 +463,19 @@ fn left_side(screen: Str) -> Text {
 
 test "each person gets their own crew's date" {
   var desk = desk_with_list(crew_list, `{Name}, come on { work date }` + tail)
-  screen = desk.press(save)
+  screen = desk.press(ctrl_s)
   expect screen.contains("6 parts, KES 4.80") and screen.contains("Saved")
   for row in ["Amina standard 1", "Baraka Unicode 2", "Halima standard 1", "Wanjirũ Unicode 2"] {
     expect unaligned(screen).contains(row)
   }
 
   expect texts_in_file()[1] == "Baraka, come on 14–15 May{tail}"
-  expect desk.press(costliest).contains("Baraka, come on 14–15 May to")
+  expect desk.press(ctrl_g).contains("Baraka, come on 14–15 May to")
 }
 
 test "a cell that looks like a field is sent as it is" {
   var desk = desk_with_list("name,note\nAmina,\{name}", `{note}`)
-  expect desk.press(save).contains("Part 1: 8 of 160") and texts_in_file() == [`{name}`]
+  expect desk.press(ctrl_s).contains("Part 1: 8 of 160") and texts_in_file() == [`{name}`]
 }
 
 test "the parts that begin inside a long cell are all marked at its field" {
@@ -513,16 +503,16 @@ test "a gap counts as no text, keeps a warning in view and stops a save" {
   var desk = desk_with_list(crew_list.replace(",,", each(",,", ", ,")), `Meet at {place}`)
   expect desk.press("").contains(gap_for_halima) and desk.app.review.total_parts == 4
   expect desk.press(page_down + page_down).contains("Part 1: 8 of 160")
-  screen = desk.press(each(save, "{quit_key}s"))
+  screen = desk.press(each(ctrl_s, "{ctrl_q}s"))
   expect screen.contains("Can't save: 1 person has a gap") and screen.contains(gap_for_halima)
   expect not screen.contains(quit_question) and not desk.session.has_quit()
   expect not Fs.files.has("out.json")
-  expect not desk.press("\x7f".repeat(7)).contains("gap")
+  expect not desk.press(backspace.repeat(7)).contains("gap")
 }
 
 test "offers go on while there's a gap" {
   var desk = desk_with_list(crew_list.replace("Siaya", ""), `it’s {place}` + tail)
-  screen = desk.press(replace_key)
+  screen = desk.press(ctrl_r)
   expect screen.contains("3 people have a gap. The first is Baraka, who has nothing in place.")
   expect screen.contains("Total for 4 people: 4 parts")
 }
@@ -538,13 +528,13 @@ test "a fallback is saved for those whose cell is empty" {
     (`Meet at {place|the usual site}`, "Meet at Kisumu", "Meet at the usual site"),
     (`Meet{place|}`, "MeetKisumu", "Meet"),
   )
-  screen = desk_with_list(crew_list, typed).press(save)
+  screen = desk_with_list(crew_list, typed).press(ctrl_s)
   expect screen.contains("Saved") and not screen.contains("gap")
   expect texts_in_file()[0] == for_amina and texts_in_file()[2] == for_halima
 }
 
 test "nothing is saved if one person's message is blank" {
-  screen = desk_with_list(crew_list, each(`{place|}`, ` {place| }`)).press(save)
+  screen = desk_with_list(crew_list, each(`{place|}`, ` {place| }`)).press(ctrl_s)
   expect screen.contains("Can't save: the message is blank for Halima")
   expect not Fs.files.has("out.json")
 }
@@ -552,7 +542,7 @@ test "nothing is saved if one person's message is blank" {
 test "an offer changes a fallback, apart from the names in it" {
   var desk = desk_with_list(crew_list, `Meet at {place|the chief’s camp}` + tail)
   expect desk.press("").contains("Save 1 part,") and desk.app.review.total_parts == 5
-  expect desk.press(replace_key).contains("Total for 4 people: 4 parts")
+  expect desk.press(ctrl_r).contains("Total for 4 people: 4 parts")
   expect desk.app.editor.text() == `Meet at {place|the chief's camp}` + tail
 
   name = each("Murang’a", "Achieng’", "wanjirũ")
@@ -562,7 +552,7 @@ test "an offer changes a fallback, apart from the names in it" {
 
 test "a stray brace stops offers and saving, with or without a fallback" {
   typed = each(`{village}`, `{village|here}`, `{place`, `{place|{name}}`)
-  screen = desk_with_list(crew_list, "it’s {typed}{tail}").press(save)
+  screen = desk_with_list(crew_list, "it’s {typed}{tail}").press(ctrl_s)
   expect screen.contains("None would save") and screen.contains(`Can't save: a { doesn't begin`)
 }
 
@@ -599,7 +589,7 @@ test "a foreman's name is left as listed, and the screen says what it adds" {
   before = desk.press("")
   expect before.contains("4 people: 8 parts") and before.contains("Save 2 parts")
   expect not before.contains("to the list")
-  after = desk.press(replace_key + page_down)
+  after = desk.press(ctrl_r + page_down)
   expect after.contains("it's Zoë to") and after.contains("None would save a part.")
   expect after.contains("ë in foreman adds 2 parts to the list.")
 }
@@ -611,7 +601,7 @@ test "a note shows a cell's invisible character or costly space" {
 
 test "both notes and both warnings can be read together at 80 by 24" {
   typed = `{name} {work date} {place} {foreman}` + tail
-  screen = desk_with_list(crew_list.replace("+254700000101", ""), typed).press(page_up + save)
+  screen = desk_with_list(crew_list.replace("+254700000101", ""), typed).press(page_up + ctrl_s)
   expect screen.contains("1 person has no phone number.") and screen.contains(gap_for_halima)
   expect screen.contains("– in Work date and ë in foreman add 1 part to the list.")
   expect left_side(screen).contains("ũ in the name, – in Work date and ë in foreman add 1 part.")
@@ -621,7 +611,7 @@ test "long notes scroll, and leave the warnings and the message in view" {
   letters = List.filled_by(330, i => Char.of(u32(0x100 + i)) else panic("it's a Latin letter"))
   list = "name,place\nAmina,{draft.text_of(letters)}\nHalima,"
   var desk = desk_with_list(list, `At {place}`), seen = ""
-  for keys in ["", "\t"][..] + [down; 20] + [back_tab; 2] + [down; 9] {
+  for keys in ["", tab][..] + [down; 20] + [back_tab; 2] + [down; 9] {
     screen = desk.press(keys)
     expect screen.contains(no_column_warning) and screen.contains(gap_for_halima)
     expect screen.contains(`At {pl`) and screen.contains("Part 1: 67 of 67")
@@ -644,7 +634,7 @@ const work_days: [u8] = embed "../sample/work_days.csv"
 test "the second sample costs what README.md says" {
   typed = `Hello {name}, your crew meets on {work date} at {place|the usual site}. `
     + `Please bring gloves, and ask for {foreman}.`
-  screen = desk_with_list(work_days.utf8_lossy(), typed).press(save)
+  screen = desk_with_list(work_days.utf8_lossy(), typed).press(ctrl_s)
   expect screen.contains("6 people: 9 parts") and screen.contains("Saved")
   expect screen.contains("– in Work date adds 2 parts to the list.")
   expect desk_with_list(work_days.utf8_lossy().replace("–", "-"), typed).app.review.total_parts == 7
@@ -665,13 +655,13 @@ fn greetings() -> Text {
 
 fn after_greeting() -> Desk {
   var desk = desk_with_list(phone_list, `Hi {name}`)
-  screen = desk.press(save)
+  screen = desk.press(ctrl_s)
   expect screen.contains("3 people: 3 parts") and screen.contains("Saved")
   expect sheet_in_file() == greetings() and not screen.contains(no_sheet)
   desk
 }
 
-const erase_greeting = "\x7f".repeat(9)
+const erase_greeting = backspace.repeat(9)
 
 test "each save brings the sheet up to date with no question, in that run or a later one" {
   var desk = after_greeting()
@@ -680,7 +670,7 @@ test "each save brings the sheet up to date with no question, in that run or a l
       App.resume(fixtures.mailing_of(phone_list), Outbox.from_json(io.read("out.json")), "out.json")
   }
 
-  expect desk.press(erase_greeting + `Meet at {place|the "old" ford}` + save).contains("Saved")
+  expect desk.press(erase_greeting + `Meet at {place|the "old" ford}` + ctrl_s).contains("Saved")
   expect sheet_in_file() == sheet_with([
     "+254700000101,Meet at Kisumu",
     `0700 000 103,"Meet at Siaya, north bank"`,
@@ -690,66 +680,68 @@ test "each save brings the sheet up to date with no question, in that run or a l
 
 test "a save on quitting writes the sheet, with each long message whole" {
   var desk = desk_with_list(phone_list)
-  expect desk.press("Hi\r" + "a".repeat(200)).contains("3 people: 6 parts")
-  _ = desk.press("{quit_key}s")
+  expect desk.press("Hi{enter}" + "a".repeat(200)).contains("3 people: 6 parts")
+  _ = desk.press("{ctrl_q}s")
   expect desk.session.has_quit() and sheet_in_file() == sheet_of("\"Hi\n{"a".repeat(200)}\"")
 }
 
 test "a refused save leaves both files alone, and makes neither" {
-  expect desk_with_list(phone_list, `Meet at {place}`).press(save).contains("Can't save: 1 person")
+  expect desk_with_list(phone_list, `Meet at {place}`)
+    .press(ctrl_s)
+    .contains("Can't save: 1 person")
   expect Fs.files.is_empty()
 
   var desk = after_greeting()
   before = copy Fs.files
-  expect desk.press(erase_greeting + `Meet at {place}` + save).contains("Can't save: 1 person")
+  expect desk.press(erase_greeting + `Meet at {place}` + ctrl_s).contains("Can't save: 1 person")
   expect Fs.files == before
 }
 
 test "a save that fails leaves the sheet alone" {
   var desk = after_greeting()
   if each(false, true) { Fs.denied = ["out.json"] } else { io.save("out.json", "eggs") }
-  expect desk.press("!{save}").contains("Can't save") and sheet_in_file() == greetings()
+  expect desk.press("!{ctrl_s}").contains("Can't save") and sheet_in_file() == greetings()
 }
 
 test "another window's sheet is replaced only along with its messages" {
   var first = desk_with_list(phone_list), second = desk_with_list(phone_list)
-  _ = first.press("Friday{save}")
-  expect second.press("Monday{save}").contains(replace_question)
-  _ = second.press(escape_key)
+  _ = first.press("Friday{ctrl_s}")
+  expect second.press("Monday{ctrl_s}").contains(replace_question)
+  _ = second.press(escape)
   expect sheet_in_file() == sheet_of("Friday")
-  _ = second.press("{save}r")
+  _ = second.press("{ctrl_s}r")
   expect sheet_in_file() == sheet_of("Monday")
 }
 
 test "a save on quitting that writes no sheet goes back to the text, and says why" {
   answers = each("s", "sr")
-  if answers == "sr" { _ = Desk.new("Friday").press(save) }
+  if answers == "sr" { _ = Desk.new("Friday").press(ctrl_s) }
   io.remove("out.csv")
   io.make_folders("out.csv")
   var desk = desk_with_list(phone_list)
-  screen = desk.press("Hi{quit_key}{answers}")
+  screen = desk.press("Hi{ctrl_q}{answers}")
   expect not desk.session.has_quit() and draft_in_file() == "Hi"
   expect not screen.contains(quit_question) and not screen.contains(replace_question)
   expect screen.contains("Saved") and screen.contains(no_sheet + `"out.csv": it's a folder`)
-  _ = desk.press(quit_key)
+  _ = desk.press(ctrl_q)
   expect desk.session.has_quit()
 }
 
 test "the screen says that the sheet wasn't written until the next edit or save" {
   var desk = desk_with_list(phone_list, "it’s" + tail)
   Fs.denied = ["out.csv"]
-  expect desk.press("!{save}").contains(no_sheet + `"out.csv": access is denied`)
-  expect desk.press(page_down + left + costliest + save).contains(no_sheet)
+  expect desk.press("!{ctrl_s}").contains(no_sheet + `"out.csv": access is denied`)
+  expect desk.press(page_down + left + ctrl_g + ctrl_s).contains(no_sheet)
   Fs.denied = []
-  expect desk.press(page_up + left + "\t").contains(no_sheet)
-  keys = each(back_tab + "a", undo, replace_key, save)
-  expect not desk.press(keys).contains(no_sheet) and Fs.files.has("out.csv") == (keys == save)
+  expect desk.press(page_up + left + tab).contains(no_sheet)
+  keys = each(back_tab + "a", ctrl_z, ctrl_r, ctrl_s)
+  expect not desk.press(keys).contains(no_sheet) and Fs.files.has("out.csv") == (keys == ctrl_s)
 }
 
 test "another kind of file with the sheet's name isn't saved over" {
   other = each("eggs", "", "phone,message,name\r\n0701,Hi,Amina\r\n", "name\nphone,message\r\n")
   io.save("out.csv", other)
-  screen = Desk.new("Hi").press(save)
+  screen = Desk.new("Hi").press(ctrl_s)
   expect screen.contains(no_sheet + "out.csv holds something other than a sheet")
   expect screen.contains("Saved") and draft_in_file() == "Hi" and sheet_in_file() == other
 }
@@ -762,7 +754,7 @@ test "another name is suggested if the sheet's is taken, and not for other failu
     else => Fs.denied = ["out.csv"]
   }
 
-  screen = unaligned(Desk.new("Hi").press(save))
+  screen = unaligned(Desk.new("Hi").press(ctrl_s))
   expect screen.contains(no_sheet)
   expect screen.contains("Try saving under another name.") == (cause != "denied")
 }
@@ -789,20 +781,20 @@ test "what's wrong with a save is seen in any window from 40 by 4, whatever else
   var desk = desk_with_list(list, `{place}` + tail)
   desk.session.resize((columns, rows))
   io.save("out.csv", "eggs")
-  expect desk.press(save).contains(no_sheet.trim())
+  expect desk.press(ctrl_s).contains(no_sheet.trim())
 
   saved = Outbox.from_json(io.read("out.json"))
   desk.app = App.resume(fixtures.mailing_of(list), saved, "out.json")
   screen = desk.press("")
   expect screen.contains("The sheet doesn't have these messages")
   expect screen.contains("no phone number") != has_phone
-  expect desk.press("\{{save}").contains("Can't save")
+  expect desk.press("\{{ctrl_s}").contains("Can't save")
 }
 
 // A window that's just been given Ctrl-S, and what it then shows.
 fn after_save(text: Str) -> (Desk, Text) {
   var desk = Desk.new(text)
-  screen = desk.press(save)
+  screen = desk.press(ctrl_s)
   (desk, screen)
 }
 
@@ -811,7 +803,7 @@ test "of two windows that save at once, one that finds the other's messages says
   var (loser, screen) = if draft_in_file() == "Monday" { friday } else { monday }
   expect screen.contains(no_sheet + "something else has just changed the saved messages")
   expect screen.contains("Not saved")
-  expect loser.press(quit_key).contains(quit_question) and not loser.session.has_quit()
+  expect loser.press(ctrl_q).contains(quit_question) and not loser.session.has_quit()
 }
 
 test "whatever the disk and another window do, a save says Saved only if its last look agreed" {
