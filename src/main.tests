@@ -5,6 +5,7 @@ import sockets { FakeSignals }
 import system { FakeDisk, FakeEnv, FakeLog, FakeStdin, FakeStdout }
 import tasks
 import unix { FakeStderr, FakeTerminal }
+import ./desk { Desk, no_sheet, old_sheet }
 import ./fixtures
 import ./keys { ctrl_c, ctrl_q, ctrl_r, ctrl_s, escape }
 import ./outbox { Outbox }
@@ -24,6 +25,13 @@ with Env = FakeEnv { vars: Map(), arguments: ["carrier.json", "crews.csv", "out.
   Stdin = FakeStdin { input: [], stays_open: true },
   Stdout, Console = FakeStdout.new(),
   Terminal = FakeTerminal.new()
+
+// What main would start with, if it were told to save in this file.
+pub fn loaded(file: Str) -> App {
+  with Env = FakeEnv { vars: Map(), arguments: ["carrier.json", "crews.csv", file] } {
+    load(cli.read<Options>("textfit"))
+  }
+}
 
 test "Ctrl-Q quits, and the terminal is put back" {
   // If the key were lost, the program would rightly keep running.
@@ -80,10 +88,9 @@ test "saved messages are out of date once the list changes" {
   run_as_written()
   Stdin.after(1s, "Hi{ctrl_s}{ctrl_q}")
   expect main() == 0
-  options = cli.read<Options>("textfit")
-  expect load(options).is_saved()
+  expect loaded("out.json").is_saved()
   io.save("crews.csv", "name\nAmina\nWanjirũ\nBaraka\n")
-  expect not load(options).is_saved()
+  expect not loaded("out.json").is_saved()
 }
 
 test "another kind of file, such as an input, is never saved over" {
@@ -223,7 +230,7 @@ test "the sheet is beside the saved file, with .csv for its last ending" {
 test "without their sheet the messages open as saved, and only a save writes it again" {
   greet_and_save_in("may.json")
   io.remove("may.csv")
-  expect load(cli.read<Options>("textfit")).is_saved()
+  expect loaded("may.json").is_saved()
   Stdin.after(1s, ctrl_q)
   expect main() == 0 and not Fs.files.has("may.csv") and Stderr.bytes.is_empty()
   Stdin.after(1s, ctrl_s + ctrl_q)
@@ -235,7 +242,7 @@ test "the sheet never replaces the list, even through a link, or the messages th
   file_details.make_symlink("crews.csv", "linked.csv")
   greet_and_save_in(file)
   expect Fs.files.get("crews.csv") == disk_with_inputs().files.get("crews.csv")
-  expect load(cli.read<Options>("textfit")).is_saved()
+  expect loaded(file).is_saved()
   expect Stderr.bytes.ends_with(
     ".csv holds something other than a sheet. Try saving under another name.\n"
   )
@@ -288,39 +295,24 @@ test "if two windows save at the same time, the one whose text is in the file ha
   })
 }
 
-const old_sheet = "The sheet doesn't have these messages"
-
-// Starts on a file as main does, presses the keys, and returns what's then on the screen.
-fn screen_after(file: Str, keys: Str = "", size: (Size, Size) = (80, 24)) -> Text {
-  Env.arguments = ["carrier.json", "crews.csv", file]
-  options = cli.read<Options>("textfit")
-  var app = load(options), session = ui.Session.new(size)
-  session.send_keys(keys)
-  session
-    .render((edit provider) => with ui.View = edit provider {
-      view.show(edit app, options.messages.setting())
-    })
-    .text()
-}
-
 fn sheet_saying(text: Str) -> Text { fixtures.sheet_with(["0701,{text}", "0702,{text}"]) }
 
 test "reopened messages say so if another day's have replaced their sheet" {
-  expect not screen_after("may.14").contains("sheet")
-  _ = screen_after("may.14", "Friday{ctrl_s}")
-  _ = screen_after("may.21", "Monday{ctrl_s}")
-  monday = screen_after("may.21")
+  expect not Desk.open("may.14").press("").contains("sheet")
+  _ = Desk.open("may.14").press("Friday{ctrl_s}")
+  _ = Desk.open("may.21").press("Monday{ctrl_s}")
+  monday = Desk.open("may.21").press("")
   expect monday.contains("Saved") and not monday.contains("sheet")
 
-  friday = screen_after("may.14")
+  friday = Desk.open("may.14").press("")
   expect friday.contains("Saved") and friday.contains(old_sheet)
   expect io.read_text("may.csv") == sheet_saying("Monday")
-  expect not screen_after("may.14", ctrl_s).contains("sheet")
+  expect not Desk.open("may.14").press(ctrl_s).contains("sheet")
   expect io.read_text("may.csv") == sheet_saying("Friday")
 
   io.remove("may.csv")
   if each(false, true) { io.make_folders("may.csv") }
-  expect screen_after("may.14").contains(old_sheet)
+  expect Desk.open("may.14").press("").contains(old_sheet)
 }
 
 // What may happen between two runs. Both saved files have may.csv for their sheet.
@@ -337,8 +329,8 @@ type Happening =
 fn Happening.happen(self) {
   held = copy Fs.files.get("may.csv") else []
   match self {
-    :save_in_first => _ = screen_after("may.14", "a{ctrl_s}")
-    :save_in_second => _ = screen_after("may.21", "a{ctrl_s}")
+    :save_in_first => _ = Desk.open("may.14").press("a{ctrl_s}")
+    :save_in_second => _ = Desk.open("may.21").press("a{ctrl_s}")
     :remove_sheet => _ = Fs.files.swap_remove("may.csv")
     :deny_sheet => Fs.denied = if Fs.denied.is_empty() { ["may.csv"] } else { [] }
     :change_byte(at) => if at < held.size { Fs.files["may.csv"][at] = '!' }
@@ -353,13 +345,13 @@ type Happenings = List<Happening> where it.size <= 6
 test "whatever has happened, a reopening says just when the sheet is wrong, and writes nothing" (
   happenings: Happenings,
 ) {
-  _ = screen_after("may.14", "a{ctrl_s}")
+  _ = Desk.open("may.14").press("a{ctrl_s}")
   for happening in happenings {
     happening.happen()
     expected = sheet_saying(Outbox.from_json(io.read("may.14")).draft)
     is_right = Fs.denied.is_empty() and Fs.files.get("may.csv")?.utf8_lossy() == expected
     changes = Fs.changes_tried
-    screen = screen_after("may.14")
+    screen = Desk.open("may.14").press("")
     expect screen.contains("Saved") and screen.contains(old_sheet) == not is_right
     expect Fs.changes_tried == changes
   }
@@ -368,8 +360,12 @@ test "whatever has happened, a reopening says just when the sheet is wrong, and 
 test "a sheet that wasn't written is reported in a small window, and again after a restart" {
   size: (Size, Size) = each((80, 24), (80, 8), (40, 4))
   io.save("crews.csv", "name\nAmina\n")
-  expect screen_after("crews.json", "Hi{ctrl_s}", size).contains("The sheet wasn't written")
-  expect screen_after("crews.json", "", size).contains(old_sheet)
+  for (keys, line) in [("Hi{ctrl_s}", no_sheet.trim()), ("", old_sheet)] {
+    var desk = Desk.open("crews.json")
+    desk.session.resize(size)
+    expect desk.press(keys).contains(line)
+  }
+
   expect io.read_text("crews.csv") == "name\nAmina\n"
 }
 

@@ -1,37 +1,17 @@
-// A Session runs the view with no terminal.
 import io
 import system { FakeDisk }
 import tasks
-import extra/tui
+import ./desk {
+  Desk, desk_with_list, draft_in_file, gap_for_halima, left_side, no_column_warning, no_sheet,
+  quit_question, replace_question, texts_in_file, unaligned,
+}
 import ./fixtures { Crew, Tokens, crew_list, phone_list, sheet_with, tail }
 import ./keys {
   back_tab, backspace, ctrl_c, ctrl_g, ctrl_q, ctrl_r, ctrl_s, ctrl_z, down, enter, escape, left,
   page_down, page_up, tab, up,
 }
 
-const quit_question = "The messages aren't saved"
-const replace_question = "The file has other messages"
-
 with Fs, Disk, FileInfo, FileControl = FakeDisk.new()
-
-type Desk { app: App, session: ui.Session }
-
-fn Desk.new(text: Str) -> Desk {
-  Desk {
-    app: App.new(fixtures.mailing_to(["Amina", "Christabel", "Wanjirũ"]), text),
-    session: ui.Session.new((80, 24)),
-  }
-}
-
-fn Desk.frame(edit self) -> tui.Frame {
-  @session.render((edit provider) => with ui.View = edit provider { show(edit @app, "out.json") })
-}
-
-// Types the keys, and returns the text that's then on the screen.
-fn Desk.press(edit self, keys: Str) -> Text {
-  @session.send_keys(keys)
-  @frame().text()
-}
 
 test "typed text is shown, and Enter starts a new line" {
   var desk = Desk.new("")
@@ -50,9 +30,6 @@ test "Ctrl-Z undoes typing" {
   _ = desk.press("day{ctrl_z}")
   expect desk.app.editor.text() == "Work"
 }
-
-// The screen without the spaces that line up its columns.
-fn unaligned(screen: Str) -> Text { screen.words().list().join(" ") }
 
 test "each person's count, and the total, follow the typing" {
   var desk = Desk.new(`{name} ` + "a".repeat(149))
@@ -117,8 +94,7 @@ test "Ctrl-R takes an offer, the cursor stays in place, and Ctrl-Z takes it back
 test "Ctrl-R leaves a name that ends in an apostrophe" {
   typed = "Ask Achieng’ for the key the crew meets at the bridge on the day with gloves and boots "
     + "and a packed lunch please"
-  var desk = Desk.new("")
-  desk.app = App.new(fixtures.mailing_to(["Amina"]), typed)
+  var desk = desk_with_list("name\nAmina", typed)
   expect desk.press(ctrl_r).contains("×1 in a name, and kept")
   expect desk.app.editor.text() == typed
 }
@@ -249,11 +225,6 @@ test "every substitution of an offer can be read, however many it has" (count: u
 test "the keys fit on one row, so the screen doesn't jump when an offer appears" {
   screen = Desk.new("’" + "a".repeat(70)).press("")
   expect screen.lines()[23].starts_with("ctrl+s save") and screen.lines()[23].contains("ctrl+r")
-}
-
-// What was typed for the messages in the file, if it holds any.
-fn draft_in_file() -> Text? {
-  (outbox.read_saved("out.json") catch _ { none })?.draft
 }
 
 // Two windows on one file. The first has saved, and the second has just tried to.
@@ -398,11 +369,6 @@ test "whatever two windows do, no message is lost unasked, and no question is ne
 }
 
 const sample_list: [u8] = embed "../sample/crews.csv"
-const no_column_warning = "The list has no column called phone."
-
-fn desk_with_list(list: Str, text: Str = "") -> Desk {
-  Desk { ..Desk.new(""), app: App.new(fixtures.mailing_of(list), text) }
-}
 
 test "a list with no phone column is saved, with a warning before and after" {
   var desk = desk_with_list("name,Mobile\nAmina,+254700000101\n")
@@ -451,16 +417,6 @@ test "whatever the list and the keys, the screen says just who has no number" (
   }
 }
 
-fn texts_in_file() -> List<Text> {
-  Outbox.from_json(io.read("out.json")).messages.map(message => message.text)
-}
-
-// The words in the panels on the left of the screen, however they're wrapped.
-fn left_side(screen: Str) -> Text {
-  rows = screen.lines().map(line => draft.text_of(line.char_list().first_items(40)))
-  unaligned(unicode.split_where(rows.join(" "), char => char is '\u{2500}'..='\u{259f}').join(" "))
-}
-
 test "each person gets their own crew's date" {
   var desk = desk_with_list(crew_list, `{Name}, come on { work date }` + tail)
   screen = desk.press(ctrl_s)
@@ -496,8 +452,6 @@ test "the hint lists as many headings as fit, and leaves the text in view" {
   expect left_side(screen).contains(`Meet at {village} A { must begin {name}, {day0}, {day1},`)
   expect left_side(screen).contains(`{day10}, … or {=text to keep}.`)
 }
-
-const gap_for_halima = "1 person has a gap. Halima has nothing in place."
 
 test "a gap counts as no text, keeps a warning in view and stops a save" {
   var desk = desk_with_list(crew_list.replace(",,", each(",,", ", ,")), `Meet at {place}`)
@@ -639,8 +593,6 @@ test "the second sample costs what README.md says" {
   expect screen.contains("– in Work date adds 2 parts to the list.")
   expect desk_with_list(work_days.utf8_lossy().replace("–", "-"), typed).app.review.total_parts == 7
 }
-
-const no_sheet = "The sheet wasn't written: "
 
 fn sheet_in_file() -> Text? { Fs.files.get("out.csv")?.utf8_lossy() }
 
