@@ -1,7 +1,9 @@
 import system { FakeDisk }
 import ./carrier { Carrier }
 import ./crew_model { Items, People }
-import ./fixtures { Tokens, crew_list, gsm_json_with, mailing_of, mailing_to, spell, tiny }
+import ./fixtures {
+  Tokens, crew_list, gsm_json_with, mailing_of, mailing_to, sample_list, spell, tail, tiny,
+}
 
 with Fs, Disk, FileInfo, FileControl = FakeDisk.new()
 
@@ -55,27 +57,35 @@ test "taking every offer leaves each name in the saved messages" (
   }
 }
 
-// The text once every offer has been taken. A long tail makes the standard encoding a saving.
-fn after_offers(typed: Str, names: [Text] = ["Amina"]) -> Text {
-  tail = " day".repeat(20)
-  var app = App.new(mailing_to(names), typed + tail)
-  while not app.review.offers.is_empty() { app.accept_offer() }
-  app.editor.text().trim_suffix(tail)
+// `totals` has the total for the text as typed, and then that of each offer that was ever shown.
+data Outcome { text: Text, totals: List<Int> }
+
+// Takes the best offer until there's none.
+fn after_offers(typed: Str, crews: Mailing = mailing_to(["Amina"])) -> Outcome {
+  var app = App.new(crews, typed)
+  var totals: List<Int> = [app.review.total_parts]
+  while app.review.offers.first()?.total_parts is some(promised) {
+    totals += app.review.offers.map(offer => offer.total_parts)
+    app.accept_offer()
+    expect app.review.total_parts == promised
+  }
+
+  Outcome { text: app.editor.text(), totals }
 }
 
 test "a name keeps its apostrophe, even if another mark could pair with it" {
-  expect after_offers("‘Aisha has the crews’ tools").contains("‘Aisha")
-  expect after_offers("‘til Achieng’ comes").contains("Achieng’")
+  expect after_offers("‘Aisha has the crews’ tools{tail}").text.contains("‘Aisha")
+  expect after_offers("‘til Achieng’ comes{tail}").text.contains("Achieng’")
 }
 
 test "a name that ends like a contraction isn't changed" {
   typed = each("Ask Van’t Hoff", "Ask In’t Veld")
-  expect after_offers(typed) == typed
+  expect after_offers(typed + tail).text == typed + tail
 }
 
 test "a name keeps a reversed apostrophe" {
   typed = each("Ask ‛Ali", "Ask Sa‛id")
-  expect after_offers(typed) == typed
+  expect after_offers(typed + tail).text == typed + tail
 }
 
 test "a recipient's name isn't changed when it's typed in lower case" {
@@ -85,32 +95,26 @@ test "a recipient's name isn't changed when it's typed in lower case" {
     ("ask zoë", "Ann ‘Zoë’ Otieno"),
     ("ask zoë", "\u{200e}Zoë"),
   )
-  expect after_offers(typed, [listed]) == typed
-}
-
-// The parts for this text and a long tail, and then the parts that each offer would leave.
-fn parts_and_offers(typed: Str, listed: Str) -> (Int, List<Int>) {
-  app = App.new(mailing_to([listed]), typed + fixtures.tail)
-  (app.review.total_parts, app.review.offers.map(offer => offer.total_parts))
+  expect after_offers(typed + tail, mailing_to([listed])).text == typed + tail
 }
 
 test "a name that's listed only with ’s keeps its accent" {
-  expect parts_and_offers("ask zoë", "Zoë’s crew") == (2, [])
-  expect parts_and_offers("it’s time", "Zoë’s crew") == (2, [1])
+  expect after_offers("ask zoë{tail}", mailing_to(["Zoë’s crew"])).totals == [2]
+  expect after_offers("it’s time{tail}", mailing_to(["Zoë’s crew"])).totals == [2, 1]
 }
 
 test "a listed name keeps its accent before ʼs" {
-  expect parts_and_offers("ask zoëʼs crew", "Zoë") == (2, [])
+  expect after_offers("ask zoëʼs crew{tail}", mailing_to(["Zoë"])).totals == [2]
 }
 
 test "an invisible character doesn't hide a name" {
-  expect parts_and_offers("ask zo\u{ad}ë", "Zoë") == (2, [])
-  expect parts_and_offers("Ask Achieng\u{200b}’", "Amina") == (2, [])
-  expect parts_and_offers("Ask ‘\u{200b}Aisha", "Amina") == (2, [])
+  expect after_offers("ask zo\u{ad}ë{tail}", mailing_to(["Zoë"])).totals == [2]
+  expect after_offers("Ask Achieng\u{200b}’{tail}").totals == [2]
+  expect after_offers("Ask ‘\u{200b}Aisha{tail}").totals == [2]
 }
 
 test "an invisible character that's in no name may be removed" {
-  expect parts_and_offers(each("Ask Amina\u{200b}", "ask th\u{ad}em"), "Amina") == (2, [1])
+  expect after_offers(each("Ask Amina\u{200b}", "ask th\u{ad}em") + tail).totals == [2, 1]
 }
 
 test "reopened messages are saved ones only at the same price and sizes" {
@@ -133,7 +137,7 @@ test "a file whose draft was given a mistake by hand is opened, and isn't called
 }
 
 test "reopened messages are saved ones unless a changed cell or a lost column changes them" {
-  typed = `{Name}, come on { work date }` + fixtures.tail
+  typed = `{Name}, come on { work date }` + tail
   crews = mailing_of(crew_list)
   saved = Outbox.of(crews, crews.read_draft(typed))
   expect App.resume(
@@ -152,9 +156,9 @@ test "reopened messages are saved ones unless a changed cell or a lost column ch
 
 test "no offer changes a heading or a cell" {
   var app = App.new(mailing_of("name,chief’s fête,x\nAmina,1,2\nJuma,it’s,2"), "")
-  _ = app.type_in(:paste(`it’s {chief’s fête}` + fixtures.tail))
+  _ = app.type_in(:paste(`it’s {chief’s fête}` + tail))
   app.accept_offer()
-  expect app.editor.text() == `it's {chief’s fête}` + fixtures.tail and app.review.offers.is_empty()
+  expect app.editor.text() == `it's {chief’s fête}` + tail and app.review.offers.is_empty()
   expect Outbox.of(app.mailing.value, app.review.pieces).messages[1].text.starts_with("it's it’s")
 }
 
@@ -180,34 +184,19 @@ test "with any fields, each offer saves what it said and leaves every cell" (
   }
 }
 
-// With this too, a short message takes one standard part, or two in Unicode.
-const friday = ". The crew meets on Friday at seven by the old ford, so bring your gloves."
-
-// The total for a text, and then after each press of Ctrl-R that finds an offer.
-fn totals(typed: Str, crews: Mailing) -> List<Int> {
-  var app = App.new(crews, typed)
-  var seen: List<Int> = [app.review.total_parts]
-  while not app.review.offers.is_empty() {
-    app.accept_offer()
-    seen.push(app.review.total_parts)
-  }
-
-  seen
-}
-
 test "a double surname keeps its dash, however the list has it" {
   crews = mailing_to([
     each("Anne Smith–Jones", "Smith–Jones, Anne", "Anne Smith–Jones, Jr.", "Anne (Smith–Jones)"),
   ])
-  expect totals("Ask Smith–Jones for the key{friday}", crews) == [2]
-  expect totals("Come 7–9{friday}", crews) == [2, 1]
+  expect after_offers("Ask Smith–Jones for the key{tail}", crews).totals == [2]
+  expect after_offers("Come 7–9{tail}", crews).totals == [2, 1]
 }
 
 test "an invisible character stays if it alone parts a listed name from a letter" {
   crews = mailing_to(["Zoë"])
   typed = each("ask zoë\u{200b}for ", "ask\u{200b}zoë for ")
-  expect totals(typed + "a".repeat(123), crews) == [3]
-  expect totals("ask zoë\u{200b} for " + "a".repeat(122), crews) == [3, 2]
+  expect after_offers(typed + "a".repeat(123), crews).totals == [3]
+  expect after_offers("ask zoë\u{200b} for " + "a".repeat(122), crews).totals == [3, 2]
 }
 
 // What may come between a name and the next word. An offer can remove or change most of these.
@@ -247,24 +236,22 @@ test "no run of offers changes a listed name, whatever parts it from the words b
   }
 }
 
-const sample_list: [u8] = embed "../sample/crews.csv"
-
 test "one person's ’t doesn't stop the offer for everyone's Don’t" {
   crews = mailing_of(sample_list.utf8_lossy() + "Gerard van {each("’", "'")}t Hoff,0709\n")
-  expect totals(
+  expect after_offers(
     "Don’t forget your gloves. The crew meets on Friday at seven by the old ford.",
     crews,
-  ) == [18, 9]
-  expect totals("Ask van ’t Hoff{friday}", crews) == [18]
+  ).totals == [18, 9]
+  expect after_offers("Ask van ’t Hoff{tail}", crews).totals == [18]
 }
 
 test "a scrap of a listed name doesn't protect another word" {
   (listed, typed) =
     each(("Otieno Jr.’s crew", "It’s time"), ("Mary O’ Brien", "Come at six o’clock"))
-  expect totals(typed + friday, mailing_to([listed])) == [2, 1]
+  expect after_offers(typed + tail, mailing_to([listed])).totals == [2, 1]
 }
 
 test "a listed name keeps its apostrophe when a letter follows" {
   (listed, typed) = each(("Mary O’ Brien", "Ask O’Brien"), ("Achieng’", "Use Achieng’s rope"))
-  expect totals(typed + friday, mailing_to([listed])) == [2]
+  expect after_offers(typed + tail, mailing_to([listed])).totals == [2]
 }

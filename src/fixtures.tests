@@ -1,10 +1,13 @@
 // What several files of tests share.
 import csv
+import system { FakeDisk }
+import ./app { App }
 import ./carrier { Carrier }
 import ./mailing { Mailing }
 import ./recipients { Row }
 
 pub const gsm_json: [u8] = embed "../sample/carrier.json"
+pub const sample_list: [u8] = embed "../sample/crews.csv"
 
 pub fn gsm() -> Carrier { carrier_from(gsm_json) }
 
@@ -107,7 +110,7 @@ pub const crew_list = """
   """
 
 // With this, a short message takes one standard part, or two in Unicode.
-pub const tail = " to bring the gloves and the long ropes to the north bank at seven tomorrow"
+pub const tail = ". The crew meets on Friday at seven by the old ford, so bring your gloves."
 
 // A number as the gateway has it, one as people write it, and none.
 pub const phone_list = """
@@ -120,4 +123,27 @@ pub const phone_list = """
 // The sheet with these rows below its first.
 pub fn sheet_with(rows: [Text]) -> Text {
   "phone,message\r\n" + rows.map(row => "{row}\r\n").join("")
+}
+
+// The sheet that sends one text to the three people of `phone_list`.
+pub fn sheet_saying(cell: Str) -> Text {
+  sheet_with(["+254700000101,{cell}", "0700 000 103,{cell}", ",{cell}"])
+}
+
+// The sheet that sends them Hi {name}.
+pub const greetings =
+  sheet_with(["+254700000101,Hi Amina", "0700 000 103,Hi Wanjirũ", ",Hi Halima"])
+
+pub fn disk_with_inputs() -> FakeDisk {
+  var disk = FakeDisk.new()
+  disk.files["carrier.json"] = copy gsm_json
+  disk.files["crews.csv"] = copy phone_list.bytes
+  disk
+}
+
+// A window that has just tried to save this text, for Amina alone.
+pub fn after_saving(text: Str) -> App {
+  var app = App.new(mailing_to(["Amina"]), text)
+  app.save("out.json")
+  app
 }

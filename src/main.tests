@@ -6,16 +6,9 @@ import system { FakeDisk, FakeEnv, FakeLog, FakeStdin, FakeStdout }
 import tasks
 import unix { FakeStderr, FakeTerminal }
 import ./desk { Desk, no_sheet, old_sheet }
-import ./fixtures
+import ./fixtures { after_saving, disk_with_inputs, greetings, phone_list, sheet_saying }
 import ./keys { ctrl_c, ctrl_q, ctrl_r, ctrl_s, escape }
 import ./outbox { Outbox }
-
-fn disk_with_inputs() -> FakeDisk {
-  var disk = FakeDisk.new()
-  disk.files["carrier.json"] = copy fixtures.gsm_json
-  disk.files["crews.csv"] = copy "name,phone\nAmina,0701\nWanjirũ,0702\n".bytes
-  disk
-}
 
 with Env = FakeEnv { vars: Map(), arguments: ["carrier.json", "crews.csv", "out.json"] },
   Fs, Disk, FileInfo, FileControl = disk_with_inputs(),
@@ -78,10 +71,10 @@ fn saved() -> Outbox { Outbox.from_json(io.read("out.json")) }
 test "the messages are saved with their cost, and the next run carries on from them" {
   run_as_written()
   Stdin.after(1s, `Hi {name}` + ctrl_s + ctrl_q)
-  expect main() == 0 and saved().total_cost == 1.60
+  expect main() == 0 and saved().total_cost == 2.40
   Stdin.after(1s, "!{ctrl_s}{ctrl_q}")
   expect main() == 0
-  expect saved().messages.map(message => message.text) == ["Hi Amina!", "Hi Wanjirũ!"]
+  expect saved().messages.map(message => message.text) == ["Hi Amina!", "Hi Wanjirũ!", "Hi Halima!"]
 }
 
 test "saved messages are out of date once the list changes" {
@@ -89,7 +82,7 @@ test "saved messages are out of date once the list changes" {
   Stdin.after(1s, "Hi{ctrl_s}{ctrl_q}")
   expect main() == 0
   expect loaded("out.json").is_saved()
-  io.save("crews.csv", "name\nAmina\nWanjirũ\nBaraka\n")
+  io.save("crews.csv", phone_list + "\nBaraka,,")
   expect not loaded("out.json").is_saved()
 }
 
@@ -175,20 +168,13 @@ test "if the input ends, unsaved text is printed" {
 }
 
 test "whatever the disk does, the file is whole, and it's the new one if the screen says so" {
-  var state = App.new(fixtures.mailing_to(["Amina"]), "Friday")
-  state.save("out.json")
+  var state = after_saving("Friday")
   _ = state.type_in(:paste("!"))
   simulate(() => state.save("out.json"))
   Disk.restart(Sim.below(9))
   expect saved().draft == "Friday!" or (saved().draft == "Friday" and not state.is_saved())
   _ = state.type_in(:key(:backspace, :plain))
   expect not state.is_saved() or saved().draft == "Friday"
-}
-
-fn after_saving(text: Str) -> App {
-  var state = App.new(fixtures.mailing_to(["Amina"]), text)
-  state.save("out.json")
-  state
 }
 
 test "if two windows save at the same time, only the one whose text is in the file may quit" {
@@ -203,8 +189,6 @@ test "if two windows save at the same time, only the one whose text is in the fi
     }
   })
 }
-
-const greetings = "phone,message\r\n0701,Hi Amina\r\n0702,Hi Wanjirũ\r\n"
 
 fn greet_and_save_in(file: Str) {
   run_as_written()
@@ -294,8 +278,6 @@ test "if two windows save at the same time, the one whose text is in the file ha
     }
   })
 }
-
-fn sheet_saying(text: Str) -> Text { fixtures.sheet_with(["0701,{text}", "0702,{text}"]) }
 
 test "reopened messages say so if another day's have replaced their sheet" {
   expect not Desk.open("may.14").press("").contains("sheet")

@@ -5,7 +5,10 @@ import ./desk {
   Desk, desk_with_list, draft_in_file, gap_for_halima, left_side, no_column_warning, no_sheet,
   quit_question, replace_question, texts_in_file, unaligned,
 }
-import ./fixtures { Crew, Tokens, crew_list, phone_list, sheet_with, tail }
+import ./fixtures {
+  Crew, Tokens, after_saving, crew_list, greetings, phone_list, sample_list, sheet_saying,
+  sheet_with, tail,
+}
 import ./keys {
   back_tab, backspace, ctrl_c, ctrl_g, ctrl_q, ctrl_r, ctrl_s, ctrl_z, down, enter, escape, left,
   page_down, page_up, tab, up,
@@ -368,8 +371,6 @@ test "whatever two windows do, no message is lost unasked, and no question is ne
   }
 }
 
-const sample_list: [u8] = embed "../sample/crews.csv"
-
 test "a list with no phone column is saved, with a warning before and after" {
   var desk = desk_with_list("name,Mobile\nAmina,+254700000101\n")
   expect desk.press("").contains(no_column_warning)
@@ -426,7 +427,7 @@ test "each person gets their own crew's date" {
   }
 
   expect texts_in_file()[1] == "Baraka, come on 14–15 May{tail}"
-  expect desk.press(ctrl_g).contains("Baraka, come on 14–15 May to")
+  expect desk.press(ctrl_g).contains("Baraka, come on 14–15 May. The")
 }
 
 test "a cell that looks like a field is sent as it is" {
@@ -544,7 +545,7 @@ test "a foreman's name is left as listed, and the screen says what it adds" {
   expect before.contains("4 people: 8 parts") and before.contains("Save 2 parts")
   expect not before.contains("to the list")
   after = desk.press(ctrl_r + page_down)
-  expect after.contains("it's Zoë to") and after.contains("None would save a part.")
+  expect after.contains("it's Zoë. The") and after.contains("None would save a part.")
   expect after.contains("ë in foreman adds 2 parts to the list.")
 }
 
@@ -596,20 +597,11 @@ test "the second sample costs what README.md says" {
 
 fn sheet_in_file() -> Text? { Fs.files.get("out.csv")?.utf8_lossy() }
 
-// The sheet that sends one text to the three people of `phone_list`.
-fn sheet_of(cell: Str) -> Text {
-  sheet_with(["+254700000101,{cell}", "0700 000 103,{cell}", ",{cell}"])
-}
-
-fn greetings() -> Text {
-  sheet_with(["+254700000101,Hi Amina", "0700 000 103,Hi Wanjirũ", ",Hi Halima"])
-}
-
 fn after_greeting() -> Desk {
   var desk = desk_with_list(phone_list, `Hi {name}`)
   screen = desk.press(ctrl_s)
   expect screen.contains("3 people: 3 parts") and screen.contains("Saved")
-  expect sheet_in_file() == greetings() and not screen.contains(no_sheet)
+  expect sheet_in_file() == greetings and not screen.contains(no_sheet)
   desk
 }
 
@@ -634,7 +626,7 @@ test "a save on quitting writes the sheet, with each long message whole" {
   var desk = desk_with_list(phone_list)
   expect desk.press("Hi{enter}" + "a".repeat(200)).contains("3 people: 6 parts")
   _ = desk.press("{ctrl_q}s")
-  expect desk.session.has_quit() and sheet_in_file() == sheet_of("\"Hi\n{"a".repeat(200)}\"")
+  expect desk.session.has_quit() and sheet_in_file() == sheet_saying("\"Hi\n{"a".repeat(200)}\"")
 }
 
 test "a refused save leaves both files alone, and makes neither" {
@@ -652,7 +644,7 @@ test "a refused save leaves both files alone, and makes neither" {
 test "a save that fails leaves the sheet alone" {
   var desk = after_greeting()
   if each(false, true) { Fs.denied = ["out.json"] } else { io.save("out.json", "eggs") }
-  expect desk.press("!{ctrl_s}").contains("Can't save") and sheet_in_file() == greetings()
+  expect desk.press("!{ctrl_s}").contains("Can't save") and sheet_in_file() == greetings
 }
 
 test "another window's sheet is replaced only along with its messages" {
@@ -660,9 +652,9 @@ test "another window's sheet is replaced only along with its messages" {
   _ = first.press("Friday{ctrl_s}")
   expect second.press("Monday{ctrl_s}").contains(replace_question)
   _ = second.press(escape)
-  expect sheet_in_file() == sheet_of("Friday")
+  expect sheet_in_file() == sheet_saying("Friday")
   _ = second.press("{ctrl_s}r")
-  expect sheet_in_file() == sheet_of("Monday")
+  expect sheet_in_file() == sheet_saying("Monday")
 }
 
 test "a save on quitting that writes no sheet goes back to the text, and says why" {
@@ -743,16 +735,10 @@ test "what's wrong with a save is seen in any window from 40 by 4, whatever else
   expect desk.press("\{{ctrl_s}").contains("Can't save")
 }
 
-// A window that's just been given Ctrl-S, and what it then shows.
-fn after_save(text: Str) -> (Desk, Text) {
-  var desk = Desk.new(text)
-  screen = desk.press(ctrl_s)
-  (desk, screen)
-}
-
 test "of two windows that save at once, one that finds the other's messages says Not saved" {
-  (friday, monday) = tasks.all(() => after_save("Friday"), () => after_save("Monday"))
-  var (loser, screen) = if draft_in_file() == "Monday" { friday } else { monday }
+  (friday, monday) = tasks.all(() => after_saving("Friday"), () => after_saving("Monday"))
+  var loser = Desk.of(if draft_in_file() == "Monday" { friday } else { monday })
+  screen = loser.press("")
   expect screen.contains(no_sheet + "something else has just changed the saved messages")
   expect screen.contains("Not saved")
   expect loser.press(ctrl_q).contains(quit_question) and not loser.session.has_quit()
@@ -760,11 +746,13 @@ test "of two windows that save at once, one that finds the other's messages says
 
 test "whatever the disk and another window do, a save says Saved only if its last look agreed" {
   simulate(() => {
-    (friday, monday) = tasks.all(() => after_save("Friday"), () => after_save("Monday"))
-    for (desk, screen) in [friday, monday] {
+    (friday, monday) = tasks.all(() => after_saving("Friday"), () => after_saving("Monday"))
+    for app in [friday, monday] {
+      screen = Desk.of(app).press("")
+
       // Each of these is about the saved file, and not the sheet.
       if screen.contains("something else has just changed") or screen.contains("out.json") {
-        expect not desk.app.is_saved() and screen.contains("Not saved")
+        expect not app.is_saved() and screen.contains("Not saved")
       }
     }
   })
