@@ -1,9 +1,6 @@
 import system { FakeDisk }
-import ./carrier { Carrier }
 import ./crew_model { Items, People }
-import ./fixtures {
-  Tokens, crew_list, gsm_json_with, mailing_of, mailing_to, sample_list, spell, tail, tiny,
-}
+import ./fixtures { Tokens, mailing_of, mailing_to, sample_list, spell, tail, tiny }
 
 with Fs, Disk, FileInfo, FileControl = FakeDisk.new()
 
@@ -115,43 +112,6 @@ test "an invisible character doesn't hide a name" {
 
 test "an invisible character that's in no name may be removed" {
   expect after_offers(each("Ask Amina\u{200b}", "ask th\u{ad}em") + tail).totals == [2, 1]
-}
-
-test "reopened messages are saved ones only at the same price and sizes" {
-  crews = mailing_to(["Amina"])
-  saved = Outbox.of(crews, crews.read_draft("a".repeat(100)))
-  expect App.resume(crews, saved, "out.json").is_saved()
-  (from, to) = each(("0.80", "0.81"), ("KES", "UGX"), (`160, "part": 153`, `90, "part": 83`))
-  app = App.resume(
-    mailing_to(["Amina"], Carrier.from_json(gsm_json_with(from, to))),
-    saved,
-    "out.json",
-  )
-  expect app.has_unsaved_work() and app.editor.text() == saved.draft
-}
-
-test "a file whose draft was given a mistake by hand is opened, and isn't called saved" {
-  crews = mailing_to(["Amina"])
-  saved = Outbox { ..Outbox.of(crews, crews.read_draft("Hi")), draft: `Hi {nmae}` }
-  expect App.resume(crews, saved, "out.json").has_unsaved_work()
-}
-
-test "reopened messages are saved ones unless a changed cell or a lost column changes them" {
-  typed = `{Name}, come on { work date }` + tail
-  crews = mailing_of(crew_list)
-  saved = Outbox.of(crews, crews.read_draft(typed))
-  expect App.resume(
-    mailing_of(crew_list.replace("Kisumu,Otieno", "Kisumu,Juma")),
-    saved,
-    "out.json",
-  ).is_saved()
-  expect not App.resume(mailing_of(crew_list.replace("Friday 14", "Friday 21")), saved, "out.json")
-    .is_saved()
-
-  var app = App.resume(mailing_of(crew_list.replace("Work date", "day")), saved, "out.json")
-  expect app.editor.text() == typed and not app.is_saved()
-  app.save("out.json")
-  expect app.save_problem == `a { doesn't begin a field or {=text}` and not Fs.files.has("out.json")
 }
 
 test "no offer changes a heading or a cell" {

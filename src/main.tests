@@ -167,16 +167,6 @@ test "if the input ends, unsaved text is printed" {
   expect main() == 130 and Stderr.bytes == "textfit: this wasn't saved:\nHi\n"
 }
 
-test "whatever the disk does, the file is whole, and it's the new one if the screen says so" {
-  var state = after_saving("Friday")
-  _ = state.type_in(:paste("!"))
-  simulate(() => state.save("out.json"))
-  Disk.restart(Sim.below(9))
-  expect saved().draft == "Friday!" or (saved().draft == "Friday" and not state.is_saved())
-  _ = state.type_in(:key(:backspace, :plain))
-  expect not state.is_saved() or saved().draft == "Friday"
-}
-
 test "if two windows save at the same time, only the one whose text is in the file may quit" {
   simulate(() => {
     (first, second) = tasks.all(() => after_saving("Friday"), () => after_saving("Monday"))

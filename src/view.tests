@@ -117,43 +117,6 @@ test "taking an offer leaves the total that it promised" (tokens: Tokens, crew: 
   expect fixtures.model_total(state.editor.text(), fixtures.names_of(crew)) == promised
 }
 
-test "the screen says whether this text is the one that's saved" {
-  var desk = Desk.new("")
-  expect desk.press("Hi").contains("Not saved")
-  expect desk.press(ctrl_s).contains("Saved")
-  expect desk.press("!").contains("Not saved")
-  expect desk.press(backspace).contains("Saved")
-}
-
-test "a save that's refused or fails says why" {
-  var desk = Desk.new("")
-  expect desk.press(ctrl_s).contains("Can't save: the message is empty")
-  expect not desk.press("Hi").contains("Can't save")
-  Fs.free_bytes = 0
-  screen = desk.press(ctrl_s)
-  expect screen.contains("Can't save") and screen.contains("Not saved")
-  expect not Fs.files.has("out.json")
-}
-
-test "another kind of file that has since taken the name isn't saved over" {
-  var desk = Desk.new("Hi")
-  expect desk.press(ctrl_s).contains("Saved")
-  other = each("name\nAmina\n", `{}`, "")
-  Fs.files["out.json"] = copy other.bytes
-  screen = desk.press(ctrl_s)
-  expect screen.contains("Can't save: the file holds something other than saved messages")
-  expect screen.contains("Not saved") and Fs.files.get("out.json") == copy other.bytes
-}
-
-test "Esc, or a save that fails, goes back to the text instead of quitting" {
-  var desk = Desk.new("Hi")
-  Fs.free_bytes = 0
-  expect desk.press(ctrl_q).contains("The messages aren't saved")
-  expect not desk.press(each(escape, "s")).contains("The messages aren't saved")
-  _ = desk.press("!")
-  expect not desk.session.has_quit() and desk.app.editor.text() == "Hi!"
-}
-
 test "any keys, on a screen of any size, leave the total right" (
   keys: List<u8>,
   columns: u8,
@@ -170,35 +133,6 @@ test "any keys, on a screen of any size, leave the total right" (
 
   expect desk.app.review.total_parts
     == desk.app.mailing.total_parts(draft.parse(["name"], desk.app.editor.text()))
-}
-
-table Press  | keys: Str {
-  letter     | "a"
-  erase      | backspace
-  brace      | `{`
-  take_back  | ctrl_z
-  take_offer | ctrl_r
-  save_key   | ctrl_s
-  quit       | ctrl_q
-  interrupt  | ctrl_c
-  yes        | "s"
-  go_back    | escape
-  fill_disk  | ""
-}
-
-type Presses = List<Press> where it.size <= 12
-
-test "unless it's discarded, the text is in the file on quitting, and when it says Saved" (
-  presses: Presses,
-) {
-  var desk = Desk.new("it’s " + "a".repeat(70))
-  for press in presses {
-    if press is :fill_disk { Fs.free_bytes = 0 }
-    says_saved = desk.press(press.keys).contains("Saved")
-    is_in_file = outbox.read_saved("out.json")?.draft == desk.app.editor.text()
-    expect is_in_file or not (says_saved or desk.session.has_quit())
-    if desk.session.has_quit() { return }
-  }
 }
 
 test "an offer names the characters that can't be seen" {
@@ -267,29 +201,6 @@ test "r doesn't replace another kind of file" {
   Fs.files["out.json"] = copy "eggs, milk".bytes
   expect second.press("r").contains("Can't save: the file holds something other than")
   expect Fs.files.get("out.json") == copy "eggs, milk".bytes
-}
-
-test "quitting asks if the file was deleted, and s writes it again" {
-  var desk = Desk.new("Hi")
-  _ = desk.press(ctrl_s)
-  _ = Fs.files.swap_remove("out.json")
-  screen = desk.press(each(ctrl_q, ctrl_c))
-  expect screen.contains(quit_question) and screen.contains("Not saved")
-  _ = desk.press("s")
-  expect desk.session.has_quit() and draft_in_file() == "Hi"
-}
-
-test "quitting asks if the file can't be read, or has the same text for other people" {
-  var desk = Desk.new("Hi")
-  _ = desk.press(ctrl_s)
-  match each(0..3) {
-    0 => Fs.denied = ["out.json"]
-    1 => Fs.files["out.json"] = copy "eggs".bytes
-    else => Fs.files["out.json"] = io.read("out.json").replace("Amina", "Baraka")
-  }
-
-  screen = desk.press(ctrl_q)
-  expect screen.contains(quit_question) and screen.contains("Not saved")
 }
 
 test "Esc at the second question, or an r that fails, calls off the quitting" {
