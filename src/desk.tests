@@ -1,6 +1,6 @@
 // One window of the program, with no terminal, and ways to read its screen and its files.
 import io
-import system { Setting }
+import system { FakeDisk, Setting }
 import unicode
 import extra/term_ui as ui
 import extra/tui
@@ -10,6 +10,8 @@ import ./fixtures
 import ./main
 import ./outbox { Outbox }
 import ./view
+
+with Fs, Disk, FileInfo, FileControl = FakeDisk.new()
 
 pub const quit_question = "The messages aren't saved"
 pub const replace_question = "The file has other messages"
@@ -60,3 +62,5 @@ pub fn draft_in_file() -> Text? {
 pub fn texts_in_file() -> List<Text> {
   Outbox.from_json(io.read("out.json")).messages.map(message => message.text)
 }
+
+pub fn sheet_in_file() -> Text? { Fs.files.get("out.csv")?.utf8_lossy() }

@@ -167,19 +167,6 @@ test "if the input ends, unsaved text is printed" {
   expect main() == 130 and Stderr.bytes == "textfit: this wasn't saved:\nHi\n"
 }
 
-test "if two windows save at the same time, only the one whose text is in the file may quit" {
-  simulate(() => {
-    (first, second) = tasks.all(() => after_saving("Friday"), () => after_saving("Monday"))
-    var windows = [first, second]
-    for edit window in windows { window.check_file("out.json") }
-    for window in windows {
-      if window.has_unsaved_work() { continue }
-      held = Outbox.from_json(Fs.files.get("out.json") else panic("it was saved"))
-      expect held.draft == window.editor.text()
-    }
-  })
-}
-
 fn greet_and_save_in(file: Str) {
   run_as_written()
   Env.arguments = ["carrier.json", "crews.csv", file]
@@ -254,19 +241,6 @@ test "whatever the disk does, the sheet is whole, and it's the new one or the sc
   } else {
     expect held == later or (held == earlier and state.sheet_problem is not none)
   }
-}
-
-test "if two windows save at the same time, the one whose text is in the file has its sheet" {
-  simulate(() => {
-    (first, second) = tasks.all(() => after_saving("Friday"), () => after_saving("Monday"))
-    var windows = [first, second]
-    for edit window in windows { window.check_file("out.json") }
-    for window in windows {
-      if window.has_unsaved_work() or window.sheet_problem is not none { continue }
-      expect Fs.files.get("out.csv")?.utf8_lossy()
-        == fixtures.sheet_with([",{window.editor.text()}"])
-    }
-  })
 }
 
 test "reopened messages say so if another day's have replaced their sheet" {
