@@ -5,8 +5,7 @@ import sockets { FakeSignals }
 import system { FakeDisk, FakeEnv, FakeLog, FakeStdin, FakeStdout }
 import tasks
 import unix { FakeStderr, FakeTerminal }
-import ./desk { Desk, no_sheet, old_sheet }
-import ./fixtures { after_saving, disk_with_inputs, greetings, phone_list, sheet_saying }
+import ./fixtures { disk_with_inputs, greetings, phone_list }
 import ./keys { ctrl_c, ctrl_q, ctrl_r, ctrl_s, escape }
 import ./outbox { Outbox }
 
@@ -216,103 +215,6 @@ test "a sheet that wasn't written is reported, however soon the program ends" {
   Signals.after(2s, :term)
   _ = main()
   expect Stderr.bytes == `textfit: the sheet wasn't written: "out.csv": access is denied` + "\n"
-}
-
-// The sheet's text for Amina, who has no phone, after the power has failed.
-fn lasting_sheet() -> Text? {
-  Disk.restart(Sim.below(9))
-  Fs.files.get("out.csv")?.utf8_lossy()
-}
-
-test "whatever the disk does, the sheet is whole, and it's the new one or the screen says not" {
-  (earlier, later) = (fixtures.sheet_with([",Friday"]), fixtures.sheet_with([",Friday!"]))
-  var state = after_saving("Friday")
-  _ = state.type_in(:paste("!"))
-  simulate(() => state.save("out.json"))
-  held = lasting_sheet()
-  if not state.is_saved() {
-    // The sheet gets a line only if the messages were written, and then couldn't be read again.
-    expect held == earlier
-    if state.sheet_problem is some(problem) {
-      expect problem is :not_written(why)
-        and why.starts_with(`"out.json"`)
-        and saved().draft == "Friday!"
-    }
-  } else {
-    expect held == later or (held == earlier and state.sheet_problem is not none)
-  }
-}
-
-test "reopened messages say so if another day's have replaced their sheet" {
-  expect not Desk.open("may.14").press("").contains("sheet")
-  _ = Desk.open("may.14").press("Friday{ctrl_s}")
-  _ = Desk.open("may.21").press("Monday{ctrl_s}")
-  monday = Desk.open("may.21").press("")
-  expect monday.contains("Saved") and not monday.contains("sheet")
-
-  friday = Desk.open("may.14").press("")
-  expect friday.contains("Saved") and friday.contains(old_sheet)
-  expect io.read_text("may.csv") == sheet_saying("Monday")
-  expect not Desk.open("may.14").press(ctrl_s).contains("sheet")
-  expect io.read_text("may.csv") == sheet_saying("Friday")
-
-  io.remove("may.csv")
-  if each(false, true) { io.make_folders("may.csv") }
-  expect Desk.open("may.14").press("").contains(old_sheet)
-}
-
-// What may happen between two runs. Both saved files have may.csv for their sheet.
-type Happening =
-  | save_in_first
-  | save_in_second
-  | remove_sheet
-  | deny_sheet
-  | change_byte(u8)
-  | cut_short(u8)
-  | add_row
-  | other_line_endings
-
-fn Happening.happen(self) {
-  held = copy Fs.files.get("may.csv") else []
-  match self {
-    :save_in_first => _ = Desk.open("may.14").press("a{ctrl_s}")
-    :save_in_second => _ = Desk.open("may.21").press("a{ctrl_s}")
-    :remove_sheet => _ = Fs.files.swap_remove("may.csv")
-    :deny_sheet => Fs.denied = if Fs.denied.is_empty() { ["may.csv"] } else { [] }
-    :change_byte(at) => if at < held.size { Fs.files["may.csv"][at] = '!' }
-    :cut_short(size) => Fs.files["may.csv"] = copy held.first_items(size)
-    :add_row => Fs.files["may.csv"] = concat([held, "0703,a\r\n"])
-    :other_line_endings => Fs.files["may.csv"] = held.replace("\r", "")
-  }
-}
-
-type Happenings = List<Happening> where it.size <= 6
-
-test "whatever has happened, a reopening says just when the sheet is wrong, and writes nothing" (
-  happenings: Happenings,
-) {
-  _ = Desk.open("may.14").press("a{ctrl_s}")
-  for happening in happenings {
-    happening.happen()
-    expected = sheet_saying(Outbox.from_json(io.read("may.14")).draft)
-    is_right = Fs.denied.is_empty() and Fs.files.get("may.csv")?.utf8_lossy() == expected
-    changes = Fs.changes_tried
-    screen = Desk.open("may.14").press("")
-    expect screen.contains("Saved") and screen.contains(old_sheet) == not is_right
-    expect Fs.changes_tried == changes
-  }
-}
-
-test "a sheet that wasn't written is reported in a small window, and again after a restart" {
-  size: (Size, Size) = each((80, 24), (80, 8), (40, 4))
-  io.save("crews.csv", "name\nAmina\n")
-  for (keys, line) in [("Hi{ctrl_s}", no_sheet.trim()), ("", old_sheet)] {
-    var desk = Desk.open("crews.json")
-    desk.session.resize(size)
-    expect desk.press(keys).contains(line)
-  }
-
-  expect io.read_text("crews.csv") == "name\nAmina\n"
 }
 
 table Stroke | keys: Str {

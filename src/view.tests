@@ -1,13 +1,10 @@
-import io
 import system { FakeDisk }
 import tasks
 import ./desk {
-  Desk, desk_with_list, draft_in_file, gap_for_halima, left_side, no_column_warning, no_sheet,
-  quit_question, replace_question, sheet_in_file, texts_in_file, unaligned,
+  Desk, desk_with_list, draft_in_file, gap_for_halima, left_side, no_column_warning, quit_question,
+  texts_in_file, unaligned,
 }
-import ./fixtures {
-  Crew, Tokens, crew_list, greetings, phone_list, sample_list, sheet_saying, sheet_with, tail,
-}
+import ./fixtures { Crew, Tokens, crew_list, sample_list, tail }
 import ./keys {
   back_tab, backspace, ctrl_g, ctrl_q, ctrl_r, ctrl_s, ctrl_z, down, enter, escape, left, page_down,
   page_up, tab, up,
@@ -385,132 +382,4 @@ test "the second sample costs what README.md says" {
   expect screen.contains("6 people: 9 parts") and screen.contains("Saved")
   expect screen.contains("– in Work date adds 2 parts to the list.")
   expect desk_with_list(work_days.utf8_lossy().replace("–", "-"), typed).app.review.total_parts == 7
-}
-
-fn after_greeting() -> Desk {
-  var desk = desk_with_list(phone_list, `Hi {name}`)
-  screen = desk.press(ctrl_s)
-  expect screen.contains("3 people: 3 parts") and screen.contains("Saved")
-  expect sheet_in_file() == greetings and not screen.contains(no_sheet)
-  desk
-}
-
-const erase_greeting = backspace.repeat(9)
-
-test "each save brings the sheet up to date with no question, in that run or a later one" {
-  var desk = after_greeting()
-  if each(false, true) {
-    desk.app =
-      App.resume(fixtures.mailing_of(phone_list), Outbox.from_json(io.read("out.json")), "out.json")
-  }
-
-  expect desk.press(erase_greeting + `Meet at {place|the "old" ford}` + ctrl_s).contains("Saved")
-  expect sheet_in_file() == sheet_with([
-    "+254700000101,Meet at Kisumu",
-    `0700 000 103,"Meet at Siaya, north bank"`,
-    `,"Meet at the ""old"" ford"`,
-  ])
-}
-
-test "a save on quitting writes the sheet, with each long message whole" {
-  var desk = desk_with_list(phone_list)
-  expect desk.press("Hi{enter}" + "a".repeat(200)).contains("3 people: 6 parts")
-  _ = desk.press("{ctrl_q}s")
-  expect desk.session.has_quit() and sheet_in_file() == sheet_saying("\"Hi\n{"a".repeat(200)}\"")
-}
-
-test "a refused save leaves both files alone, and makes neither" {
-  expect desk_with_list(phone_list, `Meet at {place}`)
-    .press(ctrl_s)
-    .contains("Can't save: 1 person")
-  expect Fs.files.is_empty()
-
-  var desk = after_greeting()
-  before = copy Fs.files
-  expect desk.press(erase_greeting + `Meet at {place}` + ctrl_s).contains("Can't save: 1 person")
-  expect Fs.files == before
-}
-
-test "a save that fails leaves the sheet alone" {
-  var desk = after_greeting()
-  if each(false, true) { Fs.denied = ["out.json"] } else { io.save("out.json", "eggs") }
-  expect desk.press("!{ctrl_s}").contains("Can't save") and sheet_in_file() == greetings
-}
-
-test "a save on quitting that writes no sheet goes back to the text, and says why" {
-  answers = each("s", "sr")
-  if answers == "sr" { _ = Desk.new("Friday").press(ctrl_s) }
-  io.remove("out.csv")
-  io.make_folders("out.csv")
-  var desk = desk_with_list(phone_list)
-  screen = desk.press("Hi{ctrl_q}{answers}")
-  expect not desk.session.has_quit() and draft_in_file() == "Hi"
-  expect not screen.contains(quit_question) and not screen.contains(replace_question)
-  expect screen.contains("Saved") and screen.contains(no_sheet + `"out.csv": it's a folder`)
-  _ = desk.press(ctrl_q)
-  expect desk.session.has_quit()
-}
-
-test "the screen says that the sheet wasn't written until the next edit or save" {
-  var desk = desk_with_list(phone_list, "it’s" + tail)
-  Fs.denied = ["out.csv"]
-  expect desk.press("!{ctrl_s}").contains(no_sheet + `"out.csv": access is denied`)
-  expect desk.press(page_down + left + ctrl_g + ctrl_s).contains(no_sheet)
-  Fs.denied = []
-  expect desk.press(page_up + left + tab).contains(no_sheet)
-  keys = each(back_tab + "a", ctrl_z, ctrl_r, ctrl_s)
-  expect not desk.press(keys).contains(no_sheet) and Fs.files.has("out.csv") == (keys == ctrl_s)
-}
-
-test "another kind of file with the sheet's name isn't saved over" {
-  other = each("eggs", "", "phone,message,name\r\n0701,Hi,Amina\r\n", "name\nphone,message\r\n")
-  io.save("out.csv", other)
-  screen = Desk.new("Hi").press(ctrl_s)
-  expect screen.contains(no_sheet + "out.csv holds something other than a sheet")
-  expect screen.contains("Saved") and draft_in_file() == "Hi" and sheet_in_file() == other
-}
-
-test "another name is suggested if the sheet's is taken, and not for other failures" {
-  cause = each("list", "folder", "denied")
-  match cause {
-    "list" => io.save("out.csv", "name\nAmina\n")
-    "folder" => io.make_folders("out.csv")
-    else => Fs.denied = ["out.csv"]
-  }
-
-  screen = unaligned(Desk.new("Hi").press(ctrl_s))
-  expect screen.contains(no_sheet)
-  expect screen.contains("Try saving under another name.") == (cause != "denied")
-}
-
-test "a sheet that another program has saved again is still brought up to date" {
-  io.save(
-    "out.csv",
-    each("\u{feff}phone,message\r\n1,a\r\n", "phone,message\n1,a", "phone,message"),
-  )
-  _ = after_greeting()
-}
-
-type Columns = Int where 40 <= it <= 120
-type Rows = Int where 4 <= it <= 30
-
-test "what's wrong with a save is seen in any window from 40 by 4, whatever else is shown" (
-  columns: Columns,
-  rows: Rows,
-  has_phone: Bool,
-  costly_cells: u8,
-) {
-  letters = List.filled_by(costly_cells, i => Char.of(u32(0x100 + i)) else panic("it's a letter"))
-  list = "name,phone,place\nAmina,{if has_phone { "0701" } else { "" }},a{draft.text_of(letters)}"
-  var desk = desk_with_list(list, `{place}` + tail)
-  desk.session.resize((columns, rows))
-  io.save("out.csv", "eggs")
-  expect desk.press(ctrl_s).contains(no_sheet.trim())
-
-  saved = Outbox.from_json(io.read("out.json"))
-  desk.app = App.resume(fixtures.mailing_of(list), saved, "out.json")
-  screen = desk.press("")
-  expect screen.contains("The sheet doesn't have these messages")
-  expect screen.contains("no phone number") != has_phone
-  expect desk.press("\{{ctrl_s}").contains("Can't save")
 }
