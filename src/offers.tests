@@ -1,3 +1,4 @@
+import ./app { App }
 import ./crew_model { Items, People }
 import ./fixtures { Crew, Tokens, mailing_to, model_total, names_of, spell, tiny }
 
@@ -86,4 +87,13 @@ test "a saving in one fallback is found, though a substitute in another would co
   pieces = crews.read_draft(`{name}{a|œ’}{b|…}` + filler(67))
   expect crews.total_parts(pieces) == 3
   expect find(crews, pieces).map(offer => offer.total_parts) == [2]
+}
+
+test "taking an offer leaves the total that it promised" (tokens: Tokens, crew: Crew) {
+  var state =
+    App.new(fixtures.mailing_to(fixtures.names_of(crew), fixtures.tiny()), fixtures.spell(tokens))
+  promised = state.review.offers.first()?.total_parts else state.review.total_parts
+  state.accept_offer()
+  expect state.review.total_parts == promised
+  expect fixtures.model_total(state.editor.text(), fixtures.names_of(crew)) == promised
 }

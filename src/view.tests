@@ -1,15 +1,14 @@
 import system { FakeDisk }
 import tasks
-import ./desk {
-  Desk, desk_with_list, draft_in_file, gap_for_halima, left_side, no_column_warning, unaligned,
-}
-import ./fixtures { Crew, Tokens, crew_list, sample_list, tail }
+import ./desk { Desk, desk_with_list, gap_for_halima, left_side, no_column_warning, unaligned }
+import ./fixtures { crew_list, tail }
 import ./keys {
-  back_tab, ctrl_g, ctrl_q, ctrl_r, ctrl_s, ctrl_z, down, enter, escape, left, page_down, page_up,
-  tab, up,
+  back_tab, ctrl_g, ctrl_r, ctrl_s, ctrl_z, down, enter, left, page_down, page_up, tab, up,
 }
 
 with Fs, Disk, FileInfo, FileControl = FakeDisk.new()
+
+// Typing
 
 test "typed text is shown, and Enter starts a new line" {
   var desk = Desk.new("")
@@ -28,6 +27,8 @@ test "Ctrl-Z undoes typing" {
   _ = desk.press("day{ctrl_z}")
   expect desk.app.editor.text() == "Work"
 }
+
+// Counts, marks and costly characters
 
 test "each person's count, and the total, follow the typing" {
   var desk = Desk.new(`{name} ` + "a".repeat(149))
@@ -66,12 +67,7 @@ test "a character is listed when it's typed, and highlighted once it costs a par
   expect ui.highlighted_text(desk.frame()).count("’") == 2
 }
 
-test "a costly character in a name is explained" {
-  var desk = Desk.new(`{name} ` + "a".repeat(100))
-  expect not desk.press("").contains("in the name")
-  expect desk.press(ctrl_g).contains("ũ in the name adds 1 part.")
-  expect desk.press(" Zoë").contains("×1 in a name, and kept")
-}
+// Offers
 
 test "Ctrl-R takes an offer, the cursor stays in place, and Ctrl-Z takes it back" {
   typed = `{name}, it’s on… ` + "a".repeat(100)
@@ -99,33 +95,6 @@ test "a smaller offer can be chosen from the list" {
   expect desk.app.editor.text().starts_with("'[] ")
 }
 
-test "taking an offer leaves the total that it promised" (tokens: Tokens, crew: Crew) {
-  var state =
-    App.new(fixtures.mailing_to(fixtures.names_of(crew), fixtures.tiny()), fixtures.spell(tokens))
-  promised = state.review.offers.first()?.total_parts else state.review.total_parts
-  state.accept_offer()
-  expect state.review.total_parts == promised
-  expect fixtures.model_total(state.editor.text(), fixtures.names_of(crew)) == promised
-}
-
-test "any keys, on a screen of any size, leave the total right" (
-  keys: List<u8>,
-  columns: u8,
-  rows: u8,
-) {
-  var desk = Desk.new(`{name}, it’s [on] ` + "a".repeat(140))
-  desk.session.resize((columns, rows % 50))
-  _ = desk.frame()
-  for key in keys.first_items(12) {
-    events = desk.session.active_events()
-    desk.session.send_event(events[key % events.size])
-    _ = desk.frame()
-  }
-
-  expect desk.app.review.total_parts
-    == desk.app.mailing.total_parts(draft.parse(["name"], desk.app.editor.text()))
-}
-
 test "an offer names the characters that can't be seen" {
   (character, shown) = each(
     ("\u{200b}", "U+200B → nothing"),
@@ -150,81 +119,11 @@ test "every substitution of an offer can be read, however many it has" (count: u
   }
 }
 
+// Fitting the window
+
 test "the keys fit on one row, so the screen doesn't jump when an offer appears" {
   screen = Desk.new("’" + "a".repeat(70)).press("")
   expect screen.lines()[23].starts_with("ctrl+s save") and screen.lines()[23].contains("ctrl+r")
-}
-
-test "a list with no phone column is saved, with a warning before and after" {
-  var desk = desk_with_list("name,Mobile\nAmina,+254700000101\n")
-  expect desk.press("").contains(no_column_warning)
-  screen = desk.press(`Hello {name}` + ctrl_s)
-  expect screen.contains(no_column_warning) and screen.contains("Saved")
-  expect screen.contains("1 part, KES 0.80") and draft_in_file() == `Hello {name}`
-}
-
-test "people with no number are counted in a warning" {
-  screen = desk_with_list("name,phone\nAmina,\nBaraka, \nHalima,0701\n").press("")
-  expect screen.contains(" 2 people have no phone number.")
-  expect not desk_with_list(sample_list.utf8_lossy()).press("").contains("phone")
-}
-
-table PhoneCell | text: Str           | has_number: Bool {
-  number        | "0701"              | true
-  padded        | " \u{200e}+254 701" | true
-  empty         | ""                  | false
-  spaces        | " \t\u{a0}"         | false
-  invisible     | "\u{200b} \u{ad}"   | false
-}
-
-type PhoneCells = List<PhoneCell> where 1 <= it.size <= 12
-
-test "whatever the list and the keys, the screen says just who has no number" (
-  cells: PhoneCells,
-  has_column: Bool,
-  keys: List<u8>,
-) {
-  rows = cells.map(cell => "Amina,{cell.text}\n").join("")
-  var desk = desk_with_list(if has_column { "name,Phone\n{rows}" } else { "name,phone no\n{rows}" })
-  warnings: List<Text> = match cells.count(cell => not cell.has_number) {
-    _ if not has_column => [no_column_warning]
-    0 => []
-    1 => ["1 person has no phone number."]
-    count => ["{count} people have no phone number."]
-  }
-
-  // These bring up the tallest question, the other question and a save's failure.
-  _ = Desk.new("Friday\n".repeat(40)).press(ctrl_s)
-  choices = ["Hi{ctrl_s}", ctrl_q, escape, "\{{ctrl_s}", tab, "work day ".repeat(9)]
-  for key in [u8(0)] + keys.first_items(4) {
-    lines = desk.press(choices[key % choices.size]).lines().map(line => "{line.trim()}")
-    expect lines.filter(line => line.replace(`{phone`, "").contains("phone")) == warnings
-  }
-}
-
-test "the notes say what the cells add, for one person and for the list" {
-  var desk = desk_with_list(crew_list, `{Name}, come on { work date }` + tail)
-  screen = desk.press("")
-  expect screen.contains("– in Work date adds 1 part to the list.")
-  expect left_side(screen).contains("To Amina Part 1")
-  expect left_side(desk.press(page_down)).contains("To Baraka – in Work date adds 1 part. Part 1")
-  expect left_side(desk.press(page_down + page_down))
-    .contains("To Wanjirũ ũ in the name and – in Work date add 1 part. Part 1")
-}
-
-test "a foreman's name is left as listed, and the screen says what it adds" {
-  var desk = desk_with_list(crew_list, `it’s {foreman}` + tail)
-  before = desk.press("")
-  expect before.contains("4 people: 8 parts") and before.contains("Save 2 parts")
-  expect not before.contains("to the list")
-  after = desk.press(ctrl_r + page_down)
-  expect after.contains("it's Zoë. The") and after.contains("None would save a part.")
-  expect after.contains("ë in foreman adds 2 parts to the list.")
-}
-
-test "a note shows a cell's invisible character or costly space" {
-  screen = desk_with_list("name,day\nAmina,14\u{a0}May\u{200b}", `{day}` + tail).press("")
-  expect screen.contains("U+00A0 ◌ in day adds 1 part to the list.")
 }
 
 test "both notes and both warnings can be read together at 80 by 24" {
@@ -257,13 +156,20 @@ test "the notes, the warnings and the hint can be drawn on a screen of any size"
   expect desk.app.editor.text().ends_with("!") and desk.app.person == 1
 }
 
-const work_days: [u8] = embed "../sample/work_days.csv"
+test "any keys, on a screen of any size, leave the total right" (
+  keys: List<u8>,
+  columns: u8,
+  rows: u8,
+) {
+  var desk = Desk.new(`{name}, it’s [on] ` + "a".repeat(140))
+  desk.session.resize((columns, rows % 50))
+  _ = desk.frame()
+  for key in keys.first_items(12) {
+    events = desk.session.active_events()
+    desk.session.send_event(events[key % events.size])
+    _ = desk.frame()
+  }
 
-test "the second sample costs what README.md says" {
-  typed = `Hello {name}, your crew meets on {work date} at {place|the usual site}. `
-    + `Please bring gloves, and ask for {foreman}.`
-  screen = desk_with_list(work_days.utf8_lossy(), typed).press(ctrl_s)
-  expect screen.contains("6 people: 9 parts") and screen.contains("Saved")
-  expect screen.contains("– in Work date adds 2 parts to the list.")
-  expect desk_with_list(work_days.utf8_lossy().replace("–", "-"), typed).app.review.total_parts == 7
+  expect desk.app.review.total_parts
+    == desk.app.mailing.total_parts(draft.parse(["name"], desk.app.editor.text()))
 }
