@@ -25,26 +25,9 @@ pub fn loaded(file: Str) -> App {
   }
 }
 
-test "Ctrl-Q quits, and the terminal is put back" {
-  // If the key were lost, the program would rightly keep running.
-  run_as_written()
-  Stdin.after(2s, ctrl_q)
-  expect main() == 0 and Terminal.mode is :normal
-  expect Stdout.out.contains("Wanjirũ")
-}
+fn saved() -> Outbox { Outbox.from_json(io.read("out.json")) }
 
-test "Ctrl-C isn't a success" {
-  run_as_written()
-  Stdin.after(1s, ctrl_c)
-  expect main() == 130
-}
-
-test "the terminal is put back after SIGTERM" {
-  run_as_written()  // If the signal were lost, the program would rightly keep running.
-  Signals.after(1s, :term)
-  _ = main()
-  expect Terminal.mode is :normal and Signals.exit_signal == :term
-}
+// Starting
 
 test "it says so if there's no terminal" {
   Terminal.attached = false
@@ -65,7 +48,15 @@ test "a mistake in the list is reported with its line" {
   expect main() == 1 and Log.lines == ["textfit: can't read the recipients: line 2 has no name"]
 }
 
-fn saved() -> Outbox { Outbox.from_json(io.read("out.json")) }
+test "another kind of file, such as an input, is never saved over" {
+  run_as_written()
+  Env.arguments = ["carrier.json", "crews.csv", each("carrier.json", "crews.csv")]
+  Stdin.after(1s, "Hi{ctrl_s}{ctrl_q}")
+  expect main() == 1 and Fs.files == disk_with_inputs().files
+  expect Log.lines[0].contains("can't be opened as saved messages")
+}
+
+// Saving and carrying on
 
 test "the messages are saved with their cost, and the next run carries on from them" {
   run_as_written()
@@ -85,12 +76,30 @@ test "saved messages are out of date once the list changes" {
   expect not loaded("out.json").is_saved()
 }
 
-test "another kind of file, such as an input, is never saved over" {
+test "with the file left alone, it's opened, edited and saved twice with no question" {
   run_as_written()
-  Env.arguments = ["carrier.json", "crews.csv", each("carrier.json", "crews.csv")]
   Stdin.after(1s, "Hi{ctrl_s}{ctrl_q}")
-  expect main() == 1 and Fs.files == disk_with_inputs().files
-  expect Log.lines[0].contains("can't be opened as saved messages")
+  expect main() == 0
+  if each(false, true) { io.save("crews.csv", "name\nBaraka\n") }
+  (key, code) = each((ctrl_q, 0), (ctrl_c, 130))
+  Stdin.after(1s, " all{ctrl_s}!{ctrl_s}{key}")
+  expect main() == code and saved().draft == "Hi all!" and Stderr.bytes.is_empty()
+}
+
+// Quitting
+
+test "Ctrl-Q quits, and the terminal is put back" {
+  // If the key were lost, the program would rightly keep running.
+  run_as_written()
+  Stdin.after(2s, ctrl_q)
+  expect main() == 0 and Terminal.mode is :normal
+  expect Stdout.out.contains("Wanjirũ")
+}
+
+test "Ctrl-C isn't a success" {
+  run_as_written()
+  Stdin.after(1s, ctrl_c)
+  expect main() == 130
 }
 
 test "quitting with unsaved text asks first" {
@@ -99,6 +108,39 @@ test "quitting with unsaved text asks first" {
   Stdin.after(1s, "Hi" + each(ctrl_q, ctrl_c))
   Stdin.after(2s, answer)
   expect main() == 0 and Fs.files.has("out.json") == is_kept
+}
+
+test "a second Ctrl-C doesn't get past the question" {
+  run_as_written()
+  Stdin.after(1s, "Hi{ctrl_c}")
+  Stdin.after(2s, ctrl_c)
+  Stdin.after(3s, "s")
+  expect main() == 0 and saved().draft == "Hi"
+}
+
+test "quitting asks once the file has other messages, and Ctrl-C gets past neither question" {
+  run_as_written()
+  Stdin.after(1s, "Friday{ctrl_s}")
+  Stdin.after(3s, each(ctrl_q, ctrl_c))
+  Stdin.after(4s, "{ctrl_c}s{ctrl_c}r")
+  (code, _) = tasks.all(
+    () => main(),
+    () => {
+      _ = tasks.sleep(2s)
+      io.save("out.json", Outbox { ..saved(), draft: "Monday" }.to_json())
+    },
+  )
+
+  expect code == 0 and saved().draft == "Friday"
+}
+
+// Being stopped
+
+test "the terminal is put back after SIGTERM" {
+  run_as_written()  // If the signal were lost, the program would rightly keep running.
+  Signals.after(1s, :term)
+  _ = main()
+  expect Terminal.mode is :normal and Signals.exit_signal == :term
 }
 
 test "after a signal, unsaved text is printed and the saved messages are left alone" {
@@ -125,46 +167,14 @@ test "after a signal, saved text is printed if the file has since lost it" {
   expect Stderr.bytes == "textfit: this wasn't saved:\nFriday\n"
 }
 
-test "with the file left alone, it's opened, edited and saved twice with no question" {
-  run_as_written()
-  Stdin.after(1s, "Hi{ctrl_s}{ctrl_q}")
-  expect main() == 0
-  if each(false, true) { io.save("crews.csv", "name\nBaraka\n") }
-  (key, code) = each((ctrl_q, 0), (ctrl_c, 130))
-  Stdin.after(1s, " all{ctrl_s}!{ctrl_s}{key}")
-  expect main() == code and saved().draft == "Hi all!" and Stderr.bytes.is_empty()
-}
-
-test "quitting asks once the file has other messages, and Ctrl-C gets past neither question" {
-  run_as_written()
-  Stdin.after(1s, "Friday{ctrl_s}")
-  Stdin.after(3s, each(ctrl_q, ctrl_c))
-  Stdin.after(4s, "{ctrl_c}s{ctrl_c}r")
-  (code, _) = tasks.all(
-    () => main(),
-    () => {
-      _ = tasks.sleep(2s)
-      io.save("out.json", Outbox { ..saved(), draft: "Monday" }.to_json())
-    },
-  )
-
-  expect code == 0 and saved().draft == "Friday"
-}
-
-test "a second Ctrl-C doesn't get past the question" {
-  run_as_written()
-  Stdin.after(1s, "Hi{ctrl_c}")
-  Stdin.after(2s, ctrl_c)
-  Stdin.after(3s, "s")
-  expect main() == 0 and saved().draft == "Hi"
-}
-
 test "if the input ends, unsaved text is printed" {
   run_as_written()
   Stdin.after(1s, "Hi")
   Stdin.stays_open = false
   expect main() == 130 and Stderr.bytes == "textfit: this wasn't saved:\nHi\n"
 }
+
+// Which files are written
 
 fn greet_and_save_in(file: Str) {
   run_as_written()
