@@ -1,6 +1,6 @@
 import system { FakeDisk }
 import ./crew_model { Items, People }
-import ./fixtures { Tokens, mailing_of, mailing_to, sample_list, spell, tail, tiny }
+import ./fixtures { Tokens, after_offers, mailing_of, mailing_to, sample_list, spell, tail, tiny }
 
 with Fs, Disk, FileInfo, FileControl = FakeDisk.new()
 
@@ -52,22 +52,6 @@ test "taking every offer leaves each name in the saved messages" (
       expect message.text.count(name) >= before.messages[i].text.count(name)
     }
   }
-}
-
-// `totals` has the total for the text as typed, and then that of each offer that was ever shown.
-data Outcome { text: Text, totals: List<Int> }
-
-// Takes the best offer until there's none.
-fn after_offers(typed: Str, crews: Mailing = mailing_to(["Amina"])) -> Outcome {
-  var app = App.new(crews, typed)
-  var totals: List<Int> = [app.review.total_parts]
-  while app.review.offers.first()?.total_parts is some(promised) {
-    totals += app.review.offers.map(offer => offer.total_parts)
-    app.accept_offer()
-    expect app.review.total_parts == promised
-  }
-
-  Outcome { text: app.editor.text(), totals }
 }
 
 test "a name keeps its apostrophe, even if another mark could pair with it" {

@@ -112,6 +112,8 @@ pub const crew_list = """
 // With this, a short message takes one standard part, or two in Unicode.
 pub const tail = ". The crew meets on Friday at seven by the old ford, so bring your gloves."
 
+pub const just_amina = "name,phone\nAmina,0701\n"
+
 // A number as the gateway has it, one as people write it, and none.
 pub const phone_list = """
   name,phone,place
@@ -146,4 +148,20 @@ pub fn after_saving(text: Str) -> App {
   var app = App.new(mailing_to(["Amina"]), text)
   app.save("out.json")
   app
+}
+
+// `totals` has the total for the text as typed, and then that of each offer that was ever shown.
+pub data Outcome { text: Text, totals: List<Int> }
+
+// Takes the best offer until there's none.
+pub fn after_offers(typed: Str, crews: Mailing = mailing_to(["Amina"])) -> Outcome {
+  var app = App.new(crews, typed)
+  var totals: List<Int> = [app.review.total_parts]
+  while app.review.offers.first()?.total_parts is some(promised) {
+    totals += app.review.offers.map(offer => offer.total_parts)
+    app.accept_offer()
+    expect app.review.total_parts == promised
+  }
+
+  Outcome { text: app.editor.text(), totals }
 }

@@ -5,7 +5,7 @@ import sockets { FakeSignals }
 import system { FakeDisk, FakeEnv, FakeLog, FakeStdin, FakeStdout }
 import tasks
 import unix { FakeStderr, FakeTerminal }
-import ./fixtures { disk_with_inputs, greetings, phone_list }
+import ./fixtures { disk_with_inputs, greetings, just_amina, phone_list, sheet_with }
 import ./keys { ctrl_c, ctrl_q, ctrl_r, ctrl_s, escape }
 import ./outbox { Outbox }
 
@@ -46,6 +46,14 @@ test "a mistake in the list is reported with its line" {
   run_as_written()
   Fs.files["crews.csv"] = copy "name,phone\n,0701\n".bytes
   expect main() == 1 and Log.lines == ["textfit: can't read the recipients: line 2 has no name"]
+}
+
+test "a list with two matching headings is refused" {
+  run_as_written()
+  Fs.files["crews.csv"] = copy "name,Note,note\nAmina,1,2\n".bytes
+  expect main() == 1 and Fs.files.size == 2
+  expect Log.lines
+    == ["textfit: can't read the recipients: two columns have the same name, on line 1"]
 }
 
 test "another kind of file, such as an input, is never saved over" {
@@ -195,6 +203,22 @@ test "the sheet is beside the saved file, with .csv for its last ending" {
   io.make_folders("sent.old")
   greet_and_save_in(file)
   expect Fs.files.get(beside)?.utf8_lossy() == greetings and Fs.files.size == 4
+}
+
+test "the sheet goes beside a link, and not its target" {
+  run_as_written()
+  io.save("crews.csv", just_amina)
+  io.make_folders("sent")
+  Env.arguments = ["carrier.json", "crews.csv", "sent/may.json"]
+  Stdin.after(1s, "Hi{ctrl_s}{ctrl_q}")
+  expect main() == 0
+
+  file_details.make_symlink("sent/may.json", "now.json")
+  Env.arguments = ["carrier.json", "crews.csv", "now.json"]
+  Stdin.after(1s, "!{ctrl_s}{ctrl_q}")
+  expect main() == 0 and Outbox.from_json(io.read("sent/may.json")).draft == "Hi!"
+  expect io.read_text("now.csv") == sheet_with(["0701,Hi!"])
+  expect io.read_text("sent/may.csv") == sheet_with(["0701,Hi"])
 }
 
 test "without their sheet the messages open as saved, and only a save writes it again" {

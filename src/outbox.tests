@@ -1,5 +1,7 @@
 import ./crew_model { Items, People }
-import ./fixtures { Crew, Tokens, gsm_json, mailing_to, model_parts, names_of, spell, tiny }
+import ./fixtures {
+  Crew, Tokens, gsm_json, just_amina, mailing_to, model_parts, names_of, spell, tiny,
+}
 
 test "the file has each message, its parts and the total" {
   crews = fixtures.mailing_of("name,phone\nZoë,+254700000101")
@@ -7,6 +9,12 @@ test "the file has each message, its parts and the total" {
     == `{"draft":"Hi {name}","currency":"KES","price_per_part":0.800000,"total_parts":1,`
       + `"total_cost":0.800000,"messages":[{"name":"Zoë","phone":"+254700000101",`
       + `"encoding":"unicode","cost":0.800000,"text":"Hi Zoë","parts":["Hi Zoë"]}]}`
+}
+
+test "a flag is two characters, so it may span two parts" {
+  crews = fixtures.mailing_of(just_amina)
+  (first, second) = ("a".repeat(65) + "\u{1f1f0}", "\u{1f1ea}" + "b".repeat(5))
+  expect Outbox.of(crews, crews.read_draft(first + second)).messages[0].parts == [first, second]
 }
 
 test "an empty or mistyped message isn't final" {

@@ -1,7 +1,7 @@
 // The warning about people who have no phone number.
 import system { FakeDisk }
-import ./desk { Desk, desk_with_list, draft_in_file, no_column_warning }
-import ./fixtures { sample_list }
+import ./desk { Desk, desk_with_list, draft_in_file, no_column_warning, sheet_in_file }
+import ./fixtures { sample_list, sheet_with }
 import ./keys { ctrl_q, ctrl_s, escape, tab }
 
 with Fs, Disk, FileInfo, FileControl = FakeDisk.new()
@@ -18,6 +18,13 @@ test "people with no number are counted in a warning" {
   screen = desk_with_list("name,phone\nAmina,\nBaraka, \nHalima,0701\n").press("")
   expect screen.contains(" 2 people have no phone number.")
   expect not desk_with_list(sample_list.utf8_lossy()).press("").contains("phone")
+}
+
+test "a phone that's plainly no number gets no warning, and goes in the sheet as it is" {
+  var desk = desk_with_list("name,phone\nAmina,2.547E+11\nJuma,n/a\n")
+  expect not desk.press("").contains("phone")
+  _ = desk.press("Hi{ctrl_s}")
+  expect sheet_in_file() == sheet_with(["2.547E+11,Hi", "n/a,Hi"])
 }
 
 table PhoneCell | text: Str           | has_number: Bool {

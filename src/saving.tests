@@ -4,8 +4,11 @@ import sim
 import system { FakeDisk }
 import ./app { App }
 import ./carrier { Carrier }
-import ./desk { Desk, draft_in_file, quit_question }
-import ./fixtures { after_saving, crew_list, gsm_json_with, mailing_of, mailing_to, tail }
+import ./desk { Desk, draft_in_file, quit_question, replace_question }
+import ./fixtures {
+  after_saving, crew_list, gsm_json, gsm_json_with, just_amina, mailing_of, mailing_to, sheet_with,
+  tail,
+}
 import ./keys { backspace, ctrl_c, ctrl_q, ctrl_r, ctrl_s, ctrl_z, escape }
 import ./outbox { Outbox }
 
@@ -151,4 +154,21 @@ test "reopened messages are saved ones unless a changed cell or a lost column ch
   expect app.editor.text() == typed and not app.is_saved()
   app.save("out.json")
   expect app.save_problem == `a { doesn't begin a field or {=text}` and not Fs.files.has("out.json")
+}
+
+test "the list is read only at the start, and a save with another list asks nothing" {
+  io.save("carrier.json", gsm_json)
+  io.save("crews.csv", just_amina)
+  var desk = Desk.open("may.json")
+  _ = desk.press("Hi")
+  io.save("crews.csv", "name,phone\nJuma,0702\n")
+  expect desk.press(ctrl_s).contains("Saved") and io.read_text("may.csv") == sheet_with(["0701,Hi"])
+
+  desk = Desk.open("may.json")
+  reopened = desk.press("")
+  expect reopened.contains("Not saved") and not reopened.contains("sheet")
+  saved = desk.press(ctrl_s)
+  expect saved.contains("Saved") and not saved.contains(replace_question)
+  expect io.read_text("may.csv") == sheet_with(["0702,Hi"])
+  expect not io.read_text("may.json").contains("Amina")
 }

@@ -6,7 +6,7 @@ import ./desk {
   unaligned,
 }
 import ./draft
-import ./fixtures { disk_with_inputs, phone_list, sheet_saying, tail }
+import ./fixtures { disk_with_inputs, just_amina, phone_list, sheet_saying, tail }
 import ./keys { back_tab, ctrl_g, ctrl_q, ctrl_r, ctrl_s, ctrl_z, left, page_down, page_up, tab }
 import ./outbox { Outbox }
 
@@ -70,6 +70,21 @@ test "reopened messages say so if another day's have replaced their sheet" {
   io.remove("may.csv")
   if each(false, true) { io.make_folders("may.csv") }
   expect Desk.open("may.14").press("").contains(old_sheet)
+}
+
+test "undoing an edit doesn't bring back the line about the sheet, but reopening does" {
+  io.save("crews.csv", just_amina)
+  _ = Desk.open("may.json").press("Hi{ctrl_s}{ctrl_q}")
+  io.remove("may.csv")
+
+  var desk = Desk.open("may.json")
+  opened = desk.press("")
+  expect opened.contains("Saved") and opened.contains(old_sheet)
+  edited = desk.press("!")
+  expect edited.contains("Not saved") and not edited.contains("sheet")
+  undone = desk.press(ctrl_z)
+  expect undone.contains("Saved") and not undone.contains("sheet") and not Fs.files.has("may.csv")
+  expect Desk.open("may.json").press("").contains(old_sheet)
 }
 
 // What may happen between two runs. Both saved files have may.csv for their sheet.

@@ -1,4 +1,4 @@
-import ./fixtures { gsm, gsm_json_with, mailing_to }
+import ./fixtures { Outcome, after_offers, gsm, gsm_json_with, mailing_to, tail }
 
 fn with_every_candidate(typed: Str, rates: Carrier = gsm()) -> Text {
   pieces = mailing_to(["Amina"]).read_draft(typed)
@@ -26,6 +26,25 @@ test "substitutes follow the carrier's tables" {
 test "brackets change as a pair" {
   expect candidates(gsm(), draft.parse(["name"], "[a]")).size == 1
     and with_every_candidate("[a]") == "(a)"
+}
+
+test "a web address is changed like any other text, unless it's kept by hand" {
+  expect after_offers("See https://example.org/día–2{tail}")
+    == Outcome { text: "See https://example.org/dia-2{tail}", totals: [2, 1] }
+  kept = `See {=https://example.org/día–2}` + tail
+  expect after_offers(kept) == Outcome { text: kept, totals: [2] }
+}
+
+test "a mark is replaced even where it's an arrow, or comes before a number" {
+  expect after_offers("Kisumu » Siaya › north, •5 bags{tail}")
+    == Outcome { text: `Kisumu " Siaya ' north, -5 bags` + tail, totals: [2, 1] }
+}
+
+test "a thin space has a substitute, and some rarer ones don't" {
+  expect after_offers("It’s 7\u{2009}am{tail}")
+    == Outcome { text: "It's 7 am{tail}", totals: [2, 1] }
+  typed = "It’s 7{each("\u{2005}", "\u{200a}")}am{tail}"
+  expect after_offers(typed) == Outcome { text: typed, totals: [2] }
 }
 
 test "a character changes in ordinary words, and not in names" {
