@@ -3,7 +3,7 @@ part proofs/mailing
 
 import ./carrier { Carrier, Fit }
 import ./draft { Draft, Piece, Readers }
-import ./names { Names }
+import ./names { Spellings }
 import ./recipients { Column, Recipient, Recipients, Roster, Row }
 import ./shapes { Shape }
 
@@ -16,9 +16,9 @@ pub type Mailing {
   pub readonly headings: List<Text>,
   pub readonly people: Recipients,
   groups: List<Group>,
-  names: Names,
+  spellings: Spellings,
 }
-  claim @names.knows_all(@people)
+  claim @spellings.knows_all(@people)
   claim recipients.has_names(@headings, @people)
   claim every group in @groups { group.is_measured(@carrier, @people) }
 
@@ -63,7 +63,13 @@ pub fn Mailing.new(take rates: Carrier, roster: Roster) -> Mailing {
     }).people += 1
   }
 
-  Mailing { carrier: rates, names: Names.of(people), headings, people, groups: groups.values() }
+  Mailing {
+    carrier: rates,
+    spellings: Spellings.of(people),
+    headings,
+    people,
+    groups: groups.values(),
+  }
 }
 
 pub fn Mailing.name_column(self) -> Column {
@@ -81,12 +87,12 @@ pub fn Mailing.read_draft(self, typed: Str) -> Draft {
   claim every at, piece in result {
     characters = names.visible_characters(draft.parse(@headings, typed))
     if names.is_in_capitalized_name(characters, at)
-        or @names.is_in_listed_name(draft.parse(@headings, typed), characters, at) {
+        or @spellings.is_in_listed_name(draft.parse(@headings, typed), characters, at) {
       piece is not :plain(_, _)
     }
   }
 
-  @names.protect(draft.parse(@headings, typed))
+  @spellings.protect(draft.parse(@headings, typed))
 }
 
 pub fn Mailing.fit(self, pieces: [Piece], person: Size) -> Fit {

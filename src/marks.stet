@@ -56,7 +56,7 @@ fn Marked.add_marks_through(edit self, splits: [Part], character: Int) {
 fn Marked.add_typed(edit self, character: Str, style: Style) {
   @stops.push(Stop { typed: @typed_size, shown: @text.size })
   @typed_size += character.size
-  @add_shown(if character == "\n" { character } else { visible(character) }, style)
+  @add_shown(if character == "\n" { character } else { revealed(character) }, style)
 }
 
 fn Marked.add_shown(edit self, text: Str, style: Style) {
@@ -66,7 +66,7 @@ fn Marked.add_shown(edit self, text: Str, style: Style) {
 }
 
 // A character that would show as nothing can still double the bill, so it gets a stand-in.
-pub fn visible(character: Str) -> Str {
+pub fn revealed(character: Str) -> Str {
   is_hidden = character.char_list().all(char => {
     unicode.is_default_ignorable(char) or char.is_unsafe_to_print() or char is '\t' | '\n'
   })

@@ -24,46 +24,48 @@ const negatives = [
   "mustn", "needn", "oughtn", "shan", "shouldn", "wasn", "weren", "won", "wouldn",
 ]
 
-// The recipients' whole names, and each word of them. `longest` counts the code points of a key,
-// which is the most visible characters that it can be typed in.
-pub type Names { keys: Set<Text> = Set(), longest: Int = 0 }
+// Every spelling that a name on the list may have in a message, each stored as its `key`. `longest`
+// counts the code points of a key, which is the most visible characters that it can be typed in.
+pub type Spellings { keys: Set<Text> = Set(), longest: Int = 0 }
 
 // A name with no letter isn't looked for, or a list's dash would protect every dash.
-pub spec fn Names.knows(self, name: Str) -> Bool {
+pub spec fn Spellings.knows(self, name: Str) -> Bool {
   if has_letter(name) { @keys.has(key(name)) and key(name).char_count() <= @longest }
 }
 
-pub spec fn Names.knows_all(self, people: [Recipient]) -> Bool {
+pub spec fn Spellings.knows_all(self, people: [Recipient]) -> Bool {
   every person in people {
-    every name in short_and_full(person.name) { @knows(name) }
+    every name in spellings_of(person.name) { @knows(name) }
   }
 }
 
-pub fn Names.of(people: [Recipient]) -> Names {
+pub fn Spellings.of(people: [Recipient]) -> Spellings {
   claim result.knows_all(people)
 
-  var names = Names {}
+  var spellings = Spellings {}
   for done, person in people {
-    for name in short_and_full(person.name) {
-      invariant names.knows_all(people[..done])
+    for name in spellings_of(person.name) {
+      invariant spellings.knows_all(people[..done])
 
-      names.add(name)
+      spellings.add(name)
     }
   }
 
-  names
+  spellings
 }
 
-// A whole name, and each word or joined pair of words in it, with and without its punctuation or a
-// final ’s. A list may have "Noël, Jean", "Ann ‘Zoë’" or "Zoë’s crew", and a message just "noël" or
-// "zoë". An invisible character may be inside a word or between two, and a zero-width space is the
-// likeliest to part them.
-fn short_and_full(name: Str) -> List<Text> {
+// A whole name, and each word or joined pair of words in it, with and without its punctuation or an
+// English ending. A list may have "Noël, Jean", "Ann ‘Zoë’" or "Zoë’s crew", and a message just
+// "noël" or "zoë".
+fn spellings_of(name: Str) -> List<Text> {
   var forms = List<Text>()
-  joined = visible(name)
+  joined = without_invisible(name)
   for form in unicode.words(joined) + [unicode.trim(joined)] { forms.push_unique(form) }
+
+  // An invisible character may be inside a word or between two, and a zero-width space is the
+  // likeliest to part them.
   parted = unicode.split_where(name, unicode.is_default_ignorable).join(" ")
-  for spelling in Set.of([joined, parted, visible(name.replace("\u{200b}", " "))]) {
+  for spelling in Set.of([joined, parted, without_invisible(name.replace("\u{200b}", " "))]) {
     for word in words_and_pairs(spelling) {
       forms.push_unique(word)
 
@@ -117,7 +119,7 @@ fn are_joined(first: Str, gap: Str, second: Str) -> Bool {
     or (second.chars.first() is some(next) and apostrophes.has(next))
 }
 
-fn visible(text: Str) -> Text {
+fn without_invisible(text: Str) -> Text {
   unicode.split_where(text, unicode.is_default_ignorable).join("")
 }
 
@@ -137,7 +139,7 @@ fn separates_words(char: Char) -> Bool {
 
 fn has_letter(name: Str) -> Bool { name.char_list().any(unicode.is_letter) }
 
-fn Names.add(edit self, name: Str) {
+fn Spellings.add(edit self, name: Str) {
   claim @knows(name)
   claim @keys.has_all(old @keys) and @longest >= old @longest
 
@@ -176,7 +178,12 @@ pub spec fn reads_the_same(before: [Piece], after: [Piece]) -> Bool {
 // This character is in one of the known names, typed with no letter joined to either end, and
 // any invisible characters inside. Or it's invisible, and only such ones part the name from a
 // letter.
-pub spec fn Names.is_in_listed_name(self, pieces: [Piece], characters: [Text], at: Int) -> Bool {
+pub spec fn Spellings.is_in_listed_name(
+  self,
+  pieces: [Piece],
+  characters: [Text],
+  at: Int,
+) -> Bool {
   any start in 0..characters.size {
     any end in start + 1..=characters.size {
       @is_listed(pieces, characters, start, end) and any letter in 0..characters.size {
@@ -193,7 +200,13 @@ spec fn is_parting(characters: [Text], at: Int, start: Int, end: Int, letter: In
   is_letter_at(characters, letter) and (is_before or is_after)
 }
 
-spec fn Names.is_listed(self, pieces: [Piece], characters: [Text], start: Size, end: Size) -> Bool {
+spec fn Spellings.is_listed(
+  self,
+  pieces: [Piece],
+  characters: [Text],
+  start: Size,
+  end: Size,
+) -> Bool {
   start < end <= characters.size
     and pieces.size == characters.size
     and is_visible(characters[start])
@@ -278,7 +291,7 @@ fn takes_ending(stem: [Text], ending: [Text]) -> Bool {
 }
 
 // Turns each plain piece that's part of a name into a kept one.
-pub fn Names.protect(self, take pieces: Draft) -> Draft {
+pub fn Spellings.protect(self, take pieces: Draft) -> Draft {
   claim only_keeps(old pieces, result)
   claim every headings: List<Text> {
     if draft.is_whole(headings, old pieces) { draft.is_whole(headings, result) }
@@ -303,9 +316,9 @@ pub fn Names.protect(self, take pieces: Draft) -> Draft {
 
 pub fn visible_characters(pieces: [Piece]) -> List<Text> {
   claim result.size == pieces.size
-    and every i, piece in pieces { result[i] == visible(piece.typed()) }
+    and every i, piece in pieces { result[i] == without_invisible(piece.typed()) }
 
-  pieces.map(piece => visible(piece.typed()))
+  pieces.map(piece => without_invisible(piece.typed()))
 }
 
 fn keep(take pieces: Draft, spans: [(Int, Int)]) -> Draft {
@@ -323,7 +336,7 @@ fn keep(take pieces: Draft, spans: [(Int, Int)]) -> Draft {
   pieces
 }
 
-fn Names.listed_with_partings(self, pieces: [Piece], characters: [Text]) -> List<(Int, Int)> {
+fn Spellings.listed_with_partings(self, pieces: [Piece], characters: [Text]) -> List<(Int, Int)> {
   claim every at in 0..characters.size {
     if @is_in_listed_name(pieces, characters, at) { is_inside(result, at) }
   }
@@ -331,7 +344,7 @@ fn Names.listed_with_partings(self, pieces: [Piece], characters: [Text]) -> List
   @listed_names(pieces, characters).map(name => with_partings(pieces, characters, name))
 }
 
-fn Names.listed_names(self, pieces: [Piece], characters: [Text]) -> List<(Int, Int)> {
+fn Spellings.listed_names(self, pieces: [Piece], characters: [Text]) -> List<(Int, Int)> {
   claim every start in 0..characters.size {
     every end in start + 1..=characters.size {
       if @is_listed(pieces, characters, start, end) { result.has((start, end)) }

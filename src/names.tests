@@ -1,6 +1,6 @@
 // The characters outside ASCII that a substitution may still change.
 fn changeable(typed: Str, listed: [Text] = []) -> Text {
-  pieces = Names.of(listed.map(name => Recipient { name, row: [name] }))
+  pieces = Spellings.of(listed.map(name => Recipient { name, row: [name] }))
     .protect(draft.parse(["name"], typed))
   expect draft.typed_text(pieces) == typed
   var found = ""

@@ -294,7 +294,7 @@ fn cost_phrase(crews: Mailing, cost: CellCost) -> Text {
 
 // A costly space would be lost among the note's own.
 fn in_a_note(character: Str) -> Text {
-  shown = marks.visible(character)
+  shown = marks.revealed(character)
   if unicode.trim(shown).is_empty() { code_of(character) } else { shown }
 }
 
@@ -314,7 +314,7 @@ fn culprit_row(character: Str, culprit: Culprit) {
   verdict = if culprit.is_costing() { culprit.reason.label } else { "no extra cost now" }
   ui.row(gap: 1, () => {
     ui.styled_text(
-      [tui.Run { text: marks.visible(character), style: culprit_style(culprit.is_costing()) }],
+      [tui.Run { text: marks.revealed(character), style: culprit_style(culprit.is_costing()) }],
       width: :fixed(2),
     )
     ui.label(code_of(character), style: muted)
@@ -369,7 +369,7 @@ fn swap_side(text: Str) -> Text {
     "" => "nothing"
     " " => "space"
     "\n" => "new line"
-    _ if unicode.trim(text).is_empty() or marks.visible(text) != text => code_of(text)
+    _ if unicode.trim(text).is_empty() or marks.revealed(text) != text => code_of(text)
     else => text
   }
 }
