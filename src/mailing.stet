@@ -4,6 +4,7 @@ part proofs/mailing
 import ./carrier { Carrier, Fit }
 import ./draft { Draft, Piece, Readers }
 import ./names { Spellings }
+import ./names/characters { visible_characters }
 import ./recipients { Column, Recipient, Recipients, Roster, Row }
 import ./shapes { Shape }
 
@@ -85,7 +86,7 @@ pub fn Mailing.read_draft(self, typed: Str) -> Draft {
 
   claim names.only_keeps(draft.parse(@headings, typed), result)
   claim every at, piece in result {
-    characters = names.visible_characters(draft.parse(@headings, typed))
+    characters = visible_characters(draft.parse(@headings, typed))
     if names.is_in_capitalized_name(characters, at)
         or @spellings.is_in_listed_name(draft.parse(@headings, typed), characters, at) {
       piece is not :plain(_, _)

@@ -1,28 +1,17 @@
 // Finds the people's names that are typed in a message, so that no substitution touches them. It
 // errs towards keeping a word, since a missed saving does less harm than a misspelled name.
-//
-// Names are looked for in `characters`, which is what can be seen of each piece of the draft. So an
-// invisible character is an empty text there.
 part proofs/names
 
 import unicode
 import ./draft { Draft, Piece }
+import ./names/characters {
+  apostrophes, can_be_in_word, dashes, has_capital, has_letter, is_apostrophe, is_gap, is_letter,
+  is_letter_at, is_visible, joins_letters, visible_characters, without_invisible,
+}
+import ./names/endings {
+  is_before_letter, is_ending, is_in_ending, stem_size, with_endings, without_possessive,
+}
 import ./recipients { Recipient, Row }
-
-// The straight apostrophe, and every mark that it may be substituted for.
-const apostrophes: [Char; 11] = ['\'', '’', '‘', '‚', '‛', 'ʼ', '´', '`', '′', '‹', '›']
-
-// The hyphen, and every mark that it may be substituted for.
-const dashes: [Char; 9] = ['-', '–', '—', '―', '‒', '−', '\u{2010}', '\u{2011}', '•']
-
-// Words that a capital doesn't make a name, though they're built like O’Neil and Sa’d.
-const pronouns = ["i", "we", "you", "he", "she", "it", "they", "who", "that", "there", "what"]
-
-// The words that take n’t, without its ’t.
-const negatives = [
-  "ain", "aren", "can", "couldn", "didn", "doesn", "don", "hadn", "hasn", "haven", "isn", "mightn",
-  "mustn", "needn", "oughtn", "shan", "shouldn", "wasn", "weren", "won", "wouldn",
-]
 
 // Every spelling that a name on the list may have in a message, each stored as its `key`. `longest`
 // counts the code points of a key, which is the most visible characters that it can be typed in.
@@ -83,14 +72,6 @@ fn spellings_of(name: Str) -> List<Text> {
   forms + forms.flat_map(form => with_endings(form))
 }
 
-// A name that ends in an apostrophe shares it with an English ending, as in Achieng’s.
-fn with_endings(name: Str) -> List<Text> {
-  var stem: Text = name
-  is_open = stem.pop() is some(last) and apostrophes.has(last)
-  if not is_open or not has_letter(stem) or pronouns.has(stem.lower_ascii()) { return [] }
-  ["s", "d", "ll", "m", "re", "ve"].map(ending => name + ending)
-}
-
 // Each word, and each two that a dash or an apostrophe joins, with and without any spaces between
 // them. So there's Smith–Jones, and O’Brien as well as O’ Brien.
 fn words_and_pairs(name: Str) -> List<Text> {
@@ -119,25 +100,13 @@ fn are_joined(first: Str, gap: Str, second: Str) -> Bool {
     or (second.chars.first() is some(next) and apostrophes.has(next))
 }
 
-fn without_invisible(text: Str) -> Text {
-  unicode.split_where(text, unicode.is_default_ignorable).join("")
-}
-
 fn trim_apostrophes(word: Str) -> Str { unicode.trim_where(word, char => apostrophes.has(char)) }
-
-// None if the word doesn't end in ’s.
-fn without_possessive(word: Str) -> Text? {
-  var rest: Text = try (word.strip_suffix("s") else word.strip_suffix("S"))
-  if apostrophes.has(try rest.pop()) { rest } else { none }
-}
 
 fn separates_words(char: Char) -> Bool {
   char.is_space()
     or unicode.is_digit(char)
     or (unicode.is_punctuation_or_symbol(char) and not apostrophes.has(char))
 }
-
-fn has_letter(name: Str) -> Bool { name.char_list().any(unicode.is_letter) }
 
 fn Spellings.add(edit self, name: Str) {
   claim @knows(name)
@@ -241,11 +210,6 @@ spec fn is_at_edge(characters: [Text], at: Int, start: Int, end: Int, mark: Int)
   0 <= mark < characters.size and is_apostrophe(characters[mark]) and (is_before or is_after)
 }
 
-// There's nothing to be seen from `start` up to `end`.
-spec fn is_gap(characters: [Text], start: Int, end: Int) -> Bool {
-  0 <= start <= end <= characters.size and every at in start..end { not is_visible(characters[at]) }
-}
-
 // Letters, with perhaps some apostrophes, hyphens and invisible characters between them.
 spec fn is_run(characters: [Text], start: Int, end: Int) -> Bool {
   0 <= start < end <= characters.size
@@ -256,38 +220,6 @@ spec fn is_run(characters: [Text], start: Int, end: Int) -> Bool {
 
 spec fn is_capitalized(characters: [Text], start: Int, end: Int) -> Bool {
   is_run(characters, start, end) and any at in start..end { has_capital(characters[at]) }
-}
-
-// This character is in an English ending: the ’s of any word, or the end of a known contraction.
-spec fn is_in_ending(characters: [Text], at: Int) -> Bool {
-  any apostrophe in 0..characters.size {
-    any end in apostrophe + 1..=characters.size {
-      apostrophe <= at < end and is_ending(characters, apostrophe, end)
-    }
-  }
-}
-
-spec fn is_ending(characters: [Text], start: Int, end: Int) -> Bool {
-  0 <= start < end <= characters.size
-    and is_apostrophe(characters[start])
-    and not is_before_letter(characters, end)
-    and any first in 0..=start {
-      not is_letter_at(characters, first - 1)
-        and takes_ending(characters[first..start], characters[start + 1..end])
-    }
-}
-
-spec fn is_before_letter(characters: [Text], at: Int) -> Bool {
-  any next in 0..characters.size { is_gap(characters, at, next) and is_letter(characters[next]) }
-}
-
-fn takes_ending(stem: [Text], ending: [Text]) -> Bool {
-  match ending.join("").lower_ascii() {
-    "s" => true
-    "t" => negatives.has(stem.join("").lower_ascii())
-    "d" | "ll" | "m" | "re" | "ve" => pronouns.has(stem.join("").lower_ascii())
-    else => false
-  }
 }
 
 // Turns each plain piece that's part of a name into a kept one.
@@ -312,13 +244,6 @@ pub fn Spellings.protect(self, take pieces: Draft) -> Draft {
 
   characters = visible_characters(pieces)
   keep(pieces, @listed_with_partings(pieces, characters) + capitalized_names(characters))
-}
-
-pub fn visible_characters(pieces: [Piece]) -> List<Text> {
-  claim result.size == pieces.size
-    and every i, piece in pieces { result[i] == without_invisible(piece.typed()) }
-
-  pieces.map(piece => without_invisible(piece.typed()))
 }
 
 fn keep(take pieces: Draft, spans: [(Int, Int)]) -> Draft {
@@ -422,12 +347,6 @@ fn runs_into_letter(pieces: [Piece], characters: [Text], end: Size) -> Bool {
   is_letter_at(characters, end)
     and can_be_in_word(characters[end - 1])
     and not ends_unseen(pieces[end - 1])
-}
-
-fn can_be_in_word(character: Str) -> Bool {
-  is_letter(character)
-    or is_apostrophe(character)
-    or (character.chars.first() is some(char) and dashes.has(char))
 }
 
 // This is the ’s of a word that doesn't end in a letter, as in {name}’s, 1990’s and Ltd.’s.
@@ -548,44 +467,6 @@ fn word_end(characters: [Text], start: Int) -> Int {
   end
 }
 
-// How much of a word is left without an English ending, as in Zoë’s, Don’t and We’ll.
-fn stem_size(word: [Text]) -> Int {
-  claim 0 <= result <= word.size
-  claim result == word.size or is_ending(word, result, word.size)
-
-  apostrophe = word.find_last_where(is_apostrophe) else return word.size
-  if takes_ending(word[..apostrophe], word[apostrophe + 1..]) { apostrophe } else { word.size }
-}
-
 fn is_between_letters(characters: [Text], at: Int) -> Bool {
   is_letter_at(characters, at - 1) and is_letter_at(characters, at)
-}
-
-fn is_letter_at(characters: [Text], at: Int) -> Bool {
-  0 <= at < characters.size and is_letter(characters[at])
-}
-
-fn is_visible(character: Str) -> Bool { not character.is_empty() }
-
-// A field such as {name} is one piece, and starts with a brace, so it's no letter. An accent counts
-// as one, since an invisible character may have parted it from its own. Unicode calls ʼ a letter,
-// but here it's an apostrophe like the rest.
-fn is_letter(character: Str) -> Bool {
-  character.chars.first() is some(char)
-    and not is_apostrophe(character)
-    and (unicode.is_letter(char) or unicode.category(char) is :nonspacing_mark | :spacing_mark)
-}
-
-fn has_capital(character: Str) -> Bool { character != unicode.lower(character) }
-
-pub fn is_apostrophe(character: Str) -> Bool {
-  character.chars.first() is some(char)
-    and character.size == char.utf8_size()
-    and apostrophes.has(char)
-}
-
-fn joins_letters(character: Str) -> Bool {
-  is_apostrophe(character)
-    or character is "-" | "\u{2010}" | "\u{2011}"
-    or not is_visible(character)
 }

@@ -2,7 +2,7 @@
 import unicode
 import ./carrier { Carrier }
 import ./draft { Draft, Piece }
-import ./names
+import ./names/characters { is_apostrophe }
 import ./recipients { Row }
 
 // A brace would begin or end a field.
@@ -37,7 +37,7 @@ table lookalike(character: Str) -> Str? {
 
 // What could stand for a character, the closest first.
 fn stand_ins(character: Str) -> List<Text> {
-  if names.is_apostrophe(character) { return ["'"] }
+  if is_apostrophe(character) { return ["'"] }
   if lookalike(character) is some(other) { return [other] }
   if character.chars.all(unicode.is_default_ignorable) { return [""] }
   base = unicode.nfd(character).chars.first() else panic("a character isn't empty")
