@@ -3,8 +3,9 @@ part proofs/mailing
 
 import ./carrier { Carrier, Fit }
 import ./draft { Draft, Piece, Readers }
-import ./names { Spellings }
+import ./names
 import ./names/characters { visible_characters }
+import ./names/spellings { Spellings }
 import ./recipients { Column, Recipient, Recipients, Roster, Row }
 import ./shapes { Shape }
 
@@ -88,12 +89,12 @@ pub fn Mailing.read_draft(self, typed: Str) -> Draft {
   claim every at, piece in result {
     characters = visible_characters(draft.parse(@headings, typed))
     if names.is_in_capitalized_name(characters, at)
-        or @spellings.is_in_listed_name(draft.parse(@headings, typed), characters, at) {
+        or names.is_in_listed_name(@spellings, draft.parse(@headings, typed), characters, at) {
       piece is not :plain(_, _)
     }
   }
 
-  @spellings.protect(draft.parse(@headings, typed))
+  names.protect(@spellings, draft.parse(@headings, typed))
 }
 
 pub fn Mailing.fit(self, pieces: [Piece], person: Size) -> Fit {

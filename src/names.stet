@@ -11,126 +11,8 @@ import ./names/characters {
 import ./names/endings {
   is_before_letter, is_ending, is_in_ending, stem_size, with_endings, without_possessive,
 }
-import ./recipients { Recipient, Row }
-
-// Every spelling that a name on the list may have in a message, each stored as its `key`. `longest`
-// counts the code points of a key, which is the most visible characters that it can be typed in.
-pub type Spellings { keys: Set<Text> = Set(), longest: Int = 0 }
-
-// A name with no letter isn't looked for, or a list's dash would protect every dash.
-pub spec fn Spellings.knows(self, name: Str) -> Bool {
-  if has_letter(name) { @keys.has(key(name)) and key(name).char_count() <= @longest }
-}
-
-pub spec fn Spellings.knows_all(self, people: [Recipient]) -> Bool {
-  every person in people {
-    every name in spellings_of(person.name) { @knows(name) }
-  }
-}
-
-pub fn Spellings.of(people: [Recipient]) -> Spellings {
-  claim result.knows_all(people)
-
-  var spellings = Spellings {}
-  for done, person in people {
-    for name in spellings_of(person.name) {
-      invariant spellings.knows_all(people[..done])
-
-      spellings.add(name)
-    }
-  }
-
-  spellings
-}
-
-// A whole name, and each word or joined pair of words in it, with and without its punctuation or an
-// English ending. A list may have "Noël, Jean", "Ann ‘Zoë’" or "Zoë’s crew", and a message just
-// "noël" or "zoë".
-fn spellings_of(name: Str) -> List<Text> {
-  var forms = List<Text>()
-  joined = without_invisible(name)
-  for form in unicode.words(joined) + [unicode.trim(joined)] { forms.push_unique(form) }
-
-  // An invisible character may be inside a word or between two, and a zero-width space is the
-  // likeliest to part them.
-  parted = unicode.split_where(name, unicode.is_default_ignorable).join(" ")
-  for spelling in Set.of([joined, parted, without_invisible(name.replace("\u{200b}", " "))]) {
-    for word in words_and_pairs(spelling) {
-      forms.push_unique(word)
-
-      // The t of ’t is no name, and would be found in every don’t.
-      bare = trim_apostrophes(word)
-      if bare.size > 1 { forms.push_unique(bare) }
-    }
-  }
-
-  for owner in forms.filter_map(form => without_possessive(form)) {
-    forms.push_unique(owner)
-    forms.push_unique(trim_apostrophes(owner))
-  }
-
-  forms + forms.flat_map(form => with_endings(form))
-}
-
-// Each word, and each two that a dash or an apostrophe joins, with and without any spaces between
-// them. So there's Smith–Jones, and O’Brien as well as O’ Brien.
-fn words_and_pairs(name: Str) -> List<Text> {
-  separators = name.char_list().filter(separates_words)
-  var found = List<Text>(), previous = "", gap = ""
-  for at, word in unicode.split_where(name, separates_words) {
-    if not word.is_empty() {
-      found.push(word)
-      if are_joined(previous, gap, word) {
-        found += [previous + gap + word, previous + unicode.words(gap).join("") + word]
-      }
-
-      (previous, gap) = (word, "")
-    }
-
-    if separators.get(at) is some(char) { gap.push_char(char) }
-  }
-
-  found
-}
-
-fn are_joined(first: Str, gap: Str, second: Str) -> Bool {
-  last = first.char_list().last() else return false
-  gap.chars.any(char => dashes.has(char))
-    or apostrophes.has(last)
-    or (second.chars.first() is some(next) and apostrophes.has(next))
-}
-
-fn trim_apostrophes(word: Str) -> Str { unicode.trim_where(word, char => apostrophes.has(char)) }
-
-fn separates_words(char: Char) -> Bool {
-  char.is_space()
-    or unicode.is_digit(char)
-    or (unicode.is_punctuation_or_symbol(char) and not apostrophes.has(char))
-}
-
-fn Spellings.add(edit self, name: Str) {
-  claim @knows(name)
-  claim @keys.has_all(old @keys) and @longest >= old @longest
-
-  if not has_letter(name) { return }
-  added = key(name)
-  @longest = max(@longest, added.char_count())
-  @keys.add(added)
-}
-
-// The same for every way to type a name, in capitals or not, and with any apostrophe.
-fn key(name: Str) -> Text {
-  // This runs for nearly every span of the message, and most are ASCII.
-  if name.is_ascii() and not name.has('`') { return name.lower_ascii() }
-
-  var folded = ""
-  for char in unicode.nfd(unicode.fold_full(unicode.nfd(name))).chars {
-    folded.push_char(if apostrophes.has(char) { '\'' } else { char })
-  }
-
-  // Turkish pairs I with ı and İ with i, so all four count as one letter.
-  folded.replace("ı", "i").replace("i\u{307}", "i")
-}
+import ./names/spellings { Spellings }
+import ./recipients { Row }
 
 // Nothing differs, except that some plain pieces are now kept.
 pub spec fn only_keeps(before: [Piece], after: [Piece]) -> Bool {
@@ -147,15 +29,15 @@ pub spec fn reads_the_same(before: [Piece], after: [Piece]) -> Bool {
 // This character is in one of the known names, typed with no letter joined to either end, and
 // any invisible characters inside. Or it's invisible, and only such ones part the name from a
 // letter.
-pub spec fn Spellings.is_in_listed_name(
-  self,
+pub spec fn is_in_listed_name(
+  spellings: Spellings,
   pieces: [Piece],
   characters: [Text],
   at: Int,
 ) -> Bool {
   any start in 0..characters.size {
     any end in start + 1..=characters.size {
-      @is_listed(pieces, characters, start, end) and any letter in 0..characters.size {
+      is_listed(spellings, pieces, characters, start, end) and any letter in 0..characters.size {
         start <= at < end or is_parting(characters, at, start, end, letter)
       }
     }
@@ -169,8 +51,8 @@ spec fn is_parting(characters: [Text], at: Int, start: Int, end: Int, letter: In
   is_letter_at(characters, letter) and (is_before or is_after)
 }
 
-spec fn Spellings.is_listed(
-  self,
+spec fn is_listed(
+  spellings: Spellings,
   pieces: [Piece],
   characters: [Text],
   start: Size,
@@ -180,11 +62,11 @@ spec fn Spellings.is_listed(
     and pieces.size == characters.size
     and is_visible(characters[start])
     and is_visible(characters[end - 1])
-    and characters[start..end].count(is_visible) <= @longest
+    and characters[start..end].count(is_visible) <= spellings.longest
     and not follows_letter(pieces, characters, start)
     and not runs_into_letter(pieces, characters, end)
     and not is_possessive(characters, start, end)
-    and @keys.has(key_between(characters, start, end))
+    and spellings.has(characters[start..end].join(""))
 }
 
 // This character is in a word that has a capital, or is an apostrophe that touches one, whatever
@@ -223,7 +105,7 @@ spec fn is_capitalized(characters: [Text], start: Int, end: Int) -> Bool {
 }
 
 // Turns each plain piece that's part of a name into a kept one.
-pub fn Spellings.protect(self, take pieces: Draft) -> Draft {
+pub fn protect(spellings: Spellings, take pieces: Draft) -> Draft {
   claim only_keeps(old pieces, result)
   claim every headings: List<Text> {
     if draft.is_whole(headings, old pieces) { draft.is_whole(headings, result) }
@@ -237,13 +119,13 @@ pub fn Spellings.protect(self, take pieces: Draft) -> Draft {
   }
 
   claim every at, piece in result {
-    if @is_in_listed_name(old pieces, visible_characters(old pieces), at) {
+    if is_in_listed_name(spellings, old pieces, visible_characters(old pieces), at) {
       piece is not :plain(_, _)
     }
   }
 
   characters = visible_characters(pieces)
-  keep(pieces, @listed_with_partings(pieces, characters) + capitalized_names(characters))
+  keep(pieces, listed_with_partings(spellings, pieces, characters) + capitalized_names(characters))
 }
 
 fn keep(take pieces: Draft, spans: [(Int, Int)]) -> Draft {
@@ -261,18 +143,22 @@ fn keep(take pieces: Draft, spans: [(Int, Int)]) -> Draft {
   pieces
 }
 
-fn Spellings.listed_with_partings(self, pieces: [Piece], characters: [Text]) -> List<(Int, Int)> {
+fn listed_with_partings(
+  spellings: Spellings,
+  pieces: [Piece],
+  characters: [Text],
+) -> List<(Int, Int)> {
   claim every at in 0..characters.size {
-    if @is_in_listed_name(pieces, characters, at) { is_inside(result, at) }
+    if is_in_listed_name(spellings, pieces, characters, at) { is_inside(result, at) }
   }
 
-  @listed_names(pieces, characters).map(name => with_partings(pieces, characters, name))
+  listed_names(spellings, pieces, characters).map(name => with_partings(pieces, characters, name))
 }
 
-fn Spellings.listed_names(self, pieces: [Piece], characters: [Text]) -> List<(Int, Int)> {
+fn listed_names(spellings: Spellings, pieces: [Piece], characters: [Text]) -> List<(Int, Int)> {
   claim every start in 0..characters.size {
     every end in start + 1..=characters.size {
-      if @is_listed(pieces, characters, start, end) { result.has((start, end)) }
+      if is_listed(spellings, pieces, characters, start, end) { result.has((start, end)) }
     }
   }
 
@@ -280,7 +166,7 @@ fn Spellings.listed_names(self, pieces: [Piece], characters: [Text]) -> List<(In
   for start in 0..characters.size {
     invariant every from in 0..start {
       every to in from + 1..=characters.size {
-        if @is_listed(pieces, characters, from, to) { found.has((from, to)) }
+        if is_listed(spellings, pieces, characters, from, to) { found.has((from, to)) }
       }
     }
 
@@ -291,14 +177,16 @@ fn Spellings.listed_names(self, pieces: [Piece], characters: [Text]) -> List<(In
       invariant length == characters[start..end - 1].count(is_visible)
       invariant earlier.is_prefix_of(found)
       invariant every to in start + 1..end {
-        if @is_listed(pieces, characters, start, to) { found.has((start, to)) }
+        if is_listed(spellings, pieces, characters, start, to) { found.has((start, to)) }
       }
 
       if not is_visible(characters[end - 1]) { continue }
       length += 1
-      if length > @longest {
+      if length > spellings.longest {
         // Every later span is too long as well.
-        prove every to in end..=characters.size { not @is_listed(pieces, characters, start, to) }
+        prove every to in end..=characters.size {
+          not is_listed(spellings, pieces, characters, start, to)
+        }
 
         break
       }
@@ -307,15 +195,11 @@ fn Spellings.listed_names(self, pieces: [Piece], characters: [Text]) -> List<(In
         continue
       }
 
-      if @keys.has(key_between(characters, start, end)) { found.push((start, end)) }
+      if spellings.has(characters[start..end].join("")) { found.push((start, end)) }
     }
   }
 
   found
-}
-
-fn key_between(characters: [Text], start: Size, end: Size) -> Text {
-  key(characters[start..end].join(""))
 }
 
 // Takes in the invisible characters that alone part a name from a letter.

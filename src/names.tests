@@ -1,7 +1,9 @@
+import ./recipients { Recipient }
+
 // The characters outside ASCII that a substitution may still change.
 fn changeable(typed: Str, listed: [Text] = []) -> Text {
-  pieces = Spellings.of(listed.map(name => Recipient { name, row: [name] }))
-    .protect(draft.parse(["name"], typed))
+  spellings = Spellings.of(listed.map(name => Recipient { name, row: [name] }))
+  pieces = protect(spellings, draft.parse(["name"], typed))
   expect draft.typed_text(pieces) == typed
   var found = ""
   for piece in pieces {
