@@ -4,7 +4,9 @@ part proofs/mailing
 import ./carrier { Carrier, Fit }
 import ./draft { Draft, Piece, Readers }
 import ./names
+import ./names/capitalized { is_in_capitalized_name }
 import ./names/characters { visible_characters }
+import ./names/listed { is_in_listed_name }
 import ./names/spellings { Spellings }
 import ./recipients { Column, Recipient, Recipients, Roster, Row }
 import ./shapes { Shape }
@@ -88,8 +90,8 @@ pub fn Mailing.read_draft(self, typed: Str) -> Draft {
   claim names.only_keeps(draft.parse(@headings, typed), result)
   claim every at, piece in result {
     characters = visible_characters(draft.parse(@headings, typed))
-    if names.is_in_capitalized_name(characters, at)
-        or names.is_in_listed_name(@spellings, draft.parse(@headings, typed), characters, at) {
+    if is_in_capitalized_name(characters, at)
+        or is_in_listed_name(@spellings, draft.parse(@headings, typed), characters, at) {
       piece is not :plain(_, _)
     }
   }

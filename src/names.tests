@@ -1,3 +1,4 @@
+import unicode
 import ./recipients { Recipient }
 
 // The characters outside ASCII that a substitution may still change.

@@ -16,6 +16,10 @@ pub spec fn is_gap(characters: [Text], start: Int, end: Int) -> Bool {
   0 <= start <= end <= characters.size and every at in start..end { not is_visible(characters[at]) }
 }
 
+pub spec fn is_inside(spans: [(Int, Int)], at: Int) -> Bool {
+  any span in spans { span.0 <= at < span.1 }
+}
+
 pub fn visible_characters(pieces: [Piece]) -> List<Text> {
   claim result.size == pieces.size
     and every i, piece in pieces { result[i] == without_invisible(piece.typed()) }
