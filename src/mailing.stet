@@ -5,7 +5,7 @@ import ./carrier { Carrier, Fit }
 import ./draft { Draft, Piece, Readers }
 import ./names
 import ./names/capitalized { is_in_capitalized_name }
-import ./names/characters { visible_characters }
+import ./names/characters { characters_of }
 import ./names/listed { is_in_listed_name }
 import ./names/spellings { Spellings }
 import ./recipients { Column, Recipient, Recipients, Roster, Row }
@@ -89,9 +89,8 @@ pub fn Mailing.read_draft(self, typed: Str) -> Draft {
 
   claim names.only_keeps(draft.parse(@headings, typed), result)
   claim every at, piece in result {
-    characters = visible_characters(draft.parse(@headings, typed))
-    if is_in_capitalized_name(characters, at)
-        or is_in_listed_name(@spellings, draft.parse(@headings, typed), characters, at) {
+    characters = characters_of(draft.parse(@headings, typed))
+    if is_in_capitalized_name(characters, at) or is_in_listed_name(@spellings, characters, at) {
       piece is not :plain(_, _)
     }
   }

@@ -4,7 +4,7 @@ part proofs/names
 
 import ./draft { Draft, Piece }
 import ./names/capitalized { is_in_capitalized_name }
-import ./names/characters { is_inside, visible_characters }
+import ./names/characters { Span, is_inside, characters_of }
 import ./names/listed { is_in_listed_name }
 import ./names/spellings { Spellings }
 import ./recipients { Row }
@@ -32,27 +32,25 @@ pub fn protect(spellings: Spellings, take pieces: Draft) -> Draft {
 
   claim reads_the_same(old pieces, result) by { keeping_changes_no_text(old pieces, result) }
   claim every at, piece in result {
-    if is_in_capitalized_name(visible_characters(old pieces), at) { piece is not :plain(_, _) }
+    if is_in_capitalized_name(characters_of(old pieces), at) { piece is not :plain(_, _) }
   }
 
   claim every at, piece in result {
-    if is_in_listed_name(spellings, old pieces, visible_characters(old pieces), at) {
-      piece is not :plain(_, _)
-    }
+    if is_in_listed_name(spellings, characters_of(old pieces), at) { piece is not :plain(_, _) }
   }
 
-  characters = visible_characters(pieces)
-  keep(pieces, listed.find(spellings, pieces, characters) + capitalized.find(characters))
+  characters = characters_of(pieces)
+  keep(pieces, listed.find(spellings, characters) + capitalized.find(characters))
 }
 
-fn keep(take pieces: Draft, spans: [(Int, Int)]) -> Draft {
+fn keep(take pieces: Draft, spans: [Span]) -> Draft {
   claim only_keeps(old pieces, result)
   claim every at in 0..result.size {
     if is_inside(spans, at) { result[at] is not :plain(_, _) }
   }
 
-  for (start, end) in spans {
-    for at in start..end {
+  for span in spans {
+    for at in span.start..span.end {
       if pieces[at] is :plain(text, readers) { pieces[at] = :kept(text, readers) }
     }
   }

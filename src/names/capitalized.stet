@@ -1,15 +1,13 @@
 // Finds the words that have a capital, since any of them may be a name.
 part proofs/capitalized
 
-import ./characters {
-  has_capital, is_apostrophe, is_gap, is_inside, is_letter, is_letter_at, is_visible, joins_letters,
-}
+import ./characters { Character, Span, is_gap, is_inside, is_letter_at }
 import ./endings { is_before_letter, is_ending, is_in_ending, stem_size }
 
 // This character is in a word that has a capital, or is an apostrophe that touches one, whatever
 // else the message holds. Invisible characters may come between the two, and count as well. English
 // endings are left out.
-pub spec fn is_in_capitalized_name(characters: [Text], at: Int) -> Bool {
+pub spec fn is_in_capitalized_name(characters: [Character], at: Int) -> Bool {
   0 <= at < characters.size
     and not is_in_ending(characters, at)
     and any start in 0..characters.size {
@@ -22,28 +20,28 @@ pub spec fn is_in_capitalized_name(characters: [Text], at: Int) -> Bool {
 }
 
 // This character is an apostrophe beside the word, at `mark`, or is between the two.
-spec fn is_at_edge(characters: [Text], at: Int, start: Int, end: Int, mark: Int) -> Bool {
+spec fn is_at_edge(characters: [Character], at: Int, start: Int, end: Int, mark: Int) -> Bool {
   is_before = mark <= at < start and is_gap(characters, mark + 1, start)
   is_after =
     end <= at <= mark and is_gap(characters, end, mark) and not is_in_ending(characters, end - 1)
-  0 <= mark < characters.size and is_apostrophe(characters[mark]) and (is_before or is_after)
+  0 <= mark < characters.size and characters[mark].is_apostrophe() and (is_before or is_after)
 }
 
 // Letters, with perhaps some apostrophes, hyphens and invisible characters between them.
-spec fn is_run(characters: [Text], start: Int, end: Int) -> Bool {
+spec fn is_run(characters: [Character], start: Int, end: Int) -> Bool {
   0 <= start < end <= characters.size
-    and is_letter(characters[start])
-    and is_letter(characters[end - 1])
-    and every at in start..end { is_letter(characters[at]) or joins_letters(characters[at]) }
+    and characters[start].is_letter()
+    and characters[end - 1].is_letter()
+    and every at in start..end { characters[at].is_letter() or characters[at].joins_letters() }
 }
 
-spec fn is_capitalized(characters: [Text], start: Int, end: Int) -> Bool {
-  is_run(characters, start, end) and any at in start..end { has_capital(characters[at]) }
+spec fn is_capitalized(characters: [Character], start: Int, end: Int) -> Bool {
+  is_run(characters, start, end) and any at in start..end { characters[at].has_capital() }
 }
 
 // Each capitalized word, with an apostrophe at either end. That may be a quotation mark, but
 // nothing tells ‘Bring water’ from ‘Aisha has the crews’.
-pub fn find(characters: [Text]) -> List<(Int, Int)> {
+pub fn find(characters: [Character]) -> List<Span> {
   claim every at in 0..characters.size {
     if is_in_capitalized_name(characters, at) { is_inside(result, at) }
   }
@@ -70,34 +68,34 @@ pub fn find(characters: [Text]) -> List<(Int, Int)> {
   found
 }
 
-fn with_apostrophes(characters: [Text], word: (Int, Int)) -> (Int, Int) {
+fn with_apostrophes(characters: [Character], word: Span) -> Span {
   claim takes_in_apostrophes(characters, word, result)
 
-  var (start, end) = word
-  if characters[..start].find_last_where(is_visible) is some(before)
+  var start = word.start, end = word.end
+  if characters[..start].find_last_where(Character.is_visible) is some(before)
       and is_outer_apostrophe(characters, before) {
     start = before
   }
 
-  if characters[end..].find_where(is_visible) is some(gap)
+  if characters[end..].find_where(Character.is_visible) is some(gap)
       and is_outer_apostrophe(characters, end + gap) {
     end += gap + 1
   }
 
-  (start, end)
+  Span { start, end }
 }
 
-fn is_outer_apostrophe(characters: [Text], at: Int) -> Bool {
+fn is_outer_apostrophe(characters: [Character], at: Int) -> Bool {
   0 <= at < characters.size
-    and is_apostrophe(characters[at])
+    and characters[at].is_apostrophe()
     and not (is_letter_at(characters, at - 1) and is_letter_at(characters, at + 1))
 }
 
 // Each word that has a capital anywhere, as d’Arcy does, without an ending such as ’s.
-fn capitalized_words(characters: [Text]) -> List<(Int, Int)> {
+fn capitalized_words(characters: [Character]) -> List<Span> {
   claim has_every_word(characters, result)
 
-  var found = List<(Int, Int)>(), start = 0
+  var found = List<Span>(), start = 0
   while start < characters.size {
     invariant not is_between_letters(characters, start)
     invariant every from in 0..start {
@@ -107,7 +105,7 @@ fn capitalized_words(characters: [Text]) -> List<(Int, Int)> {
     }
 
     word = characters[start..word_end(characters, start)]
-    if word.any(has_capital) { found.push((start, start + stem_size(word))) }
+    if word.any(Character.has_capital) { found.push(Span { start, end: start + stem_size(word) }) }
     start += max(word.size, 1)
   }
 
@@ -115,10 +113,10 @@ fn capitalized_words(characters: [Text]) -> List<(Int, Int)> {
 }
 
 // A word runs from a letter to a letter, and may have whatever joins letters inside.
-fn word_end(characters: [Text], start: Int) -> Int {
+fn word_end(characters: [Character], start: Int) -> Int {
   proved require 0 <= start < characters.size
   claim start <= result <= characters.size
-  claim (result > start) == is_letter(characters[start])
+  claim (result > start) == characters[start].is_letter()
   claim if result > start {
     not is_letter_at(characters, result) and not is_before_letter(characters, result)
   }
@@ -130,11 +128,11 @@ fn word_end(characters: [Text], start: Int) -> Int {
   var end = start
   for at in start..characters.size {
     invariant start <= end <= at and (at > start) == (end > start)
-    invariant every skipped in end..at { not is_letter(characters[skipped]) }
+    invariant every skipped in end..at { not characters[skipped].is_letter() }
 
-    if is_letter(characters[at]) {
+    if characters[at].is_letter() {
       end = at + 1
-    } else if at == start or not joins_letters(characters[at]) {
+    } else if at == start or not characters[at].joins_letters() {
       break
     }
   }
@@ -142,6 +140,6 @@ fn word_end(characters: [Text], start: Int) -> Int {
   end
 }
 
-fn is_between_letters(characters: [Text], at: Int) -> Bool {
+fn is_between_letters(characters: [Character], at: Int) -> Bool {
   is_letter_at(characters, at - 1) and is_letter_at(characters, at)
 }

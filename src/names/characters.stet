@@ -1,7 +1,4 @@
-// What counts as a letter, an apostrophe or a dash, and what can't be seen.
-//
-// Names are looked for in `characters`, which is what can be seen of each piece of the draft. So an
-// invisible character is an empty text there.
+// A draft as names are looked for in it, with one Character for each of its pieces.
 import unicode
 import ../draft { Piece }
 
@@ -11,59 +8,77 @@ pub const apostrophes: [Char; 11] = ['\'', '’', '‘', '‚', '‛', 'ʼ', '´
 // The hyphen, and every mark that it may be substituted for.
 pub const dashes: [Char; 9] = ['-', '–', '—', '―', '‒', '−', '\u{2010}', '\u{2011}', '•']
 
+// `seen` is what can be seen of a piece, so it's empty for an invisible character. Some invisible
+// ones, such as a joiner, have no piece of their own, and cling to the end of the one before them.
+pub type Character { pub readonly seen: Text, pub readonly ends_unseen: Bool }
+
+// The characters from `start` up to `end`.
+pub data Span { start: Size, end: Size }
+
+pub spec fn is_inside(spans: [Span], at: Int) -> Bool {
+  any span in spans { span.start <= at < span.end }
+}
+
 // There's nothing to be seen from `start` up to `end`.
-pub spec fn is_gap(characters: [Text], start: Int, end: Int) -> Bool {
-  0 <= start <= end <= characters.size and every at in start..end { not is_visible(characters[at]) }
+pub spec fn is_gap(characters: [Character], start: Int, end: Int) -> Bool {
+  0 <= start <= end <= characters.size
+    and every at in start..end { not characters[at].is_visible() }
 }
 
-pub spec fn is_inside(spans: [(Int, Int)], at: Int) -> Bool {
-  any span in spans { span.0 <= at < span.1 }
-}
-
-pub fn visible_characters(pieces: [Piece]) -> List<Text> {
+pub fn characters_of(pieces: [Piece]) -> List<Character> {
   claim result.size == pieces.size
-    and every i, piece in pieces { result[i] == without_invisible(piece.typed()) }
+    and every i, piece in pieces { result[i].seen == without_invisible(piece.typed()) }
 
-  pieces.map(piece => without_invisible(piece.typed()))
+  pieces.map(piece => {
+    typed = piece.typed()
+    Character {
+      seen: without_invisible(typed),
+      ends_unseen: not typed.is_ascii()
+        and typed.char_list().last() is some(last)
+        and unicode.is_default_ignorable(last),
+    }
+  })
 }
 
 pub fn without_invisible(text: Str) -> Text {
   unicode.split_where(text, unicode.is_default_ignorable).join("")
 }
 
-pub fn is_visible(character: Str) -> Bool { not character.is_empty() }
+pub fn seen_text(characters: [Character]) -> Text {
+  var text = ""
+  for character in characters { text.add(character.seen) }
+  text
+}
+
+pub fn Character.is_visible(self) -> Bool { not @seen.is_empty() }
 
 // A field such as {name} is one piece, and starts with a brace, so it's no letter. An accent counts
 // as one, since an invisible character may have parted it from its own. Unicode calls ʼ a letter,
 // but here it's an apostrophe like the rest.
-pub fn is_letter(character: Str) -> Bool {
-  character.chars.first() is some(char)
-    and not is_apostrophe(character)
+pub fn Character.is_letter(self) -> Bool {
+  @seen.chars.first() is some(char)
+    and not @is_apostrophe()
     and (unicode.is_letter(char) or unicode.category(char) is :nonspacing_mark | :spacing_mark)
 }
 
-pub fn is_letter_at(characters: [Text], at: Int) -> Bool {
-  0 <= at < characters.size and is_letter(characters[at])
+pub fn is_letter_at(characters: [Character], at: Int) -> Bool {
+  0 <= at < characters.size and characters[at].is_letter()
 }
 
-pub fn has_capital(character: Str) -> Bool { character != unicode.lower(character) }
+pub fn Character.has_capital(self) -> Bool { @seen != unicode.lower(@seen) }
 
-pub fn is_apostrophe(character: Str) -> Bool {
-  character.chars.first() is some(char)
-    and character.size == char.utf8_size()
-    and apostrophes.has(char)
+pub fn Character.is_apostrophe(self) -> Bool { is_apostrophe(@seen) }
+
+pub fn is_apostrophe(text: Str) -> Bool {
+  text.chars.first() is some(char) and text.size == char.utf8_size() and apostrophes.has(char)
 }
 
-pub fn joins_letters(character: Str) -> Bool {
-  is_apostrophe(character)
-    or character is "-" | "\u{2010}" | "\u{2011}"
-    or not is_visible(character)
+pub fn Character.joins_letters(self) -> Bool {
+  @is_apostrophe() or @seen is "-" | "\u{2010}" | "\u{2011}" or not @is_visible()
 }
 
-pub fn can_be_in_word(character: Str) -> Bool {
-  is_letter(character)
-    or is_apostrophe(character)
-    or (character.chars.first() is some(char) and dashes.has(char))
+pub fn Character.can_be_in_word(self) -> Bool {
+  @is_letter() or @is_apostrophe() or (@seen.chars.first() is some(char) and dashes.has(char))
 }
 
 pub fn has_letter(name: Str) -> Bool { name.char_list().any(unicode.is_letter) }

@@ -1,5 +1,5 @@
 // English endings after an apostrophe, as in Zoë’s, Don’t and We’ll, which are no part of a name.
-import ./characters { apostrophes, has_letter, is_apostrophe, is_gap, is_letter, is_letter_at }
+import ./characters { Character, apostrophes, has_letter, is_gap, is_letter_at, seen_text }
 
 // Words that a capital doesn't make a name, though they're built like O’Neil and Sa’d.
 const pronouns = ["i", "we", "you", "he", "she", "it", "they", "who", "that", "there", "what"]
@@ -11,7 +11,7 @@ const negatives = [
 ]
 
 // This character is in an English ending: the ’s of any word, or the end of a known contraction.
-pub spec fn is_in_ending(characters: [Text], at: Int) -> Bool {
+pub spec fn is_in_ending(characters: [Character], at: Int) -> Bool {
   any apostrophe in 0..characters.size {
     any end in apostrophe + 1..=characters.size {
       apostrophe <= at < end and is_ending(characters, apostrophe, end)
@@ -19,9 +19,9 @@ pub spec fn is_in_ending(characters: [Text], at: Int) -> Bool {
   }
 }
 
-pub spec fn is_ending(characters: [Text], start: Int, end: Int) -> Bool {
+pub spec fn is_ending(characters: [Character], start: Int, end: Int) -> Bool {
   0 <= start < end <= characters.size
-    and is_apostrophe(characters[start])
+    and characters[start].is_apostrophe()
     and not is_before_letter(characters, end)
     and any first in 0..=start {
       not is_letter_at(characters, first - 1)
@@ -29,25 +29,27 @@ pub spec fn is_ending(characters: [Text], start: Int, end: Int) -> Bool {
     }
 }
 
-pub spec fn is_before_letter(characters: [Text], at: Int) -> Bool {
-  any next in 0..characters.size { is_gap(characters, at, next) and is_letter(characters[next]) }
+pub spec fn is_before_letter(characters: [Character], at: Int) -> Bool {
+  any next in 0..characters.size {
+    is_gap(characters, at, next) and characters[next].is_letter()
+  }
 }
 
-fn takes_ending(stem: [Text], ending: [Text]) -> Bool {
-  match ending.join("").lower_ascii() {
+fn takes_ending(stem: [Character], ending: [Character]) -> Bool {
+  match seen_text(ending).lower_ascii() {
     "s" => true
-    "t" => negatives.has(stem.join("").lower_ascii())
-    "d" | "ll" | "m" | "re" | "ve" => pronouns.has(stem.join("").lower_ascii())
+    "t" => negatives.has(seen_text(stem).lower_ascii())
+    "d" | "ll" | "m" | "re" | "ve" => pronouns.has(seen_text(stem).lower_ascii())
     else => false
   }
 }
 
 // How much of a word is left without an English ending, as in Zoë’s, Don’t and We’ll.
-pub fn stem_size(word: [Text]) -> Int {
+pub fn stem_size(word: [Character]) -> Int {
   claim 0 <= result <= word.size
   claim result == word.size or is_ending(word, result, word.size)
 
-  apostrophe = word.find_last_where(is_apostrophe) else return word.size
+  apostrophe = word.find_last_where(Character.is_apostrophe) else return word.size
   if takes_ending(word[..apostrophe], word[apostrophe + 1..]) { apostrophe } else { word.size }
 }
 

@@ -1,15 +1,15 @@
 part of capitalized
 
 // One of the spans begins by `start`, and reaches `end` or else an English ending that does.
-spec fn is_found(characters: [Text], spans: [(Int, Int)], start: Int, end: Int) -> Bool {
+spec fn is_found(characters: [Character], spans: [Span], start: Int, end: Int) -> Bool {
   any span in spans {
-    span.0 <= start
-      and (end <= span.1
-        or any last in end..=characters.size { is_ending(characters, span.1, last) })
+    span.start <= start
+      and (end <= span.end
+        or any last in end..=characters.size { is_ending(characters, span.end, last) })
   }
 }
 
-spec fn has_every_word(characters: [Text], words: [(Int, Int)]) -> Bool {
+spec fn has_every_word(characters: [Character], words: [Span]) -> Bool {
   every start in 0..characters.size {
     every end in start + 1..=characters.size {
       if is_capitalized(characters, start, end) { is_found(characters, words, start, end) }
@@ -17,19 +17,19 @@ spec fn has_every_word(characters: [Text], words: [(Int, Int)]) -> Bool {
   }
 }
 
-spec fn takes_in_apostrophes(characters: [Text], word: (Int, Int), name: (Int, Int)) -> Bool {
-  name.0 <= word.0 and word.1 <= name.1 and every mark in 0..characters.size {
+spec fn takes_in_apostrophes(characters: [Character], word: Span, name: Span) -> Bool {
+  name.start <= word.start and word.end <= name.end and every mark in 0..characters.size {
     if is_outer_apostrophe(characters, mark) {
-      (if is_gap(characters, word.1, mark) { mark < name.1 })
-        and (if is_gap(characters, mark + 1, word.0) { name.0 <= mark })
+      (if is_gap(characters, word.end, mark) { mark < name.end })
+        and (if is_gap(characters, mark + 1, word.start) { name.start <= mark })
     }
   }
 }
 
 proof fn name_is_found(
-  characters: [Text],
-  words: [(Int, Int)],
-  found: [(Int, Int)],
+  characters: [Character],
+  words: [Span],
+  found: [Span],
   at: Int,
   start: Int,
   end: Int,
