@@ -10,7 +10,7 @@ pub const dashes: [Char; 9] = ['-', '–', '—', '―', '‒', '−', '\u{2010}
 
 // `seen` is what can be seen of a piece, so it's empty for an invisible character. Some invisible
 // ones, such as a joiner, have no piece of their own, and cling to the end of the one before them.
-pub type Character { pub readonly seen: Text, pub readonly ends_unseen: Bool }
+pub type Character { pub readonly seen: Text, ends_unseen: Bool }
 
 // The characters from `start` up to `end`.
 pub data Span { start: Size, end: Size }
@@ -77,8 +77,28 @@ pub fn Character.joins_letters(self) -> Bool {
   @is_apostrophe() or @seen is "-" | "\u{2010}" | "\u{2011}" or not @is_visible()
 }
 
-pub fn Character.can_be_in_word(self) -> Bool {
-  @is_letter() or @is_apostrophe() or (@seen.chars.first() is some(char) and dashes.has(char))
+fn Character.is_dash(self) -> Bool { @seen.chars.first() is some(char) and dashes.has(char) }
+
+pub fn Character.can_be_in_word(self) -> Bool { @is_letter() or @is_apostrophe() or @is_dash() }
+
+// What may come straight after a character as more of the same word.
+pub type Sequel =
+  // After a letter, whatever can be in a word.
+  | rest_of_word
+  // After an apostrophe or a dash, as in o’clock.
+  | letter
+  // After a number, an abbreviation, a bracket or a field, as in 1990’s, Ltd.’s and {name}’s.
+  | possessive
+  | nothing
+
+pub fn Character.sequel(self) -> Sequel {
+  // An invisible character parts two words, whether or not it has a piece of its own.
+  if not @ends_unseen {
+    if @is_letter() { return :rest_of_word }
+    if @is_apostrophe() or @is_dash() { return :letter }
+  }
+
+  if @seen.bytes.last() is some('0'..='9' | '.' | ')' | ']' | '}') { :possessive } else { :nothing }
 }
 
 pub fn has_letter(name: Str) -> Bool { name.char_list().any(unicode.is_letter) }

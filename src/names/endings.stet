@@ -61,6 +61,10 @@ pub fn with_endings(name: Str) -> List<Text> {
   ["s", "d", "ll", "m", "re", "ve"].map(ending => name + ending)
 }
 
+pub fn is_possessive(ending: [Character]) -> Bool {
+  ending is [mark, letter] and mark.is_apostrophe() and letter.seen is "s" | "S"
+}
+
 // None if the word doesn't end in ’s.
 pub fn without_possessive(word: Str) -> Text? {
   var rest: Text = try (word.strip_suffix("s") else word.strip_suffix("S"))

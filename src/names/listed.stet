@@ -1,5 +1,6 @@
 // Finds the recipients' own names in a draft, however they're typed.
 import ./characters { Character, Span, is_gap, is_inside, is_letter_at, seen_text }
+import ./endings
 import ./spellings { Spellings }
 
 // This character is in one of the known names, typed with no letter joined to either end, and
@@ -27,10 +28,9 @@ spec fn is_listed(spellings: Spellings, characters: [Character], start: Size, en
     and characters[start].is_visible()
     and characters[end - 1].is_visible()
     and characters[start..end].count(Character.is_visible) <= spellings.longest
-    and not follows_letter(characters, start)
-    and not runs_into_letter(characters, end)
-    and not is_possessive(characters, start, end)
-    and is_spelled(spellings, characters[start..end])
+    and not is_end_of_word(characters, Span { start, end })
+    and not is_start_of_word(characters, Span { start, end })
+    and is_spelled(spellings, characters, Span { start, end })
 }
 
 spec fn takes_in_partings(characters: [Character], name: Span, wider: Span) -> Bool {
@@ -65,7 +65,10 @@ fn listed_names(spellings: Spellings, characters: [Character]) -> List<Span> {
       }
     }
 
-    if not characters[start].is_visible() or follows_letter(characters, start) { continue }
+    // If the first character alone carries on a word, so does every span that begins with it.
+    first = Span { start, end: start + 1 }
+    if not characters[start].is_visible() or is_end_of_word(characters, first) { continue }
+
     spec earlier = found
     var length = 0
     for end in start + 1..characters.size + 1 {
@@ -84,16 +87,35 @@ fn listed_names(spellings: Spellings, characters: [Character]) -> List<Span> {
         break
       }
 
-      if runs_into_letter(characters, end) or is_possessive(characters, start, end) { continue }
-
-      if is_spelled(spellings, characters[start..end]) { found.push(Span { start, end }) }
+      span = Span { start, end }
+      if is_start_of_word(characters, span) or is_end_of_word(characters, span) { continue }
+      if is_spelled(spellings, characters, span) { found.push(span) }
     }
   }
 
   found
 }
 
-fn is_spelled(spellings: Spellings, name: [Character]) -> Bool { spellings.has(seen_text(name)) }
+// The span is only the end of a longer word, as ’t is of Don’t, and ’s of 1990’s.
+fn is_end_of_word(characters: [Character], span: Span) -> Bool {
+  if span.start == 0 { return false }
+  match characters[span.start - 1].sequel() {
+    :rest_of_word => characters[span.start].can_be_in_word()
+    :possessive => endings.is_possessive(characters[span.start..span.end])
+    // A name may follow an apostrophe or a dash, as in d’zoë.
+    :letter | :nothing => false
+  }
+}
+
+// The span is only the start of a longer word, as o’ is of o’clock.
+fn is_start_of_word(characters: [Character], span: Span) -> Bool {
+  is_letter_at(characters, span.end)
+    and characters[span.end - 1].sequel() is :rest_of_word | :letter
+}
+
+fn is_spelled(spellings: Spellings, characters: [Character], span: Span) -> Bool {
+  spellings.has(seen_text(characters[span.start..span.end]))
+}
 
 // Takes in the invisible characters that alone part a name from a letter.
 fn with_partings(characters: [Character], name: Span) -> Span {
@@ -102,7 +124,8 @@ fn with_partings(characters: [Character], name: Span) -> Span {
   var start = name.start, end = name.end
   if characters[..start].find_last_where(Character.is_visible) is some(before)
       and characters[before].is_letter() {
-    start = if characters[before].ends_unseen { before } else { before + 1 }
+    // A letter that's closed to more of its word has a parting in its own piece.
+    start = if characters[before].sequel() is :rest_of_word { before + 1 } else { before }
   }
 
   if characters[end..].find_where(Character.is_visible) is some(gap)
@@ -111,27 +134,4 @@ fn with_partings(characters: [Character], name: Span) -> Span {
   }
 
   Span { start, end }
-}
-
-// What begins here is the rest of a longer word, as ’t is of Don’t.
-fn follows_letter(characters: [Character], start: Size) -> Bool {
-  is_letter_at(characters, start - 1)
-    and characters[start].can_be_in_word()
-    and not characters[start - 1].ends_unseen
-}
-
-// What ends here is the start of a longer word, as o’ is of o’clock.
-fn runs_into_letter(characters: [Character], end: Size) -> Bool {
-  is_letter_at(characters, end)
-    and characters[end - 1].can_be_in_word()
-    and not characters[end - 1].ends_unseen
-}
-
-// This is the ’s of a word that doesn't end in a letter, as in {name}’s, 1990’s and Ltd.’s.
-fn is_possessive(characters: [Character], start: Size, end: Size) -> Bool {
-  start > 0
-    and end == start + 2
-    and characters[start].is_apostrophe()
-    and characters[start + 1].seen is "s" | "S"
-    and characters[start - 1].seen.bytes.last() is some('0'..='9' | '.' | ')' | ']' | '}')
 }
