@@ -1,7 +1,7 @@
 // Finds the words that have a capital, since any of them may be a name.
 part proofs/capitalized
 
-import ./characters { Character, Span, is_gap, is_inside, is_letter_at }
+import ./characters { Character, Span, is_gap, is_inside, is_letter_at, neighbors }
 import ./endings { is_before_letter, is_ending, is_in_ending, stem_size }
 
 // This character is in a word that has a capital, or is an apostrophe that touches one, whatever
@@ -71,18 +71,11 @@ pub fn find(characters: [Character]) -> List<Span> {
 fn with_apostrophes(characters: [Character], word: Span) -> Span {
   claim takes_in_apostrophes(characters, word, result)
 
-  var start = word.start, end = word.end
-  if characters[..start].find_last_where(Character.is_visible) is some(before)
-      and is_outer_apostrophe(characters, before) {
-    start = before
-  }
-
-  if characters[end..].find_where(Character.is_visible) is some(gap)
-      and is_outer_apostrophe(characters, end + gap) {
-    end += gap + 1
-  }
-
-  Span { start, end }
+  (before, after) = neighbors(characters, word)
+  var name = word
+  if before is some(at) and is_outer_apostrophe(characters, at) { name.start = at }
+  if after is some(at) and is_outer_apostrophe(characters, at) { name.end = at + 1 }
+  name
 }
 
 fn is_outer_apostrophe(characters: [Character], at: Int) -> Bool {

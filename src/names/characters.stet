@@ -50,6 +50,13 @@ pub fn seen_text(characters: [Character]) -> Text {
   text
 }
 
+// Where the nearest visible character is, before a span and after it.
+pub fn neighbors(characters: [Character], span: Span) -> (Size?, Size?) {
+  before = characters[..span.start].find_last_where(Character.is_visible)
+  gap = characters[span.end..].find_where(Character.is_visible) else return (before, none)
+  (before, span.end + gap)
+}
+
 pub fn Character.is_visible(self) -> Bool { not @seen.is_empty() }
 
 // A field such as {name} is one piece, and starts with a brace, so it's no letter. An accent counts

@@ -1,6 +1,9 @@
 // English endings after an apostrophe, as in Zoë’s, Don’t and We’ll, which are no part of a name.
 import ./characters { Character, apostrophes, has_letter, is_gap, is_letter_at, seen_text }
 
+// What may follow a pronoun's apostrophe. Any word takes the s.
+const pronoun_endings = ["s", "d", "ll", "m", "re", "ve"]
+
 // Words that a capital doesn't make a name, though they're built like O’Neil and Sa’d.
 const pronouns = ["i", "we", "you", "he", "she", "it", "they", "who", "that", "there", "what"]
 
@@ -39,8 +42,7 @@ fn takes_ending(stem: [Character], ending: [Character]) -> Bool {
   match seen_text(ending).lower_ascii() {
     "s" => true
     "t" => negatives.has(seen_text(stem).lower_ascii())
-    "d" | "ll" | "m" | "re" | "ve" => pronouns.has(seen_text(stem).lower_ascii())
-    else => false
+    other => pronoun_endings.has(other) and pronouns.has(seen_text(stem).lower_ascii())
   }
 }
 
@@ -58,7 +60,7 @@ pub fn with_endings(name: Str) -> List<Text> {
   var stem: Text = name
   is_open = stem.pop() is some(last) and apostrophes.has(last)
   if not is_open or not has_letter(stem) or pronouns.has(stem.lower_ascii()) { return [] }
-  ["s", "d", "ll", "m", "re", "ve"].map(ending => name + ending)
+  pronoun_endings.map(ending => name + ending)
 }
 
 pub fn is_possessive(ending: [Character]) -> Bool {

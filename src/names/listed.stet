@@ -1,5 +1,5 @@
 // Finds the recipients' own names in a draft, however they're typed.
-import ./characters { Character, Span, is_gap, is_inside, is_letter_at, seen_text }
+import ./characters { Character, Span, is_gap, is_inside, is_letter_at, neighbors, seen_text }
 import ./endings
 import ./spellings { Spellings }
 
@@ -121,17 +121,13 @@ fn is_spelled(spellings: Spellings, characters: [Character], span: Span) -> Bool
 fn with_partings(characters: [Character], name: Span) -> Span {
   claim takes_in_partings(characters, name, result)
 
-  var start = name.start, end = name.end
-  if characters[..start].find_last_where(Character.is_visible) is some(before)
-      and characters[before].is_letter() {
-    // A letter that's closed to more of its word has a parting in its own piece.
-    start = if characters[before].sequel() is :rest_of_word { before + 1 } else { before }
+  (before, after) = neighbors(characters, name)
+  var wider = name
+  if before is some(at) and characters[at].is_letter() {
+    // If its word can't go on, a parting clings to the letter, and they're kept together.
+    wider.start = if characters[at].sequel() is :rest_of_word { at + 1 } else { at }
   }
 
-  if characters[end..].find_where(Character.is_visible) is some(gap)
-      and characters[end + gap].is_letter() {
-    end += gap
-  }
-
-  Span { start, end }
+  if after is some(at) and characters[at].is_letter() { wider.end = at }
+  wider
 }
