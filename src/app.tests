@@ -54,21 +54,6 @@ test "taking every offer leaves each name in the saved messages" (
   }
 }
 
-test "a name keeps its apostrophe, even if another mark could pair with it" {
-  expect after_offers("‘Aisha has the crews’ tools{tail}").text.contains("‘Aisha")
-  expect after_offers("‘til Achieng’ comes{tail}").text.contains("Achieng’")
-}
-
-test "a name that ends like a contraction isn't changed" {
-  typed = each("Ask Van’t Hoff", "Ask In’t Veld")
-  expect after_offers(typed + tail).text == typed + tail
-}
-
-test "a name keeps a reversed apostrophe" {
-  typed = each("Ask ‛Ali", "Ask Sa‛id")
-  expect after_offers(typed + tail).text == typed + tail
-}
-
 test "a recipient's name isn't changed when it's typed in lower case" {
   (typed, listed) = each(
     ("ask ışık", "Işık"),

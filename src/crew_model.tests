@@ -1,5 +1,5 @@
-// Generated lists and messages with fields, and what the ticket says that each person is sent. The
-// model never parses a text, and shares no code with the program.
+// Generated lists and messages with fields, and what each person should be sent, by README.md's
+// rules for fields. The model never parses a text, and shares no code with the program.
 import ./fixtures { Token }
 import ./mailing { Mailing }
 

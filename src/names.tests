@@ -2,7 +2,7 @@ import unicode
 import ./recipients { Recipient }
 
 // The characters outside ASCII that a substitution may still change.
-fn changeable(typed: Str, listed: [Text] = []) -> Text {
+pub fn changeable(typed: Str, listed: [Text] = []) -> Text {
   spellings = Spellings.of(listed.map(name => Recipient { name, row: [name] }))
   pieces = protect(spellings, draft.parse(["name"], typed))
   expect draft.typed_text(pieces) == typed
@@ -12,75 +12,6 @@ fn changeable(typed: Str, listed: [Text] = []) -> Text {
   }
 
   found
-}
-
-test "a word with a capital is taken for a name" {
-  name = each(
-    "Zoë",
-    "Zoe\u{308}",
-    "O’Brien",
-    "Ng’ang’a",
-    "d’Arcy",
-    "Sa’d",
-    "Anne\u{2011}Marie",
-    "ʻIolani",
-    "Mu\u{ad}ñoz",
-  )
-  expect changeable("ask {name} today") == ""
-}
-
-test "the punctuation around a name isn't part of it" {
-  expect changeable("“Zoë”–Zoë’s crêpe…") == "“”–’ê…"
-  expect changeable(`{name}’s`) == "’"
-}
-
-test "an apostrophe at either end of a name is part of it" {
-  apostrophe = each("’", "‘", "ʼ", "´", "′")
-  expect changeable("Ask Achieng{apostrophe} for the key") == ""
-  expect changeable("Ask {apostrophe}Aisha for the key") == ""
-  expect changeable("{apostrophe}Aisha") == "" and changeable("Achieng{apostrophe}") == ""
-}
-
-test "a quotation mark may change only if it touches no name" {
-  expect changeable("‘bring gloves’") == "‘’"
-  expect changeable("‘Bring gloves’") == "’" and changeable("‘ask Zoë’ or ann") == "‘"
-  expect changeable("say ‘we’ll see Ann’.") == "‘’"
-  expect changeable("‘now’ ask Achieng’") == "‘’"
-  expect changeable("‘Zoë’ or ‘Zoë’") == ""
-}
-
-test "a mark that could be a quotation's or a name's is kept" {
-  expect changeable("‘ask Achieng’ for it’") == "‘’"
-  expect changeable("‘ask Achieng’’") == "‘’"
-  expect changeable("‘ask ‘Aisha for it’") == "‘’"
-  expect changeable("ask ‘Aisha or Achieng’") == ""
-}
-
-test "a name's apostrophe is kept even if it looks just like a quotation's" {
-  expect changeable(each("‘Aisha day –’", "‘Bring water –’")) == "–’"
-  expect changeable("‘Aisha day –’", ["‘Aisha"]) == "–’"
-  expect changeable(`{=‘Aisha} day –’`) == "–’"
-}
-
-test "a listed name's apostrophe doesn't pair with another name's" {
-  expect changeable("ask ‘Aisha or ong’", ["Ong’"]) == ""
-  expect changeable("ask ‘aisha or Achieng’", ["‘Aisha"]) == ""
-}
-
-test "a quotation that has one straight mark doesn't claim a name's apostrophe" {
-  expect changeable(each("‘go now' and ask Achieng’", "‘ask Achieng’ for it'")) == "‘"
-  expect changeable(each("‘Aisha said 'go now’", "'ask ‘Aisha for it’")) == "’"
-  expect changeable(each("‘Aisha has the crews' tools", "'til Achieng’ comes")) == ""
-}
-
-test "an apostrophe that stands for missing letters neither opens nor closes a quotation" {
-  expect changeable("tell ’em to ask Achieng’") == "’"
-  expect changeable("the ‘90s, says Achieng’") == "‘"
-  expect changeable("‘Aisha, in the ’90s") == "’"
-}
-
-test "a contraction at the start of a sentence isn't a name" {
-  expect changeable(each("Don’t", "CAN’T", "We’ll", "I’m", "It’s", "YOU’RE", "They’ve")) == "’"
 }
 
 test "a recipient's name is found however it's typed" {

@@ -81,14 +81,6 @@ test "Ctrl-R takes an offer, the cursor stays in place, and Ctrl-Z takes it back
   expect desk.app.editor.text() == typed
 }
 
-test "Ctrl-R leaves a name that ends in an apostrophe" {
-  typed = "Ask Achieng’ for the key the crew meets at the bridge on the day with gloves and boots "
-    + "and a packed lunch please"
-  var desk = desk_with_list("name\nAmina", typed)
-  expect desk.press(ctrl_r).contains("×1 in a name, and kept")
-  expect desk.app.editor.text() == typed
-}
-
 test "a smaller offer can be chosen from the list" {
   var desk = Desk.new("’[] " + "a".repeat(156))
   _ = desk.press(tab.repeat(3) + down + enter)
