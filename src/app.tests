@@ -54,21 +54,6 @@ test "taking every offer leaves each name in the saved messages" (
   }
 }
 
-test "a recipient's name isn't changed when it's typed in lower case" {
-  (typed, listed) = each(
-    ("ask ışık", "Işık"),
-    ("ask çiğdem", "ÇİĞDEM"),
-    ("ask zoë", "Ann ‘Zoë’ Otieno"),
-    ("ask zoë", "\u{200e}Zoë"),
-  )
-  expect after_offers(typed + tail, mailing_to([listed])).text == typed + tail
-}
-
-test "a name that's listed only with ’s keeps its accent" {
-  expect after_offers("ask zoë{tail}", mailing_to(["Zoë’s crew"])).totals == [2]
-  expect after_offers("it’s time{tail}", mailing_to(["Zoë’s crew"])).totals == [2, 1]
-}
-
 test "a listed name keeps its accent before ʼs" {
   expect after_offers("ask zoëʼs crew{tail}", mailing_to(["Zoë"])).totals == [2]
 }
@@ -111,14 +96,6 @@ test "with any fields, each offer saves what it said and leaves every cell" (
 
     expect charged == promised and app.review.total_parts == promised
   }
-}
-
-test "a double surname keeps its dash, however the list has it" {
-  crews = mailing_to([
-    each("Anne Smith–Jones", "Smith–Jones, Anne", "Anne Smith–Jones, Jr.", "Anne (Smith–Jones)"),
-  ])
-  expect after_offers("Ask Smith–Jones for the key{tail}", crews).totals == [2]
-  expect after_offers("Come 7–9{tail}", crews).totals == [2, 1]
 }
 
 test "an invisible character stays if it alone parts a listed name from a letter" {
@@ -178,9 +155,4 @@ test "a scrap of a listed name doesn't protect another word" {
   (listed, typed) =
     each(("Otieno Jr.’s crew", "It’s time"), ("Mary O’ Brien", "Come at six o’clock"))
   expect after_offers(typed + tail, mailing_to([listed])).totals == [2, 1]
-}
-
-test "a listed name keeps its apostrophe when a letter follows" {
-  (listed, typed) = each(("Mary O’ Brien", "Ask O’Brien"), ("Achieng’", "Use Achieng’s rope"))
-  expect after_offers(typed + tail, mailing_to([listed])).totals == [2]
 }

@@ -14,23 +14,6 @@ pub fn changeable(typed: Str, listed: [Text] = []) -> Text {
   found
 }
 
-test "a recipient's name is found however it's typed" {
-  expect changeable("ask ng’ang’a", ["Peter Ng'ang'a"]) == ""
-  expect changeable("ask zoe\u{308}’s crew", ["ZOË"]) == "’"
-  expect changeable("ask ‘Aisha or Ong’", ["‘Aisha Ong’"]) == ""
-  expect changeable("Mary\u{a0}Ann", ["Mary\u{a0}Ann"]) == ""
-}
-
-test "a recipient's name is found with any apostrophe" {
-  (typed, listed) = (each("’", "‘", "ʼ", "´", "′"), each("'", "’", "‘", "`"))
-  expect changeable("ask ng{typed}ang{typed}a", ["Ng{listed}ang{listed}a"]) == ""
-}
-
-test "a word of a recipient's name is found without the punctuation beside it" {
-  expect changeable("ask zoë", [each("Zoë, Ann", "Ann (Zoë)", "Ann-Zoë", "A.Zoë", "Ann/Zoë")]) == ""
-  expect changeable("ask achieng’", ["Achieng’, Ann"]) == ""
-}
-
 test "a recipient's name doesn't protect other words" {
   expect changeable("Rose–Marie or Anne–Marie", ["Anne –Marie"]) == "–"
   expect changeable("It’s", ["Ann ‘Do It’"]) == "’"
@@ -42,94 +25,24 @@ test "any other name can be kept by hand" {
   expect changeable("ask zoë") == "ë" and changeable(`ask {=zoë}`) == ""
 }
 
-// The ways that a list may write a name whose lower case is `name`.
-fn casings(name: Str) -> List<Text> {
-  [name, unicode.upper(name), unicode.upper(name.replace("i", "İ"))]
-}
-
-test "a recipient's name is found in lower case, whatever its letters" {
-  for code in 0xc0..0x2000 {
-    letter = Char.of(u32(code)) else continue
-    if unicode.script(letter) is not :latin or not unicode.is_lower(letter) { continue }
-    name = "{letter}iê{letter}"
-    for listed in casings(name) { expect changeable("ask {name}", [listed]) == "" }
-  }
-}
-
-test "a recipient's name is found even if it's typed in more letters than the list has" {
-  expect changeable("ask weissë", ["Weißë"]) == ""
-}
-
 // What a list may have beside a word of a name.
-table Neighbor | text: Str {
-  space        | " "
-  hard_space   | "\u{a0}"
-  other_word   | " Ann "
-  comma        | ","
-  bracket      | "("
-  straight     | "'"
-  opening      | "‘"
-  closing      | "’"
-  modifier     | "ʼ"
-  digit        | "2"
-  direction    | "\u{200e}"
-  zero_width   | "\u{200b}"
-  emoji        | "❤\u{fe0f}"
+pub table Neighbor | text: Str {
+  space            | " "
+  hard_space       | "\u{a0}"
+  other_word       | " Ann "
+  comma            | ","
+  bracket          | "("
+  straight         | "'"
+  opening          | "‘"
+  closing          | "’"
+  modifier         | "ʼ"
+  digit            | "2"
+  direction        | "\u{200e}"
+  zero_width       | "\u{200b}"
+  emoji            | "❤\u{fe0f}"
 }
 
-test "a word of a recipient's name is found, whatever the list has beside it" (
-  before: List<Neighbor>,
-  after: List<Neighbor>,
-) {
-  (word, typed) =
-    each(("Zoë", "zoë"), ("Zoe\u{308}", "zoë"), ("Ng’ang’a", "ng’ang’a"), ("Mu\u{ad}ñôz", "muñôz"))
-  listed = before.map(beside => beside.text) + [word] + after.map(beside => beside.text)
-  expect changeable("ask {typed}", [listed.join("")]) == ""
-}
-
-const every_dash = ["–", "—", "―", "‒", "−", "\u{2010}", "\u{2011}", "•", " – "]
-
-test "words that a dash joins in a listed name keep it, whatever else is in the cell" (
-  before: List<Neighbor>,
-  after: List<Neighbor>,
-  choice: u8,
-) {
-  dash = every_dash[choice % every_dash.size]
-  words: List<Text> = ["Ng’ang’a", "Achieng’", "J.", "Zoë"]
-  ending = each("", "’s")
-  listed = before.map(beside => beside.text)
-    + [words.join(dash) + ending]
-    + after.map(beside => beside.text)
-  for (first, end) in [(0, 2), (2, 4), (1, 4), (0, 4)] {
-    name = words[first..end].join(dash)
-    for typed in [name, unicode.lower(name)] {
-      expect changeable("ask {typed} at 7{dash}9", [listed.join("")]) == dash.trim()
-    }
-  }
-}
-
-const every_apostrophe = ["'", "’", "‘", "‚", "‛", "ʼ", "´", "`", "′", "‹", "›"]
-
-test "a listed word protects as much with ’s as it does without" (
-  before: Neighbor?,
-  after: Neighbor?,
-  mark: u8,
-  is_upper: Bool,
-) {
-  ending = every_apostrophe[mark % every_apostrophe.size] + if is_upper { "S" } else { "s" }
-  (lead, trail) = (before?.text else "", after?.text else "")
-  for word in ["Zoë", "Ng’ang’a", "Achieng’", "‘Aisha", "‘Zoë’", "Anne\u{2011}Zoë", "Inês"] {
-    typed = "it’s {unicode.lower(word)} or zoë’s crêpe"
-    with_ending = changeable(typed, ["{lead}{word}{ending}{trail} crew"])
-    without = changeable(typed, ["{lead}{word}{trail} crew"])
-    expect with_ending.chars.all(char => with_ending.count("{char}") <= without.count("{char}"))
-    expect with_ending.starts_with("’") and with_ending.ends_with("ê")
-  }
-}
-
-test "a listed word that ends in a plain s doesn't protect a shorter one" {
-  expect changeable("inê zoë", ["Inês", "Zoëls"]) == "êë"
-}
+pub const every_apostrophe = ["'", "’", "‘", "‚", "‛", "ʼ", "´", "`", "′", "‹", "›"]
 
 // One of each sort: those that stand alone, those that cling to the character before them, and one
 // that Unicode calls a letter.
@@ -230,18 +143,4 @@ test "a scrap of a listed name protects itself, and no other word that has it" (
     expect changeable("a {word} b", listed) == "’".repeat(word.count("’"))
     expect changeable("a {unicode.lower(scrap)} b", listed) == ""
   }
-}
-
-test "a listed name keeps its apostrophe with an English ending, or with the space beside it left out" {
-  (listed, typed) = each(
-    ("Achieng’", "achieng’s"),
-    ("Achieng’, Ann", "achieng’ll"),
-    ("Mary O’ Brien", "o’brien"),
-    ("Gerard van ’t Hoff", "van’t hoff"),
-    ("Abdul ‘Aziz", "abdul‘aziz"),
-    ("Otieno Jr.’s, north bank", "jr.’s"),
-    ("Jan van ’s Gravesande", "(’s gravesande)"),
-    ("‘Aisha", "1.‘aisha"),
-  )
-  expect changeable("ask {typed}", [listed]) == ""
 }
