@@ -1,4 +1,9 @@
-import unicode
+// What holds for a name of any kind. The tests in names/ each cover one way of finding them.
+import system { FakeDisk }
+import ./app { App }
+import ./fixtures { Tokens, after_offers, mailing_of, mailing_to, spell, tail, tiny }
+import ./offers
+import ./outbox { Outbox }
 import ./recipients { Recipient }
 
 // The characters outside ASCII that a substitution may still change.
@@ -12,17 +17,6 @@ pub fn changeable(typed: Str, listed: [Text] = []) -> Text {
   }
 
   found
-}
-
-test "a recipient's name doesn't protect other words" {
-  expect changeable("Rose–Marie or Anne–Marie", ["Anne –Marie"]) == "–"
-  expect changeable("It’s", ["Ann ‘Do It’"]) == "’"
-  expect changeable("don’t\u{200b}go", ["van ’t Hoff"]) == "’\u{200b}"
-  expect changeable("prêt – rê", ["Rê – foreman"]) == "ê–"
-}
-
-test "any other name can be kept by hand" {
-  expect changeable("ask zoë") == "ë" and changeable(`ask {=zoë}`) == ""
 }
 
 // What a list may have beside a word of a name.
@@ -46,16 +40,94 @@ pub const every_apostrophe = ["'", "’", "‘", "‚", "‛", "ʼ", "´", "`", 
 
 // One of each sort: those that stand alone, those that cling to the character before them, and one
 // that Unicode calls a letter.
-table Invisible | text: Str {
-  soft_hyphen   | "\u{ad}"
-  zero_width    | "\u{200b}"
-  direction     | "\u{200e}"
-  order_mark    | "\u{feff}"
-  non_joiner    | "\u{200c}"
-  joiner        | "\u{200d}"
-  selector      | "\u{fe0f}"
-  tag           | "\u{e0041}"
-  filler        | "\u{3164}"
+pub table Invisible | text: Str {
+  soft_hyphen       | "\u{ad}"
+  zero_width        | "\u{200b}"
+  direction         | "\u{200e}"
+  order_mark        | "\u{feff}"
+  non_joiner        | "\u{200c}"
+  joiner            | "\u{200d}"
+  selector          | "\u{fe0f}"
+  tag               | "\u{e0041}"
+  filler            | "\u{3164}"
+}
+
+with Fs, Disk, FileInfo, FileControl = FakeDisk.new()
+
+// Names of every kind
+
+test "any other name can be kept by hand" {
+  expect changeable("ask zoë") == "ë" and changeable(`ask {=zoë}`) == ""
+}
+
+test "every apostrophe protects just what the curly one does" {
+  mark = each(every_apostrophe.filter(other => not other.is_ascii()))
+  for typed in ["zoë’s", "’zoë’", "d’zoë", "Zoë’s’", "’’Ama’’", "Don’t", "O’Neil", "crêpe’s"] {
+    expect changeable(typed.replace("’", mark), ["Zoë"])
+      == changeable(typed, ["Zoë"]).replace("’", mark)
+  }
+}
+
+// Each has a character with a cheaper substitute. The lower-case ones are on the list.
+table Person   | name: Str {
+  accent       | "Zoë"
+  loose_accent | "Zoe\u{308}"
+  inside       | "Ng’ang’a"
+  trailing     | "Achieng’"
+  leading      | "‘Aisha"
+  both_ends    | "’Ama’"
+  particle     | "d’Arcy"
+  listed       | "noël"
+  listed_word  | "ong’"
+}
+
+// What comes before a name.
+table Lead | typed: Str {
+  space    | " "
+  dash     | " – "
+  ellipsis | "…"
+  quote    | " “"
+  quoted   | " ‘go now’ "
+  opening  | " ‘til "
+  closing  | " crews’ "
+  ending   | " it’s "
+  bracket  | " ["
+  field    | ` {name}’s `
+  new_line | "\n"
+}
+
+type Mentions = List<(Lead, Person)> where it.size <= 6
+
+test "taking every offer leaves each name in the saved messages" (
+  mentions: Mentions,
+  rest: Tokens,
+) {
+  var typed = ""
+  for (lead, person) in mentions { typed.add(lead.typed + person.name) }
+  var app = App.new(mailing_to(["Noël, Jean", "Ong'"], tiny()), "{typed} day {spell(rest)}")
+  before = Outbox.of(app.mailing.value, app.review.pieces)
+  while not app.review.offers.is_empty() { app.accept_offer() }
+  app.save("out.json")
+
+  saved = outbox.read_saved("out.json") else panic("it was saved")
+  names = Person.all.map(person => person.name)
+  for i, message in saved.messages {
+    for name in names + [message.name] {
+      expect message.text.count(name) >= before.messages[i].text.count(name)
+    }
+  }
+}
+
+// Invisible characters
+
+test "an invisible character doesn't hide a name" {
+  expect after_offers("ask zo\u{ad}ë{tail}", mailing_to(["Zoë"])).totals == [2]
+  expect after_offers("Ask Achieng\u{200b}’{tail}").totals == [2]
+  expect after_offers("Ask ‘\u{200b}Aisha{tail}").totals == [2]
+}
+
+test "an invisible character that's in no name may be removed" {
+  expect after_offers(each("Ask Amina\u{200b}", "ask th\u{ad}em") + tail).totals == [2, 1]
 }
 
 // Each goes between two of a name's code points.
@@ -87,60 +159,53 @@ test "a name is kept whole whatever invisible characters it has, and those outsi
   }
 }
 
-test "one invisible character may part two words while another is inside a name" {
-  listed = each("Zoë", "Z\u{200d}oë", "Ann\u{200b}Z\u{ad}oë")
-  expect changeable("ask\u{200b}zo\u{ad}ë\u{200b}now", [listed]) == ""
-}
-
-test "invisible characters beside a listed name are kept just where they alone part it from a letter" {
-  gap = each(Invisible.all).text + each("", "\u{200b}")
-  expect changeable("ask{gap}zoë{gap}now", ["Zoë"]) == ""
-  expect changeable("ask{gap} zoë {gap}now", ["Zoë"]).count(gap) == 2
-  expect changeable("7{gap}zoë\u{200b}{gap}!", ["Zoë"]).count(gap) >= 2
-}
-
 test "a name is found however many invisible characters it has" {
   gap = "\u{200b}".repeat(500)
   expect changeable("z{gap}o{gap}ë or ‘{gap}Ama{gap}’", ["Zoë"]) == ""
 }
 
-test "every apostrophe protects just what the curly one does" {
-  mark = each(every_apostrophe.filter(other => not other.is_ascii()))
-  for typed in ["zoë’s", "’zoë’", "d’zoë", "Zoë’s’", "’’Ama’’", "Don’t", "O’Neil", "crêpe’s"] {
-    expect changeable(typed.replace("’", mark), ["Zoë"])
-      == changeable(typed, ["Zoë"]).replace("’", mark)
+// Runs of offers
+
+// What may come between a name and the next word. An offer can remove or change most of these.
+table Divider | typed: Str {
+  zero_width  | "\u{200b}"
+  soft_hyphen | "\u{ad}"
+  non_joiner  | "\u{200c}"
+  selector    | "\u{fe0f}"
+  times       | "×"
+  hard_space  | "\u{a0}"
+  dash        | "–"
+  ellipsis    | "…"
+  quote       | "”"
+  toned       | "\u{200b}🏻"
+}
+
+type Dividers = List<Divider> where 1 <= it.size <= 3
+
+test "no run of offers changes a listed name, whatever parts it from the words beside it" (
+  before: Dividers,
+  after: Dividers,
+) {
+  name = each("zoë", "ong’", "‘aisha", "smith–jones")
+  crews = mailing_of("name,place\nZoë,\nOng’,x\n‘Aisha,x\n\"Smith–Jones, Anne\",x", tiny())
+  (lead, trail) = (before.map(mark => mark.typed).join(""), after.map(mark => mark.typed).join(""))
+
+  // What saves a part for those who don't get the fallback is changed in it too.
+  for typed in ["ask{lead}{name}{trail}for", "\{place|ask{lead}{name}{trail}for}a{lead}a{trail}a"] {
+    for padding in 0..4 {
+      var app = App.new(crews, typed + " ".repeat(padding) + "day day")
+      while not app.review.offers.is_empty() {
+        app.chosen_offer = padding % app.review.offers.size
+        app.accept_offer()
+        expect app.editor.text().contains(name)
+      }
+    }
   }
 }
 
-// What may be left of a listed name between its spaces and punctuation, and a word that has it.
-const scraps = [
-  ("’t", "Don’t"),
-  ("’t", "can’t"),
-  ("’s", "It’s"),
-  ("’s", "crew’s"),
-  ("’s", "1990’s"),
-  ("’s", "ltd.’s"),
-  ("’s", `{name}’s`),
-  ("’s", `{=zoe}’s`),
-  ("’ll", "We’ll"),
-  ("’d", "he’d"),
-  ("’n’", "rock’n’roll"),
-  ("O’", "o’clock"),
-  ("d’", "d’accord"),
-  ("Dell’", "dell’anno"),
-  ("Ng’", "ng’ombe"),
-  ("Don’", "Don’t"),
-]
-
-test "a scrap of a listed name protects itself, and no other word that has it" (
-  before: Neighbor?,
-  after: Neighbor?,
-  mark: u8,
-) {
-  for (scrap, word) in scraps {
-    spelled = scrap.replace("’", every_apostrophe[mark % every_apostrophe.size])
-    listed: List<Text> = ["Jan van {before?.text else ""} {spelled} {after?.text else ""} Hoff"]
-    expect changeable("a {word} b", listed) == "’".repeat(word.count("’"))
-    expect changeable("a {unicode.lower(scrap)} b", listed) == ""
-  }
+test "a swap that would hide a name is offered only if the name has nothing to lose" {
+  crews = fixtures.mailing_of("name,place\nZoë,\nAmina,x")
+  (name, count) = each(("zoë", 0), ("amina", 1))
+  pieces = crews.read_draft("\{place|{name}×2} 3×4 " + "a".repeat(99))
+  expect offers.find(crews, pieces).size == count
 }

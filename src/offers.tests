@@ -1,6 +1,7 @@
 import ./app { App }
 import ./crew_model { Items, People }
-import ./fixtures { Crew, Tokens, mailing_to, model_total, names_of, spell, tiny }
+import ./fixtures { Crew, Tokens, mailing_of, mailing_to, model_total, names_of, spell, tail, tiny }
+import ./outbox { Outbox }
 
 // The characters that each offer would replace, and the total that it would leave.
 fn offered(typed: Str, names: [Text] = ["Amina"]) -> List<(Text, Int)> {
@@ -76,12 +77,6 @@ test "with any fields, no other choice saves more" (items: Items, people: People
   expect lowest_total(crews, pieces) == best
 }
 
-test "a swap that would hide a name is offered only if the name has nothing to lose" {
-  crews = fixtures.mailing_of("name,place\nZoë,\nAmina,x")
-  (name, count) = each(("zoë", 0), ("amina", 1))
-  expect find(crews, crews.read_draft("\{place|{name}×2} 3×4" + filler(100))).size == count
-}
-
 test "a saving in one fallback is found, though a substitute in another would cost as much" {
   crews = fixtures.mailing_of("name,a,b\nAmina,,x\nũ,x,")
   pieces = crews.read_draft(`{name}{a|œ’}{b|…}` + filler(67))
@@ -96,4 +91,34 @@ test "taking an offer leaves the total that it promised" (tokens: Tokens, crew: 
   state.accept_offer()
   expect state.review.total_parts == promised
   expect fixtures.model_total(state.editor.text(), fixtures.names_of(crew)) == promised
+}
+
+test "no offer changes a heading or a cell" {
+  var app = App.new(mailing_of("name,chief’s fête,x\nAmina,1,2\nJuma,it’s,2"), "")
+  _ = app.type_in(:paste(`it’s {chief’s fête}` + tail))
+  app.accept_offer()
+  expect app.editor.text() == `it's {chief’s fête}` + tail and app.review.offers.is_empty()
+  expect Outbox.of(app.mailing.value, app.review.pieces).messages[1].text.starts_with("it's it’s")
+}
+
+test "with any fields, each offer saves what it said and leaves every cell" (
+  items: Items,
+  people: People,
+) {
+  var app = App.new(crew_model.mailing_for(people), crew_model.typed(items))
+  while app.review.offers.first()?.total_parts is some(promised) {
+    app.accept_offer()
+    var charged = 0
+    for i, person in people {
+      text = draft.text_of(draft.message_for(app.review.pieces, app.mailing.people[i].row))
+      charged += fixtures.model_split(text).size
+      for item in items {
+        if item is :field(heading) | :with_fallback(heading, _) and not person.lacks(heading) {
+          expect text.contains(person.cell(heading))
+        }
+      }
+    }
+
+    expect charged == promised and app.review.total_parts == promised
+  }
 }
