@@ -132,24 +132,24 @@ pub fn App.is_saved(self) -> Bool { @saved_text == @editor.text() }
 pub fn App.has_unsaved_work(self) -> Bool { not @is_saved() and not @editor.text().is_blank() }
 
 // The file isn't watched, so call this before relying on `is_saved` to let the text go.
-pub fn App.check_file(edit self, path: Path) {
+pub fn App.check_file(edit self, file: Setting) {
   claim if @is_saved() {
-    last outbox.read_saved(path) returned found
+    last outbox.read_saved(file) returned found
       and found is some(held)
       and @own_messages is some(own)
       and held == own.value
   }
 
   if @saved_text is none { return }
-  in_file = outbox.read_saved(path) catch _ { none }  // What can't be read can't be relied on.
+  in_file = outbox.read_saved(file) catch _ { none }  // What can't be read can't be relied on.
   is_intact = in_file is some(held) and @own_messages is some(own) and held == own.value
   if not is_intact { @saved_text = none }
 }
 
 // Returns true if quitting has to wait for an answer. A question that's already open stays as it
 // is.
-pub fn App.ask_if_unsaved(edit self, path: Path) -> Bool {
-  @check_file(path)
+pub fn App.ask_if_unsaved(edit self, file: Setting) -> Bool {
+  @check_file(file)
   if not @has_unsaved_work() { return false }
   if @other_messages is none { @is_confirming_quit = true }
   true
@@ -188,7 +188,7 @@ pub fn App.save(edit self, file: Setting, agreed: Frozen<Outbox>? = none) {
   }
 
   // A sheet is written only for messages that have just been saved, and beside their file.
-  claim before Outbox.save(_, path, _) { path == outbox.path_of(file) }
+  claim before Outbox.save(_, target, _) { target == file }
   claim before sheet.save(written, beside) {
     beside == file and last Outbox.save(saved, _, _) returned _ and written == saved
   }
@@ -204,7 +204,7 @@ pub fn App.save(edit self, file: Setting, agreed: Frozen<Outbox>? = none) {
     return
   }
 
-  messages.save(outbox.path_of(file), [@own_messages, agreed].filter_map(named => named)) catch e {
+  messages.save(file, [@own_messages, agreed].filter_map(named => named)) catch e {
     // Even a write that fails may have replaced the file, so the earlier text may be gone from it.
     @saved_text = none
     match e {

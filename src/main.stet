@@ -59,23 +59,20 @@ fn load(options: Options) -> App {
     fail Failure { message: "can't read the recipients: {e}" }
   }
 
-  saved = outbox.read_saved(options.messages.path()) catch e {
+  file = options.messages.setting()
+  saved = outbox.read_saved(file) catch e {
     fail Failure { message: "{options.messages.text()} can't be opened as saved messages: {e}" }
   }
 
   crews = Mailing.new(rates, roster)
-  if saved is some(earlier) {
-    App.resume(crews, earlier, options.messages.setting())
-  } else {
-    App.new(crews, "")
-  }
+  if saved is some(earlier) { App.resume(crews, earlier, file) } else { App.new(crews, "") }
 }
 
 // Takes over the terminal, runs the view until it ends, and then puts the terminal back.
 fn run_on_screen(edit app: App, file: Setting) -> ui.Ending {
   claim before io.save(path, _) { path == outbox.path_of(file) }
   claim before io.update(path, _, _, _) { path == sheet.path_beside(file) }
-  claim before outbox.Outbox.save(_, path, _) { path == outbox.path_of(file) }
+  claim before outbox.Outbox.save(_, target, _) { target == file }
   claim before sheet.save(_, beside) { beside == file }
 
   (ending, received) = terminal.full_screen(time_to_stop, screen => with ScreenIo = screen.io() {
@@ -94,11 +91,12 @@ fn run_on_screen(edit app: App, file: Setting) -> ui.Ending {
 fn run(options: Options) -> u8 {
   claim before io.save(path, _) { path == outbox.path_of(options.messages.setting()) }
   claim before io.update(path, _, _, _) { path == sheet.path_beside(options.messages.setting()) }
-  claim before outbox.Outbox.save(_, path, _) { path == outbox.path_of(options.messages.setting()) }
-  claim before sheet.save(_, file) { file == options.messages.setting() }
+  claim before outbox.Outbox.save(_, target, _) { target == options.messages.setting() }
+  claim before sheet.save(_, beside) { beside == options.messages.setting() }
 
+  file = options.messages.setting()
   var app = load(options)
-  ending = run_on_screen(edit app, options.messages.setting())
+  ending = run_on_screen(edit app, file)
 
   // A key or a signal that comes during a save ends the program before the screen can say this.
   if app.sheet_problem is some(:not_written(why)) {
@@ -109,7 +107,7 @@ fn run(options: Options) -> u8 {
     :quit => 0
     :interrupted => {
       // A half-written text mustn't replace final messages, so it's printed and not saved.
-      app.check_file(options.messages.path())
+      app.check_file(file)
       if app.has_unsaved_work() {
         io.print_error("textfit: this wasn't saved:\n{app.editor.text()}")
       }

@@ -151,23 +151,24 @@ pub fn Outbox.to_json(self) -> Text { json.pretty(json.encode(self)) + "\n" }
 // Fails for any other kind of file, which is what keeps a save from replacing one.
 pub fn Outbox.from_json(bytes: [u8]) -> Outbox { json.decode_strict<Outbox>(bytes) }
 
-// A claim can't write out a Path, so it calls this.
+// The file is passed around as the Setting that names it, since only that can give the sheet's
+// name. This is the one place where it becomes a Path.
 pub fn path_of(file: Setting) -> Path { "{file}" }
 
 // Returns none if there's no such file, and fails if it holds anything else.
-pub fn read_saved(file: Path) -> Outbox? {
+pub fn read_saved(file: Setting) -> Outbox? {
   claim if succeeds {
     if result is some(held) {
       any io.read(path, _) returned bytes {
-        path == file
+        path == path_of(file)
           and any Outbox.from_json(given) returned decoded { given == bytes and decoded == held }
       }
     } else {
-      io.read(file, _) failed io.Error { reason: :missing, .. }
+      io.read(path_of(file), _) failed io.Error { reason: :missing, .. }
     }
   }
 
-  bytes = io.read(file) catch io.Error { reason: :missing, .. } { return none }
+  bytes = io.read(path_of(file)) catch io.Error { reason: :missing, .. } { return none }
   Outbox.from_json(bytes)
 }
 
@@ -180,20 +181,20 @@ OtherFile is Shown {
 pub data OtherMessages { found: Outbox }
 
 // The file is read again first, since something else may have changed it since the start.
-pub fn Outbox.save(self, file: Path, replaceable: [Frozen<Outbox>]) {
+pub fn Outbox.save(self, file: Setting, replaceable: [Frozen<Outbox>]) {
   claim never uses files except [files.read, io.save]
-  claim before io.save(path, _) { path == file }
+  claim before io.save(path, _) { path == path_of(file) }
 
   // No messages that the file is found to hold are lost, unless the caller has named them.
-  claim before io.save(path, _) {
-    last read_saved(path) returned found
+  claim before io.save(_, _) {
+    last read_saved(file) returned found
       and if found is some(held) {
         held == self or any named in replaceable { named.value == held }
       }
   }
 
   claim if succeeds {
-    any io.save(path, bytes) returned _ { path == file and bytes == @to_json() }
+    any io.save(path, bytes) returned _ { path == path_of(file) and bytes == @to_json() }
   }
 
   in_file = read_saved(file) catch json.Error(_) { fail OtherFile {} }
@@ -203,5 +204,5 @@ pub fn Outbox.save(self, file: Path, replaceable: [Frozen<Outbox>]) {
     fail OtherMessages { found }
   }
 
-  io.save(file, @to_json())
+  io.save(path_of(file), @to_json())
 }

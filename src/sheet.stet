@@ -122,7 +122,7 @@ fn replacement(held: [u8]?, saved: Outbox, file: Setting) -> List<u8> {
   claim if succeeds { result == text_of(saved).bytes }
   claim if succeeds and held is some(contents) { is_sheet(contents) }
   claim if succeeds {
-    last outbox.read_saved(outbox.path_of(file)) returned found and found == saved
+    last outbox.read_saved(file) returned found and found == saved
   }
 
   // Nobody chose the sheet's name, so it may be that of the list, or of the saved file itself.
@@ -131,7 +131,7 @@ fn replacement(held: [u8]?, saved: Outbox, file: Setting) -> List<u8> {
   }
 
   // Windows take turns here, so a slow one can't put its sheet beside another's later messages.
-  in_file = outbox.read_saved(outbox.path_of(file)) catch e {
+  in_file = outbox.read_saved(file) catch e {
     match e {
       json.Error(_) => none
       io.Error(_) => fail Unconfirmed.unreadable("{e}")

@@ -122,9 +122,7 @@ fn quit_once_saved(edit app: App) {
 
 fn shortcuts(edit app: App, file: Setting) {
   // With nothing to lose, the key is passed on: Ctrl-Q to its shortcut, and Ctrl-C to the library.
-  ui.intercept_keys(
-    event => event is :key(:char('q' | 'c'), :ctrl) and app.ask_if_unsaved(outbox.path_of(file))
-  )
+  ui.intercept_keys(event => event is :key(:char('q' | 'c'), :ctrl) and app.ask_if_unsaved(file))
   if ui.is_pressed(:char('s'), mods: :ctrl, help: "save") { app.save(file) }
   if ui.is_pressed(:char('q'), mods: :ctrl, help: "quit") { ui.quit() }
 
