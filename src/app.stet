@@ -7,8 +7,9 @@ import ./draft { Draft }
 import ./gaps { Gaps }
 import ./mailing { Mailing }
 import ./offers { Offer }
-import ./outbox { OtherMessages, Outbox }
+import ./outbox { Outbox }
 import ./recipients { MissingPhones, Row }
+import ./saving { Question, Saving }
 import ./sheet
 import ./substitutes
 
@@ -67,9 +68,6 @@ fn review_again(
   true
 }
 
-// Why the sheet can't be relied on: a save didn't write it, or it was found wrong on opening.
-pub type SheetProblem = not_written(why: Text) | out_of_date
-
 // The state is copied for each key, so its large fields are Frozen.
 pub type App {
   pub readonly mailing: Frozen<Mailing>,
@@ -80,17 +78,7 @@ pub type App {
   // The recipient whose message is shown.
   pub person: Size = 0,
   pub chosen_offer: Size = 0,
-  pub is_confirming_quit: Bool = false,
-  // What a save found in the file, while the user is being asked whether to replace it.
-  pub readonly other_messages: Frozen<Outbox>? = none,
-  // What this run last opened or saved, which it may replace without asking.
-  own_messages: Frozen<Outbox>? = none,
-  // The text whose messages the file held when it was last looked at.
-  saved_text: Text? = none,
-  // Why the last save failed, until the text changes.
-  pub readonly save_problem: Text? = none,
-  // This stands until the text changes, or the next save.
-  pub readonly sheet_problem: SheetProblem? = none,
+  pub readonly saving: Saving,
 }
   // The total and the offers on the screen are never those of an earlier text.
   claim @review.is_of(@mailing.value, @editor.text())
@@ -105,29 +93,25 @@ pub fn App.new(take crews: Mailing, text: Str) -> App {
     costly_rows: Frozen.of(costly_rows),
     editor: tui.Editor.with_text(text, []),
     review,
+    saving: Saving.new(),
   }
 }
 
-// Carries on from a saved file. It counts as unsaved if the list or the carrier has since changed
-// its messages or their cost.
+// Carries on from a saved file.
 pub fn App.resume(take crews: Mailing, saved: Outbox, file: Setting) -> App {
   claim never uses files except [files.read]
 
   // It's never called saved unless the sheet was found right, or there's a problem to show.
   claim if result.is_saved() {
-    (result.sheet_problem is none) == sheet.is_up_to_date(saved, file) returned true
+    (result.saving.problem is none) == sheet.is_up_to_date(saved, file) returned true
   }
 
   var app = App.new(crews, saved.draft)
-  app.own_messages = Frozen.of(saved)
-  current = Outbox.of(app.mailing.value, app.review.pieces) catch _ { return app }
-  if current != saved { return app }
-  app.saved_text = saved.draft
-  if not sheet.is_up_to_date(saved, file) { app.sheet_problem = :out_of_date }
+  app.saving = Saving.reopened(saved, app.mailing.value, app.review.pieces, file)
   app
 }
 
-pub fn App.is_saved(self) -> Bool { @saved_text == @editor.text() }
+pub fn App.is_saved(self) -> Bool { @saving.has_saved(@editor.text()) }
 
 pub fn App.has_unsaved_work(self) -> Bool { not @is_saved() and not @editor.text().is_blank() }
 
@@ -136,31 +120,23 @@ pub fn App.check_file(edit self, file: Setting) {
   claim if @is_saved() {
     last outbox.read_saved(file) returned found
       and found is some(held)
-      and @own_messages is some(own)
+      and @saving.own is :saved(own)
       and held == own.value
   }
 
-  if @saved_text is none { return }
-  in_file = outbox.read_saved(file) catch _ { none }  // What can't be read can't be relied on.
-  is_intact = in_file is some(held) and @own_messages is some(own) and held == own.value
-  if not is_intact { @saved_text = none }
+  @saving.check_file(file)
 }
 
-// Returns true if quitting has to wait for an answer. A question that's already open stays as it
-// is.
+// Returns true if quitting has to wait for an answer.
 pub fn App.ask_if_unsaved(edit self, file: Setting) -> Bool {
   @check_file(file)
   if not @has_unsaved_work() { return false }
-  if @other_messages is none { @is_confirming_quit = true }
+  @saving.ask_before_quitting()
   true
 }
 
-// `agreed` is the other messages that the user has just chosen to replace.
-pub fn App.save(edit self, file: Setting, agreed: Frozen<Outbox>? = none) {
-  claim before Outbox.save(_, _, allowed) {
-    every named in allowed { named == (old self).own_messages or named == agreed }
-  }
-
+// `yes_to` is the question that this save answers, if any.
+pub fn App.save(edit self, file: Setting, yes_to: Question? = none) {
   // What's saved is the text in the editor, for everyone, at the total that's shown.
   claim before Outbox.save(saved, _, _) {
     app = old self
@@ -174,56 +150,23 @@ pub fn App.save(edit self, file: Setting, agreed: Frozen<Outbox>? = none) {
       }
   }
 
-  // It's called saved only after a write that succeeded, unless the file has since been found
-  // changed or unreadable. The text is left alone either way.
-  claim if Outbox.save returned _ {
-    if sheet.save failed sheet.Unconfirmed {
-      @saved_text is none
-    } else {
-      @saved_text == @editor.text()
-    }
-  } else {
-    (@save_problem is not none or @other_messages is not none)
-      and (@saved_text is none or (Outbox.save never called and @saved_text == old @saved_text))
-  }
-
-  // A sheet is written only for messages that have just been saved, and beside their file.
-  claim before Outbox.save(_, target, _) { target == file }
-  claim before sheet.save(written, beside) {
-    beside == file and last Outbox.save(saved, _, _) returned _ and written == saved
-  }
-
-  // After each save the sheet has been written, or there's a problem to show, and never both.
-  claim (@sheet_problem is not none) == (Outbox.save returned _ and not sheet.save returned _)
+  // That text then counts as saved, unless the file was found changed or unreadable straight after.
+  claim if Outbox.save returned _ and not sheet.save failed sheet.Unconfirmed { @is_saved() }
 
   claim @editor.contents() == (old @editor).contents()
 
-  (@other_messages, @save_problem, @sheet_problem) = (none, none, none)
-  messages = Outbox.of(@mailing.value, @review.pieces) catch e {
-    @save_problem = "{e}"
-    return
-  }
-
-  messages.save(file, [@own_messages, agreed].filter_map(named => named)) catch e {
-    // Even a write that fails may have replaced the file, so the earlier text may be gone from it.
-    @saved_text = none
-    match e {
-      OtherMessages(other) => @other_messages = Frozen.of(other.found)
-      else => @save_problem = "{e}"
-    }
-
-    return
-  }
-
-  (@saved_text, @own_messages) = (@editor.text(), Frozen.of(messages))
-  sheet.save(messages, file) catch e {
-    @sheet_problem = :not_written("{e}")
-    if e is sheet.Unconfirmed(_) { @saved_text = none }
-  }
+  @saving.save(@mailing.value, @review.pieces, file, yes_to)
 }
 
-// Leaves either question unanswered, and returns to the text.
-pub fn App.go_back(edit self) { (@is_confirming_quit, @other_messages) = (false, none) }
+// Returns true if the program should now quit. A save on quitting that failed, or wrote no sheet,
+// goes back to the text, which says why. One that asks another question has to wait.
+pub fn App.say_yes(edit self, question: Question, file: Setting) -> Bool {
+  @save(file, yes_to: question)
+  question.leads_to_quitting() and @is_saved() and @saving.problem is none
+}
+
+// Leaves the question unanswered, which calls off any quitting, and returns to the text.
+pub fn App.go_back(edit self) { @saving.close_question() }
 
 // Applies a key or a paste to the message. Returns false if it isn't one that edits or moves.
 pub fn App.type_in(edit self, event: tui.Event) -> Bool {
@@ -292,7 +235,8 @@ fn set_text(edit editor: tui.Editor, before_cursor: Str, after_cursor: Str) {
 
 // The chosen offer and whatever went wrong with a save were about the earlier text.
 fn App.forget_choices(edit self) {
-  (@chosen_offer, @save_problem, @sheet_problem) = (0, none, none)
+  @chosen_offer = 0
+  @saving.clear_problem()
 }
 
 // Shows the message for a later or an earlier person, going round at the ends of the list.

@@ -99,7 +99,7 @@ fn run(options: Options) -> u8 {
   ending = run_on_screen(edit app, file)
 
   // A key or a signal that comes during a save ends the program before the screen can say this.
-  if app.sheet_problem is some(:not_written(why)) {
+  if app.saving.problem is some(:sheet_not_written(why)) {
     io.print_error("textfit: the sheet wasn't written: {why}")
   }
 

@@ -153,7 +153,8 @@ test "reopened messages are saved ones unless a changed cell or a lost column ch
   var app = App.resume(mailing_of(crew_list.replace("Work date", "day")), saved, "out.json")
   expect app.editor.text() == typed and not app.is_saved()
   app.save("out.json")
-  expect app.save_problem == `a { doesn't begin a field or {=text}` and not Fs.files.has("out.json")
+  expect app.saving.problem == :not_saved(`a { doesn't begin a field or {=text}`)
+  expect not Fs.files.has("out.json")
 }
 
 test "the list is read only at the start, and a save with another list asks nothing" {

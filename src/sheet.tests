@@ -137,13 +137,14 @@ test "whatever the disk does, the sheet is whole, and it's the new one or the sc
   if not state.is_saved() {
     // The sheet gets a line only if the messages were written, and then couldn't be read again.
     expect held == earlier
-    if state.sheet_problem is some(problem) {
-      expect problem is :not_written(why)
+    if state.saving.problem is some(problem) and problem is not :not_saved(_) {
+      expect problem is :sheet_not_written(why)
         and why.starts_with(`"out.json"`)
         and draft_in_file() == "Friday!"
     }
   } else {
-    expect held == later or (held == earlier and state.sheet_problem is not none)
+    expect held == later
+      or (held == earlier and state.saving.problem is some(:sheet_not_written(_)))
   }
 }
 

@@ -184,7 +184,7 @@ test "if two windows save at the same time, the one whose text is in the file ha
     var windows = [first, second]
     for edit window in windows { window.check_file("out.json") }
     for window in windows {
-      if window.has_unsaved_work() or window.sheet_problem is not none { continue }
+      if window.has_unsaved_work() or window.saving.problem is not none { continue }
       expect Fs.files.get("out.csv")?.utf8_lossy()
         == fixtures.sheet_with([",{window.editor.text()}"])
     }

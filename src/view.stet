@@ -3,7 +3,7 @@ import system { Setting }
 import unicode
 import extra/term_ui as ui
 import extra/tui { Style }
-import ./app { App, SheetProblem }
+import ./app { App }
 import ./carrier
 import ./cell_costs { CellCost }
 import ./culprits { Culprit, Culprits }
@@ -12,8 +12,8 @@ import ./gaps { Gaps }
 import ./mailing { Mailing }
 import ./marks { Marked }
 import ./offers { Offer }
-import ./outbox { Outbox }
 import ./recipients
+import ./saving { Problem, Question }
 
 const heading = Style { bold: true }
 const muted = Style { dim: true }
@@ -51,9 +51,8 @@ pub fn show(edit app: App, file: Setting) {
   total_line(app)
   if app.missing_phones is some(missing) { ui.label(" {missing}", style: warning) }
 
-  // A short window loses its last rows, so these come before anything that's tall.
-  if app.save_problem is some(problem) { problem_line("Can't save: {problem}") }
-  if app.sheet_problem is some(problem) { problem_line(sheet_warning(problem)) }
+  // A short window loses its last rows, so this comes before anything that's tall.
+  if app.saving.problem is some(problem) { problem_line(problem) }
 
   if app.review.gaps is some(found) { gap_warning(app, found) }
   if app.review.cell_cost is some(cost) {
@@ -75,49 +74,28 @@ pub fn show(edit app: App, file: Setting) {
   })
 
   shortcuts(edit app, file)
-  if app.other_messages is some(found) {
-    replace_dialog(edit app, file, found)
-  } else if app.is_confirming_quit {
-    quit_dialog(edit app, file)
-  } else {
-    ui.key_help()
+  if app.saving.question is some(question) { ask(edit app, question, file) } else { ui.key_help() }
+}
+
+fn ask(edit app: App, question: Question, file: Setting) {
+  match question {
+    :save_and_quit => ui.dialog("quit", "The messages aren't saved", () => {
+      yes_key(edit app, question, file, 's', "save and quit")
+      if ui.is_pressed(:char('d'), help: "discard") { ui.quit() }
+      if ui.is_pressed(:escape, help: "go back") { app.go_back() }
+      ui.key_help()
+    })
+    :replace(found, _) => ui.dialog("replace", "The file has other messages", () => {
+      ui.column(height: :at_most(shown_draft_rows), () => ui.text(found.draft))
+      yes_key(edit app, question, file, 'r', "replace them")
+      if ui.is_pressed(:escape, help: "go back") { app.go_back() }
+      ui.key_help()
+    })
   }
 }
 
-fn quit_dialog(edit app: App, file: Setting) {
-  ui.dialog("quit", "The messages aren't saved", () => {
-    if ui.is_pressed(:char('s'), help: "save and quit") {
-      app.save(file)
-      quit_once_saved(edit app)
-    }
-
-    if ui.is_pressed(:char('d'), help: "discard") { ui.quit() }
-    if ui.is_pressed(:escape, help: "go back") { app.go_back() }
-    ui.key_help()
-  })
-}
-
-fn replace_dialog(edit app: App, file: Setting, found: Frozen<Outbox>) {
-  ui.dialog("replace", "The file has other messages", () => {
-    ui.column(height: :at_most(shown_draft_rows), () => ui.text(found.draft))
-    if ui.is_pressed(:char('r'), help: "replace them") {
-      app.save(file, agreed: found)
-      if app.is_confirming_quit { quit_once_saved(edit app) }
-    }
-
-    if ui.is_pressed(:escape, help: "go back") { app.go_back() }
-    ui.key_help()
-  })
-}
-
-// After "save and quit", a save that failed or wrote no sheet goes back to the text, which says
-// why. One that asks has to wait.
-fn quit_once_saved(edit app: App) {
-  if app.is_saved() and app.sheet_problem is none {
-    ui.quit()
-  } else if app.other_messages is none {
-    app.go_back()
-  }
+fn yes_key(edit app: App, question: Question, file: Setting, key: Char, help: Str) {
+  if ui.is_pressed(:char(key), help: help) and app.say_yes(question, file) { ui.quit() }
 }
 
 fn shortcuts(edit app: App, file: Setting) {
@@ -149,15 +127,14 @@ fn total_line(app: App) {
   })
 }
 
-fn problem_line(text: Str) {
-  ui.column(padding: (1, 0), () => ui.text(text, style: alarm))
-}
-
-fn sheet_warning(problem: SheetProblem) -> Text {
-  match problem {
-    :not_written(why) => "The sheet wasn't written: {why}"
-    :out_of_date => "The sheet doesn't have these messages. Save again before you upload it."
+fn problem_line(problem: Problem) {
+  text = match problem {
+    :not_saved(why) => "Can't save: {why}"
+    :sheet_not_written(why) => "The sheet wasn't written: {why}"
+    :sheet_out_of_date => "The sheet doesn't have these messages. Save again before you upload it."
   }
+
+  ui.column(padding: (1, 0), () => ui.text(text, style: alarm))
 }
 
 fn gap_warning(app: App, found: Gaps) {
