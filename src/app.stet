@@ -53,21 +53,6 @@ fn Review.new(crews: Mailing, costly_rows: CostlyRows, typed: Str) -> Review {
   }
 }
 
-// Returns true if the text has changed since it was last reviewed.
-fn review_again(
-  edit review: Frozen<Review>,
-  crews: Mailing,
-  costly_rows: CostlyRows,
-  typed: Str,
-) -> Bool {
-  proved require any earlier: Text { review.is_of(crews, earlier) }
-  claim review.is_of(crews, typed)
-
-  if typed == draft.typed_text(review.pieces) { return false }
-  review = Frozen.of(Review.new(crews, costly_rows, typed))
-  true
-}
-
 // The state is copied for each key, so its large fields are Frozen.
 pub type App {
   pub readonly mailing: Frozen<Mailing>,
@@ -168,18 +153,27 @@ pub fn App.say_yes(edit self, question: Question, file: Setting) -> Bool {
 // Leaves the question unanswered, which calls off any quitting, and returns to the text.
 pub fn App.go_back(edit self) { @saving.close_question() }
 
+// Every change to the text goes through here, so that nothing about the earlier text is left. It's
+// inline so that a caller's proof can see what `change` does.
+inline fn App.change_text(edit self, change: fn(edit tui.Editor)) {
+  change(edit @editor)
+  if @editor.text() == draft.typed_text(@review.pieces) { return }
+  @review = Frozen.of(Review.new(@mailing.value, @costly_rows.value, @editor.text()))
+  @chosen_offer = 0
+  @saving.clear_problem()
+}
+
 // Applies a key or a paste to the message. Returns false if it isn't one that edits or moves.
 pub fn App.type_in(edit self, event: tui.Event) -> Bool {
-  is_handled = match event {
-    :key(:enter, :plain) => @editor.handle_event(:paste("\n"))
-    // Left to the editor, these would look through a history that it doesn't have.
-    :key(:up | :down, _) => false
-    else => @editor.handle_event(event)
-  }
-
-  if review_again(edit @review, @mailing.value, @costly_rows.value, @editor.text()) {
-    @forget_choices()
-  }
+  var is_handled = false
+  @change_text((edit editor) => {
+    is_handled = match event {
+      :key(:enter, :plain) => editor.handle_event(:paste("\n"))
+      // Left to the editor, these would look through a history that it doesn't have.
+      :key(:up | :down, _) => false
+      else => editor.handle_event(event)
+    }
+  })
 
   is_handled
 }
@@ -189,10 +183,7 @@ pub fn App.cursor(self) -> Size { @editor.before_cursor.size }
 pub fn App.set_cursor(edit self, offset: Size) { @editor.set_cursor(offset) }
 
 pub fn App.undo(edit self) {
-  _ = @editor.undo()
-  if review_again(edit @review, @mailing.value, @costly_rows.value, @editor.text()) {
-    @forget_choices()
-  }
+  @change_text((edit editor) => { _ = editor.undo() })
 }
 
 // Makes the chosen offer's substitutions as one step to undo, and leaves the cursor in its place.
@@ -218,10 +209,8 @@ pub fn App.accept_offer(edit self) {
   }
 
   at = draft.pieces_before(@review.pieces, @cursor())
-  set_text(edit @editor, draft.typed_text(changed[..at]), draft.typed_text(changed[at..]))
-  if review_again(edit @review, @mailing.value, @costly_rows.value, @editor.text()) {
-    @forget_choices()
-  }
+  (before_cursor, after_cursor) = (draft.typed_text(changed[..at]), draft.typed_text(changed[at..]))
+  @change_text((edit editor) => set_text(edit editor, before_cursor, after_cursor))
 
   proof mailing.same_messages_same_total(@mailing.carrier, @mailing.people, @review.pieces, changed)
 }
@@ -231,12 +220,6 @@ fn set_text(edit editor: tui.Editor, before_cursor: Str, after_cursor: Str) {
   claim editor.contents() == before_cursor + after_cursor
 
   editor.set_text(before_cursor, after_cursor)
-}
-
-// The chosen offer and whatever went wrong with a save were about the earlier text.
-fn App.forget_choices(edit self) {
-  @chosen_offer = 0
-  @saving.clear_problem()
 }
 
 // Shows the message for a later or an earlier person, going round at the ends of the list.
