@@ -30,7 +30,7 @@ Options is cli.Cli {
 claim never uses files except [files.read, outbox.Outbox.save, sheet.save]
 
 // The limits can't name the sheet, so these keep every write to the file that's named, or its
-// sheet.
+// sheet. `run` and `run_on_screen` repeat the last two, to carry their proof down to the view.
 claim never uses files except [files.read, io.save, io.update]
 
 claim before io.save(path, _) {
@@ -70,10 +70,9 @@ fn load(options: Options) -> App {
 
 // Takes over the terminal, runs the view until it ends, and then puts the terminal back.
 fn run_on_screen(edit app: App, file: Setting) -> ui.Ending {
+  // The claims of `run` need these, since their proof doesn't look inside this function.
   claim before io.save(path, _) { path == outbox.path_of(file) }
   claim before io.update(path, _, _, _) { path == sheet.path_beside(file) }
-  claim before outbox.Outbox.save(_, target, _) { target == file }
-  claim before sheet.save(_, beside) { beside == file }
 
   (ending, received) = terminal.full_screen(time_to_stop, screen => with ScreenIo = screen.io() {
     ui.run(edit app, (edit draft, edit provider) => with ui.View = edit provider {
@@ -89,10 +88,9 @@ fn run_on_screen(edit app: App, file: Setting) -> ui.Ending {
 }
 
 fn run(options: Options) -> u8 {
+  // The rule at the top of the file needs these, since its proof doesn't look inside this function.
   claim before io.save(path, _) { path == outbox.path_of(options.messages.setting()) }
   claim before io.update(path, _, _, _) { path == sheet.path_beside(options.messages.setting()) }
-  claim before outbox.Outbox.save(_, target, _) { target == options.messages.setting() }
-  claim before sheet.save(_, beside) { beside == options.messages.setting() }
 
   file = options.messages.setting()
   var app = load(options)
