@@ -1,8 +1,8 @@
-// What holds for a name of any kind. The tests in names/ each cover one way of finding them.
+// What holds for a name of any kind. The tests in names/ each cover one way of finding them, and
+// hidden_names.tests covers a run of offers.
 import system { FakeDisk }
 import ./app { App }
-import ./fixtures { Tokens, after_offers, mailing_of, mailing_to, spell, tail, tiny }
-import ./offers
+import ./fixtures { Tokens, after_offers, mailing_to, spell, tail, tiny }
 import ./outbox { Outbox }
 import ./recipients { Recipient }
 
@@ -162,50 +162,4 @@ test "a name is kept whole whatever invisible characters it has, and those outsi
 test "a name is found however many invisible characters it has" {
   gap = "\u{200b}".repeat(500)
   expect changeable("z{gap}o{gap}ë or ‘{gap}Ama{gap}’", ["Zoë"]) == ""
-}
-
-// Runs of offers
-
-// What may come between a name and the next word. An offer can remove or change most of these.
-table Divider | typed: Str {
-  zero_width  | "\u{200b}"
-  soft_hyphen | "\u{ad}"
-  non_joiner  | "\u{200c}"
-  selector    | "\u{fe0f}"
-  times       | "×"
-  hard_space  | "\u{a0}"
-  dash        | "–"
-  ellipsis    | "…"
-  quote       | "”"
-  toned       | "\u{200b}🏻"
-}
-
-type Dividers = List<Divider> where 1 <= it.size <= 3
-
-test "no run of offers changes a listed name, whatever parts it from the words beside it" (
-  before: Dividers,
-  after: Dividers,
-) {
-  name = each("zoë", "ong’", "‘aisha", "smith–jones")
-  crews = mailing_of("name,place\nZoë,\nOng’,x\n‘Aisha,x\n\"Smith–Jones, Anne\",x", tiny())
-  (lead, trail) = (before.map(mark => mark.typed).join(""), after.map(mark => mark.typed).join(""))
-
-  // What saves a part for those who don't get the fallback is changed in it too.
-  for typed in ["ask{lead}{name}{trail}for", "\{place|ask{lead}{name}{trail}for}a{lead}a{trail}a"] {
-    for padding in 0..4 {
-      var app = App.new(crews, typed + " ".repeat(padding) + "day day")
-      while not app.review.offers.is_empty() {
-        app.chosen_offer = padding % app.review.offers.size
-        app.accept_offer()
-        expect app.editor.text().contains(name)
-      }
-    }
-  }
-}
-
-test "a swap that would hide a name is offered only if the name has nothing to lose" {
-  crews = fixtures.mailing_of("name,place\nZoë,\nAmina,x")
-  (name, count) = each(("zoë", 0), ("amina", 1))
-  pieces = crews.read_draft("\{place|{name}×2} 3×4 " + "a".repeat(99))
-  expect offers.find(crews, pieces).size == count
 }

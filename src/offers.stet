@@ -2,6 +2,7 @@
 // two kinds of curly quote, so an offer is a set of them.
 import ./carrier
 import ./draft { Piece }
+import ./hidden_names
 import ./mailing { Mailing }
 import ./substitutes { Substitution }
 
@@ -32,7 +33,9 @@ pub fn find(crews: Mailing, pieces: [Piece]) -> List<Offer> {
   claim if pieces.has(:stray_brace) { result.is_empty() }
 
   // No offer leaves a name for a later one to change.
-  claim every offer in result { not hides_a_name(crews, pieces, offer) }
+  claim every offer in result {
+    not hidden_names.would_hide_one(crews, pieces, offer.substitutions)
+  }
 
   // No substitution rides along: leave out any one, and the offer saves less.
   claim every offer in result {
@@ -52,32 +55,8 @@ pub fn find(crews: Mailing, pieces: [Piece]) -> List<Offer> {
     }
   }
 
-  offers.retain(offer => not hides_a_name(crews, pieces, offer))
+  offers.retain(offer => not hidden_names.would_hide_one(crews, pieces, offer.substitutions))
   offers.sorted_by(offer => offer.total_parts)
-}
-
-// A swap beside a name can stop it being found, as when zoë×2 becomes zoëx2.
-fn hides_a_name(crews: Mailing, pieces: [Piece], offer: Offer) -> Bool {
-  changed = substitutes.apply(pieces, offer.substitutions)
-  spared = substitutes.spared_places(crews.carrier, changed)
-  if not swaps_near(spared, pieces, changed) { return false }
-  read_again = crews.read_draft(draft.typed_text(changed))
-  not substitutes.spared_places(crews.carrier, read_again).has_all(spared)
-}
-
-// Whether no ordinary space comes between some swap and one of these places in the changed text.
-// Reading a long draft again is slow, and a swap has no bearing on a name past a space.
-fn swaps_near(places: Set<Size>, pieces: [Piece], changed: [Piece]) -> Bool {
-  var offset: Size = 0, has_place = false, has_swap = false
-  for at, piece in changed {
-    if pieces[at] is :plain(" ", _) { (has_place, has_swap) = (false, false) }
-    if places.has(offset) { has_place = true }
-    if piece != pieces[at] { has_swap = true }
-    if has_place and has_swap { return true }
-    offset += piece.typed().size
-  }
-
-  false
 }
 
 // The sets to try. Making every substitution in the text that they get is best for people who can

@@ -65,15 +65,8 @@ fn cheaper_swap(rates: Carrier, character: Str) -> Swap? {
   none
 }
 
-// Where each kept character that has a cheaper substitute begins in the typed text.
-pub fn spared_places(rates: Carrier, pieces: [Piece]) -> Set<Size> {
-  var places = Set<Size>(), offset: Size = 0
-  for piece in pieces {
-    if piece is :kept(text, _) and cheaper_swap(rates, text) is not none { places.add(offset) }
-    offset += piece.typed().size
-  }
-
-  places
+pub fn has_cheaper(rates: Carrier, character: Str) -> Bool {
+  cheaper_swap(rates, character) is not none
 }
 
 // Every substitution that this draft has a use for, whether or not it would save a part.
