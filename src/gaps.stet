@@ -34,7 +34,6 @@ pub spec fn are_found(people: [Recipient], pieces: [Piece], answer: Gaps?) -> Bo
 }
 
 pub fn find(people: [Recipient], pieces: [Piece]) -> Gaps? {
-  claim (result is none) == every person in people { not has_gap(pieces, person.row) }
   claim are_found(people, pieces, result)
 
   needed = needed_columns(pieces)

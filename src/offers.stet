@@ -21,11 +21,6 @@ pub spec fn Offer.is_exact(self, crews: Mailing, pieces: [Piece]) -> Bool {
 // The offers for a draft, with the greatest saving first.
 pub fn find(crews: Mailing, pieces: [Piece]) -> List<Offer> {
   claim every offer in result {
-    offer.total_parts == total_with(crews, pieces, offer.substitutions)
-      and offer.total_parts < crews.total_parts(pieces)
-  }
-
-  claim every offer in result {
     offer.is_exact(crews, pieces)
       and offer.total_parts < mailing.everyones_parts(crews.carrier, crews.people, pieces)
   }
