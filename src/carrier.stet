@@ -130,6 +130,8 @@ pub fn unicode_width(char: Char) -> Width {
   if Int(char) > 0xffff { 2 } else { 1 }
 }
 
+pub fn unicode_units(text: Str) -> Int { text.char_list().sum(char => Int(unicode_width(char))) }
+
 pub fn Carrier.sizes(self, encoding: Encoding) -> Sizes {
   claim result == if encoding is :unicode { @unicode } else { @standard }
 

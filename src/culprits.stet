@@ -33,7 +33,7 @@ pub fn reason_for(rates: Carrier, character: Str) -> Reason? {
 data Kind { reason: Reason, is_long: Bool }
 
 fn kind_of(rates: Carrier, character: Str) -> Kind? {
-  units = character.char_list().sum(char => Int(carrier.unicode_width(char)))
+  units = carrier.unicode_units(character)
   Kind { reason: try reason_for(rates, character), is_long: units > ordinary_size(character) }
 }
 

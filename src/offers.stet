@@ -1,6 +1,6 @@
 // Which substitutions are worth suggesting. One alone often saves nothing, as when a message has
 // two kinds of curly quote, so an offer is a set of them.
-import ./carrier
+import ./carrier { unicode_units }
 import ./draft { Piece }
 import ./hidden_names
 import ./mailing { Mailing }
@@ -74,10 +74,6 @@ fn trials(crews: Mailing, pieces: [Piece]) -> Set<List<Substitution>> {
 
 fn adds_no_length(substitution: Substitution) -> Bool {
   substitution.swaps.all(swap => unicode_units(swap.to) <= unicode_units(swap.from))
-}
-
-fn unicode_units(text: Str) -> Int {
-  text.char_list().sum(char => Int(carrier.unicode_width(char)))
 }
 
 // Drops substitutions until each that's left is needed.

@@ -83,6 +83,11 @@ pub fn from_csv(text: Str) -> Roster {
   Roster { headings, people }
 }
 
+// None for someone with no phone cell, or one that looks empty.
+pub fn number_in(phone: Text?) -> Str? {
+  if phone is some(cell) and not looks_empty(cell) { cell } else { none }
+}
+
 // Such a list is accepted, since staff price a message before they have every number.
 pub type MissingPhones = no_column | empty_cells(people: Int)
 
@@ -101,7 +106,7 @@ pub fn missing_phones(people: Recipients) -> MissingPhones? {
     == every person in people { person.phone is some(cell) and not looks_empty(cell) }
 
   if people.all(person => person.phone is none) { return :no_column }
-  count = people.count(person => looks_empty(person.phone else ""))
+  count = people.count(person => number_in(person.phone) is none)
   if count == 0 { none } else { :empty_cells(count) }
 }
 

@@ -50,8 +50,7 @@ pub fn text_of(saved: Outbox) -> Text {
 }
 
 fn row_for(message: Message) -> List<Text> {
-  phone = message.phone else ""
-  [if recipients.looks_empty(phone) { "" } else { phone }, message.text]
+  [recipients.number_in(message.phone) else "", message.text]
 }
 
 // `file` is the one that the messages are saved in.
