@@ -79,7 +79,11 @@ pub fn Saving.save(edit self, crews: Mailing, pieces: [Piece], file: Setting, ye
   // Messages count as saved only after a write that succeeded, and not if the file has since been
   // found changed or unreadable. If there's no such write, the user is told or asked.
   claim if Outbox.save returned _ {
-    (@own is :saved(_)) == not sheet.save failed sheet.Unconfirmed
+    if sheet.save failed sheet.Unconfirmed {
+      @own is not :saved(_)
+    } else {
+      @own is :saved(messages) and messages.draft == draft.as_typed(pieces)
+    }
   } else {
     (@problem is some(:not_saved(_)) or @question is some(:replace(_, _)))
       and (@own is not :saved(_) or (Outbox.save never called and @own == old @own))
