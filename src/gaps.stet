@@ -39,6 +39,7 @@ pub fn find(people: [Recipient], pieces: [Piece]) -> Gaps? {
   needed = needed_columns(pieces)
   var found: Gaps? = none
   for index, person in people {
+    // The answer is right for the people so far.
     invariant are_found(people[..index], pieces, found)
 
     column = first_empty(person.row, needed)

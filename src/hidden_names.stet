@@ -1,6 +1,5 @@
 // Whether an offer would hide a name. No offer changes a name itself, but a name is found by what's
-// beside it. Once zoë×2 has become zoëx2, zoë isn't found, and the next offer could take its
-// accent.
+// beside it. Once zoë×2 has become zoëx2, the next offer could take the accent from zoë.
 import ./carrier { Carrier }
 import ./draft { Piece }
 import ./mailing { Mailing }

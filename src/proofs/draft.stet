@@ -12,6 +12,7 @@ proof fn message_is_spelled(draft: [Piece], row: Row) {
       if last is :plain(text, _) | :kept(text, _) { text_is_spelled(text) }
     }
 
+    // So the earlier pieces and the last one spell the whole message between them.
     spelled_join(characters_for(earlier, row), last.characters_for(row))
   }
 }
